@@ -1,0 +1,104 @@
+// The outlines file, which has the traced points of each pattern piece.
+import ./statements { Mistake, Statement }
+import ./units { Mm }
+
+// An outline, in micrometres. The last point is joined to the first. Each axis has its own list, so
+// that a vector can load several points at once.
+pub data Points { xs: List<i32> = [], ys: List<i32> = [] }
+
+pub fn Points.count(self) -> Size { @xs.size }
+
+pub type MarkKind = landmark | notch
+
+// A point that has a name. `at` is its position in the outline.
+pub data Mark { name: Text, kind: MarkKind, at: Size }
+
+// Where a point's two numbers are in the file.
+pub data Place { start: Size, end: Size }
+
+pub data Piece {
+  name: Text,
+  points: Points = Points {},
+  places: List<Place> = [],
+  marks: List<Mark> = [],  // These are in the outline's order.
+}
+
+pub fn Piece.find_mark(self, name: Str) -> Size? { @marks.first_where(m => m.name == name)?.at }
+
+pub fn read(text: [u8]) -> List<Piece> {
+  var pieces = List<Piece>(), start = statements.first_line_start(text), line = 0
+  while start < text.size {
+    line += 1
+    end = start + text[start..].find_or_end('\n')
+    if Statement.read(line, text[start..end]) is some(statement) {
+      if statement.keyword == "piece" {
+        pieces.push(new_piece(statement, pieces))
+      } else {
+        edit piece = pieces.last() else fail statement.expected("piece NAME")
+        piece.add_point(statement, text, start)
+      }
+    }
+
+    start = end + 1
+  }
+
+  if pieces.is_empty() { fail Mistake { line: none, message: "there are no pieces" } }
+  if pieces.first_where(piece => piece.points.count() < 3) is some(piece) {
+    fail Mistake { line: none, message: "{piece.name} has fewer than 3 points" }
+  }
+
+  pieces
+}
+
+fn new_piece(statement: Statement, earlier: [Piece]) -> Piece {
+  [name] = statement.words else fail statement.expected("piece NAME")
+  if earlier.any(piece => piece.name == name) {
+    fail statement.mistake("there's already a piece named {name}")
+  }
+
+  Piece { name }
+}
+
+const point_form = "X Y [landmark NAME | notch NAME]"
+const blank = ascii_set_where(c => c.is_space())
+
+fn Piece.add_point(edit self, statement: Statement, text: [u8], line_start: Size) {
+  x_word = statement.keyword
+  y_word = statement.words.first() else fail statement.expected(point_form)
+  (x, y) = (statement.coordinate(x_word), statement.coordinate(y_word))
+  if statement.words.size > 1 {
+    [_, kind_word, name] = statement.words else fail statement.expected(point_form)
+    kind = MarkKind.from_name(kind_word) else fail statement.expected(point_form)
+    if @find_mark(name) is not none {
+      fail statement.mistake("{@name} already has a mark named {name}")
+    }
+
+    @marks.push(Mark { name, kind, at: @points.count() })
+  }
+
+  start = text.skip(line_start, blank)
+  @places.push(Place { start, end: text.skip(start + x_word.size, blank) + y_word.size })
+  @points.xs.push(i32(x.units))
+  @points.ys.push(i32(y.units))
+}
+
+// Returns the file that `pieces` were read from, with each piece's points replaced by its shape in
+// `shapes`. Only the numbers of points that have moved are rewritten, so the marks, the comments
+// and any digits finer than a micrometre stay as they were.
+pub fn rewrite(text: [u8], pieces: [Piece], shapes: [Points]) -> List<u8> {
+  require shapes.size == pieces.size
+
+  var out = List<u8>(), copied: Size = 0
+  for index, piece in pieces {
+    shape = shapes[index]
+    for at, place in piece.places {
+      if shape.xs[at] == piece.points.xs[at] and shape.ys[at] == piece.points.ys[at] { continue }
+      out.extend(text[copied..place.start])
+      out.extend("{Mm.units(shape.xs[at])} {Mm.units(shape.ys[at])}")
+      copied = place.end
+    }
+  }
+
+  out.extend(text[copied..])
+  out
+}

@@ -1,0 +1,53 @@
+const sample = "\u{feff}# A gusset\r\npiece gusset\r\n  0 0 landmark tip\r\n\r\n"
+  + "10.00049\t-2.5  notch side # traced twice\r\n1e1 20"
+
+test "points and marks are read" {
+  [piece] = read(sample) else panic("there's one piece")
+  expect piece.name == "gusset"
+  expect piece.points == Points { xs: [0, 10_000, 10_000], ys: [0, -2500, 20_000] }
+  expect piece.marks
+    == [Mark { name: "tip", kind: :landmark, at: 0 }, Mark { name: "side", kind: :notch, at: 1 }]
+}
+
+test "a file whose points haven't moved is written byte for byte" {
+  pieces = read(sample)
+  expect rewrite(sample, pieces, [pieces[0].points]) == sample.bytes
+}
+
+test "only the numbers of a moved point are rewritten" {
+  moved = Points { xs: [0, 10_000, -1], ys: [0, 12_345, 20_000] }
+  expect rewrite(sample, read(sample), [moved]).utf8()
+    == "\u{feff}# A gusset\r\npiece gusset\r\n  0 0 landmark tip\r\n\r\n"
+      + "10.000 12.345  notch side # traced twice\r\n-0.001 20.000"
+}
+
+type Micrometres = i32 where -100_000_000 <= it <= 100_000_000
+
+test "what's written reads back the same" (xs: [Micrometres; 3], ys: [Micrometres; 3]) {
+  shape = Points { xs: xs.map(x => i32(x)), ys: ys.map(y => i32(y)) }
+  pieces = read(sample)
+  again = read(rewrite(sample, pieces, [shape]))
+  expect again[0].points == shape and again[0].marks == pieces[0].marks
+}
+
+fn complaint(text: [u8]) -> Text {
+  _ = read(text) catch e { return "{e.line else 0}: {e.message}" }
+  "accepted"
+}
+
+test complaint {
+  ""                                    => "0: there are no pieces"
+  "0 0"                                 => "1: expected `piece NAME`"
+  "piece"                               => "1: expected `piece NAME`"
+  "piece a\n0 0\n1 1"                   => "0: a has fewer than 3 points"
+  "piece a\npiece a"                    => "2: there's already a piece named a"
+  "piece a\n0"                          => "2: expected `X Y [landmark NAME | notch NAME]`"
+  "piece a\n0 0 0"                      => "2: expected `X Y [landmark NAME | notch NAME]`"
+  "piece a\n0 0 dart d"                 => "2: expected `X Y [landmark NAME | notch NAME]`"
+  "piece a\n0 1,5"                      => "2: `1,5` isn't a number of millimetres"
+  "piece a\n0 100000.001"               => "2: 100000.001 mm is more than 100 m from the origin"
+  "piece a\n0 0 notch n\n1 1 notch n"   => "3: a already has a mark named n"
+  "piece a\n0 0\n100000 0\n0 -100000\n" => "accepted"
+}
+
+expect complaint([0xff]) == "1: this isn't UTF-8 text"

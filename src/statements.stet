@@ -1,0 +1,33 @@
+// What the input files have in common: each line is a list of words, and `#` starts a comment.
+import ./units { Coordinate, Mm }
+
+// Something that's wrong with a file. It has no line if the file lacks something.
+pub data Mistake { line: Int?, message: Text }
+
+// A line that isn't blank.
+pub data Statement { line: Int, keyword: Str, words: List<Str> }
+
+pub fn Statement.read(line: Int, bytes: [u8]) -> Statement? {
+  (code, _) = bytes.cut('#')
+  text = code.utf8() else fail Mistake { line, message: "this isn't UTF-8 text" }
+  words = text.words().list()
+  Statement { line, keyword: try words.first(), words: copy words[1..] }
+}
+
+pub fn Statement.mistake(self, message: Str) -> Mistake { Mistake { line: @line, message } }
+
+// The mistake of a statement that doesn't have the given form.
+pub fn Statement.expected(self, form: Str) -> Mistake { @mistake("expected `{form}`") }
+
+pub fn Statement.distance(self, word: Str) -> Mm {
+  units.read_mm(word) else fail @mistake("`{word}` isn't a number of millimetres")
+}
+
+pub fn Statement.coordinate(self, word: Str) -> Coordinate {
+  Coordinate.of(@distance(word)) else fail @mistake("{word} mm is more than 100 m from the origin")
+}
+
+// Where a file's first line starts. Some editors put a byte-order mark before it.
+pub fn first_line_start(text: [u8]) -> Size {
+  if text.starts_with("\u{feff}") { 3 } else { 0 }
+}
