@@ -2,16 +2,23 @@
 import cli
 import io
 import system
+import ./client { Client }
 import ./outlines
+import ./report
+import ./rules { Rules }
 import ./statements { Mistake }
 
 // Reshapes a gown's pattern pieces for a client whose bust, waist and hips are different sizes.
 data Options {
   outlines: cli.File,  // the traced pattern pieces, in the base size
+  rules: cli.File,     // the size chart, and how the pieces change between sizes
+  client: cli.File,    // the client's measurements
   out: cli.File,       // where to write the new outlines
 }
 
-Options is cli.Cli { outlines as "OUTLINES", out as "-o --out FILE" }
+Options is cli.Cli {
+  outlines as "OUTLINES", rules as "RULES", client as "CLIENT", out as "-o --out FILE"
+}
 
 table Trouble | exit_code: u8 {
   bad_input   | 2
@@ -42,8 +49,19 @@ fn read_input(file: cli.File, out: cli.File) -> List<u8> {
 fn run(options: Options) {
   traced = read_input(options.outlines, options.out)
   pieces = outlines.read(traced) catch e { fail mistake_in(options.outlines, e) }
+  rules = Rules.read(read_input(options.rules, options.out)) catch Mistake(e) {
+    fail mistake_in(options.rules, e)
+  }
+
+  client = Client.read(read_input(options.client, options.out), rules) catch Mistake(e) {
+    fail mistake_in(options.client, e)
+  }
+
   shapes = pieces.map(piece => piece.points)
-  io.save(options.out.path(), outlines.rewrite(traced, pieces, shapes)) catch e {
+  {
+    io.save(options.out.path(), outlines.rewrite(traced, pieces, shapes))
+    io.write_stdout(report.sizes(rules.chart, client))
+  } catch e {
     fail Failure { trouble: :lost_output, message: e.unquoted() }
   }
 }

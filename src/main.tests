@@ -12,26 +12,59 @@ const traced = """
   0 200 landmark centre-bust
   """
 
-const blend = "traced -o new"
+const grading = """
+  sizes 10  12  14
+  base  12
+  bust  840 880 920
+  waist 660 700 740
+  hips  900 940 980
+  """
+
+const base_client = "bust 880\nwaist 700\nhips 940"
+const bride = "bust 920\nwaist 670\nhips 960"
+
+const blend = "traced rules client -o new"
 
 fn with_tool(scene: fn()) {
-  scenarios.run(main, autostart: false, files: [("traced", traced), ("new", "earlier")], scene)
+  scenarios.run(
+    main,
+    autostart: false,
+    files: [("traced", traced), ("rules", grading), ("client", bride), ("new", "earlier")],
+    scene,
+  )
 }
 
 fn refusal(exit_code: u8, message: Str) -> CommandResult {
   CommandResult { exit_code, stderr: "gown-blend: {message}\n" }
 }
 
-test "the outlines are written" with scenarios {
+test "a bride of three sizes" with scenarios {
   with_tool(() => {
-    expect run_command(blend) == CommandResult {}
+    printed = """
+      bust   920 mm  size 14
+      waist  670 mm  25% of the way from size 10 to 12
+      hips   960 mm  50% of the way from size 12 to 14
+
+      """
+    expect run_command(blend) == CommandResult { stdout: printed }
+  })
+}
+
+test "a client of the base size gets the original file" with scenarios {
+  with_tool(() => {
+    write_file("client", base_client)
+    expect run_command(blend).exit_code == 0
     expect read_file("new") == traced
   })
 }
 
 test "a mistake is reported with its file and line, and nothing is written" with scenarios {
   with_tool(() => {
-    expect run_command("lost -o new") == refusal(2, "lost: no such file or folder")
+    expect run_command("lost rules client -o new") == refusal(2, "lost: no such file or folder")
+    write_file("client", "bust 880")
+    expect run_command(blend) == refusal(2, "client: `waist` is missing")
+    write_file("rules", "sizes")
+    expect run_command(blend) == refusal(2, "rules:1: expected `sizes NAME...`")
     write_file("traced", "piece front\n0 zero")
     expect run_command(blend) == refusal(2, "traced:2: `zero` isn't a number of millimetres")
     write_file("traced", "")
@@ -42,14 +75,16 @@ test "a mistake is reported with its file and line, and nothing is written" with
 
 test "an input is never overwritten" with scenarios {
   with_tool(() => {
-    expect run_command("traced -o ./traced")
-      == refusal(2, "traced is an input, so it can't be the output too")
+    input = each("traced", "rules", "client")
+    expect run_command("traced rules client -o ./{input}")
+      == refusal(2, "{input} is an input, so it can't be the output too")
   })
 }
 
 test "output that can't be saved is reported" with scenarios {
   with_tool(() => {
-    expect run_command("traced -o lost/new") == refusal(4, "lost/new: no such file or folder")
+    expect run_command("traced rules client -o lost/new")
+      == refusal(4, "lost/new: no such file or folder")
   })
 }
 
@@ -59,4 +94,18 @@ test "whatever fails, the output is the old file or the whole new one" with scen
 
 test "two runs at once act as if one ran after the other" with scenarios {
   with_tool(() => check_concurrent(blend, blend))
+}
+
+test "a client's file is checked" with scenarios {
+  with_tool(() => {
+    (lines, message) = each(
+      ("bust 88", "1: 88 mm is off the chart, which goes from 840 to 920 mm"),
+      ("bust 920.001", "1: 920.001 mm is off the chart, which goes from 840 to 920 mm"),
+      ("bust 880 mm", "1: expected `bust MILLIMETRES`"),
+      ("bust 880\nbust 890", "2: `bust` is given twice"),
+      ("hip 940", "1: `hip` isn't one of: bust, waist, hips"),
+    )
+    write_file("client", lines)
+    expect run_command(blend) == refusal(2, "client:{message}")
+  })
 }

@@ -1,5 +1,5 @@
 // What the input files have in common: each line is a list of words, and `#` starts a comment.
-import ./units { Coordinate, Mm }
+import ./units { Coordinate, Measurement, Mm }
 
 // Something that's wrong with a file. It has no line if the file lacks something.
 pub data Mistake { line: Int?, message: Text }
@@ -14,6 +14,34 @@ pub fn Statement.read(line: Int, bytes: [u8]) -> Statement? {
   Statement { line, keyword: try words.first(), words: copy words[1..] }
 }
 
+pub fn read_all(text: [u8]) -> List<Statement> {
+  var all = List<Statement>(), line = 0
+  for bytes in text[first_line_start(text)..].split('\n') {
+    line += 1
+    if Statement.read(line, bytes) is some(statement) { all.push(statement) }
+  }
+
+  all
+}
+
+// Finds the statement with this keyword, if there is one. A second would contradict the first.
+pub fn at_most_one(among: [Statement], keyword: Str) -> Statement? {
+  found = among.filter(statement => statement.keyword == keyword)
+  if found.get(1) is some(second) { fail second.mistake("`{keyword}` is given twice") }
+  copy try found.first()
+}
+
+pub fn exactly_one(among: [Statement], keyword: Str) -> Statement {
+  at_most_one(among, keyword) else fail Mistake { line: none, message: "`{keyword}` is missing" }
+}
+
+// Refuses any other keyword, so that a misspelled line isn't silently left out.
+pub fn allow_only(among: [Statement], keywords: [Str]) {
+  if among.first_where(statement => not keywords.has(statement.keyword)) is some(stray) {
+    fail stray.mistake("`{stray.keyword}` isn't one of: {keywords.join(", ")}")
+  }
+}
+
 pub fn Statement.mistake(self, message: Str) -> Mistake { Mistake { line: @line, message } }
 
 // The mistake of a statement that doesn't have the given form.
@@ -25,6 +53,10 @@ pub fn Statement.distance(self, word: Str) -> Mm {
 
 pub fn Statement.coordinate(self, word: Str) -> Coordinate {
   Coordinate.of(@distance(word)) else fail @mistake("{word} mm is more than 100 m from the origin")
+}
+
+pub fn Statement.measurement(self, word: Str) -> Measurement {
+  Measurement.of(@distance(word)) else fail @mistake("{word} mm isn't above 0 and at most 10 m")
 }
 
 // Where a file's first line starts. Some editors put a byte-order mark before it.

@@ -7,6 +7,9 @@ pub type Mm = Decimal(3)
 // A position on a pattern piece.
 pub type Coordinate = Mm where -100_000 <= it <= 100_000
 
+// A distance around or along a body.
+pub type Measurement = Mm where 0 < it <= 10_000
+
 // Reads a number of millimetres, as a tracing program might write it: `12`, `-0.25` or `1.5e-7`.
 pub fn read_mm(word: Str) -> Mm? { Mm.from_float(try word.to_float(), :half_up) }
 

@@ -3,5 +3,7 @@
 set -eu
 
 printf 'piece gusset\n0 0\n10 0\n0 10\n' > traced
-"$PROGRAM" traced -o new
+printf 'sizes 12\nbase 12\nbust 880\nwaist 700\nhips 940\n' > rules
+printf 'bust 880\nwaist 700\nhips 940\n' > client
+"$PROGRAM" traced rules client -o new
 cmp traced new
