@@ -49,7 +49,7 @@ fn read_input(file: cli.File, out: cli.File) -> List<u8> {
 fn run(options: Options) {
   traced = read_input(options.outlines, options.out)
   pieces = outlines.read(traced) catch e { fail mistake_in(options.outlines, e) }
-  rules = Rules.read(read_input(options.rules, options.out)) catch Mistake(e) {
+  rules = Rules.read(read_input(options.rules, options.out), pieces) catch Mistake(e) {
     fail mistake_in(options.rules, e)
   }
 

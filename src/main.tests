@@ -18,6 +18,15 @@ const grading = """
   bust  840 880 920
   waist 660 700 740
   hips  900 940 980
+
+  piece front
+    level bust 200
+    level waist 0
+    level hips -200
+    move centre-hip  0,0    0,0 0,0
+    move side-hip    -10,0  0,0 10,0
+    move underarm    -10,-4 0,0 10,4
+    move centre-bust 0,-4   0,0 0,4
   """
 
 const base_client = "bust 880\nwaist 700\nhips 940"

@@ -23,7 +23,18 @@ pub data Piece {
   marks: List<Mark> = [],  // These are in the outline's order.
 }
 
-pub fn Piece.find_mark(self, name: Str) -> Size? { @marks.first_where(m => m.name == name)?.at }
+fn Piece.find_mark(self, name: Str) -> Size? { @marks.first_where(mark => mark.name == name)?.at }
+
+// Returns the position in the outline of a mark that `statement` names.
+pub fn Piece.mark_named(self, name: Str, statement: Statement) -> Size {
+  @find_mark(name) else fail statement.mistake("{@name} has no mark named {name}")
+}
+
+// Returns the position in `pieces` of one that `statement` names.
+pub fn piece_named(pieces: [Piece], name: Str, statement: Statement) -> Size {
+  pieces.find_where(piece => piece.name == name)
+    else fail statement.mistake("there's no piece named {name}")
+}
 
 pub fn read(text: [u8]) -> List<Piece> {
   var pieces = List<Piece>(), start = statements.first_line_start(text), line = 0

@@ -1,31 +1,81 @@
+import ./grade { Level, Move }
+
+const traced = """
+  piece front
+  0 0 landmark hem
+  200 0 notch side
+  200 300 landmark underarm
+  piece cuff
+  0 0 notch corner
+  100 0
+  0 50
+  """
+
 const sample = """
   sizes S   M   L
   base  M
   bust  840 880 920
   waist 660 700 740
   hips  900 940 980.5  # not evenly spaced
+  piece cuff
+    level bust 0
+    move corner 0,0 0,0 1,1
+  piece front
+    level bust 250
+    level hips -200
+    level waist 10
+    move underarm -10,-2 0,0 12.5,3
+    move hem 0,0 0,0 0,0
   """
 
 test "the chart is read" {
-  rules = Rules.read(sample)
+  rules = Rules.read(sample, outlines.read(traced))
   expect rules.chart.sizes == ["S", "M", "L"] and rules.chart.base == 1
   expect rules.chart.steps(:hips) == [900, 940, 980.5]
 }
 
+test "a piece's rules are put in the order of its outline" {
+  [front, cuff] = Rules.read(sample, outlines.read(traced)).grades else panic("there are two")
+  expect front.levels.map(level => level.girth) == [:hips, :waist, :bust]
+  expect front.landmarks.map(landmark => landmark.at) == [0, 2]
+  expect front.landmarks[1].move(:at(0)) == Move { x: -10, y: -2 }
+  expect front.landmarks[1].move(:between(1, 20, 40)) == Move { x: 6.25, y: 1.5 }
+  expect cuff.levels == [Level { girth: :bust, y: 0 }]
+}
+
 // What's wrong with the sample, once `right` is replaced by `wrong`.
 fn complaint(right: Str, wrong: Str) -> Text {
-  _ = Rules.read(sample.replace(right, wrong)) catch e { return "{e.line else 0}: {e.message}" }
+  _ = Rules.read(sample.replace(right, wrong), outlines.read(traced)) catch e {
+    return "{e.line else 0}: {e.message}"
+  }
+
   "accepted"
 }
 
 test complaint {
-  "sizes", "size"         => "1: `size` isn't one of: sizes, base, bust, waist, hips"
-  "S   M", "M M"          => "1: a size is listed twice"
-  "base  M", ""           => "0: `base` is missing"
-  "base  M", "base"       => "2: expected `base SIZE`"
-  "base  M", "base XL"    => "2: there's no size XL"
-  "waist 660", "bust 660" => "4: `bust` is given twice"
-  "840 880", "880"        => "3: expected 3 measurements, one a size"
-  "840 880", "880 880"    => "3: each size has to be larger than the one before"
-  "840 880", "0 880"      => "3: 0 mm isn't above 0 and at most 10 m"
+  "sizes", "size"                => "1: `size` isn't one of: sizes, base, bust, waist, hips"
+  "S   M", "M M"                 => "1: a size is listed twice"
+  "base  M", ""                  => "0: `base` is missing"
+  "base  M", "base"              => "2: expected `base SIZE`"
+  "base  M", "base XL"           => "2: there's no size XL"
+  "waist 660", "bust 660"        => "4: `bust` is given twice"
+  "840 880", "880"               => "3: expected 3 measurements, one a size"
+  "840 880", "880 880"           => "3: each size has to be larger than the one before"
+  "840 880", "0 880"             => "3: 0 mm isn't above 0 and at most 10 m"
+  "piece cuff", "piece collar"   => "6: there's no piece named collar"
+  "piece front", "piece cuff"    => "9: cuff already has its rules"
+  "piece cuff\n  level bust 0\n  move corner 0,0 0,0 1,1", "" => "0: cuff has no rules"
+  "level bust 0", ""             => "6: this piece needs a `level bust|waist|hips Y`"
+  "level bust 0", "level knee 0" => "7: expected `level bust|waist|hips Y`"
+  "hips -200", "bust -200"       => "11: another level has the same girth or height"
+  "hips -200", "hips 250"        => "11: another level has the same girth or height"
+  "hips -200", "hips 200"        => "9: the waist has to be between the bust and the hips"
+  "move corner", "#"             => "6: this piece needs a landmark"
+  "move hem", "#"                => "9: the landmark hem has no `move`"
+  "move hem", "move underarm"    => "14: this mark already has a `move`"
+  "move hem", "move nape"        => "14: front has no mark named nape"
+  "0,0 1,1", "1,1"               => "8: expected `move MARK`, and then an X,Y for each size"
+  "0,0 1,1", "0,1 1,1"           => "8: the base size's move has to be 0,0"
+  "1,1", "1"                     => "8: `1` isn't an X,Y"
+  "1,1", "1,1000.001"            => "8: 1000.001 mm is a move of more than 1 m"
 }

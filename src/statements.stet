@@ -1,5 +1,5 @@
 // What the input files have in common: each line is a list of words, and `#` starts a comment.
-import ./units { Coordinate, Measurement, Mm }
+import ./units { Coordinate, Measurement, Mm, Shift }
 
 // Something that's wrong with a file. It has no line if the file lacks something.
 pub data Mistake { line: Int?, message: Text }
@@ -24,9 +24,32 @@ pub fn read_all(text: [u8]) -> List<Statement> {
   all
 }
 
+// A statement such as `piece front`, and those after it, up to the next such title.
+pub data Block { title: Statement, body: List<Statement> = [] }
+
+// Returns the statements that come before the first block, and the blocks.
+pub fn split_blocks(all: [Statement], titles: [Str]) -> (List<Statement>, List<Block>) {
+  var heading = List<Statement>(), blocks = List<Block>()
+  for statement in all {
+    if titles.has(statement.keyword) {
+      blocks.push(Block { title: statement })
+    } else if edit blocks.last() is some(block) {
+      block.body.push(statement)
+    } else {
+      heading.push(statement)
+    }
+  }
+
+  (heading, blocks)
+}
+
+pub fn all_of(among: [Statement], keyword: Str) -> List<Statement> {
+  among.filter(statement => statement.keyword == keyword)
+}
+
 // Finds the statement with this keyword, if there is one. A second would contradict the first.
 pub fn at_most_one(among: [Statement], keyword: Str) -> Statement? {
-  found = among.filter(statement => statement.keyword == keyword)
+  found = all_of(among, keyword)
   if found.get(1) is some(second) { fail second.mistake("`{keyword}` is given twice") }
   copy try found.first()
 }
@@ -53,6 +76,10 @@ pub fn Statement.distance(self, word: Str) -> Mm {
 
 pub fn Statement.coordinate(self, word: Str) -> Coordinate {
   Coordinate.of(@distance(word)) else fail @mistake("{word} mm is more than 100 m from the origin")
+}
+
+pub fn Statement.shift(self, word: Str) -> Shift {
+  Shift.of(@distance(word)) else fail @mistake("{word} mm is a move of more than 1 m")
 }
 
 pub fn Statement.measurement(self, word: Str) -> Measurement {

@@ -7,6 +7,9 @@ pub type Mm = Decimal(3)
 // A position on a pattern piece.
 pub type Coordinate = Mm where -100_000 <= it <= 100_000
 
+// How far a landmark moves from the base size, on one axis.
+pub type Shift = Mm where -1000 <= it <= 1000
+
 // A distance around or along a body.
 pub type Measurement = Mm where 0 < it <= 10_000
 

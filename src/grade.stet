@@ -1,0 +1,116 @@
+// One piece's grade: how its landmarks move between sizes, and where it sits on the body.
+import ./chart { Chart, Girth, Position }
+import ./outlines { Piece }
+import ./statements { Block, Statement }
+import ./units { Coordinate, Mm, Shift }
+
+// The height on a piece at which a girth is measured.
+pub data Level { girth: Girth, y: Coordinate }
+
+pub data Move { x: Shift, y: Shift }
+
+// A point of the outline that has a rule. It has a move for each size, from its place in the base.
+pub data Landmark { at: Size, moves: List<Move> }
+
+pub data Grade {
+  levels: List<Level>,        // There are one to three, in order of y.
+  landmarks: List<Landmark>,  // There's at least one, and they're in the outline's order.
+}
+
+pub fn Landmark.move(self, position: Position) -> Move {
+  claim if position is :at(size) { result == @moves[size] }
+
+  match position {
+    :at(size) => @moves[size]
+    :between(lower, past, gap) => {
+      (from, to) = (@moves[lower], @moves[lower + 1])
+      Move { x: part_way(from.x, to.x, past, gap), y: part_way(from.y, to.y, past, gap) }
+    }
+  }
+}
+
+fn part_way(from: Shift, to: Shift, past: units.Measurement, gap: units.Measurement) -> Shift {
+  require past < gap
+
+  // A client between two sizes is never cut larger or smaller than both of them.
+  claim min(from, to) <= result <= max(from, to)
+
+  from + Mm.units((to - from).units * past.units / gap.units)
+}
+
+test part_way {
+  0, 10, 10, 40    => 2.5
+  -10, -20, 30, 40 => -17.5
+  0, 10, 1, 3      => 3.333
+}
+
+pub fn Grade.read(block: Block, piece: Piece, size_chart: Chart) -> Grade {
+  statements.allow_only(block.body, ["level", "move"])
+  Grade { levels: read_levels(block), landmarks: read_landmarks(block, piece, size_chart) }
+}
+
+fn read_levels(block: Block) -> List<Level> {
+  form = "level bust|waist|hips Y"
+  var levels = List<Level>()
+  for statement in statements.all_of(block.body, "level") {
+    [name, y] = statement.words else fail statement.expected(form)
+    girth = Girth.from_name(name) else fail statement.expected(form)
+    level = Level { girth, y: statement.coordinate(y) }
+    if levels.any(other => other.girth == girth or other.y == level.y) {
+      fail statement.mistake("another level has the same girth or height")
+    }
+
+    levels.push(level)
+  }
+
+  if levels.is_empty() { fail block.title.mistake("this piece needs a `{form}`") }
+  levels.sort_by(level => level.y)
+  if levels is [_, middle, _] and middle.girth != :waist {
+    fail block.title.mistake("the waist has to be between the bust and the hips")
+  }
+
+  levels
+}
+
+fn read_landmarks(block: Block, piece: Piece, size_chart: Chart) -> List<Landmark> {
+  var landmarks = List<Landmark>()
+  for statement in statements.all_of(block.body, "move") {
+    landmark = read_landmark(statement, piece, size_chart)
+    if landmarks.any(other => other.at == landmark.at) {
+      fail statement.mistake("this mark already has a `move`")
+    }
+
+    landmarks.push(landmark)
+  }
+
+  for mark in piece.marks {
+    if mark.kind == :landmark and not landmarks.any(landmark => landmark.at == mark.at) {
+      fail block.title.mistake("the landmark {mark.name} has no `move`")
+    }
+  }
+
+  if landmarks.is_empty() { fail block.title.mistake("this piece needs a landmark") }
+  landmarks.sorted_by(landmark => landmark.at)
+}
+
+fn read_landmark(statement: Statement, piece: Piece, size_chart: Chart) -> Landmark {
+  // This is what keeps a client of the base size on the original outline.
+  claim if succeeds { result.move(:at(size_chart.base)) == Move { x: 0, y: 0 } }
+
+  if statement.words.size != 1 + size_chart.sizes.size {
+    fail statement.mistake("expected `move MARK`, and then an X,Y for each size")
+  }
+
+  at = piece.mark_named(statement.words[0], statement)
+  moves = statement.words[1..].map(word => read_move(statement, word))
+  if moves[size_chart.base] != Move { x: 0, y: 0 } {
+    fail statement.mistake("the base size's move has to be 0,0")
+  }
+
+  Landmark { at, moves }
+}
+
+fn read_move(statement: Statement, word: Str) -> Move {
+  (x, some(y)) = word.cut(',') else fail statement.mistake("`{word}` isn't an X,Y")
+  Move { x: statement.shift(x), y: statement.shift(y) }
+}
