@@ -2,6 +2,7 @@
 import cli
 import io
 import system
+import ./blending
 import ./client { Client }
 import ./outlines
 import ./report
@@ -57,7 +58,10 @@ fn run(options: Options) {
     fail mistake_in(options.client, e)
   }
 
-  shapes = pieces.map(piece => piece.points)
+  shapes = List.filled_by(pieces.size, index => {
+    blending.blend(pieces[index].points, rules.grades[index], client)
+  })
+
   {
     io.save(options.out.path(), outlines.rewrite(traced, pieces, shapes))
     io.write_stdout(report.sizes(rules.chart, client))

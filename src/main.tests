@@ -56,6 +56,14 @@ test "a bride of three sizes" with scenarios {
 
       """
     expect run_command(blend) == CommandResult { stdout: printed }
+    expect read_file("new") == """
+      piece front
+      0 -200 landmark centre-hip
+      255.000 -200.000 landmark side-hip
+      192.500 -1.514 notch side-waist
+      240.000 204.000 landmark underarm
+      0.000 204.000 landmark centre-bust
+      """
   })
 }
 

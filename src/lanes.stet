@@ -1,0 +1,81 @@
+// The loops that visit every point, written so that each runs on whole vectors. All distances here
+// are in micrometres. model.tests has the plain version that they're compared with.
+import ./outlines { Points }
+
+// Returns how far along the outline each point is from the first, and then the whole way around.
+pub fn distances(points: Points) -> List<F64> {
+  count = points.count()
+  var along = List.filled(count + 1, 0.0)
+  step_lengths(points.xs, points.ys, edit along[1..count])
+  along[count] = step_length(points.xs, points.ys, count - 1, 0)
+  var total = 0.0
+  for edit distance in along {
+    total += distance
+    distance = total
+  }
+
+  along
+}
+
+inline fn step_length(xs: [i32], ys: [i32], from: Size, to: Size) -> F64 {
+  (dx, dy) = (F64(xs[to]) - F64(xs[from]), F64(ys[to]) - F64(ys[from]))
+  (dx * dx + dy * dy).sqrt()
+}
+
+simd fn step_lengths(xs: [i32], ys: [i32], edit lengths: [F64]) {
+  require ys.size == xs.size, lengths.size + 1 == xs.size
+
+  for i in 0..lengths.size { lengths[i] = step_length(xs, ys, i, i + 1) }
+}
+
+// A share that goes from 0 at one height to 1 at another, and is level beyond them.
+pub type Ramp { start: i32, height: F32 }
+
+pub fn Ramp.new(start: i32, end: i32) -> Ramp {
+  require start != end
+
+  Ramp { start, height: F32(end - start) }
+}
+
+// Subtracting before converting keeps this accurate far from the origin. Two coordinates are never
+// far enough apart for that to wrap.
+inline fn Ramp.share(self, y: i32) -> F32 { (F32(y -% @start) / @height).clamp(0.0, 1.0) }
+
+// The same, but it starts and ends level, so that it leaves no corner in a seam.
+inline fn Ramp.smooth_share(self, y: i32) -> F32 {
+  share = @share(y)
+  share * share * (3.0 - 2.0 * share)
+}
+
+// A landmark's move on one axis: in the size of the piece's first level, and what changes from
+// there to the second level's size, and then to the third's.
+pub data Blend { first: F32, to_second: F32, to_third: F32 }
+
+inline fn Blend.at(self, second: F32, third: F32) -> F32 {
+  @first + second * @to_second + third * @to_third
+}
+
+// The part of an outline from one landmark to the next. `start` is a distance along the outline.
+pub data Span { start: F64, length: F64, x: [Blend; 2], y: [Blend; 2] }
+
+// Moves a run of points that all lie in `span`. `along` has their distances along the outline, and
+// `ramps` lead from the piece's first level to its second, and from there to its third.
+pub simd fn blend(span: Span, ramps: [Ramp; 2], along: [F64], edit xs: [i32], edit ys: [i32]) {
+  require xs.size == along.size, ys.size == along.size
+
+  // If two landmarks were traced on one spot, the points between them go with the first.
+  scale = if span.length > 0.0 { 1.0 / span.length } else { 0.0 }
+  for i in 0..along.size {
+    (second, third) = (ramps[0].smooth_share(ys[i]), ramps[1].smooth_share(ys[i]))
+    gone = F32((along[i] - span.start) * scale)
+    left = 1.0 - gone
+    xs[i] +%= nearest(left * span.x[0].at(second, third) + gone * span.x[1].at(second, third))
+    ys[i] +%= nearest(left * span.y[0].at(second, third) + gone * span.y[1].at(second, third))
+  }
+}
+
+// The limits in units.stet keep each move, and each moved point, far inside 32 bits. So nothing
+// here clamps or wraps, and those forms are only used because they need no test in each lane.
+inline fn nearest(move: F32) -> i32 {
+  i32(move.round_half_even().to_int_clamped(-(1 << 30), 1 << 30))
+}

@@ -1,0 +1,89 @@
+// The plain version of the reshaping: one point at a time, in double precision and millimetres. It
+// shares only the input's types with the program, and has to stay that way to be a check on it.
+import ./chart { Chart, Girth }
+import ./client { Client }
+import ./grade { Grade, Landmark, Level }
+import ./outlines { Points }
+
+pub const tolerance = 0.01
+
+pub data Point { x: F64, y: F64 }
+
+pub fn in_millimetres(points: Points) -> List<Point> {
+  List.filled_by(points.xs.size, i => {
+    Point { x: F64(points.xs[i]) / 1000.0, y: F64(points.ys[i]) / 1000.0 }
+  })
+}
+
+// The furthest that any point is from its place in `expected`, on either axis.
+pub fn worst_error(actual: Points, expected: [Point]) -> F64 {
+  expect actual.xs.size == expected.size
+  var worst = 0.0
+  for i, point in in_millimetres(actual) {
+    expect expected[i].x.is_finite() and expected[i].y.is_finite()
+    worst = max(worst, max((point.x - expected[i].x).abs(), (point.y - expected[i].y).abs()))
+  }
+
+  worst
+}
+
+fn mix(a: Point, b: Point, share: F64) -> Point {
+  Point { x: a.x + (b.x - a.x) * share, y: a.y + (b.y - a.y) * share }
+}
+
+// The length of the outline from one point onward to another. From a point to itself, it's 0.
+pub fn walk(points: [Point], from: Int, to: Int) -> F64 {
+  var length = 0.0, at = from
+  while at != to {
+    next = (at + 1) % points.size
+    length += (points[next].x - points[at].x).hypot(points[next].y - points[at].y)
+    at = next
+  }
+
+  length
+}
+
+pub data Model { chart: Chart, client: Client }
+
+// A landmark's move if the whole gown were cut in the client's size for one girth.
+fn Model.move_for(self, landmark: Landmark, girth: Girth) -> Point {
+  steps = @chart.steps(girth).map(step => F64(step))
+  moves = landmark.moves.map(move => Point { x: F64(move.x), y: F64(move.y) })
+  measured = F64(@client.sizing(girth).measured)
+  for size in 1..steps.size {
+    if measured <= steps[size] {
+      share = (measured - steps[size - 1]) / (steps[size] - steps[size - 1])
+      return mix(moves[size - 1], moves[size], share)
+    }
+  }
+
+  moves[0]
+}
+
+fn Model.move_at_height(self, landmark: Landmark, levels: [Level], y: F64) -> Point {
+  below = levels.last_where(level => F64(level.y) <= y) else levels[0]
+  above = levels.first_where(level => F64(level.y) > y) else levels[levels.size - 1]
+  if below == above { return @move_for(landmark, below.girth) }
+  t = (y - F64(below.y)) / (F64(above.y) - F64(below.y))
+  mix(
+    @move_for(landmark, below.girth),
+    @move_for(landmark, above.girth),
+    3.0 * t * t - 2.0 * t * t * t,
+  )
+}
+
+pub fn Model.blend(self, traced: [Point], grade: Grade) -> List<Point> {
+  landmarks = grade.landmarks
+  List.filled_by(traced.size, at => {
+    before = landmarks.last_where(landmark => landmark.at <= at) else landmarks[landmarks.size - 1]
+    after = landmarks.first_where(landmark => landmark.at > at) else landmarks[0]
+    (behind, ahead) = (walk(traced, before.at, at), walk(traced, at, after.at))
+    point = traced[at]
+    move = mix(
+      @move_at_height(before, grade.levels, point.y),
+      @move_at_height(after, grade.levels, point.y),
+      if behind == 0.0 { 0.0 } else { behind / (behind + ahead) },
+    )
+    Point { x: point.x + move.x, y: point.y + move.y }
+  })
+}

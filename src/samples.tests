@@ -1,0 +1,69 @@
+// Makes the text of random input files, from a small pattern's size up to every limit.
+import random { Rng }
+import ./units { Mm }
+
+pub table Scale | reach: Mm | most_move: Mm | origin: Mm {
+  tiny          | 0.002     | 0.002         | 0  // Points often coincide, and lie exactly on levels.
+  gown          | 700       | 30            | 0
+  far_off       | 700       | 30            | 99_000
+  limits        | 100_000   | 1000          | 0
+}
+
+pub fn within(edit rng: Rng, reach: Mm) -> Mm { Mm.units(rng.below(2 * reach.units + 1)) - reach }
+
+pub data Sample { outlines: Text, rules: Text, client: Text }
+
+pub const base_girths = "bust 880\nwaist 700\nhips 940\n"
+
+const heading = """
+  sizes 8 10 12 14
+  base 12
+  bust 800 840 880 930
+  waist 620 660 700 750
+  hips 860 900 940 990
+
+  """
+
+// One piece, with enough points to fill several vectors and leave any number over.
+pub fn any_piece(edit rng: Rng, scale: Scale) -> Sample {
+  var outlines = "piece p\n", rules = heading + "piece p\n"
+  count = 3 + rng.below(120)
+  sure_landmark = rng.below(count)
+  for at in 0..count {
+    x = scale.origin + within(edit rng, scale.reach)
+    y = scale.origin + within(edit rng, scale.reach)
+    if at == sure_landmark or rng.below(40) == 0 {
+      outlines += "{x} {y} landmark m{at}\n"
+      moves = List.filled_by(4, size => if size == 2 { "0,0" } else { any_move(edit rng, scale) })
+      rules += "move m{at} {moves.join(" ")}\n"
+    } else {
+      outlines += if rng.below(10) == 0 { "{x} {y} notch m{at}\n" } else { "{x} {y}\n" }
+    }
+  }
+
+  rules += any_levels(edit rng, scale)
+  client = "bust {any_girth(edit rng, 800)}\nwaist {any_girth(edit rng, 620)}\n"
+    + "hips {any_girth(edit rng, 860)}\n"
+  Sample { outlines, rules, client }
+}
+
+fn any_move(edit rng: Rng, scale: Scale) -> Text {
+  "{within(edit rng, scale.most_move)},{within(edit rng, scale.most_move)}"
+}
+
+// One, two or three levels, with y running up or down the body.
+fn any_levels(edit rng: Rng, scale: Scale) -> Text {
+  up = if rng.below(2) == 0 { 1 } else { -1 }
+  chosen = if rng.below(2) == 0 { 7 } else { 1 + rng.below(7) }
+  var lines = ""
+  for index, girth in ["hips", "waist", "bust"] {
+    y = scale.origin + Mm.units((1 + rng.below(scale.reach.units)) * (index - 1) * up)
+    if ((chosen >> index) & 1) == 1 { lines += "level {girth} {y}\n" }
+  }
+
+  lines
+}
+
+fn any_girth(edit rng: Rng, smallest: Mm) -> Mm {
+  smallest + Mm.units(if rng.below(3) == 0 { 40_000 * rng.below(3) } else { rng.below(130_001) })
+}
