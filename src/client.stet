@@ -6,16 +6,23 @@ import ./units { Measurement }
 
 pub data Sizing { measured: Measurement, position: Position }
 
-pub data Client { girths: List<Sizing> }
+pub data Client {
+  girths: List<Sizing>,
+  lengths: List<Measurement?>,  // There's one for each of the rules' lengths, if she gave it.
+}
 
 pub fn Client.sizing(self, girth: Girth) -> Sizing { @girths[Int(girth)] }
 
 pub fn Client.read(text: [u8], rules: Rules) -> Client {
   lines = statements.read_all(text)
-  statements.allow_only(lines, Girth.all.map(girth => girth.name))
+  length_names = rules.lengths.map(length => length.name[..])
+  statements.allow_only(lines, Girth.all.map(girth => girth.name) + length_names)
   Client {
     girths: Girth.all.map(girth => {
       read_sizing(statements.exactly_one(lines, girth.name), rules.chart.steps(girth))
+    }),
+    lengths: length_names.map(name => {
+      statements.at_most_one(lines, name).map(statement => read_measurement(statement))
     }),
   }
 }

@@ -1,5 +1,6 @@
 // One piece's grade: how its landmarks move between sizes, and where it sits on the body.
 import ./chart { Chart, Girth, Position }
+import ./lengths { Band, Length }
 import ./outlines { Piece }
 import ./statements { Block, Statement }
 import ./units { Coordinate, Mm, Shift }
@@ -15,6 +16,7 @@ pub data Landmark { at: Size, moves: List<Move> }
 pub data Grade {
   levels: List<Level>,        // There are one to three, in order of y.
   landmarks: List<Landmark>,  // There's at least one, and they're in the outline's order.
+  bands: List<Band>,
 }
 
 pub fn Landmark.move(self, position: Position) -> Move {
@@ -44,9 +46,13 @@ test part_way {
   0, 10, 1, 3      => 3.333
 }
 
-pub fn Grade.read(block: Block, piece: Piece, size_chart: Chart) -> Grade {
-  statements.allow_only(block.body, ["level", "move"])
-  Grade { levels: read_levels(block), landmarks: read_landmarks(block, piece, size_chart) }
+pub fn Grade.read(block: Block, piece: Piece, size_chart: Chart, known: [Length]) -> Grade {
+  statements.allow_only(block.body, ["level", "move", "lengthen"])
+  Grade {
+    levels: read_levels(block),
+    landmarks: read_landmarks(block, piece, size_chart),
+    bands: lengths.read_bands(statements.all_of(block.body, "lengthen"), known),
+  }
 }
 
 fn read_levels(block: Block) -> List<Level> {

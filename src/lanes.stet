@@ -74,8 +74,16 @@ pub simd fn blend(span: Span, ramps: [Ramp; 2], along: [F64], edit xs: [i32], ed
   }
 }
 
-// The limits in units.stet keep each move, and each moved point, far inside 32 bits. So nothing
-// here clamps or wraps, and those forms are only used because they need no test in each lane.
+// Adds a share of `move` to each of `ys`, by the height at which that point was traced.
+pub simd fn stretch(ramp: Ramp, move: F32, traced_ys: [i32], edit ys: [i32]) {
+  require ys.size == traced_ys.size
+
+  for i in 0..ys.size { ys[i] +%= nearest(move * ramp.share(traced_ys[i])) }
+}
+
+// A point starts within 100 m of the origin, and moves by at most 1 m for size and 100 m for
+// length, which is far inside 32 bits. So nothing here clamps or wraps. Those forms are only used
+// because they need no test in each lane.
 inline fn nearest(move: F32) -> i32 {
   i32(move.round_half_even().to_int_clamped(-(1 << 30), 1 << 30))
 }

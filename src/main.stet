@@ -2,8 +2,8 @@
 import cli
 import io
 import system
-import ./blending
 import ./client { Client }
+import ./fitting
 import ./outlines
 import ./report
 import ./rules { Rules }
@@ -23,6 +23,7 @@ Options is cli.Cli {
 
 table Trouble | exit_code: u8 {
   bad_input   | 2
+  misfit      | 3
   lost_output | 4
 }
 
@@ -58,13 +59,13 @@ fn run(options: Options) {
     fail mistake_in(options.client, e)
   }
 
-  shapes = List.filled_by(pieces.size, index => {
-    blending.blend(pieces[index].points, rules.grades[index], client)
-  })
+  fitted = fitting.fit(pieces, rules, client) catch e {
+    fail Failure { trouble: :misfit, message: "{e.piece} can't be made to fit: {e.message}" }
+  }
 
   {
-    io.save(options.out.path(), outlines.rewrite(traced, pieces, shapes))
-    io.write_stdout(report.sizes(rules.chart, client))
+    io.save(options.out.path(), outlines.rewrite(traced, pieces, fitted.shapes))
+    io.write_stdout(report.measurements(rules, client, fitted.extras))
   } catch e {
     fail Failure { trouble: :lost_output, message: e.unquoted() }
   }

@@ -18,6 +18,7 @@ const grading = """
   bust  840 880 920
   waist 660 700 740
   hips  900 940 980
+  length torso 420 front centre-hip centre-bust
 
   piece front
     level bust 200
@@ -27,9 +28,10 @@ const grading = """
     move side-hip    -10,0  0,0 10,0
     move underarm    -10,-4 0,0 10,4
     move centre-bust 0,-4   0,0 0,4
+    lengthen torso 50 150
   """
 
-const base_client = "bust 880\nwaist 700\nhips 940"
+const base_client = "bust 880\nwaist 700\nhips 940\ntorso 420"
 const bride = "bust 920\nwaist 670\nhips 960"
 
 const blend = "traced rules client -o new"
@@ -53,6 +55,7 @@ test "a bride of three sizes" with scenarios {
       bust   920 mm  size 14
       waist  670 mm  25% of the way from size 10 to 12
       hips   960 mm  50% of the way from size 12 to 14
+      torso       -  not given, so left as the sizes make it
 
       """
     expect run_command(blend) == CommandResult { stdout: printed }
@@ -120,9 +123,18 @@ test "a client's file is checked" with scenarios {
       ("bust 920.001", "1: 920.001 mm is off the chart, which goes from 840 to 920 mm"),
       ("bust 880 mm", "1: expected `bust MILLIMETRES`"),
       ("bust 880\nbust 890", "2: `bust` is given twice"),
-      ("hip 940", "1: `hip` isn't one of: bust, waist, hips"),
+      ("hip 940", "1: `hip` isn't one of: bust, waist, hips, torso"),
     )
     write_file("client", lines)
     expect run_command(blend) == refusal(2, "client:{message}")
+  })
+}
+
+test "a client whom the pattern can't fit is refused, and nothing is written" with scenarios {
+  with_tool(() => {
+    write_file("client", base_client.replace("420", "300"))
+    expect run_command(blend)
+      == refusal(3, "front can't be made to fit: 120 mm can't come out of a 100 mm band")
+    expect read_file("new") == "earlier"
   })
 }

@@ -3,7 +3,8 @@
 import ./chart { Chart, Girth }
 import ./client { Client }
 import ./grade { Grade, Landmark, Level }
-import ./outlines { Points }
+import ./outlines { Piece, Points }
+import ./rules { Rules }
 
 pub const tolerance = 0.01
 
@@ -86,4 +87,27 @@ pub fn Model.blend(self, traced: [Point], grade: Grade) -> List<Point> {
     )
     Point { x: point.x + move.x, y: point.y + move.y }
   })
+}
+
+// The new outline of every piece, with the client's lengths.
+pub fn Model.fit(self, pieces: [Piece], rules: Rules) -> List<List<Point>> {
+  traced = pieces.map(piece => in_millimetres(piece.points))
+  blended = List.filled_by(pieces.size, i => @blend(traced[i], rules.grades[i]))
+  var shapes = copy blended
+  for i, grade in rules.grades {
+    for band in grade.bands {
+      measured = @client.lengths[band.length] else continue
+      length = rules.lengths[band.length]
+      (before, after) = (traced[length.piece], blended[length.piece])
+      wanted = before[length.high].y - before[length.low].y + F64(measured) - F64(length.base)
+      extra = wanted - (after[length.high].y - after[length.low].y)
+      (fixed, moving) = (F64(band.fixed), F64(band.moving))
+      for at, point in traced[i] {
+        share = ((point.y - fixed) / (moving - fixed)).clamp(0.0, 1.0)
+        shapes[i][at].y += extra * share * (moving - fixed).sign()
+      }
+    }
+  }
+
+  shapes
 }

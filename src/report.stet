@@ -1,21 +1,41 @@
 // The tables that the command prints.
 import unicode
-import ./chart { Chart, Girth, Position }
+import ./chart { Girth, Position }
 import ./client { Client }
-import ./units
+import ./rules { Rules }
+import ./units { Mm }
 
-pub fn sizes(size_chart: Chart, client: Client) -> Text {
-  rows = Girth.all.map(girth => {
+// How each of the client's measurements was met. `extras` has what was added to each length.
+pub fn measurements(rules: Rules, client: Client, extras: [Mm]) -> Text {
+  var rows = List<List<Text>>()
+  for girth in Girth.all {
     sizing = client.sizing(girth)
-    row: List<Text> = [
-      girth.name,
-      "{units.brief(sizing.measured)} mm",
-      describe(sizing.position, size_chart.sizes),
-    ]
-    row
-  })
+    size = describe(sizing.position, rules.chart.sizes)
+    rows.push([girth.name, "{units.brief(sizing.measured)} mm", size])
+  }
+
+  for index, length in rules.lengths {
+    rows.push(
+      if client.lengths[index] is some(measured) {
+        [length.name, "{units.brief(measured)} mm", describe_extra(extras[index])]
+      } else {
+        [length.name, "-", "not given, so left as the sizes make it"]
+      }
+    )
+  }
 
   unicode.format_table(rows, [:left, :right])
+}
+
+fn describe_extra(extra: Mm) -> Text {
+  if extra == 0 { return "nothing added" }
+  "{units.brief(extra.abs())} mm {if extra > 0 { "added" } else { "taken out" }}"
+}
+
+test describe_extra {
+  0    => "nothing added"
+  12.5 => "12.5 mm added"
+  -3   => "3 mm taken out"
 }
 
 fn describe(position: Position, names: [Text]) -> Text {

@@ -53,7 +53,7 @@ fn complaint(right: Str, wrong: Str) -> Text {
 }
 
 test complaint {
-  "sizes", "size"                => "1: `size` isn't one of: sizes, base, bust, waist, hips"
+  "sizes", "size"                => "1: `size` isn't one of: sizes, base, bust, waist, hips, length"
   "S   M", "M M"                 => "1: a size is listed twice"
   "base  M", ""                  => "0: `base` is missing"
   "base  M", "base"              => "2: expected `base SIZE`"
@@ -78,4 +78,32 @@ test complaint {
   "0,0 1,1", "0,1 1,1"           => "8: the base size's move has to be 0,0"
   "1,1", "1"                     => "8: `1` isn't an X,Y"
   "1,1", "1,1000.001"            => "8: 1000.001 mm is a move of more than 1 m"
+}
+
+// The same, for the sample with more lines in its heading and in the front's rules.
+fn length_complaint(lengths: Str, bands: Str) -> Text {
+  complaint(sample, "{lengths}\n{sample}\n{bands}")
+}
+
+const back = "length back 400 front hem underarm"
+const badly_placed = "1: its marks need its own band between them, and no other"
+
+test length_complaint {
+  back, "lengthen back 300 0"              => "accepted"
+  back, ""                                 => badly_placed
+  back, "lengthen back 100 301"            => badly_placed
+  back, "lengthen back -1 100"             => badly_placed
+  back, "lengthen back 100"                => "16: expected `lengthen LENGTH Y Y`"
+  back, "lengthen arm 0 100"               => "16: there's no length named arm"
+  back, "lengthen back 100 100"            => "16: a band needs two different heights"
+  "length back 400 front hem side", "lengthen back -50 50" => badly_placed
+  "length back 400", ""                    => "1: expected `length NAME MILLIMETRES PIECE MARK MARK`"
+  "length bust 400 front hem underarm", "" => "1: there's already a measurement named bust"
+}
+
+test "bands for two lengths stay apart" {
+  both = "{back}\nlength arm 600 front hem underarm"
+  expect length_complaint(both, "lengthen back 0 100\nlengthen arm 100 200") == badly_placed
+  expect length_complaint(both, "lengthen back 0 100\nlengthen {each("arm 99", "back 150")} 200")
+    == "18: another band has the same length, or overlaps this one"
 }

@@ -15,7 +15,7 @@ pub data Sample { outlines: Text, rules: Text, client: Text }
 
 pub const base_girths = "bust 880\nwaist 700\nhips 940\n"
 
-const heading = """
+pub const size_chart = """
   sizes 8 10 12 14
   base 12
   bust 800 840 880 930
@@ -26,7 +26,7 @@ const heading = """
 
 // One piece, with enough points to fill several vectors and leave any number over.
 pub fn any_piece(edit rng: Rng, scale: Scale) -> Sample {
-  var outlines = "piece p\n", rules = heading + "piece p\n"
+  var outlines = "piece p\n", rules = size_chart + "piece p\n"
   count = 3 + rng.below(120)
   sure_landmark = rng.below(count)
   for at in 0..count {
@@ -42,9 +42,27 @@ pub fn any_piece(edit rng: Rng, scale: Scale) -> Sample {
   }
 
   rules += any_levels(edit rng, scale)
-  client = "bust {any_girth(edit rng, 800)}\nwaist {any_girth(edit rng, 620)}\n"
+  Sample { outlines, rules, client: any_girths(edit rng) }
+}
+
+// Adds a band to the piece, for a length that's measured on a second piece.
+pub fn with_length(edit rng: Rng, scale: Scale, sample: Sample) -> Sample {
+  height = scale.reach.div(2, :up)
+  fixed = scale.origin + within(edit rng, height)
+  moving = if rng.below(2) == 0 { fixed + height } else { fixed - height }
+  measured = within(edit rng, min(height - 0.001, 4999)) + 5000
+  Sample {
+    outlines: sample.outlines + "piece gauge\n0 0 landmark low\n10 0\n0 100000 notch high\n",
+    rules: sample.rules.replace("piece p", "length drop 5000 gauge high low\npiece p")
+      + "lengthen drop {fixed} {moving}\n"
+      + "piece gauge\nlevel bust 0\nmove low 0,0 0,0 0,0 0,0\nlengthen drop 0 100000\n",
+    client: sample.client + "drop {measured}\n",
+  }
+}
+
+pub fn any_girths(edit rng: Rng) -> Text {
+  "bust {any_girth(edit rng, 800)}\nwaist {any_girth(edit rng, 620)}\n"
     + "hips {any_girth(edit rng, 860)}\n"
-  Sample { outlines, rules, client }
 }
 
 fn any_move(edit rng: Rng, scale: Scale) -> Text {

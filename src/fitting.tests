@@ -1,0 +1,107 @@
+import random
+import ./model { Model }
+import ./samples { Sample, Scale }
+
+const panel = """
+  piece panel
+  0 -1000 landmark hem
+  300 -1000
+  200 -600 notch knee
+  150 0 landmark waist
+  160 100 notch rib
+  170 400 landmark shoulder
+  0 400
+  """
+
+const panel_rules = samples.size_chart + """
+  length bodice 410 panel waist shoulder
+  length skirt 1050 panel waist hem
+  piece panel
+    level hips -200
+    level waist 0
+    level bust 200
+    move hem 0,10 0,5 0,0 0,-5
+    move waist -20,0 -10,0 0,0 10,0
+    move shoulder -10,-12 -5,-6 0,0 5,6
+    lengthen bodice 50 150
+    lengthen skirt -400 -800
+  """
+
+fn fit_sample(sample: Sample) -> Fitting {
+  pieces = outlines.read(sample.outlines)
+  rules = Rules.read(sample.rules, pieces)
+  fit(pieces, rules, Client.read(sample.client, rules))
+}
+
+fn fit_panel(client: Str) -> Fitting {
+  fit_sample(Sample { outlines: panel, rules: panel_rules, client })
+}
+
+test "length goes into its band, and the waist stays where it is" {
+  fitting = fit_panel(samples.base_girths + "bodice 390\nskirt 1130")
+  expect fitting.extras == [-20, 80]
+  expect fitting.shapes[0].ys == [-1_080_000, -1_080_000, -640_000, 0, 90_000, 380_000, 380_000]
+  expect fitting.shapes[0].xs == outlines.read(panel)[0].points.xs
+}
+
+test "length that the larger size already gives isn't added again" {
+  expect fit_panel("bust 930\nwaist 700\nhips 900\nbodice 420\nskirt 1050").extras == [4, 5]
+}
+
+test "a length that the client doesn't give is left as the sizes make it" {
+  fitting = fit_panel("bust 930\nwaist 700\nhips 940")
+  expect fitting.extras == [0, 0] and fitting.shapes[0].ys[5] == 406_000
+}
+
+test "a band can't lose its whole height" {
+  expect fit_panel(samples.base_girths + "bodice 310.001").extras[0] == -99.999
+  expect fit_panel(samples.base_girths + "bodice 310") fails Misfit {
+    piece: "panel",
+    message: "100 mm can't come out of a 100 mm band",
+  }
+}
+
+test "lengths that would overflow a point are refused" {
+  var sample = Sample {
+    outlines: "piece tall\n0 0 notch m0\n",
+    rules: samples.size_chart,
+    client: samples.base_girths,
+  }
+
+  var grade = "piece tall\nlevel bust 0\nmove m0 0,0 0,0 0,0 0,0\n"
+  for i in 1..=11 {
+    sample.outlines += "{i % 2} {i * 10} notch m{i}\n"
+    sample.rules += "length l{i} 10 tall m{i - 1} m{i}\n"
+    sample.client += "l{i} 10000\n"
+    grade += "lengthen l{i} {i * 10 - 10} {i * 10}\n"
+  }
+
+  sample.rules += grade
+  expect fit_sample(sample) fails Misfit {
+    piece: "tall",
+    message: "its length would change by more than 100 m",
+  }
+}
+
+test "whatever her sizes, the pattern changes by what her lengths differ from the base" (
+  seed: u32,
+) {
+  var rng = random.new(seed)
+  (bodice, skirt) = (samples.within(edit rng, 60), samples.within(edit rng, 300))
+  girths = samples.any_girths(edit rng)
+  ys = fit_panel("{girths}bodice {bodice + 410}\nskirt {skirt + 1050}").shapes[0].ys
+  expect Mm.units(ys[5] - ys[3]) == bodice + 400
+  expect Mm.units(ys[3] - ys[0]) == skirt + 1000
+}
+
+test "with lengths too, the vector version agrees with the plain one" (seed: u32, scale: Scale) {
+  var rng = random.new(seed)
+  sample = samples.with_length(edit rng, scale, samples.any_piece(edit rng, scale))
+  pieces = outlines.read(sample.outlines)
+  rules = Rules.read(sample.rules, pieces)
+  bride = Client.read(sample.client, rules)
+  expected = Model { chart: rules.chart, client: bride }.fit(pieces, rules)
+  for index, shape in fit(pieces, rules, bride).shapes {
+    expect model.worst_error(shape, expected[index]) <= model.tolerance
+  }
+}
