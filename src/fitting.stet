@@ -3,6 +3,7 @@ import ./blending
 import ./client { Client }
 import ./lanes { Ramp }
 import ./lengths { Band }
+import ./order
 import ./outlines { Piece, Points }
 import ./rules { Rules }
 import ./units { Coordinate, Mm }
@@ -16,6 +17,33 @@ pub data Fitting {
 pub data Misfit { piece: Text, message: Text }
 
 pub fn fit(pieces: [Piece], rules: Rules, client: Client) -> Fitting {
+  claim if succeeds {
+    result.shapes.size == pieces.size and every i, piece in pieces {
+      order.are_in_order(piece.marks, piece.points, result.shapes[i])
+    }
+  }
+
+  fitting = reshape(pieces, rules, client)
+  for index, piece in pieces { check_order(piece, fitting.shapes[index]) }
+  fitting
+}
+
+fn check_order(piece: Piece, shape: Points) {
+  claim if succeeds { order.are_in_order(piece.marks, piece.points, shape) }
+
+  if order.crossed_marks(piece.marks, piece.points, shape) is some((first, second)) {
+    names = "{piece.marks[first].name} and {piece.marks[second].name}"
+    fail Misfit { piece: piece.name, message: "{names} would meet or pass each other" }
+  }
+
+  if lanes.first_fold(piece.points, shape) is some(at) {
+    (x, y) =
+      (units.brief(Mm.units(piece.points.xs[at])), units.brief(Mm.units(piece.points.ys[at])))
+    fail Misfit { piece: piece.name, message: "its outline would fold back at {x} {y}" }
+  }
+}
+
+fn reshape(pieces: [Piece], rules: Rules, client: Client) -> Fitting {
   var shapes = List.filled_by(pieces.size, index => {
     blending.blend(pieces[index].points, rules.grades[index], client)
   })

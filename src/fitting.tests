@@ -101,7 +101,57 @@ test "with lengths too, the vector version agrees with the plain one" (seed: u32
   rules = Rules.read(sample.rules, pieces)
   bride = Client.read(sample.client, rules)
   expected = Model { chart: rules.chart, client: bride }.fit(pieces, rules)
-  for index, shape in fit(pieces, rules, bride).shapes {
+  for index, shape in reshape(pieces, rules, bride).shapes {
     expect model.worst_error(shape, expected[index]) <= model.tolerance
   }
+}
+
+// Fits a piece to a client of size 14. `moves` has each landmark's name, and its move in that size.
+fn fit_outline(points: Str, moves: [(Str, Str)]) -> Fitting {
+  var rules = samples.size_chart + "piece p\nlevel waist 0\n"
+  for (name, move) in moves { rules += "move {name} 0,0 0,0 0,0 {move}\n" }
+  fit_sample(Sample {
+    outlines: "piece p\n{points}",
+    rules,
+    client: "bust 930\nwaist 750\nhips 990",
+  })
+}
+
+test "notches may come close, but may not meet or pass" {
+  edge = "0 0 landmark corner\n40 0 notch a\n50 0 notch b\n100 0\n0 100"
+  expect fit_outline(edge, [("corner", "0,0"), ("a", "9.999,0"), ("b", "0,0")]) succeeds
+  expect fit_outline(edge, [
+    ("corner", "0,0"),
+    ("a", each("10,0", "11,0")),
+    ("b", "0,0"),
+  ]) fails Misfit { piece: "p", message: "a and b would meet or pass each other" }
+}
+
+test "the legs of a dart may not cross" {
+  dart = "0 0\n40 0 notch left\n45 100 landmark tip\n50 0 notch right\n100 0\n50 300"
+  expect fit_outline(dart, [("left", "6,0"), ("tip", "0,0"), ("right", "-6,0")]) fails Misfit {
+    piece: "p",
+    message: "left and right would meet or pass each other",
+  }
+}
+
+test "an edge may not fold back between its marks" {
+  hook = "0 0 landmark a\n10 0\n10 20 landmark b\n-100 20"
+  expect fit_outline(hook, [("a", "0,0"), ("b", "-40,0")]) fails Misfit {
+    piece: "p",
+    message: "its outline would fold back at 0 0",
+  }
+}
+
+test "a point that was traced twice isn't a fold, and a closed outline stays closed" {
+  closed = "0 0 landmark a\n70 0 landmark b\n70 0\n30 90\n0 0 notch end"
+  shape = fit_outline(closed, [("a", "-3.333,7"), ("b", "9,1")]).shapes[0]
+  expect (shape.xs[4], shape.ys[4]) == (-3333, 7000) and (shape.xs[0], shape.ys[0]) == (-3333, 7000)
+}
+
+test "a client of the base size is never refused, and nothing moves" (seed: u32, scale: Scale) {
+  var rng = random.new(seed)
+  sample = samples.with_length(edit rng, scale, samples.any_piece(edit rng, scale))
+  fitting = fit_sample(Sample { ..sample, client: samples.base_girths + "drop 5000" })
+  expect fitting.shapes == outlines.read(sample.outlines).map(piece => piece.points)
 }

@@ -81,6 +81,26 @@ pub simd fn stretch(ramp: Ramp, move: F32, traced_ys: [i32], edit ys: [i32]) {
   for i in 0..ys.size { ys[i] +%= nearest(move * ramp.share(traced_ys[i])) }
 }
 
+// The dot product of the way from one point to another, as it was traced and as it is in `shape`.
+// It's negative if that way has turned back.
+inline fn agreement(traced: Points, shape: Points, from: Size, to: Size) -> F32 {
+  F32(traced.xs[to] -% traced.xs[from]) * F32(shape.xs[to] -% shape.xs[from])
+    + F32(traced.ys[to] -% traced.ys[from]) * F32(shape.ys[to] -% shape.ys[from])
+}
+
+// Returns the first point whose step to the next has turned back.
+pub simd fn first_fold(traced: Points, shape: Points) -> Size? {
+  require traced.xs.size > 0, traced.ys.size == traced.xs.size
+  require shape.xs.size == traced.xs.size, shape.ys.size == traced.xs.size
+
+  last = traced.xs.size - 1
+  for i in 0..last {
+    if agreement(traced, shape, i, i + 1) < 0.0 { return i }
+  }
+
+  if agreement(traced, shape, last, 0) < 0.0 { last } else { none }
+}
+
 // A point starts within 100 m of the origin, and moves by at most 1 m for size and 100 m for
 // length, which is far inside 32 bits. So nothing here clamps or wraps. Those forms are only used
 // because they need no test in each lane.
