@@ -7,9 +7,11 @@ import ./fitting
 import ./outlines
 import ./report
 import ./rules { Rules }
+import ./seams
 import ./statements { Mistake }
 
-// Reshapes a gown's pattern pieces for a client whose bust, waist and hips are different sizes.
+// Reshapes a gown's pattern pieces for a client whose bust, waist and hips are different sizes,
+// and compares the edges that get sewn together. Exits with 1 if a seam is flagged.
 data Options {
   outlines: cli.File,  // the traced pattern pieces, in the base size
   rules: cli.File,     // the size chart, and how the pieces change between sizes
@@ -48,7 +50,8 @@ fn read_input(file: cli.File, out: cli.File) -> List<u8> {
   }
 }
 
-fn run(options: Options) {
+// Returns whether any seam is flagged.
+fn run(options: Options) -> Bool {
   traced = read_input(options.outlines, options.out)
   pieces = outlines.read(traced) catch e { fail mistake_in(options.outlines, e) }
   rules = Rules.read(read_input(options.rules, options.out), pieces) catch Mistake(e) {
@@ -63,19 +66,23 @@ fn run(options: Options) {
     fail Failure { trouble: :misfit, message: "{e.piece} can't be made to fit: {e.message}" }
   }
 
+  comparisons = seams.compare(rules.seams, pieces, fitted.shapes)
+  sizes = report.measurements(rules, client, fitted.extras)
   {
     io.save(options.out.path(), outlines.rewrite(traced, pieces, fitted.shapes))
-    io.write_stdout(report.measurements(rules, client, fitted.extras))
+    io.write_stdout("{sizes}\n{report.seam_table(comparisons)}")
   } catch e {
     fail Failure { trouble: :lost_output, message: e.unquoted() }
   }
+
+  comparisons.any(seam => seam.is_flagged)
 }
 
 fn main() -> u8 {
   options = cli.read<Options>("gown-blend") catch e { return cli.report(e) }
-  run(options) catch e {
+  has_flags = run(options) catch e {
     return io.report(e.trouble.exit_code, "gown-blend: {system.unquoted_line(e.message)}")
   }
 
-  0
+  if has_flags { 1 } else { 0 }
 }

@@ -29,6 +29,11 @@ const grading = """
     move underarm    -10,-4 0,0 10,4
     move centre-bust 0,-4   0,0 0,4
     lengthen torso 50 150
+
+  seam side
+    sew front side-hip underarm
+    onto front centre-bust centre-hip
+    allowance 20
   """
 
 const base_client = "bust 880\nwaist 700\nhips 940\ntorso 420"
@@ -56,6 +61,11 @@ test "a bride of three sizes" with scenarios {
       waist  670 mm  25% of the way from size 10 to 12
       hips   960 mm  50% of the way from size 12 to 14
       torso       -  not given, so left as the sizes make it
+
+      seam      sew     onto  difference  as traced  allowance
+      side  419.025  404.000      15.025      8.393         20  ok
+
+      0 of 1 seam flagged.
 
       """
     expect run_command(blend) == CommandResult { stdout: printed }
@@ -136,5 +146,17 @@ test "a client whom the pattern can't fit is refused, and nothing is written" wi
     expect run_command(blend)
       == refusal(3, "front can't be made to fit: 120 mm can't come out of a 100 mm band")
     expect read_file("new") == "earlier"
+  })
+}
+
+test "a flagged seam gives exit code 1, and the outlines are still written" with scenarios {
+  with_tool(() => {
+    write_file("rules", grading.replace("allowance 20", "allowance 15"))
+    outcome = run_command(blend)
+    expect outcome.exit_code == 1 and outcome.stderr == ""
+    expect outcome.stdout.ends_with(
+      "15.025      8.393         15  FLAGGED\n\n1 of 1 seam flagged.\n"
+    )
+    expect read_file("new")?.contains("255.000 -200.000") == true
   })
 }

@@ -3,6 +3,7 @@ import unicode
 import ./chart { Girth, Position }
 import ./client { Client }
 import ./rules { Rules }
+import ./seams { Comparison }
 import ./units { Mm }
 
 // How each of the client's measurements was met. `extras` has what was added to each length.
@@ -47,3 +48,26 @@ fn describe(position: Position, names: [Text]) -> Text {
     }
   }
 }
+
+// A row for each seam, and then how many are flagged.
+pub fn seam_table(comparisons: [Comparison]) -> Text {
+  if comparisons.is_empty() { return "The rules list no seams, so none were compared.\n" }
+  var rows: List<List<Text>> = [["seam", "sew", "onto", "difference", "as traced", "allowance"]]
+  for seam in comparisons {
+    rows.push([
+      seam.name,
+      "{seam.sewn}",
+      "{seam.onto}",
+      "{seam.sewn - seam.onto}",
+      "{seam.traced_difference}",
+      units.brief(seam.allowance),
+      if seam.is_flagged { "FLAGGED" } else { "ok" },
+    ])
+  }
+
+  flagged = comparisons.count(seam => seam.is_flagged)
+  unicode.format_table(rows, [:left, :right, :right, :right, :right, :right])
+    + "\n{flagged} of {comparisons.size.with_noun("seam", "seams")} flagged.\n"
+}
+
+expect seam_table([]) == "The rules list no seams, so none were compared.\n"

@@ -3,28 +3,39 @@ import ./chart { Chart }
 import ./grade { Grade }
 import ./lengths { Length }
 import ./outlines { Piece }
+import ./seams { Seam }
 import ./statements { Block, Mistake }
 
 pub data Rules {
   chart: Chart,
   lengths: List<Length>,
   grades: List<Grade>,  // There's one for each piece, in the order of the outlines file.
+  seams: List<Seam>,
 }
 
 pub fn Rules.read(text: [u8], pieces: [Piece]) -> Rules {
-  (heading, blocks) = statements.split_blocks(statements.read_all(text), ["piece"])
-  statements.allow_only(heading, ["sizes", "base", "bust", "waist", "hips", "length"])
+  (heading, blocks) = statements.split_blocks(statements.read_all(text), ["piece", "seam"])
+  statements.allow_only(heading, ["sizes", "base", "bust", "waist", "hips", "length", "allowance"])
   size_chart = Chart.read(heading)
   length_lines = statements.all_of(heading, "length")
   known = lengths.read_lengths(length_lines, pieces)
-  grades = read_grades(blocks, pieces, size_chart, known)
+  grades = read_grades(titled(blocks, "piece"), pieces, size_chart, known)
   for index, length in known {
     if not length.owns_its_span(index, pieces[length.piece].points, grades[length.piece].bands) {
       fail length_lines[index].mistake("its marks need its own band between them, and no other")
     }
   }
 
-  Rules { chart: size_chart, lengths: known, grades }
+  Rules {
+    chart: size_chart,
+    lengths: known,
+    grades,
+    seams: seams.read_seams(titled(blocks, "seam"), heading, pieces),
+  }
+}
+
+fn titled(blocks: [Block], keyword: Str) -> List<Block> {
+  blocks.filter(block => block.title.keyword == keyword)
 }
 
 fn read_grades(

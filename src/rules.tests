@@ -53,7 +53,7 @@ fn complaint(right: Str, wrong: Str) -> Text {
 }
 
 test complaint {
-  "sizes", "size"                => "1: `size` isn't one of: sizes, base, bust, waist, hips, length"
+  "sizes", "size"                => "1: `size` isn't one of: sizes, base, bust, waist, hips, length, allowance"
   "S   M", "M M"                 => "1: a size is listed twice"
   "base  M", ""                  => "0: `base` is missing"
   "base  M", "base"              => "2: expected `base SIZE`"

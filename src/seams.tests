@@ -1,0 +1,95 @@
+import random
+import ./model
+import ./samples { Scale }
+
+const traced = """
+  piece a
+  0 0 landmark origin
+  30 0 notch corner
+  30 40 landmark top
+  piece b
+  0 0 landmark start
+  50 0 landmark end
+  0 10
+  """
+
+// Compares the long side of a with b's first edge, once that edge is `length` long.
+fn compare_with(length: Mm, allowance: Allowance) -> Comparison {
+  pieces = outlines.read(traced)
+  var shapes = pieces.map(piece => piece.points)
+  shapes[1].xs[1] = i32(length.units)
+  (sewn, onto) = (Edge { piece: 0, from: 2, to: 0 }, Edge { piece: 1, from: 0, to: 1 })
+  compare([Seam { name: "side", sewn: [sewn], onto: [onto], allowance }], pieces, shapes)[0]
+}
+
+fn is_flagged(length: Mm, allowance: Allowance) -> Bool {
+  compare_with(length, allowance).is_flagged
+}
+
+test is_flagged {
+  53, 3     => false
+  53.001, 3 => true
+  47, 3     => false
+  46.999, 3 => true
+  50, 0     => false
+  50.001, 0 => true
+}
+
+expect compare_with(56, 3) == Comparison {
+  name: "side",
+  sewn: 50,
+  onto: 56,
+  traced_difference: 0,
+  allowance: 3,
+  is_flagged: true,
+}
+
+test "an edge is as long as the plain version says" (seed: u32, scale: Scale) {
+  var rng = random.new(seed)
+  points = outlines.read(samples.any_piece(edit rng, scale).outlines)[0].points
+  edge = Edge { piece: 0, from: rng.below(points.count()), to: rng.below(points.count()) }
+  expected = model.walk(model.in_millimetres(points), edge.from, edge.to)
+  expect (edge.length_on(points) / 1000.0 - expected).abs() <= 1e-6
+}
+
+fn read_text(text: Str) -> List<Seam> {
+  (heading, blocks) = statements.split_blocks(statements.read_all(text), ["seam"])
+  read_seams(blocks, heading, outlines.read(traced))
+}
+
+const two_seams = """
+  allowance 3
+  seam side
+    sew a top origin
+    onto b start end
+  seam cap
+    sew a origin corner
+    sew a corner top
+    onto b start end
+    allowance 20
+  """
+
+test "a side's edges are added up, and a seam may have its own allowance" {
+  pieces = outlines.read(traced)
+  rows = compare(read_text(two_seams), pieces, pieces.map(piece => piece.points))
+  expect rows.map(row => (row.sewn, row.onto, row.traced_difference)) == [(50, 50, 0), (70, 50, 20)]
+  expect rows.map(row => (Mm(row.allowance), row.is_flagged)) == [(3, false), (20, false)]
+}
+
+// What's wrong with those seams, once `right` is replaced by `wrong`.
+fn complaint(right: Str, wrong: Str) -> Text {
+  _ = read_text(two_seams.replace(right, wrong)) catch e { return "{e.line else 0}: {e.message}" }
+  "accepted"
+}
+
+test complaint {
+  "allowance 3", ""              => "2: this seam needs an `allowance`, here or with the sizes"
+  "allowance 3", "allowance -1"  => "1: an allowance can't be negative"
+  "allowance 20", "ease 20"      => "9: `ease` isn't one of: sew, onto, allowance"
+  "seam cap", "seam side"        => "5: there's already a seam named side"
+  "sew a top origin", ""         => "2: this seam needs `sew PIECE MARK MARK`"
+  "a top origin", "a top"        => "3: expected `sew PIECE MARK MARK`"
+  "a top origin", "a top top"    => "3: an edge needs two different marks"
+  "a top origin", "a top end"    => "3: a has no mark named end"
+  "a top origin", "c top origin" => "3: there's no piece named c"
+}
