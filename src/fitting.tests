@@ -155,3 +155,42 @@ test "a client of the base size is never refused, and nothing moves" (seed: u32,
   fitting = fit_sample(Sample { ..sample, client: samples.base_girths + "drop 5000" })
   expect fitting.shapes == outlines.read(sample.outlines).map(piece => piece.points)
 }
+
+const gown: [u8] = embed "../example/gown.outlines"
+const gown_rules: [u8] = embed "../example/gown.rules"
+const example_bride: [u8] = embed "../example/bride.measurements"
+const expected_outlines: [u8] = embed "../test/expected/bride.outlines"
+
+test "the outlines that the scripts expect agree with the plain version" {
+  pieces = outlines.read(gown)
+  rules = Rules.read(gown_rules, pieces)
+  plain = Model { chart: rules.chart, client: Client.read(example_bride, rules) }.fit(pieces, rules)
+  for index, piece in outlines.read(expected_outlines) {
+    expect model.worst_error(piece.points, plain[index]) <= model.tolerance
+    expect piece.marks == pieces[index].marks
+  }
+}
+
+test "any three sizes fit the example gown, and it goes around her as the base size does" {
+  pieces = outlines.read(gown)
+  rules = Rules.read(gown_rules, pieces)
+  (bust, waist, hips) = (each(800, 901, 1020), each(620, 733, 840), each(860, 1080))
+  shapes = fit(pieces, rules, Client.read("bust {bust}\nwaist {waist}\nhips {hips}", rules)).shapes
+
+  // The bodices and then the skirts come first, and each is half of a front or a back.
+  expect growth(pieces[..2], shapes[..2], "underarm") == Mm(bust - 880)
+  expect growth(pieces[..2], shapes[..2], "side-waist") == Mm(waist - 700)
+  expect growth(pieces[2..4], shapes[2..4], "side-waist") == Mm(waist - 700)
+  expect growth(pieces[2..4], shapes[2..4], "side-hip") == Mm(hips - 940)
+}
+
+// How much further it is around the body, through the mark of this name on each half piece.
+fn growth(pieces: [Piece], shapes: [Points], name: Str) -> Mm {
+  var total = Mm(0)
+  for index, piece in pieces {
+    mark = piece.marks.first_where(mark => mark.name == name) else panic("each has that mark")
+    total += Mm.units(shapes[index].xs[mark.at] - piece.points.xs[mark.at]) * 2
+  }
+
+  total
+}

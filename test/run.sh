@@ -1,10 +1,21 @@
 #!/bin/sh
-# Tries the built program, $PROGRAM, in an empty folder.
+# Runs the built program, $PROGRAM, on the example gown.
 set -eu
+here=$(dirname "$0")
+example=$here/../example
 
-printf 'piece gusset\n0 0 landmark tip\n10 0\n0 10\n' > traced
-printf 'sizes 12\nbase 12\nbust 880\nwaist 700\nhips 940\n' > rules
-printf 'piece gusset\nlevel bust 0\nmove tip 0,0\n' >> rules
-printf 'bust 880\nwaist 700\nhips 940\n' > client
-"$PROGRAM" traced rules client -o new
-cmp traced new
+# Blends the gown for a client, and checks the exit code.
+blend() {
+  code=0
+  "$PROGRAM" "$example/gown.outlines" "$example/gown.rules" "$1" -o new > table || code=$?
+  [ "$code" = "$2" ] || { echo "$1: expected exit code $2, but got $code"; exit 1; }
+}
+
+blend "$example/base.measurements" 0
+cmp "$example/gown.outlines" new
+
+blend "$example/bride.measurements" 1
+diff "$here/expected/bride.outlines" new
+diff "$here/expected/bride.table" table
+
+blend missing 2
