@@ -28,34 +28,6 @@ simd fn step_lengths(xs: [i32], ys: [i32], edit lengths: [F64]) {
   for i in 0..lengths.size { lengths[i] = step_length(xs, ys, i, i + 1) }
 }
 
-// The length of the outline from one point onward to another, past its end if need be.
-pub fn length_between(points: Points, from: Size, to: Size) -> F64 {
-  (xs, ys) = (points.xs[..], points.ys[..])
-  if from <= to { return run_length(xs[from..to + 1], ys[from..to + 1]) }
-  run_length(xs[from..], ys[from..])
-    + step_length(xs, ys, xs.size - 1, 0)
-    + run_length(xs[..to + 1], ys[..to + 1])
-}
-
-// Each lane keeps its own total, so that no addition has to wait for the one before.
-simd fn run_length(xs: [i32], ys: [i32]) -> F64 {
-  require ys.size == xs.size
-
-  var totals = [0.0; 8], at: Size = 0
-  while at + 8 < xs.size {
-    for lane in 0..8 {
-      totals[lane] += step_length(xs, ys, at + lane, at + lane + 1)
-    }
-
-    at += 8
-  }
-
-  var total = 0.0
-  for lane in 0..8 { total += totals[lane] }
-  for i in at + 1..xs.size { total += step_length(xs, ys, i - 1, i) }
-  total
-}
-
 // A share that goes from 0 at one height to 1 at another, and is level beyond them.
 pub type Ramp { start: i32, height: F32 }
 

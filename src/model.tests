@@ -33,7 +33,7 @@ fn mix(a: Point, b: Point, share: F64) -> Point {
 }
 
 // The length of the outline from one point onward to another. From a point to itself, it's 0.
-pub fn walk(points: [Point], from: Int, to: Int) -> F64 {
+fn walk(points: [Point], from: Int, to: Int) -> F64 {
   var length = 0.0, at = from
   while at != to {
     next = (at + 1) % points.size
@@ -42,6 +42,17 @@ pub fn walk(points: [Point], from: Int, to: Int) -> F64 {
   }
 
   length
+}
+
+// The same, but passing over any point that's within a millimetre of the last one that was used.
+pub fn tape(points: [Point], from: Int, to: Int) -> F64 {
+  var used = List.filled(1, points[from])
+  for step in 1..(to - from).floor_mod(points.size) {
+    (point, last) = (points[(from + step) % points.size], used[used.size - 1])
+    if (point.x - last.x).hypot(point.y - last.y) >= 1.0 { used.push(point) }
+  }
+
+  walk(used + [points[to]], 0, used.size)
 }
 
 pub data Model { chart: Chart, client: Client }

@@ -1,5 +1,4 @@
 // Edges that get sewn together, and whether they still meet.
-import ./lanes
 import ./outlines { Piece, Points }
 import ./statements { Block, Statement }
 import ./units { Mm }
@@ -54,7 +53,24 @@ fn side_length(edges: [Edge], length_of: fn(Edge) -> F64) -> Mm {
   Mm.units(micrometres.round().to_int() else panic("a seam is shorter than 9 billion km"))
 }
 
-fn Edge.length_on(self, points: Points) -> F64 { lanes.length_between(points, @from, @to) }
+// A dense tracing zigzags by its last digit, and adding up every step would count that as length.
+// So an edge is measured as a tape would lie, in strides of at least this many micrometres.
+const least_stride = 1000.0
+
+fn Edge.length_on(self, points: Points) -> F64 {
+  var length = 0.0, at = @from, x = F64(points.xs[@from]), y = F64(points.ys[@from])
+  while at != @to {
+    at = if at + 1 == points.count() { 0 } else { at + 1 }
+    (dx, dy) = (F64(points.xs[at]) - x, F64(points.ys[at]) - y)
+    squared = dx * dx + dy * dy
+    if squared >= least_stride * least_stride or at == @to {
+      length += squared.sqrt()
+      (x, y) = (x + dx, y + dy)
+    }
+  }
+
+  length
+}
 
 pub fn read_seams(blocks: [Block], heading: [Statement], pieces: [Piece]) -> List<Seam> {
   usual = read_allowance(heading)

@@ -25,6 +25,10 @@ code=0
 "$PROGRAM" dense "$example/gown.rules" "$example/bride.measurements" -o new > table || code=$?
 [ "$code" = 1 ]
 [ "$(awk '/FLAGGED/ { print $1 }' table)" = armhole ]
+paste table "$here/expected/bride.table" | awk '
+  /ok|FLAGGED/ && (($2 - $9) ^ 2 > 0.1 ^ 2 || ($3 - $10) ^ 2 > 0.1 ^ 2) { print "differs:", $0; bad = 1 }
+  END { exit bad }
+'
 [ "$(wc -l < new)" = "$(wc -l < dense)" ]
 
 awk '/# original/ { print $1, $2 }' new > actual
