@@ -1,6 +1,6 @@
 // The outlines file, which has the traced points of each pattern piece.
+import ./digits
 import ./statements { Mistake, Statement }
-import ./units { Mm }
 
 // An outline, in micrometres. The last point is joined to the first. Each axis has its own list, so
 // that a vector can load several points at once.
@@ -51,6 +51,7 @@ pub fn read(text: [u8]) -> List<Piece> {
     }
 
     start = end + 1
+    if edit pieces.last() is some(piece) { line += piece.add_plain_points(text, edit start) }
   }
 
   if pieces.is_empty() { fail Mistake { line: none, message: "there are no pieces" } }
@@ -73,6 +74,37 @@ fn new_piece(statement: Statement, earlier: [Piece]) -> Piece {
 const point_form = "X Y [landmark NAME | notch NAME]"
 const blank = ascii_set_where(c => c.is_space())
 
+// Nearly every line is just two plain numbers. This reads a run of those, moves `start` to the
+// first line that needs the general reader, and returns how many it read.
+fn Piece.add_plain_points(edit self, text: [u8], edit start: Size) -> Size {
+  before = @points.count()
+  loop {
+    x_start = after_spaces(text, start)
+    (x, x_end) = digits.scan(text, x_start) else break
+    y_start = after_spaces(text, x_end)
+    if y_start == x_end { break }
+    (y, y_end) = digits.scan(text, y_start) else break
+    line_end = after_spaces(text, y_end)
+    if text.get(line_end) != '\n' { break }
+    @push(x, y, Place { start: x_start, end: y_end })
+    start = line_end + 1
+  }
+
+  @points.count() - before
+}
+
+inline fn after_spaces(text: [u8], from: Size) -> Size {
+  var at = from
+  while at < text.size and text[at] is ' ' | '\t' | '\r' { at += 1 }
+  at
+}
+
+inline fn Piece.push(edit self, x: i32, y: i32, place: Place) {
+  @points.xs.push(x)
+  @points.ys.push(y)
+  @places.push(place)
+}
+
 fn Piece.add_point(edit self, statement: Statement, text: [u8], line_start: Size) {
   x_word = statement.keyword
   y_word = statement.words.first() else fail statement.expected(point_form)
@@ -88,9 +120,8 @@ fn Piece.add_point(edit self, statement: Statement, text: [u8], line_start: Size
   }
 
   start = text.skip(line_start, blank)
-  @places.push(Place { start, end: text.skip(start + x_word.size, blank) + y_word.size })
-  @points.xs.push(i32(x.units))
-  @points.ys.push(i32(y.units))
+  end = text.skip(start + x_word.size, blank) + y_word.size
+  @push(i32(x.units), i32(y.units), Place { start, end })
 }
 
 // Returns the file that `pieces` were read from, with each piece's points replaced by its shape in
@@ -105,7 +136,9 @@ pub fn rewrite(text: [u8], pieces: [Piece], shapes: [Points]) -> List<u8> {
     for at, place in piece.places {
       if shape.xs[at] == piece.points.xs[at] and shape.ys[at] == piece.points.ys[at] { continue }
       out.extend(text[copied..place.start])
-      out.extend("{Mm.units(shape.xs[at])} {Mm.units(shape.ys[at])}")
+      digits.append(edit out, shape.xs[at])
+      out.push(' ')
+      digits.append(edit out, shape.ys[at])
       copied = place.end
     }
   }

@@ -51,3 +51,29 @@ test complaint {
 }
 
 expect complaint([0xff]) == "1: this isn't UTF-8 text"
+
+table Fragment    | text: Str {
+  whole           | "12"
+  fraction        | ".3456"
+  minus           | "-"
+  exponent        | "e1"
+  space           | " "
+  tab             | "\t"
+  carriage_return | "\r"
+  point           | "7 -8.5"
+  mark            | " notch n"
+}
+
+test "the quick reader takes a line as the general one does" {
+  line =
+    [each(Fragment.all), each(Fragment.all), each(Fragment.all)].map(part => part.text).join("")
+  (before, after) = ("piece a\n1 1\n2 2\n3 3\n", "\n# This keeps the line away from the end.")
+
+  // A comment sends a line to the general reader.
+  (quick, general) = (before + line + after, before + line + "#" + after)
+  expect complaint(quick) == complaint(general)
+  if complaint(quick) == "accepted" { expect read(quick) == read(general) }
+}
+
+expect complaint("piece a\n" + "10.5 20.5\r\n".repeat(50) + "10.5-20.5\n" + "1 1\n".repeat(9))
+  == "52: expected `X Y [landmark NAME | notch NAME]`"

@@ -1,0 +1,57 @@
+// Quick reading and writing of a point's numbers, which is where a dense pattern's time goes.
+// Numbers are in millimetres in the text, and in micrometres here.
+
+const digits = ascii_set("0123456789")
+
+// Reads a plain number such as `-12.5` that starts at `start`, and returns it and where it ends.
+// Returns none for any other form, for 100 m or more, and near the text's end. Those are left to
+// `units.read_mm`, and wherever this has an answer, that one has the same.
+pub inline fn scan(text: [u8], start: Size) -> (i32, Size)? {
+  if start + 16 > text.size { return none }
+  is_negative = text[start] == '-'
+  var at = start + Int(is_negative)
+  whole = values_at(text, at)
+  whole_count = digit_count(whole)
+  if whole_count == 0 or whole_count > 5 { return none }
+  var micrometres = combine(whole <<% (64 - 8 * whole_count)) * 1000
+  at += whole_count
+  if text[at] == '.' {
+    fraction = values_at(text, at + 1)
+    count = digit_count(fraction)
+    if count == 0 { return none }
+
+    // The fourth place is enough to round by, since a tie goes up.
+    four_places = (fraction & ((u64(1) << (8 * min(count, 4))) - 1)) <<% 32
+    micrometres += (combine(four_places) + 5) / 10
+    at = if count < 8 { at + 1 + count } else { text.skip(at + 9, digits) }
+  }
+
+  (i32(if is_negative { -micrometres } else { micrometres }), at)
+}
+
+// Eight bytes of text, the first in the lowest byte, where each digit has become its value.
+inline fn values_at(text: [u8], at: Size) -> u64 { text.load_le64(at) ^ 0x3030_3030_3030_3030 }
+
+// How many bytes are digits before the first that isn't. Adding 0x76 sets the top bit of any from
+// 10 up, and a carry can only spoil the bytes after that one.
+inline fn digit_count(values: u64) -> Int {
+  (((values +% 0x7676_7676_7676_7676) | values) & 0x8080_8080_8080_8080).trailing_zeros() / 8
+}
+
+// The number that eight digits spell. It joins them in pairs, then fours, and then all eight.
+inline fn combine(values: u64) -> Int {
+  pairs = ((values *% (10 * 0x100 + 1)) >> 8) & 0x00ff_00ff_00ff_00ff
+  fours = ((pairs *% (100 * 0x1_0000 + 1)) >> 16) & 0x0000_ffff_0000_ffff
+  Int((fours *% (10_000 * 0x1_0000_0000 + 1)) >> 32)
+}
+
+// ".000" to ".999", each as four bytes.
+const fractions: List<u32> = List.filled_by(1000, n => ".{n.zero_pad(3)}".bytes.load_le32(0))
+
+// Appends a number with three places, as an Mm prints.
+pub inline fn append(edit out: List<u8>, micrometres: i32) {
+  if micrometres < 0 { out.push('-') }
+  size = Int(micrometres).abs()
+  out.extend_number(size / 1000, 10)
+  out.put_le32(fractions[size % 1000])
+}
