@@ -37,6 +37,11 @@ fn part_way(from: Shift, to: Shift, past: units.Measurement, gap: units.Measurem
   // A client between two sizes is never cut larger or smaller than both of them.
   claim min(from, to) <= result <= max(from, to)
 
+  // It's the share `past / gap` of the way, to within a micrometre.
+  claim -gap.units
+    < (result.units - from.units) * gap.units - (to.units - from.units) * past.units
+    < gap.units
+
   from + Mm.units((to - from).units * past.units / gap.units)
 }
 

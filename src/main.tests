@@ -160,3 +160,10 @@ test "a flagged seam gives exit code 1, and the outlines are still written" with
     expect read_file("new")?.contains("255.000 -200.000") == true
   })
 }
+
+test "the command line is checked" with scenarios {
+  with_tool(() => {
+    expect run_command("--help").stdout.starts_with("usage: gown-blend")
+    expect run_command("traced rules client").exit_code == 2
+  })
+}

@@ -129,6 +129,10 @@ fn Piece.add_point(edit self, statement: Statement, text: [u8], line_start: Size
 // and any digits finer than a micrometre stay as they were.
 pub fn rewrite(text: [u8], pieces: [Piece], shapes: [Points]) -> List<u8> {
   require shapes.size == pieces.size
+  require pieces.all(piece => piece.places.all(place => place.end <= text.size))
+
+  // If no point has moved, the file is the original, byte for byte.
+  claim if every i, piece in pieces { shapes[i] == piece.points } { result == text }
 
   var out = List<u8>(), copied: Size = 0
   for index, piece in pieces {

@@ -70,6 +70,8 @@ test complaint {
   "hips -200", "bust -200"       => "11: another level has the same girth or height"
   "hips -200", "hips 250"        => "11: another level has the same girth or height"
   "hips -200", "hips 200"        => "9: the waist has to be between the bust and the hips"
+  "level bust 0", "level bust"   => "7: expected `level bust|waist|hips Y`"
+  "piece cuff", "piece"          => "6: expected `piece NAME`"
   "move corner", "#"             => "6: this piece needs a landmark"
   "move hem", "#"                => "9: the landmark hem has no `move`"
   "move hem", "move underarm"    => "14: this mark already has a `move`"

@@ -96,6 +96,8 @@ test complaint {
   "allowance 3", ""              => "2: this seam needs an `allowance`, here or with the sizes"
   "allowance 3", "allowance -1"  => "1: an allowance can't be negative"
   "allowance 20", "ease 20"      => "9: `ease` isn't one of: sew, onto, allowance"
+  "allowance 20", "allowance"    => "9: expected `allowance MILLIMETRES`"
+  "seam cap", "seam"             => "5: expected `seam NAME`"
   "seam cap", "seam side"        => "5: there's already a seam named side"
   "sew a top origin", ""         => "2: this seam needs `sew PIECE MARK MARK`"
   "a top origin", "a top"        => "3: expected `sew PIECE MARK MARK`"
