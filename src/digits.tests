@@ -39,8 +39,20 @@ test "a plain number is read as the general reader does, whatever byte follows i
   expect scan(concat([word, [next], "9".repeat(16)]), 0) == (i32(expected.units), word.size)
 }
 
-test "a number is written as an Mm prints" (micrometres: i32) {
-  var out = List<u8>()
-  append(edit out, micrometres)
-  expect out.utf8() == Mm.units(micrometres).text()
+fn written(xs: [i32], ys: [i32], newline: Newline) -> Text {
+  var out = copy "before ".bytes
+  append_points(edit out, xs, ys, newline)
+  out.utf8_lossy()
+}
+
+test "a number is written as an Mm prints" (x: i32, y: i32, newline: Newline) {
+  (x_text, y_text) = (Mm.units(x).text(), Mm.units(y).text())
+  expect written([x, y], [y, x], newline)
+    == "before {x_text} {y_text}{newline.text}{y_text} {x_text}"
+}
+
+test "so is one on each side of every change in width" {
+  number = i32((Int(10).pow(each(0..=9)) - each(0, 1)) * each(1, -1))
+  expect written([number], [0], :unix) == "before {Mm.units(number)} 0.000"
+  expect written([0], [number], :unix) == "before 0.000 {Mm.units(number)}"
 }

@@ -101,6 +101,15 @@ pub simd fn first_fold(traced: Points, shape: Points) -> Size? {
   if agreement(traced, shape, last, 0) < 0.0 { last } else { none }
 }
 
+// How many of the points from `first` up to `past` aren't where they were traced.
+pub simd fn count_moved(traced: Points, shape: Points, first: Size, past: Size) -> Int {
+  (old_xs, old_ys) = (traced.xs[first..past], traced.ys[first..past])
+  (xs, ys) = (shape.xs[first..past], shape.ys[first..past])
+  var moved = 0
+  for i in 0..xs.size { moved += Int((xs[i] != old_xs[i]) | (ys[i] != old_ys[i])) }
+  moved
+}
+
 // A point starts within 100 m of the origin, and moves by at most 1 m for size and 100 m for
 // length, which is far inside 32 bits. So nothing here clamps or wraps. Those forms are only used
 // because they need no test in each lane.

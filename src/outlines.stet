@@ -1,5 +1,6 @@
 // The outlines file, which has the traced points of each pattern piece.
-import ./digits
+import ./digits { Newline }
+import ./lanes
 import ./statements { Mistake, Statement }
 
 // An outline, in micrometres. The last point is joined to the first. Each axis has its own list, so
@@ -13,13 +14,14 @@ pub type MarkKind = landmark | notch
 // A point that has a name. `at` is its position in the outline.
 pub data Mark { name: Text, kind: MarkKind, at: Size }
 
-// Where a point's two numbers are in the file.
-pub data Place { start: Size, end: Size }
+// Points that have nothing but a newline between them in the file. `start` is where the first one's
+// numbers start, and `end` is where the last one's end.
+pub data Run { start: Size, end: Size, count: Size = 1, newline: Newline = :unix }
 
 pub data Piece {
   name: Text,
   points: Points = Points {},
-  places: List<Place> = [],
+  runs: List<Run> = [],
   marks: List<Mark> = [],  // These are in the outline's order.
 }
 
@@ -86,7 +88,7 @@ fn Piece.add_plain_points(edit self, text: [u8], edit start: Size) -> Size {
     (y, y_end) = digits.scan(text, y_start) else break
     line_end = after_spaces(text, y_end)
     if text.get(line_end) != '\n' { break }
-    @push(x, y, Place { start: x_start, end: y_end })
+    @push(x, y, text, x_start, y_end)
     start = line_end + 1
   }
 
@@ -99,10 +101,30 @@ inline fn after_spaces(text: [u8], from: Size) -> Size {
   at
 }
 
-inline fn Piece.push(edit self, x: i32, y: i32, place: Place) {
+// A run in which only some points move is written a line at a time, so runs are kept short.
+const usual_run = 256
+
+// Adds a point whose numbers are `text[start..end]`.
+inline fn Piece.push(edit self, x: i32, y: i32, text: [u8], start: Size, end: Size) {
   @points.xs.push(x)
   @points.ys.push(y)
-  @places.push(place)
+  if edit @runs.last() is some(run) and run.count < usual_run {
+    if newline_in(text[run.end..start]) is some(newline)
+        and (run.count == 1 or run.newline == newline) {
+      run = Run { start: run.start, end, count: run.count + 1, newline }
+      return
+    }
+  }
+
+  @runs.push(Run { start, end })
+}
+
+inline fn newline_in(gap: [u8]) -> Newline? {
+  match gap {
+    ['\n'] => :unix
+    ['\r', '\n'] => :windows
+    else => none
+  }
 }
 
 fn Piece.add_point(edit self, statement: Statement, text: [u8], line_start: Size) {
@@ -121,7 +143,7 @@ fn Piece.add_point(edit self, statement: Statement, text: [u8], line_start: Size
 
   start = text.skip(line_start, blank)
   end = text.skip(start + x_word.size, blank) + y_word.size
-  @push(i32(x.units), i32(y.units), Place { start, end })
+  @push(i32(x.units), i32(y.units), text, start, end)
 }
 
 // Returns the file that `pieces` were read from, with each piece's points replaced by its shape in
@@ -129,21 +151,36 @@ fn Piece.add_point(edit self, statement: Statement, text: [u8], line_start: Size
 // and any digits finer than a micrometre stay as they were.
 pub fn rewrite(text: [u8], pieces: [Piece], shapes: [Points]) -> List<u8> {
   require shapes.size == pieces.size
-  require pieces.all(piece => piece.places.all(place => place.end <= text.size))
 
   // If no point has moved, the file is the original, byte for byte.
-  claim if every i, piece in pieces { shapes[i] == piece.points } { result == text }
+  tested claim if every i, piece in pieces { shapes[i] == piece.points } { result == text }
 
   var out = List<u8>(), copied: Size = 0
   for index, piece in pieces {
-    shape = shapes[index]
-    for at, place in piece.places {
-      if shape.xs[at] == piece.points.xs[at] and shape.ys[at] == piece.points.ys[at] { continue }
-      out.extend(text[copied..place.start])
-      digits.append(edit out, shape.xs[at])
-      out.push(' ')
-      digits.append(edit out, shape.ys[at])
-      copied = place.end
+    (traced, shape) = (piece.points, shapes[index])
+    var first: Size = 0
+    for run in piece.runs {
+      past = first + run.count
+      moved = lanes.count_moved(traced, shape, first, past)
+      if moved == run.count {
+        out.extend(text[copied..run.start])
+        digits.append_points(edit out, shape.xs[first..past], shape.ys[first..past], run.newline)
+        copied = run.end
+      } else if moved > 0 {
+        var start = run.start
+        for at in first..past {
+          next = start + text[start..run.end].find_or_end('\n') + 1
+          if shape.xs[at] != traced.xs[at] or shape.ys[at] != traced.ys[at] {
+            out.extend(text[copied..start])
+            digits.append_point(edit out, shape.xs[at], shape.ys[at])
+            copied = if at + 1 == past { run.end } else { next - run.newline.text.size }
+          }
+
+          start = next
+        }
+      }
+
+      first = past
     }
   }
 

@@ -1,3 +1,7 @@
+import random
+import ./plain
+import ./samples
+
 const sample = "\u{feff}# A gusset\r\npiece gusset\r\n  0 0 landmark tip\r\n\r\n"
   + "10.00049\t-2.5  notch side # traced twice\r\n1e1 20"
 
@@ -77,3 +81,14 @@ test "the quick reader takes a line as the general one does" {
 
 expect complaint("piece a\n" + "10.5 20.5\r\n".repeat(50) + "10.5-20.5\n" + "1 1\n".repeat(9))
   == "52: expected `X Y [landmark NAME | notch NAME]`"
+
+test "a file is read and rewritten as the plain version does" (seed: u32) {
+  var rng = random.new(seed)
+  text = samples.any_outlines(edit rng)
+  (pieces, expected) = (read(text), plain.read(text))
+  expect pieces.map(piece => (piece.name, piece.points, piece.marks))
+    == expected.map(piece => (piece.name, piece.points, piece.marks))
+
+  shapes = pieces.map(piece => samples.with_some_moved(edit rng, piece.points))
+  expect rewrite(text, pieces, shapes) == plain.rewrite(text, expected, shapes)
+}

@@ -1,5 +1,6 @@
 // Makes the text of random input files, from a small pattern's size up to every limit.
 import random { Rng }
+import ./outlines { Points }
 import ./units { Mm }
 
 pub table Scale | reach: Mm | most_move: Mm | origin: Mm {
@@ -26,23 +27,23 @@ pub const size_chart = """
 
 // One piece, with enough points to fill several vectors and leave any number over.
 pub fn any_piece(edit rng: Rng, scale: Scale) -> Sample {
-  var outlines = "piece p\n", rules = size_chart + "piece p\n"
+  var traced = "piece p\n", rules = size_chart + "piece p\n"
   count = 3 + rng.below(120)
   sure_landmark = rng.below(count)
   for at in 0..count {
     x = scale.origin + within(edit rng, scale.reach)
     y = scale.origin + within(edit rng, scale.reach)
     if at == sure_landmark or rng.below(40) == 0 {
-      outlines += "{x} {y} landmark m{at}\n"
+      traced += "{x} {y} landmark m{at}\n"
       moves = List.filled_by(4, size => if size == 2 { "0,0" } else { any_move(edit rng, scale) })
       rules += "move m{at} {moves.join(" ")}\n"
     } else {
-      outlines += if rng.below(10) == 0 { "{x} {y} notch m{at}\n" } else { "{x} {y}\n" }
+      traced += if rng.below(10) == 0 { "{x} {y} notch m{at}\n" } else { "{x} {y}\n" }
     }
   }
 
   rules += any_levels(edit rng, scale)
-  Sample { outlines, rules, client: any_girths(edit rng) }
+  Sample { outlines: traced, rules, client: any_girths(edit rng) }
 }
 
 // Adds a band to the piece, for a length that's measured on a second piece.
@@ -84,4 +85,57 @@ fn any_levels(edit rng: Rng, scale: Scale) -> Text {
 
 fn any_girth(edit rng: Rng, smallest: Mm) -> Mm {
   smallest + Mm.units(if rng.below(3) == 0 { 40_000 * rng.below(3) } else { rng.below(130_001) })
+}
+
+// An outlines file whose pieces are each written in some tracing program's style, with the odd line
+// in another.
+pub fn any_outlines(edit rng: Rng) -> Text {
+  var text: Text = pick(edit rng, ["", "\u{feff}", "# a piece of paper\n\n"])
+  for piece in 0..1 + rng.below(3) {
+    text += pick(edit rng, ["piece p{piece}\n", " \tpiece  p{piece} # next\r\n"])
+    (usual, oddness) = (any_style(edit rng), 1 + rng.below(300))
+    for at in 0..3 + rng.below(if rng.below(2) == 0 { 40 } else { 700 }) {
+      style = if rng.below(oddness) == 0 { any_style(edit rng) } else { usual }
+      (x, y) = (any_number(edit rng, style), any_number(edit rng, style))
+      mark = if rng.below(oddness) == 0 { " notch m{at}" } else { "" }
+      text += "{style.indent}{x}{style.gap}{y}{mark}{style.ending}"
+    }
+  }
+
+  if rng.below(2) == 0 { text } else { text.trim_end() }
+}
+
+// `places` is none if it varies from one number to the next.
+data Style { indent: Text, gap: Text, ending: Text, most_digits: Int, places: Int? }
+
+fn any_style(edit rng: Rng) -> Style {
+  Style {
+    indent: pick(edit rng, ["", "", "", "", "", "  "]),
+    gap: pick(edit rng, [" ", " ", " ", " ", "\t", " \r "]),
+    ending: pick(edit rng, ["\n", "\n", "\n", "\r\n", "\r\n", " \n", "e-1\n", "#piece\n\n"]),
+    most_digits: 1 + rng.below(5),
+    places: if rng.below(3) == 0 { none } else { rng.below(7) },
+  }
+}
+
+fn any_number(edit rng: Rng, style: Style) -> Text {
+  whole = pick(edit rng, ["", "-"]) + any_digits(edit rng, 1 + rng.below(style.most_digits))
+  places = style.places else rng.below(5)
+  if places == 0 { whole } else { "{whole}.{any_digits(edit rng, places)}" }
+}
+
+fn any_digits(edit rng: Rng, count: Int) -> Text { rng.below(Int(10).pow(count)).zero_pad(count) }
+
+fn pick(edit rng: Rng, choices: [Str]) -> Text { choices[rng.below(choices.size)] }
+
+// Moves none of the points, a few, about half, nearly all or all.
+pub fn with_some_moved(edit rng: Rng, traced: Points) -> Points {
+  percent = [0, 1, 50, 99, 100][rng.below(5)]
+  var shape = copy traced
+  for at in 0..traced.count() {
+    if rng.below(100) >= percent { continue }
+    if rng.below(2) == 0 { shape.xs[at] += i32(1 + rng.below(2000)) } else { shape.ys[at] -= 1 }
+  }
+
+  shape
 }
