@@ -2,6 +2,7 @@
 import ./digits { Newline }
 import ./lanes
 import ./statements { Mistake, Statement }
+import ./window { Lines, Window }
 
 // An outline, in micrometres. The last point is joined to the first. Each axis has its own list, so
 // that a vector can load several points at once.
@@ -40,6 +41,7 @@ pub fn piece_named(pieces: [Piece], name: Str, statement: Statement) -> Size {
 
 pub fn read(text: [u8]) -> List<Piece> {
   var pieces = List<Piece>(), start = statements.first_line_start(text), line = 0
+  var view = Window()
   while start < text.size {
     line += 1
     end = start + text[start..].find_or_end('\n')
@@ -53,7 +55,9 @@ pub fn read(text: [u8]) -> List<Piece> {
     }
 
     start = end + 1
-    if edit pieces.last() is some(piece) { line += piece.add_plain_points(text, edit start) }
+    if edit pieces.last() is some(piece) {
+      line += piece.add_plain_points(text, edit start, edit view)
+    }
   }
 
   if pieces.is_empty() { fail Mistake { line: none, message: "there are no pieces" } }
@@ -78,21 +82,49 @@ const blank = ascii_set_where(c => c.is_space())
 
 // Nearly every line is just two plain numbers. This reads a run of those, moves `start` to the
 // first line that needs the general reader, and returns how many it read.
-fn Piece.add_plain_points(edit self, text: [u8], edit start: Size) -> Size {
+fn Piece.add_plain_points(edit self, text: [u8], edit start: Size, edit view: Window) -> Size {
+  before = @points.count()
+
+  // A window costs as much as dozens of single lines, so it's tried less often where it fails.
+  var singles = 8
+  while @add_single_points(text, edit start, singles) {
+    singles = if @add_windows(text, edit start, edit view) < 32 { 512 } else { 8 }
+  }
+
+  @points.count() - before
+}
+
+// Returns how many lines it read, before one that a window can't take.
+fn Piece.add_windows(edit self, text: [u8], edit start: Size, edit view: Window) -> Size {
   before = @points.count()
   loop {
+    Lines { count, size, newline, is_cut_short } = view.read(text[start..])
+    if count > 0 {
+      @points.xs.extend(view.xs[..count])
+      @points.ys.extend(view.ys[..count])
+      @runs.push(Run { start, end: start + size - newline.text.size, count, newline })
+      start += size
+    }
+
+    if is_cut_short { return @points.count() - before }
+  }
+}
+
+// Returns false if it came to a line that isn't plain before it had read `count`.
+fn Piece.add_single_points(edit self, text: [u8], edit start: Size, count: Size) -> Bool {
+  for _ in 0..count {
     x_start = after_spaces(text, start)
-    (x, x_end) = digits.scan(text, x_start) else break
+    (x, x_end) = digits.scan(text, x_start) else return false
     y_start = after_spaces(text, x_end)
-    if y_start == x_end { break }
-    (y, y_end) = digits.scan(text, y_start) else break
+    if y_start == x_end { return false }
+    (y, y_end) = digits.scan(text, y_start) else return false
     line_end = after_spaces(text, y_end)
-    if text.get(line_end) != '\n' { break }
+    if text.get(line_end) != '\n' { return false }
     @push(x, y, text, x_start, y_end)
     start = line_end + 1
   }
 
-  @points.count() - before
+  true
 }
 
 inline fn after_spaces(text: [u8], from: Size) -> Size {
