@@ -57,3 +57,18 @@ pub fn rewrite(text: [u8], pieces: [Piece], shapes: [Points]) -> List<u8> {
   out.extend(text[copied..])
   out
 }
+
+pub fn edge_length(points: Points, from: Size, to: Size) -> F64 {
+  var length = 0.0, at = from, x = F64(points.xs[from]), y = F64(points.ys[from])
+  while at != to {
+    at = if at + 1 == points.count() { 0 } else { at + 1 }
+    (dx, dy) = (F64(points.xs[at]) - x, F64(points.ys[at]) - y)
+    squared = dx * dx + dy * dy
+    if squared >= 1000.0 * 1000.0 or at == to {
+      length += squared.sqrt()
+      (x, y) = (x + dx, y + dy)
+    }
+  }
+
+  length
+}

@@ -139,3 +139,17 @@ pub fn with_some_moved(edit rng: Rng, traced: Points) -> Points {
 
   shape
 }
+
+// A wandering line near the origin or far from it, with steps from 0.01 mm to 3 mm.
+pub fn any_path(edit rng: Rng, count: Size) -> Points {
+  step = [10, 50, 400, 3000][rng.below(4)]
+  var path = Points {}, x = [0, 98_000_000][rng.below(2)], y = -x
+  for _ in 0..count {
+    x += rng.below(step + 1)
+    y += rng.below(2 * step + 1) - step
+    path.xs.push(i32(x))
+    path.ys.push(i32(y))
+  }
+
+  path
+}

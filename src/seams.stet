@@ -1,6 +1,7 @@
 // Edges that get sewn together, and whether they still meet.
 import ./outlines { Piece, Points }
 import ./statements { Block, Statement }
+import ./tape
 import ./units { Mm }
 
 // Part of a piece's outline, from one point onward to another, past the outline's end if need be.
@@ -31,10 +32,8 @@ pub fn compare(seams: [Seam], pieces: [Piece], shapes: [Points]) -> List<Compari
   }
 
   seams.map(seam => {
-    sewn = side_length(seam.sewn, edge => edge.length_on(shapes[edge.piece]))
-    onto = side_length(seam.onto, edge => edge.length_on(shapes[edge.piece]))
-    traced_sewn = side_length(seam.sewn, edge => edge.length_on(pieces[edge.piece].points))
-    traced_onto = side_length(seam.onto, edge => edge.length_on(pieces[edge.piece].points))
+    (traced_sewn, sewn) = side_lengths(seam.sewn, pieces, shapes)
+    (traced_onto, onto) = side_lengths(seam.onto, pieces, shapes)
     Comparison {
       name: seam.name,
       sewn,
@@ -46,30 +45,22 @@ pub fn compare(seams: [Seam], pieces: [Piece], shapes: [Points]) -> List<Compari
   })
 }
 
-// This rounds to the micrometre that the table shows, so a flag never disagrees with its row.
-fn side_length(edges: [Edge], length_of: fn(Edge) -> F64) -> Mm {
-  var micrometres = 0.0
-  for edge in edges { micrometres += length_of(edge) }
-  Mm.units(micrometres.round().to_int() else panic("a seam is shorter than 9 billion km"))
-}
-
-// A dense tracing zigzags by its last digit, and adding up every step would count that as length.
-// So an edge is measured as a tape would lie, in strides of at least this many micrometres.
-const least_stride = 1000.0
-
-fn Edge.length_on(self, points: Points) -> F64 {
-  var length = 0.0, at = @from, x = F64(points.xs[@from]), y = F64(points.ys[@from])
-  while at != @to {
-    at = if at + 1 == points.count() { 0 } else { at + 1 }
-    (dx, dy) = (F64(points.xs[at]) - x, F64(points.ys[at]) - y)
-    squared = dx * dx + dy * dy
-    if squared >= least_stride * least_stride or at == @to {
-      length += squared.sqrt()
-      (x, y) = (x + dx, y + dy)
-    }
+// A side's length as it was traced, and as it is now.
+fn side_lengths(edges: [Edge], pieces: [Piece], shapes: [Points]) -> (Mm, Mm) {
+  var traced = 0.0, fitted = 0.0
+  for edge in edges {
+    (before, after) =
+      tape.measure(pieces[edge.piece].points, shapes[edge.piece], edge.from, edge.to)
+    traced += before
+    fitted += after
   }
 
-  length
+  (rounded(traced), rounded(fitted))
+}
+
+// This rounds to the micrometre that the table shows, so a flag never disagrees with its row.
+fn rounded(micrometres: F64) -> Mm {
+  Mm.units(micrometres.round().to_int() else panic("a seam is shorter than 9 billion km"))
 }
 
 pub fn read_seams(blocks: [Block], heading: [Statement], pieces: [Piece]) -> List<Seam> {

@@ -1,7 +1,3 @@
-import random
-import ./model
-import ./samples { Scale }
-
 const traced = """
   piece a
   0 0 landmark origin
@@ -42,24 +38,6 @@ expect compare_with(56, 3) == Comparison {
   traced_difference: 0,
   allowance: 3,
   is_flagged: true,
-}
-
-test "an edge is as long as the plain version says" (seed: u32, scale: Scale) {
-  var rng = random.new(seed)
-  points = outlines.read(samples.any_piece(edit rng, scale).outlines)[0].points
-  edge = Edge { piece: 0, from: rng.below(points.count()), to: rng.below(points.count()) }
-  expected = model.tape(model.in_millimetres(points), edge.from, edge.to)
-  expect (edge.length_on(points) / 1000.0 - expected).abs() <= 1e-6
-}
-
-test "the zigzag of a dense tracing isn't counted as length" {
-  // This is a straight edge of 500 mm, traced on a grid of 0.1 mm. Its steps add up to 524 mm.
-  points = Points {
-    xs: List.filled_by(4001, i => i32(i * 100)),
-    ys: List.filled_by(4001, i => i32((i * 3 + 2) / 4 * 100)),
-  }
-
-  expect (Edge { piece: 0, from: 0, to: 4000 }.length_on(points) - 500_000.0).abs() <= 500.0
 }
 
 fn read_text(text: Str) -> List<Seam> {
