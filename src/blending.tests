@@ -1,27 +1,22 @@
 import random
+import ./gowns { Gown }
 import ./model { Model }
-import ./rules { Rules }
-import ./samples { Scale }
+import ./samples { Sample, Scale }
+
+fn blended(gown: Gown) -> Points { blend(gown.traced[0], gown.grades[0], gown.client) }
 
 test "the vector version agrees with the plain one" (seed: u32, scale: Scale) {
   var rng = random.new(seed)
-  sample = samples.any_piece(edit rng, scale)
-  pieces = outlines.read(sample.outlines)
-  rules = Rules.read(sample.rules, pieces)
-  bride = Client.read(sample.client, rules)
-  plain = Model { chart: rules.chart, client: bride }
-  expected = plain.blend(model.in_millimetres(pieces[0].points), rules.grades[0])
-  actual = blend(pieces[0].points, rules.grades[0], bride)
-  expect model.worst_error(actual, expected) <= model.tolerance
+  gown = Gown.read(samples.any_piece(edit rng, scale))
+  plain = Model { chart: gown.chart, client: gown.client }
+  expected = plain.blend(model.in_millimetres(gown.traced[0]), gown.grades[0])
+  expect model.worst_error(blended(gown), expected) <= model.tolerance
 }
 
 test "the base size moves nothing" (seed: u32, scale: Scale) {
   var rng = random.new(seed)
-  sample = samples.any_piece(edit rng, scale)
-  pieces = outlines.read(sample.outlines)
-  rules = Rules.read(sample.rules, pieces)
-  bride = Client.read(samples.base_girths, rules)
-  expect blend(pieces[0].points, rules.grades[0], bride) == pieces[0].points
+  gown = Gown.read(Sample { ..samples.any_piece(edit rng, scale), client: samples.base_girths })
+  expect blended(gown) == gown.traced[0]
 }
 
 // A straight side, whose two ends move out by 10 mm for each size.
@@ -53,10 +48,8 @@ const side_rules = """
   """
 
 test "each level gets its own size, with no corner at the waist" {
-  pieces = outlines.read(side)
-  rules = Rules.read(side_rules, pieces)
-  bride = Client.read("bust 920\nwaist 660\nhips 960", rules)
-  blended = blend(pieces[0].points, rules.grades[0], bride)
-  expect blended.xs == [5000, 5000, -2500, -10_000, -9999, -6875, 0, 10_000, 10_000]
-  expect blended.ys == pieces[0].points.ys
+  gown =
+    Gown.read(Sample { outlines: side, rules: side_rules, client: "bust 920\nwaist 660\nhips 960" })
+  expect blended(gown).xs == [5000, 5000, -2500, -10_000, -9999, -6875, 0, 10_000, 10_000]
+  expect blended(gown).ys == gown.traced[0].ys
 }

@@ -15,13 +15,12 @@ pub fn Client.sizing(self, girth: Girth) -> Sizing { @girths[Int(girth)] }
 
 pub fn Client.read(text: [u8], rules: Rules) -> Client {
   lines = statements.read_all(text)
-  length_names = rules.lengths.map(length => length.name[..])
-  statements.allow_only(lines, Girth.all.map(girth => girth.name) + length_names)
+  statements.allow_only(lines, Girth.all.map(girth => girth.name) + rules.length_names)
   Client {
     girths: Girth.all.map(girth => {
       read_sizing(statements.exactly_one(lines, girth.name), rules.chart.steps(girth))
     }),
-    lengths: length_names.map(name => {
+    lengths: rules.length_names.map(name => {
       statements.at_most_one(lines, name).map(statement => read_measurement(statement))
     }),
   }

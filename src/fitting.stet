@@ -2,9 +2,9 @@
 import ./blending
 import ./client { Client }
 import ./lanes { Ramp }
-import ./lengths { Band }
+import ./lengths { Band, LengthRule }
 import ./order
-import ./outlines { Piece, Points }
+import ./outlines { Piece, Pieces, Points }
 import ./rules { Rules }
 import ./units { Coordinate, Mm }
 
@@ -16,15 +16,15 @@ pub data Fitting {
 // Why a piece can't be made to fit this client.
 pub data Misfit { piece: Text, message: Text }
 
-pub fn fit(pieces: [Piece], rules: Rules, client: Client) -> Fitting {
-  claim if succeeds {
-    result.shapes.size == pieces.size and every i, piece in pieces {
+pub fn fit(pieces: Pieces, rules: Rules, client: Client) -> Fitting {
+  tested claim if succeeds {
+    result.shapes.size == pieces.all.size and every i, piece in pieces.all {
       order.are_in_order(piece.marks, piece.points, result.shapes[i])
     }
   }
 
   fitting = reshape(pieces, rules, client)
-  for index, piece in pieces { check_order(piece, fitting.shapes[index]) }
+  for index, piece in pieces.all { check_order(piece, fitting.shapes[index]) }
   fitting
 }
 
@@ -43,19 +43,21 @@ fn check_order(piece: Piece, shape: Points) {
   }
 }
 
-fn reshape(pieces: [Piece], rules: Rules, client: Client) -> Fitting {
-  var shapes = List.filled_by(pieces.size, index => {
-    blending.blend(pieces[index].points, rules.grades[index], client)
+fn reshape(pieces: Pieces, rules: Rules, client: Client) -> Fitting {
+  grades = pieces.all.map(piece => rules.grade_of(piece))
+  var shapes = List.filled_by(grades.size, index => {
+    blending.blend(pieces.all[index].points, grades[index], client)
   })
 
-  extras = List.filled_by(rules.lengths.size, index => {
-    length = rules.lengths[index]
+  extras = List.filled_by(client.lengths.size, index => {
     measured = client.lengths[index] else return Mm(0)
-    length.extra(measured, pieces[length.piece].points, shapes[length.piece])
+    rule = LengthRule.read(rules.length_lines[index])
+    gauge = pieces.named(rule.piece, rule.statement)
+    rule.on(pieces.all[gauge]).extra(measured, shapes[gauge])
   })
 
-  for index, piece in pieces {
-    lengthen(piece, rules.grades[index].bands, extras, edit shapes[index])
+  for index, piece in pieces.all {
+    lengthen(piece, grades[index].bands, extras, edit shapes[index])
   }
 
   Fitting { shapes, extras }

@@ -1,5 +1,6 @@
 import random
-import ./model { Model }
+import ./gowns { Gown }
+import ./model
 import ./samples { Sample, Scale }
 
 const panel = """
@@ -29,7 +30,8 @@ const panel_rules = samples.size_chart + """
 
 fn fit_sample(sample: Sample) -> Fitting {
   pieces = outlines.read(sample.outlines)
-  rules = Rules.read(sample.rules, pieces)
+  rules = Rules.read(sample.rules)
+  _ = rules.check(pieces)
   fit(pieces, rules, Client.read(sample.client, rules))
 }
 
@@ -41,7 +43,7 @@ test "length goes into its band, and the waist stays where it is" {
   fitting = fit_panel(samples.base_girths + "bodice 390\nskirt 1130")
   expect fitting.extras == [-20, 80]
   expect fitting.shapes[0].ys == [-1_080_000, -1_080_000, -640_000, 0, 90_000, 380_000, 380_000]
-  expect fitting.shapes[0].xs == outlines.read(panel)[0].points.xs
+  expect fitting.shapes[0].xs == outlines.read(panel).all[0].points.xs
 }
 
 test "length that the larger size already gives isn't added again" {
@@ -98,9 +100,9 @@ test "with lengths too, the vector version agrees with the plain one" (seed: u32
   var rng = random.new(seed)
   sample = samples.with_length(edit rng, scale, samples.any_piece(edit rng, scale))
   pieces = outlines.read(sample.outlines)
-  rules = Rules.read(sample.rules, pieces)
+  rules = Rules.read(sample.rules)
   bride = Client.read(sample.client, rules)
-  expected = Model { chart: rules.chart, client: bride }.fit(pieces, rules)
+  expected = model.fit(Gown.read(sample))
   for index, shape in reshape(pieces, rules, bride).shapes {
     expect model.worst_error(shape, expected[index]) <= model.tolerance
   }
@@ -153,29 +155,32 @@ test "a client of the base size is never refused, and nothing moves" (seed: u32,
   var rng = random.new(seed)
   sample = samples.with_length(edit rng, scale, samples.any_piece(edit rng, scale))
   fitting = fit_sample(Sample { ..sample, client: samples.base_girths + "drop 5000" })
-  expect fitting.shapes == outlines.read(sample.outlines).map(piece => piece.points)
+  expect fitting.shapes == outlines.read(sample.outlines).all.map(piece => piece.points)
 }
 
-const gown: [u8] = embed "../example/gown.outlines"
-const gown_rules: [u8] = embed "../example/gown.rules"
-const example_bride: [u8] = embed "../example/bride.measurements"
+const gown: Str = embed "../example/gown.outlines"
+const gown_rules: Str = embed "../example/gown.rules"
+const example_bride: Str = embed "../example/bride.measurements"
 const expected_outlines: [u8] = embed "../test/expected/bride.outlines"
 
 test "the outlines that the scripts expect agree with the plain version" {
-  pieces = outlines.read(gown)
-  rules = Rules.read(gown_rules, pieces)
-  plain = Model { chart: rules.chart, client: Client.read(example_bride, rules) }.fit(pieces, rules)
-  for index, piece in outlines.read(expected_outlines) {
+  pieces = outlines.read(gown).all
+  plain = model.fit(Gown.read(Sample { outlines: gown, rules: gown_rules, client: example_bride }))
+  for index, piece in outlines.read(expected_outlines).all {
     expect model.worst_error(piece.points, plain[index]) <= model.tolerance
-    expect piece.marks == pieces[index].marks
+    expect piece.marks.map(mark => (mark.name, mark.kind, mark.at))
+      == pieces[index].marks.map(mark => (mark.name, mark.kind, mark.at))
   }
 }
 
 test "any three sizes fit the example gown, and it goes around her as the base size does" {
-  pieces = outlines.read(gown)
-  rules = Rules.read(gown_rules, pieces)
+  pieces = outlines.read(gown).all
   (bust, waist, hips) = (each(800, 901, 1020), each(620, 733, 840), each(860, 1080))
-  shapes = fit(pieces, rules, Client.read("bust {bust}\nwaist {waist}\nhips {hips}", rules)).shapes
+  shapes = fit_sample(Sample {
+    outlines: gown,
+    rules: gown_rules,
+    client: "bust {bust}\nwaist {waist}\nhips {hips}",
+  }).shapes
 
   // The bodices and then the skirts come first, and each is half of a front or a back.
   expect growth(pieces[..2], shapes[..2], "underarm") == Mm(bust - 880)

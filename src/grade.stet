@@ -1,6 +1,6 @@
 // One piece's grade: how its landmarks move between sizes, and where it sits on the body.
 import ./chart { Chart, Girth, Position }
-import ./lengths { Band, Length }
+import ./lengths { Band }
 import ./outlines { Piece }
 import ./statements { Block, Statement }
 import ./units { Coordinate, Mm, Shift }
@@ -51,19 +51,20 @@ test part_way {
   0, 10, 1, 3      => 3.333
 }
 
-pub fn Grade.read(block: Block, piece: Piece, size_chart: Chart, known: [Length]) -> Grade {
-  statements.allow_only(block.body, ["level", "move", "lengthen"])
+pub fn Grade.read(block: Block, piece: Piece, size_chart: Chart, length_names: [Str]) -> Grade {
+  body = block.body()
+  statements.allow_only(body, ["level", "move", "lengthen"])
   Grade {
-    levels: read_levels(block),
-    landmarks: read_landmarks(block, piece, size_chart),
-    bands: lengths.read_bands(statements.all_of(block.body, "lengthen"), known),
+    levels: read_levels(block.title, body),
+    landmarks: read_landmarks(block.title, body, piece, size_chart),
+    bands: lengths.read_bands(statements.all_of(body, "lengthen"), length_names),
   }
 }
 
-fn read_levels(block: Block) -> List<Level> {
+fn read_levels(title: Statement, body: [Statement]) -> List<Level> {
   form = "level bust|waist|hips Y"
   var levels = List<Level>()
-  for statement in statements.all_of(block.body, "level") {
+  for statement in statements.all_of(body, "level") {
     [name, y] = statement.words else fail statement.expected(form)
     girth = Girth.from_name(name) else fail statement.expected(form)
     level = Level { girth, y: statement.coordinate(y) }
@@ -74,18 +75,23 @@ fn read_levels(block: Block) -> List<Level> {
     levels.push(level)
   }
 
-  if levels.is_empty() { fail block.title.mistake("this piece needs a `{form}`") }
+  if levels.is_empty() { fail title.mistake("this piece needs a `{form}`") }
   levels.sort_by(level => level.y)
   if levels is [_, middle, _] and middle.girth != :waist {
-    fail block.title.mistake("the waist has to be between the bust and the hips")
+    fail title.mistake("the waist has to be between the bust and the hips")
   }
 
   levels
 }
 
-fn read_landmarks(block: Block, piece: Piece, size_chart: Chart) -> List<Landmark> {
+fn read_landmarks(
+  title: Statement,
+  body: [Statement],
+  piece: Piece,
+  size_chart: Chart,
+) -> List<Landmark> {
   var landmarks = List<Landmark>()
-  for statement in statements.all_of(block.body, "move") {
+  for statement in statements.all_of(body, "move") {
     landmark = read_landmark(statement, piece, size_chart)
     if landmarks.any(other => other.at == landmark.at) {
       fail statement.mistake("this mark already has a `move`")
@@ -96,11 +102,11 @@ fn read_landmarks(block: Block, piece: Piece, size_chart: Chart) -> List<Landmar
 
   for mark in piece.marks {
     if mark.kind == :landmark and not landmarks.any(landmark => landmark.at == mark.at) {
-      fail block.title.mistake("the landmark {mark.name} has no `move`")
+      fail title.mistake("the landmark {mark.name} has no `move`")
     }
   }
 
-  if landmarks.is_empty() { fail block.title.mistake("this piece needs a landmark") }
+  if landmarks.is_empty() { fail title.mistake("this piece needs a landmark") }
   landmarks.sorted_by(landmark => landmark.at)
 }
 
@@ -112,7 +118,7 @@ fn read_landmark(statement: Statement, piece: Piece, size_chart: Chart) -> Landm
     fail statement.mistake("expected `move MARK`, and then an X,Y for each size")
   }
 
-  at = piece.mark_named(statement.words[0], statement)
+  at = piece.mark_named(statement.words[0], statement).at
   moves = statement.words[1..].map(word => read_move(statement, word))
   if moves[size_chart.base] != Move { x: 0, y: 0 } {
     fail statement.mistake("the base size's move has to be 0,0")

@@ -54,22 +54,27 @@ fn read_input(file: cli.File, out: cli.File) -> List<u8> {
 fn run(options: Options) -> Bool {
   traced = read_input(options.outlines, options.out)
   pieces = outlines.read(traced) catch e { fail mistake_in(options.outlines, e) }
-  rules = Rules.read(read_input(options.rules, options.out), pieces) catch Mistake(e) {
-    fail mistake_in(options.rules, e)
-  }
-
+  rules_text = read_input(options.rules, options.out)
+  rules = Rules.read(rules_text) catch e { fail mistake_in(options.rules, e) }
+  all_seams = rules.check(pieces) catch e { fail mistake_in(options.rules, e) }
   client = Client.read(read_input(options.client, options.out), rules) catch Mistake(e) {
     fail mistake_in(options.client, e)
   }
 
   fitted = fitting.fit(pieces, rules, client) catch e {
-    fail Failure { trouble: :misfit, message: "{e.piece} can't be made to fit: {e.message}" }
+    fail match e {
+      Mistake(mistake) => mistake_in(options.rules, mistake)
+      fitting.Misfit(misfit) => Failure {
+        trouble: :misfit,
+        message: "{misfit.piece} can't be made to fit: {misfit.message}",
+      }
+    }
   }
 
-  comparisons = seams.compare(rules.seams, pieces, fitted.shapes)
+  comparisons = seams.compare(all_seams, pieces.all, fitted.shapes)
   sizes = report.measurements(rules, client, fitted.extras)
   {
-    io.save(options.out.path(), outlines.rewrite(traced, pieces, fitted.shapes))
+    io.save(options.out.path(), outlines.rewrite(traced, pieces.all, fitted.shapes))
     io.write_stdout("{sizes}\n{report.seam_table(comparisons)}")
   } catch e {
     fail Failure { trouble: :lost_output, message: e.unquoted() }

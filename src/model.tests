@@ -2,9 +2,9 @@
 // shares only the input's types with the program, and has to stay that way to be a check on it.
 import ./chart { Chart, Girth }
 import ./client { Client }
+import ./gowns { Gown }
 import ./grade { Grade, Landmark, Level }
-import ./outlines { Piece, Points }
-import ./rules { Rules }
+import ./outlines { Points }
 
 pub const tolerance = 0.01
 
@@ -101,17 +101,18 @@ pub fn Model.blend(self, traced: [Point], grade: Grade) -> List<Point> {
 }
 
 // The new outline of every piece, with the client's lengths.
-pub fn Model.fit(self, pieces: [Piece], rules: Rules) -> List<List<Point>> {
-  traced = pieces.map(piece => in_millimetres(piece.points))
-  blended = List.filled_by(pieces.size, i => @blend(traced[i], rules.grades[i]))
+pub fn fit(gown: Gown) -> List<List<Point>> {
+  model = Model { chart: gown.chart, client: gown.client }
+  traced = gown.traced.map(points => in_millimetres(points))
+  blended = List.filled_by(traced.size, i => model.blend(traced[i], gown.grades[i]))
   var shapes = copy blended
-  for i, grade in rules.grades {
+  for i, grade in gown.grades {
     for band in grade.bands {
-      measured = @client.lengths[band.length] else continue
-      length = rules.lengths[band.length]
-      (before, after) = (traced[length.piece], blended[length.piece])
-      wanted = before[length.high].y - before[length.low].y + F64(measured) - F64(length.base)
-      extra = wanted - (after[length.high].y - after[length.low].y)
+      measured = gown.client.lengths[band.length] else continue
+      (length, gauge) = gown.lengths[band.length]
+      (before, after) = (traced[gauge], blended[gauge])
+      wanted = before[length.high.at].y - before[length.low.at].y + F64(measured) - F64(length.base)
+      extra = wanted - (after[length.high.at].y - after[length.low.at].y)
       (fixed, moving) = (F64(band.fixed), F64(band.moving))
       for at, point in traced[i] {
         share = ((point.y - fixed) / (moving - fixed)).clamp(0.0, 1.0)

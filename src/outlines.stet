@@ -2,6 +2,7 @@
 import ./digits { Newline }
 import ./lanes
 import ./statements { Mistake, Statement }
+import ./units { Coordinate }
 import ./window { Lines, Window }
 
 // An outline, in micrometres. The last point is joined to the first. Each axis has its own list, so
@@ -12,8 +13,8 @@ pub fn Points.count(self) -> Size { @xs.size }
 
 pub type MarkKind = landmark | notch
 
-// A point that has a name. `at` is its position in the outline.
-pub data Mark { name: Text, kind: MarkKind, at: Size }
+// A point that has a name. `at` is its position in the outline, and `y` is its traced height.
+pub data Mark { name: Text, kind: MarkKind, at: Size, y: Coordinate }
 
 // Points that have nothing but a newline between them in the file. `start` is where the first one's
 // numbers start, and `end` is where the last one's end.
@@ -26,55 +27,59 @@ pub data Piece {
   marks: List<Mark> = [],  // These are in the outline's order.
 }
 
-fn Piece.find_mark(self, name: Str) -> Size? { @marks.first_where(mark => mark.name == name)?.at }
+pub fn Piece.find_mark(self, name: Str) -> read Mark? {
+  @marks.first_where(mark => mark.name == name)
+}
 
-// Returns the position in the outline of a mark that `statement` names.
-pub fn Piece.mark_named(self, name: Str, statement: Statement) -> Size {
+pub fn Piece.mark_named(self, name: Str, statement: Statement) -> read Mark {
   @find_mark(name) else fail statement.mistake("{@name} has no mark named {name}")
 }
 
-// Returns the position in `pieces` of one that `statement` names.
-pub fn piece_named(pieces: [Piece], name: Str, statement: Statement) -> Size {
-  pieces.find_where(piece => piece.name == name)
-    else fail statement.mistake("there's no piece named {name}")
+// The pieces of a file, in its order.
+pub type Pieces { pub readonly all: List<Piece> = [], positions: Map<Text, Size> = Map() }
+
+// Returns the position of a piece that `statement` names.
+pub fn Pieces.named(self, name: Str, statement: Statement) -> Size {
+  @positions.get(name) else fail statement.mistake("there's no piece named {name}")
 }
 
-pub fn read(text: [u8]) -> List<Piece> {
-  var pieces = List<Piece>(), start = statements.first_line_start(text), line = 0
+fn Pieces.add(edit self, take piece: Piece, line: Int) {
+  if @positions.has(piece.name) {
+    fail Mistake { line, message: "there's already a piece named {piece.name}" }
+  }
+
+  @positions[piece.name] = @all.size
+  @all.push(piece)
+}
+
+pub fn read(text: [u8]) -> Pieces {
+  var pieces = Pieces {}, start = statements.first_line_start(text), line = 0
   var view = Window()
   while start < text.size {
     line += 1
     end = start + text[start..].find_or_end('\n')
     if Statement.read(line, text[start..end]) is some(statement) {
       if statement.keyword == "piece" {
-        pieces.push(new_piece(statement, pieces))
+        [name] = statement.words else fail statement.expected("piece NAME")
+        pieces.add(Piece { name }, line)
       } else {
-        edit piece = pieces.last() else fail statement.expected("piece NAME")
+        edit piece = pieces.all.last() else fail statement.expected("piece NAME")
         piece.add_point(statement, text, start)
       }
     }
 
     start = end + 1
-    if edit pieces.last() is some(piece) {
+    if edit pieces.all.last() is some(piece) {
       line += piece.add_plain_points(text, edit start, edit view)
     }
   }
 
-  if pieces.is_empty() { fail Mistake { line: none, message: "there are no pieces" } }
-  if pieces.first_where(piece => piece.points.count() < 3) is some(piece) {
+  if pieces.all.is_empty() { fail Mistake { line: none, message: "there are no pieces" } }
+  if pieces.all.first_where(piece => piece.points.count() < 3) is some(piece) {
     fail Mistake { line: none, message: "{piece.name} has fewer than 3 points" }
   }
 
   pieces
-}
-
-fn new_piece(statement: Statement, earlier: [Piece]) -> Piece {
-  [name] = statement.words else fail statement.expected("piece NAME")
-  if earlier.any(piece => piece.name == name) {
-    fail statement.mistake("there's already a piece named {name}")
-  }
-
-  Piece { name }
 }
 
 const point_form = "X Y [landmark NAME | notch NAME]"
@@ -170,7 +175,7 @@ fn Piece.add_point(edit self, statement: Statement, text: [u8], line_start: Size
       fail statement.mistake("{@name} already has a mark named {name}")
     }
 
-    @marks.push(Mark { name, kind, at: @points.count() })
+    @marks.push(Mark { name, kind, at: @points.count(), y })
   }
 
   start = text.skip(line_start, blank)

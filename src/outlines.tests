@@ -6,21 +6,23 @@ const sample = "\u{feff}# A gusset\r\npiece gusset\r\n  0 0 landmark tip\r\n\r\n
   + "10.00049\t-2.5  notch side # traced twice\r\n1e1 20"
 
 test "points and marks are read" {
-  [piece] = read(sample) else panic("there's one piece")
+  [piece] = read(sample).all else panic("there's one piece")
   expect piece.name == "gusset"
   expect piece.points == Points { xs: [0, 10_000, 10_000], ys: [0, -2500, 20_000] }
-  expect piece.marks
-    == [Mark { name: "tip", kind: :landmark, at: 0 }, Mark { name: "side", kind: :notch, at: 1 }]
+  expect piece.marks == [
+    Mark { name: "tip", kind: :landmark, at: 0, y: 0 },
+    Mark { name: "side", kind: :notch, at: 1, y: -2.5 },
+  ]
 }
 
 test "a file whose points haven't moved is written byte for byte" {
-  pieces = read(sample)
+  pieces = read(sample).all
   expect rewrite(sample, pieces, [pieces[0].points]) == sample.bytes
 }
 
 test "only the numbers of a moved point are rewritten" {
   moved = Points { xs: [0, 10_000, -1], ys: [0, 12_345, 20_000] }
-  expect rewrite(sample, read(sample), [moved]).utf8()
+  expect rewrite(sample, read(sample).all, [moved]).utf8()
     == "\u{feff}# A gusset\r\npiece gusset\r\n  0 0 landmark tip\r\n\r\n"
       + "10.000 12.345  notch side # traced twice\r\n-0.001 20.000"
 }
@@ -29,9 +31,11 @@ type Micrometres = i32 where -100_000_000 <= it <= 100_000_000
 
 test "what's written reads back the same" (xs: [Micrometres; 3], ys: [Micrometres; 3]) {
   shape = Points { xs: xs.map(x => i32(x)), ys: ys.map(y => i32(y)) }
-  pieces = read(sample)
-  again = read(rewrite(sample, pieces, [shape]))
-  expect again[0].points == shape and again[0].marks == pieces[0].marks
+  pieces = read(sample).all
+  again = read(rewrite(sample, pieces, [shape])).all
+  expect again[0].points == shape
+    and again[0].marks.map(mark => (mark.name, mark.kind, mark.at))
+      == pieces[0].marks.map(mark => (mark.name, mark.kind, mark.at))
 }
 
 fn complaint(text: [u8]) -> Text {
@@ -85,7 +89,7 @@ expect complaint("piece a\n" + "10.5 20.5\r\n".repeat(50) + "10.5-20.5\n" + "1 1
 test "a file is read and rewritten as the plain version does" (seed: u32) {
   var rng = random.new(seed)
   text = samples.any_outlines(edit rng)
-  (pieces, expected) = (read(text), plain.read(text))
+  (pieces, expected) = (read(text).all, plain.read(text))
   expect pieces.map(piece => (piece.name, piece.points, piece.marks))
     == expected.map(piece => (piece.name, piece.points, piece.marks))
 

@@ -25,7 +25,8 @@ pub fn read(text: [u8]) -> List<Piece> {
         edit piece = pieces[pieces.size - 1]
         if statement.words is [_, kind_word, name] {
           kind = MarkKind.from_name(kind_word) else panic("it's a landmark or a notch")
-          piece.marks.push(Mark { name, kind, at: piece.places.size })
+          y = statement.coordinate(statement.words[0])
+          piece.marks.push(Mark { name, kind, at: piece.places.size, y })
         }
 
         (x, y) = (statement.keyword, statement.words[0])

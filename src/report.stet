@@ -15,12 +15,12 @@ pub fn measurements(rules: Rules, client: Client, extras: [Mm]) -> Text {
     rows.push([girth.name, "{units.brief(sizing.measured)} mm", size])
   }
 
-  for index, length in rules.lengths {
+  for index, name in rules.length_names {
     rows.push(
       if client.lengths[index] is some(measured) {
-        [length.name, "{units.brief(measured)} mm", describe_extra(extras[index])]
+        [name, "{units.brief(measured)} mm", describe_extra(extras[index])]
       } else {
-        [length.name, "-", "not given, so left as the sizes make it"]
+        [name, "-", "not given, so left as the sizes make it"]
       }
     )
   }

@@ -1,58 +1,82 @@
 // The rules file, which says how the pattern changes between sizes.
+//
+// Only its size chart is read at first. The rest names pieces and marks, so a piece's grade is read
+// when that piece is, and `check` decides about the whole file once all the pieces are known.
 import ./chart { Chart }
 import ./grade { Grade }
-import ./lengths { Length }
-import ./outlines { Piece }
+import ./lengths
+import ./outlines { Piece, Pieces }
 import ./seams { Seam }
-import ./statements { Block, Mistake }
+import ./statements { Block, Mistake, Statement }
 
-pub data Rules {
-  chart: Chart,
-  lengths: List<Length>,
-  grades: List<Grade>,  // There's one for each piece, in the order of the outlines file.
-  seams: List<Seam>,
+pub type Rules {
+  pub readonly chart: Chart,
+  pub readonly length_lines: List<Statement>,
+  pub readonly length_names: List<Str>,
+  heading: List<Statement>,
+  piece_blocks: List<Block>,
+  seam_blocks: List<Block>,
+  block_positions: Map<Str, Size>,  // where each piece's name first is in `piece_blocks`
 }
 
-pub fn Rules.read(text: [u8], pieces: [Piece]) -> Rules {
-  (heading, blocks) = statements.split_blocks(statements.read_all(text), ["piece", "seam"])
+pub fn Rules.read(text: [u8]) -> Rules {
+  (heading, blocks) = statements.split_blocks(text, ["piece", "seam"])
   statements.allow_only(heading, ["sizes", "base", "bust", "waist", "hips", "length", "allowance"])
-  size_chart = Chart.read(heading)
   length_lines = statements.all_of(heading, "length")
-  known = lengths.read_lengths(length_lines, pieces)
-  grades = read_grades(titled(blocks, "piece"), pieces, size_chart, known)
-  for index, length in known {
-    if not length.owns_its_span(index, pieces[length.piece].points, grades[length.piece].bands) {
-      fail length_lines[index].mistake("its marks need its own band between them, and no other")
-    }
+  piece_blocks = titled(blocks, "piece")
+  var block_positions = Map<Str, Size>()
+  for index, block in piece_blocks {
+    _ = block_positions.get_or_insert(name_in(block.title), index)
   }
 
   Rules {
-    chart: size_chart,
-    lengths: known,
-    grades,
-    seams: seams.read_seams(titled(blocks, "seam"), heading, pieces),
+    chart: Chart.read(heading),
+    length_lines,
+    length_names: length_lines.map(statement => name_in(statement)),
+    heading,
+    piece_blocks,
+    seam_blocks: titled(blocks, "seam"),
+    block_positions,
   }
 }
+
+// A line with no name is refused by `check`.
+fn name_in(statement: Statement) -> Str { statement.words.first() else "" }
 
 fn titled(blocks: [Block], keyword: Str) -> List<Block> {
   blocks.filter(block => block.title.keyword == keyword)
 }
 
-fn read_grades(
-  blocks: [Block],
-  pieces: [Piece],
-  size_chart: Chart,
-  known: [Length],
-) -> List<Grade> {
-  var grades = Map<Size, Grade>()
-  for block in blocks {
+pub fn Rules.grade_of(self, piece: Piece) -> Grade {
+  position = @block_positions.get(piece.name) else fail has_no_rules(piece)
+  Grade.read(@piece_blocks[position], piece, @chart, @length_names)
+}
+
+fn has_no_rules(piece: Piece) -> Mistake {
+  Mistake { line: none, message: "{piece.name} has no rules" }
+}
+
+// Fails with the file's first mistake, or else returns its seams. If `grade_of` has succeeded for
+// every piece, `are_graded` saves reading their grades again.
+pub fn Rules.check(self, pieces: Pieces, are_graded: Bool = false) -> List<Seam> {
+  known = lengths.read_lengths(@length_lines, pieces)
+  var has_rules = List.filled(pieces.all.size, false)
+  for block in @piece_blocks {
     [name] = block.title.words else fail block.title.expected("piece NAME")
-    index = outlines.piece_named(pieces, name, block.title)
-    if grades.has(index) { fail block.title.mistake("{name} already has its rules") }
-    grades[index] = Grade.read(block, pieces[index], size_chart, known)
+    index = pieces.named(name, block.title)
+    if has_rules[index] { fail block.title.mistake("{name} already has its rules") }
+    has_rules[index] = true
+    if not are_graded {
+      _ = Grade.read(block, pieces.all[index], @chart, @length_names)
+    }
   }
 
-  List.filled_by(pieces.size, index => {
-    grades.get(index) else fail Mistake { line: none, message: "{pieces[index].name} has no rules" }
-  })
+  if has_rules.find(false) is some(index) { fail has_no_rules(pieces.all[index]) }
+  for index, (length, piece) in known {
+    if not length.owns_its_span(index, @grade_of(pieces.all[piece]).bands) {
+      fail @length_lines[index].mistake("its marks need its own band between them, and no other")
+    }
+  }
+
+  seams.read_seams(@seam_blocks, @heading, pieces)
 }

@@ -29,13 +29,15 @@ const sample = """
   """
 
 test "the chart is read" {
-  rules = Rules.read(sample, outlines.read(traced))
+  rules = Rules.read(sample)
   expect rules.chart.sizes == ["S", "M", "L"] and rules.chart.base == 1
   expect rules.chart.steps(:hips) == [900, 940, 980.5]
 }
 
 test "a piece's rules are put in the order of its outline" {
-  [front, cuff] = Rules.read(sample, outlines.read(traced)).grades else panic("there are two")
+  rules = Rules.read(sample)
+  [front, cuff] =
+    outlines.read(traced).all.map(piece => rules.grade_of(piece)) else panic("there are two")
   expect front.levels.map(level => level.girth) == [:hips, :waist, :bust]
   expect front.landmarks.map(landmark => landmark.at) == [0, 2]
   expect front.landmarks[1].move(:at(0)) == Move { x: -10, y: -2 }
@@ -45,7 +47,7 @@ test "a piece's rules are put in the order of its outline" {
 
 // What's wrong with the sample, once `right` is replaced by `wrong`.
 fn complaint(right: Str, wrong: Str) -> Text {
-  _ = Rules.read(sample.replace(right, wrong), outlines.read(traced)) catch e {
+  _ = (Rules.read(sample.replace(right, wrong)).check(outlines.read(traced))) catch e {
     return "{e.line else 0}: {e.message}"
   }
 

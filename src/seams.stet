@@ -1,5 +1,5 @@
 // Edges that get sewn together, and whether they still meet.
-import ./outlines { Piece, Points }
+import ./outlines { Piece, Pieces, Points }
 import ./statements { Block, Statement }
 import ./tape
 import ./units { Mm }
@@ -63,19 +63,21 @@ fn rounded(micrometres: F64) -> Mm {
   Mm.units(micrometres.round().to_int() else panic("a seam is shorter than 9 billion km"))
 }
 
-pub fn read_seams(blocks: [Block], heading: [Statement], pieces: [Piece]) -> List<Seam> {
+pub fn read_seams(blocks: [Block], heading: [Statement], pieces: Pieces) -> List<Seam> {
   usual = read_allowance(heading)
-  var seams = List<Seam>()
+  var seams = List<Seam>(), names = Set<Text>()
   for block in blocks {
     [name] = block.title.words else fail block.title.expected("seam NAME")
-    if seams.any(seam => seam.name == name) {
+    if not names.add(name) {
       fail block.title.mistake("there's already a seam named {name}")
     }
 
-    statements.allow_only(block.body, ["sew", "onto", "allowance"])
-    allowance = (read_allowance(block.body) else usual)
+    body = block.body()
+    statements.allow_only(body, ["sew", "onto", "allowance"])
+    allowance = (read_allowance(body) else usual)
       else fail block.title.mistake("this seam needs an `allowance`, here or with the sizes")
-    (sewn, onto) = (read_side(block, "sew", pieces), read_side(block, "onto", pieces))
+    (sewn, onto) =
+      (read_side(block.title, body, "sew", pieces), read_side(block.title, body, "onto", pieces))
     seams.push(Seam { name, sewn, onto, allowance })
   }
 
@@ -90,19 +92,19 @@ fn read_allowance(among: [Statement]) -> Allowance? {
   allowance
 }
 
-fn read_side(block: Block, keyword: Str, pieces: [Piece]) -> List<Edge> {
+fn read_side(title: Statement, body: [Statement], keyword: Str, pieces: Pieces) -> List<Edge> {
   form = "{keyword} PIECE MARK MARK"
-  lines = statements.all_of(block.body, keyword)
-  if lines.is_empty() { fail block.title.mistake("this seam needs `{form}`") }
+  lines = statements.all_of(body, keyword)
+  if lines.is_empty() { fail title.mistake("this seam needs `{form}`") }
   lines.map(statement => {
     [name, first, last] = statement.words else fail statement.expected(form)
     if first == last { fail statement.mistake("an edge needs two different marks") }
-    index = outlines.piece_named(pieces, name, statement)
-    piece = pieces[index]
+    index = pieces.named(name, statement)
+    piece = pieces.all[index]
     Edge {
       piece: index,
-      from: piece.mark_named(first, statement),
-      to: piece.mark_named(last, statement),
+      from: piece.mark_named(first, statement).at,
+      to: piece.mark_named(last, statement).at,
     }
   })
 }

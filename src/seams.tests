@@ -11,7 +11,7 @@ const traced = """
 
 // Compares the long side of a with b's first edge, once that edge is `length` long.
 fn compare_with(length: Mm, allowance: Allowance) -> Comparison {
-  pieces = outlines.read(traced)
+  pieces = outlines.read(traced).all
   var shapes = pieces.map(piece => piece.points)
   shapes[1].xs[1] = i32(length.units)
   (sewn, onto) = (Edge { piece: 0, from: 2, to: 0 }, Edge { piece: 1, from: 0, to: 1 })
@@ -41,7 +41,7 @@ expect compare_with(56, 3) == Comparison {
 }
 
 fn read_text(text: Str) -> List<Seam> {
-  (heading, blocks) = statements.split_blocks(statements.read_all(text), ["seam"])
+  (heading, blocks) = statements.split_blocks(text, ["seam"])
   read_seams(blocks, heading, outlines.read(traced))
 }
 
@@ -58,7 +58,7 @@ const two_seams = """
   """
 
 test "a side's edges are added up, and a seam may have its own allowance" {
-  pieces = outlines.read(traced)
+  pieces = outlines.read(traced).all
   rows = compare(read_text(two_seams), pieces, pieces.map(piece => piece.points))
   expect rows.map(row => (row.sewn, row.onto, row.traced_difference)) == [(50, 50, 0), (70, 50, 20)]
   expect rows.map(row => (Mm(row.allowance), row.is_flagged)) == [(3, false), (20, false)]

@@ -8,36 +8,61 @@ pub data Mistake { line: Int?, message: Text }
 pub data Statement { line: Int, keyword: Str, words: List<Str> }
 
 pub fn Statement.read(line: Int, bytes: [u8]) -> Statement? {
-  (code, _) = bytes.cut('#')
-  text = code.utf8() else fail Mistake { line, message: "this isn't UTF-8 text" }
-  words = text.words().list()
-  Statement { line, keyword: try words.first(), words: copy words[1..] }
+  (keyword, rest) = try first_word(line, bytes)
+  Statement { line, keyword, words: rest.words().list() }
 }
 
-pub fn read_all(text: [u8]) -> List<Statement> {
-  var all = List<Statement>(), line = 0
-  for bytes in text[first_line_start(text)..].split('\n') {
-    line += 1
+const blank = ascii_set_where(c => c.is_space())
+
+// Returns a line's keyword, and what follows it up to any comment.
+fn first_word(line: Int, bytes: [u8]) -> (Str, Str)? {
+  (code, _) = bytes.cut('#')
+  text = code.utf8() else fail Mistake { line, message: "this isn't UTF-8 text" }
+  (keyword, rest) = text.trim_start().cut_in(blank)
+  if keyword.is_empty() { none } else { (keyword, rest else "") }
+}
+
+pub fn read_all(text: [u8]) -> List<Statement> { read_lines(text[first_line_start(text)..], 1) }
+
+fn read_lines(text: [u8], first_line: Int) -> List<Statement> {
+  var all = List<Statement>(), line = first_line
+  for bytes in text.split('\n') {
     if Statement.read(line, bytes) is some(statement) { all.push(statement) }
+    line += 1
   }
 
   all
 }
 
-// A statement such as `piece front`, and those after it, up to the next such title.
-pub data Block { title: Statement, body: List<Statement> = [] }
+// A statement such as `piece front`, and the lines after it, up to the next such title. They stay
+// as text until they're needed, which is quicker to start on, and far smaller.
+pub data Block { title: Statement, text: [u8] }
+
+pub fn Block.body(self) -> List<Statement> { read_lines(@text, @title.line + 1) }
 
 // Returns the statements that come before the first block, and the blocks.
-pub fn split_blocks(all: [Statement], titles: [Str]) -> (List<Statement>, List<Block>) {
+pub fn split_blocks(text: [u8], titles: [Str]) -> (List<Statement>, List<Block>) {
   var heading = List<Statement>(), blocks = List<Block>()
-  for statement in all {
-    if titles.has(statement.keyword) {
-      blocks.push(Block { title: statement })
-    } else if edit blocks.last() is some(block) {
-      block.body.push(statement)
-    } else {
-      heading.push(statement)
+  var start = first_line_start(text), body_start: Size = 0, line = 0
+  while start < text.size {
+    line += 1
+    end = min(start + text[start..].find_or_end('\n') + 1, text.size)
+    if first_word(line, text[start..end]) is some((keyword, rest)) {
+      if titles.has(keyword) {
+        blocks.push(Block {
+          title: Statement { line, keyword, words: rest.words().list() },
+          text: [],
+        })
+
+        body_start = end
+      } else if edit blocks.last() is some(block) {
+        block.text = text[body_start..end]
+      } else {
+        heading.push(Statement { line, keyword, words: rest.words().list() })
+      }
     }
+
+    start = end
   }
 
   (heading, blocks)
