@@ -9,30 +9,47 @@ import ./lanes { Blend, Ramp, Span }
 import ./outlines { Points }
 import ./units { Mm }
 
-pub fn blend(traced: Points, grade: Grade, client: Client) -> Points {
-  along = lanes.distances(traced)
+// Replaces `shape` with the moved points. `along` is only room to work in. Both can be used again
+// for the next piece, which saves allocating and clearing them.
+pub fn blend(
+  traced: Points,
+  grade: Grade,
+  client: Client,
+  edit shape: Points,
+  edit along: List<F64>,
+) {
   count = traced.count()
+  shape.resize(count)
   ramps = [ramp_after(grade.levels, 0), ramp_after(grade.levels, 1)]
-  var xs = copy traced.xs, ys = copy traced.ys
+  lead = grade.landmarks[0].at
+  lead_length = measure(traced, 0, lead, 0.0, edit along)
+  var start = lead_length
   for index, from in grade.landmarks {
     is_last = index + 1 == grade.landmarks.size
     to = grade.landmarks[if is_last { 0 } else { index + 1 }]
     (from_x, from_y) = blends(from, grade.levels, client)
     (to_x, to_y) = blends(to, grade.levels, client)
-    start = along[from.at]
-    length = along[to.at] - start + if is_last { along[count] } else { 0.0 }
+    past = if is_last { count } else { to.at }
+    end = measure(traced, from.at, past, start, edit along)
+    length = if is_last { lead_length - start + end } else { end - start }
     span = Span { start, length, x: [from_x, to_x], y: [from_y, to_y] }
-    end = if is_last { count } else { to.at }
-    lanes.blend(span, ramps, along[from.at..end], edit xs[from.at..end], edit ys[from.at..end])
+    lanes.blend(span, ramps, along[..past - from.at], from.at, traced, edit shape)
 
     // The last span carries on past the outline's end, to the first landmark.
     if is_last {
-      rest = Span { ..span, start: start - along[count] }
-      lanes.blend(rest, ramps, along[..to.at], edit xs[..to.at], edit ys[..to.at])
+      _ = measure(traced, 0, lead, 0.0, edit along)
+      lanes.blend(Span { ..span, start: start - end }, ramps, along[..lead], 0, traced, edit shape)
     }
-  }
 
-  Points { xs, ys }
+    start = end
+  }
+}
+
+// Begins `along` with the distances of the points from `first` up to `past`, and returns that
+// one's.
+fn measure(traced: Points, first: Size, past: Size, start: F64, edit along: List<F64>) -> F64 {
+  along.grow_to(past - first, 0.0)
+  lanes.distances(traced, first, start, edit along[..past - first])
 }
 
 // If there's no next level, any ramp will do, since the size doesn't change over it.

@@ -1,15 +1,28 @@
 import random
 import ./gowns { Gown }
 import ./model { Model }
+import ./plain
 import ./samples { Sample, Scale }
 
-fn blended(gown: Gown) -> Points { blend(gown.traced[0], gown.grades[0], gown.client) }
+// The lists start with something left in them, as they do after an earlier piece.
+fn blended(gown: Gown) -> Points {
+  var shape = Points { xs: List.filled(60, i32(7)), ys: List.filled(60, i32(7)) }
+  var along = List.filled(30, 7.0)
+  blend(gown.traced[0], gown.grades[0], gown.client, edit shape, edit along)
+  shape
+}
+
+test "every point lands exactly where it did before tuning" (seed: u32, scale: Scale) {
+  var rng = random.new(seed)
+  gown = Gown.read(samples.any_piece(edit rng, scale))
+  expect blended(gown) == plain.blend(gown.traced[0], gown.grades[0], gown.client)
+}
 
 test "the vector version agrees with the plain one" (seed: u32, scale: Scale) {
   var rng = random.new(seed)
   gown = Gown.read(samples.any_piece(edit rng, scale))
-  plain = Model { chart: gown.chart, client: gown.client }
-  expected = plain.blend(model.in_millimetres(gown.traced[0]), gown.grades[0])
+  exact = Model { chart: gown.chart, client: gown.client }
+  expected = exact.blend(model.in_millimetres(gown.traced[0]), gown.grades[0])
   expect model.worst_error(blended(gown), expected) <= model.tolerance
 }
 

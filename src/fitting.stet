@@ -45,8 +45,11 @@ fn check_order(piece: Piece, shape: Points) {
 
 fn reshape(pieces: Pieces, rules: Rules, client: Client) -> Fitting {
   grades = pieces.all.map(piece => rules.grade_of(piece))
+  var along = List<F64>()
   var shapes = List.filled_by(grades.size, index => {
-    blending.blend(pieces.all[index].points, grades[index], client)
+    var shape = Points {}
+    blending.blend(pieces.all[index].points, grades[index], client, edit shape, edit along)
+    shape
   })
 
   extras = List.filled_by(client.lengths.size, index => {

@@ -2,30 +2,40 @@
 // are in micrometres. model.tests has the plain version that they're compared with.
 import ./outlines { Points }
 
-// Returns how far along the outline each point is from the first, and then the whole way around.
-pub fn distances(points: Points) -> List<F64> {
-  count = points.count()
-  var along = List.filled(count + 1, 0.0)
-  step_lengths(points.xs, points.ys, edit along[1..count])
-  along[count] = step_length(points.xs, points.ys, count - 1, 0)
-  var total = 0.0
-  for edit distance in along {
-    total += distance
-    distance = total
+// Fills `along` with how far along the outline each point is, from the one at `first` on, which is
+// at `start`. Returns the same for the point after those. After the last, that's the whole way
+// around.
+pub simd fn distances(points: Points, first: Size, start: F64, edit along: [F64]) -> F64 {
+  require points.ys.size == points.xs.size, first + along.size <= points.xs.size
+
+  (xs, ys) = (points.xs[first..], points.ys[first..])
+  var total = start, at: Size = 0
+
+  // The sum takes one step at a time. Meanwhile, the lanes can find the next row's steps.
+  while at + row_steps <= along.size and at + row_steps < xs.size {
+    var steps = [0.0; row_steps]
+    for k in 0..row_steps { steps[k] = step_length(xs, ys, at + k, at + k + 1) }
+    for k in 0..row_steps {
+      along[at + k] = total
+      total += steps[k]
+    }
+
+    at += row_steps
   }
 
-  along
+  for i in at..along.size {
+    along[i] = total
+    total += step_length(points.xs, points.ys, first + i, (first + i + 1) % points.xs.size)
+  }
+
+  total
 }
+
+const row_steps = 8
 
 inline fn step_length(xs: [i32], ys: [i32], from: Size, to: Size) -> F64 {
   (dx, dy) = (F64(xs[to]) - F64(xs[from]), F64(ys[to]) - F64(ys[from]))
   (dx * dx + dy * dy).sqrt()
-}
-
-simd fn step_lengths(xs: [i32], ys: [i32], edit lengths: [F64]) {
-  require ys.size == xs.size, lengths.size + 1 == xs.size
-
-  for i in 0..lengths.size { lengths[i] = step_length(xs, ys, i, i + 1) }
 }
 
 // A share that goes from 0 at one height to 1 at another, and is level beyond them.
@@ -58,19 +68,32 @@ inline fn Blend.at(self, second: F32, third: F32) -> F32 {
 // The part of an outline from one landmark to the next. `start` is a distance along the outline.
 pub data Span { start: F64, length: F64, x: [Blend; 2], y: [Blend; 2] }
 
-// Moves a run of points that all lie in `span`. `along` has their distances along the outline, and
-// `ramps` lead from the piece's first level to its second, and from there to its third.
-pub simd fn blend(span: Span, ramps: [Ramp; 2], along: [F64], edit xs: [i32], edit ys: [i32]) {
-  require xs.size == along.size, ys.size == along.size
+// Moves some points that all lie in `span`, from the one at `first` on. `along` has their distances
+// along the outline, and `ramps` lead from the piece's first level to its second, and from there to
+// its third.
+pub simd fn blend(
+  span: Span,
+  ramps: [Ramp; 2],
+  along: [F64],
+  first: Size,
+  traced: Points,
+  edit shape: Points,
+) {
+  past = first + along.size
+  (old_xs, old_ys) = (traced.xs[first..past], traced.ys[first..past])
+  edit xs = shape.xs[first..past]
+  edit ys = shape.ys[first..past]
 
   // If two landmarks were traced on one spot, the points between them go with the first.
   scale = if span.length > 0.0 { 1.0 / span.length } else { 0.0 }
   for i in 0..along.size {
-    (second, third) = (ramps[0].smooth_share(ys[i]), ramps[1].smooth_share(ys[i]))
+    (second, third) = (ramps[0].smooth_share(old_ys[i]), ramps[1].smooth_share(old_ys[i]))
     gone = F32((along[i] - span.start) * scale)
     left = 1.0 - gone
-    xs[i] +%= nearest(left * span.x[0].at(second, third) + gone * span.x[1].at(second, third))
-    ys[i] +%= nearest(left * span.y[0].at(second, third) + gone * span.y[1].at(second, third))
+    xs[i] =
+      old_xs[i] +% nearest(left * span.x[0].at(second, third) + gone * span.x[1].at(second, third))
+    ys[i] =
+      old_ys[i] +% nearest(left * span.y[0].at(second, third) + gone * span.y[1].at(second, third))
   }
 }
 

@@ -11,6 +11,14 @@ pub data Points { xs: List<i32> = [], ys: List<i32> = [] }
 
 pub fn Points.count(self) -> Size { @xs.size }
 
+// Keeps the first `count` points, and adds any that are lacking at the origin.
+pub fn Points.resize(edit self, count: Size) {
+  @xs.truncate(count)
+  @xs.grow_to(count, 0)
+  @ys.truncate(count)
+  @ys.grow_to(count, 0)
+}
+
 pub type MarkKind = landmark | notch
 
 // A point that has a name. `at` is its position in the outline, and `y` is its traced height.

@@ -1,5 +1,7 @@
 // The program as it was before it was tuned: a line or a point at a time, with the whole file in
 // memory. The quick code has to give exactly these answers, and mustn't share its loops with them.
+import ./client { Client }
+import ./grade { Grade, Level }
 import ./outlines { Mark, MarkKind, Points }
 import ./statements { Statement }
 import ./units { Mm }
@@ -72,4 +74,52 @@ pub fn edge_length(points: Points, from: Size, to: Size) -> F64 {
   }
 
   length
+}
+
+// This rounds at each step as the lanes do. model.tests has the version that doesn't.
+pub fn blend(traced: Points, grade: Grade, client: Client) -> Points {
+  (count, landmarks, levels) = (traced.count(), grade.landmarks, grade.levels)
+  var along = [0.0].list()
+  for at in 0..count {
+    next = (at + 1) % count
+    (dx, dy) = (F64(traced.xs[next] - traced.xs[at]), F64(traced.ys[next] - traced.ys[at]))
+    along.push(along[at] + (dx * dx + dy * dy).sqrt())
+  }
+
+  var shape = copy traced
+  for at, y in traced.ys {
+    index = landmarks.find_last_where(landmark => landmark.at <= at) else landmarks.size - 1
+    (from, to) = (landmarks[index], landmarks[(index + 1) % landmarks.size])
+    length = along[to.at] - along[from.at] + if to.at <= from.at { along[count] } else { 0.0 }
+    start = along[from.at] - if at < from.at { along[count] } else { 0.0 }
+    gone = F32((along[at] - start) * if length > 0.0 { 1.0 / length } else { 0.0 })
+    [behind, ahead] = [from, to].map(landmark => {
+      moves = levels.map(level => landmark.move(client.sizing(level.girth).position))
+      (move_at(y, levels, moves.map(move => move.x)), move_at(y, levels, moves.map(move => move.y)))
+    }) else panic("there are two")
+
+    shape.xs[at] += nearest((1.0 - gone) * behind.0 + gone * ahead.0)
+    shape.ys[at] += nearest((1.0 - gone) * behind.1 + gone * ahead.1)
+  }
+
+  shape
+}
+
+// A landmark's move on one axis at the height `y`, from its move at each level.
+fn move_at(y: i32, levels: [Level], moves: [Mm]) -> F32 {
+  var move = F32(moves[0].units)
+  for i in 1..levels.size {
+    t = share(y, levels[i - 1].y, levels[i].y)
+    move += t * t * (3.0 - 2.0 * t) * F32((moves[i] - moves[i - 1]).units)
+  }
+
+  move
+}
+
+fn share(y: i32, start: Mm, end: Mm) -> F32 {
+  (F32(y - start.units) / F32((end - start).units)).clamp(0.0, 1.0)
+}
+
+fn nearest(move: F32) -> i32 {
+  i32(move.round_half_even().to_int() else panic("it's finite"))
 }
