@@ -1,72 +1,50 @@
-// Fits the whole pattern to a client: first the blend of sizes, and then her lengths.
+// Fits a piece to a client: first the blend of sizes, and then her lengths.
 import ./blending
 import ./client { Client }
+import ./grade { Grade }
 import ./lanes { Ramp }
-import ./lengths { Band, LengthRule }
+import ./lengths { Band }
 import ./order
-import ./outlines { Piece, Pieces, Points }
-import ./rules { Rules }
+import ./outlines { Piece, Points }
 import ./units { Coordinate, Mm }
-
-pub data Fitting {
-  shapes: List<Points>,  // the new outline of each piece
-  extras: List<Mm>,      // what was added to each of the rules' lengths
-}
 
 // Why a piece can't be made to fit this client.
 pub data Misfit { piece: Text, message: Text }
 
-pub fn fit(pieces: Pieces, rules: Rules, client: Client) -> Fitting {
-  tested claim if succeeds {
-    result.shapes.size == pieces.all.size and every i, piece in pieces.all {
-      order.are_in_order(piece.marks, piece.points, result.shapes[i])
-    }
-  }
+// Replaces `shape` with the piece's new outline. `extras` has what's added to each of the rules'
+// lengths, and `along` is only room to work in.
+pub fn fit(
+  piece: Piece,
+  traced: Points,
+  grade: Grade,
+  client: Client,
+  extras: [Mm],
+  edit shape: Points,
+  edit along: List<F64>,
+) {
+  tested claim if succeeds { order.are_in_order(piece.marks, traced, shape) }
 
-  fitting = reshape(pieces, rules, client)
-  for index, piece in pieces.all { check_order(piece, fitting.shapes[index]) }
-  fitting
+  check_bands(piece, grade.bands, extras)
+  blending.blend(traced, grade, client, edit shape, edit along)
+  lengthen(traced, grade.bands, extras, edit shape)
+  check_order(piece, traced, shape)
 }
 
-fn check_order(piece: Piece, shape: Points) {
-  claim if succeeds { order.are_in_order(piece.marks, piece.points, shape) }
+fn check_order(piece: Piece, traced: Points, shape: Points) {
+  claim if succeeds { order.are_in_order(piece.marks, traced, shape) }
 
-  if order.crossed_marks(piece.marks, piece.points, shape) is some((first, second)) {
+  if order.crossed_marks(piece.marks, traced, shape) is some((first, second)) {
     names = "{piece.marks[first].name} and {piece.marks[second].name}"
     fail Misfit { piece: piece.name, message: "{names} would meet or pass each other" }
   }
 
-  if lanes.first_fold(piece.points, shape) is some(at) {
-    (x, y) =
-      (units.brief(Mm.units(piece.points.xs[at])), units.brief(Mm.units(piece.points.ys[at])))
+  if lanes.first_fold(traced, shape) is some(at) {
+    (x, y) = (units.brief(Mm.units(traced.xs[at])), units.brief(Mm.units(traced.ys[at])))
     fail Misfit { piece: piece.name, message: "its outline would fold back at {x} {y}" }
   }
 }
 
-fn reshape(pieces: Pieces, rules: Rules, client: Client) -> Fitting {
-  grades = pieces.all.map(piece => rules.grade_of(piece))
-  var along = List<F64>()
-  var shapes = List.filled_by(grades.size, index => {
-    var shape = Points {}
-    blending.blend(pieces.all[index].points, grades[index], client, edit shape, edit along)
-    shape
-  })
-
-  extras = List.filled_by(client.lengths.size, index => {
-    measured = client.lengths[index] else return Mm(0)
-    rule = LengthRule.read(rules.length_lines[index])
-    gauge = pieces.named(rule.piece, rule.statement)
-    rule.on(pieces.all[gauge]).extra(measured, shapes[gauge])
-  })
-
-  for index, piece in pieces.all {
-    lengthen(piece, grades[index].bands, extras, edit shapes[index])
-  }
-
-  Fitting { shapes, extras }
-}
-
-fn lengthen(piece: Piece, bands: [Band], extras: [Mm], edit shape: Points) {
+pub fn check_bands(piece: Piece, bands: [Band], extras: [Mm]) {
   if Coordinate.of(bands.sum(band => extras[band.length].abs())) is none {
     fail Misfit { piece: piece.name, message: "its length would change by more than 100 m" }
   }
@@ -77,9 +55,14 @@ fn lengthen(piece: Piece, bands: [Band], extras: [Mm], edit shape: Points) {
       (wanted, room) = (units.brief(-extra), units.brief(band.height()))
       fail Misfit { piece: piece.name, message: "{wanted} mm can't come out of a {room} mm band" }
     }
+  }
+}
 
+fn lengthen(traced: Points, bands: [Band], extras: [Mm], edit shape: Points) {
+  for band in bands {
+    extra = extras[band.length]
     ramp = Ramp(i32(band.fixed.units), i32(band.moving.units))
     move = if band.moving > band.fixed { extra } else { -extra }
-    lanes.stretch(ramp, F32(move.units), piece.points.ys, edit shape.ys)
+    lanes.stretch(ramp, F32(move.units), traced.ys, edit shape.ys)
   }
 }

@@ -1,6 +1,9 @@
 import random
-import ./gowns { Gown }
+import ./alteration { Plan }
+import ./files { Input }
+import ./gowns { Fitting, Gown }
 import ./model
+import ./rules { Rules }
 import ./samples { Sample, Scale }
 
 const panel = """
@@ -28,22 +31,15 @@ const panel_rules = samples.size_chart + """
     lengthen skirt -400 -800
   """
 
-fn fit_sample(sample: Sample) -> Fitting {
-  pieces = outlines.read(sample.outlines)
-  rules = Rules.read(sample.rules)
-  _ = rules.check(pieces)
-  fit(pieces, rules, Client.read(sample.client, rules))
-}
-
 fn fit_panel(client: Str) -> Fitting {
-  fit_sample(Sample { outlines: panel, rules: panel_rules, client })
+  gowns.fit(Sample { outlines: panel, rules: panel_rules, client })
 }
 
 test "length goes into its band, and the waist stays where it is" {
   fitting = fit_panel(samples.base_girths + "bodice 390\nskirt 1130")
   expect fitting.extras == [-20, 80]
   expect fitting.shapes[0].ys == [-1_080_000, -1_080_000, -640_000, 0, 90_000, 380_000, 380_000]
-  expect fitting.shapes[0].xs == outlines.read(panel).all[0].points.xs
+  expect fitting.shapes[0].xs == gowns.read_points(panel)[0].xs
 }
 
 test "length that the larger size already gives isn't added again" {
@@ -79,7 +75,7 @@ test "lengths that would overflow a point are refused" {
   }
 
   sample.rules += grade
-  expect fit_sample(sample) fails Misfit {
+  expect gowns.fit(sample) fails Misfit {
     piece: "tall",
     message: "its length would change by more than 100 m",
   }
@@ -99,22 +95,25 @@ test "whatever her sizes, the pattern changes by what her lengths differ from th
 test "with lengths too, the vector version agrees with the plain one" (seed: u32, scale: Scale) {
   var rng = random.new(seed)
   sample = samples.with_length(edit rng, scale, samples.any_piece(edit rng, scale))
-  pieces = outlines.read(sample.outlines)
-  rules = Rules.read(sample.rules)
-  bride = Client.read(sample.client, rules)
-  expected = model.fit(Gown.read(sample))
-  for index, shape in reshape(pieces, rules, bride).shapes {
+  (whole, book) = (Gown.read(sample), Rules.read(sample.rules))
+  input = Input.of(copy sample.outlines.bytes)
+  plan = Plan.make(input, book, whole.client) else panic("it has no mistake")
+  expected = model.fit(whole)
+  var shape = Points {}, along = List<F64>()
+  for index, traced in whole.traced {
+    blending.blend(traced, whole.grades[index], whole.client, edit shape, edit along)
+    lengthen(traced, whole.grades[index].bands, plan.extras, edit shape)
     expect model.worst_error(shape, expected[index]) <= model.tolerance
   }
 }
 
 // Fits a piece to a client of size 14. `moves` has each landmark's name, and its move in that size.
 fn fit_outline(points: Str, moves: [(Str, Str)]) -> Fitting {
-  var rules = samples.size_chart + "piece p\nlevel waist 0\n"
-  for (name, move) in moves { rules += "move {name} 0,0 0,0 0,0 {move}\n" }
-  fit_sample(Sample {
+  var grading = samples.size_chart + "piece p\nlevel waist 0\n"
+  for (name, move) in moves { grading += "move {name} 0,0 0,0 0,0 {move}\n" }
+  gowns.fit(Sample {
     outlines: "piece p\n{points}",
-    rules,
+    rules: grading,
     client: "bust 930\nwaist 750\nhips 990",
   })
 }
@@ -127,6 +126,14 @@ test "notches may come close, but may not meet or pass" {
     ("a", each("10,0", "11,0")),
     ("b", "0,0"),
   ]) fails Misfit { piece: "p", message: "a and b would meet or pass each other" }
+}
+
+test "a band that's too short is reported before marks that would cross in an earlier piece" {
+  expect gowns.fit(Sample {
+    outlines: "piece p\n0 0 landmark a\n10 0 landmark b\n0 10\n{panel}",
+    rules: panel_rules + "\npiece p\nlevel bust 0\nmove a 0,0 0,0 0,0 20,0\nmove b 0,0 0,0 0,0 0,0",
+    client: "bust 930\nwaist 700\nhips 940\nbodice 316",
+  }) fails Misfit { piece: "panel", message: "100 mm can't come out of a 100 mm band" }
 }
 
 test "the legs of a dart may not cross" {
@@ -154,8 +161,9 @@ test "a point that was traced twice isn't a fold, and a closed outline stays clo
 test "a client of the base size is never refused, and nothing moves" (seed: u32, scale: Scale) {
   var rng = random.new(seed)
   sample = samples.with_length(edit rng, scale, samples.any_piece(edit rng, scale))
-  fitting = fit_sample(Sample { ..sample, client: samples.base_girths + "drop 5000" })
-  expect fitting.shapes == outlines.read(sample.outlines).all.map(piece => piece.points)
+  fitting = gowns.fit(Sample { ..sample, client: samples.base_girths + "drop 5000" })
+  expect fitting.shapes == gowns.read_points(sample.outlines)
+  expect fitting.text == sample.outlines.bytes
 }
 
 const gown: Str = embed "../example/gown.outlines"
@@ -164,37 +172,39 @@ const example_bride: Str = embed "../example/bride.measurements"
 const expected_outlines: [u8] = embed "../test/expected/bride.outlines"
 
 test "the outlines that the scripts expect agree with the plain version" {
-  pieces = outlines.read(gown).all
+  pieces = gowns.read_pieces(gown).all
   plain = model.fit(Gown.read(Sample { outlines: gown, rules: gown_rules, client: example_bride }))
-  for index, piece in outlines.read(expected_outlines).all {
-    expect model.worst_error(piece.points, plain[index]) <= model.tolerance
+  shapes = gowns.read_points(expected_outlines)
+  for index, piece in gowns.read_pieces(expected_outlines).all {
+    expect model.worst_error(shapes[index], plain[index]) <= model.tolerance
     expect piece.marks.map(mark => (mark.name, mark.kind, mark.at))
       == pieces[index].marks.map(mark => (mark.name, mark.kind, mark.at))
   }
 }
 
 test "any three sizes fit the example gown, and it goes around her as the base size does" {
-  pieces = outlines.read(gown).all
+  pieces = gowns.read_pieces(gown).all
+  traced = gowns.read_points(gown)
   (bust, waist, hips) = (each(800, 901, 1020), each(620, 733, 840), each(860, 1080))
-  shapes = fit_sample(Sample {
+  shapes = gowns.fit(Sample {
     outlines: gown,
     rules: gown_rules,
     client: "bust {bust}\nwaist {waist}\nhips {hips}",
   }).shapes
 
   // The bodices and then the skirts come first, and each is half of a front or a back.
-  expect growth(pieces[..2], shapes[..2], "underarm") == Mm(bust - 880)
-  expect growth(pieces[..2], shapes[..2], "side-waist") == Mm(waist - 700)
-  expect growth(pieces[2..4], shapes[2..4], "side-waist") == Mm(waist - 700)
-  expect growth(pieces[2..4], shapes[2..4], "side-hip") == Mm(hips - 940)
+  expect growth(pieces[..2], traced[..2], shapes[..2], "underarm") == Mm(bust - 880)
+  expect growth(pieces[..2], traced[..2], shapes[..2], "side-waist") == Mm(waist - 700)
+  expect growth(pieces[2..4], traced[2..4], shapes[2..4], "side-waist") == Mm(waist - 700)
+  expect growth(pieces[2..4], traced[2..4], shapes[2..4], "side-hip") == Mm(hips - 940)
 }
 
 // How much further it is around the body, through the mark of this name on each half piece.
-fn growth(pieces: [Piece], shapes: [Points], name: Str) -> Mm {
+fn growth(pieces: [Piece], traced: [Points], shapes: [Points], name: Str) -> Mm {
   var total = Mm(0)
   for index, piece in pieces {
     mark = piece.marks.first_where(mark => mark.name == name) else panic("each has that mark")
-    total += Mm.units(shapes[index].xs[mark.at] - piece.points.xs[mark.at]) * 2
+    total += Mm.units(shapes[index].xs[mark.at] - traced[index].xs[mark.at]) * 2
   }
 
   total

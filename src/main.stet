@@ -1,13 +1,14 @@
-// The command. It's the only module that reads or writes files.
+// The command.
 import cli
 import io
 import system
+import ./alteration { Alteration, Plan }
 import ./client { Client }
-import ./fitting
-import ./outlines
+import ./files { Input, Output }
+import ./fitting { Misfit }
 import ./report
 import ./rules { Rules }
-import ./seams
+import ./seams { Seam }
 import ./statements { Mistake }
 
 // Reshapes a gown's pattern pieces for a client whose bust, waist and hips are different sizes,
@@ -38,49 +39,92 @@ fn mistake_in(file: cli.File, mistake: Mistake) -> Failure {
   bad_input("{file.path()}{line}: {mistake.message}")
 }
 
-fn read_input(file: cli.File, out: cli.File) -> List<u8> {
+fn open_input<T: Owned>(file: cli.File, out: cli.File, open: fn(Path) -> T fails io.Error) -> T {
   {
     if io.is_same_file(file.path(), out.path()) {
       fail bad_input("{file.path()} is an input, so it can't be the output too")
     }
 
-    io.read(file.path())
+    open(file.path())
   } catch io.Error(e) {
     fail bad_input(e.unquoted())
   }
 }
 
+fn read_input(file: cli.File, out: cli.File) -> List<u8> {
+  open_input(file, out, path => io.read(path))
+}
+
+fn alter(options: Options, input: Input, plan: Plan?, take output: Output) -> Alteration {
+  {
+    done = alteration.alter(input, plan, output) catch Mistake(e) {
+      input.check_unchanged()
+      fail mistake_in(options.outlines, e)
+    }
+
+    input.check_unchanged()
+    done
+  } catch io.Error(e) {
+    fail bad_input(e.unquoted())
+  }
+}
+
+fn check_rules(options: Options, rules: Rules, done: Alteration) -> List<Seam> {
+  rules.check(done.pieces, done.are_graded) catch e { fail mistake_in(options.rules, e) }
+}
+
 // Returns whether any seam is flagged.
+//
+// Mistakes are reported in the order of the files, since one in the outlines can make good rules
+// look wrong. So where a later file fails early, the earlier ones are still read to their ends.
 fn run(options: Options) -> Bool {
-  traced = read_input(options.outlines, options.out)
-  pieces = outlines.read(traced) catch e { fail mistake_in(options.outlines, e) }
-  rules_text = read_input(options.rules, options.out)
-  rules = Rules.read(rules_text) catch e { fail mistake_in(options.rules, e) }
-  all_seams = rules.check(pieces) catch e { fail mistake_in(options.rules, e) }
-  client = Client.read(read_input(options.client, options.out), rules) catch Mistake(e) {
-    fail mistake_in(options.client, e)
+  input = open_input(options.outlines, options.out, path => Input.open(path))
+  rules_text = read_input(options.rules, options.out) catch e {
+    _ = alter(options, input, none, Output())
+    fail e
   }
 
-  fitted = fitting.fit(pieces, rules, client) catch e {
+  rules = Rules.read(rules_text) catch e {
+    _ = alter(options, input, none, Output())
+    fail mistake_in(options.rules, e)
+  }
+
+  client = read_client(options, rules) catch e {
+    _ = check_rules(options, rules, alter(options, input, none, Output()))
+    fail e
+  }
+
+  maybe_plan = Plan.make(input, rules, client) catch e { fail bad_input(e.unquoted()) }
+  done = alter(options, input, maybe_plan, Output())
+  all_seams = check_rules(options, rules, done)
+  plan = maybe_plan else panic("files with no mistake have a plan")
+  if not done.are_graded { panic("files with no mistake have a grade for every piece") }
+  done.check_fit(plan) catch e {
     fail match e {
       Mistake(mistake) => mistake_in(options.rules, mistake)
-      fitting.Misfit(misfit) => Failure {
+      Misfit(misfit) => Failure {
         trouble: :misfit,
         message: "{misfit.piece} can't be made to fit: {misfit.message}",
       }
     }
   }
 
-  comparisons = seams.compare(all_seams, pieces.all, fitted.shapes)
-  sizes = report.measurements(rules, client, fitted.extras)
+  comparisons = seams.compare(all_seams, done.edge_lengths)
+  tables = "{report.measurements(rules, client, plan.extras)}\n{report.seam_table(comparisons)}"
   {
-    io.save(options.out.path(), outlines.rewrite(traced, pieces.all, fitted.shapes))
-    io.write_stdout("{sizes}\n{report.seam_table(comparisons)}")
+    (take done.output).save(options.out.path())
+    io.write_stdout(tables)
   } catch e {
     fail Failure { trouble: :lost_output, message: e.unquoted() }
   }
 
   comparisons.any(seam => seam.is_flagged)
+}
+
+fn read_client(options: Options, rules: Rules) -> Client {
+  Client.read(read_input(options.client, options.out), rules) catch Mistake(e) {
+    fail mistake_in(options.client, e)
+  }
 }
 
 fn main() -> u8 {

@@ -103,6 +103,38 @@ test "a mistake is reported with its file and line, and nothing is written" with
   })
 }
 
+test "of several troubles, the one in the earliest file is reported" with scenarios {
+  with_tool(() => {
+    write_file("client", base_client.replace("420", "300"))
+    command = "traced rules client -o lost/new"
+    expect run_command(command).exit_code == 3
+    write_file("client", "bust 880")
+    expect run_command(command) == refusal(2, "client: `waist` is missing")
+    write_file("rules", grading.replace("sew front", "sew back"))
+    expect run_command(command) == refusal(2, "rules:19: there's no piece named back")
+    write_file("rules", each("sizes", grading, grading.replace("torso 420", "torso")))
+    write_file("traced", "{traced}\npiece back\n0 zero")
+    expect run_command(each(command, "traced lost client -o new", "traced rules lost -o new"))
+      == refusal(2, "traced:8: `zero` isn't a number of millimetres")
+  })
+}
+
+test "a mistake in the rules is found wherever it is, and nothing is written" with scenarios {
+  with_tool(() => {
+    write_file("client", base_client)
+    (right, wrong, message) = each(
+      ("420 front", "420 back", "6: there's no piece named back"),
+      ("torso 50 150", "torso 50 250", "6: its marks need its own band between them, and no other"),
+      ("level waist 0", "level waist", "10: expected `level bust|waist|hips Y`"),
+      ("seam side", "piece front\nseam side", "18: front already has its rules"),
+      ("side-hip underarm", "side-hip nape", "19: front has no mark named nape"),
+    )
+    write_file("rules", grading.replace(right, wrong))
+    expect run_command(blend) == refusal(2, "rules:{message}")
+    expect read_file("new") == "earlier"
+  })
+}
+
 test "an input is never overwritten" with scenarios {
   with_tool(() => {
     input = each("traced", "rules", "client")

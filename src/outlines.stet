@@ -11,6 +11,11 @@ pub data Points { xs: List<i32> = [], ys: List<i32> = [] }
 
 pub fn Points.count(self) -> Size { @xs.size }
 
+inline fn Points.push(edit self, x: i32, y: i32) {
+  @xs.push(x)
+  @ys.push(y)
+}
+
 // Keeps the first `count` points, and adds any that are lacking at the origin.
 pub fn Points.resize(edit self, count: Size) {
   @xs.truncate(count)
@@ -24,14 +29,10 @@ pub type MarkKind = landmark | notch
 // A point that has a name. `at` is its position in the outline, and `y` is its traced height.
 pub data Mark { name: Text, kind: MarkKind, at: Size, y: Coordinate }
 
-// Points that have nothing but a newline between them in the file. `start` is where the first one's
-// numbers start, and `end` is where the last one's end.
-pub data Run { start: Size, end: Size, count: Size = 1, newline: Newline = :unix }
-
+// What's kept of a piece once its points have been dealt with.
 pub data Piece {
   name: Text,
-  points: Points = Points {},
-  runs: List<Run> = [],
+  point_count: Size = 0,
   marks: List<Mark> = [],  // These are in the outline's order.
 }
 
@@ -43,51 +44,107 @@ pub fn Piece.mark_named(self, name: Str, statement: Statement) -> read Mark {
   @find_mark(name) else fail statement.mistake("{@name} has no mark named {name}")
 }
 
+// What one section of the file had, as far as its first mistake. Its lines are counted from 1.
+pub data Reading { piece: Piece? = none, line_count: Size = 0, mistake: Mistake? = none }
+
+const least_points = 3
+
+// The section's piece, unless something is wrong with it.
+pub fn Reading.whole_piece(self) -> read Piece? {
+  piece = try @piece
+  if @mistake is none and piece.point_count >= least_points { piece } else { none }
+}
+
 // The pieces of a file, in its order.
-pub type Pieces { pub readonly all: List<Piece> = [], positions: Map<Text, Size> = Map() }
+pub type Pieces {
+  pub readonly all: List<Piece> = [],
+  positions: Map<Text, Size> = Map(),
+  line_count: Size = 0,
+}
+
+pub fn Pieces.new() -> Pieces { Pieces {} }
 
 // Returns the position of a piece that `statement` names.
 pub fn Pieces.named(self, name: Str, statement: Statement) -> Size {
   @positions.get(name) else fail statement.mistake("there's no piece named {name}")
 }
 
-fn Pieces.add(edit self, take piece: Piece, line: Int) {
-  if @positions.has(piece.name) {
-    fail Mistake { line, message: "there's already a piece named {piece.name}" }
+// Adds the file's next section, or fails with its first mistake.
+pub fn Pieces.add(edit self, take reading: Reading) {
+  if take reading.piece is some(piece) {
+    if @positions.has(piece.name) {
+      fail Mistake { line: @line_count + 1, message: "there's already a piece named {piece.name}" }
+    }
+
+    @positions[piece.name] = @all.size
+    @all.push(piece)
   }
 
-  @positions[piece.name] = @all.size
-  @all.push(piece)
+  if reading.mistake is some(mistake) {
+    fail Mistake { line: mistake.line.map(line => @line_count + line), message: mistake.message }
+  }
+
+  @line_count += reading.line_count
 }
 
-pub fn read(text: [u8]) -> Pieces {
-  var pieces = Pieces {}, start = statements.first_line_start(text), line = 0
-  var view = Window()
+// Finds what's lacking, once the whole file has been added.
+pub fn Pieces.check(self) {
+  if @all.is_empty() { fail Mistake { line: none, message: "there are no pieces" } }
+  if @all.first_where(piece => piece.point_count < least_points) is some(piece) {
+    fail Mistake { line: none, message: "{piece.name} has fewer than {least_points} points" }
+  }
+}
+
+// Points that have nothing but a newline between them, on one page. `start` is where the first
+// one's numbers start, and `end` is where the last one's end.
+data Run { start: Size, end: Size, count: Size = 1, newline: Newline = :unix }
+
+// The points of the section that was read last, and where they are in its pages.
+pub type Tracing {
+  pub readonly points: Points = Points {},
+  runs: List<List<Run>> = [],  // There's a list for each page.
+  view: Window = Window(),
+}
+
+pub fn Tracing.new() -> Tracing { Tracing {} }
+
+// Reads a section, whose only title, if it has one, is its first line.
+pub fn Tracing.read(edit self, pages: [List<u8>]) -> Reading {
+  var reading = Reading {}
+  @points.resize(0)
+  @runs.clear()
+  for page in pages {
+    var runs = List<Run>()
+    @read_page(page, edit runs, edit reading) catch e { return Reading { ..reading, mistake: e } }
+    @runs.push(runs)
+  }
+
+  if edit reading.piece is some(piece) { piece.point_count = @points.count() }
+  reading
+}
+
+fn Tracing.read_page(edit self, text: [u8], edit runs: List<Run>, edit reading: Reading) {
+  var start: Size = 0
   while start < text.size {
-    line += 1
+    if reading.piece is not none {
+      reading.line_count += @add_plain_points(text, edit start, edit runs)
+      if start == text.size { return }
+    }
+
+    reading.line_count += 1
     end = start + text[start..].find_or_end('\n')
-    if Statement.read(line, text[start..end]) is some(statement) {
-      if statement.keyword == "piece" {
-        [name] = statement.words else fail statement.expected("piece NAME")
-        pieces.add(Piece { name }, line)
+    if Statement.read(reading.line_count, text[start..end]) is some(statement) {
+      if edit reading.piece is some(piece) {
+        @add_point(statement, text, start, edit piece, edit runs)
       } else {
-        edit piece = pieces.all.last() else fail statement.expected("piece NAME")
-        piece.add_point(statement, text, start)
+        ("piece", [name]) =
+          (statement.keyword, statement.words[..]) else fail statement.expected("piece NAME")
+        reading.piece = Piece { name }
       }
     }
 
     start = end + 1
-    if edit pieces.all.last() is some(piece) {
-      line += piece.add_plain_points(text, edit start, edit view)
-    }
   }
-
-  if pieces.all.is_empty() { fail Mistake { line: none, message: "there are no pieces" } }
-  if pieces.all.first_where(piece => piece.points.count() < 3) is some(piece) {
-    fail Mistake { line: none, message: "{piece.name} has fewer than 3 points" }
-  }
-
-  pieces
 }
 
 const point_form = "X Y [landmark NAME | notch NAME]"
@@ -95,27 +152,27 @@ const blank = ascii_set_where(c => c.is_space())
 
 // Nearly every line is just two plain numbers. This reads a run of those, moves `start` to the
 // first line that needs the general reader, and returns how many it read.
-fn Piece.add_plain_points(edit self, text: [u8], edit start: Size, edit view: Window) -> Size {
+fn Tracing.add_plain_points(edit self, text: [u8], edit start: Size, edit runs: List<Run>) -> Size {
   before = @points.count()
 
   // A window costs as much as dozens of single lines, so it's tried less often where it fails.
   var singles = 8
-  while @add_single_points(text, edit start, singles) {
-    singles = if @add_windows(text, edit start, edit view) < 32 { 512 } else { 8 }
+  while @add_single_points(text, edit start, edit runs, singles) {
+    singles = if @add_windows(text, edit start, edit runs) < 32 { 512 } else { 8 }
   }
 
   @points.count() - before
 }
 
 // Returns how many lines it read, before one that a window can't take.
-fn Piece.add_windows(edit self, text: [u8], edit start: Size, edit view: Window) -> Size {
+fn Tracing.add_windows(edit self, text: [u8], edit start: Size, edit runs: List<Run>) -> Size {
   before = @points.count()
   loop {
-    Lines { count, size, newline, is_cut_short } = view.read(text[start..])
+    Lines { count, size, newline, is_cut_short } = @view.read(text[start..])
     if count > 0 {
-      @points.xs.extend(view.xs[..count])
-      @points.ys.extend(view.ys[..count])
-      @runs.push(Run { start, end: start + size - newline.text.size, count, newline })
+      @points.xs.extend(@view.xs[..count])
+      @points.ys.extend(@view.ys[..count])
+      runs.push(Run { start, end: start + size - newline.text.size, count, newline })
       start += size
     }
 
@@ -124,7 +181,13 @@ fn Piece.add_windows(edit self, text: [u8], edit start: Size, edit view: Window)
 }
 
 // Returns false if it came to a line that isn't plain before it had read `count`.
-fn Piece.add_single_points(edit self, text: [u8], edit start: Size, count: Size) -> Bool {
+fn Tracing.add_single_points(
+  edit self,
+  text: [u8],
+  edit start: Size,
+  edit runs: List<Run>,
+  count: Size,
+) -> Bool {
   for _ in 0..count {
     x_start = after_spaces(text, start)
     (x, x_end) = digits.scan(text, x_start) else return false
@@ -133,7 +196,8 @@ fn Piece.add_single_points(edit self, text: [u8], edit start: Size, count: Size)
     (y, y_end) = digits.scan(text, y_start) else return false
     line_end = after_spaces(text, y_end)
     if text.get(line_end) != '\n' { return false }
-    @push(x, y, text, x_start, y_end)
+    @points.push(x, y)
+    add_to_runs(edit runs, text, x_start, y_end)
     start = line_end + 1
   }
 
@@ -150,10 +214,8 @@ inline fn after_spaces(text: [u8], from: Size) -> Size {
 const usual_run = 256
 
 // Adds a point whose numbers are `text[start..end]`.
-inline fn Piece.push(edit self, x: i32, y: i32, text: [u8], start: Size, end: Size) {
-  @points.xs.push(x)
-  @points.ys.push(y)
-  if edit @runs.last() is some(run) and run.count < usual_run {
+inline fn add_to_runs(edit runs: List<Run>, text: [u8], start: Size, end: Size) {
+  if edit runs.last() is some(run) and run.count < usual_run {
     if newline_in(text[run.end..start]) is some(newline)
         and (run.count == 1 or run.newline == newline) {
       run = Run { start: run.start, end, count: run.count + 1, newline }
@@ -161,7 +223,7 @@ inline fn Piece.push(edit self, x: i32, y: i32, text: [u8], start: Size, end: Si
     }
   }
 
-  @runs.push(Run { start, end })
+  runs.push(Run { start, end })
 }
 
 inline fn newline_in(gap: [u8]) -> Newline? {
@@ -172,63 +234,88 @@ inline fn newline_in(gap: [u8]) -> Newline? {
   }
 }
 
-fn Piece.add_point(edit self, statement: Statement, text: [u8], line_start: Size) {
+fn Tracing.add_point(
+  edit self,
+  statement: Statement,
+  text: [u8],
+  line_start: Size,
+  edit piece: Piece,
+  edit runs: List<Run>,
+) {
   x_word = statement.keyword
   y_word = statement.words.first() else fail statement.expected(point_form)
   (x, y) = (statement.coordinate(x_word), statement.coordinate(y_word))
   if statement.words.size > 1 {
     [_, kind_word, name] = statement.words else fail statement.expected(point_form)
     kind = MarkKind.from_name(kind_word) else fail statement.expected(point_form)
-    if @find_mark(name) is not none {
-      fail statement.mistake("{@name} already has a mark named {name}")
+    if piece.find_mark(name) is not none {
+      fail statement.mistake("{piece.name} already has a mark named {name}")
     }
 
-    @marks.push(Mark { name, kind, at: @points.count(), y })
+    piece.marks.push(Mark { name, kind, at: @points.count(), y })
   }
 
   start = text.skip(line_start, blank)
   end = text.skip(start + x_word.size, blank) + y_word.size
-  @push(i32(x.units), i32(y.units), text, start, end)
+  @points.push(i32(x.units), i32(y.units))
+  add_to_runs(edit runs, text, start, end)
 }
 
-// Returns the file that `pieces` were read from, with each piece's points replaced by its shape in
-// `shapes`. Only the numbers of points that have moved are rewritten, so the marks, the comments
-// and any digits finer than a micrometre stay as they were.
-pub fn rewrite(text: [u8], pieces: [Piece], shapes: [Points]) -> List<u8> {
-  require shapes.size == pieces.size
+// Changes the pages that were read, so that they have the points of `shape`. Only the numbers of
+// points that have moved are rewritten, so the marks, the comments and any digits finer than a
+// micrometre stay as they were. `spare` is only room to work in.
+pub fn Tracing.rewrite(self, edit pages: [List<u8>], shape: Points, edit spare: List<u8>) {
+  require pages.size == @runs.size
 
-  // If no point has moved, the file is the original, byte for byte.
-  tested claim if every i, piece in pieces { shapes[i] == piece.points } { result == text }
+  // If no point has moved, the text is the original, byte for byte.
+  tested claim if shape == @points { pages == old pages }
 
-  var out = List<u8>(), copied: Size = 0
-  for index, piece in pieces {
-    (traced, shape) = (piece.points, shapes[index])
-    var first: Size = 0
-    for run in piece.runs {
-      past = first + run.count
-      moved = lanes.count_moved(traced, shape, first, past)
-      if moved == run.count {
-        out.extend(text[copied..run.start])
-        digits.append_points(edit out, shape.xs[first..past], shape.ys[first..past], run.newline)
-        copied = run.end
-      } else if moved > 0 {
-        var start = run.start
-        for at in first..past {
-          next = start + text[start..run.end].find_or_end('\n') + 1
-          if shape.xs[at] != traced.xs[at] or shape.ys[at] != traced.ys[at] {
-            out.extend(text[copied..start])
-            digits.append_point(edit out, shape.xs[at], shape.ys[at])
-            copied = if at + 1 == past { run.end } else { next - run.newline.text.size }
-          }
+  var first: Size = 0
+  for index, runs in @runs {
+    spare.clear()
+    var copied: Size = 0
+    for run in runs {
+      @rewrite_run(run, first, shape, pages[index], edit copied, edit spare)
+      first += run.count
+    }
 
-          start = next
-        }
-      }
-
-      first = past
+    if copied > 0 {
+      spare.extend(pages[index][copied..])
+      swap(edit pages[index], edit spare)
     }
   }
+}
 
-  out.extend(text[copied..])
-  out
+// Brings `out` up to the run's last point that has moved. It has `text[..copied]` so far, and the
+// run starts with the point at `first`.
+fn Tracing.rewrite_run(
+  self,
+  run: Run,
+  first: Size,
+  shape: Points,
+  text: [u8],
+  edit copied: Size,
+  edit out: List<u8>,
+) {
+  past = first + run.count
+  moved = lanes.count_moved(@points, shape, first, past)
+  if moved == 0 { return }
+  if moved == run.count {
+    out.extend(text[copied..run.start])
+    digits.append_points(edit out, shape.xs[first..past], shape.ys[first..past], run.newline)
+    copied = run.end
+    return
+  }
+
+  var start = run.start
+  for at in first..past {
+    next = start + text[start..run.end].find_or_end('\n') + 1
+    if shape.xs[at] != @points.xs[at] or shape.ys[at] != @points.ys[at] {
+      out.extend(text[copied..start])
+      digits.append_point(edit out, shape.xs[at], shape.ys[at])
+      copied = if at + 1 == past { run.end } else { next - run.newline.text.size }
+    }
+
+    start = next
+  }
 }

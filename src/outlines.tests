@@ -1,14 +1,32 @@
 import random
+import ./gowns { read_pieces, read_points }
 import ./plain
 import ./samples
 
 const sample = "\u{feff}# A gusset\r\npiece gusset\r\n  0 0 landmark tip\r\n\r\n"
   + "10.00049\t-2.5  notch side # traced twice\r\n1e1 20"
 
+// The text, with each piece's points replaced by its shape.
+fn rewritten(text: [u8], shapes: [Points], page_bytes: Size = 4096) -> List<u8> {
+  (byte_order_mark, sections) = gowns.cut(text, page_bytes)
+  var out = byte_order_mark, tracing = Tracing(), spare = List<u8>(), index = 0
+  for section in sections {
+    var pages = copy section.pages
+    if tracing.read(pages).piece is not none {
+      tracing.rewrite(edit pages, shapes[index], edit spare)
+      index += 1
+    }
+
+    out.append(pages.flatten())
+  }
+
+  out
+}
+
 test "points and marks are read" {
-  [piece] = read(sample).all else panic("there's one piece")
+  [piece] = read_pieces(sample).all else panic("there's one piece")
   expect piece.name == "gusset"
-  expect piece.points == Points { xs: [0, 10_000, 10_000], ys: [0, -2500, 20_000] }
+  expect read_points(sample) == [Points { xs: [0, 10_000, 10_000], ys: [0, -2500, 20_000] }]
   expect piece.marks == [
     Mark { name: "tip", kind: :landmark, at: 0, y: 0 },
     Mark { name: "side", kind: :notch, at: 1, y: -2.5 },
@@ -16,13 +34,12 @@ test "points and marks are read" {
 }
 
 test "a file whose points haven't moved is written byte for byte" {
-  pieces = read(sample).all
-  expect rewrite(sample, pieces, [pieces[0].points]) == sample.bytes
+  expect rewritten(sample, read_points(sample)) == sample.bytes
 }
 
 test "only the numbers of a moved point are rewritten" {
   moved = Points { xs: [0, 10_000, -1], ys: [0, 12_345, 20_000] }
-  expect rewrite(sample, read(sample).all, [moved]).utf8()
+  expect rewritten(sample, [moved]).utf8()
     == "\u{feff}# A gusset\r\npiece gusset\r\n  0 0 landmark tip\r\n\r\n"
       + "10.000 12.345  notch side # traced twice\r\n-0.001 20.000"
 }
@@ -31,15 +48,14 @@ type Micrometres = i32 where -100_000_000 <= it <= 100_000_000
 
 test "what's written reads back the same" (xs: [Micrometres; 3], ys: [Micrometres; 3]) {
   shape = Points { xs: xs.map(x => i32(x)), ys: ys.map(y => i32(y)) }
-  pieces = read(sample).all
-  again = read(rewrite(sample, pieces, [shape])).all
-  expect again[0].points == shape
-    and again[0].marks.map(mark => (mark.name, mark.kind, mark.at))
-      == pieces[0].marks.map(mark => (mark.name, mark.kind, mark.at))
+  again = rewritten(sample, [shape])
+  expect read_points(again) == [shape]
+  expect read_pieces(again).all[0].marks.map(mark => (mark.name, mark.kind, mark.at))
+    == read_pieces(sample).all[0].marks.map(mark => (mark.name, mark.kind, mark.at))
 }
 
 fn complaint(text: [u8]) -> Text {
-  _ = read(text) catch e { return "{e.line else 0}: {e.message}" }
+  _ = read_pieces(text) catch Mistake(e) { return "{e.line else 0}: {e.message}" }
   "accepted"
 }
 
@@ -80,7 +96,12 @@ test "the quick reader takes a line as the general one does" {
   // A comment sends a line to the general reader.
   (quick, general) = (before + line + after, before + line + "#" + after)
   expect complaint(quick) == complaint(general)
-  if complaint(quick) == "accepted" { expect read(quick) == read(general) }
+  if complaint(quick) == "accepted" {
+    expect read_pieces(quick) == read_pieces(general)
+    expect read_points(quick) == read_points(general)
+    zeros = read_points(quick).map(points => Points { ..points, xs: points.xs.map(_ => i32(0)) })
+    expect rewritten(quick, zeros) == plain.rewrite(quick, plain.read(quick), zeros)
+  }
 }
 
 expect complaint("piece a\n" + "10.5 20.5\r\n".repeat(50) + "10.5-20.5\n" + "1 1\n".repeat(9))
@@ -89,10 +110,27 @@ expect complaint("piece a\n" + "10.5 20.5\r\n".repeat(50) + "10.5-20.5\n" + "1 1
 test "a file is read and rewritten as the plain version does" (seed: u32) {
   var rng = random.new(seed)
   text = samples.any_outlines(edit rng)
-  (pieces, expected) = (read(text).all, plain.read(text))
-  expect pieces.map(piece => (piece.name, piece.points, piece.marks))
-    == expected.map(piece => (piece.name, piece.points, piece.marks))
+  page_bytes = [1, 50, 1000, 5000, 100_000][rng.below(5)]
+  expected = plain.read(text)
+  expect read_points(text, page_bytes) == expected.map(piece => piece.points)
+  expect read_pieces(text, page_bytes).all.map(piece => (piece.name, piece.marks))
+    == expected.map(piece => (piece.name, piece.marks))
 
-  shapes = pieces.map(piece => samples.with_some_moved(edit rng, piece.points))
-  expect rewrite(text, pieces, shapes) == plain.rewrite(text, expected, shapes)
+  shapes = expected.map(piece => samples.with_some_moved(edit rng, piece.points))
+  expect rewritten(text, shapes, page_bytes) == plain.rewrite(text, expected, shapes)
+}
+
+test "a mistake's line is counted from the top of the file, wherever the pages end" (seed: u32) {
+  var rng = random.new(seed)
+  good = samples.any_outlines(edit rng) + "\n"
+  (bad, message) = [
+    ("1 2 3", "expected `X Y [landmark NAME | notch NAME]`"),
+    ("piece p0\n1 2 3", "there's already a piece named p0"),
+    ("piece", "expected `piece NAME`"),
+    ("pieces 1", "`pieces` isn't a number of millimetres"),
+  ][rng.below(4)]
+  expect read_pieces("{good}{bad}\npiece\n", 1 + rng.below(6000)) fails Mistake {
+    line: good.count("\n") + 1,
+    message,
+  }
 }

@@ -17,13 +17,14 @@ pub type Rules {
   piece_blocks: List<Block>,
   seam_blocks: List<Block>,
   block_positions: Map<Str, Size>,  // where each piece's name first is in `piece_blocks`
+  edge_names: Map<Str, List<(Str, Str)>>,
 }
 
 pub fn Rules.read(text: [u8]) -> Rules {
   (heading, blocks) = statements.split_blocks(text, ["piece", "seam"])
   statements.allow_only(heading, ["sizes", "base", "bust", "waist", "hips", "length", "allowance"])
   length_lines = statements.all_of(heading, "length")
-  piece_blocks = titled(blocks, "piece")
+  (piece_blocks, seam_blocks) = (titled(blocks, "piece"), titled(blocks, "seam"))
   var block_positions = Map<Str, Size>()
   for index, block in piece_blocks {
     _ = block_positions.get_or_insert(name_in(block.title), index)
@@ -35,8 +36,9 @@ pub fn Rules.read(text: [u8]) -> Rules {
     length_names: length_lines.map(statement => name_in(statement)),
     heading,
     piece_blocks,
-    seam_blocks: titled(blocks, "seam"),
+    seam_blocks,
     block_positions,
+    edge_names: seams.edges_by_piece(seam_blocks),
   }
 }
 
@@ -50,6 +52,14 @@ fn titled(blocks: [Block], keyword: Str) -> List<Block> {
 pub fn Rules.grade_of(self, piece: Piece) -> Grade {
   position = @block_positions.get(piece.name) else fail has_no_rules(piece)
   Grade.read(@piece_blocks[position], piece, @chart, @length_names)
+}
+
+// Returns where each of the piece's sewn edges starts and ends in its outline.
+pub fn Rules.edges_on(self, piece: Piece) -> List<(Size, Size)> {
+  names = @edge_names.get(piece.name) else return []
+  names.filter_map(
+    ((first, last)) => (try piece.find_mark(first)?.at, try piece.find_mark(last)?.at)
+  )
 }
 
 fn has_no_rules(piece: Piece) -> Mistake {

@@ -1,3 +1,4 @@
+import ./gowns
 import ./grade { Level, Move }
 
 const traced = """
@@ -37,7 +38,7 @@ test "the chart is read" {
 test "a piece's rules are put in the order of its outline" {
   rules = Rules.read(sample)
   [front, cuff] =
-    outlines.read(traced).all.map(piece => rules.grade_of(piece)) else panic("there are two")
+    gowns.read_pieces(traced).all.map(piece => rules.grade_of(piece)) else panic("there are two")
   expect front.levels.map(level => level.girth) == [:hips, :waist, :bust]
   expect front.landmarks.map(landmark => landmark.at) == [0, 2]
   expect front.landmarks[1].move(:at(0)) == Move { x: -10, y: -2 }
@@ -47,7 +48,7 @@ test "a piece's rules are put in the order of its outline" {
 
 // What's wrong with the sample, once `right` is replaced by `wrong`.
 fn complaint(right: Str, wrong: Str) -> Text {
-  _ = (Rules.read(sample.replace(right, wrong)).check(outlines.read(traced))) catch e {
+  _ = (Rules.read(sample.replace(right, wrong)).check(gowns.read_pieces(traced))) catch Mistake(e) {
     return "{e.line else 0}: {e.message}"
   }
 

@@ -1,11 +1,13 @@
 // Edges that get sewn together, and whether they still meet.
-import ./outlines { Piece, Pieces, Points }
+import ./outlines { Pieces }
 import ./statements { Block, Statement }
-import ./tape
 import ./units { Mm }
 
 // Part of a piece's outline, from one point onward to another, past the outline's end if need be.
 pub data Edge { piece: Size, from: Size, to: Size }
+
+// An edge's length in micrometres, as it was traced and in its piece's new shape.
+pub type EdgeLength = (F64, F64)
 
 pub type Allowance = Mm where it >= 0
 
@@ -21,7 +23,7 @@ pub data Comparison {
   is_flagged: Bool,
 }
 
-pub fn compare(seams: [Seam], pieces: [Piece], shapes: [Points]) -> List<Comparison> {
+pub fn compare(seams: [Seam], lengths: Map<Edge, EdgeLength>) -> List<Comparison> {
   // No seam is left out, and each is held to its own allowance, whichever side is longer.
   claim result.size == seams.size
   claim every i, row in result {
@@ -32,8 +34,8 @@ pub fn compare(seams: [Seam], pieces: [Piece], shapes: [Points]) -> List<Compari
   }
 
   seams.map(seam => {
-    (traced_sewn, sewn) = side_lengths(seam.sewn, pieces, shapes)
-    (traced_onto, onto) = side_lengths(seam.onto, pieces, shapes)
+    (traced_sewn, sewn) = side_lengths(seam.sewn, lengths)
+    (traced_onto, onto) = side_lengths(seam.onto, lengths)
     Comparison {
       name: seam.name,
       sewn,
@@ -46,11 +48,10 @@ pub fn compare(seams: [Seam], pieces: [Piece], shapes: [Points]) -> List<Compari
 }
 
 // A side's length as it was traced, and as it is now.
-fn side_lengths(edges: [Edge], pieces: [Piece], shapes: [Points]) -> (Mm, Mm) {
+fn side_lengths(edges: [Edge], lengths: Map<Edge, EdgeLength>) -> (Mm, Mm) {
   var traced = 0.0, fitted = 0.0
   for edge in edges {
-    (before, after) =
-      tape.measure(pieces[edge.piece].points, shapes[edge.piece], edge.from, edge.to)
+    (before, after) = lengths.get(edge) else panic("each edge was measured with its piece")
     traced += before
     fitted += after
   }
@@ -61,6 +62,21 @@ fn side_lengths(edges: [Edge], pieces: [Piece], shapes: [Points]) -> (Mm, Mm) {
 // This rounds to the micrometre that the table shows, so a flag never disagrees with its row.
 fn rounded(micrometres: F64) -> Mm {
   Mm.units(micrometres.round().to_int() else panic("a seam is shorter than 9 billion km"))
+}
+
+// Returns the names of the two marks of each edge, by the name of its piece. It passes over any
+// line that it can't read, since `read_seams` refuses those.
+pub fn edges_by_piece(blocks: [Block]) -> Map<Str, List<(Str, Str)>> {
+  var edges = Map<Str, List<(Str, Str)>>()
+  for block in blocks {
+    for statement in block.body() {
+      if statement.words is [piece, first, last] {
+        edges.get_or_insert(piece, []).push((first, last))
+      }
+    }
+  }
+
+  edges
 }
 
 pub fn read_seams(blocks: [Block], heading: [Statement], pieces: Pieces) -> List<Seam> {

@@ -1,3 +1,7 @@
+import ./gowns
+import ./outlines { Points }
+import ./tape
+
 const traced = """
   piece a
   0 0 landmark origin
@@ -9,13 +13,24 @@ const traced = """
   0 10
   """
 
+fn compare_on(all: [Seam], shapes: [Points]) -> List<Comparison> {
+  points = gowns.read_points(traced)
+  edges = all.flat_map(seam => seam.sewn + seam.onto)
+  compare(
+    all,
+    Map.of(
+      edges,
+      edge => (edge, tape.measure(points[edge.piece], shapes[edge.piece], edge.from, edge.to)),
+    ),
+  )
+}
+
 // Compares the long side of a with b's first edge, once that edge is `length` long.
 fn compare_with(length: Mm, allowance: Allowance) -> Comparison {
-  pieces = outlines.read(traced).all
-  var shapes = pieces.map(piece => piece.points)
+  var shapes = gowns.read_points(traced)
   shapes[1].xs[1] = i32(length.units)
   (sewn, onto) = (Edge { piece: 0, from: 2, to: 0 }, Edge { piece: 1, from: 0, to: 1 })
-  compare([Seam { name: "side", sewn: [sewn], onto: [onto], allowance }], pieces, shapes)[0]
+  compare_on([Seam { name: "side", sewn: [sewn], onto: [onto], allowance }], shapes)[0]
 }
 
 fn is_flagged(length: Mm, allowance: Allowance) -> Bool {
@@ -42,7 +57,7 @@ expect compare_with(56, 3) == Comparison {
 
 fn read_text(text: Str) -> List<Seam> {
   (heading, blocks) = statements.split_blocks(text, ["seam"])
-  read_seams(blocks, heading, outlines.read(traced))
+  read_seams(blocks, heading, gowns.read_pieces(traced))
 }
 
 const two_seams = """
@@ -58,15 +73,17 @@ const two_seams = """
   """
 
 test "a side's edges are added up, and a seam may have its own allowance" {
-  pieces = outlines.read(traced).all
-  rows = compare(read_text(two_seams), pieces, pieces.map(piece => piece.points))
+  rows = compare_on(read_text(two_seams), gowns.read_points(traced))
   expect rows.map(row => (row.sewn, row.onto, row.traced_difference)) == [(50, 50, 0), (70, 50, 20)]
   expect rows.map(row => (Mm(row.allowance), row.is_flagged)) == [(3, false), (20, false)]
 }
 
 // What's wrong with those seams, once `right` is replaced by `wrong`.
 fn complaint(right: Str, wrong: Str) -> Text {
-  _ = read_text(two_seams.replace(right, wrong)) catch e { return "{e.line else 0}: {e.message}" }
+  _ = read_text(two_seams.replace(right, wrong)) catch statements.Mistake(e) {
+    return "{e.line else 0}: {e.message}"
+  }
+
   "accepted"
 }
 

@@ -1,11 +1,12 @@
 import random
+import ./gowns
 import ./model
 import ./plain
 import ./samples { Scale }
 
 test "an edge is as long as the plain version says" (seed: u32, scale: Scale) {
   var rng = random.new(seed)
-  points = outlines.read(samples.any_piece(edit rng, scale).outlines).all[0].points
+  points = gowns.read_points(samples.any_piece(edit rng, scale).outlines)[0]
   (from, to) = (rng.below(points.count()), rng.below(points.count()))
   expected = model.tape(model.in_millimetres(points), from, to)
   expect (measure(points, points, from, to).0 / 1000.0 - expected).abs() <= 1e-6

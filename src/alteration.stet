@@ -1,0 +1,136 @@
+// Works through the outlines file a piece at a time: reads the piece, fits it, measures its edges
+// and writes it out. Of a piece that's done, only its marks and its edges' lengths are kept.
+import ./blending
+import ./client { Client }
+import ./files { Input, Output }
+import ./fitting { Misfit }
+import ./lengths { LengthRule }
+import ./outlines { Pieces, Points, Reading, Tracing }
+import ./rules { Rules }
+import ./seams { Edge, EdgeLength }
+import ./sections { Cutter, Page, Section }
+import ./statements { Mistake }
+import ./tape
+import ./units { Mm }
+
+// All that it takes to fit any one piece. `extras` has what's added to each of the rules' lengths.
+pub data Plan { rules: read Rules, client: read Client, extras: List<Mm> }
+
+// The lists that one piece after another is worked on in.
+type Bench {
+  tracing: Tracing = Tracing(),
+  shape: Points = Points {},
+  along: List<F64> = [],
+  spare: Page = [],
+}
+
+// Any piece may depend on a length, so this first reads as far as the pieces that the client's
+// lengths are measured on, and blends those. Returns none if the outlines or the rules have a
+// mistake. It may not be their first, so that's left for `alter` and `Rules.check` to report.
+pub fn Plan.make(input: Input, rules: Rules, client: Client) -> Plan? {
+  extras = try (find_extras(input, rules, client) catch Mistake(_) { none })
+  Plan { rules, client, extras }
+}
+
+fn find_extras(input: Input, rules: Rules, client: Client) -> List<Mm>? {
+  wanted = rules.length_lines.map(statement => LengthRule.read(statement))
+  var waiting = Map<Text, List<(Size, units.Measurement)>>()
+  for index, rule in wanted {
+    if client.lengths[index] is some(measured) {
+      waiting.get_or_insert(rule.piece, []).push((index, measured))
+    }
+  }
+
+  var extras = List.filled(wanted.size, Mm(0)), cutter = Cutter(input), bench = Bench {}
+  while not waiting.is_empty() {
+    for section in try cutter.next(input) {
+      given = waiting.swap_remove(section.name() else continue) else continue
+      piece = try bench.tracing.read(section.pages).whole_piece()
+      blending.blend(
+        bench.tracing.points,
+        rules.grade_of(piece),
+        client,
+        edit bench.shape,
+        edit bench.along,
+      )
+      for (index, measured) in given {
+        extras[index] = wanted[index].on(piece).extra(measured, bench.shape)
+      }
+    }
+  }
+
+  extras
+}
+
+// What became of a section. It's `unfitted` if there was no plan, or it or its rules had a mistake.
+type Outcome =
+  | unfitted
+  | misfit(Misfit)
+  | fitted(pages: List<Page>, edges: List<(Size, Size, EdgeLength)>)
+
+fn Bench.work(edit self, take section: Section, plan: Plan?) -> (Reading, Outcome) {
+  reading = @tracing.read(section.pages)
+  some(Plan { rules, client, extras }) = plan else return (reading, :unfitted)
+  if reading.piece is none { return (reading, :fitted(section.pages, [])) }
+  piece = reading.whole_piece() else return (reading, :unfitted)
+  grade = rules.grade_of(piece) catch _ { return (reading, :unfitted) }
+  traced = @tracing.points
+  fitting.fit(piece, traced, grade, client, extras, edit @shape, edit @along) catch e {
+    return (reading, :misfit(e))
+  }
+
+  edges =
+    rules.edges_on(piece).map(((from, to)) => (from, to, tape.measure(traced, @shape, from, to)))
+  var pages = take section.pages
+  @tracing.rewrite(edit pages, @shape, edit @spare)
+  (reading, :fitted(pages, edges))
+}
+
+pub data Alteration {
+  output: Output,
+  pieces: Pieces = Pieces(),
+  edge_lengths: Map<Edge, EdgeLength> = Map(),
+  are_graded: Bool = true,  // whether every piece's rules have been read
+  misfit: Misfit? = none,   // the first
+}
+
+fn Alteration.add(edit self, take reading: Reading, take outcome: Outcome) {
+  piece = @pieces.all.size
+  @pieces.add(reading)
+  match take outcome {
+    :unfitted => @are_graded = false
+    :misfit(misfit) => if @misfit is none { @misfit = misfit }
+    :fitted(pages, edges) => {
+      for (from, to, length) in edges { @edge_lengths[Edge { piece, from, to }] = length }
+      if @are_graded and @misfit is none {
+        for page in pages { @output.add(page) }
+      }
+    }
+  }
+}
+
+// Fails with the first mistake in the outlines. With no plan, it only reads them. The output is
+// whole if every piece was graded and none was a misfit, but it's for the caller to save.
+pub fn alter(input: Input, plan: Plan?, take output: Output) -> Alteration {
+  var cutter = Cutter(input), bench = Bench {}, done = Alteration { output }
+  done.output.add(cutter.byte_order_mark)
+  while cutter.next(input) is some(batch) {
+    for section in batch {
+      (reading, outcome) = bench.work(section, plan)
+      done.add(reading, outcome)
+    }
+  }
+
+  done.pieces.check()
+  done
+}
+
+// A band that can't take its length is reported before any piece whose marks would cross.
+pub fn Alteration.check_fit(self, plan: Plan) {
+  misfit = @misfit else return
+  for piece in @pieces.all {
+    fitting.check_bands(piece, plan.rules.grade_of(piece).bands, plan.extras)
+  }
+
+  fail misfit
+}
