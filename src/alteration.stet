@@ -1,5 +1,7 @@
 // Works through the outlines file a piece at a time: reads the piece, fits it, measures its edges
 // and writes it out. Of a piece that's done, only its marks and its edges' lengths are kept.
+import cores
+import net { ThisCore }
 import ./blending
 import ./client { Client }
 import ./files { Input, Output }
@@ -43,7 +45,7 @@ fn find_extras(input: Input, rules: Rules, client: Client) -> List<Mm>? {
 
   var extras = List.filled(wanted.size, Mm(0)), cutter = Cutter(input), bench = Bench {}
   while not waiting.is_empty() {
-    for section in try cutter.next(input) {
+    for section in try cutter.next(input, () => []) {
       given = waiting.swap_remove(section.name() else continue) else continue
       piece = try bench.tracing.read(section.pages).whole_piece()
       blending.blend(
@@ -86,6 +88,33 @@ fn Bench.work(edit self, take section: Section, plan: Plan?) -> (Reading, Outcom
   (reading, :fitted(pages, edges))
 }
 
+// Memory that has been finished with. It's quicker to use it again than to ask for more.
+type Shelves { benches: Map<Int, Box<Bench>> = Map(), pages: List<Page> = [] }
+
+const most_spare_pages = 64
+
+locked port Store = Shelves { take_bench, put_bench, take_page, put_page }
+
+// Each core has a bench of its own, which is likely to be in its cache.
+fn Shelves.take_bench(edit self, core: Int) -> Box<Bench> {
+  @benches.swap_remove(core) else Box.of(Bench {})
+}
+
+fn Shelves.put_bench(edit self, core: Int, take bench: Box<Bench>) { @benches[core] = bench }
+fn Shelves.take_page(edit self) -> Page { @pages.pop() else [] }
+
+// More pages come back than go out, since a short section has one that wasn't taken from here.
+fn Shelves.put_page(edit self, take page: Page) {
+  if @pages.size < most_spare_pages { @pages.push(page) }
+}
+
+fn work_through(take batch: List<Section>, plan: Plan?) -> List<(Reading, Outcome)> {
+  var bench = Store.take_bench(ThisCore.me()), results = List<(Reading, Outcome)>()
+  for section in take batch { results.push(bench.work(section, plan)) }
+  Store.put_bench(ThisCore.me(), bench)
+  results
+}
+
 pub data Alteration {
   output: Output,
   pieces: Pieces = Pieces(),
@@ -103,7 +132,10 @@ fn Alteration.add(edit self, take reading: Reading, take outcome: Outcome) {
     :fitted(pages, edges) => {
       for (from, to, length) in edges { @edge_lengths[Edge { piece, from, to }] = length }
       if @are_graded and @misfit is none {
-        for page in pages { @output.add(page) }
+        for page in take pages {
+          @output.add(page)
+          Store.put_page(page)
+        }
       }
     }
   }
@@ -112,13 +144,20 @@ fn Alteration.add(edit self, take reading: Reading, take outcome: Outcome) {
 // Fails with the first mistake in the outlines. With no plan, it only reads them. The output is
 // whole if every piece was graded and none was a misfit, but it's for the caller to save.
 pub fn alter(input: Input, plan: Plan?, take output: Output) -> Alteration {
-  var cutter = Cutter(input), bench = Bench {}, done = Alteration { output }
-  done.output.add(cutter.byte_order_mark)
-  while cutter.next(input) is some(batch) {
-    for section in batch {
-      (reading, outcome) = bench.work(section, plan)
-      done.add(reading, outcome)
-    }
+  cutter = Cutter(input)
+  var start = Alteration { output }
+  start.output.add(cutter.byte_order_mark)
+  (done, _) = with Store = Shelves {} {
+    cores.fold_stream(
+      cutter,
+      (edit source) => source.next(input, () => Store.take_page()),
+      :in_order,
+      start,
+      (take batch) => work_through(batch, plan),
+      (edit total, take results) => {
+        for (reading, outcome) in take results { total.add(reading, outcome) }
+      },
+    )
   }
 
   done.pieces.check()

@@ -1,5 +1,8 @@
 // The outlines file, which is read a part at a time, and the file that the new outlines go to.
 import io
+import system { Disk, FileId, FsError, OpenFile }
+import tasks
+import unix { FileInfo }
 
 // A pipe can only be read once, so all that comes through one is held in memory.
 type Source = file(io.File, io.Stat) | held(List<u8>)
@@ -40,11 +43,92 @@ pub fn Input.check_unchanged(self) {
   if @source is :file(file, opened) and file.stat() != opened { fail file.error(:changed) }
 }
 
-// Nothing reaches its path until it's saved.
-pub type Output { pub readonly held: List<u8> = [] }
+// Takes the bytes of a new file. If it has no draft to write them to, it holds them all. It never
+// fails, since a mistake in an input is reported first, but it keeps its first failure for `save`.
+pub type Output {
+  draft: FileId? = none,
+  written: Size = 0,
+  pub readonly held: List<u8> = [],
+  failure: FsError? = none,
+}
 
 pub fn Output.new() -> Output { Output {} }
 
-pub fn Output.add(edit self, bytes: [u8]) { @held.extend(bytes) }
+// Writes of whole, aligned blocks are much quicker for the system, and for the disk, than others.
+const block_bytes = 256 * 1024
 
-pub fn Output.save(take self, path: Path) { io.save(path, @held) }
+pub fn Output.add(edit self, bytes: [u8]) {
+  draft = @draft else return @held.extend(bytes)
+  var at: Size = 0
+  while at < bytes.size {
+    part = bytes[at..].first_items(block_bytes - @held.size)
+    @held.extend(part)
+    at += part.size
+    if @held.size == block_bytes { @flush(draft) }
+  }
+}
+
+fn Output.flush(edit self, draft: FileId) {
+  if @failure is none and Disk.write_at(draft, @written, @held) is :failed(reason) {
+    @failure = reason
+  }
+
+  @written += @held.size
+  @held.clear()
+}
+
+// Saves what `fill` adds to the output that it's given, and returns the rest of its result. As with
+// `io.save`, a failure or a crash leaves the old file or the whole new one, and success is durable.
+// But here the disk works while `fill` does, and a large file takes little memory.
+pub fn save<T: Owned, E>(path: Path, fill: fn(take Output) -> (Output, T) fails E) -> T {
+  (_folder, draft) = create_draft(path) else {
+    // `io.save` knows what to do about a link or a device, or says why nothing can be done.
+    (output, result) = fill(Output())
+    io.save(path, output.held)
+    return result
+  }
+
+  result = {
+    (filled, result) =
+      tasks.cancel_when(() => fill(Output { draft: draft.id() }), () => keep_syncing(draft))
+    finish(filled, draft) catch FsError(reason) { fail io.error(path, reason) }
+    result
+  } catch e {
+    _ = Disk.unlink(draft)
+    fail e
+  }
+
+  io.sync_parent(path)
+  result
+}
+
+// Returns the file's folder, which has to stay open, and a hidden file there that can replace it.
+fn create_draft(path: Path) -> (OpenFile, OpenFile)? {
+  existing = io.stat_no_follow(path) catch _ { return none }
+  if existing is some(stat) and stat.kind != :file { return none }
+  if path.display().ends_with("/") { return none }
+  name = try path.name()
+  :ok(folder) = FileInfo.open_parent(path, :manage) else return none
+  :ok(draft) = Disk.draft(folder, name.bytes, :writable, none) else return none
+  (folder, draft)
+}
+
+// Has the disk take what's been written so far, over and over, so that the last sync has little to
+// wait for. If one of these fails, so does that one.
+fn keep_syncing(draft: OpenFile) {
+  while tasks.sleep(1ms) is :woke {
+    _ = tasks.uncanceled(forever, () => Disk.sync_yielding(draft, false))
+  }
+}
+
+fn finish(take output: Output, draft: OpenFile) {
+  var all = output
+  all.flush(draft.id())
+  if all.failure is some(reason) { fail reason }
+  draft.sync()
+  match Disk.publish(draft, false, false) {
+    :done => {}
+    :failed(reason) => fail reason
+    :timed_out | :canceled | :malformed => fail FsError.other
+  }
+}

@@ -1,3 +1,4 @@
+import sim
 import system { FakeDisk }
 
 with Fs, Disk, FileInfo, FileControl = FakeDisk.new()
@@ -10,4 +11,50 @@ test "an input is read in parts, and a change to it meanwhile is noticed" {
   expect input.check_unchanged() succeeds
   io.open_to_write("traced").add("more")
   expect input.check_unchanged() fails io.Error { reason: :changed, .. }
+}
+
+// Saves three parts, and waits after each so that the disk is synced in between.
+fn save_slowly(part: [u8]) {
+  save("new", (take output) => {
+    var filling = output
+    for _ in 0..3 {
+      filling.add(part)
+      _ = tasks.sleep(3ms)
+    }
+
+    (filling, ())
+  })
+}
+
+test "a file is saved whole, however its parts fall across blocks" {
+  part = List.filled_by(each(0, 1, block_bytes / 2, block_bytes + 1), i => u8(i % 251))
+  save_slowly(part)
+  expect io.read("new") == part.repeat(3) and io.list_names(".") == ["new"]
+}
+
+test "if a write or any of the syncs fails, the save fails and leaves no part behind" {
+  io.save("new", "earlier")
+  part = List.filled(block_bytes / 2, u8('x'))
+  is_saved = simulate(() => {
+    save_slowly(part) catch _ { return false }
+    true
+  })
+
+  Disk.restart(Sim.below(9))
+  saved = io.read("new")
+  expect saved == part.repeat(3) or (not is_saved and saved == "earlier".bytes)
+}
+
+type GaveUp {}
+
+test "a save that's given up leaves the old file, and no draft" {
+  io.save("new", "earlier")
+  expect save("new", (take output) => {
+    var filling = output
+    filling.add(List.filled(block_bytes + 1, u8('x')))
+    if filling.written > 0 { fail GaveUp {} }
+    (filling, ())
+  }) fails GaveUp {}
+
+  expect io.read_text("new") == "earlier" and io.list_names(".") == ["new"]
 }

@@ -19,7 +19,7 @@ const usual_page_bytes = 16 * 1024
 pub fn cut(text: [u8], page_bytes: Size = usual_page_bytes) -> (List<u8>, List<Section>) {
   input = Input.of(text, page_bytes)
   var cutter = Cutter(input), all = List<Section>()
-  while cutter.next(input) is some(batch) { all.append(batch) }
+  while cutter.next(input, () => [1, 2, 3]) is some(batch) { all.append(batch) }
   (cutter.byte_order_mark, all)
 }
 

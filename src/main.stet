@@ -94,8 +94,30 @@ fn run(options: Options) -> Bool {
     fail e
   }
 
+  (tables, has_flags) = files.save(options.out.path(), (take output) => {
+    fit_gown(options, input, rules, client, output)
+  }) catch io.Error(e) {
+    fail lost_output(e)
+  }
+
+  io.write_stdout(tables) catch e { fail lost_output(e) }
+  has_flags
+}
+
+fn lost_output(error: io.Error) -> Failure {
+  Failure { trouble: :lost_output, message: error.unquoted() }
+}
+
+// Returns the output with the new outlines in it, the tables, and whether any seam is flagged.
+fn fit_gown(
+  options: Options,
+  input: Input,
+  rules: Rules,
+  client: Client,
+  take output: Output,
+) -> (Output, (Text, Bool)) {
   maybe_plan = Plan.make(input, rules, client) catch e { fail bad_input(e.unquoted()) }
-  done = alter(options, input, maybe_plan, Output())
+  done = alter(options, input, maybe_plan, output)
   all_seams = check_rules(options, rules, done)
   plan = maybe_plan else panic("files with no mistake have a plan")
   if not done.are_graded { panic("files with no mistake have a grade for every piece") }
@@ -111,14 +133,7 @@ fn run(options: Options) -> Bool {
 
   comparisons = seams.compare(all_seams, done.edge_lengths)
   tables = "{report.measurements(rules, client, plan.extras)}\n{report.seam_table(comparisons)}"
-  {
-    (take done.output).save(options.out.path())
-    io.write_stdout(tables)
-  } catch e {
-    fail Failure { trouble: :lost_output, message: e.unquoted() }
-  }
-
-  comparisons.any(seam => seam.is_flagged)
+  (take done.output, (tables, comparisons.any(seam => seam.is_flagged)))
 }
 
 fn read_client(options: Options, rules: Rules) -> Client {

@@ -147,6 +147,8 @@ test "output that can't be saved is reported" with scenarios {
   with_tool(() => {
     expect run_command("traced rules client -o lost/new")
       == refusal(4, "lost/new: no such file or folder")
+    expect run_command("traced rules client -o new/").exit_code == 4
+    expect read_file("new") == "earlier"
   })
 }
 

@@ -1,6 +1,7 @@
 // The program as it was before it was tuned: a line or a point at a time, with the whole file in
 // memory. The quick code has to give exactly these answers, and mustn't share its loops with them.
 import ./client { Client }
+import ./gowns { Gown }
 import ./grade { Grade, Level }
 import ./outlines { Mark, MarkKind, Points }
 import ./statements { Statement }
@@ -103,6 +104,29 @@ pub fn blend(traced: Points, grade: Grade, client: Client) -> Points {
   }
 
   shape
+}
+
+// The new outline of every piece, with the client's lengths.
+pub fn fit(gown: Gown) -> List<Points> {
+  blended =
+    List.filled_by(gown.traced.size, i => blend(gown.traced[i], gown.grades[i], gown.client))
+  var shapes = copy blended
+  for i, grade in gown.grades {
+    for band in grade.bands {
+      measured = gown.client.lengths[band.length] else continue
+      (length, gauge) = gown.lengths[band.length]
+      (before, after) = (gown.traced[gauge].ys, blended[gauge].ys)
+      (low, high) = (length.low.at, length.high.at)
+      extra =
+        (measured - length.base).units - (after[high] - after[low] - (before[high] - before[low]))
+      move = F32(if band.moving > band.fixed { extra } else { -extra })
+      for at, y in gown.traced[i].ys {
+        shapes[i].ys[at] += nearest(move * share(y, band.fixed, band.moving))
+      }
+    }
+  }
+
+  shapes
 }
 
 // A landmark's move on one axis at the height `y`, from its move at each level.

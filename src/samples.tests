@@ -1,4 +1,5 @@
 // Makes the text of random input files, from a small pattern's size up to every limit.
+import math
 import random { Rng }
 import ./outlines { Points }
 import ./units { Mm }
@@ -152,4 +153,38 @@ pub fn any_path(edit rng: Rng, count: Size) -> Points {
   }
 
   path
+}
+
+// A few oval panels that any client fits. The length that they share is measured on any of them.
+pub fn dense_panels(edit rng: Rng) -> Sample {
+  count = 1 + rng.below(4)
+  var traced = "", rules = "{size_chart}allowance 3\nlength drop 600 p{rng.below(count)} hem top\n"
+  for piece in 0..count {
+    (points, places) = (4 * (3 + rng.below(150)), 2 + rng.below(3))
+    (newline, hem) = (pick(edit rng, ["\n", "\r\n"]), rng.below(points / 2))
+    traced += "piece p{piece}\n"
+    for at in 0..points {
+      angle = math.tau * F64(at - hem) / F64(points)
+      mark = if at == hem {
+        " landmark hem"
+      } else if at == hem + points / 2 {
+        " landmark top"
+      } else {
+        ""
+      }
+
+      traced += "{(200.0 * angle.sin()).to_fixed(places)} {(-300.0 * angle.cos()).to_fixed(places)}{mark}{newline}"
+    }
+
+    moves = List.filled_by(6, _ => if piece == 2 { "0,0" } else { any_move(edit rng, :gown) })
+    rules += "piece p{piece}\nlevel hips -200\nlevel waist 0\nlevel bust 200\nlengthen drop 100 -200\n"
+      + "move hem {moves[0]} {moves[1]} 0,0 {moves[2]}\nmove top {moves[3]} {moves[4]} 0,0 {moves[5]}\n"
+      + "seam s{piece}\nsew p{piece} hem top\nonto p{piece} top hem\n"
+  }
+
+  Sample {
+    outlines: traced,
+    rules,
+    client: "{any_girths(edit rng)}drop {within(edit rng, 80) + 600}\n",
+  }
 }

@@ -23,10 +23,10 @@ pub fn Cutter.new(input: Input) -> Cutter {
 }
 
 // Reads on until at least one section is whole, and returns all that are. Returns none at the end.
-pub fn Cutter.next(edit self, input: Input) -> List<Section>? {
+pub fn Cutter.next(edit self, input: Input, new_page: fn() -> Page) -> List<Section>? {
   var whole = List<Section>()
   while whole.is_empty() {
-    var page = @read_page(input)
+    var page = @read_page(input, new_page())
     if page.is_empty() {
       if @open.pages.is_empty() { return none }
       return [replace(edit @open, Section {})]
@@ -34,7 +34,11 @@ pub fn Cutter.next(edit self, input: Input) -> List<Section>? {
 
     titles = title_starts(page)
     later_parts = List.filled_by(titles.size, index => {
-      copy page[titles[index]..(titles.get(index + 1) else page.size)]
+      if titles.get(index + 1) is some(end) { return copy page[titles[index]..end] }
+      var last = new_page()
+      last.clear()
+      last.extend(page[titles[index]..])
+      last
     })
 
     page.truncate(titles.first() else page.size)
@@ -49,13 +53,14 @@ pub fn Cutter.next(edit self, input: Input) -> List<Section>? {
 }
 
 // The page is empty at the end of the file.
-fn Cutter.read_page(edit self, input: Input) -> Page {
-  var page = copy @unfinished_line
+fn Cutter.read_page(edit self, input: Input, take used: Page) -> Page {
+  var page = used, start = @unfinished_line.size
+  page.grow_to(start, 0)
+  page[..start].copy_from(@unfinished_line)
   @unfinished_line.clear()
   loop {
-    start = page.size
-    page.grow_by(input.page_bytes, 0)
-    size = input.read_at(@at, edit page[start..])
+    page.grow_to(start + input.page_bytes, 0)
+    size = input.read_at(@at, edit page[start..start + input.page_bytes])
     page.truncate(start + size)
     @at += size
     if size == 0 { return page }
@@ -64,6 +69,8 @@ fn Cutter.read_page(edit self, input: Input) -> Page {
       page.truncate(start + newline + 1)
       return page
     }
+
+    start += size
   }
 }
 

@@ -19,3 +19,21 @@ diff "$here/expected/bride.outlines" new
 diff "$here/expected/bride.table" table
 
 blend missing 2
+
+# The outlines may come from a pipe, and go to a link or a device.
+to() {
+  cat "$example/gown.outlines" |
+    "$PROGRAM" /dev/stdin "$example/gown.rules" "$example/base.measurements" -o "$1" > table
+}
+
+ln -s new link
+to link
+[ -L link ]
+cmp "$example/gown.outlines" new
+to /dev/null
+
+# A file that's replaced keeps its permissions, and no draft is left beside it.
+chmod 640 new
+to new
+[ "$(ls -l new | cut -c 1-10)" = -rw-r----- ]
+[ "$(ls -A | grep -c new)" = 1 ]

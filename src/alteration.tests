@@ -1,0 +1,32 @@
+import random
+import ./gowns { Gown }
+import ./plain
+import ./samples { Sample }
+
+const gown: Str = embed "../example/gown.outlines"
+const gown_rules: Str = embed "../example/gown.rules"
+const bride: Str = embed "../example/bride.measurements"
+const expected: Str = embed "../test/expected/bride.outlines"
+
+test "in whatever order the cores finish their pieces, the gown comes out the same" {
+  sample = Sample { outlines: gown, rules: gown_rules, client: bride }
+  in_one_page = gowns.fit(sample)
+  in_many = simulate(() => gowns.fit(sample, 100))
+  expect in_many == in_one_page and in_many.text == expected.bytes
+}
+
+test "a whole file comes out exactly as it did before tuning" (seed: u32) {
+  var rng = random.new(seed)
+  sample = samples.dense_panels(edit rng)
+  (whole, pieces) = (Gown.read(sample), plain.read(sample.outlines))
+  shapes = plain.fit(whole)
+  fitted = gowns.fit(sample, 1 + rng.below(8000))
+  expect fitted.text == plain.rewrite(sample.outlines, pieces, shapes)
+
+  // Each piece's one seam has a side that passes the end of its outline.
+  for index, piece in pieces {
+    (hem, top) = (piece.marks[0].at, piece.marks[1].at)
+    expect F64(fitted.seams[index].sewn.units) == plain.edge_length(shapes[index], hem, top).round()
+    expect F64(fitted.seams[index].onto.units) == plain.edge_length(shapes[index], top, hem).round()
+  }
+}
