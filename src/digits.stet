@@ -47,6 +47,44 @@ inline fn combine(values: u64) -> Int {
   Int((fours *% (10_000 * 0x1_0000_0000 + 1)) >> 32)
 }
 
+// How many numbers are read side by side.
+pub const lane_count = 16
+
+pub type Row = [u32; lane_count]
+
+// Returns each lane's size in micrometres, from the values of four digits before its point and four
+// after. It rounds as `scan` does.
+pub inline fn rounded_sizes(wholes: Row, places: Row) -> [i32; lane_count] {
+  var three_places = [u32(0); lane_count], sizes = [i32(0); lane_count]
+  for k in 0..lane_count { three_places[k] = places[k] <<% 8 }
+  (millimetres, micrometres) = (combine_row(wholes), combine_row(three_places))
+  for k in 0..lane_count {
+    sizes[k] = millimetres[k] * 1000 + micrometres[k] + i32(places[k] >= 5 << 24)
+  }
+
+  sizes
+}
+
+// This is far more than four digits can spell, but it's enough to rule out an overflow.
+type Spelled = i32 where 0 <= it < 1 << 15
+
+// The number that each lane's four digits spell. Narrow lanes multiply fastest, so it joins the
+// digits in pairs in 16 bits.
+inline fn combine_row(values: Row) -> [Spelled; lane_count] {
+  var bytes = [u8(0); 4 * lane_count]
+  for k in 0..lane_count { bytes.store_le32(4 * k, values[k]) }
+  var pairs: [Pair; 2 * lane_count] = [0; 2 * lane_count]
+  for k in 0..2 * lane_count {
+    pairs[k] = i16((bytes.load_le16(2 * k) *% (10 * 0x100 + 1)) >> 8)
+  }
+
+  var fours: [Spelled; lane_count] = [0; lane_count]
+  for k in 0..lane_count { fours[k] = i32(pairs[2 * k]) * 100 + i32(pairs[2 * k + 1]) }
+  fours
+}
+
+type Pair = i16 where 0 <= it < 256
+
 pub table Newline | text: Str {
   unix            | "\n"
   windows         | "\r\n"

@@ -1,4 +1,5 @@
 // The outlines file, which has the traced points of each pattern piece.
+import ./columns { Column, LineSize }
 import ./digits { Newline }
 import ./lanes
 import ./statements { Mistake, Statement }
@@ -155,53 +156,89 @@ const blank = ascii_set_where(c => c.is_space())
 fn Tracing.add_plain_points(edit self, text: [u8], edit start: Size, edit runs: List<Run>) -> Size {
   before = @points.count()
 
-  // A window costs as much as dozens of single lines, so it's tried less often where it fails.
+  // Trying many lines at once costs as much as dozens of single ones, so it's seldom tried where it
+  // has failed.
   var singles = 8
-  while @add_single_points(text, edit start, edit runs, singles) {
-    singles = if @add_windows(text, edit start, edit runs) < 32 { 512 } else { 8 }
+  while @add_single_points(text, edit start, edit runs, singles) is some(last) {
+    added =
+      @add_columns(text, last, edit start, edit runs) else @add_window(text, edit start, edit runs)
+    singles = if added < digits.lane_count { 512 } else { 1 }
   }
 
   @points.count() - before
 }
 
-// Returns how many lines it read, before one that a window can't take.
-fn Tracing.add_windows(edit self, text: [u8], edit start: Size, edit runs: List<Run>) -> Size {
-  before = @points.count()
-  loop {
-    Lines { count, size, newline, is_cut_short } = @view.read(text[start..])
-    if count > 0 {
-      @points.xs.extend(@view.xs[..count])
-      @points.ys.extend(@view.ys[..count])
-      runs.push(Run { start, end: start + size - newline.text.size, count, newline })
-      start += size
-    }
+// Where a plain line's two numbers are in its page.
+data Line { start: Size, x_start: Size, x_end: Size, y_start: Size, y_end: Size }
 
-    if is_cut_short { return @points.count() - before }
-  }
-}
-
-// Returns false if it came to a line that isn't plain before it had read `count`.
+// Returns the last of `count` lines, or none if it came to one that isn't plain before that.
 fn Tracing.add_single_points(
   edit self,
   text: [u8],
   edit start: Size,
   edit runs: List<Run>,
   count: Size,
-) -> Bool {
+) -> Line? {
+  var last: Line? = none
   for _ in 0..count {
     x_start = after_spaces(text, start)
-    (x, x_end) = digits.scan(text, x_start) else return false
+    (x, x_end) = try digits.scan(text, x_start)
     y_start = after_spaces(text, x_end)
-    if y_start == x_end { return false }
-    (y, y_end) = digits.scan(text, y_start) else return false
+    if y_start == x_end { return none }
+    (y, y_end) = try digits.scan(text, y_start)
     line_end = after_spaces(text, y_end)
-    if text.get(line_end) != '\n' { return false }
+    if text.get(line_end) != '\n' { return none }
     @points.push(x, y)
     add_to_runs(edit runs, text, x_start, y_end)
+    last = Line { start, x_start, x_end, y_start, y_end }
     start = line_end + 1
   }
 
-  true
+  last
+}
+
+// Reads the lines that are laid out like the one `above` them, and returns how many there were.
+// Returns none if there are too few to fill the lanes.
+fn Tracing.add_columns(
+  edit self,
+  text: [u8],
+  above: Line,
+  edit start: Size,
+  edit runs: List<Run>,
+) -> Size? {
+  if above.x_start != above.start { return none }
+  newline = try newline_in(text[above.y_end..start])
+  line = text[above.start..start]
+  size = try LineSize.of(line.size)
+  x = try Column.find(line, 0, above.x_end - above.start)
+  y = try Column.find(line, above.y_start - above.start, above.y_end - above.start)
+  before = @points.count()
+  loop {
+    past = min(start + longest_run * size, text.size - columns.margin)
+    if past < start { break }
+    count = columns.count_alike(text[start - size..past], size) / size
+    if count < digits.lane_count { break }
+    (first, end) = (@points.count(), start + count * size)
+    lines = text[start - columns.margin..end + columns.margin]
+    @points.resize(first + count)
+    x.read(lines, size, edit @points.xs[first..])
+    y.read(lines, size, edit @points.ys[first..])
+    runs.push(Run { start, end: end - newline.text.size, count, newline })
+    start = end
+  }
+
+  if @points.count() > before { @points.count() - before } else { none }
+}
+
+// Reads lines that needn't be alike, which is slower, and returns how many it read.
+fn Tracing.add_window(edit self, text: [u8], edit start: Size, edit runs: List<Run>) -> Size {
+  Lines { count, size, newline } = @view.read(text[start..])
+  if count == 0 { return 0 }
+  @points.xs.extend(@view.xs[..count])
+  @points.ys.extend(@view.ys[..count])
+  runs.push(Run { start, end: start + size - newline.text.size, count, newline })
+  start += size
+  count
 }
 
 inline fn after_spaces(text: [u8], from: Size) -> Size {
@@ -211,11 +248,11 @@ inline fn after_spaces(text: [u8], from: Size) -> Size {
 }
 
 // A run in which only some points move is written a line at a time, so runs are kept short.
-const usual_run = 256
+const longest_run = 512
 
 // Adds a point whose numbers are `text[start..end]`.
 inline fn add_to_runs(edit runs: List<Run>, text: [u8], start: Size, end: Size) {
-  if edit runs.last() is some(run) and run.count < usual_run {
+  if edit runs.last() is some(run) and run.count < longest_run {
     if newline_in(text[run.end..start]) is some(newline)
         and (run.count == 1 or run.newline == newline) {
       run = Run { start: run.start, end, count: run.count + 1, newline }
@@ -300,7 +337,7 @@ fn Tracing.rewrite_run(
   past = first + run.count
   moved = lanes.count_moved(@points, shape, first, past)
   if moved == 0 { return }
-  if moved == run.count {
+  if moved == run.count and moved > 1 {
     out.extend(text[copied..run.start])
     digits.append_points(edit out, shape.xs[first..past], shape.ys[first..past], run.newline)
     copied = run.end

@@ -94,10 +94,11 @@ pub fn any_outlines(edit rng: Rng) -> Text {
   var text: Text = pick(edit rng, ["", "\u{feff}", "# a piece of paper\n\n"])
   for piece in 0..1 + rng.below(3) {
     text += pick(edit rng, ["piece p{piece}\n", " \tpiece  p{piece} # next\r\n"])
+    (x_sign, y_sign) = (pick(edit rng, ["", "-"]), pick(edit rng, ["", "-"]))
     (usual, oddness) = (any_style(edit rng), 1 + rng.below(300))
     for at in 0..3 + rng.below(if rng.below(2) == 0 { 40 } else { 700 }) {
       style = if rng.below(oddness) == 0 { any_style(edit rng) } else { usual }
-      (x, y) = (any_number(edit rng, style), any_number(edit rng, style))
+      (x, y) = (any_number(edit rng, style, x_sign), any_number(edit rng, style, y_sign))
       mark = if rng.below(oddness) == 0 { " notch m{at}" } else { "" }
       text += "{style.indent}{x}{style.gap}{y}{mark}{style.ending}"
     }
@@ -106,8 +107,16 @@ pub fn any_outlines(edit rng: Rng) -> Text {
   if rng.below(2) == 0 { text } else { text.trim_end() }
 }
 
-// `places` is none if it varies from one number to the next.
-data Style { indent: Text, gap: Text, ending: Text, most_digits: Int, places: Int? }
+// `places` is none if it varies from one number to the next. A steady style keeps its numbers' sign
+// and width, as a dense tracing does.
+data Style {
+  indent: Text,
+  gap: Text,
+  ending: Text,
+  most_digits: Int,
+  places: Int?,
+  is_steady: Bool,
+}
 
 fn any_style(edit rng: Rng) -> Style {
   Style {
@@ -116,11 +125,18 @@ fn any_style(edit rng: Rng) -> Style {
     ending: pick(edit rng, ["\n", "\n", "\n", "\r\n", "\r\n", " \n", "e-1\n", "#piece\n\n"]),
     most_digits: 1 + rng.below(5),
     places: if rng.below(3) == 0 { none } else { rng.below(7) },
+    is_steady: rng.below(2) == 0,
   }
 }
 
-fn any_number(edit rng: Rng, style: Style) -> Text {
-  whole = pick(edit rng, ["", "-"]) + any_digits(edit rng, 1 + rng.below(style.most_digits))
+fn any_number(edit rng: Rng, style: Style, steady_sign: Text) -> Text {
+  (sign, width) = if style.is_steady {
+    (steady_sign, style.most_digits)
+  } else {
+    (pick(edit rng, ["", "-"]), 1 + rng.below(style.most_digits))
+  }
+
+  whole = sign + any_digits(edit rng, width)
   places = style.places else rng.below(5)
   if places == 0 { whole } else { "{whole}.{any_digits(edit rng, places)}" }
 }

@@ -4,11 +4,10 @@
 // digits and four places, with one space or tab between them. It stops at any other line.
 import masks
 import cpu/simd
-import ./digits { Newline }
+import ./digits { Newline, lane_count }
 
 const window_bytes = 4096
 const most_lines = 256
-const lane_count = 16
 
 // Room for the lines that start in one more block of 64 bytes.
 const line_room = most_lines + 64
@@ -30,7 +29,7 @@ pub type Window {
 }
 
 // The lines that were read. `size` is their bytes, with their newlines.
-pub data Lines { count: LineCount, size: Size, newline: Newline, is_cut_short: Bool }
+pub data Lines { count: LineCount, size: Size, newline: Newline }
 
 pub fn Window.new() -> Window { Window {} }
 
@@ -52,12 +51,7 @@ pub simd fn Window.read(edit self, text: [u8]) -> Lines {
   read_places(@text, edit @cursors, @signs, @wholes, found, (ending, ending), edit @ys)
 
   count = @count_finished(found, u32(is_windows))
-  Lines {
-    count,
-    size: @starts[count],
-    newline: if is_windows { :windows } else { :unix },
-    is_cut_short: count < found or found == 0,
-  }
+  Lines { count, size: @starts[count], newline: if is_windows { :windows } else { :unix } }
 }
 
 // Fills `starts` with where each whole line starts, and then where the next does.
@@ -102,7 +96,7 @@ inline fn Window.read_wholes(edit self, count: LineCount) {
       end = @cursors[first + k] + u32(is_negative) + bits / 8
       cursors[k] = if (bits > 0) & (end < lost) { end } else { lost }
       signs[k] = if is_negative { -1 } else { 1 }
-      wholes[k] = combine(if bits > 0 { values <<% Int(32 - bits) } else { 0 })
+      wholes[k] = if bits > 0 { values <<% Int(32 - bits) } else { 0 }
     }
 
     for k in 0..lane_count { @cursors[first + k] = cursors[k] }
@@ -124,23 +118,23 @@ inline fn read_places(
   for row in 0..count.ceil_div(lane_count) {
     first = row * lane_count
     (here, beyond) = (words_at(text, cursors, first, 0), words_at(text, cursors, first, 4))
-    var ends = [lost; lane_count], results = [i32(0); lane_count]
+    var ends = [lost; lane_count], before = [u32(0); lane_count], places = [u32(0); lane_count]
     for k in 0..lane_count {
       values = digit_values((here[k] >> 8) | (beyond[k] <<% 24))
       bits = if (here[k] & 0xff) == '.' { digit_bits(values) } else { 0 }
-      places = if bits > 0 { values & (u32.max_value() >> Int(32 - bits)) } else { 0 }
+      before[k] = wholes[first + k]
+      places[k] = if bits > 0 { values & (u32.max_value() >> Int(32 - bits)) } else { 0 }
       used = if bits > 0 { bits + 8 } else { 0 }
       ender = ((if used < 32 { here[k] } else { beyond[k] }) >> Int(used % 32)) & 0xff
       end = cursors[first + k] + used / 8 + 1
       ends[k] = if ((ender == enders.0) | (ender == enders.1)) & (end < lost) { end } else { lost }
-
-      // The fourth place is enough to round by, since a tie goes up.
-      size = i32.wrap(wholes[first + k] *% 1000 +% (combine(places) + 5) / 10)
-      results[k] = if signs[first + k] < 0 { 0 -% size } else { size }
     }
 
     for k in 0..lane_count { cursors[first + k] = ends[k] }
-    for k in 0..lane_count { numbers[first + k] = results[k] }
+    sizes = digits.rounded_sizes(before, places)
+    for k in 0..lane_count {
+      numbers[first + k] = if signs[first + k] < 0 { -sizes[k] } else { sizes[k] }
+    }
   }
 }
 
@@ -169,15 +163,10 @@ inline fn words_at(
   words
 }
 
-// These three are digits.stet's steps on a word, for four bytes instead of eight.
+// These two are digits.stet's steps on a word, for four bytes instead of eight.
 inline fn digit_values(word: u32) -> u32 { word ^ 0x3030_3030 }
 
 // Eight bits for each digit before the first byte that isn't one.
 inline fn digit_bits(values: u32) -> u32 {
   u32((((values +% 0x7676_7676) | values) & 0x8080_8080).trailing_zeros()) & 0x38
-}
-
-inline fn combine(values: u32) -> u32 {
-  pairs = ((values *% (10 * 0x100 + 1)) >> 8) & 0x00ff_00ff
-  (pairs *% (100 * 0x1_0000 + 1)) >> 16
 }

@@ -4,8 +4,8 @@ import ./units
 fn point_in(line: [u8], newline: Newline) -> (i32, i32)? {
   var view = Window()
   lines = view.read(concat(["1 2", newline.text, line, newline.text, "3 4", newline.text]))
-  expect lines.count == (if lines.is_cut_short { 1 } else { 3 }) and lines.newline == newline
-  if lines.is_cut_short { none } else { (view.xs[1], view.ys[1]) }
+  expect lines.count is 1 | 3 and lines.newline == newline
+  if lines.count == 1 { none } else { (view.xs[1], view.ys[1]) }
 }
 
 test point_in {
@@ -42,9 +42,8 @@ test "a window takes all the plain lines that fit in it" {
   var view = Window()
   lines = view.read(line.repeat(300))
   expect lines.count == min(4095 / line.size, 256) and lines.size == lines.count * line.size
-  expect not lines.is_cut_short
 
   // Nothing is left of those lines, and one with no newline isn't whole.
   expect view.read("{line}5 5").count == 1
-  expect view.read("5 5") is Lines { count: 0, size: 0, is_cut_short: true, .. }
+  expect view.read("5 5") is Lines { count: 0, size: 0, .. }
 }
