@@ -26,6 +26,13 @@ pub fn Input.of(take bytes: List<u8>, page_bytes: Size = usual_page_bytes) -> In
   Input { source: :held(bytes), page_bytes }
 }
 
+pub fn Input.size(self) -> Size {
+  match @source {
+    :file(_, opened) => opened.size
+    :held(bytes) => bytes.size
+  }
+}
+
 // Returns how many bytes it read, which is fewer than `into` has room for only at the end.
 pub fn Input.read_at(self, at: Size, edit into: [u8]) -> Size {
   match @source {
@@ -55,7 +62,7 @@ pub type Output {
 pub fn Output.new() -> Output { Output {} }
 
 // Writes of whole, aligned blocks are much quicker for the system, and for the disk, than others.
-const block_bytes = 256 * 1024
+const block_bytes = 512 * 1024
 
 pub fn Output.add(edit self, bytes: [u8]) {
   draft = @draft else return @held.extend(bytes)
@@ -80,7 +87,11 @@ fn Output.flush(edit self, draft: FileId) {
 // Saves what `fill` adds to the output that it's given, and returns the rest of its result. As with
 // `io.save`, a failure or a crash leaves the old file or the whole new one, and success is durable.
 // But here the disk works while `fill` does, and a large file takes little memory.
-pub fn save<T: Owned, E>(path: Path, fill: fn(take Output) -> (Output, T) fails E) -> T {
+pub fn save<T: Owned, E>(
+  path: Path,
+  likely_size: Size,
+  fill: fn(take Output) -> (Output, T) fails E,
+) -> T {
   (_folder, draft) = create_draft(path) else {
     // `io.save` knows what to do about a link or a device, or says why nothing can be done.
     (output, result) = fill(Output())
@@ -88,6 +99,8 @@ pub fn save<T: Owned, E>(path: Path, fill: fn(take Output) -> (Output, T) fails 
     return result
   }
 
+  // Space that's set aside is quicker to write to. Any failure here is left for a write to find.
+  if likely_size > block_bytes { _ = Disk.reserve(draft, 0, likely_size) }
   result = {
     (filled, result) =
       tasks.cancel_when(() => fill(Output { draft: draft.id() }), () => keep_syncing(draft))
@@ -115,16 +128,21 @@ fn create_draft(path: Path) -> (OpenFile, OpenFile)? {
 
 // Has the disk take what's been written so far, over and over, so that the last sync has little to
 // wait for. If one of these fails, so does that one.
+//
+// This task only runs between its core's pieces, so a second sync keeps the disk busy meanwhile.
 fn keep_syncing(draft: OpenFile) {
-  while tasks.sleep(1ms) is :woke {
-    _ = tasks.uncanceled(forever, () => Disk.sync_yielding(draft, false))
-  }
+  _ = tasks.map_index(2, _ => {
+    while tasks.sleep(1ms) is :woke {
+      _ = tasks.uncanceled(forever, () => Disk.sync_yielding(draft, false))
+    }
+  })
 }
 
 fn finish(take output: Output, draft: OpenFile) {
   var all = output
   all.flush(draft.id())
   if all.failure is some(reason) { fail reason }
+  draft.resize(all.written)
   draft.sync()
   match Disk.publish(draft, false, false) {
     :done => {}

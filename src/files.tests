@@ -15,7 +15,7 @@ test "an input is read in parts, and a change to it meanwhile is noticed" {
 
 // Saves three parts, and waits after each so that the disk is synced in between.
 fn save_slowly(part: [u8]) {
-  save("new", (take output) => {
+  save("new", 2 * block_bytes, (take output) => {
     var filling = output
     for _ in 0..3 {
       filling.add(part)
@@ -49,7 +49,7 @@ type GaveUp {}
 
 test "a save that's given up leaves the old file, and no draft" {
   io.save("new", "earlier")
-  expect save("new", (take output) => {
+  expect save("new", 2 * block_bytes, (take output) => {
     var filling = output
     filling.add(List.filled(block_bytes + 1, u8('x')))
     if filling.written > 0 { fail GaveUp {} }

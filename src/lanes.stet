@@ -1,5 +1,6 @@
 // The loops that visit every point, written so that each runs on whole vectors. All distances here
 // are in micrometres. model.tests has the plain version that they're compared with.
+import cpu/simd512
 import ./outlines { Points }
 
 // Fills `along` with how far along the outline each point is, from the one at `first` on, which is
@@ -79,6 +80,7 @@ pub simd fn blend(
   traced: Points,
   edit shape: Points,
 ) {
+  simd512.enable()
   past = first + along.size
   (old_xs, old_ys) = (traced.xs[first..past], traced.ys[first..past])
   edit xs = shape.xs[first..past]
@@ -101,6 +103,7 @@ pub simd fn blend(
 pub simd fn stretch(ramp: Ramp, move: F32, traced_ys: [i32], edit ys: [i32]) {
   require ys.size == traced_ys.size
 
+  simd512.enable()
   for i in 0..ys.size { ys[i] +%= nearest(move * ramp.share(traced_ys[i])) }
 }
 
@@ -116,6 +119,7 @@ pub simd fn first_fold(traced: Points, shape: Points) -> Size? {
   require traced.xs.size > 0, traced.ys.size == traced.xs.size
   require shape.xs.size == traced.xs.size, shape.ys.size == traced.xs.size
 
+  simd512.enable()
   last = traced.xs.size - 1
   for i in 0..last {
     if agreement(traced, shape, i, i + 1) < 0.0 { return i }
@@ -126,6 +130,7 @@ pub simd fn first_fold(traced: Points, shape: Points) -> Size? {
 
 // How many of the points from `first` up to `past` aren't where they were traced.
 pub simd fn count_moved(traced: Points, shape: Points, first: Size, past: Size) -> Int {
+  simd512.enable()
   (old_xs, old_ys) = (traced.xs[first..past], traced.ys[first..past])
   (xs, ys) = (shape.xs[first..past], shape.ys[first..past])
   var moved = 0

@@ -94,7 +94,7 @@ fn run(options: Options) -> Bool {
     fail e
   }
 
-  (tables, has_flags) = files.save(options.out.path(), (take output) => {
+  (tables, has_flags) = files.save(options.out.path(), input.size(), (take output) => {
     fit_gown(options, input, rules, client, output)
   }) catch io.Error(e) {
     fail lost_output(e)
