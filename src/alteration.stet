@@ -11,6 +11,7 @@ import ./outlines { Pieces, Points, Reading, Tracing }
 import ./rules { Rules }
 import ./seams { Edge, EdgeLength }
 import ./sections { Cutter, Page, Section }
+import ./sheet { Sheet }
 import ./statements { Mistake }
 import ./tape
 import ./units { Mm }
@@ -23,7 +24,7 @@ type Bench {
   tracing: Tracing = Tracing(),
   shape: Points = Points {},
   along: List<F64> = [],
-  spare: Page = [],
+  spare: Sheet = Sheet(),
 }
 
 // Any piece may depend on a length, so this first reads as far as the pieces that the client's

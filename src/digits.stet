@@ -1,7 +1,5 @@
-// Quick reading and writing of a point's numbers, which is where a dense pattern's time goes.
+// Quick reading of a point's numbers, which is where a dense pattern's time goes.
 // Numbers are in millimetres in the text, and in micrometres here.
-
-import hint
 
 const digits = ascii_set("0123456789")
 
@@ -88,108 +86,4 @@ type Pair = i16 where 0 <= it < 256
 pub table Newline | text: Str {
   unix            | "\n"
   windows         | "\r\n"
-}
-
-// "000 " to "999 ", each as four bytes.
-const fractions: List<u32> = List.filled_by(1000, n => "{n.zero_pad(3)} ".bytes.load_le32(0))
-
-// Appends a point's two numbers, each with three places, as an Mm prints.
-pub fn append_point(edit out: List<u8>, x: i32, y: i32) {
-  for micrometres in [x, y] {
-    if micrometres < 0 { out.push('-') }
-    size = Int(micrometres).abs()
-    out.extend_number(size / 1000, 10)
-    out.push('.')
-    out.put_le32(fractions[size % 1000])
-  }
-
-  out.pop()
-}
-
-// The same for several points, with a newline between each two.
-pub fn append_points(edit out: List<u8>, xs: [i32], ys: [i32], newline: Newline) {
-  require xs.size > 0, ys.size == xs.size
-
-  var x_parts = Parts {}, y_parts = Parts {}, lines = [u8(0); block_bytes]
-  for first in 0..xs.size by block_points {
-    past = min(first + block_points, xs.size)
-    if x_parts.split(xs[first..past]) and y_parts.split(ys[first..past]) {
-      size = write_lines(edit lines, x_parts, y_parts, past - first, newline)
-      out.extend(lines[..size])
-    } else {
-      for at in first..past {
-        append_point(edit out, xs[at], ys[at])
-        out.extend(newline.text)
-      }
-    }
-  }
-
-  out.truncate(out.size - newline.text.size)
-}
-
-// A number's head is the part before its places: "0.", "-0.", "1.", "-1." and so on to "-9999.".
-// Each has its text from the lowest byte up, and its size in the highest.
-type Head = u64 where it < 7 << 56
-
-const heads: List<Head> = List.filled_by(20_000, index => {
-  text = "{if index % 2 == 1 { "-" } else { "" }}{index / 2}."
-  text.bytes.load_le64_padded() | (u64(text.size) << 56)
-})
-
-const largest_with_head = 9_999_999
-const block_points = 64
-const block_bytes = block_points * 21 + 8
-
-type HeadIndex = u32 where it < 20_000
-type FractionIndex = u32 where it < 1000
-
-// Where the text of each of a block's numbers is in `heads` and `fractions`.
-type Parts {
-  heads: [HeadIndex; block_points] = [0; block_points],
-  fractions: [FractionIndex; block_points] = [0; block_points],
-}
-
-// Returns false, and leaves nothing useful, if a number is too large to have a head.
-simd fn Parts.split(edit self, numbers: [i32]) -> Bool {
-  require numbers.size <= block_points
-
-  var largest: u32 = 0
-  for i in 0..numbers.size {
-    largest = max(largest, numbers[i].abs())
-    size = min(numbers[i].abs(), largest_with_head)
-    @heads[i] = size / 1000 * 2 + u32(numbers[i] < 0)
-    @fractions[i] = size % 1000
-  }
-
-  largest <= largest_with_head
-}
-
-// Returns the size of the lines. It stores whole words, and each covers what the last one spoiled.
-fn write_lines(
-  edit lines: [u8; block_bytes],
-  x: Parts,
-  y: Parts,
-  count: Size,
-  newline: Newline,
-) -> Size {
-  require count <= block_points
-
-  hint.no_inline()
-  space_to_newline = (newline.text.bytes.load_le64_padded() ^ ' ') << 24
-  newline_size = if newline == :windows { 2 } else { 1 }
-  var at: Size = 0
-  for i in 0..count {
-    invariant at <= 21 * i
-
-    (x_head, y_head) = (heads[x.heads[i]], heads[y.heads[i]])
-    lines.store_le64(at, x_head)
-    at += Int(x_head >> 56)
-    lines.store_le32(at, fractions[x.fractions[i]])
-    lines.store_le64(at + 4, y_head)
-    at += Int(y_head >> 56)
-    lines.store_le64(at + 4, u64(fractions[y.fractions[i]]) ^ space_to_newline)
-    at += 7 + newline_size
-  }
-
-  at
 }

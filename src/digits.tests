@@ -1,4 +1,4 @@
-import ./units { Mm }
+import ./units
 
 fn scanned(word: Str) -> (i32, Size)? { scan(word.pad_end(word.size + 16), 0) }
 
@@ -37,22 +37,4 @@ test "a plain number is read as the general reader does, whatever byte follows i
   if next.is_digit() or next == '.' { return }  // That would be part of the number.
   expected = units.read_mm(word) else panic("that's a number")
   expect scan(concat([word, [next], "9".repeat(16)]), 0) == (i32(expected.units), word.size)
-}
-
-fn written(xs: [i32], ys: [i32], newline: Newline) -> Text {
-  var out = copy "before ".bytes
-  append_points(edit out, xs, ys, newline)
-  out.utf8_lossy()
-}
-
-test "a number is written as an Mm prints" (x: i32, y: i32, newline: Newline) {
-  (x_text, y_text) = (Mm.units(x).text(), Mm.units(y).text())
-  expect written([x, y], [y, x], newline)
-    == "before {x_text} {y_text}{newline.text}{y_text} {x_text}"
-}
-
-test "so is one on each side of every change in width" {
-  number = i32((Int(10).pow(each(0..=9)) - each(0, 1)) * each(1, -1))
-  expect written([number], [0], :unix) == "before {Mm.units(number)} 0.000"
-  expect written([0], [number], :unix) == "before 0.000 {Mm.units(number)}"
 }

@@ -2,6 +2,7 @@
 import ./columns { Column, LineSize }
 import ./digits { Newline }
 import ./lanes
+import ./sheet { Sheet }
 import ./statements { Mistake, Statement }
 import ./units { Coordinate }
 import ./window { Lines, Window }
@@ -301,7 +302,7 @@ fn Tracing.add_point(
 // Changes the pages that were read, so that they have the points of `shape`. Only the numbers of
 // points that have moved are rewritten, so the marks, the comments and any digits finer than a
 // micrometre stay as they were. `spare` is only room to work in.
-pub fn Tracing.rewrite(self, edit pages: [List<u8>], shape: Points, edit spare: List<u8>) {
+pub fn Tracing.rewrite(self, edit pages: [List<u8>], shape: Points, edit spare: Sheet) {
   require pages.size == @runs.size
 
   // If no point has moved, the text is the original, byte for byte.
@@ -309,7 +310,6 @@ pub fn Tracing.rewrite(self, edit pages: [List<u8>], shape: Points, edit spare: 
 
   var first: Size = 0
   for index, runs in @runs {
-    spare.clear()
     var copied: Size = 0
     for run in runs {
       @rewrite_run(run, first, shape, pages[index], edit copied, edit spare)
@@ -317,8 +317,8 @@ pub fn Tracing.rewrite(self, edit pages: [List<u8>], shape: Points, edit spare: 
     }
 
     if copied > 0 {
-      spare.extend(pages[index][copied..])
-      swap(edit pages[index], edit spare)
+      spare.add(pages[index][copied..])
+      spare.replace_page(edit pages[index])
     }
   }
 }
@@ -332,14 +332,14 @@ fn Tracing.rewrite_run(
   shape: Points,
   text: [u8],
   edit copied: Size,
-  edit out: List<u8>,
+  edit out: Sheet,
 ) {
   past = first + run.count
   moved = lanes.count_moved(@points, shape, first, past)
   if moved == 0 { return }
   if moved == run.count and moved > 1 {
-    out.extend(text[copied..run.start])
-    digits.append_points(edit out, shape.xs[first..past], shape.ys[first..past], run.newline)
+    out.add(text[copied..run.start])
+    out.add_points(shape.xs[first..], shape.ys[first..], run.count, run.newline)
     copied = run.end
     return
   }
@@ -348,8 +348,8 @@ fn Tracing.rewrite_run(
   for at in first..past {
     next = start + text[start..run.end].find_or_end('\n') + 1
     if shape.xs[at] != @points.xs[at] or shape.ys[at] != @points.ys[at] {
-      out.extend(text[copied..start])
-      digits.append_point(edit out, shape.xs[at], shape.ys[at])
+      out.add(text[copied..start])
+      out.add_point(shape.xs[at], shape.ys[at])
       copied = if at + 1 == past { run.end } else { next - run.newline.text.size }
     }
 

@@ -9,7 +9,7 @@ const sample = "\u{feff}# A gusset\r\npiece gusset\r\n  0 0 landmark tip\r\n\r\n
 // The text, with each piece's points replaced by its shape.
 fn rewritten(text: [u8], shapes: [Points], page_bytes: Size = 4096) -> List<u8> {
   (byte_order_mark, sections) = gowns.cut(text, page_bytes)
-  var out = byte_order_mark, tracing = Tracing(), spare = List<u8>(), index = 0
+  var out = byte_order_mark, tracing = Tracing(), spare = Sheet(), index = 0
   for section in sections {
     var pages = copy section.pages
     if tracing.read(pages).piece is not none {
