@@ -9,30 +9,27 @@ import ./outlines { Points }
 pub simd fn distances(points: Points, first: Size, start: F64, edit along: [F64]) -> F64 {
   require points.ys.size == points.xs.size, first + along.size <= points.xs.size
 
+  simd512.enable()
   (xs, ys) = (points.xs[first..], points.ys[first..])
   var total = start, at: Size = 0
 
-  // The sum takes one step at a time. Meanwhile, the lanes can find the next row's steps.
-  while at + row_steps <= along.size and at + row_steps < xs.size {
-    var steps = [0.0; row_steps]
-    for k in 0..row_steps { steps[k] = step_length(xs, ys, at + k, at + k + 1) }
-    for k in 0..row_steps {
-      along[at + k] = total
-      total += steps[k]
-    }
-
-    at += row_steps
+  // The sum takes one step at a time. Meanwhile, the lanes can find the next block's steps.
+  while at + block_steps <= along.size and at + block_steps < xs.size {
+    for i in at..at + block_steps { along[i] = step_length(xs, ys, i, i + 1) }
+    for i in at..at + block_steps { (along[i], total) = (total, total + along[i]) }
+    at += block_steps
   }
 
   for i in at..along.size {
     along[i] = total
-    total += step_length(points.xs, points.ys, first + i, (first + i + 1) % points.xs.size)
+    next = if first + i + 1 == points.xs.size { 0 } else { first + i + 1 }
+    total += step_length(points.xs, points.ys, first + i, next)
   }
 
   total
 }
 
-const row_steps = 8
+const block_steps = 32
 
 inline fn step_length(xs: [i32], ys: [i32], from: Size, to: Size) -> F64 {
   (dx, dy) = (F64(xs[to]) - F64(xs[from]), F64(ys[to]) - F64(ys[from]))
