@@ -7,25 +7,17 @@ import ./client { Client }
 import ./files { Input, Output }
 import ./fitting { Misfit }
 import ./lengths { LengthRule }
-import ./outlines { Pieces, Points, Reading, Tracing }
+import ./outlines { Pieces, Reading }
 import ./rules { Rules }
 import ./seams { Edge, EdgeLength }
 import ./sections { Cutter, Page, Section }
-import ./sheet { Sheet }
+import ./shelves { Bench, Shelves, Store }
 import ./statements { Mistake }
 import ./tape
-import ./units { Mm }
+import ./units { Measurement, Mm }
 
 // All that it takes to fit any one piece. `extras` has what's added to each of the rules' lengths.
 pub data Plan { rules: read Rules, client: read Client, extras: List<Mm> }
-
-// The lists that one piece after another is worked on in.
-type Bench {
-  tracing: Tracing = Tracing(),
-  shape: Points = Points {},
-  along: List<F64> = [],
-  spare: Sheet = Sheet(),
-}
 
 // Any piece may depend on a length, so this first reads as far as the pieces that the client's
 // lengths are measured on, and blends those. Returns none if the outlines or the rules have a
@@ -37,29 +29,29 @@ pub fn Plan.make(input: Input, rules: Rules, client: Client) -> Plan? {
 
 fn find_extras(input: Input, rules: Rules, client: Client) -> List<Mm>? {
   wanted = rules.length_lines.map(statement => LengthRule.read(statement))
-  var waiting = Map<Text, List<(Size, units.Measurement)>>()
+  var waiting = Map<Text, List<(Size, Measurement)>>()
   for index, rule in wanted {
     if client.lengths[index] is some(measured) {
       waiting.get_or_insert(rule.piece, []).push((index, measured))
     }
   }
 
-  var extras = List.filled(wanted.size, Mm(0)), cutter = Cutter(input), bench = Bench {}
+  var extras = List.filled(wanted.size, Mm(0)), cutter = Cutter(input), bench = Bench()
+  var spare_pages = List<Page>()
   while not waiting.is_empty() {
-    for section in try cutter.next(input, () => []) {
+    var batch = try cutter.next(input, () => spare_pages.pop() else input.new_page())
+    for section in batch {
       given = waiting.swap_remove(section.name() else continue) else continue
       piece = try bench.tracing.read(section.pages).whole_piece()
-      blending.blend(
-        bench.tracing.points,
-        rules.grade_of(piece),
-        client,
-        edit bench.shape,
-        edit bench.along,
-      )
+      grade = rules.grade_of(piece)
+      blending.blend(bench.tracing.points, grade, client, edit bench.shape, edit bench.along)
       for (index, measured) in given {
         extras[index] = wanted[index].on(piece).extra(measured, bench.shape)
       }
     }
+
+    // Only a batch's first section can have more than a page.
+    spare_pages.append(batch[0].pages.take())
   }
 
   extras
@@ -71,47 +63,34 @@ type Outcome =
   | misfit(Misfit)
   | fitted(pages: List<Page>, edges: List<(Size, Size, EdgeLength)>)
 
-fn Bench.work(edit self, take section: Section, plan: Plan?) -> (Reading, Outcome) {
-  reading = @tracing.read(section.pages)
+fn work_on(edit bench: Bench, take section: Section, plan: Plan?) -> (Reading, Outcome) {
+  reading = bench.tracing.read(section.pages)
   some(Plan { rules, client, extras }) = plan else return (reading, :unfitted)
   if reading.piece is none { return (reading, :fitted(section.pages, [])) }
   piece = reading.whole_piece() else return (reading, :unfitted)
   grade = rules.grade_of(piece) catch _ { return (reading, :unfitted) }
-  traced = @tracing.points
-  fitting.fit(piece, traced, grade, client, extras, edit @shape, edit @along) catch e {
+  traced = bench.tracing.points
+  fitting.fit(piece, traced, grade, client, extras, edit bench.shape, edit bench.along) catch e {
     return (reading, :misfit(e))
   }
 
-  edges =
-    rules.edges_on(piece).map(((from, to)) => (from, to, tape.measure(traced, @shape, from, to)))
+  edges = rules.edges_on(piece)
+    .map(((from, to)) => (from, to, tape.measure(traced, bench.shape, from, to)))
   var pages = take section.pages
-  @tracing.rewrite(edit pages, @shape, edit @spare)
+  bench.tracing.rewrite(edit pages, bench.shape, edit bench.spare)
   (reading, :fitted(pages, edges))
 }
 
-// Memory that has been finished with. It's quicker to use it again than to ask for more.
-type Shelves { benches: Map<Int, Box<Bench>> = Map(), pages: List<Page> = [] }
-
-const most_spare_pages = 64
-
-locked port Store = Shelves { take_bench, put_bench, take_page, put_page }
-
-// Each core has a bench of its own, which is likely to be in its cache.
-fn Shelves.take_bench(edit self, core: Int) -> Box<Bench> {
-  @benches.swap_remove(core) else Box.of(Bench {})
-}
-
-fn Shelves.put_bench(edit self, core: Int, take bench: Box<Bench>) { @benches[core] = bench }
-fn Shelves.take_page(edit self) -> Page { @pages.pop() else [] }
-
-// More pages come back than go out, since a short section has one that wasn't taken from here.
-fn Shelves.put_page(edit self, take page: Page) {
-  if @pages.size < most_spare_pages { @pages.push(page) }
+fn next_batch(edit cutter: Cutter, input: Input) -> List<Section>? {
+  shelves.wait_for_room()
+  batch = try cutter.next(input, () => Store.take_page() else input.new_page())
+  Store.note_read(batch.sum(section => section.pages.sum(page => page.size)))
+  batch
 }
 
 fn work_through(take batch: List<Section>, plan: Plan?) -> List<(Reading, Outcome)> {
   var bench = Store.take_bench(ThisCore.me()), results = List<(Reading, Outcome)>()
-  for section in take batch { results.push(bench.work(section, plan)) }
+  for section in take batch { results.push(work_on(edit bench, section, plan)) }
   Store.put_bench(ThisCore.me(), bench)
   results
 }
@@ -148,15 +127,16 @@ pub fn alter(input: Input, plan: Plan?, take output: Output) -> Alteration {
   cutter = Cutter(input)
   var start = Alteration { output }
   start.output.add(cutter.byte_order_mark)
-  (done, _) = with Store = Shelves {} {
+  (done, _) = with Store = Shelves(cores.count()) {
     cores.fold_stream(
       cutter,
-      (edit source) => source.next(input, () => Store.take_page()),
+      (edit source) => next_batch(edit source, input),
       :in_order,
       start,
       (take batch) => work_through(batch, plan),
       (edit total, take results) => {
         for (reading, outcome) in take results { total.add(reading, outcome) }
+        Store.note_written()
       },
     )
   }

@@ -39,6 +39,7 @@ pub simd fn count_alike(text: [u8], line_size: LineSize) -> Size {
   (above, below) = (text[..text.size - line_size], text[line_size..])
   var at: Size = 0
   while at + 64 <= below.size {
+    below.prefetch(at + 2048)
     differences = masks.bitmask_x64(k => not are_alike(above[at + k], below[at + k]))
     if differences != 0 { return at + differences.trailing_zeros() }
     at += 64

@@ -11,7 +11,7 @@ type Source = file(io.File, io.Stat) | held(List<u8>)
 pub type Input { source: Source, pub readonly page_bytes: Size } where page_bytes > 0
 
 // This is large enough to make a read's own cost small, and small enough to stay in a core's cache.
-const usual_page_bytes = 128 * 1024
+const usual_page_bytes = 64 * 1024
 
 pub fn Input.open(path: Path) -> Input {
   if io.stat(path)?.kind != :file { return Input.of(io.read(path)) }
@@ -24,6 +24,13 @@ pub fn Input.of(take bytes: List<u8>, page_bytes: Size = usual_page_bytes) -> In
   require page_bytes > 0
 
   Input { source: :held(bytes), page_bytes }
+}
+
+// An empty list with room for a page, even once its numbers have been rewritten with more places.
+pub fn Input.new_page(self) -> List<u8> {
+  var page = List<u8>()
+  page.reserve_exact(@page_bytes * 3 / 2)
+  page
 }
 
 pub fn Input.size(self) -> Size {
@@ -143,7 +150,7 @@ fn finish(take output: Output, draft: OpenFile) {
   all.flush(draft.id())
   if all.failure is some(reason) { fail reason }
   draft.resize(all.written)
-  draft.sync()
+  if Disk.sync(draft, true) is :failed(reason) { fail reason }
   match Disk.publish(draft, false, false) {
     :done => {}
     :failed(reason) => fail reason

@@ -1,5 +1,6 @@
 // The command.
 import cli
+import cores
 import io
 import system
 import ./alteration { Alteration, Plan }
@@ -79,6 +80,9 @@ fn check_rules(options: Options, rules: Rules, done: Alteration) -> List<Seam> {
 // look wrong. So where a later file fails early, the earlier ones are still read to their ends.
 fn run(options: Options) -> Bool {
   input = open_input(options.outlines, options.out, path => Input.open(path))
+
+  // Starting the other cores takes longer than a small pattern does.
+  if input.size() <= input.page_bytes { cores.at_most(1) }
   rules_text = read_input(options.rules, options.out) catch e {
     _ = alter(options, input, none, Output())
     fail e

@@ -11,6 +11,13 @@ import ./window { Lines, Window }
 // that a vector can load several points at once.
 pub data Points { xs: List<i32> = [], ys: List<i32> = [] }
 
+pub fn Points.with_room(count: Size) -> Points {
+  var points = Points {}
+  points.xs.reserve_exact(count)
+  points.ys.reserve_exact(count)
+  points
+}
+
 pub fn Points.count(self) -> Size { @xs.size }
 
 inline fn Points.push(edit self, x: i32, y: i32) {
@@ -103,12 +110,12 @@ data Run { start: Size, end: Size, count: Size = 1, newline: Newline = :unix }
 
 // The points of the section that was read last, and where they are in its pages.
 pub type Tracing {
-  pub readonly points: Points = Points {},
+  pub readonly points: Points,
   runs: List<List<Run>> = [],  // There's a list for each page.
   view: Window = Window(),
 }
 
-pub fn Tracing.new() -> Tracing { Tracing {} }
+pub fn Tracing.new(room: Size = 0) -> Tracing { Tracing { points: Points.with_room(room) } }
 
 // Reads a section, whose only title, if it has one, is its first line.
 pub fn Tracing.read(edit self, pages: [List<u8>]) -> Reading {
