@@ -22,7 +22,7 @@ pub fn fit(
   edit shape: Points,
   edit along: List<F64>,
 ) {
-  tested claim if succeeds { order.are_in_order(piece.marks, traced, shape) }
+  claim if succeeds { order.are_in_order(piece.marks, traced, shape) }
 
   check_bands(piece, grade.bands, extras)
   blending.blend(traced, grade, client, edit shape, edit along)

@@ -127,6 +127,8 @@ pub simd fn first_fold(traced: Points, shape: Points) -> Size? {
 
 // How many of the points from `first` up to `past` aren't where they were traced.
 pub simd fn count_moved(traced: Points, shape: Points, first: Size, past: Size) -> Int {
+  claim if shape == traced { result == 0 }
+
   simd512.enable()
   (old_xs, old_ys) = (traced.xs[first..past], traced.ys[first..past])
   (xs, ys) = (shape.xs[first..past], shape.ys[first..past])

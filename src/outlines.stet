@@ -313,7 +313,7 @@ pub fn Tracing.rewrite(self, edit pages: [List<u8>], shape: Points, edit spare: 
   require pages.size == @runs.size
 
   // If no point has moved, the text is the original, byte for byte.
-  tested claim if shape == @points { pages == old pages }
+  claim if shape == @points { pages == old pages }
 
   var first: Size = 0
   for index, runs in @runs {
@@ -341,6 +341,8 @@ fn Tracing.rewrite_run(
   edit copied: Size,
   edit out: Sheet,
 ) {
+  claim if shape == @points { copied == old copied }
+
   past = first + run.count
   moved = lanes.count_moved(@points, shape, first, past)
   if moved == 0 { return }
