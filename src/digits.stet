@@ -4,10 +4,25 @@
 const digits = ascii_set("0123456789")
 
 // Reads a plain number such as `-12.5` that starts at `start`, and returns it and where it ends.
-// Returns none for any other form, for 100 m or more, and near the text's end. Those are left to
-// `units.read_mm`, and wherever this has an answer, that one has the same.
+// Returns none for any other form, and for 100 m or more. Those are left to `units.read_mm`, which
+// has the same answers as this for any number of up to 15 digits.
 pub inline fn scan(text: [u8], start: Size) -> (i32, Size)? {
-  if start + 16 > text.size { return none }
+  if start + 16 > text.size { scan_last(text, start) } else { scan_words(text, start) }
+}
+
+// Near the end of the text, there's no room to read whole words.
+fn scan_last(text: [u8], start: Size) -> (i32, Size)? {
+  require start <= text.size < start + 16
+
+  var padded = [u8(0); 16]
+  padded[..text.size - start].copy_from(text[start..])
+  (number, size) = try scan_words(padded, 0)
+  (number, start + size)
+}
+
+inline fn scan_words(text: [u8], start: Size) -> (i32, Size)? {
+  require start + 16 <= text.size
+
   is_negative = text[start] == '-'
   var at = start + Int(is_negative)
   whole = values_at(text, at)

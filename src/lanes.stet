@@ -1,5 +1,5 @@
 // The loops that visit every point, written so that each runs on whole vectors. All distances here
-// are in micrometres. model.tests has the plain version that they're compared with.
+// are in micrometres. model.tests and plain.tests have the versions that they're compared with.
 import cpu/simd512
 import ./outlines { Points }
 

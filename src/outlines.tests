@@ -134,3 +134,8 @@ test "a mistake's line is counted from the top of the file, wherever the pages e
     message,
   }
 }
+
+test "a number with more digits than a float has is read the same at the end of a page" {
+  text = "piece a\n" + "12.345499999999999 0\n".repeat(40)
+  expect read_points(text, each(1, 100, 5000))[0].xs == List.filled(40, i32(12_345))
+}

@@ -1,7 +1,8 @@
 // Reads a few hundred lines of points at once, with a line in each vector lane.
 //
-// It only takes the lines that tracing programs nearly always write: two numbers of up to four
-// digits and four places, with one space or tab between them. It stops at any other line.
+// This is for lines whose layout keeps changing, as when trailing zeros are left out. It's slower
+// than columns.stet. It takes two numbers of up to four digits and four places, with one space or
+// tab between them, and stops at any other line.
 import masks
 import cpu/simd
 import ./digits { Newline, lane_count }
