@@ -61,20 +61,36 @@ They're plain text, every number is in millimetres, and `#` starts a comment. ex
 ## How a point moves
 It takes its move from the landmarks on either side, by how far along the outline it is. At each level, that's their move in the client's size for that girth, which may lie between two sizes. From one level to the next the sizes blend along an S-curve, and beyond the last level the size stays the same. Then each band is stretched by whatever the client's length still needs.
 
-src/lanes.stet does this in vector lanes. The example gown takes about 0.04 s when it's traced with 240,000 points, and 4 s and 3 GB with 47 million. Most of that is reading and writing text.
+src/lanes.stet does this in vector lanes.
+
+## Speed
+The outlines are read, fitted and written a piece at a time, on every core, while the disk takes what's done (src/alteration.stet). These times are on four cores, and include making the output durable.
+
+| Load | Time | Memory |
+|-|-|-|
+| The example gown | 4 ms | 3 MB |
+| A whole gown: 40 pieces, 1.9 million points, 31 MB | 0.04 s | 20 MB |
+| 25 of those: 1,000 pieces, 46 million points, 773 MB | 0.46 s | 26 MB |
+
+The last is as long as that machine took just to write and sync as many bytes. `python3 bench/make_load.py FOLDER 25` writes that load.
+
+- Memory depends on the largest pieces and the number of cores. But outlines that come from a pipe are held in memory whole, and so is output that goes to a link or a device.
+- The file is first read as far as the pieces that the client's lengths are measured on, so it's a little quicker to list those early.
+- Points that are indented, have comments, or lie 10 m or more from the origin take a slower path.
 
 ## How sure each rule is
 **Proved**
 - Every seam gets a comparison, which is flagged exactly when its two lengths differ by more than its allowance. Measuring the lengths and printing the table are only tested.
 - A measurement that equals a size's is placed at that size, and one between two sizes is placed between them. A landmark's move in the base size is zero.
-- If no point has moved, the output is the original file, byte for byte.
+- If none of a piece's points has moved, its text is left as it was, byte for byte. Cutting the file into pieces and joining them again are only tested.
 
 **Checked on every run**
-- No two notches or landmarks of a piece meet or pass each other. It's proved that fitting can't succeed unless this holds, and only tested that good patterns are accepted.
+- No two notches or landmarks of a piece meet or pass each other. It's proved that fitting a piece can't succeed unless this holds. It's only tested that nothing is saved otherwise, and that good patterns are accepted.
 - No step of an outline turns back on itself. This check is only tested.
 
 **Only tested**
 - A client of the base size moves no point.
 - The vector code agrees with a plain version (src/model.tests) to within 0.01 mm on each axis, on random pieces up to the limits in NOTES.md. The built program is also held to that on the example gown, traced densely.
+- The quick reading, fitting, measuring and writing give exactly what a line or a point at a time does (src/plain.tests), wherever the file is cut and in whatever order the cores finish.
 - The pattern changes by just what the client's girths and lengths differ from the base size's.
 - The files are read and written correctly, an input is never overwritten, and a crash leaves the old output or the whole new one.

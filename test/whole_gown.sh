@@ -1,5 +1,5 @@
 #!/bin/sh
-# Runs the built program on the load that it's tuned for: 25 copies of a gown, with 46 million points.
+# Runs the built program on the load that it's tuned for: 25 gowns, with 46 million points.
 set -eu
 here=$(dirname "$0")
 mkdir one all
