@@ -61,6 +61,7 @@ inline fn Window.find_lines(edit self, size: Size) -> LineCount {
 
   var count: Size = 0
   for block in 0..size.ceil_div(64) {
+    // So the stores below stay inside `starts`, which has room for a block past the most.
     invariant count < most_lines
 
     var newlines = masks.bitmask_x64(k => @text[block * 64 + k] == '\n')
