@@ -1,6 +1,8 @@
 // These tests run the real main on a simulated machine.
+import sim
 import server/scenarios {
-  CommandResult, check_all_or_nothing, check_concurrent, read_file, run_command, write_file,
+  CommandResult, check_all_or_nothing, check_concurrent, main_host, read_file, run_command,
+  write_file,
 }
 
 const traced = """
@@ -158,6 +160,53 @@ test "whatever fails, the output is the old file or the whole new one" with scen
 
 test "two runs at once act as if one ran after the other" with scenarios {
   with_tool(() => check_concurrent(blend, blend))
+}
+
+// A run's exit code, its messages and the output file.
+type Ending = (Int, Text, Text?)
+
+const has_changed = "gown-blend: traced: it has changed since it was read\n"
+
+// Changes the outlines in place, just before one of a run's file operations. Returns none if it
+// made fewer operations than that.
+fn run_with_change(operation: Int, changed: Str) -> Ending? {
+  write_file("traced", traced)
+  write_file("new", "earlier")
+  (run, change) = sim.pause_at_file_operation(
+    operation,
+    1m,
+    () => run_command(blend),
+    _ => {
+      main_host().edit_disk(disk => disk.files["traced"] = copy changed.bytes)
+    },
+  )
+
+  if change is none { none } else { (run.exit_code, run.stderr, read_file("new")) }
+}
+
+test "outlines that change during a run are refused, and nothing is written" with scenarios {
+  with_tool(() => {
+    write_file("client", base_client)
+    (good, bad) = (traced.replace("230 200", "231.5 200"), traced + "\n0 zero")
+    var outcomes = List<(Ending, Ending)>()
+    for operation in 1..1000 {
+      after_good = run_with_change(operation, good) else break
+      after_bad = run_with_change(operation, bad) else break
+      outcomes.push((after_good, after_bad))
+    }
+
+    // The change comes before the file is opened, while it's being read, or after that. A mistake
+    // isn't reported from a file that changed, since it may be in neither version.
+    outcomes.dedup()
+    expect outcomes == [
+      (
+        (0, "", good),
+        (2, "gown-blend: traced:7: `zero` isn't a number of millimetres\n", "earlier"),
+      ),
+      ((2, has_changed, "earlier"), (2, has_changed, "earlier")),
+      ((0, "", traced), (0, "", traced)),
+    ]
+  })
 }
 
 test "a client's file is checked" with scenarios {
