@@ -5,7 +5,7 @@ const digits = ascii_set("0123456789")
 
 // Reads a plain number such as `-12.5` that starts at `start`, and returns it and where it ends.
 // Returns none for any other form, and for 100 m or more. Those are left to `units.read_mm`, which
-// has the same answers as this for any number of up to 15 digits.
+// has the same answers as this.
 pub inline fn scan(text: [u8], start: Size) -> (i32, Size)? {
   if start + 16 > text.size { scan_last(text, start) } else { scan_words(text, start) }
 }

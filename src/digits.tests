@@ -20,7 +20,7 @@ test scanned {
 
 type Digit = Int where 0 <= it <= 9
 type Whole = List<Digit> where 1 <= it.size <= 5
-type Places = List<Digit> where it.size <= 10
+type Places = List<Digit> where it.size <= 24
 
 test "a plain number is read as the general reader does, whatever byte follows it" (
   is_negative: Bool,

@@ -139,3 +139,8 @@ test "a number with more digits than a float has is read the same at the end of 
   text = "piece a\n" + "12.345499999999999 0\n".repeat(40)
   expect read_points(text, each(1, 100, 5000))[0].xs == List.filled(40, i32(12_345))
 }
+
+test "and the same on a line that has a mark or a comment" {
+  line = "12.34549999999999999999 0{each("", " notch n", " # a comment")}"
+  expect read_points("piece a\n{line}\n1 1\n2 2\n")[0].xs[0] == 12_345
+}
