@@ -40,8 +40,23 @@ pub fn Input.size(self) -> Size {
   }
 }
 
+// Whether every read so far has agreed with `contents`, as they do if the file stays as it is.
+pub spec fn Input.holds(self, contents: [u8]) -> Bool {
+  match @source {
+    :file(file, _) => io.holds(file.name, contents)
+    :held(bytes) => bytes == contents
+  }
+}
+
 // Returns how many bytes it read, which is fewer than `into` has room for only at the end.
 pub fn Input.read_at(self, at: Size, edit into: [u8]) -> Size {
+  claim if succeeds { result <= into.size }
+  claim every contents: List<u8> {
+    if succeeds and @holds(contents) and at <= contents.size {
+      result == min(into.size, contents.size - at) and into[..result] == contents[at..at + result]
+    }
+  }
+
   match @source {
     :file(file, _) => file.read_at(at, edit into)
     :held(bytes) => {

@@ -8,57 +8,136 @@ pub type Page = List<u8>
 // A piece's title and all that follows up to the next title, or whatever comes before the first.
 pub data Section { pages: List<Page> = [] }
 
+pub spec fn joined(pages: [Page]) -> [u8] { pages.flat_map(page => page) }
+
+pub spec fn text_of(sections: [Section]) -> [u8] {
+  sections.flat_map(section => joined(section.pages))
+}
+
 pub type Cutter {
   pub readonly byte_order_mark: List<u8>,  // This is in no section. Most files have none.
   at: Size,
   unfinished_line: List<u8> = [],
   open: Section = Section {},
+  pub readonly given: ProofOnly<List<u8>>,  // the byte-order mark, and the sections so far
+}
+
+// Whether what it has given out and what it's holding make up the file, as far as it has read.
+pub spec fn Cutter.follows(self, contents: [u8]) -> Bool {
+  @at <= contents.size and @given + joined(@open.pages) + @unfinished_line == contents[..@at]
 }
 
 pub fn Cutter.new(input: Input) -> Cutter {
+  claim if succeeds { result.given == result.byte_order_mark }
+  claim every contents: List<u8> {
+    if succeeds and input.holds(contents) { result.follows(contents) }
+  }
+
   var lead = [u8(0); 3]
   size = input.read_at(0, edit lead)
   at = statements.first_line_start(lead[..size])
-  Cutter { byte_order_mark: copy lead[..at], at }
+  Cutter { byte_order_mark: copy lead[..at], at, given: proof_only(lead[..at]) }
 }
 
 // Reads on until at least one section is whole, and returns all that are. Returns none at the end.
 pub fn Cutter.next(edit self, input: Input, new_page: fn() -> Page) -> List<Section>? {
-  var whole = List<Section>()
-  while whole.is_empty() {
-    var page = @read_page(input, new_page())
+  // The sections are the whole file: no byte is lost, repeated or out of order.
+  claim if succeeds { @given == old @given + text_of(result else []) }
+  claim every contents: List<u8> {
+    if succeeds and input.holds(contents) and (old self).follows(contents) {
+      @follows(contents) and (result is not none or @given == contents)
+    }
+  }
+
+  loop {
+    invariant @given == old @given
+    invariant every contents: List<u8> {
+      if input.holds(contents) and (old self).follows(contents) { @follows(contents) }
+    }
+
+    page = @read_page(input, new_page())
     if page.is_empty() {
       if @open.pages.is_empty() { return none }
+      @given = proof_only(@given + joined(@open.pages))
       return [replace(edit @open, Section {})]
     }
 
-    titles = title_starts(page)
-    later_parts = List.filled_by(titles.size, index => {
-      if titles.get(index + 1) is some(end) { return copy page[titles[index]..end] }
-      var last = new_page()
-      last.clear()
-      last.extend(page[titles[index]..])
-      last
-    })
+    whole = @open.add(page, new_page)
+    @given = proof_only(@given + text_of(whole))
+    if not whole.is_empty() { return whole }
+  }
+}
 
-    page.truncate(titles.first() else page.size)
-    if not page.is_empty() { @open.pages.push(page) }
-    for part in take later_parts {
-      before = replace(edit @open, Section { pages: [part] })
-      if not before.pages.is_empty() { whole.push(before) }
-    }
+// Adds the file's next page. At each title it starts again, and it returns the sections that ended.
+fn Section.add(edit self, take next: Page, new_page: fn() -> Page) -> List<Section> {
+  claim text_of(result) + joined(@pages) == joined(old @pages) + next
+
+  spec text = next
+  var page = next, whole = List<Section>()
+  titles = title_starts(page)
+  later_parts = parts_from(titles, page, new_page)
+  page.truncate(titles.first() else page.size)
+  prove page + joined(later_parts) == text
+  if not page.is_empty() { @pages.push(page) }
+  spec parts = later_parts
+  spec first = joined(@pages)
+  for index, part in take later_parts {
+    invariant text_of(whole) + joined(@pages) == first + joined(parts[..index])
+
+    before = replace(edit self, Section { pages: [part] })
+    if not before.pages.is_empty() { whole.push(before) }
   }
 
   whole
 }
 
+// The page's text from each title up to the next. The last part is likely to be the longest.
+fn parts_from(titles: [Size], page: [u8], new_page: fn() -> Page) -> List<Page> {
+  proved require every title in titles { title <= page.size }
+  claim joined(result) == page[titles.first() else page.size..]
+
+  var parts = List<Page>()
+  for index in 1..titles.size {
+    invariant titles.size == 0
+      or (titles[0] <= titles[index - 1] and joined(parts) == page[titles[0]..titles[index - 1]])
+
+    parts.push(copy page[titles[index - 1]..titles[index]])
+  }
+
+  if titles.last() is some(start) {
+    var last = new_page()
+    last.clear()
+    last.extend(page[start..])
+    parts.push(last)
+  }
+
+  parts
+}
+
 // The page is empty at the end of the file.
 fn Cutter.read_page(edit self, input: Input, take used: Page) -> Page {
+  claim @given == old @given and @open == old @open
+  claim every contents: List<u8> {
+    if succeeds and input.holds(contents) and old @at <= contents.size {
+      old @at <= @at <= contents.size
+        and result + @unfinished_line == old @unfinished_line + contents[old @at..@at]
+        and (result.size > 0 or (@at == contents.size and @unfinished_line.size == 0))
+    }
+  }
+
   var page = used, start = @unfinished_line.size
   page.grow_to(start, 0)
   page[..start].copy_from(@unfinished_line)
   @unfinished_line.clear()
   loop {
+    invariant start <= page.size and @unfinished_line.size == 0
+    invariant every contents: List<u8> {
+      if input.holds(contents) and old @at <= contents.size {
+        old @at <= @at <= contents.size
+          and page[..start] == old @unfinished_line + contents[old @at..@at]
+      }
+    }
+
     page.grow_to(start + input.page_bytes, 0)
     size = input.read_at(@at, edit page[start..start + input.page_bytes])
     page.truncate(start + size)
@@ -76,6 +155,8 @@ fn Cutter.read_page(edit self, input: Input, take used: Page) -> Page {
 
 // Returns where each line whose keyword is `piece` starts. No point has a p, so this seldom stops.
 fn title_starts(page: [u8]) -> List<Size> {
+  claim every start in result { start <= page.size }
+
   var starts = List<Size>(), at: Size = 0
   while page[at..].find('p') is some(offset) {
     start = page[..at + offset].find_last('\n').map(newline => newline + 1) else 0
