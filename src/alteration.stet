@@ -7,7 +7,8 @@ import ./client { Client }
 import ./files { Input, Output }
 import ./fitting { Misfit }
 import ./lengths { LengthRule }
-import ./outlines { Pieces, Reading }
+import ./order
+import ./outlines { Pieces, Points, Reading }
 import ./rules { Rules }
 import ./seams { Edge, EdgeLength }
 import ./sections { Cutter, Page, Section }
@@ -63,82 +64,177 @@ type Outcome =
   | misfit(Misfit)
   | fitted(pages: List<Page>, edges: List<(Size, Size, EdgeLength)>)
 
-fn work_on(edit bench: Bench, take section: Section, plan: Plan?) -> (Reading, Outcome) {
+// A piece's outline before and after fitting. Only claims have this, as no points are kept.
+pub spec data Change { traced: Points = Points {}, shape: Points = Points {} }
+
+// A section that has been worked on. `source` is the text that it had.
+type Work {
+  reading: Reading,
+  outcome: Outcome,
+  source: ProofOnly<List<u8>>,
+  change: ProofOnly<Change> = proof_only(Change {}),
+}
+  claim if @outcome is :fitted(_, _) and @reading.piece is some(piece) {
+    order.are_in_order(piece.marks, @change.traced, @change.shape)
+  }
+  claim if @outcome is :fitted(pages, _)
+      and (@reading.piece is none or @change.shape == @change.traced) {
+        sections.joined(pages) == @source
+      }
+
+fn work_on(edit bench: Bench, take section: Section, plan: Plan?) -> Work {
+  claim result.source == sections.joined(section.pages)
+
+  source: ProofOnly<List<u8>> = proof_only(sections.joined(section.pages))
   reading = bench.tracing.read(section.pages)
-  some(Plan { rules, client, extras }) = plan else return (reading, :unfitted)
-  if reading.piece is none { return (reading, :fitted(section.pages, [])) }
-  piece = reading.whole_piece() else return (reading, :unfitted)
-  grade = rules.grade_of(piece) catch _ { return (reading, :unfitted) }
+  some(Plan { rules, client, extras }) = plan
+    else return Work { reading, outcome: :unfitted, source }
+  if reading.piece is none {
+    return Work { reading, outcome: :fitted(section.pages, []), source }
+  }
+
+  piece = reading.whole_piece() else return Work { reading, outcome: :unfitted, source }
+  grade = rules.grade_of(piece) catch _ { return Work { reading, outcome: :unfitted, source } }
   traced = bench.tracing.points
   fitting.fit(piece, traced, grade, client, extras, edit bench.shape, edit bench.along) catch e {
-    return (reading, :misfit(e))
+    return Work { reading, outcome: :misfit(e), source }
   }
 
   edges = rules.edges_on(piece)
     .map(((from, to)) => (from, to, tape.measure(traced, bench.shape, from, to)))
   var pages = take section.pages
   bench.tracing.rewrite(edit pages, bench.shape, edit bench.spare)
-  (reading, :fitted(pages, edges))
+  Work {
+    reading,
+    outcome: :fitted(pages, edges),
+    source,
+    change: proof_only(Change { traced, shape: bench.shape }),
+  }
 }
 
 fn next_batch(edit cutter: Cutter, input: Input) -> List<Section>? {
+  claim if succeeds {
+    cutter.given == old cutter.given + sections.text_of(result else [])
+  }
+
+  claim every contents: List<u8> {
+    if succeeds and input.holds(contents) and (old cutter).follows(contents) {
+      cutter.follows(contents) and (result is not none or cutter.given == contents)
+    }
+  }
+
   shelves.wait_for_room()
   batch = try cutter.next(input, () => Store.take_page() else input.new_page())
   Store.note_read(batch.sum(section => section.pages.sum(page => page.size)))
   batch
 }
 
-fn work_through(take batch: List<Section>, plan: Plan?) -> List<(Reading, Outcome)> {
-  var bench = Store.take_bench(ThisCore.me()), results = List<(Reading, Outcome)>()
+spec fn source_of(results: [Work]) -> [u8] { results.flat_map(work => work.source) }
+
+fn work_through(take batch: List<Section>, plan: Plan?) -> List<Work> {
+  claim source_of(result) == sections.text_of(batch)
+
+  var bench = Store.take_bench(ThisCore.me()), results = List<Work>()
   for section in take batch { results.push(work_on(edit bench, section, plan)) }
   Store.put_bench(ThisCore.me(), bench)
   results
 }
 
-pub data Alteration {
-  output: Output,
-  pieces: Pieces = Pieces(),
-  edge_lengths: Map<Edge, EdgeLength> = Map(),
-  are_graded: Bool = true,  // whether every piece's rules have been read
-  misfit: Misfit? = none,   // the first
+// The gown as far as it has been worked through. `source` is the text that it had that far.
+pub type Alteration {
+  pub readonly output: Output,
+  pub readonly pieces: Pieces = Pieces(),
+  pub readonly edge_lengths: Map<Edge, EdgeLength> = Map(),
+  pub readonly are_graded: Bool = true,  // whether every piece's rules have been read
+  misfit: Misfit? = none,                // the first
+  pub readonly source: ProofOnly<List<u8>>,
+  pub readonly changes: ProofOnly<List<Change>> = proof_only([]),  // one for each piece
 }
+  claim @changes.size == @pieces.all.size
 
-fn Alteration.add(edit self, take reading: Reading, take outcome: Outcome) {
+  // Every piece has its marks in order.
+  claim if @are_graded and @misfit is none {
+    every i, change in @changes {
+      order.are_in_order(@pieces.all[i].marks, change.traced, change.shape)
+    }
+  }
+
+  // If no point has moved, the output is the original, byte for byte.
+  claim if @are_graded
+      and @misfit is none
+      and every change in @changes { change.shape == change.traced } {
+        @output.added == @source
+      }
+
+// Whether every piece was fitted, so that the output has them all.
+pub spec fn Alteration.is_whole(self) -> Bool { @are_graded and @misfit is none }
+
+fn Alteration.add(edit self, take work: Work) {
+  claim if succeeds { @source == old @source + work.source }
+
+  spec before = work
+  Work { reading, outcome, source, change } = take work
   piece = @pieces.all.size
   @pieces.add(reading)
+  @source = proof_only(@source + source)
+  @changes = proof_only(if before.reading.piece is none { @changes } else { @changes + [change] })
   match take outcome {
     :unfitted => @are_graded = false
     :misfit(misfit) => if @misfit is none { @misfit = misfit }
     :fitted(pages, edges) => {
       for (from, to, length) in edges { @edge_lengths[Edge { piece, from, to }] = length }
-      if @are_graded and @misfit is none {
-        for page in take pages {
-          @output.add(page)
-          Store.put_page(page)
-        }
-      }
+      if @are_graded and @misfit is none { write(pages, edit @output) }
     }
   }
+}
+
+fn write(take pages: List<Page>, edit output: Output) {
+  claim output.added == old output.added + sections.joined(pages)
+
+  for page in take pages {
+    output.add(page)
+    Store.put_page(page)
+  }
+}
+
+fn Alteration.add_all(edit self, take results: List<Work>) {
+  claim if succeeds { @source == old @source + source_of(results) }
+
+  for work in take results { @add(work) }
+  Store.note_written()
 }
 
 // Fails with the first mistake in the outlines. With no plan, it only reads them. The output is
 // whole if every piece was graded and none was a misfit, but it's for the caller to save.
 pub fn alter(input: Input, plan: Plan?, take output: Output) -> Alteration {
+  proved require output.added.is_empty()
+
+  // It works through the whole file, and each part of it once.
+  claim every contents: List<u8> {
+    if succeeds and input.holds(contents) { result.source == contents }
+  }
+
   cutter = Cutter(input)
-  var start = Alteration { output }
-  start.output.add(cutter.byte_order_mark)
-  (done, _) = with Store = Shelves(cores.count()) {
+  var begun = output
+  begun.add(cutter.byte_order_mark)
+  (done, _ended) = with Store = Shelves(cores.count()) {
     cores.fold_stream(
       cutter,
       (edit source) => next_batch(edit source, input),
       :in_order,
-      start,
+      Alteration { output: begun, source: proof_only(begun.added) },
       (take batch) => work_through(batch, plan),
-      (edit total, take results) => {
-        for (reading, outcome) in take results { total.add(reading, outcome) }
-        Store.note_written()
-      },
+      (edit total, take results) => total.add_all(results),
     )
+  }
+
+  prove done.source == _ended.given
+  prove every contents: List<u8> {
+    if input.holds(contents) { _ended.follows(contents) }
+  }
+
+  prove every contents: List<u8> {
+    if input.holds(contents) { _ended.given == contents }
   }
 
   done.pieces.check()
@@ -147,10 +243,19 @@ pub fn alter(input: Input, plan: Plan?, take output: Output) -> Alteration {
 
 // A band that can't take its length is reported before any piece whose marks would cross.
 pub fn Alteration.check_fit(self, plan: Plan) {
+  claim if @are_graded { succeeds == @is_whole() }
+
   misfit = @misfit else return
   for piece in @pieces.all {
     fitting.check_bands(piece, plan.rules.grade_of(piece).bands, plan.extras)
   }
 
   fail misfit
+}
+
+pub fn Alteration.into_output(take self) -> Output {
+  proved require @is_whole()
+  claim identical(result, @output)
+
+  take @output
 }

@@ -79,7 +79,11 @@ pub type Output {
   written: Size = 0,
   pub readonly held: List<u8> = [],
   failure: FsError? = none,
+  pub readonly added: ProofOnly<List<u8>> = proof_only([]),
 }
+  // It holds all that was added to it, apart from what has gone to the draft.
+  claim @written <= @added.size and @held == @added[@written..]
+  claim @draft is not none or @written == 0
 
 pub fn Output.new() -> Output { Output {} }
 
@@ -87,17 +91,33 @@ pub fn Output.new() -> Output { Output {} }
 const block_bytes = 512 * 1024
 
 pub fn Output.add(edit self, bytes: [u8]) {
-  draft = @draft else return @held.extend(bytes)
+  claim @added == old @added + bytes
+
+  draft = @draft else return @hold(bytes)
   var at: Size = 0
   while at < bytes.size {
+    invariant @added == old @added + bytes[..at]
+
     part = bytes[at..].first_items(block_bytes - @held.size)
-    @held.extend(part)
+    @hold(part)
     at += part.size
     if @held.size == block_bytes { @flush(draft) }
   }
 }
 
+fn Output.hold(edit self, bytes: [u8]) {
+  @held.extend(bytes)
+  @added = proof_only(@added + bytes)
+}
+
 fn Output.flush(edit self, draft: FileId) {
+  require @draft is not none
+
+  // What's held goes to its own place in the draft, or else there's a failure to report.
+  claim @failure is not none
+    or (old @failure is none and Disk.write_at(at: old @written, data: old @held) returned :done)
+  claim @written == @added.size and @added == old @added
+
   if @failure is none and Disk.write_at(draft, @written, @held) is :failed(reason) {
     @failure = reason
   }
@@ -117,6 +137,7 @@ pub fn save<T: Owned, E>(
   (_folder, draft) = create_draft(path) else {
     // `io.save` knows what to do about a link or a device, or says why nothing can be done.
     (output, result) = fill(Output())
+    if output.written > 0 { panic("an output with no draft holds everything") }
     io.save(path, output.held)
     return result
   }
@@ -161,6 +182,9 @@ fn keep_syncing(draft: OpenFile) {
 }
 
 fn finish(take output: Output, draft: OpenFile) {
+  // The draft only replaces the file once every write has succeeded, and it has been synced.
+  claim before Disk.publish(_, _, _) { output.failure is none and last Disk.sync returned :done }
+
   var all = output
   all.flush(draft.id())
   if all.failure is some(reason) { fail reason }

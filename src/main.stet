@@ -2,7 +2,7 @@
 import cli
 import cores
 import io
-import system
+import system { Disk }
 import ./alteration { Alteration, Plan }
 import ./client { Client }
 import ./files { Input, Output }
@@ -11,6 +11,17 @@ import ./report
 import ./rules { Rules }
 import ./seams { Seam }
 import ./statements { Mistake }
+
+// Nothing is saved but a gown whose pieces all fit, from outlines that didn't change as they were
+// read. What's true of such a gown is claimed in alteration.stet.
+claim before files.finish(output, _) { is_whole_gown(output.added) }
+claim before io.save(_, text, _) { is_whole_gown(text) }
+claim never uses Disk.publish except [files.finish, io.save]
+
+spec fn is_whole_gown(text: [u8]) -> Bool {
+  (any alteration.alter returned done { done.is_whole() and text == done.output.added })
+    and after alteration.alter returned _ { Input.check_unchanged returned _ }
+}
 
 // Reshapes a gown's pattern pieces for a client whose bust, waist and hips are different sizes,
 // and compares the edges that get sewn together. Exits with 1 if a seam is flagged.
@@ -57,6 +68,8 @@ fn read_input(file: cli.File, out: cli.File) -> List<u8> {
 }
 
 fn alter(options: Options, input: Input, plan: Plan?, take output: Output) -> Alteration {
+  proved require output.added.is_empty()
+
   {
     done = alteration.alter(input, plan, output) catch Mistake(e) {
       input.check_unchanged()
@@ -120,6 +133,9 @@ fn fit_gown(
   client: Client,
   take output: Output,
 ) -> (Output, (Text, Bool)) {
+  proved require output.added.is_empty()
+  claim if succeeds { is_whole_gown(result.0.added) }
+
   maybe_plan = Plan.make(input, rules, client) catch e { fail bad_input(e.unquoted()) }
   done = alter(options, input, maybe_plan, output)
   all_seams = check_rules(options, rules, done)
@@ -137,7 +153,7 @@ fn fit_gown(
 
   comparisons = seams.compare(all_seams, done.edge_lengths)
   tables = "{report.measurements(rules, client, plan.extras)}\n{report.seam_table(comparisons)}"
-  (take done.output, (tables, comparisons.any(seam => seam.is_flagged)))
+  (done.into_output(), (tables, comparisons.any(seam => seam.is_flagged)))
 }
 
 fn read_client(options: Options, rules: Rules) -> Client {

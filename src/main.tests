@@ -232,6 +232,20 @@ test "a client whom the pattern can't fit is refused, and nothing is written" wi
   })
 }
 
+test "nothing is written if any one piece's marks would cross" with scenarios {
+  with_tool(() => {
+    gusset = "piece gusset\n0 0 landmark a\n10 0 landmark b\n0 10\n"
+    write_file("traced", each(gusset + traced, "{traced}\n{gusset}"))
+    write_file(
+      "rules",
+      grading + "\npiece gusset\nlevel bust 0\nmove a 0,0 0,0 20,0\nmove b 0,0 0,0 0,0",
+    )
+    expect run_command(blend)
+      == refusal(3, "gusset can't be made to fit: a and b would meet or pass each other")
+    expect read_file("new") == "earlier"
+  })
+}
+
 test "a flagged seam gives exit code 1, and the outlines are still written" with scenarios {
   with_tool(() => {
     write_file("rules", grading.replace("allowance 20", "allowance 15"))

@@ -13,7 +13,7 @@ pub spec fn stays_in_order(traced: Points, shape: Points, a: Int, b: Int) -> Boo
 }
 
 pub spec fn are_in_order(marks: [Mark], traced: Points, shape: Points) -> Bool {
-  every j in 0..marks.size {
+  every mark in marks { traced.has(mark.at) and shape.has(mark.at) } and every j in 0..marks.size {
     every i in 0..j { stays_in_order(traced, shape, marks[i].at, marks[j].at) }
   }
 }

@@ -20,6 +20,8 @@ pub fn Points.with_room(count: Size) -> Points {
 
 pub fn Points.count(self) -> Size { @xs.size }
 
+pub spec fn Points.has(self, at: Int) -> Bool { 0 <= at < @xs.size and at < @ys.size }
+
 inline fn Points.push(edit self, x: i32, y: i32) {
   @xs.push(x)
   @ys.push(y)
@@ -80,13 +82,14 @@ pub fn Pieces.named(self, name: Str, statement: Statement) -> Size {
 
 // Adds the file's next section, or fails with its first mistake.
 pub fn Pieces.add(edit self, take reading: Reading) {
-  if take reading.piece is some(piece) {
-    if @positions.has(piece.name) {
-      fail Mistake { line: @line_count + 1, message: "there's already a piece named {piece.name}" }
-    }
+  claim if succeeds and reading.piece is some(piece) {
+    @all == old @all + [piece]
+  } else {
+    @all == old @all
+  }
 
-    @positions[piece.name] = @all.size
-    @all.push(piece)
+  if reading.piece is some(piece) and @positions.has(piece.name) {
+    fail Mistake { line: @line_count + 1, message: "there's already a piece named {piece.name}" }
   }
 
   if reading.mistake is some(mistake) {
@@ -94,6 +97,10 @@ pub fn Pieces.add(edit self, take reading: Reading) {
   }
 
   @line_count += reading.line_count
+  if take reading.piece is some(piece) {
+    @positions[piece.name] = @all.size
+    @all.push(piece)
+  }
 }
 
 // Finds what's lacking, once the whole file has been added.
