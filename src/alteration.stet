@@ -18,20 +18,37 @@ import ./tape
 import ./units { Measurement, Mm }
 
 // All that it takes to fit any one piece. `extras` has what's added to each of the rules' lengths.
-pub data Plan { rules: read Rules, client: read Client, extras: List<Mm> }
+pub type Plan {
+  pub readonly rules: read Rules,
+  pub readonly client: read Client,
+  pub readonly extras: List<Mm>,
+}
+  claim if @client.is_base(@rules) { fitting.are_zero(@extras) }
+
+pub spec fn is_for_base(plan: Plan?) -> Bool {
+  plan is some(made) and made.client.is_base(made.rules)
+}
 
 // Any piece may depend on a length, so this first reads as far as the pieces that the client's
 // lengths are measured on, and blends those. Returns none if the outlines or the rules have a
 // mistake. It may not be their first, so that's left for `alter` and `Rules.check` to report.
 pub fn Plan.make(input: Input, rules: Rules, client: Client) -> Plan? {
+  claim if succeeds and client.is_base(rules) { result is none or is_for_base(result) }
+
   extras = try (find_extras(input, rules, client) catch Mistake(_) { none })
   Plan { rules, client, extras }
 }
 
 fn find_extras(input: Input, rules: Rules, client: Client) -> List<Mm>? {
+  claim if succeeds and client.is_base(rules) and result is some(extras) {
+    fitting.are_zero(extras)
+  }
+
   wanted = rules.length_lines.map(statement => LengthRule.read(statement))
   var waiting = Map<Text, List<(Size, Measurement)>>()
   for index, rule in wanted {
+    invariant every _, given in waiting { are_given(given, client) }
+
     if client.lengths[index] is some(measured) {
       waiting.get_or_insert(rule.piece, []).push((index, measured))
     }
@@ -40,14 +57,24 @@ fn find_extras(input: Input, rules: Rules, client: Client) -> List<Mm>? {
   var extras = List.filled(wanted.size, Mm(0)), cutter = Cutter(input), bench = Bench()
   var spare_pages = List<Page>()
   while not waiting.is_empty() {
+    invariant every _, given in waiting { are_given(given, client) }
+    invariant if client.is_base(rules) { fitting.are_zero(extras) }
+
     var batch = try cutter.next(input, () => spare_pages.pop() else input.new_page())
     for section in batch {
+      invariant every _, given in waiting { are_given(given, client) }
+      invariant if client.is_base(rules) { fitting.are_zero(extras) }
+
       given = waiting.swap_remove(section.name() else continue) else continue
       piece = try bench.tracing.read(section.pages).whole_piece()
       grade = rules.grade_of(piece)
       blending.blend(bench.tracing.points, grade, client, edit bench.shape, edit bench.along)
+      prove if client.is_base(rules) { bench.shape == bench.tracing.points }
       for (index, measured) in given {
-        extras[index] = wanted[index].on(piece).extra(measured, bench.shape)
+        invariant if client.is_base(rules) { fitting.are_zero(extras) }
+
+        prove if client.is_base(rules) { units.read_mm(wanted[index].base) == measured }
+        extras[index] = wanted[index].on(piece).extra(measured, bench.tracing.points, bench.shape)
       }
     }
 
@@ -56,6 +83,12 @@ fn find_extras(input: Input, rules: Rules, client: Client) -> List<Mm>? {
   }
 
   extras
+}
+
+spec fn are_given(given: [(Size, Measurement)], client: Client) -> Bool {
+  every (index, measured) in given {
+    index < client.lengths.size and client.lengths[index] == measured
+  }
 }
 
 // What became of a section. It's `unfitted` if there was no plan, or it or its rules had a mistake.
@@ -82,8 +115,13 @@ type Work {
         sections.joined(pages) == @source
       }
 
+spec fn Work.is_unmoved(self) -> Bool {
+  @outcome is not :misfit(_) and @change.shape == @change.traced
+}
+
 fn work_on(edit bench: Bench, take section: Section, plan: Plan?) -> Work {
   claim result.source == sections.joined(section.pages)
+  claim if is_for_base(plan) { result.is_unmoved() }
 
   source: ProofOnly<List<u8>> = proof_only(sections.joined(section.pages))
   reading = bench.tracing.read(section.pages)
@@ -133,6 +171,9 @@ spec fn source_of(results: [Work]) -> [u8] { results.flat_map(work => work.sourc
 
 fn work_through(take batch: List<Section>, plan: Plan?) -> List<Work> {
   claim source_of(result) == sections.text_of(batch)
+  claim if is_for_base(plan) {
+    every work in result { work.is_unmoved() }
+  }
 
   var bench = Store.take_bench(ThisCore.me()), results = List<Work>()
   for section in take batch { results.push(work_on(edit bench, section, plan)) }
@@ -166,11 +207,16 @@ pub type Alteration {
         @output.added == @source
       }
 
+spec fn Alteration.is_unmoved(self) -> Bool {
+  @misfit is none and every change in @changes { change.shape == change.traced }
+}
+
 // Whether every piece was fitted, so that the output has them all.
 pub spec fn Alteration.is_whole(self) -> Bool { @are_graded and @misfit is none }
 
 fn Alteration.add(edit self, take work: Work) {
   claim if succeeds { @source == old @source + work.source }
+  claim if (old self).is_unmoved() and work.is_unmoved() { @is_unmoved() }
 
   spec before = work
   Work { reading, outcome, source, change } = take work
@@ -199,6 +245,7 @@ fn write(take pages: List<Page>, edit output: Output) {
 
 fn Alteration.add_all(edit self, take results: List<Work>) {
   claim if succeeds { @source == old @source + source_of(results) }
+  claim if (old self).is_unmoved() and every work in results { work.is_unmoved() } { @is_unmoved() }
 
   for work in take results { @add(work) }
   Store.note_written()
@@ -212,6 +259,11 @@ pub fn alter(input: Input, plan: Plan?, take output: Output) -> Alteration {
   // It works through the whole file, and each part of it once.
   claim every contents: List<u8> {
     if succeeds and input.holds(contents) { result.source == contents }
+  }
+
+  // A client of the base size is never a misfit, and gets the original.
+  claim if succeeds and is_for_base(plan) and result.are_graded {
+    result.is_whole() and result.output.added == result.source
   }
 
   cutter = Cutter(input)
@@ -237,6 +289,7 @@ pub fn alter(input: Input, plan: Plan?, take output: Output) -> Alteration {
     if input.holds(contents) { _ended.given == contents }
   }
 
+  prove if is_for_base(plan) { done.is_unmoved() }
   done.pieces.check()
   done
 }

@@ -13,7 +13,28 @@ pub data Client {
 
 pub fn Client.sizing(self, girth: Girth) -> Sizing { @girths[Int(girth)] }
 
+// Whether she's of the base size, and every length that she gave is the base size's.
+pub spec fn Client.is_base(self, rules: Rules) -> Bool {
+  @has_size(rules.chart.base) and every i, measured in @lengths {
+    measured is none
+      or (rules.length_lines.get(i)?.words.get(1) is some(word) and units.read_mm(word) == measured)
+  }
+}
+
+pub spec fn Client.has_size(self, size: Size) -> Bool {
+  every sizing in @girths { sizing.position == :at(size) }
+}
+
 pub fn Client.read(text: [u8], rules: Rules) -> Client {
+  // If her girths are those of a size, she has that size.
+  claim every size: Size {
+    if succeeds and every i, sizing in result.girths {
+      rules.chart.girths.get(i)?.get(size) == sizing.measured
+    } {
+      result.has_size(size)
+    }
+  }
+
   lines = statements.read_all(text)
   statements.allow_only(lines, Girth.all.map(girth => girth.name) + rules.length_names)
   Client {
@@ -32,6 +53,10 @@ fn read_measurement(statement: Statement) -> Measurement {
 }
 
 fn read_sizing(statement: Statement, steps: chart.Steps) -> Sizing {
+  claim if succeeds {
+    every size, step in steps { (step == result.measured) == (result.position == :at(size)) }
+  }
+
   measured = read_measurement(statement)
   position = chart.locate(steps, measured) else {
     range = "{units.brief(steps[0])} to {units.brief(steps[steps.size - 1])} mm"

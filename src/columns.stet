@@ -55,6 +55,7 @@ inline fn are_alike(a: u8, b: u8) -> Bool { (a == b) | (((a ^ '0') < 10) & ((b ^
 pub simd fn Column.read(self, text: [u8], line_size: LineSize, edit numbers: [i32]) {
   require numbers.size >= lane_count, @point < line_size
   require text.size >= numbers.size * line_size + 2 * margin
+  claim every number in numbers { number.abs() <= 100_000_000 }
 
   simd.enable_gathers()
   var offsets: [RowOffset; lane_count] = [0; lane_count]

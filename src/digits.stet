@@ -7,6 +7,8 @@ const digits = ascii_set("0123456789")
 // Returns none for any other form, and for 100 m or more. Those are left to `units.read_mm`, which
 // has the same answers as this.
 pub inline fn scan(text: [u8], start: Size) -> (i32, Size)? {
+  claim if result is some((number, _)) { number.abs() <= 100_000_000 }
+
   if start + 16 > text.size { scan_last(text, start) } else { scan_words(text, start) }
 }
 
@@ -22,13 +24,16 @@ fn scan_last(text: [u8], start: Size) -> (i32, Size)? {
 
 inline fn scan_words(text: [u8], start: Size) -> (i32, Size)? {
   require start + 16 <= text.size
+  claim if result is some((number, _)) { number.abs() <= 100_000_000 }
 
   is_negative = text[start] == '-'
   var at = start + Int(is_negative)
   whole = values_at(text, at)
   whole_count = digit_count(whole)
   if whole_count == 0 or whole_count > 5 { return none }
+  proof keeps_digits(whole)
   var micrometres = combine(whole <<% (64 - 8 * whole_count)) * 1000
+  prove 0 <= micrometres <= 99_999_000
   at += whole_count
   if text[at] == '.' {
     fraction = values_at(text, at + 1)
@@ -37,6 +42,8 @@ inline fn scan_words(text: [u8], start: Size) -> (i32, Size)? {
 
     // The fourth place is enough to round by, since a tie goes up.
     four_places = (fraction & ((u64(1) << (8 * min(count, 4))) - 1)) <<% 32
+    proof keeps_digits(fraction)
+    prove 0 <= combine(four_places) <= 9999
     micrometres += (combine(four_places) + 5) / 10
     at = if count < 8 { at + 1 + count } else { text.skip(at + 9, digits) }
   }
@@ -53,8 +60,56 @@ inline fn digit_count(values: u64) -> Int {
   (((values +% 0x7676_7676_7676_7676) | values) & 0x8080_8080_8080_8080).trailing_zeros() / 8
 }
 
+pub spec fn byte_of(word: u64, at: Int) -> Int {
+  require 0 <= at < 8
+
+  Int((word >> (8 * at)) & 0xff)
+}
+
+spec fn are_digits(values: u64) -> Bool {
+  every at in 0..8 { byte_of(values, at) < 10 }
+}
+
+spec fn spelled(values: u64) -> Int {
+  byte_of(values, 0) * 10_000_000
+    + byte_of(values, 1) * 1_000_000
+    + byte_of(values, 2) * 100_000
+    + byte_of(values, 3) * 10_000
+    + byte_of(values, 4) * 1000
+    + byte_of(values, 5) * 100
+    + byte_of(values, 6) * 10
+    + byte_of(values, 7)
+}
+
+// Shifting and masking a word's leading digits keeps them, and leaves zeros around them.
+proof fn keeps_digits(values: u64) {
+  spec count = digit_count(values)
+  claim 0 <= count <= 8
+  claim every at in 0..8 {
+    if at <= count { (byte_of(values, at) < 10) == (at < count) }
+  }
+
+  claim every at in 0..8 {
+    if count > 0 {
+      byte_of(values <<% (64 - 8 * count), at)
+        == if at + count < 8 { 0 } else { byte_of(values, at + count - 8) }
+    }
+  } by {
+    cases count
+  }
+
+  claim every at in 0..8 {
+    byte_of((values & ((u64(1) << (8 * min(count, 4))) - 1)) <<% 32, at)
+      == if 4 <= at < 4 + count { byte_of(values, at - 4) } else { 0 }
+  } by {
+    cases count
+  }
+}
+
 // The number that eight digits spell. It joins them in pairs, then fours, and then all eight.
 inline fn combine(values: u64) -> Int {
+  claim if are_digits(values) { result == spelled(values) }
+
   pairs = ((values *% (10 * 0x100 + 1)) >> 8) & 0x00ff_00ff_00ff_00ff
   fours = ((pairs *% (100 * 0x1_0000 + 1)) >> 16) & 0x0000_ffff_0000_ffff
   Int((fours *% (10_000 * 0x1_0000_0000 + 1)) >> 32)

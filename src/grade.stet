@@ -1,5 +1,6 @@
 // One piece's grade: how its landmarks move between sizes, and where it sits on the body.
 import ./chart { Chart, Girth, Position }
+import ./client { Client }
 import ./lengths { Band }
 import ./outlines { Piece }
 import ./statements { Block, Statement }
@@ -17,6 +18,36 @@ pub data Grade {
   levels: List<Level>,        // There are one to three, in order of y.
   landmarks: List<Landmark>,  // There's at least one, and they're in the outline's order.
   bands: List<Band>,
+}
+
+pub spec fn Grade.is_valid(self) -> Bool {
+  are_ordered(@landmarks) and every band in @bands { band.fixed != band.moving }
+}
+
+spec fn are_ordered(landmarks: [Landmark]) -> Bool {
+  every j in 0..landmarks.size {
+    every i in 0..j { landmarks[i].at <= landmarks[j].at }
+  }
+}
+
+spec fn Landmark.is_still_in(self, size: Size) -> Bool { @moves.get(size) == Move { x: 0, y: 0 } }
+
+// Whether every landmark stays where it was traced, in each of the client's sizes.
+pub spec fn Grade.is_still_for(self, client: Client) -> Bool {
+  every landmark in @landmarks {
+    every sizing in client.girths { sizing.position is :at(size) and landmark.is_still_in(size) }
+  }
+}
+
+pub spec fn Grade.is_still_in(self, size: Size) -> Bool {
+  every landmark in @landmarks { landmark.is_still_in(size) }
+}
+
+pub spec fn Landmark.has_move(self, position: Position) -> Bool {
+  match position {
+    :at(size) => size < @moves.size
+    :between(lower, past, gap) => lower + 1 < @moves.size and past < gap
+  }
 }
 
 pub fn Landmark.move(self, position: Position) -> Move {
@@ -52,6 +83,8 @@ test part_way {
 }
 
 pub fn Grade.read(block: Block, piece: Piece, size_chart: Chart, length_names: [Str]) -> Grade {
+  claim if succeeds { result.is_valid() and result.is_still_in(size_chart.base) }
+
   body = block.body()
   statements.allow_only(body, ["level", "move", "lengthen"])
   Grade {
@@ -90,6 +123,10 @@ fn read_landmarks(
   piece: Piece,
   size_chart: Chart,
 ) -> List<Landmark> {
+  claim if succeeds {
+    are_ordered(result) and every landmark in result { landmark.is_still_in(size_chart.base) }
+  }
+
   var landmarks = List<Landmark>()
   for statement in statements.all_of(body, "move") {
     landmark = read_landmark(statement, piece, size_chart)
@@ -112,7 +149,7 @@ fn read_landmarks(
 
 fn read_landmark(statement: Statement, piece: Piece, size_chart: Chart) -> Landmark {
   // This is what keeps a client of the base size on the original outline.
-  claim if succeeds { result.move(:at(size_chart.base)) == Move { x: 0, y: 0 } }
+  claim if succeeds { result.is_still_in(size_chart.base) }
 
   if statement.words.size != 1 + size_chart.sizes.size {
     fail statement.mistake("expected `move MARK`, and then an X,Y for each size")

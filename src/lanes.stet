@@ -1,13 +1,17 @@
 // The loops that visit every point, written so that each runs on whole vectors. All distances here
 // are in micrometres. model.tests and plain.tests have the versions that they're compared with.
 import cpu/simd512
-import ./outlines { Points }
+import ./formulas { Moves }
+import ./outlines { Place, Points }
 
 // Fills `along` with how far along the outline each point is, from the one at `first` on, which is
 // at `start`. Returns the same for the point after those. After the last, that's the whole way
 // around.
 pub simd fn distances(points: Points, first: Size, start: F64, edit along: [F64]) -> F64 {
   require points.ys.size == points.xs.size, first + along.size <= points.xs.size
+  proved require identical(start, formulas.distance_to(points, first))
+  claim every i in 0..along.size { identical(along[i], formulas.distance_to(points, first + i)) }
+  claim identical(result, formulas.distance_to(points, first + along.size))
 
   simd512.enable()
   (xs, ys) = (points.xs[first..], points.ys[first..])
@@ -15,12 +19,32 @@ pub simd fn distances(points: Points, first: Size, start: F64, edit along: [F64]
 
   // The sum takes one step at a time. Meanwhile, the lanes can find the next block's steps.
   while at + block_steps <= along.size and at + block_steps < xs.size {
-    for i in at..at + block_steps { along[i] = step_length(xs, ys, i, i + 1) }
-    for i in at..at + block_steps { (along[i], total) = (total, total + along[i]) }
+    invariant are_distances(points, first, along, at, total)
+
+    for i in at..at + block_steps {
+      invariant are_distances(points, first, along, at, total)
+      invariant every k in at..i {
+        identical(along[k], formulas.distance(xs[k], ys[k], xs[k + 1], ys[k + 1]))
+      }
+
+      along[i] = step_length(xs, ys, i, i + 1)
+    }
+
+    for i in at..at + block_steps {
+      invariant are_distances(points, first, along, i, total)
+      invariant every k in i..at + block_steps {
+        identical(along[k], formulas.distance(xs[k], ys[k], xs[k + 1], ys[k + 1]))
+      }
+
+      (along[i], total) = (total, total + along[i])
+    }
+
     at += block_steps
   }
 
   for i in at..along.size {
+    invariant are_distances(points, first, along, i, total)
+
     along[i] = total
     next = if first + i + 1 == points.xs.size { 0 } else { first + i + 1 }
     total += step_length(points.xs, points.ys, first + i, next)
@@ -31,40 +55,154 @@ pub simd fn distances(points: Points, first: Size, start: F64, edit along: [F64]
 
 const block_steps = 32
 
+// Whether `along` begins with `count` distances, and `total` is the next.
+spec fn are_distances(points: Points, first: Int, along: [F64], count: Int, total: F64) -> Bool {
+  count <= along.size
+    and identical(total, formulas.distance_to(points, first + count))
+    and every i in 0..count { identical(along[i], formulas.distance_to(points, first + i)) }
+}
+
 inline fn step_length(xs: [i32], ys: [i32], from: Size, to: Size) -> F64 {
   (dx, dy) = (F64(xs[to]) - F64(xs[from]), F64(ys[to]) - F64(ys[from]))
   (dx * dx + dy * dy).sqrt()
 }
 
 // A share that goes from 0 at one height to 1 at another, and is level beyond them.
-pub type Ramp { start: i32, height: F32 }
+pub type Ramp { pub readonly start: Place, pub readonly end: Place, height: F32 }
+  claim @start != @end and identical(@height, F32(@end - @start))
 
-pub fn Ramp.new(start: i32, end: i32) -> Ramp {
+pub fn Ramp.new(start: Place, end: Place) -> Ramp {
   require start != end
 
-  Ramp { start, height: F32(end - start) }
+  Ramp { start, end, height: F32(end - start) }
 }
 
-// Subtracting before converting keeps this accurate far from the origin. Two coordinates are never
-// far enough apart for that to wrap.
-inline fn Ramp.share(self, y: i32) -> F32 { (F32(y -% @start) / @height).clamp(0.0, 1.0) }
+pub spec fn Ramp.plain_share(self, y: i32) -> F64 { formulas.share(y, @start, @end) }
+
+// Subtracting before converting keeps this accurate far from the origin.
+inline fn Ramp.share(self, y: i32) -> F32 {
+  proved require outlines.is_place(y)
+  claim 0.0 <= result <= 1.0 and 0.0 <= @plain_share(y) <= 1.0
+  claim (F64(result) - @plain_share(y)).abs() <= 2e-7
+
+  proof ratio_is_near(y - @start, @end - @start)
+  proof clamp_is_near(F32(y - @start) / @height, F64(y - @start) / F64(@end - @start))
+  (F32(gap(@start, y)) / @height).clamp(0.0, 1.0)
+}
+
+proof fn ratio_is_near(part: Int, whole: Int) {
+  require part.abs() <= 200_000_000, 0 < whole.abs() <= 200_000_000
+  claim is_near_ratio(F32(part) / F32(whole), F64(part) / F64(whole)) by {
+    cases whole > 0
+    cases part > 0
+  }
+}
+
+spec fn is_near_ratio(rough: F32, plain: F64) -> Bool {
+  plain.abs() <= 1e9 and (F64(rough) - plain).abs() <= 1.9e-7 * plain.abs() + 1e-9
+}
+
+proof fn clamp_is_near(rough: F32, plain: F64) {
+  require is_near_ratio(rough, plain)
+  claim (F64(rough.clamp(0.0, 1.0)) - plain.clamp(0.0, 1.0)).abs() <= 2e-7
+}
 
 // The same, but it starts and ends level, so that it leaves no corner in a seam.
 inline fn Ramp.smooth_share(self, y: i32) -> F32 {
+  proved require outlines.is_place(y)
+  claim is_near_share(result, formulas.smooth(@plain_share(y)))
+
   share = @share(y)
   share * share * (3.0 - 2.0 * share)
 }
 
+spec fn is_near_share(rough: F32, plain: F64) -> Bool {
+  0.0 <= rough <= 1.001 and (F64(rough) - plain).abs() <= 7e-7
+}
+
 // A landmark's move on one axis: in the size of the piece's first level, and what changes from
 // there to the second level's size, and then to the third's.
-pub data Blend { first: F32, to_second: F32, to_third: F32 }
+pub type Blend { first: F32, to_second: F32, to_third: F32, pub readonly moves: ProofOnly<Moves> }
+  claim identical(@first, F32(@moves.first.units))
+  claim identical(@to_second, F32(@moves.second.units - @moves.first.units))
+  claim identical(@to_third, F32(@moves.third.units - @moves.second.units))
+
+pub fn Blend.new(moves: Moves) -> Blend {
+  claim result.moves == moves
+
+  Blend {
+    first: F32(moves.first.units),
+    to_second: F32((moves.second - moves.first).units),
+    to_third: F32((moves.third - moves.second).units),
+    moves: proof_only(moves),
+  }
+}
 
 inline fn Blend.at(self, second: F32, third: F32) -> F32 {
   @first + second * @to_second + third * @to_third
 }
 
+proof fn blend_is_near(blend: Blend, second: F32, third: F32, plain_second: F64, plain_third: F64) {
+  require is_near_share(second, plain_second), is_near_share(third, plain_third)
+  claim is_near_move(blend.at(second, third), blend.moves.at(plain_second, plain_third))
+  claim if blend.moves.are_zero() { blend.at(second, third) == 0.0 }
+}
+
+spec fn is_near_move(rough: F32, plain: F64) -> Bool {
+  rough.abs() <= 3.02e6 and (F64(rough) - plain).abs() <= 4.0
+}
+
+proof fn mix_is_near(
+  from: F32,
+  to: F32,
+  gone: F32,
+  plain_from: F64,
+  plain_to: F64,
+  plain_gone: F64,
+) {
+  require is_near_move(from, plain_from), is_near_move(to, plain_to)
+  require 0.0 <= gone <= 1.001, (F64(gone) - plain_gone).abs() <= 1e-7
+
+  spec rough = (1.0 - gone) * from + gone * to
+  claim rough.abs() <= 3.1e6
+  claim (F64(rough) - ((1.0 - plain_gone) * plain_from + plain_gone * plain_to)).abs() <= 6.5
+  claim if from == 0.0 and to == 0.0 { rough == 0.0 }
+
+  share = F64(gone)
+  wide = (1.0 - share) * F64(from) + share * F64(to)
+  prove (F64(rough) - wide).abs() <= 1.5
+  middle = (1.0 - share) * plain_from + share * plain_to
+  prove (wide - middle).abs() <= 4.1
+  prove (middle - ((1.0 - plain_gone) * plain_from + plain_gone * plain_to)).abs() <= 0.7
+}
+
 // The part of an outline from one landmark to the next. `start` is a distance along the outline.
 pub data Span { start: F64, length: F64, x: [Blend; 2], y: [Blend; 2] }
+
+pub spec fn Span.gone(self, along: F64) -> F64 { formulas.share_of(along - @start, @length) }
+
+// Whether one coordinate of a point has taken its mix of two landmarks' moves.
+pub spec fn is_mixed(
+  ends: [Blend; 2],
+  ramps: [Ramp; 2],
+  y: i32,
+  gone: F64,
+  traced: i32,
+  fitted: i32,
+) -> Bool {
+  opaque
+  (from, to) = (ends[0].moves, ends[1].moves)
+  (second, third) =
+    (formulas.smooth(ramps[0].plain_share(y)), formulas.smooth(ramps[1].plain_share(y)))
+  formulas.has_moved_by(
+    traced,
+    fitted,
+    formulas.mix(from, to, second, third, gone),
+    formulas.tolerance,
+  )
+    and -4_000_000 <= fitted - traced <= 4_000_000
+    and if from.are_zero() and to.are_zero() { fitted == traced }
+}
 
 // Moves some points that all lie in `span`, from the one at `first` on. `along` has their distances
 // along the outline, and `ramps` lead from the piece's first level to its second, and from there to
@@ -77,6 +215,38 @@ pub simd fn blend(
   traced: Points,
   edit shape: Points,
 ) {
+  proved require traced.are_places()
+  proved require every distance in along { 0.0 <= span.gone(distance) <= 1.000001 }
+  claim shape.xs.size == old shape.xs.size and shape.ys.size == old shape.ys.size
+  claim every at in first..first + along.size {
+    traced.has(at)
+      and shape.has(at)
+      and is_mixed(
+        span.x,
+        ramps,
+        traced.ys[at],
+        span.gone(along[at - first]),
+        traced.xs[at],
+        shape.xs[at],
+      )
+      and is_mixed(
+        span.y,
+        ramps,
+        traced.ys[at],
+        span.gone(along[at - first]),
+        traced.ys[at],
+        shape.ys[at],
+      )
+  }
+
+  claim every at in 0..shape.xs.size {
+    first <= at < first + along.size or shape.xs[at] == (old shape.xs)[at]
+  }
+
+  claim every at in 0..shape.ys.size {
+    first <= at < first + along.size or shape.ys[at] == (old shape.ys)[at]
+  }
+
   simd512.enable()
   past = first + along.size
   (old_xs, old_ys) = (traced.xs[first..past], traced.ys[first..past])
@@ -84,37 +254,139 @@ pub simd fn blend(
   edit ys = shape.ys[first..past]
 
   // If two landmarks were traced on one spot, the points between them go with the first.
-  scale = if span.length > 0.0 { 1.0 / span.length } else { 0.0 }
+  scale = if span.length >= 0.5 { 1.0 / span.length } else { 0.0 }
   for i in 0..along.size {
+    invariant every k in 0..i {
+      is_mixed(span.x, ramps, old_ys[k], span.gone(along[k]), old_xs[k], xs[k])
+        and is_mixed(span.y, ramps, old_ys[k], span.gone(along[k]), old_ys[k], ys[k])
+    }
+
     (second, third) = (ramps[0].smooth_share(old_ys[i]), ramps[1].smooth_share(old_ys[i]))
-    gone = F32((along[i] - span.start) * scale)
-    left = 1.0 - gone
-    xs[i] =
-      old_xs[i] +% nearest(left * span.x[0].at(second, third) + gone * span.x[1].at(second, third))
-    ys[i] =
-      old_ys[i] +% nearest(left * span.y[0].at(second, third) + gone * span.y[1].at(second, third))
+    gone = (along[i] - span.start) * scale
+    prove identical(gone, span.gone(along[i]))
+    proof mixing_is_near(span.x, ramps, old_ys[i], second, third, gone, old_xs[i])
+    proof mixing_is_near(span.y, ramps, old_ys[i], second, third, gone, old_ys[i])
+    xs[i] = shifted(old_xs[i], mix(span.x, second, third, F32(gone)))
+    ys[i] = shifted(old_ys[i], mix(span.y, second, third, F32(gone)))
   }
 }
 
+inline fn mix(ends: [Blend; 2], second: F32, third: F32, gone: F32) -> F32 {
+  (1.0 - gone) * ends[0].at(second, third) + gone * ends[1].at(second, third)
+}
+
+proof fn rounding_is_near(move: F32, plain: F64, whole: Int) {
+  require move.abs() <= 3.1e6, (F64(move) - plain).abs() <= 6.5, is_rounding(move, whole)
+  claim (F64(whole) - plain).abs() <= formulas.tolerance
+  claim -4_000_000 <= whole <= 4_000_000
+
+  prove (F64(whole) - F64(move)).abs() <= 2.6
+  prove F64(whole).abs() <= 3.2e6
+}
+
+proof fn mixing_is_near(
+  ends: [Blend; 2],
+  ramps: [Ramp; 2],
+  y: i32,
+  second: F32,
+  third: F32,
+  gone: F64,
+  traced: i32,
+) {
+  spec plain_second = formulas.smooth(ramps[0].plain_share(y))
+  spec plain_third = formulas.smooth(ramps[1].plain_share(y))
+
+  require is_near_share(second, plain_second), is_near_share(third, plain_third)
+  require 0.0 <= gone <= 1.000001, outlines.is_place(traced)
+
+  spec move = mix(ends, second, third, F32(gone))
+  claim move.abs() <= 3.1e6
+  claim every fitted: i32 {
+    if is_rounding(move, fitted - traced) { is_mixed(ends, ramps, y, gone, traced, fitted) }
+  } by {
+    rounding_is_near(
+      move,
+      formulas.mix(ends[0].moves, ends[1].moves, plain_second, plain_third, gone),
+      fitted - traced,
+    )
+    unfold is_mixed(ends, ramps, y, gone, traced, fitted)
+  }
+
+  blend_is_near(ends[0], second, third, plain_second, plain_third)
+  blend_is_near(ends[1], second, third, plain_second, plain_third)
+  mix_is_near(
+    ends[0].at(second, third),
+    ends[1].at(second, third),
+    F32(gone),
+    ends[0].moves.at(plain_second, plain_third),
+    ends[1].moves.at(plain_second, plain_third),
+    gone,
+  )
+}
+
 // Adds a share of `move` to each of `ys`, by the height at which that point was traced.
-pub simd fn stretch(ramp: Ramp, move: F32, traced_ys: [i32], edit ys: [i32]) {
+pub simd fn stretch(ramp: Ramp, move: Place, traced_ys: [i32], edit ys: [i32]) {
   require ys.size == traced_ys.size
+  proved require every y in traced_ys { outlines.is_place(y) }
+  proved require every y in ys { y.abs() <= 1_000_000_000 }
+  claim every i in 0..ys.size { is_stretched(ramp, move, traced_ys[i], (old ys)[i], ys[i]) }
 
   simd512.enable()
-  for i in 0..ys.size { ys[i] +%= nearest(move * ramp.share(traced_ys[i])) }
+  whole = F32(move)
+  for i in 0..ys.size {
+    invariant every k in 0..i { is_stretched(ramp, move, traced_ys[k], (old ys)[k], ys[k]) }
+    invariant every k in i..ys.size { ys[k] == (old ys)[k] }
+
+    share = ramp.share(traced_ys[i])
+    proof stretching_is_near(move, share, ramp.plain_share(traced_ys[i]))
+    ys[i] = shifted(ys[i], whole * share)
+  }
+}
+
+// Whether a point that was traced at `y` has taken its share of a move, to within 0.002 mm and a
+// millionth of that move.
+pub spec fn is_stretched(ramp: Ramp, move: Place, y: i32, before: i32, after: i32) -> Bool {
+  is_share_of(move, ramp.plain_share(y), after - before)
+}
+
+spec fn is_share_of(move: Place, share: F64, whole: Int) -> Bool {
+  whole.abs() <= 3 * move.abs()
+    and (F64(whole) - F64(move) * share).abs() <= 2.0 + 1e-6 * F64(move).abs()
+}
+
+proof fn stretching_is_near(move: Place, share: F32, plain: F64) {
+  require 0.0 <= share <= 1.0, 0.0 <= plain <= 1.0, (F64(share) - plain).abs() <= 2e-7
+  claim (F32(move) * share).abs() <= 1.01e8
+  claim every whole: Int {
+    if is_rounding(F32(move) * share, whole) { is_share_of(move, plain, whole) }
+  } by {
+    cases move > 0, move == 0
+  }
 }
 
 // The dot product of the way from one point to another, as it was traced and as it is in `shape`.
 // It's negative if that way has turned back.
 inline fn agreement(traced: Points, shape: Points, from: Size, to: Size) -> F32 {
-  F32(traced.xs[to] -% traced.xs[from]) * F32(shape.xs[to] -% shape.xs[from])
-    + F32(traced.ys[to] -% traced.ys[from]) * F32(shape.ys[to] -% shape.ys[from])
+  proved require traced.are_places() and shape.are_within(1_000_000_000)
+
+  F32(gap(traced.xs[from], traced.xs[to])) * F32(gap(shape.xs[from], shape.xs[to]))
+    + F32(gap(traced.ys[from], traced.ys[to])) * F32(gap(shape.ys[from], shape.ys[to]))
+}
+
+// This only has a wrapping form because that needs no test in each lane.
+inline fn gap(from: i32, to: i32) -> i32 {
+  proved require from.abs() <= 1_000_000_000 and to.abs() <= 1_000_000_000
+  claim result == to - from
+
+  to -% from
 }
 
 // Returns the first point whose step to the next has turned back.
 pub simd fn first_fold(traced: Points, shape: Points) -> Size? {
   require traced.xs.size > 0, traced.ys.size == traced.xs.size
   require shape.xs.size == traced.xs.size, shape.ys.size == traced.xs.size
+  proved require traced.are_places() and shape.are_within(1_000_000_000)
+  claim if shape == traced { result is none }
 
   simd512.enable()
   last = traced.xs.size - 1
@@ -137,9 +409,29 @@ pub simd fn count_moved(traced: Points, shape: Points, first: Size, past: Size) 
   moved
 }
 
-// A point starts within 100 m of the origin, and moves by at most 1 m for size and 100 m for
-// length, which is far inside 32 bits. So nothing here clamps or wraps. Those forms are only used
-// because they need no test in each lane.
-inline fn nearest(move: F32) -> i32 {
-  i32(move.round_half_even().to_int_clamped(-(1 << 30), 1 << 30))
+// Whether a whole number of micrometres is as near to a move as the prover can tell rounding to be.
+spec fn is_rounding(move: F32, whole: Int) -> Bool {
+  -200_000_000 <= whole <= 200_000_000
+    and (F64(whole) - F64(move)).abs() <= 1.52 + 3.1e-7 * F64(move).abs()
+    and if move == 0.0 { whole == 0 }
+}
+
+// The clamp and the wrapping add are only here because they need no test in each lane.
+inline fn shifted(coordinate: i32, move: F32) -> i32 {
+  proved require coordinate.abs() <= 1_000_000_000 and move.abs() <= 1.01e8
+
+  // Nothing clamps or wraps.
+  claim move.round_half_even().to_int() == result - coordinate
+  claim is_rounding(move, result - coordinate)
+
+  prove (F64(move.round_half_even()) - F64(move)).abs() <= 0.51 + 3e-7 * F64(move).abs() by {
+    cases move >= 0.0
+  }
+
+  whole = i32(move.round_half_even().to_int_clamped(-(1 << 30), 1 << 30))
+  prove (F64(whole) - F64(move.round_half_even())).abs() <= 1.001
+  prove move.round_half_even().abs() <= 1.1e8
+  prove F64(whole).abs() <= 1.2e8
+  prove -200_000_000 <= whole <= 200_000_000
+  coordinate +% whole
 }

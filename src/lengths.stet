@@ -18,21 +18,30 @@ pub fn Band.height(self) -> Mm { @high() - @low() }
 fn Band.overlaps(self, low: Mm, high: Mm) -> Bool { @low() < high and low < @high() }
 
 // What has to be added to a length, once the blend of sizes has made its own change to it.
-pub fn Length.extra(self, measured: Measurement, blended: Points) -> Mm {
-  grown = Mm.units(Int(blended.ys[@high.at]) - blended.ys[@low.at]) - (@high.y - @low.y)
-  measured - @base - grown
+pub fn Length.extra(self, measured: Measurement, traced: Points, blended: Points) -> Mm {
+  claim if blended == traced { result == measured - @base }
+
+  measured - @base - (@height_in(blended) - @height_in(traced))
+}
+
+fn Length.height_in(self, points: Points) -> Mm {
+  Mm.units(Int(points.ys[@high.at]) - points.ys[@low.at])
 }
 
 // A `length` line, whose names haven't been looked up in the outlines.
 pub data LengthRule { statement: Statement, name: Str, base: Str, piece: Str, marks: (Str, Str) }
 
 pub fn LengthRule.read(statement: Statement) -> LengthRule {
+  claim if succeeds { statement.words.get(1) == result.base }
+
   [name, base, piece, first, second] =
     statement.words else fail statement.expected("length NAME MILLIMETRES PIECE MARK MARK")
   LengthRule { statement, name, base, piece, marks: (first, second) }
 }
 
 pub fn LengthRule.on(self, piece: Piece) -> Length {
+  claim if succeeds { units.read_mm(@base) == result.base }
+
   (a, b) = (piece.mark_named(@marks.0, @statement), piece.mark_named(@marks.1, @statement))
   (low, high) = if a.y < b.y { (a, b) } else { (b, a) }
   Length { base: @statement.measurement(@base), low, high }
@@ -53,6 +62,10 @@ pub fn read_lengths(lines: [Statement], pieces: Pieces) -> List<(Length, Size)> 
 }
 
 pub fn read_bands(lines: [Statement], length_names: [Str]) -> List<Band> {
+  claim if succeeds {
+    every band in result { band.fixed != band.moving }
+  }
+
   var bands = List<Band>()
   for statement in lines {
     [name, fixed, moving] = statement.words else fail statement.expected("lengthen LENGTH Y Y")

@@ -136,6 +136,12 @@ fn fit_gown(
   proved require output.added.is_empty()
   claim if succeeds { is_whole_gown(result.0.added) }
 
+  // A client of the base size is never a misfit, and gets the original outlines, byte for byte.
+  claim if client.is_base(rules) { never fails Failure { trouble: :misfit, .. } }
+  claim every contents: List<u8> {
+    if succeeds and client.is_base(rules) and input.holds(contents) { result.0.added == contents }
+  }
+
   maybe_plan = Plan.make(input, rules, client) catch e { fail bad_input(e.unquoted()) }
   done = alter(options, input, maybe_plan, output)
   all_seams = check_rules(options, rules, done)

@@ -22,6 +22,20 @@ pub fn Points.count(self) -> Size { @xs.size }
 
 pub spec fn Points.has(self, at: Int) -> Bool { 0 <= at < @xs.size and at < @ys.size }
 
+// A traced coordinate, in micrometres.
+pub type Place = i32 where -100_000_000 <= it <= 100_000_000
+
+pub spec fn is_place(coordinate: Int) -> Bool { -100_000_000 <= coordinate <= 100_000_000 }
+
+// Whether every point has both of its coordinates, and neither is further out than `reach`.
+pub spec fn Points.are_within(self, reach: Int) -> Bool {
+  @ys.size == @xs.size
+    and every x in @xs { -reach <= x <= reach }
+    and every y in @ys { -reach <= y <= reach }
+}
+
+pub spec fn Points.are_places(self) -> Bool { @are_within(100_000_000) }
+
 inline fn Points.push(edit self, x: i32, y: i32) {
   @xs.push(x)
   @ys.push(y)
@@ -121,6 +135,7 @@ pub type Tracing {
   runs: List<List<Run>> = [],  // There's a list for each page.
   view: Window = Window(),
 }
+  claim @points.are_places()
 
 pub fn Tracing.new(room: Size = 0) -> Tracing { Tracing { points: Points.with_room(room) } }
 

@@ -91,7 +91,7 @@ pub fn blend(traced: Points, grade: Grade, client: Client) -> Points {
   for at, y in traced.ys {
     index = landmarks.find_last_where(landmark => landmark.at <= at) else landmarks.size - 1
     (from, to) = (landmarks[index], landmarks[(index + 1) % landmarks.size])
-    length = along[to.at] - along[from.at] + if to.at <= from.at { along[count] } else { 0.0 }
+    length = (if to.at <= from.at { along[count] } else { 0.0 }) - along[from.at] + along[to.at]
     start = along[from.at] - if at < from.at { along[count] } else { 0.0 }
     gone = F32((along[at] - start) * if length > 0.0 { 1.0 / length } else { 0.0 })
     [behind, ahead] = [from, to].map(landmark => {

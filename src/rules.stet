@@ -50,6 +50,8 @@ fn titled(blocks: [Block], keyword: Str) -> List<Block> {
 }
 
 pub fn Rules.grade_of(self, piece: Piece) -> Grade {
+  claim if succeeds { result.is_valid() and result.is_still_in(@chart.base) }
+
   position = @block_positions.get(piece.name) else fail has_no_rules(piece)
   Grade.read(@piece_blocks[position], piece, @chart, @length_names)
 }

@@ -28,6 +28,7 @@ pub type Window {
   pub readonly xs: [i32; most_lines] = [0; most_lines],
   pub readonly ys: [i32; most_lines] = [0; most_lines],
 }
+  claim every x in @xs { x.abs() <= 100_000_000 } and every y in @ys { y.abs() <= 100_000_000 }
 
 // The lines that were read. `size` is their bytes, with their newlines.
 pub data Lines { count: LineCount, size: Size, newline: Newline }

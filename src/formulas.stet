@@ -1,0 +1,132 @@
+// The plain version of the reshaping, for claims: a point at a time, in double precision and
+// micrometres. It's never run, and it has to stay apart from the code that it's a check on.
+import ./client { Client }
+import ./grade { Grade, Landmark, Level, Move }
+import ./outlines { Points }
+import ./units { Shift }
+
+// How far a point may be from where the plain blend puts it, on each axis.
+pub const tolerance = 10.0
+
+// Whether a coordinate has moved by `move`, to within `error`.
+pub spec fn has_moved_by(traced: i32, fitted: i32, move: F64, error: F64) -> Bool {
+  (F64(fitted - traced) - move).abs() <= error
+}
+
+// How far the point at `at` moves on each axis, to take the client's sizes.
+pub spec fn blended_move(traced: Points, grade: Grade, client: Client, at: Int) -> (F64, F64) {
+  require traced.has(at), grade.landmarks.size > 0, grade.levels.size > 0
+
+  (landmarks, levels) = (grade.landmarks, grade.levels)
+  index = landmarks.find_last_where(landmark => landmark.at <= at) else landmarks.size - 1
+  (from, to) =
+    (landmarks[index], landmarks[if index + 1 == landmarks.size { 0 } else { index + 1 }])
+  (behind, ahead) = (moves_of(from, levels, client), moves_of(to, levels, client))
+  (second, third) = (level_share(levels, 0, traced.ys[at]), level_share(levels, 1, traced.ys[at]))
+  share = gone(traced, from.at, to.at, at)
+  (mix(behind.0, ahead.0, second, third, share), mix(behind.1, ahead.1, second, third, share))
+}
+
+// A landmark's move on one axis, in the client's size for each of a piece's levels.
+pub data Moves { first: Shift, second: Shift, third: Shift }
+
+pub spec fn Moves.are_zero(self) -> Bool { @first == 0 and @second == 0 and @third == 0 }
+
+// The move at a height that's a share of the way to the second level, and another to the third.
+pub spec fn Moves.at(self, second: F64, third: F64) -> F64 {
+  F64(@first.units)
+    + second * F64(@second.units - @first.units)
+    + third * F64(@third.units - @second.units)
+}
+
+// A piece with fewer than three levels repeats its last.
+pub spec fn moves_of(landmark: Landmark, levels: [Level], client: Client) -> (Moves, Moves) {
+  require levels.size > 0
+
+  first = move_for(landmark, levels[0], client)
+  second = move_for(landmark, levels[min(1, levels.size - 1)], client)
+  third = move_for(landmark, levels[levels.size - 1], client)
+  (
+    Moves { first: first.x, second: second.x, third: third.x },
+    Moves { first: first.y, second: second.y, third: third.y },
+  )
+}
+
+// A girth or a size that's lacking would make the code panic, so any move will do for one.
+spec fn move_for(landmark: Landmark, level: Level, client: Client) -> Move {
+  sizing = client.girths.get(Int(level.girth)) else return Move { x: 0, y: 0 }
+  if landmark.has_move(sizing.position) {
+    landmark.move(sizing.position)
+  } else {
+    Move { x: 0, y: 0 }
+  }
+}
+
+// The move of a point that has `gone` a share of the way from one landmark to the next.
+pub spec fn mix(from: Moves, to: Moves, second: F64, third: F64, gone: F64) -> F64 {
+  (1.0 - gone) * from.at(second, third) + gone * to.at(second, third)
+}
+
+// How far a height is from one level to the next, along an S-curve. Past the last, any share will
+// do.
+pub spec fn level_share(levels: [Level], index: Size, y: i32) -> F64 {
+  if index + 1 >= levels.size { return smooth(share(y, 0, 1)) }
+  smooth(share(y, levels[index].y.units, levels[index + 1].y.units))
+}
+
+pub spec fn smooth(share: F64) -> F64 { share * share * (3.0 - 2.0 * share) }
+
+// Goes from 0 at one height to 1 at another, and is level beyond them.
+pub spec fn share(y: Int, start: Int, end: Int) -> F64 {
+  (F64(y - start) / F64(end - start)).clamp(0.0, 1.0)
+}
+
+// What share of the outline from one landmark to the next lies behind the point at `at`.
+pub spec fn gone(points: Points, from: Int, to: Int, at: Int) -> F64 {
+  (start, end) = (distance_to(points, from), distance_to(points, to))
+  around = distance_to(points, points.xs.size)
+  share_of(
+    distance_to(points, at) - if at >= from { start } else { start - around },
+    if to > from { end - start } else { around - start + end },
+  )
+}
+
+// If two landmarks were traced on one spot, the points between them go with the first.
+pub spec fn share_of(part: F64, whole: F64) -> F64 {
+  part * if whole >= 0.5 { 1.0 / whole } else { 0.0 }
+}
+
+// How far along the outline a point is. After the last, that's the whole way around.
+pub spec fn distance_to(points: Points, at: Int) -> F64 {
+  claim 0.0 <= result <= 1e40
+
+  if not (points.has(at - 1)) { return 0.0 }
+  next = if points.has(at) { at } else { 0 }
+  distance_to(points, at - 1)
+    + distance(points.xs[at - 1], points.ys[at - 1], points.xs[next], points.ys[next])
+}
+
+pub spec fn distance(x: i32, y: i32, to_x: i32, to_y: i32) -> F64 {
+  claim 0.0 <= result <= 1e10
+
+  (dx, dy) = (F64(to_x) - F64(x), F64(to_y) - F64(y))
+  (dx * dx + dy * dy).sqrt()
+}
+
+pub proof fn distances_rise(points: Points, from: Int, to: Int) {
+  require 0 <= from <= to <= points.xs.size, points.ys.size == points.xs.size
+  claim distance_to(points, from) <= distance_to(points, to)
+}
+
+// A point that's between two landmarks takes a true mix of their moves.
+pub proof fn gone_is_a_share(points: Points, from: Int, to: Int, at: Int) {
+  require points.ys.size == points.xs.size, points.has(from), points.has(to), points.has(at)
+  require if to > from { from <= at < to } else { at >= from or at < to }
+  claim 0.0 <= gone(points, from, to, at) <= 1.000001
+
+  distances_rise(points, from, points.xs.size)
+  distances_rise(points, at, points.xs.size)
+  if at >= from { distances_rise(points, from, at) }
+  if at < to { distances_rise(points, at, to) }
+  cases to > from, at >= from
+}
