@@ -6,11 +6,12 @@ import ./blending
 import ./client { Client }
 import ./files { Input, Output }
 import ./fitting { Misfit }
+import ./formulas { Change }
 import ./lengths { LengthRule }
 import ./order
-import ./outlines { Pieces, Points, Reading }
+import ./outlines { Pieces, Reading }
 import ./rules { Rules }
-import ./seams { Edge, EdgeLength }
+import ./seams { EdgeLength, Measured }
 import ./sections { Cutter, Page, Section }
 import ./shelves { Bench, Shelves, Store }
 import ./statements { Mistake }
@@ -97,9 +98,6 @@ type Outcome =
   | misfit(Misfit)
   | fitted(pages: List<Page>, edges: List<(Size, Size, EdgeLength)>)
 
-// A piece's outline before and after fitting. Only claims have this, as no points are kept.
-pub spec data Change { traced: Points = Points {}, shape: Points = Points {} }
-
 // A section that has been worked on. `source` is the text that it had.
 type Work {
   reading: Reading,
@@ -107,6 +105,9 @@ type Work {
   source: ProofOnly<List<u8>>,
   change: ProofOnly<Change> = proof_only(Change {}),
 }
+  claim if @outcome is :fitted(_, edges) {
+    every (from, to, length) in edges { seams.is_length_of(length, @change, from, to) }
+  }
   claim if @outcome is :fitted(_, _) and @reading.piece is some(piece) {
     order.are_in_order(piece.marks, @change.traced, @change.shape)
   }
@@ -185,17 +186,16 @@ fn work_through(take batch: List<Section>, plan: Plan?) -> List<Work> {
 pub type Alteration {
   pub readonly output: Output,
   pub readonly pieces: Pieces = Pieces(),
-  pub readonly edge_lengths: Map<Edge, EdgeLength> = Map(),
+  pub readonly measured: Measured = Measured(),
   pub readonly are_graded: Bool = true,  // whether every piece's rules have been read
   misfit: Misfit? = none,                // the first
   pub readonly source: ProofOnly<List<u8>>,
-  pub readonly changes: ProofOnly<List<Change>> = proof_only([]),  // one for each piece
 }
-  claim @changes.size == @pieces.all.size
+  claim @measured.changes.size == @pieces.all.size
 
   // Every piece has its marks in order.
   claim if @are_graded and @misfit is none {
-    every i, change in @changes {
+    every i, change in @measured.changes {
       order.are_in_order(@pieces.all[i].marks, change.traced, change.shape)
     }
   }
@@ -203,12 +203,12 @@ pub type Alteration {
   // If no point has moved, the output is the original, byte for byte.
   claim if @are_graded
       and @misfit is none
-      and every change in @changes { change.shape == change.traced } {
+      and every change in @measured.changes { change.shape == change.traced } {
         @output.added == @source
       }
 
 spec fn Alteration.is_unmoved(self) -> Bool {
-  @misfit is none and every change in @changes { change.shape == change.traced }
+  @misfit is none and every change in @measured.changes { change.shape == change.traced }
 }
 
 // Whether every piece was fitted, so that the output has them all.
@@ -218,19 +218,18 @@ fn Alteration.add(edit self, take work: Work) {
   claim if succeeds { @source == old @source + work.source }
   claim if (old self).is_unmoved() and work.is_unmoved() { @is_unmoved() }
 
-  spec before = work
   Work { reading, outcome, source, change } = take work
-  piece = @pieces.all.size
+  (piece, has_piece) = (@pieces.all.size, reading.piece is not none)
   @pieces.add(reading)
   @source = proof_only(@source + source)
-  @changes = proof_only(if before.reading.piece is none { @changes } else { @changes + [change] })
+  if has_piece {
+    @measured.add(piece, if outcome is :fitted(_, edges) { edges } else { [] }, change)
+  }
+
   match take outcome {
     :unfitted => @are_graded = false
     :misfit(misfit) => if @misfit is none { @misfit = misfit }
-    :fitted(pages, edges) => {
-      for (from, to, length) in edges { @edge_lengths[Edge { piece, from, to }] = length }
-      if @are_graded and @misfit is none { write(pages, edit @output) }
-    }
+    :fitted(pages, _) => if @are_graded and @misfit is none { write(pages, edit @output) }
   }
 }
 

@@ -23,6 +23,7 @@ pub fn fit(
   edit along: List<F64>,
 ) {
   proved require traced.are_places() and grade.is_valid()
+  claim if succeeds { shape.are_within(1_000_000_000) }
   claim if succeeds { order.are_in_order(piece.marks, traced, shape) }
 
   // If her sizes move no landmark and she needs no length, the piece fits as it was traced.

@@ -130,3 +130,42 @@ pub proof fn gone_is_a_share(points: Points, from: Int, to: Int, at: Int) {
   if at < to { distances_rise(points, at, to) }
   cases to > from, at >= from
 }
+
+// A piece's outline before and after fitting. Only claims have this, as no points are kept.
+pub spec data Change { traced: Points = Points {}, shape: Points = Points {} }
+
+// The length from one point onward to another, past the outline's end if need be. It's measured
+// in strides of at least a millimetre, apart from the last.
+pub spec fn edge_length(points: Points, from: Int, to: Int) -> F64 {
+  if not (points.has(from) and points.has(to)) { return 0.0 }
+  start = Strides { length: 0.0, x: points.xs[from], y: points.ys[from] }
+  laid = if to < from {
+    start.along(points, from + 1, points.xs.size).along(points, 0, to)
+  } else {
+    start.along(points, from + 1, to)
+  }
+
+  laid.to(points.xs[to], points.ys[to]).length
+}
+
+// The strides so far, of which the last ended at (x, y).
+pub data Strides { length: F64, x: i32, y: i32 }
+
+// Tries each point from `first` up to `past` in turn.
+pub spec fn Strides.along(self, points: Points, first: Int, past: Int) -> Strides {
+  if past <= first or not points.has(past - 1) { return self }
+  @along(points, first, past - 1).toward(points.xs[past - 1], points.ys[past - 1])
+}
+
+pub spec fn Strides.toward(self, x: i32, y: i32) -> Strides {
+  if is_a_stride(x - @x, y - @y) { @to(x, y) } else { self }
+}
+
+pub spec fn Strides.to(self, x: i32, y: i32) -> Strides {
+  Strides { length: @length + distance(@x, @y, x, y), x, y }
+}
+
+pub spec fn is_a_stride(dx: Int, dy: Int) -> Bool {
+  opaque
+  dx * dx + dy * dy >= 1000 * 1000
+}

@@ -69,6 +69,6 @@ pub fn fit(sample: Sample, page_bytes: Size = usual_page_bytes) -> Fitting {
     text: done.output.held,
     shapes: read_points(done.output.held),
     extras: plan.extras,
-    seams: seams.compare(sewn, done.edge_lengths),
+    seams: seams.compare(sewn, done.measured),
   }
 }

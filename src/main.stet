@@ -136,6 +136,15 @@ fn fit_gown(
   proved require output.added.is_empty()
   claim if succeeds { is_whole_gown(result.0.added) }
 
+  // The seams are compared on the gown that's saved, and the flags decide the exit code.
+  claim if succeeds {
+    any seams.compare(_, lengths) returned rows {
+      result.1.1 == rows.any(row => row.is_flagged) and any alteration.alter returned done {
+        done.output.added == result.0.added and done.measured.changes == lengths.changes
+      }
+    }
+  }
+
   // A client of the base size is never a misfit, and gets the original outlines, byte for byte.
   claim if client.is_base(rules) { never fails Failure { trouble: :misfit, .. } }
   claim every contents: List<u8> {
@@ -157,7 +166,7 @@ fn fit_gown(
     }
   }
 
-  comparisons = seams.compare(all_seams, done.edge_lengths)
+  comparisons = seams.compare(all_seams, done.measured)
   tables = "{report.measurements(rules, client, plan.extras)}\n{report.seam_table(comparisons)}"
   (done.into_output(), (tables, comparisons.any(seam => seam.is_flagged)))
 }

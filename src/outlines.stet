@@ -86,11 +86,14 @@ pub type Pieces {
   positions: Map<Text, Size> = Map(),
   line_count: Size = 0,
 }
+  claim every name, position in @positions { position < @all.size and @all[position].name == name }
 
 pub fn Pieces.new() -> Pieces { Pieces {} }
 
 // Returns the position of a piece that `statement` names.
 pub fn Pieces.named(self, name: Str, statement: Statement) -> Size {
+  claim if succeeds { result < @all.size and @all[result].name == name }
+
   @positions.get(name) else fail statement.mistake("there's no piece named {name}")
 }
 

@@ -1,4 +1,5 @@
 // Edges that get sewn together, and whether they still meet.
+import ./formulas { Change }
 import ./outlines { Pieces }
 import ./statements { Block, Statement }
 import ./units { Mm }
@@ -23,7 +24,64 @@ pub data Comparison {
   is_flagged: Bool,
 }
 
-pub fn compare(seams: [Seam], lengths: Map<Edge, EdgeLength>) -> List<Comparison> {
+// Whether these are the lengths of a piece's edge, as the plain version measures them.
+pub spec fn is_length_of(length: EdgeLength, change: Change, from: Int, to: Int) -> Bool {
+  opaque
+  identical(
+    length,
+    (formulas.edge_length(change.traced, from, to), formulas.edge_length(change.shape, from, to)),
+  )
+}
+
+// The lengths of the edges that have been measured. `changes` has one for each piece so far.
+pub type Measured {
+  lengths: Map<Edge, EdgeLength> = Map(),
+  pub readonly changes: ProofOnly<List<Change>> = proof_only([]),
+}
+  claim every edge, length in @lengths {
+    edge.piece < @changes.size and is_length_of(length, @changes[edge.piece], edge.from, edge.to)
+  }
+
+pub fn Measured.new() -> Measured { Measured {} }
+
+// Adds the edges of the next piece, which is at `piece` among them.
+pub fn Measured.add(
+  edit self,
+  piece: Size,
+  edges: [(Size, Size, EdgeLength)],
+  change: ProofOnly<Change>,
+) {
+  proved require piece == @changes.size
+  proved require every (from, to, length) in edges { is_length_of(length, change, from, to) }
+  claim @changes == old @changes + [change]
+
+  @changes = proof_only(@changes + [change])
+  for (from, to, length) in edges { @lengths[Edge { piece, from, to }] = length }
+}
+
+// The plain length of some edges together, as they were traced and in their pieces' new shapes.
+spec fn plain_lengths(edges: [Edge], changes: [Change]) -> (F64, F64) {
+  edge = edges.last() else return (0.0, 0.0)
+  change = changes.get(edge.piece) else Change {}
+  (traced, fitted) = plain_lengths(edges[..edges.size - 1], changes)
+  (
+    traced + formulas.edge_length(change.traced, edge.from, edge.to),
+    fitted + formulas.edge_length(change.shape, edge.from, edge.to),
+  )
+}
+
+spec fn is_rounding(micrometres: F64, length: Mm) -> Bool {
+  micrometres.round().to_int() == length.units
+}
+
+pub fn compare(seams: [Seam], lengths: Measured) -> List<Comparison> {
+  // A row's two lengths are those of that seam's own edges, on the new outlines.
+  claim every i, row in result {
+    i < seams.size
+      and is_rounding(plain_lengths(seams[i].sewn, lengths.changes).1, row.sewn)
+      and is_rounding(plain_lengths(seams[i].onto, lengths.changes).1, row.onto)
+  }
+
   // No seam is left out, and each is held to its own allowance, whichever side is longer.
   claim result.size == seams.size
   claim every i, row in result {
@@ -48,10 +106,15 @@ pub fn compare(seams: [Seam], lengths: Map<Edge, EdgeLength>) -> List<Comparison
 }
 
 // A side's length as it was traced, and as it is now.
-fn side_lengths(edges: [Edge], lengths: Map<Edge, EdgeLength>) -> (Mm, Mm) {
+fn side_lengths(edges: [Edge], measured: Measured) -> (Mm, Mm) {
+  claim is_rounding(plain_lengths(edges, measured.changes).0, result.0)
+  claim is_rounding(plain_lengths(edges, measured.changes).1, result.1)
+
   var traced = 0.0, fitted = 0.0
-  for edge in edges {
-    (before, after) = lengths.get(edge) else panic("each edge was measured with its piece")
+  for done, edge in edges {
+    invariant identical((traced, fitted), plain_lengths(edges[..done], measured.changes))
+
+    (before, after) = measured.lengths.get(edge) else panic("each edge was measured with its piece")
     traced += before
     fitted += after
   }
@@ -108,7 +171,21 @@ fn read_allowance(among: [Statement]) -> Allowance? {
   allowance
 }
 
+spec fn Edge.is_named_by(self, statement: Statement, pieces: Pieces) -> Bool {
+  statement.words is [name, first, last]
+    and pieces.all.get(@piece) is some(piece)
+    and piece.name == name
+    and piece.marks.any(mark => mark.name == first and mark.at == @from)
+    and piece.marks.any(mark => mark.name == last and mark.at == @to)
+}
+
 fn read_side(title: Statement, body: [Statement], keyword: Str, pieces: Pieces) -> List<Edge> {
+  // There's an edge for each line with this keyword, between the marks that it names.
+  spec listed = body.filter(statement => statement.keyword == keyword)
+  claim if succeeds {
+    result.size == listed.size and every i, edge in result { edge.is_named_by(listed[i], pieces) }
+  }
+
   form = "{keyword} PIECE MARK MARK"
   lines = statements.all_of(body, keyword)
   if lines.is_empty() { fail title.mistake("this seam needs `{form}`") }

@@ -16,13 +16,15 @@ const traced = """
 fn compare_on(all: [Seam], shapes: [Points]) -> List<Comparison> {
   points = gowns.read_points(traced)
   edges = all.flat_map(seam => seam.sewn + seam.onto)
-  compare(
-    all,
-    Map.of(
-      edges,
-      edge => (edge, tape.measure(points[edge.piece], shapes[edge.piece], edge.from, edge.to)),
-    ),
-  )
+  var measured = Measured()
+  for piece, shape in shapes {
+    lengths = edges
+      .filter(edge => edge.piece == piece)
+      .map(edge => (edge.from, edge.to, tape.measure(points[piece], shape, edge.from, edge.to)))
+    measured.add(piece, lengths, proof_only(Change { traced: points[piece], shape }))
+  }
+
+  compare(all, measured)
 }
 
 // Compares the long side of a with b's first edge, once that edge is `length` long.

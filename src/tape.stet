@@ -1,5 +1,6 @@
 // Measures an edge as a tape would lie along it. Distances here are in micrometres.
 import masks
+import ./formulas { Strides }
 import ./outlines { Points }
 
 // A dense tracing zigzags by its last digit, and adding up every step would count that as length.
@@ -12,9 +13,27 @@ const reach = 32
 // A tape that has been laid as far as (x, y), and has yet to try the points from `next` on.
 type Tape { length: F64 = 0.0, x: i32, y: i32, next: Size }
 
+// No two points this near to the origin are too far apart to subtract.
+const furthest = 1_000_000_000
+
+spec fn Tape.is_in_reach(self) -> Bool { @x.abs() <= furthest and @y.abs() <= furthest }
+
+spec fn Tape.strides(self) -> Strides { Strides { length: @length, x: @x, y: @y } }
+
+// Whether it's what trying each point in turn makes of an earlier tape, as far as it has got.
+spec fn Tape.follows(self, earlier: Tape, points: Points, past: Int) -> Bool {
+  earlier.next <= @next <= max(earlier.next, past)
+    and identical(@strides(), earlier.strides().along(points, earlier.next, @next))
+}
+
 // Returns the length from one point onward to another, past the outline's end if need be: as it was
 // traced, and in its new shape.
 pub fn measure(traced: Points, shape: Points, from: Size, to: Size) -> (F64, F64) {
+  require shape.xs.size == traced.xs.size
+  proved require traced.are_within(furthest) and shape.are_within(furthest)
+  claim identical(result.0, formulas.edge_length(traced, from, to))
+  claim identical(result.1, formulas.edge_length(shape, from, to))
+
   var before = Tape { x: traced.xs[from], y: traced.ys[from], next: from + 1 }
   var after = Tape { x: shape.xs[from], y: shape.ys[from], next: from + 1 }
   if to < from {
@@ -30,12 +49,24 @@ pub fn measure(traced: Points, shape: Points, from: Size, to: Size) -> (F64, F64
 
 // Each stride has to wait for the last, so two tapes are laid in little more time than one.
 simd fn lay_both(edit first: Tape, traced: Points, edit second: Tape, shape: Points, past: Size) {
+  proved require traced.are_within(furthest) and shape.are_within(furthest)
+  proved require first.is_in_reach() and second.is_in_reach()
+  claim first.is_in_reach() and second.is_in_reach()
+  claim identical(first.strides(), (old first).strides().along(traced, old first.next, past))
+  claim identical(second.strides(), (old second).strides().along(shape, old second.next, past))
+
   (old_xs, old_ys) = (traced.xs[..past], traced.ys[..past])
   (xs, ys) = (shape.xs[..past], shape.ys[..past])
   var one = first, other = second
   while one.next < past or other.next < past {
+    invariant one.is_in_reach() and other.is_in_reach()
+    invariant one.follows(first, traced, past) and other.follows(second, shape, past)
+
+    spec earlier = (one, other)
     one.advance(old_xs, old_ys)
     other.advance(xs, ys)
+    proof advancing_follows(first, earlier.0, one, traced, past)
+    proof advancing_follows(second, earlier.1, other, shape, past)
   }
 
   (first, second) = (one, other)
@@ -44,6 +75,9 @@ simd fn lay_both(edit first: Tape, traced: Points, edit second: Tape, shape: Poi
 // Takes a stride, or passes over some points that are too near for one.
 inline fn Tape.advance(edit self, xs: [i32], ys: [i32]) {
   require ys.size == xs.size
+  proved require @is_in_reach()
+    and every at in 0..xs.size { xs[at].abs() <= furthest and ys[at].abs() <= furthest }
+  claim @is_in_reach() and @is_advance_of(old self, xs, ys)
 
   at = @next
   if at >= xs.size { return }
@@ -54,6 +88,18 @@ inline fn Tape.advance(edit self, xs: [i32], ys: [i32]) {
     @next = at + 1
   } else {
     far = masks.bitmask_x32(k => @is_far_from(xs[at + k], ys[at + k]))
+    prove every k in 0..reach {
+      ((u64(far) >> k) & 1 == 1) == formulas.is_a_stride(xs[at + k] - @x, ys[at + k] - @y)
+    } by {
+      is_decided_exactly(xs[at + k] - @x, ys[at + k] - @y)
+    }
+
+    prove every i in at..at + far.trailing_zeros() {
+      not formulas.is_a_stride(xs[i] - @x, ys[i] - @y)
+    } by {
+      prove (u64(far) >> (i - at)) & 1 == 0
+    }
+
     if far == 0 {
       @next = at + reach
     } else {
@@ -64,10 +110,63 @@ inline fn Tape.advance(edit self, xs: [i32], ys: [i32]) {
   }
 }
 
-// Single precision decides this exactly, since it only rounds what's far beyond a stride.
+// Whether it has passed over points that were too near, and then tried one more.
+spec fn Tape.is_advance_of(self, earlier: Tape, xs: [i32], ys: [i32]) -> Bool {
+  if earlier.next >= xs.size { return identical(self, earlier) }
+  earlier.next < @next <= min(xs.size, ys.size)
+    and every at in earlier.next..@next - 1 {
+      not formulas.is_a_stride(xs[at] - earlier.x, ys[at] - earlier.y)
+    }
+    and identical(@strides(), earlier.strides().toward(xs[@next - 1], ys[@next - 1]))
+}
+
+proof fn advancing_follows(first: Tape, earlier: Tape, tape: Tape, points: Points, past: Size) {
+  require past <= points.xs.size, past <= points.ys.size, earlier.follows(first, points, past)
+  require tape.is_advance_of(earlier, points.xs[..past], points.ys[..past])
+  claim tape.follows(first, points, past)
+
+  if earlier.next < past {
+    prove every at in earlier.next..tape.next {
+      identical(first.strides().along(points, first.next, at), earlier.strides())
+    }
+  }
+}
+
+// Single precision decides this exactly. The sum of squares is a whole number, and near the limit
+// no rounding can reach a half.
 inline fn Tape.is_far_from(self, x: i32, y: i32) -> Bool {
+  claim result == formulas.is_a_stride(x - @x, y - @y)
+
+  proof is_decided_exactly(x - @x, y - @y)
   (dx, dy) = (F32(x - @x), F32(y - @y))
-  dx * dx + dy * dy >= least_stride * least_stride
+  dx * dx + dy * dy >= least_stride * least_stride - 0.5
+}
+
+proof fn is_decided_exactly(dx: Int, dy: Int) {
+  require dx.abs() <= 1 << 32, dy.abs() <= 1 << 32
+
+  spec rough = F32(dx) * F32(dx) + F32(dy) * F32(dy)
+  claim (rough >= least_stride * least_stride - 0.5) == formulas.is_a_stride(dx, dy)
+
+  unfold formulas.is_a_stride(dx, dy)
+  if dx.abs() <= 1000 and dy.abs() <= 1000 {
+    squares_are_near(dx, dy, dx * dx + dy * dy)
+    halves_decide(rough, dx * dx + dy * dy)
+  } else {
+    prove rough >= 1e6 by { cases dx > 1000, dx < -1000, dy > 1000 }
+    prove dx * dx + dy * dy >= 1_000_000 by { cases dx > 1000, dx < -1000, dy > 1000 }
+  }
+}
+
+proof fn squares_are_near(dx: Int, dy: Int, sum: Int) {
+  require -1000 <= dx <= 1000, -1000 <= dy <= 1000, sum == dx * dx + dy * dy
+  claim 0 <= sum <= 2_000_000
+  claim (F64(F32(dx) * F32(dx) + F32(dy) * F32(dy)) - F64(sum)).abs() <= 0.49
+}
+
+proof fn halves_decide(rough: F32, sum: Int) {
+  require 0 <= sum <= 2_000_000, (F64(rough) - F64(sum)).abs() <= 0.49
+  claim (rough >= 999_999.5) == (sum >= 1_000_000)
 }
 
 inline fn Tape.stride_to(edit self, x: i32, y: i32) {
