@@ -1,4 +1,5 @@
 import random
+import ./units { Mm }
 
 fn written(xs: [i32], ys: [i32], count: Size, newline: Newline) -> Text {
   var sheet = Sheet(), page = List.filled(300, u8('?'))
