@@ -4,7 +4,10 @@
 // a number changes its sign or its width. So one line says where the digits of thousands are.
 import masks
 import cpu/simd
-import ./digits { lane_count }
+import ./digits { Newline, lane_count }
+import ./spelling { Spot }
+
+part proofs/columns
 
 // A word is read from before a line's first digit, and another may reach beyond its last.
 pub const margin = 4
@@ -20,6 +23,10 @@ pub type Column { point: LineSize, whole_mask: u32, places_mask: u32, sign: i32 
 
 // Finds the column of the plain number `line[start..end]`. Returns none if it's 10 m or more.
 pub fn Column.find(line: [u8], start: Size, end: Size) -> Column? {
+  proved require start <= end <= line.size
+    and any value: i32 { spelling.is_number(line[start..end], value) }
+  claim if result is some(column) { column.is_of(line, start, end) }
+
   is_negative = line[start] == '-'
   point = start + line[start..end].find_or_end('.')
   (whole_count, place_count) = (point - start - Int(is_negative), (end - point - 1).clamp(0, 4))
@@ -35,12 +42,20 @@ pub fn Column.find(line: [u8], start: Size, end: Size) -> Column? {
 // Returns how many bytes of `text`, from its second line on, are like those a line before them.
 pub simd fn count_alike(text: [u8], line_size: LineSize) -> Size {
   require line_size <= text.size
+  claim result + line_size <= text.size
+  claim every at in 0..result { is_like(text[at], text[at + line_size]) }
 
   (above, below) = (text[..text.size - line_size], text[line_size..])
   var at: Size = 0
   while at + 64 <= below.size {
+    invariant every i in 0..at { is_like(above[i], below[i]) }
+
     below.prefetch(at + 2048)
     differences = masks.bitmask_x64(k => not are_alike(above[at + k], below[at + k]))
+    prove every i in at..at + differences.trailing_zeros() { is_like(above[i], below[i]) } by {
+      prove (differences >> (i - at)) & 1 == 0
+    }
+
     if differences != 0 { return at + differences.trailing_zeros() }
     at += 64
   }
@@ -49,18 +64,24 @@ pub simd fn count_alike(text: [u8], line_size: LineSize) -> Size {
   at
 }
 
-inline fn are_alike(a: u8, b: u8) -> Bool { (a == b) | (((a ^ '0') < 10) & ((b ^ '0') < 10)) }
+inline fn are_alike(a: u8, b: u8) -> Bool {
+  claim result == is_like(a, b)
+
+  (a == b) | (((a ^ '0') < 10) & ((b ^ '0') < 10))
+}
 
 // Reads a column of `numbers.size` lines, which `text` has with a margin on each side.
 pub simd fn Column.read(self, text: [u8], line_size: LineSize, edit numbers: [i32]) {
   require numbers.size >= lane_count, @point < line_size
   require text.size >= numbers.size * line_size + 2 * margin
-  claim every number in numbers { number.abs() <= 100_000_000 }
+  claim every i, number in numbers { @gives(text, i * line_size, number) }
 
   simd.enable_gathers()
   var offsets: [RowOffset; lane_count] = [0; lane_count]
   for k in 0..lane_count { offsets[k] = u32(k * line_size) }
   for next in 0..numbers.size by lane_count {
+    invariant every i in 0..min(next, numbers.size) { @gives(text, i * line_size, numbers[i]) }
+
     first = min(next, numbers.size - lane_count)  // The last row may overlap the one before.
     row = text[first * line_size + @point..]
     var wholes = [u32(0); lane_count], places = [u32(0); lane_count]
@@ -70,7 +91,18 @@ pub simd fn Column.read(self, text: [u8], line_size: LineSize, edit numbers: [i3
     }
 
     sizes = digits.rounded_sizes(wholes, places)
+    prove every k in 0..lane_count {
+      @gives(text, (first + k) * line_size, if @sign < 0 { -sizes[k] } else { sizes[k] })
+    } by {
+      prove offsets[k] == k * line_size
+      prove (first + k) * line_size == first * line_size + k * line_size
+      prove wholes[k] == text.load_le32((first + k) * line_size + @point) & @whole_mask
+      prove places[k] == text.load_le32((first + k) * line_size + @point + 5) & @places_mask
+    }
+
     for k in 0..lane_count {
+      invariant every i in 0..max(next, first + k) { @gives(text, i * line_size, numbers[i]) }
+
       numbers[first + k] = if @sign < 0 { -sizes[k] } else { sizes[k] }
     }
   }

@@ -265,7 +265,7 @@ fn Tracing.add_columns(
 
 // Reads lines that needn't be alike, which is slower, and returns how many it read.
 fn Tracing.add_window(edit self, text: [u8], edit start: Size, edit runs: List<Run>) -> Size {
-  Lines { count, size, newline } = @view.read(text[start..])
+  Lines { count, size, newline, .. } = @view.read(text[start..])
   if count == 0 { return 0 }
   @points.xs.extend(@view.xs[..count])
   @points.ys.extend(@view.ys[..count])

@@ -14,3 +14,129 @@ pub spec fn lines_text(xs: [i32], ys: [i32], count: Int, newline: Newline) -> [u
     + point_text(xs[count - 1], ys[count - 1])
     + newline.text.bytes
 }
+
+// Whether a word is a plain number such as `-12.5`, with this value.
+pub spec fn is_number(word: [u8], value: Int) -> Bool {
+  opaque
+  spells(word, 0, word.find_or_end('.'), word.size, value)
+}
+
+// The same for `text[start..end]`, where its one to five whole digits end at `point`.
+pub spec fn spells(text: [u8], start: Int, point: Int, end: Int, value: Int) -> Bool {
+  if not (0 <= start < point <= end <= text.size) { return false }
+  first = start + Int(text[start] == '-')
+  first < point <= first + 5
+    and every at in first..end {
+      if at == point { text[at] == '.' and at + 1 < end } else { text[at].is_digit() }
+    }
+    and value
+      == if first > start {
+        -size_of(text, first, point, end)
+      } else {
+        size_of(text, first, point, end)
+      }
+}
+
+// The fourth place rounds the third, and a tie goes up.
+pub spec fn size_of(text: [u8], first: Int, point: Int, end: Int) -> Int {
+  digit(text, first, point, point - 5) * 10_000_000
+    + digit(text, first, point, point - 4) * 1_000_000
+    + digit(text, first, point, point - 3) * 100_000
+    + digit(text, first, point, point - 2) * 10_000
+    + digit(text, first, point, point - 1) * 1000
+    + digit(text, point, end, point + 1) * 100
+    + digit(text, point, end, point + 2) * 10
+    + digit(text, point, end, point + 3)
+    + Int(digit(text, point, end, point + 4) >= 5)
+}
+
+// There are zeros on both sides of the digits from `first` up to `past`.
+pub spec fn digit(text: [u8], first: Int, past: Int, at: Int) -> Int {
+  if 0 <= first <= at < past <= text.size { Int(text[at]) - '0' } else { 0 }
+}
+
+pub proof fn spelled_word(text: [u8], start: Int, point: Int, end: Int, value: Int) {
+  require spells(text, start, point, end, value)
+  claim is_number(text[start..end], value)
+
+  unfold is_number(text[start..end], value)
+  prove text[start..end].find_or_end('.') == point - start
+}
+
+pub proof fn word_spells(text: [u8], start: Int, end: Int, value: Int) {
+  require 0 <= start <= end <= text.size, is_number(text[start..end], value)
+  claim spells(text, start, start + text[start..end].find_or_end('.'), end, value)
+
+  unfold is_number(text[start..end], value)
+}
+
+// Where a point's line and its two numbers are in a page, and the values that were read there.
+pub spec data Spot {
+  line: Int,
+  start: Int,
+  x_end: Int,
+  y_start: Int,
+  end: Int,
+  next: Int,
+  x: i32,
+  y: i32,
+}
+
+// Whether the line has two plain numbers with the spot's values, and otherwise only spaces.
+pub spec fn Spot.is_plain_line(self, text: [u8]) -> Bool {
+  0 <= @line <= @start < @x_end < @y_start < @end < @next <= text.size
+    and is_number(text[@start..@x_end], @x)
+    and is_number(text[@y_start..@end], @y)
+    and are_spaces(text, @line, @start)
+    and are_spaces(text, @x_end, @y_start)
+    and are_spaces(text, @end, @next - 1)
+    and text[@next - 1] == '\n'
+}
+
+pub spec fn are_spaces(text: [u8], first: Int, past: Int) -> Bool {
+  0 <= first and past <= text.size and every at in first..past { text[at] is ' ' | '\t' | '\r' }
+}
+
+// Whether the line has nothing before its numbers, and just this newline after them.
+pub spec fn Spot.is_bare_line(self, text: [u8], newline: Newline) -> Bool {
+  @is_plain_line(text) and @start == @line and text[@end..@next] == newline.text.bytes
+}
+
+// The same layout further on in the text, with other values.
+pub spec fn Spot.moved(self, offset: Int, x: i32, y: i32) -> Spot {
+  Spot {
+    line: @line + offset,
+    start: @start + offset,
+    x_end: @x_end + offset,
+    y_start: @y_start + offset,
+    end: @end + offset,
+    next: @next + offset,
+    x,
+    y,
+  }
+}
+
+pub proof fn line_moves(text: [u8], spot: Spot, newline: Newline, other: [u8], offset: Int) {
+  require spot.is_bare_line(text, newline), 0 <= offset, spot.next + offset <= other.size
+  require every at in spot.line..spot.next { other[at + offset] == text[at] }
+  claim spot.moved(offset, spot.x, spot.y).is_bare_line(other, newline)
+
+  prove other[spot.start + offset..spot.x_end + offset] == text[spot.start..spot.x_end]
+  prove other[spot.y_start + offset..spot.end + offset] == text[spot.y_start..spot.end]
+  prove other[spot.end + offset..spot.next + offset] == text[spot.end..spot.next]
+  prove every at in spot.x_end + offset..spot.y_start + offset { other[at] == text[at - offset] }
+  prove every at in spot.end + offset..spot.next + offset { other[at] == text[at - offset] }
+}
+
+// Whether the text from `first` up to `past` is just these spots' lines, one after another.
+pub spec fn are_bare_lines(
+  text: [u8],
+  first: Int,
+  past: Int,
+  spots: [Spot],
+  newline: Newline,
+) -> Bool {
+  past == (spots.last()?.next else first) and every i, spot in spots {
+    spot.is_bare_line(text, newline) and spot.line == if i == 0 { first } else { spots[i - 1].next }
+  }
+}

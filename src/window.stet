@@ -6,6 +6,9 @@
 import masks
 import cpu/simd
 import ./digits { Newline, lane_count }
+import ./spelling { Spot }
+
+part proofs/window
 
 const window_bytes = 4096
 const most_lines = 256
@@ -28,19 +31,27 @@ pub type Window {
   pub readonly xs: [i32; most_lines] = [0; most_lines],
   pub readonly ys: [i32; most_lines] = [0; most_lines],
 }
+  claim @starts[0] == 0
   claim every x in @xs { x.abs() <= 100_000_000 } and every y in @ys { y.abs() <= 100_000_000 }
 
 // The lines that were read. `size` is their bytes, with their newlines.
-pub data Lines { count: LineCount, size: Size, newline: Newline }
+pub data Lines { count: LineCount, size: Size, newline: Newline, spots: ProofOnly<List<Spot>> }
 
 pub fn Window.new() -> Window { Window {} }
 
 // Reads lines from the start of `text`, and leaves their points at the start of `xs` and `ys`.
 pub simd fn Window.read(edit self, text: [u8]) -> Lines {
+  // Each is a plain line, and its point is what it spells.
+  claim result.size <= text.size
+    and spelling.are_bare_lines(text, 0, result.size, result.spots, result.newline)
+  claim result.spots.size == result.count
+    and every i, spot in result.spots { spot.x == @xs[i] and spot.y == @ys[i] }
+
   simd.enable_gathers()
   size = min(text.size, window_bytes - 1)
   @text[..size].copy_from(text[..size])
   @text[size..min(size + 64, window_bytes)].fill(0)
+  prove every at in 0..size { @text[at] == text[at] }
   found = @find_lines(size)
   is_windows = @starts[1] >= 2 and @text[@starts[1] - 2] == '\r'
 
@@ -48,29 +59,64 @@ pub simd fn Window.read(edit self, text: [u8]) -> Lines {
   @cursors[..].copy_from(@starts[..most_lines])
   @read_wholes(found)
   read_places(@text, edit @cursors, @signs, @wholes, found, (' ', '\t'), edit @xs)
+  spec gaps = @cursors
+  prove every i in 0..found {
+    is_number_read(@text, @starts[i], gaps[i], (' ', '\t'), @xs[i])
+  }
+
   @read_wholes(found)
   ending: u32 = if is_windows { '\r' } else { '\n' }
   read_places(@text, edit @cursors, @signs, @wholes, found, (ending, ending), edit @ys)
+  prove every i in 0..found {
+    is_number_read(@text, gaps[i], @cursors[i], (ending, ending), @ys[i])
+  }
 
   count = @count_finished(found, u32(is_windows))
-  Lines { count, size: @starts[count], newline: if is_windows { :windows } else { :unix } }
+  newline: Newline = if is_windows { :windows } else { :unix }
+  spec spots = range_list(0, count)
+    .map(i => spot_of(@starts[i], gaps[i], @cursors[i], @starts[i + 1], @xs[i], @ys[i]))
+  prove every i in 0..count { spots[i].is_bare_line(text, newline) } by {
+    line_is_read(@text, @starts[i], gaps[i], @cursors[i], @starts[i + 1], @xs[i], @ys[i], newline)
+    spelling.line_moves(@text, spots[i], newline, text, 0)
+  }
+
+  Lines { count, size: @starts[count], newline, spots: proof_only(spots) }
 }
 
 // Fills `starts` with where each whole line starts, and then where the next does.
 inline fn Window.find_lines(edit self, size: Size) -> LineCount {
   require size < window_bytes
+  proved require every at in size..min(size + 64, window_bytes) { @text[at] == 0 }
+  claim every i in 1..result + 1 { is_line_start(@text, size, @starts[i]) }
 
   var count: Size = 0
   for block in 0..size.ceil_div(64) {
     // So the stores below stay inside `starts`, which has room for a block past the most.
     invariant count < most_lines
+    invariant @starts[0] == 0 and every i in 1..count + 1 { is_line_start(@text, size, @starts[i]) }
 
     var newlines = masks.bitmask_x64(k => @text[block * 64 + k] == '\n')
     added = newlines.count_ones()
 
     // Most blocks have at most five lines. Storing that many every time saves a branch.
-    for k in 0..5 { @starts[count + 1 + k] = next_start(block, edit newlines) }
-    for k in 5..added { @starts[count + 1 + k] = next_start(block, edit newlines) }
+    for k in 0..5 {
+      invariant are_newlines(@text, block, newlines) and newlines.count_ones() == max(added - k, 0)
+      invariant @starts[0] == 0
+        and every i in 1..count + 1 + min(k, added) { is_line_start(@text, size, @starts[i]) }
+
+      proof takes_a_newline(@text, block, newlines)
+      @starts[count + 1 + k] = next_start(block, edit newlines)
+    }
+
+    for k in 5..added {
+      invariant are_newlines(@text, block, newlines) and newlines.count_ones() == max(added - k, 0)
+      invariant @starts[0] == 0
+        and every i in 1..count + 1 + min(k, added) { is_line_start(@text, size, @starts[i]) }
+
+      proof takes_a_newline(@text, block, newlines)
+      @starts[count + 1 + k] = next_start(block, edit newlines)
+    }
+
     if count + added >= most_lines { return most_lines }
     count += added
   }
@@ -88,11 +134,25 @@ inline fn next_start(block: Size, edit newlines: u64) -> Offset {
 
 // Reads each line's sign, and the digits before its point.
 inline fn Window.read_wholes(edit self, count: LineCount) {
+  claim every i in 0..count {
+    is_whole_read(@text, (old @cursors)[i], @cursors[i], @signs[i], @wholes[i])
+  }
+
   for row in 0..count.ceil_div(lane_count) {
+    invariant every i in 0..row * lane_count {
+      is_whole_read(@text, (old @cursors)[i], @cursors[i], @signs[i], @wholes[i])
+    }
+
+    invariant every i in row * lane_count..most_lines { @cursors[i] == (old @cursors)[i] }
+
     first = row * lane_count
     (here, next) = (words_at(@text, @cursors, first, 0), words_at(@text, @cursors, first, 1))
     var cursors = [lost; lane_count], signs = [i32(0); lane_count], wholes = [u32(0); lane_count]
     for k in 0..lane_count {
+      invariant every i in 0..k {
+        is_whole_read(@text, @cursors[first + i], cursors[i], signs[i], wholes[i])
+      }
+
       is_negative = (here[k] & 0xff) == '-'
       values = digit_values(if is_negative { next[k] } else { here[k] })
       bits = digit_bits(values)
@@ -100,6 +160,15 @@ inline fn Window.read_wholes(edit self, count: LineCount) {
       cursors[k] = if (bits > 0) & (end < lost) { end } else { lost }
       signs[k] = if is_negative { -1 } else { 1 }
       wholes[k] = if bits > 0 { values <<% Int(32 - bits) } else { 0 }
+      proof reads_whole(
+        @text,
+        @cursors[first + k],
+        here[k],
+        next[k],
+        cursors[k],
+        signs[k],
+        wholes[k],
+      )
     }
 
     for k in 0..lane_count { @cursors[first + k] = cursors[k] }
@@ -118,11 +187,29 @@ inline fn read_places(
   enders: (u32, u32),
   edit numbers: [i32; most_lines],
 ) {
+  proved require every number in numbers { number.abs() <= 100_000_000 }
+  claim every number in numbers { number.abs() <= 100_000_000 }
+  claim every i in 0..count {
+    is_finished(text, (old cursors)[i], signs[i], wholes[i], cursors[i], enders, numbers[i])
+  }
+
   for row in 0..count.ceil_div(lane_count) {
+    invariant every number in numbers { number.abs() <= 100_000_000 }
+    invariant every i in 0..row * lane_count {
+      is_finished(text, (old cursors)[i], signs[i], wholes[i], cursors[i], enders, numbers[i])
+    }
+
+    invariant every i in row * lane_count..most_lines { cursors[i] == (old cursors)[i] }
+
     first = row * lane_count
     (here, beyond) = (words_at(text, cursors, first, 0), words_at(text, cursors, first, 4))
     var ends = [lost; lane_count], before = [u32(0); lane_count], places = [u32(0); lane_count]
     for k in 0..lane_count {
+      invariant every i in 0..k {
+        before[i] == wholes[first + i]
+          and are_places_read(text, cursors[first + i], ends[i], enders, places[i])
+      }
+
       values = digit_values((here[k] >> 8) | (beyond[k] <<% 24))
       bits = if (here[k] & 0xff) == '.' { digit_bits(values) } else { 0 }
       before[k] = wholes[first + k]
@@ -131,10 +218,34 @@ inline fn read_places(
       ender = ((if used < 32 { here[k] } else { beyond[k] }) >> Int(used % 32)) & 0xff
       end = cursors[first + k] + used / 8 + 1
       ends[k] = if ((ender == enders.0) | (ender == enders.1)) & (end < lost) { end } else { lost }
+      proof reads_places(text, cursors[first + k], here[k], beyond[k], ends[k], enders, places[k])
     }
 
     for k in 0..lane_count { cursors[first + k] = ends[k] }
     sizes = digits.rounded_sizes(before, places)
+    prove every k in 0..lane_count {
+      is_finished(
+        text,
+        (old cursors)[first + k],
+        signs[first + k],
+        wholes[first + k],
+        ends[k],
+        enders,
+        if signs[first + k] < 0 { -sizes[k] } else { sizes[k] },
+      )
+    } by {
+      finishes(
+        text,
+        (old cursors)[first + k],
+        signs[first + k],
+        wholes[first + k],
+        ends[k],
+        enders,
+        places[k],
+        sizes[k],
+      )
+    }
+
     for k in 0..lane_count {
       numbers[first + k] = if signs[first + k] < 0 { -sizes[k] } else { sizes[k] }
     }
@@ -144,6 +255,7 @@ inline fn read_places(
 // How many lines, from the first, have been read to within `unread` bytes of the next.
 inline fn Window.count_finished(self, count: LineCount, unread: u32) -> LineCount {
   require unread <= 1
+  claim result <= count and every i in 0..result { @cursors[i] + unread == @starts[i + 1] }
 
   for i in 0..count {
     if @cursors[i] + unread != @starts[i + 1] { return i }
@@ -160,6 +272,7 @@ inline fn words_at(
   ahead: Size,
 ) -> [u32; lane_count] {
   require first + lane_count <= most_lines, ahead <= 4
+  claim every k in 0..lane_count { result[k] == text.load_le32(Int(cursors[first + k]) + ahead) }
 
   var words = [u32(0); lane_count]
   for k in 0..lane_count { words[k] = text.load_le32(Int(cursors[first + k]) + ahead) }
