@@ -399,13 +399,31 @@ pub simd fn first_fold(traced: Points, shape: Points) -> Size? {
 
 // How many of the points from `first` up to `past` aren't where they were traced.
 pub simd fn count_moved(traced: Points, shape: Points, first: Size, past: Size) -> Int {
-  claim if shape == traced { result == 0 }
+  claim if result == 0 {
+    every at in first..past { not traced.has_moved(shape, at) }
+  }
+
+  claim if result == past - first {
+    every at in first..past { traced.has_moved(shape, at) }
+  }
 
   simd512.enable()
   (old_xs, old_ys) = (traced.xs[first..past], traced.ys[first..past])
   (xs, ys) = (shape.xs[first..past], shape.ys[first..past])
   var moved = 0
-  for i in 0..xs.size { moved += Int((xs[i] != old_xs[i]) | (ys[i] != old_ys[i])) }
+  for i in 0..xs.size {
+    invariant 0 <= moved <= i
+    invariant if moved == 0 {
+      every at in first..first + i { not traced.has_moved(shape, at) }
+    }
+
+    invariant if moved == i {
+      every at in first..first + i { traced.has_moved(shape, at) }
+    }
+
+    moved += Int((xs[i] != old_xs[i]) | (ys[i] != old_ys[i]))
+  }
+
   moved
 }
 

@@ -1,11 +1,14 @@
 // The outlines file, which has the traced points of each pattern piece.
 import ./columns { Column, LineSize }
-import ./digits { Newline }
-import ./lanes
+import ./digits
+import ./runs { Runs, longest_run, newline_in }
+import ./spelling { Spot }
 import ./sheet { Sheet }
 import ./statements { Mistake, Statement }
 import ./units { Coordinate }
 import ./window { Lines, Window }
+
+part proofs/outlines
 
 // An outline, in micrometres. The last point is joined to the first. Each axis has its own list, so
 // that a vector can load several points at once.
@@ -21,6 +24,10 @@ pub fn Points.with_room(count: Size) -> Points {
 pub fn Points.count(self) -> Size { @xs.size }
 
 pub spec fn Points.has(self, at: Int) -> Bool { 0 <= at < @xs.size and at < @ys.size }
+
+pub spec fn Points.has_moved(self, shape: Points, at: Int) -> Bool {
+  @has(at) and shape.has(at) and (shape.xs[at] != @xs[at] or shape.ys[at] != @ys[at])
+}
 
 // A traced coordinate, in micrometres.
 pub type Place = i32 where -100_000_000 <= it <= 100_000_000
@@ -128,38 +135,51 @@ pub fn Pieces.check(self) {
   }
 }
 
-// Points that have nothing but a newline between them, on one page. `start` is where the first
-// one's numbers start, and `end` is where the last one's end.
-data Run { start: Size, end: Size, count: Size = 1, newline: Newline = :unix }
-
 // The points of the section that was read last, and where they are in its pages.
-pub type Tracing {
-  pub readonly points: Points,
-  runs: List<List<Run>> = [],  // There's a list for each page.
-  view: Window = Window(),
-}
+pub type Tracing { pub readonly points: Points, pages: List<Runs> = [], view: Window = Window() }
   claim @points.are_places()
 
 pub fn Tracing.new(room: Size = 0) -> Tracing { Tracing { points: Points.with_room(room) } }
 
+// Whether these are the pages that were read last.
+pub spec fn Tracing.is_of(self, pages: [List<u8>]) -> Bool {
+  @pages.size == pages.size and every i, runs in @pages { runs.text == pages[i] }
+}
+
 // Reads a section, whose only title, if it has one, is its first line.
 pub fn Tracing.read(edit self, pages: [List<u8>]) -> Reading {
+  claim if result.mistake is none { @is_of(pages) }
+  claim if result.mistake is none {
+    every runs in @pages { has_points(runs, @points) }
+  }
+
   var reading = Reading {}
   @points.resize(0)
-  @runs.clear()
-  for page in pages {
-    var runs = List<Run>()
+  @pages.clear()
+  for done, page in pages {
+    invariant @is_of(pages[..done]) and reading.mistake is none
+    invariant every runs in @pages { has_points(runs, @points) }
+
+    var runs = Runs(@points.count(), page)
     @read_page(page, edit runs, edit reading) catch e { return Reading { ..reading, mistake: e } }
-    @runs.push(runs)
+    @pages.push(runs)
   }
 
   if edit reading.piece is some(piece) { piece.point_count = @points.count() }
   reading
 }
 
-fn Tracing.read_page(edit self, text: [u8], edit runs: List<Run>, edit reading: Reading) {
+fn Tracing.read_page(edit self, text: [u8], edit runs: Runs, edit reading: Reading) {
+  proved require is_reading(text, 0, runs, @points)
+  claim if succeeds {
+    runs.text == text and has_points(runs, @points) and @points.starts_with(old @points)
+  }
+
   var start: Size = 0
   while start < text.size {
+    invariant runs.text == text and has_points(runs, @points) and @points.starts_with(old @points)
+    invariant start >= text.size or is_reading(text, start, runs, @points)
+
     if reading.piece is not none {
       reading.line_count += @add_plain_points(text, edit start, edit runs)
       if start == text.size { return }
@@ -182,23 +202,38 @@ fn Tracing.read_page(edit self, text: [u8], edit runs: List<Run>, edit reading: 
 }
 
 const point_form = "X Y [landmark NAME | notch NAME]"
-const blank = ascii_set_where(c => c.is_space())
 
 // Nearly every line is just two plain numbers. This reads a run of those, moves `start` to the
 // first line that needs the general reader, and returns how many it read.
-fn Tracing.add_plain_points(edit self, text: [u8], edit start: Size, edit runs: List<Run>) -> Size {
+fn Tracing.add_plain_points(edit self, text: [u8], edit start: Size, edit runs: Runs) -> Size {
+  proved require is_reading(text, start, runs, @points)
+
+  // Every line that it passes is plain, and gives the next point just the values that it spells.
+  claim has_read(
+    text,
+    Progress { start: old start, runs: old runs, points: old @points },
+    Progress { start, runs, points: @points },
+  )
+
+  spec origin = Progress { start, runs, points: @points }
   before = @points.count()
 
   // Trying many lines at once costs as much as dozens of single ones, so it's seldom tried where it
   // has failed.
   var singles = 8
-  while @add_single_points(text, edit start, edit runs, singles) is some(last) {
+  loop {
+    invariant has_read(text, origin, Progress { start, runs, points: @points })
+
+    spec earlier = Progress { start, runs, points: @points }
+    last = @add_single_points(text, edit start, edit runs, singles)
+    spec middle = Progress { start, runs, points: @points }
+    proof reads_on(text, origin, earlier, middle)
+    above = last else return @points.count() - before
     added =
-      @add_columns(text, last, edit start, edit runs) else @add_window(text, edit start, edit runs)
+      @add_columns(text, above, edit start, edit runs) else @add_window(text, edit start, edit runs)
+    proof reads_on(text, origin, middle, Progress { start, runs, points: @points })
     singles = if added < digits.lane_count { 512 } else { 1 }
   }
-
-  @points.count() - before
 }
 
 // Where a plain line's two numbers are in its page.
@@ -209,11 +244,23 @@ fn Tracing.add_single_points(
   edit self,
   text: [u8],
   edit start: Size,
-  edit runs: List<Run>,
+  edit runs: Runs,
   count: Size,
 ) -> Line? {
+  proved require is_reading(text, start, runs, @points)
+  claim has_read(
+    text,
+    Progress { start: old start, runs: old runs, points: old @points },
+    Progress { start, runs, points: @points },
+  )
+  claim if result is some(line) { line.is_last(text, start, runs) }
+
+  spec origin = Progress { start, runs, points: @points }
   var last: Line? = none
   for _ in 0..count {
+    invariant has_read(text, origin, Progress { start, runs, points: @points })
+    invariant if last is some(line) { line.is_last(text, start, runs) }
+
     x_start = after_spaces(text, start)
     (x, x_end) = try digits.scan(text, x_start)
     y_start = after_spaces(text, x_end)
@@ -221,10 +268,25 @@ fn Tracing.add_single_points(
     (y, y_end) = try digits.scan(text, y_start)
     line_end = after_spaces(text, y_end)
     if text.get(line_end) != '\n' { return none }
+    spec spot = Spot {
+      line: start,
+      start: x_start,
+      x_end,
+      y_start,
+      end: y_end,
+      next: line_end + 1,
+      x,
+      y,
+    }
+
+    spec earlier = Progress { start, runs, points: @points }
+    proof spelling.plain_line_is_spot(text, spot)
     @points.push(x, y)
-    add_to_runs(edit runs, text, x_start, y_end)
+    runs.add_point(text, x_start, y_end, proof_only(spot))
     last = Line { start, x_start, x_end, y_start, y_end }
     start = line_end + 1
+    proof reads_lines(text, earlier, Progress { start, runs, points: @points }, [spot])
+    proof reads_on(text, origin, earlier, Progress { start, runs, points: @points })
   }
 
   last
@@ -237,72 +299,114 @@ fn Tracing.add_columns(
   text: [u8],
   above: Line,
   edit start: Size,
-  edit runs: List<Run>,
+  edit runs: Runs,
 ) -> Size? {
+  proved require is_reading(text, start, runs, @points) and above.is_last(text, start, runs)
+  claim has_read(
+    text,
+    Progress { start: old start, runs: old runs, points: old @points },
+    Progress { start, runs, points: @points },
+  )
+  claim result is not none or (start == old start and runs == old runs and @points == old @points)
+
+  spec origin = Progress { start, runs, points: @points }
+  spec model = runs.spots[runs.spots.size - 1]
   if above.x_start != above.start { return none }
   newline = try newline_in(text[above.y_end..start])
   line = text[above.start..start]
   size = try LineSize.of(line.size)
+  prove model.is_bare_line(text, newline)
+  prove line[0..above.x_end - above.start] == text[model.start..model.x_end]
+  prove line[above.y_start - above.start..above.y_end - above.start]
+    == text[model.y_start..model.end]
+  prove spelling.is_number(line[0..above.x_end - above.start], model.x)
+  prove spelling.is_number(line[above.y_start - above.start..above.y_end - above.start], model.y)
   x = try Column.find(line, 0, above.x_end - above.start)
   y = try Column.find(line, above.y_start - above.start, above.y_end - above.start)
   before = @points.count()
   loop {
+    invariant has_read(text, origin, Progress { start, runs, points: @points })
+    invariant columns.is_repeated(text, model.line, model.next, start - model.next)
+    invariant @points.xs.size > before
+      or (start == old start and runs == old runs and @points == old @points)
+
     past = min(start + longest_run * size, text.size - columns.margin)
     if past < start { break }
-    count = columns.count_alike(text[start - size..past], size) / size
+    alike = columns.count_alike(text[start - size..past], size)
+    count = alike / size
     if count < digits.lane_count { break }
     (first, end) = (@points.count(), start + count * size)
+    spec earlier = Progress { start, runs, points: @points }
+    prove count * size <= alike
+    prove columns.is_repeated(text, start - size, end - size, size) by {
+      prove every at in start - size..end - size {
+        columns.is_like(
+          text[start - size..past][at - (start - size)],
+          text[start - size..past][at - (start - size) + size],
+        )
+      }
+    }
+
     lines = text[start - columns.margin..end + columns.margin]
     @points.resize(first + count)
     x.read(lines, size, edit @points.xs[first..])
     y.read(lines, size, edit @points.ys[first..])
-    runs.push(Run { start, end: end - newline.text.size, count, newline })
+    spec spots = columns.spots_like(model, start, @points.xs[first..], @points.ys[first..])
+    proof columns.lines_are_read(
+      text,
+      model,
+      newline,
+      x,
+      y,
+      start,
+      size,
+      @points.xs[first..],
+      @points.ys[first..],
+    )
+    runs.add_lines(start, end, count, newline, proof_only(spots))
     start = end
+    proof reads_lines(text, earlier, Progress { start, runs, points: @points }, spots)
+    proof reads_on(text, origin, earlier, Progress { start, runs, points: @points })
   }
 
   if @points.count() > before { @points.count() - before } else { none }
 }
 
 // Reads lines that needn't be alike, which is slower, and returns how many it read.
-fn Tracing.add_window(edit self, text: [u8], edit start: Size, edit runs: List<Run>) -> Size {
-  Lines { count, size, newline, .. } = @view.read(text[start..])
+fn Tracing.add_window(edit self, text: [u8], edit start: Size, edit runs: Runs) -> Size {
+  proved require is_reading(text, start, runs, @points)
+  claim has_read(
+    text,
+    Progress { start: old start, runs: old runs, points: old @points },
+    Progress { start, runs, points: @points },
+  )
+
+  spec earlier = Progress { start, runs, points: @points }
+  Lines { count, size, newline, spots } = @view.read(text[start..])
   if count == 0 { return 0 }
+  spec moved = spots.map(spot => spot.moved(start, spot.x, spot.y))
+  prove every i, spot in moved { spot.is_bare_line(text, newline) } by {
+    spelling.line_moves(text[start..], spots[i], newline, text, start)
+  }
+
   @points.xs.extend(@view.xs[..count])
   @points.ys.extend(@view.ys[..count])
-  runs.push(Run { start, end: start + size - newline.text.size, count, newline })
+  runs.add_lines(start, start + size, count, newline, proof_only(moved))
   start += size
+  proof reads_lines(text, earlier, Progress { start, runs, points: @points }, moved)
   count
 }
 
 inline fn after_spaces(text: [u8], from: Size) -> Size {
+  claim from <= result and (from > text.size or spelling.are_spaces(text, from, result))
+
   var at = from
   while at < text.size and text[at] is ' ' | '\t' | '\r' { at += 1 }
   at
 }
 
-// A run in which only some points move is written a line at a time, so runs are kept short.
-const longest_run = 512
-
-// Adds a point whose numbers are `text[start..end]`.
-inline fn add_to_runs(edit runs: List<Run>, text: [u8], start: Size, end: Size) {
-  if edit runs.last() is some(run) and run.count < longest_run {
-    if newline_in(text[run.end..start]) is some(newline)
-        and (run.count == 1 or run.newline == newline) {
-      run = Run { start: run.start, end, count: run.count + 1, newline }
-      return
-    }
-  }
-
-  runs.push(Run { start, end })
-}
-
-inline fn newline_in(gap: [u8]) -> Newline? {
-  match gap {
-    ['\n'] => :unix
-    ['\r', '\n'] => :windows
-    else => none
-  }
-}
+const spaces = ascii_set(" \t\r\u{c}")
+const number_bytes = ascii_set("0123456789.-+eE")
 
 fn Tracing.add_point(
   edit self,
@@ -310,11 +414,22 @@ fn Tracing.add_point(
   text: [u8],
   line_start: Size,
   edit piece: Piece,
-  edit runs: List<Run>,
+  edit runs: Runs,
 ) {
-  x_word = statement.keyword
+  proved require is_reading(text, line_start, runs, @points)
+  claim if succeeds {
+    runs.text == text and has_last_points(runs, @points) and @points.starts_with(old @points)
+  }
+
+  claim if succeeds {
+    runs.spots.last() is some(spot)
+      and runs.spots == old runs.spots + [spot]
+      and spot.line == line_start
+      and spot.end <= line_start + text[line_start..].find_or_end('\n')
+  }
+
   y_word = statement.words.first() else fail statement.expected(point_form)
-  (x, y) = (statement.coordinate(x_word), statement.coordinate(y_word))
+  (x, y) = (statement.coordinate(statement.keyword), statement.coordinate(y_word))
   if statement.words.size > 1 {
     [_, kind_word, name] = statement.words else fail statement.expected(point_form)
     kind = MarkKind.from_name(kind_word) else fail statement.expected(point_form)
@@ -325,68 +440,49 @@ fn Tracing.add_point(
     piece.marks.push(Mark { name, kind, at: @points.count(), y })
   }
 
-  start = text.skip(line_start, blank)
-  end = text.skip(start + x_word.size, blank) + y_word.size
+  start = text.skip(line_start, spaces)
+  x_end = text.skip(start, number_bytes)
+  y_start = text.skip(x_end, spaces)
+  end = text.skip(y_start, number_bytes)
+  if end == y_start { panic("the line begins with two numbers") }
   @points.push(i32(x.units), i32(y.units))
-  add_to_runs(edit runs, text, start, end)
+  spec spot = Spot {
+    line: line_start,
+    start,
+    x_end,
+    y_start,
+    end,
+    next: end,
+    x: i32(x.units),
+    y: i32(y.units),
+  }
+
+  runs.add_point(text, start, end, proof_only(spot))
 }
 
 // Changes the pages that were read, so that they have the points of `shape`. Only the numbers of
 // points that have moved are rewritten, so the marks, the comments and any digits finer than a
 // micrometre stay as they were. `spare` is only room to work in.
 pub fn Tracing.rewrite(self, edit pages: [List<u8>], shape: Points, edit spare: Sheet) {
-  require pages.size == @runs.size
+  proved require @is_of(pages)
+  claim every i, runs in @pages {
+    pages[i] == spelling.rewritten(runs.text, runs.spots, runs.first, @points, shape)
+  }
 
   // If no point has moved, the text is the original, byte for byte.
   claim if shape == @points { pages == old pages }
 
-  var first: Size = 0
-  for index, runs in @runs {
-    var copied: Size = 0
-    for run in runs {
-      @rewrite_run(run, first, shape, pages[index], edit copied, edit spare)
-      first += run.count
+  for index, runs in @pages {
+    invariant every i in 0..index {
+      pages[i]
+        == spelling.rewritten(@pages[i].text, @pages[i].spots, @pages[i].first, @points, shape)
     }
 
-    if copied > 0 {
-      spare.add(pages[index][copied..])
-      spare.replace_page(edit pages[index])
-    }
-  }
-}
-
-// Brings `out` up to the run's last point that has moved. It has `text[..copied]` so far, and the
-// run starts with the point at `first`.
-fn Tracing.rewrite_run(
-  self,
-  run: Run,
-  first: Size,
-  shape: Points,
-  text: [u8],
-  edit copied: Size,
-  edit out: Sheet,
-) {
-  claim if shape == @points { copied == old copied }
-
-  past = first + run.count
-  moved = lanes.count_moved(@points, shape, first, past)
-  if moved == 0 { return }
-  if moved == run.count and moved > 1 {
-    out.add(text[copied..run.start])
-    out.add_points(shape.xs[first..], shape.ys[first..], run.count, run.newline)
-    copied = run.end
-    return
-  }
-
-  var start = run.start
-  for at in first..past {
-    next = start + text[start..run.end].find_or_end('\n') + 1
-    if shape.xs[at] != @points.xs[at] or shape.ys[at] != @points.ys[at] {
-      out.add(text[copied..start])
-      out.add_point(shape.xs[at], shape.ys[at])
-      copied = if at + 1 == past { run.end } else { next - run.newline.text.size }
+    invariant every i in 0..pages.size {
+      if i >= index or shape == @points { pages[i] == (old pages)[i] }
     }
 
-    start = next
+    proof spelling.unmoved_page_is_kept(runs.text, runs.spots, runs.first, @points)
+    runs.rewrite(edit pages[index], @points, shape, edit spare)
   }
 }

@@ -1,6 +1,7 @@
 // The plain version of the outlines' text, for claims. It's never run, and it has to stay apart
 // from the code that it's a check on. Numbers are in micrometres.
 import ./digits { Newline }
+import ./outlines { Points }
 
 // A point's two numbers, in millimetres with three places.
 pub spec fn point_text(x: Int, y: Int) -> [u8] {
@@ -138,5 +139,87 @@ pub spec fn are_bare_lines(
 ) -> Bool {
   past == (spots.last()?.next else first) and every i, spot in spots {
     spot.is_bare_line(text, newline) and spot.line == if i == 0 { first } else { spots[i - 1].next }
+  }
+}
+
+// ## Rewriting
+
+// Whether a byte can be part of a line's two numbers, or of the space around them.
+pub spec fn is_numeric(byte: u8) -> Bool {
+  byte is '0'..='9' | '.' | '-' | '+' | 'e' | 'E' | ' ' | '\t' | '\r' | 0x0c
+}
+
+pub spec fn is_line_start(text: [u8], at: Int) -> Bool {
+  at == 0 or (0 < at <= text.size and text[at - 1] == '\n')
+}
+
+// Whether the spot's line has only numbers and spaces, as far as the spot's end.
+pub spec fn Spot.is_in(self, text: [u8]) -> Bool {
+  is_line_start(text, @line)
+    and @line <= @start < @end <= text.size
+    and every at in @line..@end { is_numeric(text[at]) }
+}
+
+pub spec fn are_spots(text: [u8], spots: [Spot]) -> Bool {
+  every i, spot in spots { spot.is_in(text) and end_of(spots, i) <= spot.line }
+}
+
+// Where the first `count` spots end.
+pub spec fn end_of(spots: [Spot], count: Int) -> Int {
+  if 0 < count <= spots.size { spots[count - 1].end } else { 0 }
+}
+
+pub proof fn plain_line_is_spot(text: [u8], spot: Spot) {
+  require is_line_start(text, spot.line), spot.is_plain_line(text)
+  claim spot.is_in(text)
+
+  word_spells(text, spot.start, spot.x_end, spot.x)
+  word_spells(text, spot.y_start, spot.end, spot.y)
+}
+
+// A page in which each point that has moved has its new numbers, and every other byte is as it was.
+// The page has a spot for each point from `first` on.
+pub spec fn rewritten(
+  text: [u8],
+  spots: [Spot],
+  first: Int,
+  traced: Points,
+  shape: Points,
+) -> [u8] {
+  rewritten_to(text, spots, spots.size, first, traced, shape)
+    + between(text, end_of(spots, spots.size), text.size)
+}
+
+// The same, as far as the first `count` spots go.
+pub spec fn rewritten_to(
+  text: [u8],
+  spots: [Spot],
+  count: Int,
+  first: Int,
+  traced: Points,
+  shape: Points,
+) -> [u8] {
+  if not (0 < count <= spots.size) { return [] }
+  (spot, at) = (spots[count - 1], first + count - 1)
+  rewritten_to(text, spots, count - 1, first, traced, shape)
+    + between(text, end_of(spots, count - 1), spot.start)
+    + if traced.has_moved(shape, at) {
+      point_text(shape.xs[at], shape.ys[at])
+    } else {
+      between(text, spot.start, spot.end)
+    }
+}
+
+spec fn between(text: [u8], start: Int, end: Int) -> [u8] {
+  if 0 <= start <= end <= text.size { text[start..end] } else { [] }
+}
+
+pub proof fn unmoved_page_is_kept(text: [u8], spots: [Spot], first: Int, traced: Points) {
+  require are_spots(text, spots)
+  claim rewritten(text, spots, first, traced, traced) == text
+
+  prove every count in 0..spots.size + 1 {
+    end_of(spots, count) <= text.size
+      and rewritten_to(text, spots, count, first, traced, traced) == text[..end_of(spots, count)]
   }
 }

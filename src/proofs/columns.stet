@@ -92,3 +92,118 @@ proof fn column_reads_number(
   prove digits.has_places(like, point, offset + end, places)
   digits.lane_is_number(like, offset + start, point, offset + end, whole, places)
 }
+
+// A line like the model's for each point, one after another from `start` on.
+pub spec fn spots_like(model: Spot, start: Int, xs: [i32], ys: [i32]) -> List<Spot> {
+  range_list(0, min(xs.size, ys.size))
+    .map(i => model.moved(start + i * (model.next - model.line) - model.line, xs[i], ys[i]))
+}
+
+// If each line is like the one before it, they're all like the first.
+proof fn repeats_on(text: [u8], model: Spot, start: Int, size: Int, count: Int) {
+  require size == model.next - model.line, size > 0, count >= 0
+  require is_repeated(text, model.line, model.next, start - model.next)
+  require is_repeated(text, start - size, start + count * size - size, size)
+  claim is_repeated(text, model.line, model.next, start + count * size - model.next)
+
+  if count > 0 {
+    repeats_on(text, model, start, size, count - 1)
+    offset = start + (count - 1) * size - model.next
+    prove every at in model.line..model.next { is_like(text[at], text[at + offset + size]) } by {
+      prove is_like(text[at], text[at + offset])
+        and is_like(text[at + offset], text[at + offset + size])
+    }
+  }
+}
+
+spec fn are_columns(text: [u8], model: Spot, newline: Newline, x: Column, y: Column) -> Bool {
+  model.is_bare_line(text, newline)
+    and x.is_of(text[model.line..model.next], 0, model.x_end - model.line)
+    and y.is_of(text[model.line..model.next], model.y_start - model.line, model.end - model.line)
+}
+
+// `lines` is the text from `first` up to `past`, and the line that's read is `at + margin` into it.
+proof fn line_is_read(
+  text: [u8],
+  model: Spot,
+  newline: Newline,
+  x: Column,
+  y: Column,
+  first: Int,
+  past: Int,
+  at: Int,
+  point: (i32, i32),
+) {
+  spec offset = first + at + margin - model.line
+
+  require are_columns(text, model, newline, x, y), is_repeated(text, model.line, model.next, offset)
+  require 0 <= first, 0 <= at, model.next + offset <= past <= text.size
+  require x.gives(text[first..past], at, point.0), y.gives(text[first..past], at, point.1)
+
+  claim model.moved(offset, point.0, point.1).is_bare_line(text, newline)
+
+  (line, lines) = (text[model.line..model.next], text[first..past])
+  (x_end, y_start, end) =
+    (model.x_end - model.line, model.y_start - model.line, model.end - model.line)
+  prove every i in 0..line.size { is_like(line[i], lines[at + margin + i]) } by {
+    prove is_like(text[model.line + i], text[model.line + i + offset])
+  }
+
+  prove line[0..x_end] == text[model.start..model.x_end]
+    and line[y_start..end] == text[model.y_start..model.end]
+  column_reads_number(x, line, 0, x_end, model.x, lines, at, point.0)
+  column_reads_number(y, line, y_start, end, model.y, lines, at, point.1)
+  prove lines[at + margin + 0..at + margin + x_end]
+    == text[model.start + offset..model.x_end + offset]
+  prove lines[at + margin + y_start..at + margin + end]
+    == text[model.y_start + offset..model.end + offset]
+  prove every i in model.x_end + offset..model.y_start + offset { text[i] == text[i - offset] } by {
+    prove is_like(text[i - offset], text[i])
+  }
+
+  prove every i in model.end + offset..model.next + offset { text[i] == text[i - offset] } by {
+    prove is_like(text[i - offset], text[i])
+  }
+
+  prove text[model.end + offset..model.next + offset] == text[model.end..model.next]
+}
+
+pub proof fn lines_are_read(
+  text: [u8],
+  model: Spot,
+  newline: Newline,
+  x: Column,
+  y: Column,
+  start: Int,
+  size: Int,
+  xs: [i32],
+  ys: [i32],
+) {
+  spec end = start + xs.size * size
+
+  require are_columns(text, model, newline, x, y),
+    size == model.next - model.line,
+    ys.size == xs.size
+  require margin <= start <= end, end + margin <= text.size
+  require is_repeated(text, model.line, model.next, start - model.next),
+    is_repeated(text, start - size, end - size, size)
+  require every i, number in xs {
+    x.gives(text[start - margin..end + margin], i * size, number)
+  }
+
+  require every i, number in ys {
+    y.gives(text[start - margin..end + margin], i * size, number)
+  }
+
+  claim spelling.are_bare_lines(text, start, end, spots_like(model, start, xs, ys), newline)
+  claim is_repeated(text, model.line, model.next, end - model.next)
+
+  repeats_on(text, model, start, size, xs.size)
+  prove every i in 0..xs.size {
+    model.moved(start + i * size - model.line, xs[i], ys[i]).is_bare_line(text, newline)
+  } by {
+    prove (i + 1) * size <= xs.size * size
+    repeats_on(text, model, start, size, i + 1)
+    line_is_read(text, model, newline, x, y, start - margin, end + margin, i * size, (xs[i], ys[i]))
+  }
+}
