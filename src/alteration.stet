@@ -14,6 +14,7 @@ import ./rules { Rules }
 import ./seams { EdgeLength, Measured }
 import ./sections { Cutter, Page, Section }
 import ./shelves { Bench, Shelves, Store }
+import ./spelling
 import ./statements { Mistake }
 import ./tape
 import ./units { Measurement, Mm }
@@ -105,6 +106,9 @@ type Work {
   source: ProofOnly<List<u8>>,
   change: ProofOnly<Change> = proof_only(Change {}),
 }
+  claim if @outcome is :fitted(pages, _) {
+    spelling.has_same_lines(@source, sections.joined(pages))
+  }
   claim if @outcome is :fitted(_, edges) {
     every (from, to, length) in edges { seams.is_length_of(length, @change, from, to) }
   }
@@ -121,6 +125,7 @@ spec fn Work.is_unmoved(self) -> Bool {
 }
 
 fn work_on(edit bench: Bench, take section: Section, plan: Plan?) -> Work {
+  proved require sections.are_whole_lines(section.pages)
   claim result.source == sections.joined(section.pages)
   claim if is_for_base(plan) { result.is_unmoved() }
 
@@ -152,6 +157,7 @@ fn work_on(edit bench: Bench, take section: Section, plan: Plan?) -> Work {
 }
 
 fn next_batch(edit cutter: Cutter, input: Input) -> List<Section>? {
+  claim if succeeds { sections.have_whole_lines(result else []) }
   claim if succeeds {
     cutter.given == old cutter.given + sections.text_of(result else [])
   }
@@ -171,6 +177,7 @@ fn next_batch(edit cutter: Cutter, input: Input) -> List<Section>? {
 spec fn source_of(results: [Work]) -> [u8] { results.flat_map(work => work.source) }
 
 fn work_through(take batch: List<Section>, plan: Plan?) -> List<Work> {
+  proved require sections.have_whole_lines(batch)
   claim source_of(result) == sections.text_of(batch)
   claim if is_for_base(plan) {
     every work in result { work.is_unmoved() }
@@ -200,6 +207,9 @@ pub type Alteration {
     }
   }
 
+  // The output has every line, and every title, mark and comment.
+  claim if @are_graded and @misfit is none { spelling.has_same_lines(@source, @output.added) }
+
   // If no point has moved, the output is the original, byte for byte.
   claim if @are_graded
       and @misfit is none
@@ -221,6 +231,10 @@ fn Alteration.add(edit self, take work: Work) {
   Work { reading, outcome, source, change } = take work
   (piece, has_piece) = (@pieces.all.size, reading.piece is not none)
   @pieces.add(reading)
+  proof if @are_graded and @misfit is none and outcome is :fitted(pages, _) {
+    spelling.same_lines_join(@source, @output.added, source, sections.joined(pages))
+  }
+
   @source = proof_only(@source + source)
   if has_piece {
     @measured.add(piece, if outcome is :fitted(_, edges) { edges } else { [] }, change)

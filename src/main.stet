@@ -10,6 +10,7 @@ import ./fitting { Misfit }
 import ./report
 import ./rules { Rules }
 import ./seams { Seam }
+import ./spelling
 import ./statements { Mistake }
 
 // Nothing is saved but a gown whose pieces all fit, from outlines that didn't change as they were
@@ -135,6 +136,11 @@ fn fit_gown(
 ) -> (Output, (Text, Bool)) {
   proved require output.added.is_empty()
   claim if succeeds { is_whole_gown(result.0.added) }
+
+  // Every line is kept, with every title, mark and comment.
+  claim every contents: List<u8> {
+    if succeeds and input.holds(contents) { spelling.has_same_lines(contents, result.0.added) }
+  }
 
   // The seams are compared on the gown that's saved, and the flags decide the exit code.
   claim if succeeds {

@@ -3,6 +3,7 @@ import ./columns { Column, LineSize }
 import ./digits
 import ./runs { Runs, longest_run, newline_in }
 import ./spelling { Spot }
+import ./sections
 import ./sheet { Sheet }
 import ./statements { Mistake, Statement }
 import ./units { Coordinate }
@@ -143,7 +144,9 @@ pub fn Tracing.new(room: Size = 0) -> Tracing { Tracing { points: Points.with_ro
 
 // Whether these are the pages that were read last.
 pub spec fn Tracing.is_of(self, pages: [List<u8>]) -> Bool {
-  @pages.size == pages.size and every i, runs in @pages { runs.text == pages[i] }
+  @pages.size == pages.size and every i, runs in @pages {
+    runs.text == pages[i] and spelling.can_begin(runs.spots, i > 0)
+  }
 }
 
 // Reads a section, whose only title, if it has one, is its first line.
@@ -158,6 +161,7 @@ pub fn Tracing.read(edit self, pages: [List<u8>]) -> Reading {
   @pages.clear()
   for done, page in pages {
     invariant @is_of(pages[..done]) and reading.mistake is none
+    invariant done > 0 or reading.piece is none
     invariant every runs in @pages { has_points(runs, @points) }
 
     var runs = Runs(@points.count(), page)
@@ -175,8 +179,16 @@ fn Tracing.read_page(edit self, text: [u8], edit runs: Runs, edit reading: Readi
     runs.text == text and has_points(runs, @points) and @points.starts_with(old @points)
   }
 
+  claim if succeeds and old reading.piece is none and (old runs.spots).is_empty() {
+    spelling.can_begin(runs.spots, false)
+  }
+
   var start: Size = 0
   while start < text.size {
+    invariant if old reading.piece is none and (old runs.spots).is_empty() {
+      spelling.can_begin(runs.spots, false) and (start > 0 or reading.piece is none)
+    }
+
     invariant runs.text == text and has_points(runs, @points) and @points.starts_with(old @points)
     invariant start >= text.size or is_reading(text, start, runs, @points)
 
@@ -464,7 +476,8 @@ fn Tracing.add_point(
 // points that have moved are rewritten, so the marks, the comments and any digits finer than a
 // micrometre stay as they were. `spare` is only room to work in.
 pub fn Tracing.rewrite(self, edit pages: [List<u8>], shape: Points, edit spare: Sheet) {
-  proved require @is_of(pages)
+  proved require @is_of(pages) and sections.are_whole_lines(pages)
+  claim spelling.has_same_lines(sections.joined(old pages), sections.joined(pages))
   claim every i, runs in @pages {
     pages[i] == spelling.rewritten(runs.text, runs.spots, runs.first, @points, shape)
   }
@@ -485,4 +498,8 @@ pub fn Tracing.rewrite(self, edit pages: [List<u8>], shape: Points, edit spare: 
     proof spelling.unmoved_page_is_kept(runs.text, runs.spots, runs.first, @points)
     runs.rewrite(edit pages[index], @points, shape, edit spare)
   }
+
+  proof pages_keep_lines(self, old pages, pages, shape, pages.size, true)
+  proof pages_keep_lines(self, old pages, pages, shape, pages.size, false)
+  prove (old pages)[..pages.size] == old pages and pages[..pages.size] == pages
 }

@@ -14,17 +14,35 @@ pub spec fn text_of(sections: [Section]) -> [u8] {
   sections.flat_map(section => joined(section.pages))
 }
 
+// Whether no line is split between two of the pages.
+pub spec fn are_whole_lines(pages: [Page]) -> Bool {
+  every i in 0..pages.size - 1 { pages[i].last() == '\n' }
+}
+
+pub spec fn have_whole_lines(sections: [Section]) -> Bool {
+  every section in sections { are_whole_lines(section.pages) }
+}
+
+spec fn Section.can_go_on(self) -> Bool {
+  every page in @pages { page.last() == '\n' }
+}
+
 pub type Cutter {
   pub readonly byte_order_mark: List<u8>,  // This is in no section. Most files have none.
   at: Size,
   unfinished_line: List<u8> = [],
   open: Section = Section {},
+  has_ended: Bool = false,
   pub readonly given: ProofOnly<List<u8>>,  // the byte-order mark, and the sections so far
 }
+  claim are_whole_lines(@open.pages) and (@has_ended or @open.can_go_on())
+  claim not @has_ended or @unfinished_line.is_empty()
 
 // Whether what it has given out and what it's holding make up the file, as far as it has read.
 pub spec fn Cutter.follows(self, contents: [u8]) -> Bool {
-  @at <= contents.size and @given + joined(@open.pages) + @unfinished_line == contents[..@at]
+  @at <= contents.size
+    and @given + joined(@open.pages) + @unfinished_line == contents[..@at]
+    and (not @has_ended or @at == contents.size)
 }
 
 pub fn Cutter.new(input: Input) -> Cutter {
@@ -41,6 +59,8 @@ pub fn Cutter.new(input: Input) -> Cutter {
 
 // Reads on until at least one section is whole, and returns all that are. Returns none at the end.
 pub fn Cutter.next(edit self, input: Input, new_page: fn() -> Page) -> List<Section>? {
+  claim if succeeds { have_whole_lines(result else []) }
+
   // The sections are the whole file: no byte is lost, repeated or out of order.
   claim if succeeds { @given == old @given + text_of(result else []) }
   claim every contents: List<u8> {
@@ -55,7 +75,7 @@ pub fn Cutter.next(edit self, input: Input, new_page: fn() -> Page) -> List<Sect
       if input.holds(contents) and (old self).follows(contents) { @follows(contents) }
     }
 
-    page = @read_page(input, new_page())
+    page = if @has_ended { [] } else { @read_page(input, new_page()) }
     if page.is_empty() {
       if @open.pages.is_empty() { return none }
       @given = proof_only(@given + joined(@open.pages))
@@ -70,7 +90,10 @@ pub fn Cutter.next(edit self, input: Input, new_page: fn() -> Page) -> List<Sect
 
 // Adds the file's next page. At each title it starts again, and it returns the sections that ended.
 fn Section.add(edit self, take next: Page, new_page: fn() -> Page) -> List<Section> {
+  proved require @can_go_on()
   claim text_of(result) + joined(@pages) == joined(old @pages) + next
+  claim have_whole_lines(result) and are_whole_lines(@pages)
+  claim if next.last() == '\n' { @can_go_on() }
 
   spec text = next
   var page = next, whole = List<Section>()
@@ -83,6 +106,12 @@ fn Section.add(edit self, take next: Page, new_page: fn() -> Page) -> List<Secti
   spec first = joined(@pages)
   for index, part in take later_parts {
     invariant text_of(whole) + joined(@pages) == first + joined(parts[..index])
+    invariant have_whole_lines(whole) and are_whole_lines(@pages)
+    invariant if index > 0 {
+      @pages == [parts[index - 1]]
+    } else {
+      parts.size > 0 or text.last() != '\n' or @can_go_on()
+    }
 
     before = replace(edit self, Section { pages: [part] })
     if not before.pages.is_empty() { whole.push(before) }
@@ -93,7 +122,9 @@ fn Section.add(edit self, take next: Page, new_page: fn() -> Page) -> List<Secti
 
 // The page's text from each title up to the next. The last part is likely to be the longest.
 fn parts_from(titles: [Size], page: [u8], new_page: fn() -> Page) -> List<Page> {
-  proved require every title in titles { title <= page.size }
+  proved require every title in titles { title < page.size }
+  claim result.size == titles.size
+    and (result.size == 0 or result[result.size - 1].last() == page.last())
   claim joined(result) == page[titles.first() else page.size..]
 
   var parts = List<Page>()
@@ -116,12 +147,14 @@ fn parts_from(titles: [Size], page: [u8], new_page: fn() -> Page) -> List<Page> 
 
 // The page is empty at the end of the file.
 fn Cutter.read_page(edit self, input: Input, take used: Page) -> Page {
+  proved require not @has_ended
   claim @given == old @given and @open == old @open
+  claim if succeeds { @has_ended or result.last() == '\n' }
   claim every contents: List<u8> {
     if succeeds and input.holds(contents) and old @at <= contents.size {
       old @at <= @at <= contents.size
         and result + @unfinished_line == old @unfinished_line + contents[old @at..@at]
-        and (result.size > 0 or (@at == contents.size and @unfinished_line.size == 0))
+        and (not @has_ended or @at == contents.size)
     }
   }
 
@@ -130,7 +163,7 @@ fn Cutter.read_page(edit self, input: Input, take used: Page) -> Page {
   page[..start].copy_from(@unfinished_line)
   @unfinished_line.clear()
   loop {
-    invariant start <= page.size and @unfinished_line.size == 0
+    invariant start <= page.size and @unfinished_line.size == 0 and not @has_ended
     invariant every contents: List<u8> {
       if input.holds(contents) and old @at <= contents.size {
         old @at <= @at <= contents.size
@@ -142,7 +175,13 @@ fn Cutter.read_page(edit self, input: Input, take used: Page) -> Page {
     size = input.read_at(@at, edit page[start..start + input.page_bytes])
     page.truncate(start + size)
     @at += size
-    if size == 0 { return page }
+
+    // A last line that has no newline can't be gone on with, even if the file grows.
+    if size == 0 {
+      @has_ended = true
+      return page
+    }
+
     if page[start..].find_last('\n') is some(newline) {
       @unfinished_line.extend(page[start + newline + 1..])
       page.truncate(start + newline + 1)
@@ -155,7 +194,7 @@ fn Cutter.read_page(edit self, input: Input, take used: Page) -> Page {
 
 // Returns where each line whose keyword is `piece` starts. No point has a p, so this seldom stops.
 fn title_starts(page: [u8]) -> List<Size> {
-  claim every start in result { start <= page.size }
+  claim every start in result { start < page.size }
 
   var starts = List<Size>(), at: Size = 0
   while page[at..].find('p') is some(offset) {

@@ -223,3 +223,156 @@ pub proof fn unmoved_page_is_kept(text: [u8], spots: [Spot], first: Int, traced:
       and rewritten_to(text, spots, count, first, traced, traced) == text[..end_of(spots, count)]
   }
 }
+
+// ## Lines
+
+// Whether two texts have the same lines, apart from the numbers and spaces that each begins with.
+// A title, a mark and a comment each begin with some other byte, so they're all kept in full.
+pub spec fn has_same_lines(text: [u8], other: [u8]) -> Bool {
+  opaque
+  are_alike(text, other, true) and are_alike(text, other, false)
+}
+
+// `is_leading` says whether what comes before them is the beginning of a line's numbers.
+pub spec fn are_alike(text: [u8], other: [u8], is_leading: Bool) -> Bool {
+  without_numbers(text, is_leading) == without_numbers(other, is_leading)
+    and leads_on(text, is_leading) == leads_on(other, is_leading)
+}
+
+spec fn without_numbers(text: [u8], is_leading: Bool) -> [u8] {
+  last = text.last() else return []
+  before = text[..text.size - 1]
+  without_numbers(before, is_leading)
+    + if is_numeric(last) and leads_on(before, is_leading) { [] } else { [last] }
+}
+
+// Whether the text's last line has had nothing but numbers and spaces.
+pub spec fn leads_on(text: [u8], is_leading: Bool) -> Bool {
+  last = text.last() else return is_leading
+  last == '\n' or (is_numeric(last) and leads_on(text[..text.size - 1], is_leading))
+}
+
+proof fn texts_join(text: [u8], more: [u8], is_leading: Bool) {
+  spec middle = leads_on(text, is_leading)
+  claim leads_on(text + more, is_leading) == leads_on(more, middle)
+  claim without_numbers(text + more, is_leading)
+    == without_numbers(text, is_leading) + without_numbers(more, middle)
+
+  if more.size > 0 {
+    texts_join(text, more[..more.size - 1], is_leading)
+    prove (text + more)[..text.size + more.size - 1] == text + more[..more.size - 1]
+  }
+}
+
+pub proof fn alike_texts_join(
+  text: [u8],
+  other: [u8],
+  more: [u8],
+  other_more: [u8],
+  is_leading: Bool,
+) {
+  require are_alike(text, other, is_leading),
+    are_alike(more, other_more, leads_on(text, is_leading))
+  claim are_alike(text + more, other + other_more, is_leading)
+
+  texts_join(text, more, is_leading)
+  texts_join(other, other_more, is_leading)
+}
+
+pub proof fn same_lines_join(text: [u8], other: [u8], more: [u8], other_more: [u8]) {
+  require has_same_lines(text, other), has_same_lines(more, other_more)
+  claim has_same_lines(text + more, other + other_more)
+
+  alike_texts_join(text, other, more, other_more, true)
+  alike_texts_join(text, other, more, other_more, false)
+}
+
+proof fn numbers_vanish(text: [u8]) {
+  require every byte in text { is_numeric(byte) }
+  claim without_numbers(text, true) == [] and leads_on(text, true)
+
+  if text.size > 0 { numbers_vanish(text[..text.size - 1]) }
+}
+
+proof fn number_is_numeric(n: Int) {
+  claim every byte in fixed_point_text(n, 3) { is_numeric(byte) }
+
+  prove pow10(3) == 1000
+  prove every byte in zero_padded(max(n, -n) % 1000, 3) { is_numeric(byte) }
+}
+
+// Whether rewriting may begin here, since no spot is on a line that began earlier.
+pub spec fn can_begin(spots: [Spot], is_leading: Bool) -> Bool {
+  is_leading or every spot in spots { spot.line > 0 }
+}
+
+proof fn spots_keep_lines(
+  text: [u8],
+  spots: [Spot],
+  count: Int,
+  first: Int,
+  traced: Points,
+  shape: Points,
+  is_leading: Bool,
+) {
+  require are_spots(text, spots), can_begin(spots, is_leading), 0 <= count <= spots.size
+  claim 0 <= end_of(spots, count) <= text.size
+    and are_alike(
+      text[..end_of(spots, count)],
+      rewritten_to(text, spots, count, first, traced, shape),
+      is_leading,
+    )
+
+  if count > 0 {
+    spots_keep_lines(text, spots, count - 1, first, traced, shape, is_leading)
+    (spot, at, end) = (spots[count - 1], first + count - 1, end_of(spots, count - 1))
+    before = rewritten_to(text, spots, count - 1, first, traced, shape)
+    (gap, numbers) = (text[end..spot.start], text[spot.start..spot.end])
+    alike_texts_join(text[..end], before, gap, gap, is_leading)
+    prove text[..end] + gap == text[..spot.start]
+    prove leads_on(text[..spot.start], is_leading) by {
+      texts_join(text[..spot.line], text[spot.line..spot.start], is_leading)
+      numbers_vanish(text[spot.line..spot.start])
+      prove text[..spot.line] + text[spot.line..spot.start] == text[..spot.start]
+    }
+
+    written = if traced.has_moved(shape, at) {
+      point_text(shape.xs[at], shape.ys[at])
+    } else {
+      numbers
+    }
+
+    if traced.has_moved(shape, at) {
+      number_is_numeric(shape.xs[at])
+      number_is_numeric(shape.ys[at])
+    }
+
+    numbers_vanish(numbers)
+    numbers_vanish(written)
+    alike_texts_join(text[..spot.start], before + gap, numbers, written, is_leading)
+    prove text[..spot.start] + numbers == text[..spot.end]
+  }
+}
+
+pub proof fn page_keeps_lines(
+  text: [u8],
+  spots: [Spot],
+  first: Int,
+  traced: Points,
+  shape: Points,
+  is_leading: Bool,
+) {
+  require are_spots(text, spots), can_begin(spots, is_leading)
+  claim are_alike(text, rewritten(text, spots, first, traced, shape), is_leading)
+
+  spots_keep_lines(text, spots, spots.size, first, traced, shape, is_leading)
+  end = end_of(spots, spots.size)
+  alike_texts_join(
+    text[..end],
+    rewritten_to(text, spots, spots.size, first, traced, shape),
+    text[end..],
+    text[end..],
+    is_leading,
+  )
+  prove text[..end] + text[end..] == text
+}

@@ -33,7 +33,8 @@ spec fn has_read(text: [u8], before: Progress, after: Progress) -> Bool {
     and after.start >= before.start
     and after.start == (if spots.size > known { spots[spots.size - 1].next } else { before.start })
     and every i in known..spots.size {
-      is_plain(text, spots[i])
+      spots[i].line >= before.start
+        and is_plain(text, spots[i])
         and spots[i].line == if i == known { before.start } else { spots[i - 1].next }
     }
 }
@@ -83,4 +84,49 @@ proof fn reads_lines(text: [u8], before: Progress, after: Progress, spots: [Spot
 proof fn reads_on(text: [u8], first: Progress, second: Progress, third: Progress) {
   require has_read(text, first, second), has_read(text, second, third)
   claim has_read(text, first, third)
+}
+
+proof fn pages_keep_lines(
+  tracing: Tracing,
+  pages: [List<u8>],
+  written: [List<u8>],
+  shape: Points,
+  count: Int,
+  is_leading: Bool,
+) {
+  require tracing.is_of(pages),
+    sections.are_whole_lines(pages),
+    written.size == pages.size,
+    0 <= count <= pages.size
+  require every i, runs in tracing.pages {
+    written[i] == spelling.rewritten(runs.text, runs.spots, runs.first, tracing.points, shape)
+  }
+
+  claim spelling.are_alike(
+    sections.joined(pages[..count]),
+    sections.joined(written[..count]),
+    is_leading,
+  )
+
+  if count > 0 {
+    pages_keep_lines(tracing, pages, written, shape, count - 1, is_leading)
+    (runs, before) = (tracing.pages[count - 1], sections.joined(pages[..count - 1]))
+    prove count == 1 or before == sections.joined(pages[..count - 2]) + pages[count - 2]
+    prove count == 1 or before.last() == '\n'
+    spelling.page_keeps_lines(
+      runs.text,
+      runs.spots,
+      runs.first,
+      tracing.points,
+      shape,
+      spelling.leads_on(before, is_leading),
+    )
+    spelling.alike_texts_join(
+      before,
+      sections.joined(written[..count - 1]),
+      pages[count - 1],
+      written[count - 1],
+      is_leading,
+    )
+  }
 }
