@@ -129,6 +129,13 @@ fn work_on(edit bench: Bench, take section: Section, plan: Plan?) -> Work {
   claim result.source == sections.joined(section.pages)
   claim if is_for_base(plan) { result.is_unmoved() }
 
+  // The outline that's checked and measured is the one that's written.
+  claim if result.outcome is :fitted(pages, _) and result.reading.piece is not none {
+    bench.tracing.is_of(section.pages)
+      and result.change.traced == bench.tracing.points
+      and bench.tracing.is_rewritten(pages, result.change.shape)
+  }
+
   source: ProofOnly<List<u8>> = proof_only(sections.joined(section.pages))
   reading = bench.tracing.read(section.pages)
   some(Plan { rules, client, extras }) = plan

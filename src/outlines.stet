@@ -472,15 +472,20 @@ fn Tracing.add_point(
   runs.add_point(text, start, end, proof_only(spot))
 }
 
+// Whether these are the pages that were read, with new numbers for just the points that have moved.
+pub spec fn Tracing.is_rewritten(self, pages: [List<u8>], shape: Points) -> Bool {
+  pages.size == @pages.size and every i, runs in @pages {
+    pages[i] == spelling.rewritten(runs.text, runs.spots, runs.first, @points, shape)
+  }
+}
+
 // Changes the pages that were read, so that they have the points of `shape`. Only the numbers of
 // points that have moved are rewritten, so the marks, the comments and any digits finer than a
 // micrometre stay as they were. `spare` is only room to work in.
 pub fn Tracing.rewrite(self, edit pages: [List<u8>], shape: Points, edit spare: Sheet) {
   proved require @is_of(pages) and sections.are_whole_lines(pages)
   claim spelling.has_same_lines(sections.joined(old pages), sections.joined(pages))
-  claim every i, runs in @pages {
-    pages[i] == spelling.rewritten(runs.text, runs.spots, runs.first, @points, shape)
-  }
+  claim @is_rewritten(pages, shape)
 
   // If no point has moved, the text is the original, byte for byte.
   claim if shape == @points { pages == old pages }

@@ -98,10 +98,7 @@ proof fn pages_keep_lines(
     sections.are_whole_lines(pages),
     written.size == pages.size,
     0 <= count <= pages.size
-  require every i, runs in tracing.pages {
-    written[i] == spelling.rewritten(runs.text, runs.spots, runs.first, tracing.points, shape)
-  }
-
+  require tracing.is_rewritten(written, shape)
   claim spelling.are_alike(
     sections.joined(pages[..count]),
     sections.joined(written[..count]),
