@@ -9,6 +9,17 @@ import ./grade { Grade, Landmark, Level }
 import ./lanes { Blend, Ramp, Span }
 import ./outlines { Points }
 
+// Whether every point is within the tolerance of where the plain version puts it.
+pub spec fn is_blend(traced: Points, grade: Grade, client: Client, shape: Points) -> Bool {
+  grade.landmarks.size > 0 and grade.levels.size > 0 and every at in 0..traced.xs.size {
+    traced.has(at) and shape.has(at) and {
+      (x, y) = formulas.blended_move(traced, grade, client, at)
+      formulas.has_moved_by(traced.xs[at], shape.xs[at], x, formulas.tolerance)
+        and formulas.has_moved_by(traced.ys[at], shape.ys[at], y, formulas.tolerance)
+    }
+  }
+}
+
 // Replaces `shape` with the moved points. `along` is only room to work in. Both can be used again
 // for the next piece, which saves allocating and clearing them.
 pub fn blend(
@@ -23,13 +34,7 @@ pub fn blend(
   proved require traced.are_places() and grade.is_valid()
 
   claim shape.xs.size == traced.xs.size and shape.are_within(104_000_000)
-
-  // Every point lands within the tolerance of where the plain version puts it.
-  claim every at in 0..traced.xs.size {
-    (x, y) = formulas.blended_move(traced, grade, client, at)
-    formulas.has_moved_by(traced.xs[at], shape.xs[at], x, formulas.tolerance)
-      and formulas.has_moved_by(traced.ys[at], shape.ys[at], y, formulas.tolerance)
-  }
+  claim is_blend(traced, grade, client, shape)
 
   // If no landmark moves in the client's sizes, no point does.
   claim if grade.is_still_for(client) { shape == traced }

@@ -1,12 +1,15 @@
 // Fits a piece to a client: first the blend of sizes, and then her lengths.
 import ./blending
 import ./client { Client }
+import ./formulas
 import ./grade { Grade }
 import ./lanes { Ramp }
 import ./lengths { Band }
 import ./order
 import ./outlines { Piece, Points }
 import ./units { Coordinate, Mm }
+
+part proofs/fitting
 
 // Why a piece can't be made to fit this client.
 pub data Misfit { piece: Text, message: Text }
@@ -25,6 +28,15 @@ pub fn fit(
   proved require traced.are_places() and grade.is_valid()
   claim if succeeds { shape.are_within(1_000_000_000) }
   claim if succeeds { order.are_in_order(piece.marks, traced, shape) }
+
+  // Every point is blended and then lengthened, to within the tolerance of each.
+  claim if succeeds {
+    any blended: Points {
+      blending.is_blend(traced, grade, client, blended)
+        and shape.xs == blended.xs
+        and are_lengthened(traced, grade.bands, extras, blended, shape)
+    }
+  }
 
   // If her sizes move no landmark and she needs no length, the piece fits as it was traced.
   claim if grade.is_still_for(client) and are_zero(extras) { succeeds and shape == traced }
@@ -51,27 +63,37 @@ fn check_order(piece: Piece, traced: Points, shape: Points) {
   }
 }
 
+// Whether each point has gone from `blended` by what the plain version's bands give it.
+pub spec fn are_lengthened(
+  traced: Points,
+  bands: [Band],
+  extras: [Mm],
+  blended: Points,
+  shape: Points,
+) -> Bool {
+  blended.ys.size == traced.ys.size
+    and shape.ys.size == traced.ys.size
+    and every at in 0..traced.ys.size {
+      is_lengthened(bands, extras, traced.ys[at], blended.ys[at], shape.ys[at])
+    }
+}
+
+spec fn is_lengthened(bands: [Band], extras: [Mm], y: i32, blended: i32, fitted: i32) -> Bool {
+  error = formulas.lengthening_error(bands.size, formulas.total_change(bands, extras))
+  formulas.has_moved_by(blended, fitted, formulas.lengthening(bands, extras, y), error)
+}
+
 pub spec fn are_zero(extras: [Mm]) -> Bool {
   every extra in extras { extra == 0 }
 }
 
-// In micrometres, how much the bands change in all.
-spec fn total_change(bands: [Band], extras: [Mm]) -> Int {
-  bands.sum(band => change_of(band, extras))
-}
-
-spec fn change_of(band: Band, extras: [Mm]) -> Int {
-  units = (extras.get(band.length) else 0).units
-  max(units, -units)
-}
-
 pub fn check_bands(piece: Piece, bands: [Band], extras: [Mm]) {
-  claim if succeeds { total_change(bands, extras) <= 100_000_000 }
+  claim if succeeds { formulas.total_change(bands, extras) <= 100_000_000 }
   claim if are_zero(extras) and every band in bands { band.fixed != band.moving } { succeeds }
 
   var total = Mm(0)
   for done, band in bands {
-    invariant total.units == total_change(bands[..done], extras)
+    invariant total.units == formulas.total_change(bands[..done], extras)
     invariant if are_zero(extras) { total == 0 }
 
     total += extras[band.length].abs()
@@ -91,20 +113,46 @@ pub fn check_bands(piece: Piece, bands: [Band], extras: [Mm]) {
 }
 
 fn lengthen(traced: Points, bands: [Band], extras: [Mm], edit shape: Points) {
-  proved require traced.are_places() and shape.are_within(104_000_000)
-  proved require total_change(bands, extras) <= 100_000_000
-  claim shape.are_within(404_000_000)
+  proved require traced.are_places()
+    and shape.are_within(104_000_000)
+    and shape.xs.size == traced.xs.size
+  proved require formulas.total_change(bands, extras) <= 100_000_000
+  claim shape.are_within(404_000_000) and shape.xs == old shape.xs
+
+  // Every point takes its share of each band, as it does in the plain version.
+  claim are_lengthened(traced, bands, extras, old shape, shape)
   claim if are_zero(extras) { shape == old shape }
 
   for done, band in bands {
-    invariant total_change(bands[..done], extras) >= 0
-    invariant shape.are_within(104_000_000 + 3 * total_change(bands[..done], extras))
+    invariant formulas.total_change(bands[..done], extras) >= 0
+    invariant shape.are_within(104_000_000 + 3 * formulas.total_change(bands[..done], extras))
     invariant if are_zero(extras) { shape == old shape }
+    invariant shape.xs == old shape.xs
+      and are_lengthened(traced, bands[..done], extras, old shape, shape)
 
-    prove total_change(bands[..done], extras) <= total_change(bands, extras)
+    prove formulas.total_change(bands[..done], extras) <= formulas.total_change(bands, extras)
     extra = extras[band.length]
     ramp = Ramp(i32(band.fixed.units), i32(band.moving.units))
     move = if band.moving > band.fixed { extra } else { -extra }
+    spec before = shape
     lanes.stretch(ramp, i32(move.units), traced.ys, edit shape.ys)
+    prove move.units == formulas.band_move(band, extras)
+    prove formulas.total_change(bands[..done + 1], extras)
+      == formulas.total_change(bands[..done], extras) + move.units.abs()
+    prove formulas.total_change(bands[..done + 1], extras) <= formulas.total_change(bands, extras)
+    prove every at in 0..traced.ys.size {
+      is_lengthened(bands[..done + 1], extras, traced.ys[at], (old shape.ys)[at], shape.ys[at])
+    } by {
+      adds_band(
+        bands[..done + 1],
+        extras,
+        ramp,
+        traced.ys[at],
+        (old shape.ys)[at],
+        before.ys[at],
+        shape.ys[at],
+      )
+      prove bands[..done + 1][..done] == bands[..done]
+    }
   }
 }

@@ -2,8 +2,9 @@
 // micrometres. It's never run, and it has to stay apart from the code that it's a check on.
 import ./client { Client }
 import ./grade { Grade, Landmark, Level, Move }
+import ./lengths { Band }
 import ./outlines { Points }
-import ./units { Shift }
+import ./units { Mm, Shift }
 
 // How far a point may be from where the plain blend puts it, on each axis.
 pub const tolerance = 10.0
@@ -25,6 +26,34 @@ pub spec fn blended_move(traced: Points, grade: Grade, client: Client, at: Int) 
   (second, third) = (level_share(levels, 0, traced.ys[at]), level_share(levels, 1, traced.ys[at]))
   share = gone(traced, from.at, to.at, at)
   (mix(behind.0, ahead.0, second, third, share), mix(behind.1, ahead.1, second, third, share))
+}
+
+// How far the bands move a point that was traced at the height `y`.
+pub spec fn lengthening(bands: [Band], extras: [Mm], y: i32) -> F64 {
+  band = bands.last() else return 0.0
+  lengthening(bands[..bands.size - 1], extras, y)
+    + F64(band_move(band, extras)) * share(y, band.fixed.units, band.moving.units)
+}
+
+// How far a band's moving side goes. Length that's added takes it away from the fixed side.
+pub spec fn band_move(band: Band, extras: [Mm]) -> Int {
+  extra = (extras.get(band.length) else 0).units.clamp(-100_000_000, 100_000_000)
+  if band.moving > band.fixed { extra } else { -extra }
+}
+
+// How much the bands change in all.
+pub spec fn total_change(bands: [Band], extras: [Mm]) -> Int {
+  bands.sum(band => change_of(band, extras))
+}
+
+spec fn change_of(band: Band, extras: [Mm]) -> Int {
+  units = (extras.get(band.length) else 0).units
+  max(units, -units)
+}
+
+// How far some bands may take a point from where the plain version does, given their total change.
+pub spec fn lengthening_error(count: Size, total: Int) -> F64 {
+  3.0 * F64(count) + 1.1e-6 * F64(total.clamp(0, 100_000_000))
 }
 
 // A landmark's move on one axis, in the client's size for each of a piece's levels.

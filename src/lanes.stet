@@ -351,7 +351,7 @@ pub spec fn is_stretched(ramp: Ramp, move: Place, y: i32, before: i32, after: i3
 
 spec fn is_share_of(move: Place, share: F64, whole: Int) -> Bool {
   whole.abs() <= 3 * move.abs()
-    and (F64(whole) - F64(move) * share).abs() <= 2.0 + 1e-6 * F64(move).abs()
+    and (F64(whole) - F64(move) * share).abs() <= 2.0 + 1e-6 * F64(max(Int(move), -Int(move)))
 }
 
 proof fn stretching_is_near(move: Place, share: F32, plain: F64) {
