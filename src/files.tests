@@ -13,6 +13,14 @@ test "an input is read in parts, and a change to it meanwhile is noticed" {
   expect input.check_unchanged() fails io.Error { reason: :changed, .. }
 }
 
+test "so is a change that keeps the file's size" {
+  io.save("traced", "0123456789")
+  input = Input.open("traced")
+  _ = tasks.sleep(1s)
+  io.open_to_write("traced").write_at(0, "9")
+  expect input.check_unchanged() fails io.Error { reason: :changed, .. }
+}
+
 // Saves three parts, and waits after each so that the disk is synced in between.
 fn save_slowly(part: [u8]) {
   save("new", 2 * block_bytes, (take output) => {

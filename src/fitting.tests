@@ -136,6 +136,18 @@ test "a band that's too short is reported before marks that would cross in an ea
   }) fails Misfit { piece: "panel", message: "100 mm can't come out of a 100 mm band" }
 }
 
+test "of two pieces whose marks would cross, the first is reported" {
+  (points, moves) = (
+    "0 0 landmark a\n10 0 landmark b\n0 10\n",
+    "level bust 0\nmove a 0,0 0,0 0,0 20,0\nmove b 0,0 0,0 0,0 0,0\n",
+  )
+  expect gowns.fit(Sample {
+    outlines: "piece p\n{points}piece q\n{points}",
+    rules: "{samples.size_chart}piece q\n{moves}piece p\n{moves}",
+    client: "bust 930\nwaist 700\nhips 940",
+  }) fails Misfit { piece: "p", message: "a and b would meet or pass each other" }
+}
+
 test "the legs of a dart may not cross" {
   dart = "0 0\n40 0 notch left\n45 100 landmark tip\n50 0 notch right\n100 0\n50 300"
   expect fit_outline(dart, [("left", "6,0"), ("tip", "0,0"), ("right", "-6,0")]) fails Misfit {

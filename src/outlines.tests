@@ -65,6 +65,7 @@ test complaint {
   "piece"                               => "1: expected `piece NAME`"
   "piece a\n0 0\n1 1"                   => "0: a has fewer than 3 points"
   "piece a\npiece a"                    => "2: there's already a piece named a"
+  "piece a\npiece# b"                   => "2: expected `piece NAME`"
   "piece a\n0"                          => "2: expected `X Y [landmark NAME | notch NAME]`"
   "piece a\n0 0 0"                      => "2: expected `X Y [landmark NAME | notch NAME]`"
   "piece a\n0 0 dart d"                 => "2: expected `X Y [landmark NAME | notch NAME]`"

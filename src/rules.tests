@@ -82,6 +82,7 @@ test complaint {
   "0,0 1,1", "1,1"               => "8: expected `move MARK`, and then an X,Y for each size"
   "0,0 1,1", "0,1 1,1"           => "8: the base size's move has to be 0,0"
   "1,1", "1"                     => "8: `1` isn't an X,Y"
+  "1,1", "-1000,1000"            => "accepted"
   "1,1", "1,1000.001"            => "8: 1000.001 mm is a move of more than 1 m"
 }
 
@@ -104,6 +105,11 @@ test length_complaint {
   "length back 400 front hem side", "lengthen back -50 50" => badly_placed
   "length back 400", ""                    => "1: expected `length NAME MILLIMETRES PIECE MARK MARK`"
   "length bust 400 front hem underarm", "" => "1: there's already a measurement named bust"
+}
+
+test "a length can't be made up in another's band" {
+  both = "{back}\nlength arm 600 front hem underarm"
+  expect length_complaint(both, "lengthen arm 0 100") == badly_placed
 }
 
 test "bands for two lengths stay apart" {

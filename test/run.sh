@@ -20,6 +20,12 @@ diff "$here/expected/bride.table" table
 
 blend missing 2
 
+# A table that can't be printed is a failure, or a flagged seam could go unseen.
+code=0
+"$PROGRAM" "$example/gown.outlines" "$example/gown.rules" "$example/bride.measurements" -o new \
+  > /dev/full || code=$?
+[ "$code" = 4 ]
+
 # The outlines may come from a pipe, and go to a link or a device.
 to() {
   cat "$example/gown.outlines" |
