@@ -3,6 +3,8 @@ import masks
 import ./formulas { Strides }
 import ./outlines { Points }
 
+part proofs/tape
+
 // A dense tracing zigzags by its last digit, and adding up every step would count that as length.
 // So an edge is measured in strides of at least this much.
 const least_stride: F32 = 1000.0
@@ -15,16 +17,6 @@ type Tape { length: F64 = 0.0, x: i32, y: i32, next: Size }
 
 // No two points this near to the origin are too far apart to subtract.
 const furthest = 1_000_000_000
-
-spec fn Tape.is_in_reach(self) -> Bool { @x.abs() <= furthest and @y.abs() <= furthest }
-
-spec fn Tape.strides(self) -> Strides { Strides { length: @length, x: @x, y: @y } }
-
-// Whether it's what trying each point in turn makes of an earlier tape, as far as it has got.
-spec fn Tape.follows(self, earlier: Tape, points: Points, past: Int) -> Bool {
-  earlier.next <= @next <= max(earlier.next, past)
-    and identical(@strides(), earlier.strides().along(points, earlier.next, @next))
-}
 
 // Returns the length from one point onward to another, past the outline's end if need be: as it was
 // traced, and in its new shape.
@@ -110,28 +102,6 @@ inline fn Tape.advance(edit self, xs: [i32], ys: [i32]) {
   }
 }
 
-// Whether it has passed over points that were too near, and then tried one more.
-spec fn Tape.is_advance_of(self, earlier: Tape, xs: [i32], ys: [i32]) -> Bool {
-  if earlier.next >= xs.size { return identical(self, earlier) }
-  earlier.next < @next <= min(xs.size, ys.size)
-    and every at in earlier.next..@next - 1 {
-      not formulas.is_a_stride(xs[at] - earlier.x, ys[at] - earlier.y)
-    }
-    and identical(@strides(), earlier.strides().toward(xs[@next - 1], ys[@next - 1]))
-}
-
-proof fn advancing_follows(first: Tape, earlier: Tape, tape: Tape, points: Points, past: Size) {
-  require past <= points.xs.size, past <= points.ys.size, earlier.follows(first, points, past)
-  require tape.is_advance_of(earlier, points.xs[..past], points.ys[..past])
-  claim tape.follows(first, points, past)
-
-  if earlier.next < past {
-    prove every at in earlier.next..tape.next {
-      identical(first.strides().along(points, first.next, at), earlier.strides())
-    }
-  }
-}
-
 // Single precision decides this exactly. The sum of squares is a whole number, and near the limit
 // no rounding can reach a half.
 inline fn Tape.is_far_from(self, x: i32, y: i32) -> Bool {
@@ -140,33 +110,6 @@ inline fn Tape.is_far_from(self, x: i32, y: i32) -> Bool {
   proof is_decided_exactly(x - @x, y - @y)
   (dx, dy) = (F32(x - @x), F32(y - @y))
   dx * dx + dy * dy >= least_stride * least_stride - 0.5
-}
-
-proof fn is_decided_exactly(dx: Int, dy: Int) {
-  require dx.abs() <= 1 << 32, dy.abs() <= 1 << 32
-
-  spec rough = F32(dx) * F32(dx) + F32(dy) * F32(dy)
-  claim (rough >= least_stride * least_stride - 0.5) == formulas.is_a_stride(dx, dy)
-
-  unfold formulas.is_a_stride(dx, dy)
-  if dx.abs() <= 1000 and dy.abs() <= 1000 {
-    squares_are_near(dx, dy, dx * dx + dy * dy)
-    halves_decide(rough, dx * dx + dy * dy)
-  } else {
-    prove rough >= 1e6 by { cases dx > 1000, dx < -1000, dy > 1000 }
-    prove dx * dx + dy * dy >= 1_000_000 by { cases dx > 1000, dx < -1000, dy > 1000 }
-  }
-}
-
-proof fn squares_are_near(dx: Int, dy: Int, sum: Int) {
-  require -1000 <= dx <= 1000, -1000 <= dy <= 1000, sum == dx * dx + dy * dy
-  claim 0 <= sum <= 2_000_000
-  claim (F64(F32(dx) * F32(dx) + F32(dy) * F32(dy)) - F64(sum)).abs() <= 0.49
-}
-
-proof fn halves_decide(rough: F32, sum: Int) {
-  require 0 <= sum <= 2_000_000, (F64(rough) - F64(sum)).abs() <= 0.49
-  claim (rough >= 999_999.5) == (sum >= 1_000_000)
 }
 
 inline fn Tape.stride_to(edit self, x: i32, y: i32) {
