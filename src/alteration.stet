@@ -49,8 +49,6 @@ fn find_extras(input: Input, rules: Rules, client: Client) -> List<Mm>? {
   wanted = rules.length_lines.map(statement => LengthRule.read(statement))
   var waiting = Map<Text, List<(Size, Measurement)>>()
   for index, rule in wanted {
-    invariant every _, given in waiting { are_given(given, client) }
-
     if client.lengths[index] is some(measured) {
       waiting.get_or_insert(rule.piece, []).push((index, measured))
     }
@@ -71,11 +69,9 @@ fn find_extras(input: Input, rules: Rules, client: Client) -> List<Mm>? {
       piece = try bench.tracing.read(section.pages).whole_piece()
       grade = rules.grade_of(piece)
       blending.blend(bench.tracing.points, grade, client, edit bench.shape, edit bench.along)
-      prove if client.is_base(rules) { bench.shape == bench.tracing.points }
       for (index, measured) in given {
         invariant if client.is_base(rules) { fitting.are_zero(extras) }
 
-        prove if client.is_base(rules) { units.read_mm(wanted[index].base) == measured }
         extras[index] = wanted[index].on(piece).extra(measured, bench.tracing.points, bench.shape)
       }
     }

@@ -78,8 +78,6 @@ pub fn blend(
     lanes.blend(span, ramps, along[..past - from.at], from.at, traced, edit shape)
     prove every at in from.at..past {
       is_blended(traced, grade, client, at, shape.xs[at], shape.ys[at])
-    } by {
-      prove blends_plainly(span, ramps, traced, grade, client, at, along[at - from.at])
     }
 
     // The last span carries on past the outline's end, to the first landmark.
@@ -93,11 +91,6 @@ pub fn blend(
       }
 
       lanes.blend(lap, ramps, along[..lead], 0, traced, edit shape)
-      prove every at in 0..lead {
-        is_blended(traced, grade, client, at, shape.xs[at], shape.ys[at])
-      } by {
-        prove blends_plainly(lap, ramps, traced, grade, client, at, along[at])
-      }
     }
 
     start = end

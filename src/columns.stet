@@ -48,14 +48,8 @@ pub simd fn count_alike(text: [u8], line_size: LineSize) -> Size {
   (above, below) = (text[..text.size - line_size], text[line_size..])
   var at: Size = 0
   while at + 64 <= below.size {
-    invariant every i in 0..at { is_like(above[i], below[i]) }
-
     below.prefetch(at + 2048)
     differences = masks.bitmask_x64(k => not are_alike(above[at + k], below[at + k]))
-    prove every i in at..at + differences.trailing_zeros() { is_like(above[i], below[i]) } by {
-      prove (differences >> (i - at)) & 1 == 0
-    }
-
     if differences != 0 { return at + differences.trailing_zeros() }
     at += 64
   }
@@ -93,16 +87,9 @@ pub simd fn Column.read(self, text: [u8], line_size: LineSize, edit numbers: [i3
     sizes = digits.rounded_sizes(wholes, places)
     prove every k in 0..lane_count {
       @gives(text, (first + k) * line_size, if @sign < 0 { -sizes[k] } else { sizes[k] })
-    } by {
-      prove offsets[k] == k * line_size
-      prove (first + k) * line_size == first * line_size + k * line_size
-      prove wholes[k] == text.load_le32((first + k) * line_size + @point) & @whole_mask
-      prove places[k] == text.load_le32((first + k) * line_size + @point + 5) & @places_mask
     }
 
     for k in 0..lane_count {
-      invariant every i in 0..max(next, first + k) { @gives(text, i * line_size, numbers[i]) }
-
       numbers[first + k] = if @sign < 0 { -sizes[k] } else { sizes[k] }
     }
   }

@@ -29,9 +29,6 @@ fn scan_last(text: [u8], start: Size) -> (i32, Size)? {
   var padded = [u8(0); 16]
   padded[..text.size - start].copy_from(text[start..])
   (number, size) = try scan_words(padded, 0)
-  proof spelling.word_spells(padded, 0, size, number)
-  prove padded[size - 1] != 0
-  prove padded[0..size] == text[start..start + size]
   (number, start + size)
 }
 
@@ -77,13 +74,6 @@ inline fn scan_words(text: [u8], start: Size) -> (i32, Size)? {
     prove micrometres == spelling.size_of(text, first, point, at)
   }
 
-  proof spelling.spelled_word(
-    text,
-    start,
-    point,
-    at,
-    if is_negative { -micrometres } else { micrometres },
-  )
   (i32(if is_negative { -micrometres } else { micrometres }), at)
 }
 

@@ -96,8 +96,6 @@ pub fn Output.add(edit self, bytes: [u8]) {
   draft = @draft else return @hold(bytes)
   var at: Size = 0
   while at < bytes.size {
-    invariant @added == old @added + bytes[..at]
-
     part = bytes[at..].first_items(block_bytes - @held.size)
     @hold(part)
     at += part.size

@@ -94,7 +94,6 @@ pub fn check_bands(piece: Piece, bands: [Band], extras: [Mm]) {
   var total = Mm(0)
   for done, band in bands {
     invariant total.units == formulas.total_change(bands[..done], extras)
-    invariant if are_zero(extras) { total == 0 }
 
     total += extras[band.length].abs()
   }
@@ -124,19 +123,15 @@ fn lengthen(traced: Points, bands: [Band], extras: [Mm], edit shape: Points) {
   claim if are_zero(extras) { shape == old shape }
 
   for done, band in bands {
-    invariant formulas.total_change(bands[..done], extras) >= 0
     invariant shape.are_within(104_000_000 + 3 * formulas.total_change(bands[..done], extras))
-    invariant if are_zero(extras) { shape == old shape }
     invariant shape.xs == old shape.xs
       and are_lengthened(traced, bands[..done], extras, old shape, shape)
 
-    prove formulas.total_change(bands[..done], extras) <= formulas.total_change(bands, extras)
     extra = extras[band.length]
     ramp = Ramp(i32(band.fixed.units), i32(band.moving.units))
     move = if band.moving > band.fixed { extra } else { -extra }
     spec before = shape
     lanes.stretch(ramp, i32(move.units), traced.ys, edit shape.ys)
-    prove move.units == formulas.band_move(band, extras)
     prove formulas.total_change(bands[..done + 1], extras)
       == formulas.total_change(bands[..done], extras) + move.units.abs()
     prove formulas.total_change(bands[..done + 1], extras) <= formulas.total_change(bands, extras)
@@ -152,7 +147,6 @@ fn lengthen(traced: Points, bands: [Band], extras: [Mm], edit shape: Points) {
         before.ys[at],
         shape.ys[at],
       )
-      prove bands[..done + 1][..done] == bands[..done]
     }
   }
 }

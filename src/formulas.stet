@@ -37,7 +37,8 @@ pub spec fn lengthening(bands: [Band], extras: [Mm], y: i32) -> F64 {
     + F64(band_move(band, extras)) * share(y, band.fixed.units, band.moving.units)
 }
 
-// How far a band's moving side goes. Length that's added takes it away from the fixed side.
+// How far a band's moving side goes. Length that's added takes it away from the fixed side. A piece
+// with more than 100 m is refused, so the clamp only gives this a value for every input.
 pub spec fn band_move(band: Band, extras: [Mm]) -> Int {
   extra = (extras.get(band.length) else 0).units.clamp(-100_000_000, 100_000_000)
   if band.moving > band.fixed { extra } else { -extra }

@@ -1,5 +1,6 @@
 // The loops that visit every point, written so that each runs on whole vectors. All distances here
-// are in micrometres. model.tests and plain.tests have the versions that they're compared with.
+// are in micrometres. formulas.stet has the plain versions that their claims name, and model.tests
+// and plain.tests have those that they're tested against.
 import cpu/simd512
 import ./formulas { Moves }
 import ./outlines { Place, Points }
@@ -21,22 +22,9 @@ pub simd fn distances(points: Points, first: Size, start: F64, edit along: [F64]
 
   // The sum takes one step at a time. Meanwhile, the lanes can find the next block's steps.
   while at + block_steps <= along.size and at + block_steps < xs.size {
-    invariant are_distances(points, first, along, at, total)
-
-    for i in at..at + block_steps {
-      invariant are_distances(points, first, along, at, total)
-      invariant every k in at..i {
-        identical(along[k], formulas.distance(xs[k], ys[k], xs[k + 1], ys[k + 1]))
-      }
-
-      along[i] = step_length(xs, ys, i, i + 1)
-    }
-
+    for i in at..at + block_steps { along[i] = step_length(xs, ys, i, i + 1) }
     for i in at..at + block_steps {
       invariant are_distances(points, first, along, i, total)
-      invariant every k in i..at + block_steps {
-        identical(along[k], formulas.distance(xs[k], ys[k], xs[k + 1], ys[k + 1]))
-      }
 
       (along[i], total) = (total, total + along[i])
     }
@@ -196,11 +184,6 @@ pub simd fn blend(
   // If two landmarks were traced on one spot, the points between them go with the first.
   scale = if span.length >= 0.5 { 1.0 / span.length } else { 0.0 }
   for i in 0..along.size {
-    invariant every k in 0..i {
-      is_mixed(span.x, ramps, old_ys[k], span.gone(along[k]), old_xs[k], xs[k])
-        and is_mixed(span.y, ramps, old_ys[k], span.gone(along[k]), old_ys[k], ys[k])
-    }
-
     (second, third) = (ramps[0].smooth_share(old_ys[i]), ramps[1].smooth_share(old_ys[i]))
     gone = (along[i] - span.start) * scale
     prove identical(gone, span.gone(along[i]))
@@ -225,9 +208,6 @@ pub simd fn stretch(ramp: Ramp, move: Place, traced_ys: [i32], edit ys: [i32]) {
   simd512.enable()
   whole = F32(move)
   for i in 0..ys.size {
-    invariant every k in 0..i { is_stretched(ramp, move, traced_ys[k], (old ys)[k], ys[k]) }
-    invariant every k in i..ys.size { ys[k] == (old ys)[k] }
-
     share = ramp.share(traced_ys[i])
     proof stretching_is_near(move, share, ramp.plain_share(traced_ys[i]))
     ys[i] = shifted(ys[i], whole * share)
@@ -296,10 +276,6 @@ pub simd fn count_moved(traced: Points, shape: Points, first: Size, past: Size) 
     invariant 0 <= moved <= i
     invariant if moved == 0 {
       every at in first..first + i { not traced.has_moved(shape, at) }
-    }
-
-    invariant if moved == i {
-      every at in first..first + i { traced.has_moved(shape, at) }
     }
 
     moved += Int((xs[i] != old_xs[i]) | (ys[i] != old_ys[i]))

@@ -160,9 +160,7 @@ pub fn Tracing.read(edit self, pages: [List<u8>]) -> Reading {
   @points.resize(0)
   @pages.clear()
   for done, page in pages {
-    invariant @is_of(pages[..done]) and reading.mistake is none
     invariant done > 0 or reading.piece is none
-    invariant every runs in @pages { has_points(runs, @points) }
 
     var runs = Runs(@points.count(), page)
     @read_page(page, edit runs, edit reading) catch e { return Reading { ..reading, mistake: e } }
@@ -227,23 +225,16 @@ fn Tracing.add_plain_points(edit self, text: [u8], edit start: Size, edit runs: 
     Progress { start, runs, points: @points },
   )
 
-  spec origin = Progress { start, runs, points: @points }
   before = @points.count()
 
   // Trying many lines at once costs as much as dozens of single ones, so it's seldom tried where it
   // has failed.
   var singles = 8
   loop {
-    invariant has_read(text, origin, Progress { start, runs, points: @points })
-
-    spec earlier = Progress { start, runs, points: @points }
     last = @add_single_points(text, edit start, edit runs, singles)
-    spec middle = Progress { start, runs, points: @points }
-    proof reads_on(text, origin, earlier, middle)
     above = last else return @points.count() - before
     added =
       @add_columns(text, above, edit start, edit runs) else @add_window(text, edit start, edit runs)
-    proof reads_on(text, origin, middle, Progress { start, runs, points: @points })
     singles = if added < digits.lane_count { 512 } else { 1 }
   }
 }
@@ -271,7 +262,6 @@ fn Tracing.add_single_points(
   var last: Line? = none
   for _ in 0..count {
     invariant has_read(text, origin, Progress { start, runs, points: @points })
-    invariant if last is some(line) { line.is_last(text, start, runs) }
 
     x_start = after_spaces(text, start)
     (x, x_end) = try digits.scan(text, x_start)
@@ -291,14 +281,10 @@ fn Tracing.add_single_points(
       y,
     }
 
-    spec earlier = Progress { start, runs, points: @points }
-    proof spelling.plain_line_is_spot(text, spot)
     @points.push(x, y)
     runs.add_point(text, x_start, y_end, proof_only(spot))
     last = Line { start, x_start, x_end, y_start, y_end }
     start = line_end + 1
-    proof reads_lines(text, earlier, Progress { start, runs, points: @points }, [spot])
-    proof reads_on(text, origin, earlier, Progress { start, runs, points: @points })
   }
 
   last
@@ -327,38 +313,21 @@ fn Tracing.add_columns(
   newline = try newline_in(text[above.y_end..start])
   line = text[above.start..start]
   size = try LineSize.of(line.size)
-  prove model.is_bare_line(text, newline)
-  prove line[0..above.x_end - above.start] == text[model.start..model.x_end]
-  prove line[above.y_start - above.start..above.y_end - above.start]
-    == text[model.y_start..model.end]
-  prove spelling.is_number(line[0..above.x_end - above.start], model.x)
-  prove spelling.is_number(line[above.y_start - above.start..above.y_end - above.start], model.y)
   x = try Column.find(line, 0, above.x_end - above.start)
   y = try Column.find(line, above.y_start - above.start, above.y_end - above.start)
   before = @points.count()
   loop {
     invariant has_read(text, origin, Progress { start, runs, points: @points })
+
+    // The line before `start` differs from the one above them all only in its digits.
     invariant columns.is_repeated(text, model.line, model.next, start - model.next)
-    invariant @points.xs.size > before
-      or (start == old start and runs == old runs and @points == old @points)
 
     past = min(start + longest_run * size, text.size - columns.margin)
     if past < start { break }
-    alike = columns.count_alike(text[start - size..past], size)
-    count = alike / size
+    count = columns.count_alike(text[start - size..past], size) / size
     if count < digits.lane_count { break }
     (first, end) = (@points.count(), start + count * size)
     spec earlier = Progress { start, runs, points: @points }
-    prove count * size <= alike
-    prove columns.is_repeated(text, start - size, end - size, size) by {
-      prove every at in start - size..end - size {
-        columns.is_like(
-          text[start - size..past][at - (start - size)],
-          text[start - size..past][at - (start - size) + size],
-        )
-      }
-    }
-
     lines = text[start - columns.margin..end + columns.margin]
     @points.resize(first + count)
     x.read(lines, size, edit @points.xs[first..])
@@ -378,7 +347,6 @@ fn Tracing.add_columns(
     runs.add_lines(start, end, count, newline, proof_only(spots))
     start = end
     proof reads_lines(text, earlier, Progress { start, runs, points: @points }, spots)
-    proof reads_on(text, origin, earlier, Progress { start, runs, points: @points })
   }
 
   if @points.count() > before { @points.count() - before } else { none }
@@ -397,10 +365,6 @@ fn Tracing.add_window(edit self, text: [u8], edit start: Size, edit runs: Runs) 
   Lines { count, size, newline, spots } = @view.read(text[start..])
   if count == 0 { return 0 }
   spec moved = spots.map(spot => spot.moved(start, spot.x, spot.y))
-  prove every i, spot in moved { spot.is_bare_line(text, newline) } by {
-    spelling.line_moves(text[start..], spots[i], newline, text, start)
-  }
-
   @points.xs.extend(@view.xs[..count])
   @points.ys.extend(@view.ys[..count])
   runs.add_lines(start, start + size, count, newline, proof_only(moved))
@@ -491,20 +455,10 @@ pub fn Tracing.rewrite(self, edit pages: [List<u8>], shape: Points, edit spare: 
   claim if shape == @points { pages == old pages }
 
   for index, runs in @pages {
-    invariant every i in 0..index {
-      pages[i]
-        == spelling.rewritten(@pages[i].text, @pages[i].spots, @pages[i].first, @points, shape)
-    }
-
-    invariant every i in 0..pages.size {
-      if i >= index or shape == @points { pages[i] == (old pages)[i] }
-    }
-
     proof spelling.unmoved_page_is_kept(runs.text, runs.spots, runs.first, @points)
     runs.rewrite(edit pages[index], @points, shape, edit spare)
   }
 
   proof pages_keep_lines(self, old pages, pages, shape, pages.size, true)
   proof pages_keep_lines(self, old pages, pages, shape, pages.size, false)
-  prove (old pages)[..pages.size] == old pages and pages[..pages.size] == pages
 }

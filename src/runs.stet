@@ -49,7 +49,6 @@ pub inline fn Runs.add_point(edit self, text: [u8], start: Size, end: Size, spot
   claim @spots == old @spots + [spot] and @text == text
 
   first = @count()
-  proof spots_go_on(text, @spots, [spot])
   @spots = proof_only(@spots + [spot])
   if edit @all.last() is some(run) and run.count < longest_run {
     if newline_in(text[run.end..start]) is some(newline)
@@ -77,7 +76,6 @@ pub inline fn Runs.add_lines(
 
   first = @count()
   proof bare_lines_are_spots(@text, start, past, spots, newline)
-  proof spots_go_on(@text, @spots, spots)
   @all.push(Run { start, end: past - newline.text.size, first, count, newline })
   @spots = proof_only(@spots + spots)
 }
@@ -154,11 +152,8 @@ fn Runs.rewrite_run(
       out.add(text[copied..start])
       out.add_point(shape.xs[at], shape.ys[at])
       copied = if at + 1 == past { run.end } else { next - run.newline.text.size }
-      prove copied == @spots[at - @first].end
       prove out.text()
         == spelling.rewritten_to(text, @spots, at - @first + 1, @first, traced, shape)
-    } else {
-      proof passes_unmoved(self, at - @first, at - @first + 1, traced, shape, out.text(), copied)
     }
 
     start = next

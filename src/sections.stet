@@ -70,7 +70,6 @@ pub fn Cutter.next(edit self, input: Input, new_page: fn() -> Page) -> List<Sect
   }
 
   loop {
-    invariant @given == old @given
     invariant every contents: List<u8> {
       if input.holds(contents) and (old self).follows(contents) { @follows(contents) }
     }
@@ -100,7 +99,6 @@ fn Section.add(edit self, take next: Page, new_page: fn() -> Page) -> List<Secti
   titles = title_starts(page)
   later_parts = parts_from(titles, page, new_page)
   page.truncate(titles.first() else page.size)
-  prove page + joined(later_parts) == text
   if not page.is_empty() { @pages.push(page) }
   spec parts = later_parts
   spec first = joined(@pages)
@@ -128,12 +126,7 @@ fn parts_from(titles: [Size], page: [u8], new_page: fn() -> Page) -> List<Page> 
   claim joined(result) == page[titles.first() else page.size..]
 
   var parts = List<Page>()
-  for index in 1..titles.size {
-    invariant titles.size == 0
-      or (titles[0] <= titles[index - 1] and joined(parts) == page[titles[0]..titles[index - 1]])
-
-    parts.push(copy page[titles[index - 1]..titles[index]])
-  }
+  for index in 1..titles.size { parts.push(copy page[titles[index - 1]..titles[index]]) }
 
   if titles.last() is some(start) {
     var last = new_page()

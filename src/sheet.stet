@@ -70,8 +70,6 @@ inline fn write_number(edit out: [u8], start: Size, micrometres: i32) -> Size {
   out[start] = '-'
   for at in reverse first..point {
     invariant out[..start] == (old out)[..start] and (micrometres >= 0 or out[start] == '-')
-    invariant point <= out.size or at == point
-    invariant at == first or decimal(whole).size == at - first
     invariant decimal(size / 1000)
       == (if at > first { decimal(whole) } else { [] })
         + if at < point { out[at..point] } else { [] }
@@ -81,8 +79,6 @@ inline fn write_number(edit out: [u8], start: Size, micrometres: i32) -> Size {
   }
 
   out.store_le32(point, fractions.words[size % 1000])
-  prove out[point] == '.' and out[point + 1..point + 4] == zero_padded(size % 1000, 3)
-  prove out[first..point] == decimal(size / 1000)
   point + 4
 }
 
@@ -186,14 +182,6 @@ fn Layout.make(x: Form, y: Form, newline: Newline) -> Layout {
   line_size = x.text_size() + 1 + y.text_size() + newline.text.size
   var template = [u8(0); shuffle_bytes], picks: [DigitIndex; shuffle_bytes] = [0; shuffle_bytes]
   for at in 0..line_size {
-    invariant every k in 0..at {
-      (byte, index) = line_slot(x, y, newline, k)
-      template[k] == byte
-        and picks[k] == index
-        and template[line_size + k] == byte
-        and picks[line_size + k] == index + 16
-    }
-
     (byte, index) = line_slot(x, y, newline, at)
     (template[at], picks[at]) = (byte, u8(index))
     (template[line_size + at], picks[line_size + at]) = (byte, u8(index + 16))
@@ -257,17 +245,10 @@ simd fn Layout.write(self, xs: [i32], ys: [i32], edit out: [u8]) -> Size {
       for k in 0..shuffle_bytes { lines[k] = template[k] | source[picks[k]] }
       at = (first + 2 * pair) * @line_size
       proof shuffle_makes_lines(self, spelled, row_xs, row_ys, pair, lines)
-      spec before = out
       for k in 0..shuffle_bytes { out[at + k] = lines[k] }
-      prove out[..at] == before[..at] and out[at..at + shuffle_bytes] == lines[..]
-      prove @lines(xs, ys, first + 2 * pair + 1) == before[..at] + lines[..@line_size]
-      prove @lines(xs, ys, first + 2 * pair + 2) == before[..at] + lines[..2 * @line_size]
     }
 
     others = masks.bitmask_x16(k => not (@x.has(row_xs[k]) & @y.has(row_ys[k])))
-    prove every i in first..first + others.trailing_zeros() { @x.has(xs[i]) and @y.has(ys[i]) } by {
-      prove (u64(others) >> (i - first)) & 1 == 0
-    }
 
     proof lines_are_written(self, xs, ys, first + others.trailing_zeros(), first + lane_count, out)
     if others != 0 { return first + others.trailing_zeros() }
@@ -314,13 +295,6 @@ inline fn spell(xs: [i32], ys: [i32]) -> [u8; 16 * lane_count] {
     }
 
     ones.store_le16(2 * k, (twos[k] / 10) | ((twos[k] % 10) << 8))
-  }
-
-  prove every at in 0..16 * lane_count {
-    ones[at] == point_figure(xs[at / 16], ys[at / 16], at % 16)
-  } by {
-    unfold point_figure(xs[at / 16], ys[at / 16], at % 16)
-    cases at % 16
   }
 
   ones

@@ -51,14 +51,17 @@ simd fn lay_both(edit first: Tape, traced: Points, edit second: Tape, shape: Poi
   (xs, ys) = (shape.xs[..past], shape.ys[..past])
   var one = first, other = second
   while one.next < past or other.next < past {
-    invariant one.is_in_reach() and other.is_in_reach()
     invariant one.follows(first, traced, past) and other.follows(second, shape, past)
 
     spec earlier = (one, other)
     one.advance(old_xs, old_ys)
     other.advance(xs, ys)
-    proof advancing_follows(first, earlier.0, one, traced, past)
-    proof advancing_follows(second, earlier.1, other, shape, past)
+
+    // The points that a tape passed over in lanes are those that it would have passed one by one.
+    proof {
+      advancing_follows(first, earlier.0, one, traced, past)
+      advancing_follows(second, earlier.1, other, shape, past)
+    }
   }
 
   (first, second) = (one, other)
@@ -80,17 +83,6 @@ inline fn Tape.advance(edit self, xs: [i32], ys: [i32]) {
     @next = at + 1
   } else {
     far = masks.bitmask_x32(k => @is_far_from(xs[at + k], ys[at + k]))
-    prove every k in 0..reach {
-      ((u64(far) >> k) & 1 == 1) == formulas.is_a_stride(xs[at + k] - @x, ys[at + k] - @y)
-    } by {
-      is_decided_exactly(xs[at + k] - @x, ys[at + k] - @y)
-    }
-
-    prove every i in at..at + far.trailing_zeros() {
-      not formulas.is_a_stride(xs[i] - @x, ys[i] - @y)
-    } by {
-      prove (u64(far) >> (i - at)) & 1 == 0
-    }
 
     if far == 0 {
       @next = at + reach

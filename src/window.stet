@@ -51,7 +51,6 @@ pub simd fn Window.read(edit self, text: [u8]) -> Lines {
   size = min(text.size, window_bytes - 1)
   @text[..size].copy_from(text[..size])
   @text[size..min(size + 64, window_bytes)].fill(0)
-  prove every at in 0..size { @text[at] == text[at] }
   found = @find_lines(size)
   is_windows = @starts[1] >= 2 and @text[@starts[1] - 2] == '\r'
 
@@ -60,6 +59,8 @@ pub simd fn Window.read(edit self, text: [u8]) -> Lines {
   @read_wholes(found)
   read_places(@text, edit @cursors, @signs, @wholes, found, (' ', '\t'), edit @xs)
   spec gaps = @cursors
+
+  // Each lane that isn't lost has now read its line's first number, and the gap after it.
   prove every i in 0..found {
     is_number_read(@text, @starts[i], gaps[i], (' ', '\t'), @xs[i])
   }
@@ -67,9 +68,6 @@ pub simd fn Window.read(edit self, text: [u8]) -> Lines {
   @read_wholes(found)
   ending: u32 = if is_windows { '\r' } else { '\n' }
   read_places(@text, edit @cursors, @signs, @wholes, found, (ending, ending), edit @ys)
-  prove every i in 0..found {
-    is_number_read(@text, gaps[i], @cursors[i], (ending, ending), @ys[i])
-  }
 
   count = @count_finished(found, u32(is_windows))
   newline: Newline = if is_windows { :windows } else { :unix }
@@ -93,7 +91,6 @@ inline fn Window.find_lines(edit self, size: Size) -> LineCount {
   for block in 0..size.ceil_div(64) {
     // So the stores below stay inside `starts`, which has room for a block past the most.
     invariant count < most_lines
-    invariant @starts[0] == 0 and every i in 1..count + 1 { is_line_start(@text, size, @starts[i]) }
 
     var newlines = masks.bitmask_x64(k => @text[block * 64 + k] == '\n')
     added = newlines.count_ones()
@@ -139,10 +136,6 @@ inline fn Window.read_wholes(edit self, count: LineCount) {
   }
 
   for row in 0..count.ceil_div(lane_count) {
-    invariant every i in 0..row * lane_count {
-      is_whole_read(@text, (old @cursors)[i], @cursors[i], @signs[i], @wholes[i])
-    }
-
     invariant every i in row * lane_count..most_lines { @cursors[i] == (old @cursors)[i] }
 
     first = row * lane_count
@@ -194,22 +187,12 @@ inline fn read_places(
   }
 
   for row in 0..count.ceil_div(lane_count) {
-    invariant every number in numbers { number.abs() <= 100_000_000 }
-    invariant every i in 0..row * lane_count {
-      is_finished(text, (old cursors)[i], signs[i], wholes[i], cursors[i], enders, numbers[i])
-    }
-
     invariant every i in row * lane_count..most_lines { cursors[i] == (old cursors)[i] }
 
     first = row * lane_count
     (here, beyond) = (words_at(text, cursors, first, 0), words_at(text, cursors, first, 4))
     var ends = [lost; lane_count], before = [u32(0); lane_count], places = [u32(0); lane_count]
     for k in 0..lane_count {
-      invariant every i in 0..k {
-        before[i] == wholes[first + i]
-          and are_places_read(text, cursors[first + i], ends[i], enders, places[i])
-      }
-
       values = digit_values((here[k] >> 8) | (beyond[k] <<% 24))
       bits = if (here[k] & 0xff) == '.' { digit_bits(values) } else { 0 }
       before[k] = wholes[first + k]

@@ -85,17 +85,7 @@ proof fn span_is_plain(
   formulas.gone_is_a_share(traced, from.at, to.at, at)
   prove (landmarks.find_last_where(landmark => landmark.at <= at) else landmarks.size - 1) == index
   prove identical(
-    formulas.smooth(ramps[0].plain_share(traced.ys[at])),
-    formulas.level_share(grade.levels, 0, traced.ys[at]),
-  )
-  prove identical(
     formulas.smooth(ramps[1].plain_share(traced.ys[at])),
     formulas.level_share(grade.levels, 1, traced.ys[at]),
   )
-  prove if grade.is_still_for(client) {
-    span.x[0].moves.are_zero()
-      and span.y[0].moves.are_zero()
-      and span.x[1].moves.are_zero()
-      and span.y[1].moves.are_zero()
-  }
 }

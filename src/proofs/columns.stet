@@ -50,8 +50,6 @@ proof fn masks_digits(text: [u8], at: Int, mask: u32) {
       and if digits.byte_of(mask, k) == 0x0f and text[at + k].is_digit() {
         digits.byte_of(text.load_le32(at) & mask, k) == Int(text[at + k]) - '0'
       }
-  } by {
-    cases k
   }
 }
 
@@ -72,24 +70,17 @@ proof fn column_reads_number(
   require column.gives(like, at, number)
   claim spelling.is_number(like[at + margin + start..at + margin + end], number)
 
-  unfold column.gives(like, at, number)
-  spelling.word_spells(line, start, end, value)
   offset = at + margin
   first = offset + start + Int(line[start] == '-')
   point = offset + column.point
   (whole, places) =
     (like.load_le32(point - 4) & column.whole_mask, like.load_le32(point + 1) & column.places_mask)
-  prove (like[offset + start] == '-') == (line[start] == '-')
   prove every i in first..offset + end {
     if i == point { like[i] == '.' } else { like[i].is_digit() }
-  } by {
-    prove is_like(line[i - offset], like[i])
   }
 
   masks_digits(like, point - 4, column.whole_mask)
   masks_digits(like, point + 1, column.places_mask)
-  prove digits.has_whole(like, first, point, whole)
-  prove digits.has_places(like, point, offset + end, places)
   digits.lane_is_number(like, offset + start, point, offset + end, whole, places)
 }
 
@@ -106,14 +97,7 @@ proof fn repeats_on(text: [u8], model: Spot, start: Int, size: Int, count: Int) 
   require is_repeated(text, start - size, start + count * size - size, size)
   claim is_repeated(text, model.line, model.next, start + count * size - model.next)
 
-  if count > 0 {
-    repeats_on(text, model, start, size, count - 1)
-    offset = start + (count - 1) * size - model.next
-    prove every at in model.line..model.next { is_like(text[at], text[at + offset + size]) } by {
-      prove is_like(text[at], text[at + offset])
-        and is_like(text[at + offset], text[at + offset + size])
-    }
-  }
+  if count > 0 { repeats_on(text, model, start, size, count - 1) }
 }
 
 spec fn are_columns(text: [u8], model: Spot, newline: Newline, x: Column, y: Column) -> Bool {
@@ -145,27 +129,9 @@ proof fn line_is_read(
   (line, lines) = (text[model.line..model.next], text[first..past])
   (x_end, y_start, end) =
     (model.x_end - model.line, model.y_start - model.line, model.end - model.line)
-  prove every i in 0..line.size { is_like(line[i], lines[at + margin + i]) } by {
-    prove is_like(text[model.line + i], text[model.line + i + offset])
-  }
 
-  prove line[0..x_end] == text[model.start..model.x_end]
-    and line[y_start..end] == text[model.y_start..model.end]
   column_reads_number(x, line, 0, x_end, model.x, lines, at, point.0)
   column_reads_number(y, line, y_start, end, model.y, lines, at, point.1)
-  prove lines[at + margin + 0..at + margin + x_end]
-    == text[model.start + offset..model.x_end + offset]
-  prove lines[at + margin + y_start..at + margin + end]
-    == text[model.y_start + offset..model.end + offset]
-  prove every i in model.x_end + offset..model.y_start + offset { text[i] == text[i - offset] } by {
-    prove is_like(text[i - offset], text[i])
-  }
-
-  prove every i in model.end + offset..model.next + offset { text[i] == text[i - offset] } by {
-    prove is_like(text[i - offset], text[i])
-  }
-
-  prove text[model.end + offset..model.next + offset] == text[model.end..model.next]
 }
 
 pub proof fn lines_are_read(
@@ -202,7 +168,6 @@ pub proof fn lines_are_read(
   prove every i in 0..xs.size {
     model.moved(start + i * size - model.line, xs[i], ys[i]).is_bare_line(text, newline)
   } by {
-    prove (i + 1) * size <= xs.size * size
     repeats_on(text, model, start, size, i + 1)
     line_is_read(text, model, newline, x, y, start - margin, end + margin, i * size, (xs[i], ys[i]))
   }

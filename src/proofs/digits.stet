@@ -35,15 +35,11 @@ proof fn keeps_digits(values: u64) {
       byte_of(values <<% (64 - 8 * count), at)
         == if at + count < 8 { 0 } else { byte_of(values, at + count - 8) }
     }
-  } by {
-    cases count
   }
 
   claim every at in 0..8 {
     byte_of((values & ((u64(1) << (8 * min(count, 4))) - 1)) <<% 32, at)
       == if 4 <= at < 4 + count { byte_of(values, at - 4) } else { 0 }
-  } by {
-    cases count
   }
 }
 
@@ -108,6 +104,4 @@ pub proof fn lane_is_number(text: [u8], start: Int, point: Int, end: Int, whole:
 
   claim are_four_digits(whole) and are_four_digits(places)
   claim spelling.is_number(text[start..end], value)
-
-  spelling.spelled_word(text, start, point, end, value)
 }

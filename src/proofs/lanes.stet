@@ -57,7 +57,6 @@ proof fn mix_is_near(
 
   share = F64(gone)
   wide = (1.0 - share) * F64(from) + share * F64(to)
-  prove (F64(rough) - wide).abs() <= 1.5
   middle = (1.0 - share) * plain_from + share * plain_to
   prove (wide - middle).abs() <= 4.1
   prove (middle - ((1.0 - plain_gone) * plain_from + plain_gone * plain_to)).abs() <= 0.7
@@ -67,9 +66,6 @@ proof fn rounding_is_near(move: F32, plain: F64, whole: Int) {
   require move.abs() <= 3.1e6, (F64(move) - plain).abs() <= 6.5, is_rounding(move, whole)
   claim (F64(whole) - plain).abs() <= formulas.tolerance
   claim -4_000_000 <= whole <= 4_000_000
-
-  prove (F64(whole) - F64(move)).abs() <= 2.6
-  prove F64(whole).abs() <= 3.2e6
 }
 
 proof fn mixing_is_near(
@@ -97,7 +93,6 @@ proof fn mixing_is_near(
       formulas.mix(ends[0].moves, ends[1].moves, plain_second, plain_third, gone),
       fitted - traced,
     )
-    unfold is_mixed(ends, ramps, y, gone, traced, fitted)
   }
 
   blend_is_near(ends[0], second, third, plain_second, plain_third)

@@ -81,11 +81,6 @@ proof fn reads_lines(text: [u8], before: Progress, after: Progress, spots: [Spot
   claim has_read(text, before, after)
 }
 
-proof fn reads_on(text: [u8], first: Progress, second: Progress, third: Progress) {
-  require has_read(text, first, second), has_read(text, second, third)
-  claim has_read(text, first, third)
-}
-
 proof fn pages_keep_lines(
   tracing: Tracing,
   pages: [List<u8>],
@@ -108,8 +103,6 @@ proof fn pages_keep_lines(
   if count > 0 {
     pages_keep_lines(tracing, pages, written, shape, count - 1, is_leading)
     (runs, before) = (tracing.pages[count - 1], sections.joined(pages[..count - 1]))
-    prove count == 1 or before == sections.joined(pages[..count - 2]) + pages[count - 2]
-    prove count == 1 or before.last() == '\n'
     spelling.page_keeps_lines(
       runs.text,
       runs.spots,

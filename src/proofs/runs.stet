@@ -20,21 +20,10 @@ spec fn is_between(text: [u8], end: Int, start: Int, newline: Newline) -> Bool {
   0 <= end <= start <= text.size and text[end..start] == newline.text.bytes
 }
 
-proof fn spots_go_on(text: [u8], spots: [Spot], more: [Spot]) {
-  require spelling.are_spots(text, spots), spelling.are_spots(text, more)
-  require more.size > 0, spelling.end_of(spots, spots.size) <= more[0].line
-  claim spelling.are_spots(text, spots + more)
-}
-
 proof fn bare_lines_are_spots(text: [u8], start: Int, past: Int, spots: [Spot], newline: Newline) {
   require spelling.is_line_start(text, start),
     spelling.are_bare_lines(text, start, past, spots, newline)
   claim spelling.are_spots(text, spots) and spelling.is_line_start(text, past)
-
-  prove every i, spot in spots { spot.is_in(text) } by {
-    prove i == 0 or spots[i - 1].is_plain_line(text)
-    spelling.plain_line_is_spot(text, spot)
-  }
 }
 
 // Whether `out`, and then the text from `copied` on, is the page with `count` points rewritten.
@@ -68,7 +57,6 @@ proof fn passes_unmoved(
 
   if past > first {
     passes_unmoved(runs, first, past - 1, traced, shape, out, copied)
-    prove runs.spots[past - 1].is_in(runs.text)
   }
 }
 
@@ -88,16 +76,7 @@ proof fn writes_moved(runs: Runs, run: Run, count: Int, traced: Points, shape: P
         + runs.text[end..run.start]
         + spelling.lines_text(shape.xs[first..], shape.ys[first..], count, run.newline)
 
-  prove traced.has_moved(shape, first) and traced.has_moved(shape, first + count - 1)
-  prove runs.spots[run.first + count - 1].is_in(runs.text)
   if count > 1 { writes_moved(runs, run, count - 1, traced, shape) }
-}
-
-proof fn ends_rise(text: [u8], spots: [Spot], first: Int, last: Int) {
-  require spelling.are_spots(text, spots), 0 <= first <= last < spots.size
-  claim spots[first].end <= spots[last].end
-
-  if last > first { ends_rise(text, spots, first, last - 1) }
 }
 
 proof fn finds_next_line(runs: Runs, run: Run, at: Int) {
@@ -111,12 +90,4 @@ proof fn finds_next_line(runs: Runs, run: Run, at: Int) {
       spot.start + runs.text[spot.start..run.end].find_or_end('\n') + 1 == next
         and next == spot.end + run.newline.text.size
     }
-
-  ends_rise(runs.text, runs.spots, at, run.first + run.count - 1)
-  if at + 1 < run.first + run.count {
-    ends_rise(runs.text, runs.spots, at + 1, run.first + run.count - 1)
-    prove is_between(runs.text, spot.end, runs.spots[at + 1].start, run.newline)
-    prove runs.text[runs.spots[at + 1].start - 1] == '\n'
-    prove every i in spot.start..runs.spots[at + 1].start - 1 { runs.text[i] != '\n' }
-  }
 }

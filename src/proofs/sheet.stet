@@ -5,26 +5,18 @@ part of sheet
 
 proof fn places_are_padded(n: Int) {
   require 0 <= n < 1000
-  claim zero_padded(n, 3) == [u8(48 + n / 100), u8(48 + n / 10 % 10), u8(48 + n % 10)] by {
-    cases n < 10, n < 100
-    unfold decimal(n) 3
-  }
+  claim zero_padded(n, 3) == [u8(48 + n / 100), u8(48 + n / 10 % 10), u8(48 + n % 10)]
 }
 
 proof fn width_is_log(whole: u32) {
   require whole < 10_000_000
-  claim decimal(whole).size == max(whole, 1).ilog10() + 1 by {
-    cases whole < 10, whole < 100, whole < 1000, whole < 10_000, whole < 100_000, whole < 1_000_000
-    unfold decimal(whole) 7
-  }
+  claim decimal(whole).size == max(whole, 1).ilog10() + 1 by { unfold decimal(whole) 7 }
 }
 
 proof fn number_has_parts(n: Int) {
   spec size = max(n, -n)
   claim fixed_point_text(n, 3)
     == (if n < 0 { ['-'] } else { [] }) + decimal(size / 1000) + ['.'] + zero_padded(size % 1000, 3)
-
-  prove pow10(3) == 1000
 }
 
 // The digit at `index` among the eight that are spelled for a number.
@@ -67,7 +59,6 @@ proof fn number_fills_slots(form: Form, number: i32) {
   }
 
   size = max(Int(number), -Int(number))
-  number_has_parts(number)
   places_are_padded(size % 1000)
   whole_has_figures(size / 1000)
 }
@@ -80,9 +71,6 @@ proof fn whole_has_figures(whole: Int) {
   claim every at in 0..width {
     decimal(whole)[at] == 48 + figure_of_four(whole, 4 - width + at)
   }
-
-  cases whole < 10, whole < 100, whole < 1000
-  unfold decimal(whole) 4
 }
 
 // ## Lines
@@ -118,15 +106,10 @@ proof fn line_is_plain(layout: Layout, x: i32, y: i32) {
   number_fills_slots(layout.x, x)
   number_fills_slots(layout.y, y)
   unfold layout.line(x, y)
-  prove plain.size == layout.line_size
   prove every at in 0..layout.line_size { layout.line_byte(x, y, at) == plain[at] } by {
     (byte, index) = line_slot(layout.x, layout.y, layout.newline, at)
-    unfold point_figure(x, y, index)
     prove byte == '0' or point_figure(x, y, index) == 0
     prove (byte | u8(point_figure(x, y, index))) == byte + point_figure(x, y, index)
-    cases at < layout.x.text_size(),
-      at == layout.x.text_size(),
-      at <= layout.x.text_size() + layout.y.text_size()
   }
 }
 
@@ -200,14 +183,4 @@ proof fn shuffle_makes_lines(
   spec size = layout.line_size
   claim lines[..size] == layout.line(xs[2 * pair], ys[2 * pair])
   claim lines[size..2 * size] == layout.line(xs[2 * pair + 1], ys[2 * pair + 1])
-
-  unfold layout.line(xs[2 * pair], ys[2 * pair])
-  unfold layout.line(xs[2 * pair + 1], ys[2 * pair + 1])
-  prove every at in 0..size {
-    lines[at] == layout.line_byte(xs[2 * pair], ys[2 * pair], at)
-  }
-
-  prove every at in 0..size {
-    lines[size + at] == layout.line_byte(xs[2 * pair + 1], ys[2 * pair + 1], at)
-  }
 }

@@ -4,36 +4,22 @@ part of spelling
 pub proof fn spelled_word(text: [u8], start: Int, point: Int, end: Int, value: Int) {
   require spells(text, start, point, end, value)
   claim is_number(text[start..end], value)
-
-  unfold is_number(text[start..end], value)
-  prove text[start..end].find_or_end('.') == point - start
 }
 
 pub proof fn word_spells(text: [u8], start: Int, end: Int, value: Int) {
   require 0 <= start <= end <= text.size, is_number(text[start..end], value)
   claim spells(text, start, start + text[start..end].find_or_end('.'), end, value)
-
-  unfold is_number(text[start..end], value)
 }
 
 pub proof fn line_moves(text: [u8], spot: Spot, newline: Newline, other: [u8], offset: Int) {
   require spot.is_bare_line(text, newline), 0 <= offset, spot.next + offset <= other.size
   require every at in spot.line..spot.next { other[at + offset] == text[at] }
   claim spot.moved(offset, spot.x, spot.y).is_bare_line(other, newline)
-
-  prove other[spot.start + offset..spot.x_end + offset] == text[spot.start..spot.x_end]
-  prove other[spot.y_start + offset..spot.end + offset] == text[spot.y_start..spot.end]
-  prove other[spot.end + offset..spot.next + offset] == text[spot.end..spot.next]
-  prove every at in spot.x_end + offset..spot.y_start + offset { other[at] == text[at - offset] }
-  prove every at in spot.end + offset..spot.next + offset { other[at] == text[at - offset] }
 }
 
 pub proof fn plain_line_is_spot(text: [u8], spot: Spot) {
   require is_line_start(text, spot.line), spot.is_plain_line(text)
   claim spot.is_in(text)
-
-  word_spells(text, spot.start, spot.x_end, spot.x)
-  word_spells(text, spot.y_start, spot.end, spot.y)
 }
 
 pub proof fn unmoved_page_is_kept(text: [u8], spots: [Spot], first: Int, traced: Points) {
@@ -52,10 +38,7 @@ proof fn texts_join(text: [u8], more: [u8], is_leading: Bool) {
   claim without_numbers(text + more, is_leading)
     == without_numbers(text, is_leading) + without_numbers(more, middle)
 
-  if more.size > 0 {
-    texts_join(text, more[..more.size - 1], is_leading)
-    prove (text + more)[..text.size + more.size - 1] == text + more[..more.size - 1]
-  }
+  if more.size > 0 { texts_join(text, more[..more.size - 1], is_leading) }
 }
 
 pub proof fn alike_texts_join(
@@ -78,7 +61,6 @@ pub proof fn same_lines_join(text: [u8], other: [u8], more: [u8], other_more: [u
   claim has_same_lines(text + more, other + other_more)
 
   alike_texts_join(text, other, more, other_more, true)
-  alike_texts_join(text, other, more, other_more, false)
 }
 
 proof fn numbers_vanish(text: [u8]) {
@@ -86,13 +68,6 @@ proof fn numbers_vanish(text: [u8]) {
   claim without_numbers(text, true) == [] and leads_on(text, true)
 
   if text.size > 0 { numbers_vanish(text[..text.size - 1]) }
-}
-
-proof fn number_is_numeric(n: Int) {
-  claim every byte in fixed_point_text(n, 3) { is_numeric(byte) }
-
-  prove pow10(3) == 1000
-  prove every byte in zero_padded(max(n, -n) % 1000, 3) { is_numeric(byte) }
 }
 
 proof fn spots_keep_lines(
@@ -118,11 +93,9 @@ proof fn spots_keep_lines(
     before = rewritten_to(text, spots, count - 1, first, traced, shape)
     (gap, numbers) = (text[end..spot.start], text[spot.start..spot.end])
     alike_texts_join(text[..end], before, gap, gap, is_leading)
-    prove text[..end] + gap == text[..spot.start]
     prove leads_on(text[..spot.start], is_leading) by {
       texts_join(text[..spot.line], text[spot.line..spot.start], is_leading)
       numbers_vanish(text[spot.line..spot.start])
-      prove text[..spot.line] + text[spot.line..spot.start] == text[..spot.start]
     }
 
     written = if traced.has_moved(shape, at) {
@@ -131,15 +104,9 @@ proof fn spots_keep_lines(
       numbers
     }
 
-    if traced.has_moved(shape, at) {
-      number_is_numeric(shape.xs[at])
-      number_is_numeric(shape.ys[at])
-    }
-
     numbers_vanish(numbers)
     numbers_vanish(written)
     alike_texts_join(text[..spot.start], before + gap, numbers, written, is_leading)
-    prove text[..spot.start] + numbers == text[..spot.end]
   }
 }
 
@@ -163,5 +130,4 @@ pub proof fn page_keeps_lines(
     text[end..],
     is_leading,
   )
-  prove text[..end] + text[end..] == text
 }

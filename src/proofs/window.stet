@@ -21,8 +21,6 @@ proof fn takes_a_newline(text: [u8], block: Int, newlines: u64) {
   claim rest.count_ones() == max(newlines.count_ones() - 1, 0)
   claim newlines.count_ones() == 0
     or text[block * 64 + (newlines | (1 << 63)).trailing_zeros()] == '\n'
-
-  prove newlines == 0 or has_bit(newlines, (newlines | (1 << 63)).trailing_zeros())
 }
 
 // ## Reading them
@@ -99,16 +97,9 @@ proof fn finishes(
   spec number = i32(if sign < 0 { -size } else { size })
   claim is_finished(text, point, sign, whole, past, enders, number)
 
-  unfold are_places_read(text, point, past, enders, places)
   prove every start: Offset {
     if is_whole_read(text, start, point, sign, whole) {
       is_number_read(text, start, past, enders, number)
-    }
-  } by {
-    unfold is_whole_read(text, start, point, sign, whole)
-    unfold is_number_read(text, start, past, enders, number)
-    if past != lost {
-      digits.lane_is_number(text, start, point, past - 1, whole, places)
     }
   }
 }
@@ -132,16 +123,11 @@ proof fn keeps_digits(text: [u8], at: Int, word: u32) {
   claim bits == 0 or every k in 0..4 {
     digits.byte_of(values & (u32.max_value() >> Int(32 - bits)), k)
       == spelling.digit(text, at, at + count, at + k)
-  } by {
-    cases count
   }
 
   prove digits.has_values(text, at, values, 4)
   prove bits == 8 * count and count <= 4
   prove every k in 0..4 { k >= count or digits.byte_of(values, k) < 10 }
-  prove every i in at..at + count { text[i].is_digit() } by {
-    prove digits.byte_of(values, i - at) < 10
-  }
 }
 
 proof fn reads_whole(
@@ -165,8 +151,6 @@ proof fn reads_whole(
 
   claim is_whole_read(text, start, point, sign, whole)
 
-  unfold is_whole_read(text, start, point, sign, whole)
-  prove is_negative == (text[start] == '-')
   keeps_digits(text, start + Int(is_negative), word)
 }
 
@@ -194,11 +178,9 @@ proof fn reads_places(
 
   claim are_places_read(text, point, past, enders, places)
 
-  unfold are_places_read(text, point, past, enders, places)
-  prove word == text.load_le32(point + 1)
   prove ((here & 0xff) == '.') == (text[point] == '.')
   keeps_digits(text, point + 1, word)
-  prove ender == text[point + used / 8] by { cases used / 8 }
+  prove ender == text[point + used / 8]
 }
 
 spec fn spot_of(start: Int, gap: Int, past: Int, next: Int, x: i32, y: i32) -> Spot {
@@ -222,8 +204,4 @@ proof fn line_is_read(
   require next == past + Int(newline is :windows), is_line_start(text, lost - 1, next)
 
   claim spot_of(start, gap, past, next, x, y).is_bare_line(text, newline)
-
-  unfold is_number_read(text, start, gap, (' ', '\t'), x)
-  unfold is_number_read(text, gap, past, (ending, ending), y)
-  cases newline
 }
