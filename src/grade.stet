@@ -52,6 +52,10 @@ pub spec fn Landmark.has_move(self, position: Position) -> Bool {
 
 pub fn Landmark.move(self, position: Position) -> Move {
   claim if position is :at(size) { result == @moves[size] }
+  claim if position is :between(lower, past, gap) {
+    is_part_way(result.x, @moves[lower].x, @moves[lower + 1].x, past, gap)
+      and is_part_way(result.y, @moves[lower].y, @moves[lower + 1].y, past, gap)
+  }
 
   match position {
     :at(size) => @moves[size]
@@ -62,16 +66,19 @@ pub fn Landmark.move(self, position: Position) -> Move {
   }
 }
 
+// Whether `move` is the share `past / gap` of the way, to within a micrometre.
+spec fn is_part_way(move: Mm, from: Mm, to: Mm, past: Mm, gap: Mm) -> Bool {
+  -gap.units
+    < (move.units - from.units) * gap.units - (to.units - from.units) * past.units
+    < gap.units
+}
+
 fn part_way(from: Shift, to: Shift, past: units.Measurement, gap: units.Measurement) -> Shift {
   require past < gap
 
   // A client between two sizes is never cut larger or smaller than both of them.
   claim min(from, to) <= result <= max(from, to)
-
-  // It's the share `past / gap` of the way, to within a micrometre.
-  claim -gap.units
-    < (result.units - from.units) * gap.units - (to.units - from.units) * past.units
-    < gap.units
+  claim is_part_way(result, from, to, past, gap)
 
   from + Mm.units((to - from).units * past.units / gap.units)
 }

@@ -249,7 +249,6 @@ simd fn Layout.write(self, xs: [i32], ys: [i32], edit out: [u8]) -> Size {
     }
 
     others = masks.bitmask_x16(k => not (@x.has(row_xs[k]) & @y.has(row_ys[k])))
-
     proof lines_are_written(self, xs, ys, first + others.trailing_zeros(), first + lane_count, out)
     if others != 0 { return first + others.trailing_zeros() }
   }

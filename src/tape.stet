@@ -83,7 +83,6 @@ inline fn Tape.advance(edit self, xs: [i32], ys: [i32]) {
     @next = at + 1
   } else {
     far = masks.bitmask_x32(k => @is_far_from(xs[at + k], ys[at + k]))
-
     if far == 0 {
       @next = at + reach
     } else {
