@@ -16,7 +16,7 @@
 6. A run never changes the workroom's input files, and never leaves half of a pattern behind.
 
 ## Other rules
-- Numbers are rounded to 0.001 mm as they're read. A point that moves is written with three places, and one that doesn't keeps its text.
+- Numbers are rounded to 0.001 mm as they're read, however many digits they have, and a tie goes away from zero. A point that moves is written with three places, and one that doesn't keeps its text.
 - So that points fit in 32-bit lanes within the tolerance, a coordinate has to be within 100 m of the origin, a move at most 1 m on each axis, a body measurement at most 10 m, and the changes to one piece's length at most 100 m in all.
 - A piece needs at least three points, a level, and a mark with a `move`. The base size's move has to be 0,0.
 - Two marks are in order if the way from one to the other has turned by less than a right angle. Marks that were traced on one spot have no order. Unmarked edges that cross each other aren't looked for.
@@ -27,5 +27,5 @@
 - Levels and bands go by where a point was traced, and not by where it ends up.
 - A line with an unknown keyword is refused, and so is a measurement, level or move that's given twice.
 - If several things are wrong, the one that's reported is the first in the outlines, or else in the rules, the client's file, the fit and the output, in that order.
-- An outlines file that changes during a run is refused, with exit code 2.
+- An outlines file that changes during a run is refused, with exit code 2. A change is told by the file's size and modification time, so one that keeps both is missed.
 - A run that's killed may leave a hidden, unfinished file beside the output. The next run to that output removes it.
