@@ -1,5 +1,6 @@
 import ./gowns
 import ./outlines { Points }
+import ./samples { Sample }
 import ./tape
 
 const traced = """
@@ -55,6 +56,23 @@ expect compare_with(56, 3) == Comparison {
   traced_difference: 0,
   allowance: 3,
   is_flagged: true,
+}
+
+test "a square neckline that's traced densely is flagged if its binding is too short" {
+  var neckline = "piece bodice\n0 0 landmark left\n"
+  for step in 1..=807 { neckline += "0 {Mm.units(-100 * step)}\n" }
+  for step in 1..=1604 { neckline += "{Mm.units(100 * step)} -80.7\n" }
+  for step in reverse 1..807 { neckline += "160.4 {Mm.units(-100 * step)}\n" }
+  grade = "level bust 0\nmove left 0,0 0,0 0,0 0,0\n"
+  row = gowns.fit(Sample {
+    outlines: "{neckline}160.4 0 notch right\n80 -300\n"
+      + "piece binding\n0 0 landmark left\n318.3 0 notch right\n0 20\n",
+    rules: "{samples.size_chart}allowance 3\npiece bodice\n{grade}piece binding\n{grade}"
+      + "seam neck\nsew bodice left right\nonto binding left right\n",
+    client: samples.base_girths,
+  }).seams[0]
+
+  expect (row.sewn, row.onto, row.is_flagged) == (321.8, 318.3, true)
 }
 
 fn read_text(text: Str) -> List<Seam> {
