@@ -171,6 +171,19 @@ pub fn any_path(edit rng: Rng, count: Size) -> Points {
   path
 }
 
+// Adds a straight line from the last point to (x, y), in uneven steps of at most `longest_step`.
+// These are in micrometres.
+pub fn trace_to(edit rng: Rng, edit path: Points, x: Int, y: Int, longest_step: Int) {
+  (from_x, from_y) = (Int(path.xs[path.count() - 1]), Int(path.ys[path.count() - 1]))
+  length = max(((x - from_x).pow(2) + (y - from_y).pow(2)).isqrt(), 1)
+  var gone = 0
+  while gone < length {
+    gone = min(gone + 1 + rng.below(longest_step), length)
+    path.xs.push(i32(from_x + (x - from_x) * gone / length))
+    path.ys.push(i32(from_y + (y - from_y) * gone / length))
+  }
+}
+
 // A few oval panels that any client fits. The length that they share is measured on any of them.
 pub fn dense_panels(edit rng: Rng) -> Sample {
   count = 1 + rng.below(4)

@@ -1,3 +1,4 @@
+import math
 import random
 import ./gowns
 import ./model
@@ -20,6 +21,35 @@ test "the zigzag of a dense tracing isn't counted as length" {
   }
 
   expect (measure(points, points, 0, 4000).0 - 500_000.0).abs() <= 500.0
+}
+
+test "an edge of straight sides is as long as they are, however each is traced" (seed: u32) {
+  var rng = random.new(seed), edge = Points { xs: [0], ys: [0] }
+  var x = 0, y = 0, heading = 0.0, length = 0.0, blunt_corners = 0
+  for _ in 0..1 + rng.below(12) {
+    // It turns back as in a slit, or by a right angle, or by anything.
+    turn = [math.pi, math.pi / 2.0, math.pi * rng.float(), -math.pi * rng.float()][rng.below(4)]
+    if turn.abs() < math.pi / 5.0 { blunt_corners += 1 }
+    heading += turn
+    side = 5000.0 + 30_000.0 * rng.float()
+    [dx, dy] = [heading.cos(), heading.sin()].map(share => {
+      (side * share).to_int() else panic("it's finite")
+    }) else panic("there are two")
+
+    (x, y) = (x + dx, y + dy)
+    length += F64(dx).hypot(F64(dy))
+    samples.trace_to(edit rng, edit edge, x, y, [50, 300, 1500, 1_000_000][rng.below(4)])
+  }
+
+  // The outline may begin anywhere along the edge.
+  (count, first) = (edge.count(), rng.below(edge.count()))
+  outline = Points {
+    xs: List.filled_by(count, i => edge.xs[(first + i) % count]),
+    ys: List.filled_by(count, i => edge.ys[(first + i) % count]),
+  }
+
+  measured = measure(outline, outline, (count - first) % count, count - 1 - first).0
+  expect (measured - length).abs() <= 10.0 + 140.0 * F64(blunt_corners)
 }
 
 test "however dense the tracing, the strides are those of trying each point in turn" (seed: u32) {
