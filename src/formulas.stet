@@ -149,34 +149,85 @@ pub spec fn distance(x: i32, y: i32, to_x: i32, to_y: i32) -> F64 {
 pub spec data Change { traced: Points = Points {}, shape: Points = Points {} }
 
 // The length from one point onward to another, past the outline's end if need be. It's measured
-// in strides of at least a millimetre, apart from the last.
+// in strides of at least a millimetre, apart from the last, which bend where they pass a corner.
 pub spec fn edge_length(points: Points, from: Int, to: Int) -> F64 {
   if not (points.has(from) and points.has(to)) { return 0.0 }
-  start = Strides { length: 0.0, x: points.xs[from], y: points.ys[from] }
+  (x, y) = (points.xs[from], points.ys[from])
+  start = Strides { length: 0.0, earlier: from, start: from, end: from, x, y }
   laid = if to < from {
     start.along(points, from + 1, points.xs.size).along(points, 0, to)
   } else {
     start.along(points, from + 1, to)
   }
 
-  laid.to(points.xs[to], points.ys[to]).length
+  laid.to(points, to).to(points, to).length
 }
 
-// The strides so far, of which the last ended at (x, y).
-pub data Strides { length: F64, x: i32, y: i32 }
+// The strides so far. The last two went from the point at `earlier` to `start`, and on to `end`,
+// which is at (x, y).
+pub spec data Strides { length: F64, earlier: Int, start: Int, end: Int, x: i32, y: i32 }
 
 // Tries each point from `first` up to `past` in turn.
 pub spec fn Strides.along(self, points: Points, first: Int, past: Int) -> Strides {
   if past <= first or not points.has(past - 1) { return self }
-  @along(points, first, past - 1).toward(points.xs[past - 1], points.ys[past - 1])
+  @along(points, first, past - 1).toward(points, past - 1)
 }
 
-pub spec fn Strides.toward(self, x: i32, y: i32) -> Strides {
-  if is_a_stride(x - @x, y - @y) { @to(x, y) } else { self }
+pub spec fn Strides.toward(self, points: Points, at: Int) -> Strides {
+  (x, y) = point_at(points, at)
+  if is_a_stride(x - @x, y - @y) { @to(points, at) } else { self }
 }
 
-pub spec fn Strides.to(self, x: i32, y: i32) -> Strides {
-  Strides { length: @length + distance(@x, @y, x, y), x, y }
+// The last stride passed a corner if it or this one has turned from the stride before them.
+pub spec fn Strides.to(self, points: Points, at: Int) -> Strides {
+  heading = direction(points, @earlier, @start)
+  has_corner = is_turn(heading, direction(points, @start, @end))
+    or is_turn(heading, direction(points, @end, at))
+  detour = longest_way(points, @start, @end) - straight_way(points, @start, @end)
+  length = (if has_corner { @length + detour } else { @length }) + straight_way(points, @end, at)
+  (x, y) = point_at(points, at)
+  Strides { length, earlier: @start, start: @end, end: at, x, y }
+}
+
+// A point that's lacking would make the code panic, so any place will do for one.
+spec fn point_at(points: Points, at: Int) -> (i32, i32) {
+  if points.has(at) { (points.xs[at], points.ys[at]) } else { (0, 0) }
+}
+
+spec fn direction(points: Points, from: Int, to: Int) -> (F64, F64) {
+  (a, b) = (point_at(points, from), point_at(points, to))
+  (F64(b.0) - F64(a.0), F64(b.1) - F64(a.1))
+}
+
+// The square of the cosine of 30 degrees is 0.75.
+spec fn is_turn(a: (F64, F64), b: (F64, F64)) -> Bool {
+  dot = a.0 * b.0 + a.1 * b.1
+  dot <= 0.0 or dot * dot < 0.75 * (a.0 * a.0 + a.1 * a.1) * (b.0 * b.0 + b.1 * b.1)
+}
+
+spec fn straight_way(points: Points, from: Int, to: Int) -> F64 {
+  (a, b) = (point_at(points, from), point_at(points, to))
+  distance(a.0, a.1, b.0, b.1)
+}
+
+// The longest way from one point to another, by any one point between them.
+pub spec fn longest_way(points: Points, from: Int, to: Int) -> F64 {
+  longest_way_within(
+    points,
+    from,
+    to,
+    (if to < from { to + points.xs.size } else { to }) - from - 1,
+  )
+}
+
+// The same, by one of the first `count` points after `from`.
+pub spec fn longest_way_within(points: Points, from: Int, to: Int, count: Int) -> F64 {
+  if count <= 0 { return straight_way(points, from, to) }
+  at = if from + count < points.xs.size { from + count } else { from + count - points.xs.size }
+  max(
+    longest_way_within(points, from, to, count - 1),
+    straight_way(points, from, at) + straight_way(points, at, to),
+  )
 }
 
 pub spec fn is_a_stride(dx: Int, dy: Int) -> Bool {

@@ -45,14 +45,40 @@ fn walk(points: [Point], from: Int, to: Int) -> F64 {
 }
 
 // The same, but passing over any point that's within a millimetre of the last one that was used.
+// Where the way turns by more than 30 degrees, and at its ends, the furthest of those is used too.
 pub fn tape(points: [Point], from: Int, to: Int) -> F64 {
-  var used = List.filled(1, points[from])
+  var strides = List<List<Point>>(), stride = List.filled(1, points[from])
   for step in 1..(to - from).floor_mod(points.size) {
-    (point, last) = (points[(from + step) % points.size], used[used.size - 1])
-    if (point.x - last.x).hypot(point.y - last.y) >= 1.0 { used.push(point) }
+    point = points[(from + step) % points.size]
+    stride.push(point)
+    if apart(stride[0], point) >= 1.0 { strides.push(replace(edit stride, [point])) }
   }
 
-  walk(used + [points[to]], 0, used.size)
+  strides.push(stride + [points[to]])
+  var length = 0.0
+  for i, passed in strides {
+    (first, last) = (passed[0], passed[passed.size - 1])
+    has_corner = i == 0
+      or i == strides.size - 1
+      or strides[i..i + 2].any(later => is_turn(strides[i - 1], later))
+    ways = (if has_corner { passed[..] } else { passed[..1] }).map(
+      point => apart(first, point) + apart(point, last)
+    )
+    length += ways.max() else panic("a stride has its ends")
+  }
+
+  length
+}
+
+fn apart(a: Point, b: Point) -> F64 { (b.x - a.x).hypot(b.y - a.y) }
+
+fn is_turn(stride: [Point], later: [Point]) -> Bool {
+  [a, b] = [stride, later].map(passed => {
+    last = passed[passed.size - 1]
+    (last.y - passed[0].y).atan2(last.x - passed[0].x)
+  }) else panic("there are two")
+
+  apart(later[0], later[later.size - 1]) == 0.0 or (b - a).cos() < 30.0.to_radians().cos()
 }
 
 pub data Model { chart: Chart, client: Client }

@@ -63,18 +63,44 @@ pub fn rewrite(text: [u8], pieces: [Piece], shapes: [Points]) -> List<u8> {
 }
 
 pub fn edge_length(points: Points, from: Size, to: Size) -> F64 {
-  var length = 0.0, at = from, x = F64(points.xs[from]), y = F64(points.ys[from])
-  while at != to {
-    at = if at + 1 == points.count() { 0 } else { at + 1 }
-    (dx, dy) = (F64(points.xs[at]) - x, F64(points.ys[at]) - y)
-    squared = dx * dx + dy * dy
-    if squared >= 1000.0 * 1000.0 or at == to {
-      length += squared.sqrt()
-      (x, y) = (x + dx, y + dy)
+  // The edge's points, and the ends of its strides, with one of no length before and after.
+  edge = List.filled_by((to - from).floor_mod(points.count()) + 1, step => {
+    at = (from + step) % points.count()
+    (F64(points.xs[at]), F64(points.ys[at]))
+  })
+
+  var ends = [0, 0].list()
+  for at in 1..edge.size - 1 {
+    stride = minus(edge[at], edge[ends[ends.size - 1]])
+    if dot(stride, stride) >= 1000.0 * 1000.0 { ends.push(at) }
+  }
+
+  ends.extend([edge.size - 1, edge.size - 1])
+  var length = 0.0
+  for i in 1..ends.size - 2 {
+    [a, b, c, d] = ends[i - 1..i + 3].map(at => edge[at]) else panic("there are four")
+    length += apart(b, c)
+    if is_turn(minus(b, a), minus(c, b)) or is_turn(minus(b, a), minus(d, c)) {
+      var longest = apart(b, c)
+      for point in edge[ends[i]..ends[i + 1]] {
+        longest = max(longest, apart(b, point) + apart(point, c))
+      }
+
+      length += longest - apart(b, c)
     }
   }
 
   length
+}
+
+type Pair = (F64, F64)
+
+fn minus(a: Pair, b: Pair) -> Pair { (a.0 - b.0, a.1 - b.1) }
+fn dot(a: Pair, b: Pair) -> F64 { a.0 * b.0 + a.1 * b.1 }
+fn apart(a: Pair, b: Pair) -> F64 { dot(minus(a, b), minus(a, b)).sqrt() }
+
+fn is_turn(a: Pair, b: Pair) -> Bool {
+  dot(a, b) <= 0.0 or dot(a, b) * dot(a, b) < 0.75 * dot(a, a) * dot(b, b)
 }
 
 // This rounds at each step as the lanes do. model.tests has the version that doesn't.

@@ -6,14 +6,19 @@ import ./outlines { Points }
 part proofs/tape
 
 // A dense tracing zigzags by its last digit, and adding up every step would count that as length.
-// So an edge is measured in strides of at least this much.
+// So an edge is measured in strides of at least this much, which only bend at a corner.
 const least_stride: F32 = 1000.0
 
 // How many points are tried at once, for the end of a stride.
 const reach = 32
 
-// A tape that has been laid as far as (x, y), and has yet to try the points from `next` on.
-type Tape { length: F64 = 0.0, x: i32, y: i32, next: Size }
+// A tape whose last two strides went from the point at `earlier` to `start`, and on to `end`, which
+// is at (x, y). It has yet to try the points from `next` on.
+type Tape { length: F64 = 0.0, earlier: Size, start: Size, end: Size, x: i32, y: i32, next: Size }
+
+fn Tape.new(points: Points, at: Size) -> Tape {
+  Tape { earlier: at, start: at, end: at, x: points.xs[at], y: points.ys[at], next: at + 1 }
+}
 
 // No two points this near to the origin are too far apart to subtract.
 const furthest = 1_000_000_000
@@ -26,17 +31,22 @@ pub fn measure(traced: Points, shape: Points, from: Size, to: Size) -> (F64, F64
   claim identical(result.0, formulas.edge_length(traced, from, to))
   claim identical(result.1, formulas.edge_length(shape, from, to))
 
-  var before = Tape { x: traced.xs[from], y: traced.ys[from], next: from + 1 }
-  var after = Tape { x: shape.xs[from], y: shape.ys[from], next: from + 1 }
+  var before = Tape(traced, from), after = Tape(shape, from)
   if to < from {
     lay_both(edit before, traced, edit after, shape, traced.count())
     (before.next, after.next) = (0, 0)
   }
 
   lay_both(edit before, traced, edit after, shape, to)
-  before.stride_to(traced.xs[to], traced.ys[to])
-  after.stride_to(shape.xs[to], shape.ys[to])
+  before.finish(traced, to)
+  after.finish(shape, to)
   (before.length, after.length)
+}
+
+// A stride's corner is added with the next stride, so the last is followed by one of no length.
+fn Tape.finish(edit self, points: Points, at: Size) {
+  @stride_to(points, at)
+  @stride_to(points, at)
 }
 
 // Each stride has to wait for the last, so two tapes are laid in little more time than one.
@@ -47,15 +57,13 @@ simd fn lay_both(edit first: Tape, traced: Points, edit second: Tape, shape: Poi
   claim identical(first.strides(), (old first).strides().along(traced, old first.next, past))
   claim identical(second.strides(), (old second).strides().along(shape, old second.next, past))
 
-  (old_xs, old_ys) = (traced.xs[..past], traced.ys[..past])
-  (xs, ys) = (shape.xs[..past], shape.ys[..past])
   var one = first, other = second
   while one.next < past or other.next < past {
     invariant one.follows(first, traced, past) and other.follows(second, shape, past)
 
     spec earlier = (one, other)
-    one.advance(old_xs, old_ys)
-    other.advance(xs, ys)
+    one.advance(traced, past)
+    other.advance(shape, past)
 
     // The points that a tape passed over in lanes are those that it would have passed one by one.
     proof {
@@ -68,16 +76,15 @@ simd fn lay_both(edit first: Tape, traced: Points, edit second: Tape, shape: Poi
 }
 
 // Takes a stride, or passes over some points that are too near for one.
-inline fn Tape.advance(edit self, xs: [i32], ys: [i32]) {
-  require ys.size == xs.size
-  proved require @is_in_reach()
-    and every at in 0..xs.size { xs[at].abs() <= furthest and ys[at].abs() <= furthest }
-  claim @is_in_reach() and @is_advance_of(old self, xs, ys)
+inline fn Tape.advance(edit self, points: Points, past: Size) {
+  proved require @is_in_reach() and points.are_within(furthest)
+  claim @is_in_reach() and @is_advance_of(old self, points, past)
 
+  (xs, ys) = (points.xs[..past], points.ys[..past])
   at = @next
   if at >= xs.size { return }
   if @is_far_from(xs[at], ys[at]) {
-    @stride_to(xs[at], ys[at])
+    @stride_to(points, at)
     @next = at + 1
   } else if at + reach > xs.size {
     @next = at + 1
@@ -87,7 +94,7 @@ inline fn Tape.advance(edit self, xs: [i32], ys: [i32]) {
       @next = at + reach
     } else {
       end = at + far.trailing_zeros()
-      @stride_to(xs[end], ys[end])
+      @stride_to(points, end)
       @next = end + 1
     }
   }
@@ -103,8 +110,48 @@ inline fn Tape.is_far_from(self, x: i32, y: i32) -> Bool {
   dx * dx + dy * dy >= least_stride * least_stride - 0.5
 }
 
-inline fn Tape.stride_to(edit self, x: i32, y: i32) {
-  (dx, dy) = (F64(x) - F64(@x), F64(y) - F64(@y))
-  @length += (dx * dx + dy * dy).sqrt()
-  (@x, @y) = (x, y)
+// A straight stride cuts any corner that's in it. That shows once the next has been taken, since
+// one of the two has then turned from the stride before them.
+inline fn Tape.stride_to(edit self, points: Points, at: Size) {
+  claim identical(@strides(), (old self).strides().to(points, at))
+
+  heading = way(points, @earlier, @start)
+  (last, ahead) = (way(points, @start, @end), way(points, @end, at))
+  if has_turned(heading, last) or has_turned(heading, ahead) {
+    @length += longest_way(points, @start, @end) - last.length()
+  }
+
+  @length += ahead.length()
+  (@earlier, @start, @end) = (@start, @end, at)
+  (@x, @y) = (points.xs[at], points.ys[at])
+}
+
+data Way { x: F64, y: F64 }
+
+inline fn way(points: Points, from: Size, to: Size) -> Way {
+  Way { x: F64(points.xs[to]) - F64(points.xs[from]), y: F64(points.ys[to]) - F64(points.ys[from]) }
+}
+
+inline fn Way.dot(self, other: Way) -> F64 { @x * other.x + @y * other.y }
+inline fn Way.length(self) -> F64 { @dot(self).sqrt() }
+
+// Whether they differ by more than 30 degrees, which a zigzag doesn't, or one has no direction.
+inline fn has_turned(a: Way, b: Way) -> Bool {
+  a.dot(b) <= 0.0 or a.dot(b) * a.dot(b) < 0.75 * a.dot(a) * b.dot(b)
+}
+
+// The longest way from one point to another, by any one point between them. That's the corner.
+fn longest_way(points: Points, from: Size, to: Size) -> F64 {
+  claim identical(result, formulas.longest_way(points, from, to))
+
+  count = points.count()
+  var longest = way(points, from, to).length()
+  for steps in 1..if to < from { to + count - from } else { to - from } {
+    invariant identical(longest, formulas.longest_way_within(points, from, to, steps - 1))
+
+    at = if from + steps < count { from + steps } else { from + steps - count }
+    longest = max(longest, way(points, from, at).length() + way(points, at, to).length())
+  }
+
+  longest
 }

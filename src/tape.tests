@@ -62,10 +62,12 @@ test "however dense the tracing, the strides are those of trying each point in t
 }
 
 test "a stride of exactly a millimetre counts, and one that's just short doesn't" {
-  var points = Points { xs: List.filled(80, i32(0)), ys: List.filled(80, i32(0)) }
-  at = each(1, 2, 32, 33, 70)
+  // The edge runs straight for 3 mm, and has a spike after the first.
+  var points = Points { xs: List.filled(83, i32(0)), ys: List.filled(83, i32(0)) }
+  (points.ys[0], points.ys[81], points.ys[82]) = (-1000, 1000, 2000)
+  at = 1 + each(1, 2, 32, 33, 70)
   (points.xs[at], points.ys[at]) = (600, 800)
-  expect measure(points, points, 0, 79) == (2000.0, 2000.0)
+  expect measure(points, points, 0, 82) == (5000.0, 5000.0)
   (points.xs[at], points.ys[at]) = (999, 44)
-  expect measure(points, points, 0, 79) == (0.0, 0.0)
+  expect measure(points, points, 0, 82) == (3000.0, 3000.0)
 }

@@ -3,7 +3,9 @@ part of tape
 
 spec fn Tape.is_in_reach(self) -> Bool { @x.abs() <= furthest and @y.abs() <= furthest }
 
-spec fn Tape.strides(self) -> Strides { Strides { length: @length, x: @x, y: @y } }
+spec fn Tape.strides(self) -> Strides {
+  Strides { length: @length, earlier: @earlier, start: @start, end: @end, x: @x, y: @y }
+}
 
 // Whether it's what trying each point in turn makes of an earlier tape, as far as it has got.
 spec fn Tape.follows(self, earlier: Tape, points: Points, past: Int) -> Bool {
@@ -12,18 +14,18 @@ spec fn Tape.follows(self, earlier: Tape, points: Points, past: Int) -> Bool {
 }
 
 // Whether it has passed over points that were too near, and then tried one more.
-spec fn Tape.is_advance_of(self, earlier: Tape, xs: [i32], ys: [i32]) -> Bool {
-  if earlier.next >= xs.size { return identical(self, earlier) }
-  earlier.next < @next <= min(xs.size, ys.size)
+spec fn Tape.is_advance_of(self, earlier: Tape, points: Points, past: Int) -> Bool {
+  if earlier.next >= past { return identical(self, earlier) }
+  earlier.next < @next <= min(past, min(points.xs.size, points.ys.size))
     and every at in earlier.next..@next - 1 {
-      not formulas.is_a_stride(xs[at] - earlier.x, ys[at] - earlier.y)
+      not formulas.is_a_stride(points.xs[at] - earlier.x, points.ys[at] - earlier.y)
     }
-    and identical(@strides(), earlier.strides().toward(xs[@next - 1], ys[@next - 1]))
+    and identical(@strides(), earlier.strides().toward(points, @next - 1))
 }
 
 proof fn advancing_follows(first: Tape, earlier: Tape, tape: Tape, points: Points, past: Size) {
   require past <= points.xs.size, past <= points.ys.size, earlier.follows(first, points, past)
-  require tape.is_advance_of(earlier, points.xs[..past], points.ys[..past])
+  require tape.is_advance_of(earlier, points, past)
   claim tape.follows(first, points, past)
 
   if earlier.next < past {
