@@ -164,6 +164,15 @@ test "an edge may not fold back between its marks" {
   }
 }
 
+test "notches that were traced on one spot may part, but may not change places" {
+  edge = "0 0 landmark corner\n50 0 notch a\n50 0 notch b\n100 0\n0 100"
+  expect fit_outline(edge, [("corner", "0,0"), ("a", "-10,0"), ("b", "10,0")]) succeeds
+  expect fit_outline(edge, [("corner", "0,0"), ("a", "10,0"), ("b", "-10,0")]) fails Misfit {
+    piece: "p",
+    message: "a and b would meet or pass each other",
+  }
+}
+
 test "a point that was traced twice isn't a fold, and a closed outline stays closed" {
   closed = "0 0 landmark a\n70 0 landmark b\n70 0\n30 90\n0 0 notch end"
   shape = fit_outline(closed, [("a", "-3.333,7"), ("b", "9,1")]).shapes[0]
