@@ -128,6 +128,35 @@ test "notches may come close, but may not meet or pass" {
   ]) fails Misfit { piece: "p", message: "a and b would meet or pass each other" }
 }
 
+test "notches along an edge fit just if each stays ahead of the one before" (seed: u32) {
+  var rng = random.new(seed)
+  (x, y) = [(1, 0), (0, -1), (-3, 4), (-1, -1)][rng.below(4)]
+  var lines: List<Text> = ["0 0 landmark start"], moves: List<(Text, Text)> = [("start", "0,0")]
+  var traced = 100, fitted = 0, are_in_order = true
+  for notch in 0..2 + rng.below(3) {
+    (gap, move) = ([0, 0, 10, 20][rng.below(4)], 10 * rng.below(3) - 10)
+    traced += gap
+
+    // Only those that were traced on one spot may share one.
+    if traced + move < fitted or (traced + move == fitted and gap > 0) { are_in_order = false }
+    fitted = traced + move
+    lines.push("{traced * x} {traced * y} notch n{notch}")
+    moves.push(("n{notch}", "{move * x},{move * y}"))
+    if rng.below(4) == 0 { lines.push("{traced * x} {traced * y}") }
+  }
+
+  // The outline may begin at any of its points.
+  lines.extend(["{300 * x} {300 * y}", "{-300 * y} {300 * x}"])
+  first = rng.below(lines.size)
+  outline = (lines[first..] + lines[..first]).join("\n")
+  rules = moves.map(((name, move)) => (name[..], move[..]))
+  if are_in_order {
+    expect fit_outline(outline, rules) succeeds
+  } else {
+    expect fit_outline(outline, rules) fails Misfit { .. }
+  }
+}
+
 test "a band that's too short is reported before marks that would cross in an earlier piece" {
   expect gowns.fit(Sample {
     outlines: "piece p\n0 0 landmark a\n10 0 landmark b\n0 10\n{panel}",
