@@ -52,7 +52,9 @@ fn check_order(piece: Piece, traced: Points, shape: Points) {
   claim if succeeds { order.are_in_order(piece.marks, traced, shape) }
   claim if shape == traced { succeeds }
 
-  if order.crossed_marks(piece.marks, traced, shape) is some((first, second)) {
+  out_of_order = order.crossed_marks(piece.marks, traced, shape)
+    else order.swapped_marks(piece.marks, traced, shape)
+  if out_of_order is some((first, second)) {
     names = "{piece.marks[first].name} and {piece.marks[second].name}"
     fail Misfit { piece: piece.name, message: "{names} would meet or pass each other" }
   }

@@ -5,7 +5,7 @@
 import ./outlines { Mark, Points }
 
 // Whether the way from point a to point b still leads forward, rather than nowhere or backward.
-// Points that were traced on one spot have no order to keep.
+// Points that were traced on one spot have no such way, and are left to `swapped_marks`.
 pub spec fn stays_in_order(traced: Points, shape: Points, a: Int, b: Int) -> Bool {
   (old_x, old_y) = (traced.xs[b] - traced.xs[a], traced.ys[b] - traced.ys[a])
   (new_x, new_y) = (shape.xs[b] - shape.xs[a], shape.ys[b] - shape.ys[a])
@@ -33,6 +33,50 @@ pub fn crossed_marks(marks: [Mark], traced: Points, shape: Points) -> (Size, Siz
       ((old_x, old_y), (new_x, new_y)) = (way(traced, a, b), way(shape, a, b))
       if (old_x != 0 or old_y != 0) and old_x * new_x + old_y * new_y <= 0 { return (i, j) }
     }
+  }
+
+  none
+}
+
+// Returns the positions in `marks` of two that were traced one after the other on one spot, and
+// have parted against the way that the outline runs there.
+pub fn swapped_marks(marks: [Mark], traced: Points, shape: Points) -> (Size, Size)? {
+  claim if shape == traced { result is none }
+
+  count = traced.count()
+  for j in 0..marks.size {
+    i = if j == 0 { marks.size - 1 } else { j - 1 }
+    (a, b) = (marks[i].at, marks[j].at)
+    parting = way(shape, a, b)
+    if way(traced, a, b) != (0, 0) or parting == (0, 0) { continue }
+    before = first_apart(traced, a, -1) else continue
+    after = first_apart(traced, a, 1) else continue
+
+    // The outline may leave the spot between them, as it does at a closed dart.
+    if (after - a).floor_mod(count) < (b - a).floor_mod(count) { continue }
+    if progress(parting, way(traced, before, a)) + progress(parting, way(traced, a, after)) < 0.0 {
+      return (i, j)
+    }
+  }
+
+  none
+}
+
+// How far `move` goes in the direction of `heading`.
+fn progress(move: (Int, Int), heading: (Int, Int)) -> F64 {
+  F64(move.0 * heading.0 + move.1 * heading.1) / F64(heading.0).hypot(F64(heading.1))
+}
+
+// A way that's shorter than this, in micrometres, owes too much of its direction to rounding.
+const least_way = 100
+
+// Goes around the outline, forward or backward, to the first point that's `least_way` from `from`.
+fn first_apart(points: Points, from: Size, step: Int) -> Size? {
+  count = points.count()
+  for taken in 1..count {
+    at = (from + taken * step).floor_mod(count)
+    (x, y) = way(points, from, at)
+    if x * x + y * y >= least_way * least_way { return at }
   }
 
   none
