@@ -208,6 +208,16 @@ test "a point that was traced twice isn't a fold, and a closed outline stays clo
   expect (shape.xs[4], shape.ys[4]) == (-3333, 7000) and (shape.xs[0], shape.ys[0]) == (-3333, 7000)
 }
 
+test "points that are a micrometre apart aren't taken for a fold" {
+  var seam_line = ""
+  for step in 1..1000 { seam_line += "160 {Mm.units(100_000 + step)}\n" }
+  expect gowns.fit(Sample {
+    outlines: panel.replace("notch rib\n", "notch rib\n{seam_line}"),
+    rules: panel_rules,
+    client: "bust 800\nwaist 620\nhips 860\nbodice 380",
+  }) succeeds
+}
+
 test "a client of the base size is never refused, and nothing moves" (seed: u32, scale: Scale) {
   var rng = random.new(seed)
   sample = samples.with_length(edit rng, scale, samples.any_piece(edit rng, scale))
