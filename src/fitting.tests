@@ -218,6 +218,30 @@ test "points that are a micrometre apart aren't taken for a fold" {
   }) succeeds
 }
 
+test "however densely an edge is traced, it's refused just if it would fold" (seed: u32) {
+  var rng = random.new(seed), edge = Points { xs: [0], ys: [0] }
+  samples.trace_to(edit rng, edit edge, 0, 20_000, [2, 20, 200, 2000][rng.below(4)])
+  var outline = "piece p\n0 -100 landmark hem\n0 0 landmark waist\n"
+  for y in edge.ys[1..edge.count() - 1] { outline += "0 {Mm.units(y)}\n" }
+
+  // The sizes take 5 mm out of the 20 mm band, and her length takes out more. Once the two come to
+  // more than 20 mm, the edge runs backward, though no mark has passed another.
+  height_left = if rng.below(2) == 0 { 1 + rng.below(14) } else { -1 }
+  sample = Sample {
+    outlines: outline + "0 20\n0 200 landmark top\n100 0",
+    rules: samples.size_chart
+      + "length bodice 200 p waist top\npiece p\nlevel waist 0\nlengthen bodice 0 20\n"
+      + "move hem 0,0 0,0 0,0 0,0\nmove waist 0,0 0,0 0,0 0,0\nmove top 0,-50 0,-25 0,0 0,25\n",
+    client: "bust 800\nwaist 620\nhips 860\nbodice {135 + height_left}",
+  }
+
+  if height_left < 0 {
+    expect gowns.fit(sample) fails Misfit { .. }
+  } else {
+    expect gowns.fit(sample) succeeds
+  }
+}
+
 test "a client of the base size is never refused, and nothing moves" (seed: u32, scale: Scale) {
   var rng = random.new(seed)
   sample = samples.with_length(edit rng, scale, samples.any_piece(edit rng, scale))
