@@ -19,7 +19,7 @@
 - Numbers are rounded to 0.001 mm as they're read, however many digits they have, and a tie goes away from zero. A point that moves is written with three places, and one that doesn't keeps its text.
 - So that points fit in 32-bit lanes within the tolerance, a coordinate has to be within 100 m of the origin, a move at most 1 m on each axis, a body measurement at most 10 m, and the changes to one piece's length at most 100 m in all.
 - A piece needs at least three points, a level, and a mark with a `move`. The base size's move has to be 0,0.
-- Two marks are in order if the way from one to the other has turned by less than a right angle. Marks that were traced one after the other on one spot may stay together or part, but not against the way that the outline runs there. Unmarked edges that cross each other aren't looked for.
+- Two marks are in order if the way from one to the other has turned by less than a right angle. Marks that were traced one after the other on one spot may stay together or part, but not against the way that the outline runs there. An outline folds if it runs backward in the same sense, for 0.1 mm or more. Unmarked edges that cross each other aren't looked for.
 - A seam is measured along the outline as given, in strides of at least 1 mm, so that a dense tracing's zigzag isn't counted as length. A corner of more than 30° is measured in full, and a blunter one may lose up to 0.14 mm. A difference that equals the allowance isn't flagged.
 - A length that the client doesn't give is left as the sizes make it. A piece with no band for a length doesn't change for it.
 - A piece has at most one band for each length, and its bands can't overlap. A length's two marks have to have its whole band between them, and no part of another.

@@ -59,7 +59,7 @@ fn check_order(piece: Piece, traced: Points, shape: Points) {
     fail Misfit { piece: piece.name, message: "{names} would meet or pass each other" }
   }
 
-  if lanes.first_fold(traced, shape) is some(at) {
+  if order.first_fold(traced, shape) is some(at) {
     (x, y) = (units.brief(Mm.units(traced.xs[at])), units.brief(Mm.units(traced.ys[at])))
     fail Misfit { piece: piece.name, message: "its outline would fold back at {x} {y}" }
   }

@@ -242,8 +242,8 @@ inline fn gap(from: i32, to: i32) -> i32 {
   to -% from
 }
 
-// Returns the first point whose step to the next has turned back.
-pub simd fn first_fold(traced: Points, shape: Points) -> Size? {
+// Returns the first point, from the one at `first` on, whose step to the next has turned back.
+pub simd fn find_turned_step(traced: Points, shape: Points, first: Size) -> Size? {
   require traced.xs.size > 0, traced.ys.size == traced.xs.size
   require shape.xs.size == traced.xs.size, shape.ys.size == traced.xs.size
   proved require traced.are_places() and shape.are_within(1_000_000_000)
@@ -251,11 +251,11 @@ pub simd fn first_fold(traced: Points, shape: Points) -> Size? {
 
   simd512.enable()
   last = traced.xs.size - 1
-  for i in 0..last {
+  for i in first..last {
     if agreement(traced, shape, i, i + 1) < 0.0 { return i }
   }
 
-  if agreement(traced, shape, last, 0) < 0.0 { last } else { none }
+  if first <= last and agreement(traced, shape, last, 0) < 0.0 { last } else { none }
 }
 
 // How many of the points from `first` up to `past` aren't where they were traced.

@@ -2,6 +2,7 @@
 //
 // A mark stays on its own point of the outline, so the list of marks can't change. What can go
 // wrong is on the paper: a large move can carry one mark past another, or fold an edge back.
+import ./lanes
 import ./outlines { Mark, Points }
 
 // Whether the way from point a to point b still leads forward, rather than nowhere or backward.
@@ -57,6 +58,25 @@ pub fn swapped_marks(marks: [Mark], traced: Points, shape: Points) -> (Size, Siz
     if progress(parting, way(traced, before, a)) + progress(parting, way(traced, a, after)) < 0.0 {
       return (i, j)
     }
+  }
+
+  none
+}
+
+// Returns the first point from which the outline runs backward. Rounding alone can turn a step of a
+// micrometre or two around, so a short one is followed on until its direction is clear.
+pub fn first_fold(traced: Points, shape: Points) -> Size? {
+  proved require traced.are_places() and shape.are_within(1_000_000_000)
+  claim if shape == traced { result is none }
+
+  var next: Size = 0
+  while lanes.find_turned_step(traced, shape, next) is some(at) {
+    if first_apart(shape, at, 1) is some(end)
+        and progress(way(traced, at, end), way(shape, at, end)) < 0.0 {
+      return at
+    }
+
+    next = at + 1
   }
 
   none
