@@ -1,3 +1,4 @@
+import file_details
 import sim
 import system { FakeDisk }
 
@@ -18,6 +19,16 @@ test "so is a change that keeps the file's size" {
   input = Input.open("traced")
   _ = tasks.sleep(1s)
   io.open_to_write("traced").write_at(0, "9")
+  expect input.check_unchanged() fails io.Error { reason: :changed, .. }
+}
+
+test "and one that puts its time back too, as `cp -p` may" {
+  io.save("traced", "0123456789")
+  before = file_details.metadata("traced", true) else panic("it was just saved")
+  input = Input.open("traced")
+  _ = tasks.sleep(1s)
+  io.open_to_write("traced").write_at(0, "9")
+  file_details.set_times("traced", before.modified, before.accessed)
   expect input.check_unchanged() fails io.Error { reason: :changed, .. }
 }
 

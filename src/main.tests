@@ -169,8 +169,8 @@ const has_changed = "gown-blend: traced: it has changed since it was read\n"
 
 // Changes the outlines in place, just before one of a run's file operations. Returns none if it
 // made fewer operations than that.
-fn run_with_change(operation: Int, changed: Str) -> Ending? {
-  write_file("traced", traced)
+fn run_with_change(operation: Int, changed: Str, original: Str = traced) -> Ending? {
+  write_file("traced", original)
   write_file("new", "earlier")
   (run, change) = sim.pause_at_file_operation(
     operation,
@@ -205,6 +205,24 @@ test "outlines that change during a run are refused, and nothing is written" wit
       ),
       ((2, has_changed, "earlier"), (2, has_changed, "earlier")),
       ((0, "", traced), (0, "", traced)),
+    ]
+  })
+}
+
+test "a mistake that's mended during a run, with no sign on the disk, isn't a panic"
+    with scenarios {
+  with_tool(() => {
+    write_file("client", base_client)
+    var outcomes = List<Ending>()
+    for operation in 1..1000 {
+      outcomes.push(run_with_change(operation, traced, traced.replace("250", "25O")) else break)
+    }
+
+    outcomes.dedup()
+    expect outcomes == [
+      (0, "", traced),
+      (2, has_changed, "earlier"),
+      (2, "gown-blend: traced:3: `25O` isn't a number of millimetres\n", "earlier"),
     ]
   })
 }
