@@ -27,5 +27,5 @@
 - Levels and bands go by where a point was traced, and not by where it ends up.
 - A line with an unknown keyword is refused, and so is a measurement, level or move that's given twice.
 - If several things are wrong, the one that's reported is the first in the outlines, or else in the rules, the client's file, the fit and the output, in that order.
-- An outlines file that changes during a run is refused, with exit code 2. A change is told by the file's size and modification time, so one that keeps both is missed.
+- An outlines file that changes during a run is refused, with exit code 2. A change is told by the file's size and its times of modification and change, so renaming it, replacing it or changing its permissions counts too.
 - A run that's killed may leave a hidden, unfinished file beside the output. The next run to that output removes it.

@@ -94,7 +94,7 @@ The proofs are about runs that don't panic, on an outlines file that stays as it
 
 **Checked on every run**
 - No two notches or landmarks of a piece meet or pass each other. It's proved that nothing is saved unless this holds of every piece. That good patterns are accepted is only tested, apart from the base size.
-- The outlines file has the size and the modification time that it had when it was opened. It's proved that nothing is saved unless this check was passed after the file was read. The check itself is only tested.
+- The outlines file has the size and the times that it had when it was opened. It's proved that nothing is saved unless this check was passed after the file was read. The check itself is only tested.
 - No step of an outline turns back on itself. This check is only tested.
 
 **Only tested**

@@ -1,11 +1,20 @@
 // The outlines file, which is read a part at a time, and the file that the new outlines go to.
+import file_details
 import io
-import system { Disk, FileId, FsError, OpenFile }
+import system { Disk, FileId, FileTime, FsError, OpenFile }
 import tasks
 import unix { FileInfo }
 
 // A pipe can only be read once, so all that comes through one is held in memory.
-type Source = file(io.File, io.Stat) | held(List<u8>)
+type Source = file(io.File, Version) | held(List<u8>)
+
+// A program can put a file's modification time back, but not its time of change.
+data Version { size: Int, modified: FileTime, changed: FileTime }
+
+fn version_of(file: io.File) -> Version {
+  details = file_details.metadata_of(file)
+  Version { size: details.size, modified: details.modified, changed: details.changed }
+}
 
 // `page_bytes` is how much to read at a time.
 pub type Input { source: Source, pub readonly page_bytes: Size } where page_bytes > 0
@@ -16,7 +25,7 @@ const usual_page_bytes = 64 * 1024
 pub fn Input.open(path: Path) -> Input {
   if io.stat(path)?.kind != :file { return Input.of(io.read(path)) }
   file = io.open(path)
-  opened = file.stat()
+  opened = version_of(file)
   Input { source: :file(file, opened), page_bytes: min(max(opened.size, 4096), usual_page_bytes) }
 }
 
@@ -69,7 +78,7 @@ pub fn Input.read_at(self, at: Size, edit into: [u8]) -> Size {
 
 // Fails if the file has changed since it was opened, as its parts may then not belong together.
 pub fn Input.check_unchanged(self) {
-  if @source is :file(file, opened) and file.stat() != opened { fail file.error(:changed) }
+  if @source is :file(file, opened) and version_of(file) != opened { fail file.error(:changed) }
 }
 
 // Takes the bytes of a new file. If it has no draft to write them to, it holds them all. It never

@@ -160,7 +160,10 @@ fn fit_gown(
   maybe_plan = Plan.make(input, rules, client) catch e { fail bad_input(e.unquoted()) }
   done = alter(options, input, maybe_plan, output)
   all_seams = check_rules(options, rules, done)
-  plan = maybe_plan else panic("files with no mistake have a plan")
+
+  // If only the first reading met a mistake, the outlines changed too soon for their times to show
+  // it.
+  plan = maybe_plan else fail bad_input(io.error(options.outlines.path(), :changed).unquoted())
   if not done.are_graded { panic("files with no mistake have a grade for every piece") }
   done.check_fit(plan) catch e {
     fail match e {
