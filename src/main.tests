@@ -154,6 +154,17 @@ test "output that can't be saved is reported" with scenarios {
   })
 }
 
+test "an output that can't even be looked at is lost output, and not a bad input" with scenarios {
+  with_tool(() => {
+    write_file("locked/new", "earlier")
+    main_host().edit_disk(disk => disk.denied = ["locked/new"])
+    command = "traced rules client -o {each("locked/new", "n".repeat(256), "rules/new")}"
+    expect run_command(command).exit_code == 4
+    write_file("client", "bust 880")
+    expect run_command(command) == refusal(2, "client: `waist` is missing")
+  })
+}
+
 test "whatever fails, the output is the old file or the whole new one" with scenarios {
   with_tool(() => check_all_or_nothing(blend))
 }
