@@ -54,7 +54,7 @@ fn mistake_in(file: cli.File, mistake: Mistake) -> Failure {
 
 fn open_input<T: Owned>(file: cli.File, out: cli.File, open: fn(Path) -> T fails io.Error) -> T {
   {
-    if io.is_same_file(file.path(), out.path()) {
+    if is_same_file(file.path(), out.path()) {
       fail bad_input("{file.path()} is an input, so it can't be the output too")
     }
 
@@ -62,6 +62,11 @@ fn open_input<T: Owned>(file: cli.File, out: cli.File, open: fn(Path) -> T fails
   } catch io.Error(e) {
     fail bad_input(e.unquoted())
   }
+}
+
+// A path that can't be followed is left to be reported when it's opened or saved to.
+fn is_same_file(input: Path, out: Path) -> Bool {
+  io.is_same_file(input, out) catch io.Error { reason: :denied | :invalid, .. } { false }
 }
 
 fn read_input(file: cli.File, out: cli.File) -> List<u8> {
