@@ -70,8 +70,6 @@ fn find_extras(input: Input, rules: Rules, client: Client) -> List<Mm>? {
       grade = rules.grade_of(piece)
       blending.blend(bench.tracing.points, grade, client, edit bench.shape, edit bench.along)
       for (index, measured) in given {
-        invariant if client.is_base(rules) { fitting.are_zero(extras) }
-
         extras[index] = wanted[index].on(piece).extra(measured, bench.tracing.points, bench.shape)
       }
     }

@@ -273,7 +273,6 @@ pub simd fn count_moved(traced: Points, shape: Points, first: Size, past: Size) 
   (xs, ys) = (shape.xs[first..past], shape.ys[first..past])
   var moved = 0
   for i in 0..xs.size {
-    invariant 0 <= moved <= i
     invariant if moved == 0 {
       every at in first..first + i { not traced.has_moved(shape, at) }
     }

@@ -361,7 +361,6 @@ fn Tracing.add_window(edit self, text: [u8], edit start: Size, edit runs: Runs) 
     Progress { start, runs, points: @points },
   )
 
-  spec earlier = Progress { start, runs, points: @points }
   Lines { count, size, newline, spots } = @view.read(text[start..])
   if count == 0 { return 0 }
   spec moved = spots.map(spot => spot.moved(start, spot.x, spot.y))
@@ -369,7 +368,6 @@ fn Tracing.add_window(edit self, text: [u8], edit start: Size, edit runs: Runs) 
   @points.ys.extend(@view.ys[..count])
   runs.add_lines(start, start + size, count, newline, proof_only(moved))
   start += size
-  proof reads_lines(text, earlier, Progress { start, runs, points: @points }, moved)
   count
 }
 

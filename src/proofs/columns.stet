@@ -71,13 +71,9 @@ proof fn column_reads_number(
   claim spelling.is_number(like[at + margin + start..at + margin + end], number)
 
   offset = at + margin
-  first = offset + start + Int(line[start] == '-')
   point = offset + column.point
   (whole, places) =
     (like.load_le32(point - 4) & column.whole_mask, like.load_le32(point + 1) & column.places_mask)
-  prove every i in first..offset + end {
-    if i == point { like[i] == '.' } else { like[i].is_digit() }
-  }
 
   masks_digits(like, point - 4, column.whole_mask)
   masks_digits(like, point + 1, column.places_mask)

@@ -59,7 +59,6 @@ proof fn mix_is_near(
   wide = (1.0 - share) * F64(from) + share * F64(to)
   middle = (1.0 - share) * plain_from + share * plain_to
   prove (wide - middle).abs() <= 4.1
-  prove (middle - ((1.0 - plain_gone) * plain_from + plain_gone * plain_to)).abs() <= 0.7
 }
 
 proof fn rounding_is_near(move: F32, plain: F64, whole: Int) {

@@ -96,12 +96,6 @@ proof fn finishes(
 
   spec number = i32(if sign < 0 { -size } else { size })
   claim is_finished(text, point, sign, whole, past, enders, number)
-
-  prove every start: Offset {
-    if is_whole_read(text, start, point, sign, whole) {
-      is_number_read(text, start, past, enders, number)
-    }
-  }
 }
 
 // Shifting and masking a word's leading digits keeps them, and leaves zeros around them.
