@@ -6,6 +6,12 @@
 - **What about a client who is off the size chart?** She is refused, since the rules don't say how landmarks move there. The workroom can add a size.
 - **What if the notches can't stay in order?** The run is refused, and no outlines are written. A flagged seam is different: the outlines are written, so that the cutter can true them.
 - **What is the tolerance between the SIMD and plain versions?** 0.01 mm on each axis.
+- **How rough may a tracing be?** It's taken to be true to about 0.1 mm. A rougher one's zigzag counts as length, which can flag a good seam or hide a bad one: a straight, slanting edge of 1,100 mm reads up to 1.5 mm long on a grid of 0.1 mm, and 8 mm long when it's scanned at 100 dpi. The rules could give the tracing's precision, and the strides could grow with it.
+- **Should a piece be refused if its edges cross?** That isn't looked for, as long as its marks are in order and no edge folds back. So a dart can turn inside out with no warning, if it was traced closed or its legs are of clearly different lengths.
+- **Should a piece be refused if the sizes and a length together use up a band?** Only the band's traced height is compared with what's taken out. If the sizes have shortened it too, it's refused where an edge folds back, but a piece whose edges all slant through the band is accepted.
+- **Must some piece have a level for each girth?** It needn't, since the rules may be for just a skirt. So rules that forget `level waist` everywhere ignore her waist, though the table still gives its size.
+- **Should the outlines have an end mark?** They have none, so a file that's cut short after its last mark is taken to be whole, and its last piece is closed with a straight edge.
+- **Should the output be able to go to a named pipe?** It can't, and that gives exit code 4. `-o /dev/stdout` works, and the table then follows the outlines.
 
 ## Rules that must always hold
 1. A client who measures the same as the base size gets the original outlines back, exactly.
@@ -23,9 +29,9 @@
 - A seam is measured along the outline as given, in strides of at least 1 mm, so that a dense tracing's zigzag isn't counted as length. A corner of more than 30° is measured in full, and a blunter one may lose up to 0.14 mm. A difference that equals the allowance isn't flagged.
 - A length that the client doesn't give is left as the sizes make it. A piece with no band for a length doesn't change for it.
 - A piece has at most one band for each length, and its bands can't overlap. A length's two marks have to have its whole band between them, and no part of another.
-- A band can't lose its whole height, and a client who needs that is refused.
+- A band can't lose its whole traced height, and a client who needs that is refused.
 - Levels and bands go by where a point was traced, and not by where it ends up.
 - A line with an unknown keyword is refused, and so is a measurement, level or move that's given twice.
-- If several things are wrong, the one that's reported is the first in the outlines, or else in the rules, the client's file, the fit and the output, in that order.
-- An outlines file that changes during a run is refused, with exit code 2. A change is told by the file's size and its times of modification and change, so renaming it, replacing it or changing its permissions counts too.
+- If several things are wrong, the one that's reported is in the outlines, or else in the rules, the client's file, the fit or the output, in that order.
+- An outlines file that changes during a run is refused, with exit code 2. A change is told by the file's size and its times of modification and change, so renaming it, replacing it or changing its permissions counts too. One that keeps the size, and comes within a tick of the disk's clock after the last, can be missed.
 - A run that's killed may leave a hidden, unfinished file beside the output. The next run to that output removes it.

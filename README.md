@@ -87,19 +87,20 @@ The proofs are about runs that don't panic, on an outlines file that stays as it
 - **The base size.** If a client's girths and lengths are the base size's, no piece is refused as a misfit, and what's saved is the original file, byte for byte. So is any gown in which no point has moved.
 - **Lines and marks.** The output has every line of the original, in order. Only the numbers and spaces that a line begins with can differ, so every title, mark and comment is kept.
 - **Reading.** A line that the vector code reads has just two plain numbers, and its point gets exactly their values. It passes over no line. Reading the other lines, such as those with marks, and so finding every point and mark, is only tested.
-- **Blending.** The blend of sizes puts every point within 0.01 mm of where the plain formulas do, on each axis. Lengthening is within a further 0.003 mm for each of the piece's bands, plus 0.0011 mm for each metre that they change. The wrapping and clamping forms that move and compare points never wrap or clamp.
+- **Blending.** The blend of sizes puts every point within 0.01 mm of where the plain formulas do, on each axis. Lengthening is within a further 0.003 mm for each of the piece's bands, plus 0.0011 mm for each metre that they change. That each piece is given its own rules and the client's lengths is only tested. The wrapping and clamping forms that move and compare points never wrap or clamp.
 - **Writing.** Each point that was read and has moved gets its new numbers in place of its old ones, with three places, and no other byte changes.
-- **Seams.** Every seam gets a comparison. Its two lengths are those of its own edges, exactly as the plain version measures the outlines that are written, and it's flagged exactly when they differ by more than its allowance. A `sew` or `onto` line gives the edge between the marks that it names. Reading the rest of a seam's rules and printing the table are only tested.
+- **Seams.** Every seam gets a comparison. Its two lengths are those of its own edges, exactly as the plain version measures the outlines that are written, and it's flagged exactly when they differ by more than its allowance. A `sew` or `onto` line gives the edge between the marks that it names. Reading the rest of a seam's rules, printing the table, and how near that measure is to an edge's true length are only tested. A rough tracing reads long (NOTES.md).
 - **Sizes.** A measurement that equals a size's is placed at that size, and one between two sizes is placed between them. There, a landmark's move is that share of the way between the two sizes' moves, to within 0.001 mm.
 
 **Checked on every run**
-- No two notches or landmarks of a piece meet or pass each other. It's proved that nothing is saved unless this holds of every piece. That good patterns are accepted is only tested, apart from the base size.
+- No two notches or landmarks that were traced apart meet or pass each other. It's proved that nothing is saved unless this holds of every piece. That good patterns are accepted is only tested, apart from the base size.
 - The outlines file has the size and the times that it had when it was opened. It's proved that nothing is saved unless this check was passed after the file was read. The check itself is only tested.
-- No step of an outline turns back on itself. This check is only tested.
+- Neighbouring marks on one spot don't part in the wrong order, and no edge folds back by 0.1 mm or more. These checks are only tested. Edges that cross each other aren't looked for.
 
 **Only tested**
 - With blending and lengthening together, the vector code agrees with a plain version (src/model.tests) to within 0.01 mm on each axis, on random pieces up to the limits in NOTES.md. The built program is also held to that on the example gown, traced densely.
 - The whole program gives exactly what a line or a point at a time does (src/plain.tests), wherever the file is cut and in whatever order the cores finish.
+- An edge of straight sides measures as long as its sides, however densely it's traced, apart from up to 0.14 mm at each blunt corner.
 - The pattern changes by just what the client's girths and lengths differ from the base size's.
 - The rules and the client's file are read correctly, and mistakes are refused with the right message and exit code.
 - An input is never overwritten, and a crash leaves the old output or the whole new one.
