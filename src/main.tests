@@ -287,6 +287,97 @@ test "a flagged seam gives exit code 1, and the outlines are still written" with
   })
 }
 
+const three_sizes = """
+  sizes 10 12 14
+  base 12
+  bust 840 880 920
+  waist 660 700 740
+  hips 900 940 980
+  allowance 3
+
+  """
+
+const three_levels = "level hips 0\nlevel waist 20\nlevel bust 40\n"
+const size_14 = "bust 920\nwaist 740\nhips 980\n"
+
+// `lines` is the rules after their size chart.
+fn run_on(outlines: Str, lines: Str, client: Str) -> CommandResult {
+  write_file("traced", outlines)
+  write_file("rules", three_sizes + lines)
+  write_file("client", client)
+  run_command(blend)
+}
+
+test "with a stride, a staircase is measured as the slope that it stands for" with scenarios {
+  with_tool(() => {
+    var bias = "piece bias\n0 0 landmark low\n10 10\n"
+    for step in 11..=40 { bias += "{step} {step - 1}\n{step} {step}\n" }
+    outcome = run_on(
+      "{bias}50 50 landmark high\n0 50\n"
+        + "piece strip\n0 0 landmark a\n0 69 landmark b\n0 86 landmark c\n20 40\n",
+      "stride 7\npiece bias\n{three_levels}move low -5,0 0,0 5,0\nmove high -5,0 0,0 5,0\n"
+        + "piece strip\n{three_levels}move a 0,0 0,0 0,0\nmove b 0,-2 0,0 0,2\nmove c 0,-2 0,0 0,2\n"
+        + "seam good\nsew bias low high\nonto strip a b\n"
+        + "seam bad\nsew bias low high\nonto strip a c\n",
+      size_14,
+    )
+
+    printed = """
+      bust   920 mm  size 14
+      waist  740 mm  size 14
+      hips   980 mm  size 14
+
+      seam     sew    onto  difference  as traced  allowance
+      good  70.711  71.000      -0.289      1.711          3  ok
+      bad   70.711  88.000     -17.289    -15.289          3  FLAGGED
+
+      1 of 2 seams flagged.
+
+      """
+    expect outcome == CommandResult { exit_code: 1, stdout: printed }
+  })
+}
+
+// Sews a square neckline of 160 mm, which is traced every 5 mm, onto a binding that's too short.
+fn run_neckline(stride: Str) -> CommandResult {
+  var yoke = "piece yoke\n0 45 landmark left\n"
+  for step in reverse 0..9 { yoke += "0 {5 * step}\n" }
+  for step in 1..=14 { yoke += "{5 * step} 0\n" }
+  for step in 1..9 { yoke += "70 {5 * step}\n" }
+  run_on(
+    "{yoke}70 45 landmark right\n120 45\n120 -60\n-50 -60\n-50 45\n"
+      + "piece binding\n0 0 landmark a\n156.5 0 landmark b\n156.5 20\n0 20\n",
+    "stride {stride}\npiece yoke\n{three_levels}move left 0,0 0,0 0,0\nmove right 0,0 0,0 0,0\n"
+      + "piece binding\n{three_levels}move a 0,0 0,0 0,0\nmove b 0,0 0,0 0,0\n"
+      + "seam neck\nsew yoke left right\nonto binding a b\n",
+    "bust 880\nwaist 700\nhips 940\n",
+  )
+}
+
+test "the longest stride still goes around corners" with scenarios {
+  with_tool(() => {
+    printed = """
+      bust   880 mm  size 12
+      waist  700 mm  size 12
+      hips   940 mm  size 12
+
+      seam      sew     onto  difference  as traced  allowance
+      neck  160.000  156.500       3.500      3.500          3  FLAGGED
+
+      1 of 1 seam flagged.
+
+      """
+    expect run_neckline("20") == CommandResult { exit_code: 1, stdout: printed }
+  })
+}
+
+test "a stride that's out of range is refused, and nothing is written" with scenarios {
+  with_tool(() => {
+    expect run_neckline("0.999") == refusal(2, "rules:7: `stride` has to be from 1 to 20 mm")
+    expect read_file("new") == "earlier"
+  })
+}
+
 test "the command line is checked" with scenarios {
   with_tool(() => {
     expect run_command("--help").stdout.starts_with("usage: gown-blend")
