@@ -1,7 +1,7 @@
 // Makes the text of random input files, from a small pattern's size up to every limit.
 import math
 import random { Rng }
-import ./outlines { Points }
+import ./outlines { Piece, Points }
 import ./units { Mm }
 
 pub table Scale | reach: Mm | most_move: Mm | origin: Mm {
@@ -182,6 +182,32 @@ pub fn trace_to(edit rng: Rng, edit path: Points, x: Int, y: Int, longest_step: 
     path.xs.push(i32(from_x + (x - from_x) * gone / length))
     path.ys.push(i32(from_y + (y - from_y) * gone / length))
   }
+}
+
+// The line of a point, in micrometres, once it's put on the nearest crossing of a grid.
+fn on_grid(x: Int, y: Int, grid: Mm) -> Text {
+  [x, y].map(value => "{grid * (value + grid.units / 2).floor_div(grid.units)}").join(" ")
+}
+
+// Traces a piece again, as a digitizer or a scanner does: on a grid, with a point for each square.
+pub fn roughly(piece: Piece, points: Points, grid: Mm) -> Text {
+  var text = "piece {piece.name}\n"
+  for at in 0..points.count() {
+    (x, y, next) = (Int(points.xs[at]), Int(points.ys[at]), (at + 1) % points.count())
+    text += on_grid(x, y, grid)
+    for mark in piece.marks {
+      if mark.at == at { text += " {mark.kind.name} {mark.name}" }
+    }
+
+    text += "\n"
+    (dx, dy) = (points.xs[next] - x, points.ys[next] - y)
+    steps = (dx * dx + dy * dy).isqrt().ceil_div(grid.units)
+    for step in 1..steps {
+      text += "{on_grid(x + dx * step / steps, y + dy * step / steps, grid)}\n"
+    }
+  }
+
+  text
 }
 
 // A few oval panels that any client fits. The length that they share is measured on any of them.

@@ -1,3 +1,4 @@
+import random
 import ./gowns
 import ./outlines { Points }
 import ./samples { Sample }
@@ -73,6 +74,51 @@ test "a square neckline that's traced densely is flagged if its binding is too s
   }).seams[0]
 
   expect (row.sewn, row.onto, row.is_flagged) == (321.8, 318.3, true)
+}
+
+fn traced_roughly(text: Str, grid: Mm) -> Text {
+  var rough = ""
+  points = gowns.read_points(text)
+  for at, piece in gowns.read_pieces(text).all { rough += samples.roughly(piece, points[at], grid) }
+  rough
+}
+
+test "on any grid, strides of ten squares read an edge of any slant to within 1%" (seed: u32) {
+  var rng = random.new(seed)
+  grid = Mm.units(100 + rng.below(1901))
+  (x, y) = (grid * (rng.below(601) - 300), grid * (150 + rng.below(150)))
+
+  // One edge is traced roughly, and is sewn onto a true copy of itself.
+  corners = "0 0 landmark a\n{x} {y} landmark b\n{x} 0\n"
+  grade = "level bust 0\nmove a 0,0 0,0 0,0 0,0\nmove b 0,0 0,0 0,0 0,{grid * 5}\n"
+  row = gowns.fit(Sample {
+    outlines: traced_roughly("piece rough\n{corners}", grid) + "piece true\n{corners}",
+    rules: "{samples.size_chart}allowance 3\nstride {grid * 10}\n"
+      + "piece rough\n{grade}piece true\n{grade}seam s\nsew rough a b\nonto true a b\n",
+    client: "bust 930\nwaist 700\nhips 940",
+  }).seams[0]
+
+  expect (row.sewn - row.onto).abs() * 100 <= row.onto
+  expect row.traced_difference.abs() * 100 <= row.onto
+}
+
+const gown: Str = embed "../example/gown.outlines"
+const gown_rules: Str = embed "../example/gown.rules"
+const bride: Str = embed "../example/bride.measurements"
+
+test "with a stride of 10, the example gown reads true to 2 mm, in whole mm or at 100 dpi" {
+  set_time_limit(120s)
+  exact = Sample { outlines: gown, rules: gown_rules, client: each(samples.base_girths, bride) }
+  rough = Sample { ..exact, outlines: traced_roughly(gown, each(1, 0.254)) }
+  fitted = gowns.fit(Sample { ..rough, rules: "stride 10\n{gown_rules}" })
+  for at, true_row in gowns.fit(exact).seams {
+    row = fitted.seams[at]
+    expect (row.sewn - true_row.sewn).abs() <= 2 and (row.onto - true_row.onto).abs() <= 2
+    expect row.is_flagged == true_row.is_flagged
+  }
+
+  // The stride moves no point.
+  expect fitted.text == gowns.fit(rough).text
 }
 
 fn read_text(text: Str) -> List<Seam> {
