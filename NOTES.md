@@ -6,7 +6,6 @@
 - **What about a client who is off the size chart?** She is refused, since the rules don't say how landmarks move there. The workroom can add a size.
 - **What if the notches can't stay in order?** The run is refused, and no outlines are written. A flagged seam is different: the outlines are written, so that the cutter can true them.
 - **What is the tolerance between the SIMD and plain versions?** 0.01 mm on each axis.
-- **How rough may a tracing be?** It's taken to be true to about 0.1 mm. A rougher one's zigzag counts as length, which can flag a good seam or hide a bad one: a straight, slanting edge of 1,100 mm reads up to 1.5 mm long on a grid of 0.1 mm, and 8 mm long when it's scanned at 100 dpi. The rules could give the tracing's precision, and the strides could grow with it.
 - **Should a piece be refused if its edges cross?** That isn't looked for, as long as its marks are in order and no edge folds back. So a dart can turn inside out with no warning, if it was traced closed or its legs are of clearly different lengths.
 - **Should a piece be refused if the sizes and a length together use up a band?** Only the band's traced height is compared with what's taken out. If the sizes have shortened it too, it's refused where an edge folds back, but a piece whose edges all slant through the band is accepted.
 - **Must some piece have a level for each girth?** It needn't, since the rules may be for just a skirt. So rules that forget `level waist` everywhere ignore her waist, though the table still gives its size.
@@ -26,7 +25,7 @@
 - So that points fit in 32-bit lanes within the tolerance, a coordinate has to be within 100 m of the origin, a move at most 1 m on each axis, a body measurement at most 10 m, and the changes to one piece's length at most 100 m in all.
 - A piece needs at least three points, a level, and a mark with a `move`. The base size's move has to be 0,0.
 - Two marks are in order if the way from one to the other has turned by less than a right angle. Marks that were traced one after the other on one spot may stay together or part, but not against the way that the outline runs there. An outline folds if it runs backward in the same sense, for 0.1 mm or more. Unmarked edges that cross each other aren't looked for.
-- A seam is measured along the outline as given, in strides of at least 1 mm, so that a dense tracing's zigzag isn't counted as length. A corner of more than 30° is measured in full, and a blunter one may lose up to 0.14 mm. A difference that equals the allowance isn't flagged.
+- A seam is measured along the outline as given, in the same stride as traced and as fitted. The stride is never guessed from the points. A difference that equals the allowance isn't flagged.
 - A length that the client doesn't give is left as the sizes make it. A piece with no band for a length doesn't change for it.
 - A piece has at most one band for each length, and its bands can't overlap. A length's two marks have to have its whole band between them, and no part of another.
 - A band can't lose its whole traced height, and a client who needs that is refused.

@@ -48,6 +48,7 @@ They're plain text, every number is in millimetres, and `#` starts a comment. ex
 | `bust 840 880 920`, and `waist` and `hips` | The body's girth in each size. |
 | `length NAME 410 PIECE MARK MARK` | A length that's 410 on a body of the base size. On the pattern it's the height between two marks. |
 | `allowance 3` | How far the two sides of a seam may differ. |
+| `stride 10` | The shortest step in which seams are measured, from 1 to 20. It's 1 if it's left out. See "Choosing a stride". |
 | **`piece NAME`** | |
 | `level bust 180` | The y at which this piece takes the client's bust size, or `waist` or `hips`. A piece has one to three. |
 | `move MARK -10,-2 0,0 10,2` | How far a mark is from its traced place in each size. Every landmark needs one, and a notch may have one. |
@@ -57,6 +58,21 @@ They're plain text, every number is in millimetres, and `#` starts a comment. ex
 | `allowance 25` | This seam's own allowance, if it needs one. |
 
 **Client** has `bust 970`, `waist 690` and `hips 1000`, and any of the rules' lengths, such as `arm 570`.
+
+## Choosing a stride
+A tracing zigzags by its last digit, and a tape that followed every point would count that as length. So each seam is measured in straight strides, which bend only at a corner of more than 30°. The stride moves no point. Make it about ten times the tracing's grid.
+
+| Tracing | Stride | The example gown's worst error, with that stride | With a stride of 1 |
+|-|-|-|-|
+| True to 0.1 mm or better | 1 | 0.8 mm | 0.8 mm |
+| Scanned at 100 dpi (0.254 mm) | 3 to 10 | 0.9 mm | 5 mm |
+| In half millimetres | 5 to 10 | 1.6 mm | 26 mm |
+| In whole millimetres | 10 | 0.7 mm, or up to 2.8 mm if the grid is shifted | 90 mm or more |
+
+A longer stride than that reads short, because it cuts across:
+- **Curves.** A quarter circle of radius 100 mm loses 0.06 mm with a stride of 10, and 0.2 mm with 20. The example gown's armhole loses about 0.5 mm and 0.9 mm.
+- **Blunt corners.** One of 30° that's traced densely loses up to 0.35 mm with a stride of 10, and 0.7 mm with 20. However it's traced, it loses at most 14% of the stride. Sharper corners count in full.
+- **Small details.** A step, a scallop or a slit that's smaller than the stride may be partly or wholly missed.
 
 ## How a point moves
 It takes its move from the landmarks on either side, by how far along the outline it is. At each level, that's their move in the client's size for that girth, which may lie between two sizes. From one level to the next the sizes blend along an S-curve, and beyond the last level the size stays the same. Then each band is stretched by whatever the client's length still needs.
@@ -89,7 +105,7 @@ The proofs are about runs that don't panic, on an outlines file that stays as it
 - **Reading.** A line that the vector code reads has just two plain numbers, and its point gets exactly their values. It passes over no line. Reading the other lines, such as those with marks, and so finding every point and mark, is only tested.
 - **Blending.** The blend of sizes puts every point within 0.01 mm of where the plain formulas do, on each axis. Lengthening is within a further 0.003 mm for each of the piece's bands, plus 0.0011 mm for each metre that they change. That each piece is given its own rules and the client's lengths is only tested. The wrapping and clamping forms that move and compare points never wrap or clamp.
 - **Writing.** Each point that was read and has moved gets its new numbers in place of its old ones, with three places, and no other byte changes.
-- **Seams.** Every seam gets a comparison. Its two lengths are those of its own edges, exactly as the plain version measures the outlines that are written, and it's flagged exactly when they differ by more than its allowance. A `sew` or `onto` line gives the edge between the marks that it names. Reading the rest of a seam's rules, printing the table, and how near that measure is to an edge's true length are only tested. A rough tracing reads long (NOTES.md).
+- **Seams.** Every seam gets a comparison. Its two lengths are those of its own edges, exactly as the plain version measures the outlines that are written, in the rules' stride, and it's flagged exactly when they differ by more than its allowance. A `sew` or `onto` line gives the edge between the marks that it names. Reading the stride and the rest of a seam's rules, printing the table, and how near that measure is to an edge's true length are only tested.
 - **Sizes.** A measurement that equals a size's is placed at that size, and one between two sizes is placed between them. There, a landmark's move is that share of the way between the two sizes' moves, to within 0.001 mm.
 
 **Checked on every run**
@@ -100,7 +116,8 @@ The proofs are about runs that don't panic, on an outlines file that stays as it
 **Only tested**
 - With blending and lengthening together, the vector code agrees with a plain version (src/model.tests) to within 0.01 mm on each axis, on random pieces up to the limits in NOTES.md. The built program is also held to that on the example gown, traced densely.
 - The whole program gives exactly what a line or a point at a time does (src/plain.tests), wherever the file is cut and in whatever order the cores finish.
-- An edge of straight sides measures as long as its sides, however densely it's traced, apart from up to 0.14 mm at each blunt corner.
+- An edge of straight sides measures as long as its sides, however densely it's traced, apart from up to 14% of the stride at each blunt corner.
+- With `stride 10`, each side of each of the example gown's seams reads within 2 mm of its true length, traced in whole millimetres or scanned at 100 dpi.
 - The pattern changes by just what the client's girths and lengths differ from the base size's.
 - The rules and the client's file are read correctly, and mistakes are refused with the right message and exit code.
 - An input is never overwritten, and a crash leaves the old output or the whole new one.

@@ -123,10 +123,13 @@ fn work_on(edit bench: Bench, take section: Section, plan: Plan?) -> Work {
   claim result.source == sections.joined(section.pages)
   claim if is_for_base(plan) { result.is_unmoved() }
 
-  // The outline that's checked and measured is the one that's written.
+  // The outline that's checked and measured is the one that's written, and the stride is the
+  // rules'.
   claim if result.outcome is :fitted(pages, _) and result.reading.piece is not none {
     bench.tracing.is_of(section.pages)
       and result.change.traced == bench.tracing.points
+      and plan is some(made)
+      and result.change.stride == made.rules.stride
       and bench.tracing.is_rewritten(pages, result.change.shape)
   }
 
@@ -146,14 +149,14 @@ fn work_on(edit bench: Bench, take section: Section, plan: Plan?) -> Work {
   }
 
   edges = rules.edges_on(piece)
-    .map(((from, to)) => (from, to, tape.measure(traced, bench.shape, from, to)))
+    .map(((from, to)) => (from, to, tape.measure(traced, bench.shape, from, to, rules.stride)))
   var pages = take section.pages
   bench.tracing.rewrite(edit pages, bench.shape, edit bench.spare)
   Work {
     reading,
     outcome: :fitted(pages, edges),
     source,
-    change: proof_only(Change { traced, shape: bench.shape }),
+    change: proof_only(Change { traced, shape: bench.shape, stride: rules.stride }),
   }
 }
 

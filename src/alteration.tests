@@ -17,7 +17,13 @@ test "in whatever order the cores finish their pieces, the gown comes out the sa
 
 test "a whole file comes out exactly as it did before tuning" (seed: u32) {
   var rng = random.new(seed)
-  sample = samples.dense_panels(edit rng)
+  stride = samples.any_stride(edit rng)
+  panels = samples.dense_panels(edit rng)
+  sample = Sample {
+    ..panels,
+    rules: (if stride == 1 { "" } else { "stride {stride}\n" }) + panels.rules,
+  }
+
   (whole, pieces) = (Gown.read(sample), plain.read(sample.outlines))
   shapes = plain.fit(whole)
   fitted = gowns.fit(sample, 1 + rng.below(8000))
@@ -26,7 +32,9 @@ test "a whole file comes out exactly as it did before tuning" (seed: u32) {
   // Each piece's one seam has a side that passes the end of its outline.
   for index, piece in pieces {
     (hem, top) = (piece.marks[0].at, piece.marks[1].at)
-    expect F64(fitted.seams[index].sewn.units) == plain.edge_length(shapes[index], hem, top).round()
-    expect F64(fitted.seams[index].onto.units) == plain.edge_length(shapes[index], top, hem).round()
+    expect F64(fitted.seams[index].sewn.units)
+      == plain.edge_length(shapes[index], hem, top, stride).round()
+    expect F64(fitted.seams[index].onto.units)
+      == plain.edge_length(shapes[index], top, hem, stride).round()
   }
 }

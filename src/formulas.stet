@@ -4,7 +4,7 @@ import ./client { Client }
 import ./grade { Grade, Landmark, Level, Move }
 import ./lengths { Band }
 import ./outlines { Points }
-import ./units { Mm, Shift }
+import ./units { Mm, Shift, Stride }
 
 part proofs/formulas
 
@@ -145,15 +145,16 @@ pub spec fn distance(x: i32, y: i32, to_x: i32, to_y: i32) -> F64 {
   (dx * dx + dy * dy).sqrt()
 }
 
-// A piece's outline before and after fitting. Only claims have this, as no points are kept.
-pub spec data Change { traced: Points = Points {}, shape: Points = Points {} }
+// A piece's outline before and after fitting, and the stride that both are measured in. Only claims
+// have this, as no points are kept.
+pub spec data Change { traced: Points = Points {}, shape: Points = Points {}, stride: Stride = 1 }
 
 // The length from one point onward to another, past the outline's end if need be. It's measured
-// in strides of at least a millimetre, apart from the last, which bend where they pass a corner.
-pub spec fn edge_length(points: Points, from: Int, to: Int) -> F64 {
+// in strides of at least `least`, apart from the last, which bend where they pass a corner.
+pub spec fn edge_length(points: Points, from: Int, to: Int, least: Stride) -> F64 {
   if not (points.has(from) and points.has(to)) { return 0.0 }
   (x, y) = (points.xs[from], points.ys[from])
-  start = Strides { length: 0.0, earlier: from, start: from, end: from, x, y }
+  start = Strides { least, length: 0.0, earlier: from, start: from, end: from, x, y }
   laid = if to < from {
     start.along(points, from + 1, points.xs.size).along(points, 0, to)
   } else {
@@ -165,7 +166,15 @@ pub spec fn edge_length(points: Points, from: Int, to: Int) -> F64 {
 
 // The strides so far. The last two went from the point at `earlier` to `start`, and on to `end`,
 // which is at (x, y).
-pub spec data Strides { length: F64, earlier: Int, start: Int, end: Int, x: i32, y: i32 }
+pub spec data Strides {
+  least: Stride,
+  length: F64,
+  earlier: Int,
+  start: Int,
+  end: Int,
+  x: i32,
+  y: i32,
+}
 
 // Tries each point from `first` up to `past` in turn.
 pub spec fn Strides.along(self, points: Points, first: Int, past: Int) -> Strides {
@@ -175,7 +184,7 @@ pub spec fn Strides.along(self, points: Points, first: Int, past: Int) -> Stride
 
 pub spec fn Strides.toward(self, points: Points, at: Int) -> Strides {
   (x, y) = point_at(points, at)
-  if is_a_stride(x - @x, y - @y) { @to(points, at) } else { self }
+  if is_a_stride(x - @x, y - @y, @least) { @to(points, at) } else { self }
 }
 
 // The last stride passed a corner if it or this one has turned from the stride before them.
@@ -186,7 +195,7 @@ pub spec fn Strides.to(self, points: Points, at: Int) -> Strides {
   detour = longest_way(points, @start, @end) - straight_way(points, @start, @end)
   length = (if has_corner { @length + detour } else { @length }) + straight_way(points, @end, at)
   (x, y) = point_at(points, at)
-  Strides { length, earlier: @start, start: @end, end: at, x, y }
+  Strides { least: @least, length, earlier: @start, start: @end, end: at, x, y }
 }
 
 // A point that's lacking would make the code panic, so any place will do for one.
@@ -230,7 +239,7 @@ pub spec fn longest_way_within(points: Points, from: Int, to: Int, count: Int) -
   )
 }
 
-pub spec fn is_a_stride(dx: Int, dy: Int) -> Bool {
+pub spec fn is_a_stride(dx: Int, dy: Int, least: Stride) -> Bool {
   opaque
-  dx * dx + dy * dy >= 1000 * 1000
+  dx * dx + dy * dy >= least.units * least.units
 }

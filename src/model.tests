@@ -44,14 +44,14 @@ fn walk(points: [Point], from: Int, to: Int) -> F64 {
   length
 }
 
-// The same, but passing over any point that's within a millimetre of the last one that was used.
+// The same, but passing over any point that's within `least` of the last one that was used.
 // Where the way turns by more than 30 degrees, and at its ends, the furthest of those is used too.
-pub fn tape(points: [Point], from: Int, to: Int) -> F64 {
+pub fn tape(points: [Point], from: Int, to: Int, least: F64) -> F64 {
   var strides = List<List<Point>>(), stride = List.filled(1, points[from])
   for step in 1..(to - from).floor_mod(points.size) {
     point = points[(from + step) % points.size]
     stride.push(point)
-    if apart(stride[0], point) >= 1.0 { strides.push(replace(edit stride, [point])) }
+    if apart(stride[0], point) >= least { strides.push(replace(edit stride, [point])) }
   }
 
   strides.push(stride + [points[to]])

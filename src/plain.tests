@@ -5,7 +5,7 @@ import ./gowns { Gown }
 import ./grade { Grade, Level }
 import ./outlines { Mark, MarkKind, Points }
 import ./statements { Statement }
-import ./units { Mm }
+import ./units { Mm, Stride }
 
 // `places` has where each point's numbers start and end in the file.
 pub data Piece {
@@ -62,7 +62,7 @@ pub fn rewrite(text: [u8], pieces: [Piece], shapes: [Points]) -> List<u8> {
   out
 }
 
-pub fn edge_length(points: Points, from: Size, to: Size) -> F64 {
+pub fn edge_length(points: Points, from: Size, to: Size, least: Stride) -> F64 {
   // The edge's points, and the ends of its strides, with one of no length before and after.
   edge = List.filled_by((to - from).floor_mod(points.count()) + 1, step => {
     at = (from + step) % points.count()
@@ -72,7 +72,7 @@ pub fn edge_length(points: Points, from: Size, to: Size) -> F64 {
   var ends = [0, 0].list()
   for at in 1..edge.size - 1 {
     stride = minus(edge[at], edge[ends[ends.size - 1]])
-    if dot(stride, stride) >= 1000.0 * 1000.0 { ends.push(at) }
+    if dot(stride, stride) >= F64(least.units * least.units) { ends.push(at) }
   }
 
   ends.extend([edge.size - 1, edge.size - 1])

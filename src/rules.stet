@@ -1,16 +1,19 @@
 // The rules file, which says how the pattern changes between sizes.
 //
-// Only its size chart is read at first. The rest names pieces and marks, so a piece's grade is read
-// when that piece is, and `check` decides about the whole file once all the pieces are known.
+// Only its size chart and stride are read at first. The rest names pieces and marks, so a piece's
+// grade is read when that piece is, and `check` decides about the whole file once all the pieces
+// are known.
 import ./chart { Chart }
 import ./grade { Grade }
 import ./lengths
 import ./outlines { Piece, Pieces }
 import ./seams { Seam }
 import ./statements { Block, Mistake, Statement }
+import ./units { Stride }
 
 pub type Rules {
   pub readonly chart: Chart,
+  pub readonly stride: Stride,
   pub readonly length_lines: List<Statement>,
   pub readonly length_names: List<Str>,
   heading: List<Statement>,
@@ -22,7 +25,9 @@ pub type Rules {
 
 pub fn Rules.read(text: [u8]) -> Rules {
   (heading, blocks) = statements.split_blocks(text, ["piece", "seam"])
-  statements.allow_only(heading, ["sizes", "base", "bust", "waist", "hips", "length", "allowance"])
+  statements.allow_only(heading, [
+    "sizes", "base", "bust", "waist", "hips", "length", "allowance", "stride",
+  ])
   length_lines = statements.all_of(heading, "length")
   (piece_blocks, seam_blocks) = (titled(blocks, "piece"), titled(blocks, "seam"))
   var block_positions = Map<Str, Size>()
@@ -32,6 +37,7 @@ pub fn Rules.read(text: [u8]) -> Rules {
 
   Rules {
     chart: Chart.read(heading),
+    stride: seams.read_stride(heading),
     length_lines,
     length_names: length_lines.map(statement => name_in(statement)),
     heading,

@@ -1,5 +1,6 @@
 import ./gowns
 import ./grade { Level, Move }
+import ./units { Mm }
 
 const traced = """
   piece front
@@ -56,7 +57,7 @@ fn complaint(right: Str, wrong: Str) -> Text {
 }
 
 test complaint {
-  "sizes", "size"                => "1: `size` isn't one of: sizes, base, bust, waist, hips, length, allowance"
+  "sizes", "size"                => "1: `size` isn't one of: sizes, base, bust, waist, hips, length, allowance, stride"
   "S   M", "M M"                 => "1: a size is listed twice"
   "base  M", ""                  => "0: `base` is missing"
   "base  M", "base"              => "2: expected `base SIZE`"
@@ -84,6 +85,33 @@ test complaint {
   "1,1", "1"                     => "8: `1` isn't an X,Y"
   "1,1", "-1000,1000"            => "accepted"
   "1,1", "1,1000.001"            => "8: 1000.001 mm is a move of more than 1 m"
+}
+
+fn stride_of(line: Str) -> Mm { Rules.read("{line}\n{sample}").stride }
+
+test stride_of {
+  ""            => 1
+  "stride 1"    => 1
+  "stride 2.54" => 2.54
+  "stride 20"   => 20
+}
+
+test "a stride is given once, in range, and before any block" {
+  (right, wrong, message) = each(
+    ("sizes", "stride 20.001\nsizes", "1: `stride` has to be from 1 to 20 mm"),
+    ("sizes", "stride -10\nsizes", "1: `stride` has to be from 1 to 20 mm"),
+    ("sizes", "stride 1e300\nsizes", "1: `stride` has to be from 1 to 20 mm"),
+    ("sizes", "stride long\nsizes", "1: `stride` has to be from 1 to 20 mm"),
+    ("sizes", "stride 5 mm\nsizes", "1: expected `stride MILLIMETRES`"),
+    ("sizes", "stride 5\nstride 5\nsizes", "2: `stride` is given twice"),
+    ("piece front", "stride 5\npiece front", "9: `stride` isn't one of: level, move, lengthen"),
+    (
+      "piece cuff",
+      "seam s\nstride 5\npiece cuff",
+      "7: `stride` isn't one of: sew, onto, allowance",
+    ),
+  )
+  expect complaint(right, wrong) == message
 }
 
 // The same, for the sample with more lines in its heading and in the front's rules.

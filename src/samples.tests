@@ -2,7 +2,7 @@
 import math
 import random { Rng }
 import ./outlines { Piece, Points }
-import ./units { Mm }
+import ./units { Mm, Stride }
 
 pub table Scale | reach: Mm | most_move: Mm | origin: Mm {
   tiny          | 0.002     | 0.002         | 0  // Points often coincide, and lie exactly on levels.
@@ -65,6 +65,11 @@ pub fn with_length(edit rng: Rng, scale: Scale, sample: Sample) -> Sample {
 pub fn any_girths(edit rng: Rng) -> Text {
   "bust {any_girth(edit rng, 800)}\nwaist {any_girth(edit rng, 620)}\n"
     + "hips {any_girth(edit rng, 860)}\n"
+}
+
+// Half of these are the stride of rules that give none.
+pub fn any_stride(edit rng: Rng) -> Stride {
+  if rng.below(2) == 0 { 1 } else { Mm.units(1000 + rng.below(19_001)) }
 }
 
 fn any_move(edit rng: Rng, scale: Scale) -> Text {

@@ -2,7 +2,7 @@
 import ./formulas { Change }
 import ./outlines { Pieces }
 import ./statements { Block, Statement }
-import ./units { Mm }
+import ./units { Mm, Stride }
 
 // Part of a piece's outline, from one point onward to another, past the outline's end if need be.
 pub data Edge { piece: Size, from: Size, to: Size }
@@ -29,7 +29,10 @@ pub spec fn is_length_of(length: EdgeLength, change: Change, from: Int, to: Int)
   opaque
   identical(
     length,
-    (formulas.edge_length(change.traced, from, to), formulas.edge_length(change.shape, from, to)),
+    (
+      formulas.edge_length(change.traced, from, to, change.stride),
+      formulas.edge_length(change.shape, from, to, change.stride),
+    ),
   )
 }
 
@@ -65,8 +68,8 @@ spec fn plain_lengths(edges: [Edge], changes: [Change]) -> (F64, F64) {
   change = changes.get(edge.piece) else Change {}
   (traced, fitted) = plain_lengths(edges[..edges.size - 1], changes)
   (
-    traced + formulas.edge_length(change.traced, edge.from, edge.to),
-    fitted + formulas.edge_length(change.shape, edge.from, edge.to),
+    traced + formulas.edge_length(change.traced, edge.from, edge.to, change.stride),
+    fitted + formulas.edge_length(change.shape, edge.from, edge.to, change.stride),
   )
 }
 
@@ -169,6 +172,13 @@ fn read_allowance(among: [Statement]) -> Allowance? {
   allowance = Allowance.of(statement.distance(word))
     else fail statement.mistake("an allowance can't be negative")
   allowance
+}
+
+pub fn read_stride(heading: [Statement]) -> Stride {
+  statement = statements.at_most_one(heading, "stride") else return 1
+  [word] = statement.words else fail statement.expected("stride MILLIMETRES")
+  if units.read_mm(word) is some(given) and Stride.of(given) is some(stride) { return stride }
+  fail statement.mistake("`stride` has to be from 1 to 20 mm")
 }
 
 spec fn Edge.is_named_by(self, statement: Statement, pieces: Pieces) -> Bool {

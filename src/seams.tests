@@ -22,7 +22,7 @@ fn compare_on(all: [Seam], shapes: [Points]) -> List<Comparison> {
   for piece, shape in shapes {
     lengths = edges
       .filter(edge => edge.piece == piece)
-      .map(edge => (edge.from, edge.to, tape.measure(points[piece], shape, edge.from, edge.to)))
+      .map(edge => (edge.from, edge.to, tape.measure(points[piece], shape, edge.from, edge.to, 1)))
     measured.add(piece, lengths, proof_only(Change { traced: points[piece], shape }))
   }
 
@@ -108,9 +108,12 @@ const bride: Str = embed "../example/bride.measurements"
 
 test "with a stride of 10, the example gown reads true to 2 mm, in whole mm or at 100 dpi" {
   set_time_limit(120s)
-  exact = Sample { outlines: gown, rules: gown_rules, client: each(samples.base_girths, bride) }
+
+  // The scan puts the wrist at -439.928, and a length's band has to end by its mark.
+  rules = gown_rules.replace("lengthen arm 0 -440", "lengthen arm 0 -439.928")
+  exact = Sample { outlines: gown, rules, client: each(samples.base_girths, bride) }
   rough = Sample { ..exact, outlines: traced_roughly(gown, each(1, 0.254)) }
-  fitted = gowns.fit(Sample { ..rough, rules: "stride 10\n{gown_rules}" })
+  fitted = gowns.fit(Sample { ..rough, rules: "stride 10\n{rules}" })
   for at, true_row in gowns.fit(exact).seams {
     row = fitted.seams[at]
     expect (row.sewn - true_row.sewn).abs() <= 2 and (row.onto - true_row.onto).abs() <= 2

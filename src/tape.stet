@@ -1,23 +1,32 @@
 // Measures an edge as a tape would lie along it. Distances here are in micrometres.
+//
+// A dense tracing zigzags by its last digit, and adding up every step would count that as length.
+// So an edge is measured in strides of at least some length, which only bend at a corner.
 import masks
 import ./formulas { Strides }
 import ./outlines { Points }
+import ./units { Stride }
 
 part proofs/tape
-
-// A dense tracing zigzags by its last digit, and adding up every step would count that as length.
-// So an edge is measured in strides of at least this much, which only bend at a corner.
-const least_stride: F32 = 1000.0
 
 // How many points are tried at once, for the end of a stride.
 const reach = 32
 
 // A tape whose last two strides went from the point at `earlier` to `start`, and on to `end`, which
 // is at (x, y). It has yet to try the points from `next` on.
-type Tape { length: F64 = 0.0, earlier: Size, start: Size, end: Size, x: i32, y: i32, next: Size }
+type Tape {
+  least: Stride,
+  length: F64 = 0.0,
+  earlier: Size,
+  start: Size,
+  end: Size,
+  x: i32,
+  y: i32,
+  next: Size,
+}
 
-fn Tape.new(points: Points, at: Size) -> Tape {
-  Tape { earlier: at, start: at, end: at, x: points.xs[at], y: points.ys[at], next: at + 1 }
+fn Tape.new(points: Points, at: Size, least: Stride) -> Tape {
+  Tape { least, earlier: at, start: at, end: at, x: points.xs[at], y: points.ys[at], next: at + 1 }
 }
 
 // No two points this near to the origin are too far apart to subtract.
@@ -25,13 +34,13 @@ const furthest = 1_000_000_000
 
 // Returns the length from one point onward to another, past the outline's end if need be: as it was
 // traced, and in its new shape.
-pub fn measure(traced: Points, shape: Points, from: Size, to: Size) -> (F64, F64) {
+pub fn measure(traced: Points, shape: Points, from: Size, to: Size, least: Stride) -> (F64, F64) {
   require shape.xs.size == traced.xs.size
   proved require traced.are_within(furthest) and shape.are_within(furthest)
-  claim identical(result.0, formulas.edge_length(traced, from, to))
-  claim identical(result.1, formulas.edge_length(shape, from, to))
+  claim identical(result.0, formulas.edge_length(traced, from, to, least))
+  claim identical(result.1, formulas.edge_length(shape, from, to, least))
 
-  var before = Tape(traced, from), after = Tape(shape, from)
+  var before = Tape(traced, from, least), after = Tape(shape, from, least)
   if to < from {
     lay_both(edit before, traced, edit after, shape, traced.count())
     (before.next, after.next) = (0, 0)
@@ -100,14 +109,15 @@ inline fn Tape.advance(edit self, points: Points, past: Size) {
   }
 }
 
-// Single precision decides this exactly. The sum of squares is a whole number, and near the limit
-// no rounding can reach a half.
+// A point that's a whole stride away on one axis is far enough however much further it is, so the
+// squares fit in 32 bits. Single precision couldn't tell a long stride from one that's just short.
 inline fn Tape.is_far_from(self, x: i32, y: i32) -> Bool {
-  claim result == formulas.is_a_stride(x - @x, y - @y)
+  claim result == formulas.is_a_stride(x - @x, y - @y, @least)
 
-  proof is_decided_exactly(x - @x, y - @y)
-  (dx, dy) = (F32(x - @x), F32(y - @y))
-  dx * dx + dy * dy >= least_stride * least_stride - 0.5
+  proof unfold formulas.is_a_stride(x - @x, y - @y, @least)
+  least = u32(@least.units)
+  (dx, dy) = (min((x - @x).abs(), least), min((y - @y).abs(), least))
+  dx * dx + dy * dy >= least * least
 }
 
 // A straight stride cuts any corner that's in it. That shows once the next has been taken, since

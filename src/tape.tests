@@ -9,8 +9,9 @@ test "an edge is as long as the plain version says" (seed: u32, scale: Scale) {
   var rng = random.new(seed)
   points = gowns.read_points(samples.any_piece(edit rng, scale).outlines)[0]
   (from, to) = (rng.below(points.count()), rng.below(points.count()))
-  expected = model.tape(model.in_millimetres(points), from, to)
-  expect (measure(points, points, from, to).0 / 1000.0 - expected).abs() <= 1e-6
+  least = samples.any_stride(edit rng)
+  expected = model.tape(model.in_millimetres(points), from, to, F64(least))
+  expect (measure(points, points, from, to, least).0 / 1000.0 - expected).abs() <= 1e-6
 }
 
 test "the zigzag of a dense tracing isn't counted as length" {
@@ -20,25 +21,27 @@ test "the zigzag of a dense tracing isn't counted as length" {
     ys: List.filled_by(4001, i => i32((i * 3 + 2) / 4 * 100)),
   }
 
-  expect (measure(points, points, 0, 4000).0 - 500_000.0).abs() <= 500.0
+  expect (measure(points, points, 0, 4000, 1).0 - 500_000.0).abs() <= 500.0
 }
 
 test "an edge of straight sides is as long as they are, however each is traced" (seed: u32) {
   var rng = random.new(seed), edge = Points { xs: [0], ys: [0] }
   var x = 0, y = 0, heading = 0.0, length = 0.0, blunt_corners = 0
+  least = samples.any_stride(edit rng)
   for _ in 0..1 + rng.below(12) {
     // It turns back as in a slit, or by a right angle, or by anything.
     turn = [math.pi, math.pi / 2.0, math.pi * rng.float(), -math.pi * rng.float()][rng.below(4)]
     if turn.abs() < math.pi / 5.0 { blunt_corners += 1 }
     heading += turn
-    side = 5000.0 + 30_000.0 * rng.float()
+    side = (5000.0 + 30_000.0 * rng.float()) * F64(least)
     [dx, dy] = [heading.cos(), heading.sin()].map(share => {
       (side * share).to_int() else panic("it's finite")
     }) else panic("there are two")
 
     (x, y) = (x + dx, y + dy)
     length += F64(dx).hypot(F64(dy))
-    samples.trace_to(edit rng, edit edge, x, y, [50, 300, 1500, 1_000_000][rng.below(4)])
+    longest_step = [50, 300, 1500, 1_000_000][rng.below(4)] * least.units / 1000
+    samples.trace_to(edit rng, edit edge, x, y, longest_step)
   }
 
   // The outline may begin anywhere along the edge.
@@ -48,8 +51,8 @@ test "an edge of straight sides is as long as they are, however each is traced" 
     ys: List.filled_by(count, i => edge.ys[(first + i) % count]),
   }
 
-  measured = measure(outline, outline, (count - first) % count, count - 1 - first).0
-  expect (measured - length).abs() <= 10.0 + 140.0 * F64(blunt_corners)
+  measured = measure(outline, outline, (count - first) % count, count - 1 - first, least).0
+  expect (measured - length).abs() <= 10.0 + 140.0 * F64(least) * F64(blunt_corners)
 }
 
 test "however dense the tracing, the strides are those of trying each point in turn" (seed: u32) {
@@ -57,8 +60,9 @@ test "however dense the tracing, the strides are those of trying each point in t
   count = 3 + rng.below(600)
   (traced, shape) = (samples.any_path(edit rng, count), samples.any_path(edit rng, count))
   (from, to) = (rng.below(count), rng.below(count))
-  expect measure(traced, shape, from, to)
-    == (plain.edge_length(traced, from, to), plain.edge_length(shape, from, to))
+  least = samples.any_stride(edit rng)
+  expect measure(traced, shape, from, to, least)
+    == (plain.edge_length(traced, from, to, least), plain.edge_length(shape, from, to, least))
 }
 
 test "a stride of exactly a millimetre counts, and one that's just short doesn't" {
@@ -67,7 +71,18 @@ test "a stride of exactly a millimetre counts, and one that's just short doesn't
   (points.ys[0], points.ys[81], points.ys[82]) = (-1000, 1000, 2000)
   at = 1 + each(1, 2, 32, 33, 70)
   (points.xs[at], points.ys[at]) = (600, 800)
-  expect measure(points, points, 0, 82) == (5000.0, 5000.0)
+  expect measure(points, points, 0, 82, 1) == (5000.0, 5000.0)
   (points.xs[at], points.ys[at]) = (999, 44)
-  expect measure(points, points, 0, 82) == (3000.0, 3000.0)
+  expect measure(points, points, 0, 82, 1) == (3000.0, 3000.0)
+}
+
+test "so does the longest stride, though single precision couldn't tell them apart" {
+  // The square of the second spike's length is 12 short of 400,000,000.
+  var points = Points { xs: List.filled(83, i32(0)), ys: List.filled(83, i32(0)) }
+  (points.ys[0], points.ys[81], points.ys[82]) = (-20_000, 20_000, 40_000)
+  at = 1 + each(1, 2, 32, 33, 70)
+  (points.xs[at], points.ys[at]) = (12_000, 16_000)
+  expect measure(points, points, 0, 82, 20) == (100_000.0, 100_000.0)
+  (points.xs[at], points.ys[at]) = (19_818, 2692)
+  expect measure(points, points, 0, 82, 20) == (60_000.0, 60_000.0)
 }

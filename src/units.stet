@@ -14,6 +14,9 @@ pub type Shift = Mm where -1000 <= it <= 1000
 // A distance around or along a body.
 pub type Measurement = Mm where 0 < it <= 10_000
 
+// The shortest step in which a seam is measured. The rougher a tracing is, the longer it has to be.
+pub type Stride = Mm where 1 <= it <= 20
+
 // Reads a number of millimetres, as a tracing program might write it: `12`, `-0.25` or `1.5e-7`.
 // It rounds the digits themselves, since a float would turn a long number just under a tie into
 // one.
