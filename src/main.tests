@@ -378,6 +378,43 @@ test "a stride that's out of range is refused, and nothing is written" with scen
   })
 }
 
+const darted = """
+  piece front
+  0 0 landmark centre
+  80 0 notch dart-inner
+  80 120 landmark dart-tip
+  80 0 notch dart-outer
+  200 0 landmark side
+  200 300 landmark top
+  0 300 landmark neck
+  """
+
+const dart_rules = """
+  piece front
+  level waist 0
+  move centre 0,0 0,0 0,0
+  move dart-inner 5,0 0,0 -5,0
+  move dart-tip 0,0 0,0 0,0
+  move dart-outer -5,0 0,0 5,0
+  move side -20,0 0,0 20,0
+  move top -20,0 0,0 20,0
+  move neck 0,0 0,0 0,0
+  """
+
+test "a dart that was traced closed may open, but may not turn inside out" with scenarios {
+  with_tool(() => {
+    expect run_on(darted, dart_rules, "bust 880\nwaist 660\nhips 940") == refusal(
+      3,
+      "front can't be made to fit: dart-inner and dart-outer would meet or pass each other",
+    )
+    expect read_file("new") == "earlier"
+    expect run_on(darted, dart_rules, "bust 900\nwaist 740\nhips 940").exit_code == 0
+    expect read_file("new")?.contains(
+      "75.000 0.000 notch dart-inner\n80 120 landmark dart-tip\n85.000 0.000 notch dart-outer"
+    ) == true
+  })
+}
+
 test "the command line is checked" with scenarios {
   with_tool(() => {
     expect run_command("--help").stdout.starts_with("usage: gown-blend")
