@@ -1,4 +1,4 @@
-import random
+import random { Rng }
 import ./alteration { Plan }
 import ./files { Input }
 import ./gowns { Fitting, Gown }
@@ -182,6 +182,60 @@ test "the legs of a dart may not cross" {
   expect fit_outline(dart, [("left", "6,0"), ("tip", "0,0"), ("right", "-6,0")]) fails Misfit {
     piece: "p",
     message: "left and right would meet or pass each other",
+  }
+}
+
+// The lines of the points between two others, which are in millimetres.
+fn lines_between(edit rng: Rng, from: (Int, Int), to: (Int, Int), longest_step: Int) -> List<Text> {
+  var path = Points { xs: [i32(from.0 * 1000)], ys: [i32(from.1 * 1000)] }
+  samples.trace_to(edit rng, edit path, to.0 * 1000, to.1 * 1000, longest_step)
+  List.filled_by(path.count() - 2, i => "{Mm.units(path.xs[i + 1])} {Mm.units(path.ys[i + 1])}")
+}
+
+test "a closed dart of any shape is refused just if its ends change places" (seed: u32) {
+  var rng = random.new(seed)
+  (lean, belly) = (10 * rng.below(5) - 20, [0, 0, 8][rng.below(3)])
+  (has_tip, has_notches) = (rng.below(2) == 0, rng.below(2) == 0)
+
+  // The dart is at (0, 0), on an edge that runs along u, and it goes into the piece along v.
+  corners = [
+    (-100, 0, "landmark start"),
+    (0, 0, "notch first"),
+    (lean - belly, 30, if has_notches { "notch up" } else { "" }),
+    (2 * lean, 60, if has_tip { "notch tip" } else { "" }),
+    (lean + belly, 30, if has_notches { "notch down" } else { "" }),
+    (0, 0, "notch second"),
+    (70, 0, "landmark end"),
+    (70, 200, ""),
+    (-100, 200, ""),
+  ]
+
+  // The piece may lie any way around, and either side up. Its dart may have most of the points.
+  (x, y) = [(1, 0), (0, -1), (-3, 4), (-1, -1)][rng.below(4)]
+  (side, longest_step) = (2 * rng.below(2) - 1, [3000, 1_000_000][rng.below(2)])
+  places = corners.map(((u, v, _)) => (u * x - v * y * side, u * y + v * x * side))
+  var lines = List<Text>()
+  for at, place in places {
+    lines.push("{place.0} {place.1} {corners[at].2}")
+    if 1 <= at <= 4 {
+      lines.append(lines_between(edit rng, place, places[at + 1], longest_step))
+    }
+  }
+
+  (u, v) = (rng.below(3) - 1, rng.below(3) - 1)
+  parting = "{u * x - v * y * side},{u * y + v * x * side}"
+  moves = [("start", "0,0"), ("first", "0,0"), ("second", parting[..]), ("end", "0,0")]
+
+  // The outline may begin at any of its points.
+  first = rng.below(lines.size)
+  outline = (lines[first..] + lines[..first]).join("\n")
+  if u >= 0 {
+    expect fit_outline(outline, moves) succeeds
+  } else {
+    expect fit_outline(outline, moves) fails Misfit {
+      piece: "p",
+      message: "first and second would meet or pass each other",
+    }
   }
 }
 
