@@ -6,7 +6,6 @@
 - **What about a client who is off the size chart?** She is refused, since the rules don't say how landmarks move there. The workroom can add a size.
 - **What if the notches can't stay in order?** The run is refused, and no outlines are written. A flagged seam is different: the outlines are written, so that the cutter can true them.
 - **What is the tolerance between the SIMD and plain versions?** 0.01 mm on each axis.
-- **Should a piece be refused if its edges cross?** That isn't looked for, as long as its marks are in order and no edge folds back. So a dart can turn inside out with no warning, if it was traced closed or its legs are of clearly different lengths.
 - **Should a piece be refused if the sizes and a length together use up a band?** Only the band's traced height is compared with what's taken out. If the sizes have shortened it too, it's refused where an edge folds back, but a piece whose edges all slant through the band is accepted.
 - **Must some piece have a level for each girth?** It needn't, since the rules may be for just a skirt. So rules that forget `level waist` everywhere ignore her waist, though the table still gives its size.
 - **Should the outlines have an end mark?** They have none, so a file that's cut short after its last mark is taken to be whole, and its last piece is closed with a straight edge.
@@ -14,7 +13,7 @@
 
 ## Rules that must always hold
 1. A client who measures the same as the base size gets the original outlines back, exactly.
-2. Every piece keeps all of its notches, in order.
+2. Every piece keeps all of its notches, in order, at a closed dart too.
 3. Every seam whose two edges differ by more than the allowance is flagged, and no other is.
 4. Every point lands within 0.01 mm of where the plain version puts it.
 5. The gown has the client's own size at her bust, waist and hips, and her own lengths.
@@ -24,7 +23,9 @@
 - Numbers are rounded to 0.001 mm as they're read, however many digits they have, and a tie goes away from zero. A point that moves is written with three places, and one that doesn't keeps its text.
 - So that points fit in 32-bit lanes within the tolerance, a coordinate has to be within 100 m of the origin, a move at most 1 m on each axis, a body measurement at most 10 m, and the changes to one piece's length at most 100 m in all.
 - A piece needs at least three points, a level, and a mark with a `move`. The base size's move has to be 0,0.
-- Two marks are in order if the way from one to the other has turned by less than a right angle. Marks that were traced one after the other on one spot may stay together or part, but not against the way that the outline runs there. An outline folds if it runs backward in the same sense, for 0.1 mm or more. Unmarked edges that cross each other aren't looked for.
+- Two marks are in order if the way from one to the other has turned by less than a right angle. An outline folds if it runs backward in the same sense, for 0.1 mm or more. Other edges that cross each other aren't looked for, as when a dart's legs are of clearly different lengths.
+- Two marks on one spot may stay together, open or part squarely, but may not part against the way that the outline runs into the first and on from the second. At a corner, that's midway between the two ways.
+- If the outline leaves the spot between them, the part that encloses less is the dart, and its start is the first mark, wherever the list of points begins. Where the outline goes back the way that it came, to within 10°, as it does partway up a closed dart's legs, such marks may part in any direction.
 - A seam is measured along the outline as given, in the same stride as traced and as fitted. The stride is never guessed from the points. A difference that equals the allowance isn't flagged.
 - A length that the client doesn't give is left as the sizes make it. A piece with no band for a length doesn't change for it.
 - A piece has at most one band for each length, and its bands can't overlap. A length's two marks have to have its whole band between them, and no part of another.

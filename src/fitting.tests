@@ -239,6 +239,48 @@ test "a closed dart of any shape is refused just if its ends change places" (see
   }
 }
 
+// Moves the second of two marks on one spot, and returns whether the piece fits.
+fn may_part(outline: Str, move: Str) -> Bool {
+  _ = fit_outline(outline, [("a", "0,0"), ("b", move)]) catch Misfit(misfit) {
+    expect misfit.message == "a and b would meet or pass each other"
+    return false
+  }
+
+  true
+}
+
+const dart_in_a_corner = "-90 0\n0 0 notch a\n-50 50\n0 0 notch b\n0 70\n-90 70"
+const dart_in_a_point = "-30 300\n0 0 notch a\n0 100\n0 0 notch b\n70 700"
+const dart_in_a_strap = "-5 0\n0 0 notch a\n0 100\n0 0 notch b\n5 0\n5 300\n-5 300"
+const long_dart = "-9 0\n0 0 notch a\n0 9\n8 9\n-8 9\n8 9\n-8 9\n0 9\n0 0 notch b\n9 0\n9 10\n-9 10"
+
+test may_part {
+  dart_in_a_corner, "1,0"      => true
+  dart_in_a_corner, "-1,1"     => true
+  dart_in_a_corner, "-1,0.999" => false
+  dart_in_a_point, "0,1"       => true
+  dart_in_a_point, "0,-1"      => true
+  dart_in_a_point, "-1,0"      => false
+  dart_in_a_strap, "0.001,0"   => true
+  dart_in_a_strap, "-0.001,0"  => false
+  long_dart, "1,-1"            => true
+  long_dart, "-1,-1"           => false
+}
+
+test "a closed dart with notches on its legs may open, though each leg has its own zigzag" {
+  var dart = "-100 0\n0 0 notch a\n"
+  for step in 1..=40 {
+    dart += "{step - 1} {step}\n{step} {step}{if step == 20 { " notch up" } else { "" }}\n"
+  }
+
+  for step in reverse 1..40 {
+    dart += "{step} {step + 1}\n{step} {step}{if step == 20 { " notch down" } else { "" }}\n"
+  }
+
+  zigzag = each(dart, dart.replace("19 20\n20 20 notch up", "20 19\n20 20 notch up"))
+  expect may_part("{zigzag}0 0 notch b\n100 0\n100 100\n-100 100", "2,0")
+}
+
 test "an edge may not fold back between its marks" {
   hook = "0 0 landmark a\n10 0\n10 20 landmark b\n-100 20"
   expect fit_outline(hook, [("a", "0,0"), ("b", "-40,0")]) fails Misfit {

@@ -39,28 +39,72 @@ pub fn crossed_marks(marks: [Mark], traced: Points, shape: Points) -> (Size, Siz
   none
 }
 
-// Returns the positions in `marks` of two that were traced one after the other on one spot, and
-// have parted against the way that the outline runs there.
+// Returns the positions in `marks` of two that were traced on one spot, and have changed places. It
+// tries every pair, as a dart's tip may be marked, but neighbours first.
 pub fn swapped_marks(marks: [Mark], traced: Points, shape: Points) -> (Size, Size)? {
   claim if shape == traced { result is none }
 
-  count = traced.count()
-  for j in 0..marks.size {
-    i = if j == 0 { marks.size - 1 } else { j - 1 }
-    (a, b) = (marks[i].at, marks[j].at)
-    parting = way(shape, a, b)
-    if way(traced, a, b) != (0, 0) or parting == (0, 0) { continue }
-    before = first_apart(traced, a, -1) else continue
-    after = first_apart(traced, a, 1) else continue
-
-    // The outline may leave the spot between them, as it does at a closed dart.
-    if (after - a).floor_mod(count) < (b - a).floor_mod(count) { continue }
-    if progress(parting, way(traced, before, a)) + progress(parting, way(traced, a, after)) < 0.0 {
-      return (i, j)
+  for gap in 1..marks.size {
+    for j in 0..marks.size {
+      i = if j < gap { j - gap + marks.size } else { j - gap }
+      if have_swapped(traced, shape, marks[i].at, marks[j].at) { return (i, j) }
     }
   }
 
   none
+}
+
+// Whether point b was traced after point a on one spot, and they have parted against the way that
+// the outline runs into a and on from b.
+fn have_swapped(traced: Points, shape: Points, a: Size, b: Size) -> Bool {
+  if way(traced, a, b) != (0, 0) or way(shape, a, b) == (0, 0) { return false }
+  (into, onward) = ways_past(traced, a, b, least_way) else return false
+  parting = way(shape, a, b)
+
+  // For marks that part squarely, this sum is 0 only to within its own rounding.
+  progress(parting, into) + progress(parting, onward) < -1e-6
+    and (not leaves_spot(traced, a, b) or is_closed_dart(traced, a, b))
+}
+
+// The outline is a loop, so each of two points on one spot comes after the other. The dart is the
+// part between them that encloses less, and the rest is the piece.
+fn is_closed_dart(traced: Points, a: Size, b: Size) -> Bool {
+  leaves_spot(traced, b, a)
+    and not turns_back(traced, a, b)
+    and doubled_area(traced, a, b) <= doubled_area(traced, b, a)
+}
+
+// Whether the outline goes on from b within 10 degrees of the way back from a, as it does partway
+// up a closed dart. It runs no one way there, and only the tracing's zigzag would decide the order.
+fn turns_back(traced: Points, a: Size, b: Size) -> Bool {
+  (into, onward) = ways_past(traced, a, b, least_way) else return false
+  (far_into, far_onward) = ways_past(traced, a, b, steady_way) else return false
+  progress(into, onward) <= 0.0 and progress(far_into, far_onward) < -0.985 * length(far_into)
+}
+
+// The ways that the outline runs into a and on from b, over at least `least`.
+fn ways_past(points: Points, a: Size, b: Size, least: Int) -> ((Int, Int), (Int, Int))? {
+  (before, after) = (try first_apart(points, a, -1, least), try first_apart(points, b, 1, least))
+  (way(points, before, a), way(points, b, after))
+}
+
+// Whether the outline leaves the spot of `from` on its way to `to`.
+fn leaves_spot(points: Points, from: Size, to: Size) -> Bool {
+  away = first_apart(points, from, 1, least_way) else return false
+  (away - from).floor_mod(points.count()) < (to - from).floor_mod(points.count())
+}
+
+// Twice the area that the outline encloses, from one point onward to another on the same spot.
+fn doubled_area(points: Points, from: Size, to: Size) -> i128 {
+  count = points.count()
+  var area: i128 = 0
+  for at in from..from + (to - from).floor_mod(count) {
+    ((x, y), (next_x, next_y)) =
+      (way(points, from, at % count), way(points, from, (at + 1) % count))
+    area += x * next_y - y * next_x
+  }
+
+  max(area, -area)
 }
 
 // Returns the first point from which the outline runs backward. Rounding alone can turn a step of a
@@ -71,7 +115,7 @@ pub fn first_fold(traced: Points, shape: Points) -> Size? {
 
   var next: Size = 0
   while lanes.find_turned_step(traced, shape, next) is some(at) {
-    if first_apart(shape, at, 1) is some(end)
+    if first_apart(shape, at, 1, least_way) is some(end)
         and progress(way(traced, at, end), way(shape, at, end)) < 0.0 {
       return at
     }
@@ -84,19 +128,24 @@ pub fn first_fold(traced: Points, shape: Points) -> Size? {
 
 // How far `move` goes in the direction of `heading`.
 fn progress(move: (Int, Int), heading: (Int, Int)) -> F64 {
-  F64(move.0 * heading.0 + move.1 * heading.1) / F64(heading.0).hypot(F64(heading.1))
+  F64(move.0 * heading.0 + move.1 * heading.1) / length(heading)
 }
+
+fn length(heading: (Int, Int)) -> F64 { F64(heading.0).hypot(F64(heading.1)) }
 
 // A way that's shorter than this, in micrometres, owes too much of its direction to rounding.
 const least_way = 100
 
-// Goes around the outline, forward or backward, to the first point that's `least_way` from `from`.
-fn first_apart(points: Points, from: Size, step: Int) -> Size? {
+// Over this much, even a tracing in whole millimetres has its direction to within 10 degrees.
+const steady_way = 10_000
+
+// Goes around the outline, forward or backward, to the first point that's `least` from `from`.
+fn first_apart(points: Points, from: Size, step: Int, least: Int) -> Size? {
   count = points.count()
   for taken in 1..count {
     at = (from + taken * step).floor_mod(count)
     (x, y) = way(points, from, at)
-    if x * x + y * y >= least_way * least_way { return at }
+    if x * x + y * y >= least * least { return at }
   }
 
   none
