@@ -415,6 +415,27 @@ test "a dart that was traced closed may open, but may not turn inside out" with 
   })
 }
 
+test "a girth that no piece has a level for is shown as not used" with scenarios {
+  with_tool(() => {
+    printed = """
+      bust   900 mm  not used, as no piece has a level for it
+      waist  740 mm  size 14
+      hips   940 mm  not used, as no piece has a level for it
+
+      The rules list no seams, so none were compared.
+
+      """
+    expect run_on(darted, dart_rules, "bust 900\nwaist 740\nhips 940")
+      == CommandResult { stdout: printed }
+
+    // She still has to give it, within the chart.
+    expect run_on(darted, dart_rules, "waist 740\nhips 940")
+      == refusal(2, "client: `bust` is missing")
+    expect run_on(darted, dart_rules, "bust 921\nwaist 740\nhips 940")
+      == refusal(2, "client:1: 921 mm is off the chart, which goes from 840 to 920 mm")
+  })
+}
+
 test "the command line is checked" with scenarios {
   with_tool(() => {
     expect run_command("--help").stdout.starts_with("usage: gown-blend")
