@@ -436,6 +436,34 @@ test "a girth that no piece has a level for is shown as not used" with scenarios
   })
 }
 
+// Whether a piece has a level for the bust, the waist and the hips.
+type Levels = [Bool; 3] where it.has(true)
+
+test "the table gives a girth's size just if that girth shapes the gown" (levels: [Levels; 3])
+    with scenarios {
+  with_tool(() => {
+    girths = ["bust", "waist", "hips"]
+    var outlines = "", lines = ""
+    for piece, has_levels in levels {
+      outlines += "piece p{piece}\n0 0 landmark waist\n50 20\n0 40\n"
+      lines += "piece p{piece}\n# level bust 0\nmove waist 0,0 0,0 5,0\n"
+      for at, girth in girths {
+        if has_levels[at] { lines += "level {girth} {20 * at}\n" }
+      }
+    }
+
+    for at, girth in girths {
+      var sizes = [880, 700, 940]
+      sizes[at] += 40
+      outcome = run_on(outlines, lines, "bust {sizes[0]}\nwaist {sizes[1]}\nhips {sizes[2]}")
+      is_used = read_file("new") != outlines
+      shown = if is_used { "size 14" } else { "not used, as no piece has a level for it" }
+      expect outcome.exit_code == 0
+      expect outcome.stdout.lines()[at] == "{girth.pad_end(5)}  {sizes[at]} mm  {shown}"
+    }
+  })
+}
+
 test "the command line is checked" with scenarios {
   with_tool(() => {
     expect run_command("--help").stdout.starts_with("usage: gown-blend")
