@@ -7,7 +7,6 @@
 - **What if the notches can't stay in order?** The run is refused, and no outlines are written. A flagged seam is different: the outlines are written, so that the cutter can true them.
 - **What is the tolerance between the SIMD and plain versions?** 0.01 mm on each axis.
 - **Should a piece be refused if the sizes and a length together use up a band?** Only the band's traced height is compared with what's taken out. If the sizes have shortened it too, it's refused where an edge folds back, but a piece whose edges all slant through the band is accepted.
-- **Must some piece have a level for each girth?** It needn't, since the rules may be for just a skirt. So rules that forget `level waist` everywhere ignore her waist, though the table still gives its size.
 - **Should the outlines have an end mark?** They have none, so a file that's cut short after its last mark is taken to be whole, and its last piece is closed with a straight edge.
 - **Should the output be able to go to a named pipe?** It can't, and that gives exit code 4. `-o /dev/stdout` works, and the table then follows the outlines.
 
@@ -16,7 +15,7 @@
 2. Every piece keeps all of its notches, in order, at a closed dart too.
 3. Every seam whose two edges differ by more than the allowance is flagged, and no other is.
 4. Every point lands within 0.01 mm of where the plain version puts it.
-5. The gown has the client's own size at her bust, waist and hips, and her own lengths.
+5. The gown has the client's own size at her bust, waist and hips, and her own lengths. The table never gives a size that no piece has a level for.
 6. A run never changes the workroom's input files, and never leaves half of a pattern behind.
 
 ## Other rules

@@ -25,7 +25,7 @@ armhole       483.841   454.634      29.207     20.304         25  FLAGGED
 1 of 7 seams flagged.
 ```
 
-"As traced" is the difference in the original pattern.
+"As traced" is the difference in the original pattern. If no piece has a `level` for a girth, the table says `not used, as no piece has a level for it` in place of its size. The client still has to give that girth, within the chart, and the exit code is the same.
 
 | Exit code | Meaning |
 |-|-|

@@ -3,6 +3,7 @@
 import cores
 import net { ThisCore }
 import ./blending
+import ./chart { Girth }
 import ./client { Client }
 import ./files { Input, Output }
 import ./fitting { Misfit }
@@ -97,6 +98,7 @@ type Outcome =
 type Work {
   reading: Reading,
   outcome: Outcome,
+  girths: List<Girth> = [],  // those that the piece was fitted to
   source: ProofOnly<List<u8>>,
   change: ProofOnly<Change> = proof_only(Change {}),
 }
@@ -155,6 +157,7 @@ fn work_on(edit bench: Bench, take section: Section, plan: Plan?) -> Work {
   Work {
     reading,
     outcome: :fitted(pages, edges),
+    girths: grade.levels.map(level => level.girth),
     source,
     change: proof_only(Change { traced, shape: bench.shape, stride: rules.stride }),
   }
@@ -198,8 +201,9 @@ pub type Alteration {
   pub readonly output: Output,
   pub readonly pieces: Pieces = Pieces(),
   pub readonly measured: Measured = Measured(),
-  pub readonly are_graded: Bool = true,  // whether every piece's rules have been read
-  misfit: Misfit? = none,                // the first
+  pub readonly girths: Set<Girth> = Set(),  // those that some piece was fitted to
+  pub readonly are_graded: Bool = true,     // whether every piece's rules have been read
+  misfit: Misfit? = none,                   // the first
   pub readonly source: ProofOnly<List<u8>>,
 }
   claim @measured.changes.size == @pieces.all.size
@@ -232,9 +236,10 @@ fn Alteration.add(edit self, take work: Work) {
   claim if succeeds { @source == old @source + work.source }
   claim if (old self).is_unmoved() and work.is_unmoved() { @is_unmoved() }
 
-  Work { reading, outcome, source, change } = take work
+  Work { reading, outcome, girths, source, change } = take work
   (piece, has_piece) = (@pieces.all.size, reading.piece is not none)
   @pieces.add(reading)
+  @girths.extend(girths)
   proof if @are_graded and @misfit is none and outcome is :fitted(pages, _) {
     spelling.same_lines_join(@source, @output.added, source, sections.joined(pages))
   }

@@ -181,7 +181,8 @@ fn fit_gown(
   }
 
   comparisons = seams.compare(all_seams, done.measured)
-  tables = "{report.measurements(rules, client, plan.extras)}\n{report.seam_table(comparisons)}"
+  measurements = report.measurements(rules, client, done.girths, plan.extras)
+  tables = "{measurements}\n{report.seam_table(comparisons)}"
   (done.into_output(), (tables, comparisons.any(seam => seam.is_flagged)))
 }
 

@@ -6,12 +6,18 @@ import ./rules { Rules }
 import ./seams { Comparison }
 import ./units { Mm }
 
-// How each of the client's measurements was met. `extras` has what was added to each length.
-pub fn measurements(rules: Rules, client: Client, extras: [Mm]) -> Text {
+// How each of the client's measurements was met. `used` has the girths that some piece has a level
+// for, and `extras` has what was added to each length.
+pub fn measurements(rules: Rules, client: Client, used: Set<Girth>, extras: [Mm]) -> Text {
   var rows = List<List<Text>>()
   for girth in Girth.all {
     sizing = client.sizing(girth)
-    size = describe(sizing.position, rules.chart.sizes)
+    size = if used.has(girth) {
+      describe(sizing.position, rules.chart.sizes)
+    } else {
+      "not used, as no piece has a level for it"
+    }
+
     rows.push([girth.name, "{units.brief(sizing.measured)} mm", size])
   }
 
