@@ -109,7 +109,7 @@ type Work {
     every (from, to, length) in edges { seams.is_length_of(length, @change, from, to) }
   }
   claim if @outcome is :fitted(_, _) and @reading.piece is some(piece) {
-    order.are_in_order(piece.marks, @change.traced, @change.shape)
+    order.is_sound(piece.marks, @change.traced, @change.shape)
   }
   claim if @outcome is :fitted(pages, _)
       and (@reading.piece is none or @change.shape == @change.traced) {
@@ -208,10 +208,10 @@ pub type Alteration {
 }
   claim @measured.changes.size == @pieces.all.size
 
-  // Every piece has its marks in order.
+  // Every piece has its marks in order, and no edge that folds back.
   claim if @are_graded and @misfit is none {
     every i, change in @measured.changes {
-      order.are_in_order(@pieces.all[i].marks, change.traced, change.shape)
+      order.is_sound(@pieces.all[i].marks, change.traced, change.shape)
     }
   }
 

@@ -27,7 +27,7 @@ pub fn fit(
 ) {
   proved require traced.are_places() and grade.is_valid()
   claim if succeeds { shape.are_within(1_000_000_000) }
-  claim if succeeds { order.are_in_order(piece.marks, traced, shape) }
+  claim if succeeds { order.is_sound(piece.marks, traced, shape) }
 
   // Every point is blended and then lengthened, to within the tolerance of each.
   claim if succeeds {
@@ -49,7 +49,7 @@ pub fn fit(
 
 fn check_order(piece: Piece, traced: Points, shape: Points) {
   proved require traced.are_places() and shape.are_within(1_000_000_000)
-  claim if succeeds { order.are_in_order(piece.marks, traced, shape) }
+  claim if succeeds { order.is_sound(piece.marks, traced, shape) }
   claim if shape == traced { succeeds }
 
   out_of_order = order.crossed_marks(piece.marks, traced, shape)

@@ -242,16 +242,33 @@ inline fn gap(from: i32, to: i32) -> i32 {
   to -% from
 }
 
+// Whether the step from a point to the next, or from the last to the first, has turned by more than
+// a right angle, as single precision sees it.
+pub spec fn has_turned_back(traced: Points, shape: Points, at: Int) -> Bool {
+  next = if at + 1 == traced.xs.size { 0 } else { at + 1 }
+  traced.has(at)
+    and traced.has(next)
+    and shape.has(at)
+    and shape.has(next)
+    and F32(traced.xs[next] - traced.xs[at]) * F32(shape.xs[next] - shape.xs[at])
+        + F32(traced.ys[next] - traced.ys[at]) * F32(shape.ys[next] - shape.ys[at])
+      < 0.0
+}
+
 // Returns the first point, from the one at `first` on, whose step to the next has turned back.
 pub simd fn find_turned_step(traced: Points, shape: Points, first: Size) -> Size? {
   require traced.xs.size > 0, traced.ys.size == traced.xs.size
   require shape.xs.size == traced.xs.size, shape.ys.size == traced.xs.size
   proved require traced.are_places() and shape.are_within(1_000_000_000)
   claim if shape == traced { result is none }
+  claim if result is some(at) { at >= first and has_turned_back(traced, shape, at) }
+  claim every at in first..(result else traced.xs.size) { not has_turned_back(traced, shape, at) }
 
   simd512.enable()
   last = traced.xs.size - 1
   for i in first..last {
+    invariant every at in first..i { not has_turned_back(traced, shape, at) }
+
     if agreement(traced, shape, i, i + 1) < 0.0 { return i }
   }
 

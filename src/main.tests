@@ -464,6 +464,23 @@ test "the table gives a girth's size just if that girth shapes the gown" (levels
   })
 }
 
+test "a fold is refused late in an outline, and at the step that closes it" with scenarios {
+  with_tool(() => {
+    var hem = "0 0 landmark hem\n"
+    for step in 1..=50 { hem += "{4 * step} 0\n" }
+    (outline, place) = each(
+      ("{hem}200 90\n200 100\n200 200 landmark top\n0 200\n", "200 90"),
+      ("0 90\n{hem}200 200 landmark top\n0 200\n0 100\n", "0 100"),
+    )
+    expect run_on(
+      "piece panel\n{outline}",
+      "piece panel\nlevel hips 0\nlevel waist 90\nlevel bust 100\n"
+        + "move hem 0,20 0,0 0,-20\nmove top 0,20 0,0 0,-20\n",
+      "bust 920\nwaist 700\nhips 940",
+    ) == refusal(3, "panel can't be made to fit: its outline would fold back at {place}")
+  })
+}
+
 test "the command line is checked" with scenarios {
   with_tool(() => {
     expect run_command("--help").stdout.starts_with("usage: gown-blend")

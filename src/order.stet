@@ -5,6 +5,13 @@
 import ./lanes
 import ./outlines { Mark, Points }
 
+part proofs/order
+
+// All that's checked of a piece's new shape.
+pub spec fn is_sound(marks: [Mark], traced: Points, shape: Points) -> Bool {
+  are_in_order(marks, traced, shape) and has_no_fold(traced, shape)
+}
+
 // Whether the way from point a to point b still leads forward, rather than nowhere or backward.
 // Points that were traced on one spot have no such way, and are left to `swapped_marks`.
 pub spec fn stays_in_order(traced: Points, shape: Points, a: Int, b: Int) -> Bool {
@@ -107,16 +114,37 @@ fn doubled_area(points: Points, from: Size, to: Size) -> i128 {
   max(area, -area)
 }
 
+// Whether the outline runs backward from the point at `at`, until it's `least_way` from there.
+pub spec fn folds_at(traced: Points, shape: Points, at: Int) -> Bool {
+  lanes.has_turned_back(traced, shape, at) and any steps in 1..shape.xs.size {
+    end = around(shape, at, steps)
+    is_first_apart(shape, at, 1, least_way, steps)
+      and traced.has(end)
+      and shape.has(end)
+      and agreement(traced, shape, at, end) < 0
+  }
+}
+
+pub spec fn has_no_fold(traced: Points, shape: Points) -> Bool {
+  opaque
+  every at in 0..traced.xs.size { not folds_at(traced, shape, at) }
+}
+
 // Returns the first point from which the outline runs backward. Rounding alone can turn a step of a
 // micrometre or two around, so a short one is followed on until its direction is clear.
 pub fn first_fold(traced: Points, shape: Points) -> Size? {
   proved require traced.are_places() and shape.are_within(1_000_000_000)
   claim if shape == traced { result is none }
+  claim if result is some(at) { folds_at(traced, shape, at) }
+  claim (result is none) == has_no_fold(traced, shape)
 
+  proof unfold has_no_fold(traced, shape)
   var next: Size = 0
   while lanes.find_turned_step(traced, shape, next) is some(at) {
+    invariant every earlier in 0..next { not folds_at(traced, shape, earlier) }
+
     if first_apart(shape, at, 1, least_way) is some(end)
-        and progress(way(traced, at, end), way(shape, at, end)) < 0.0 {
+        and dot(way(traced, at, end), way(shape, at, end)) < 0 {
       return at
     }
 
@@ -128,8 +156,10 @@ pub fn first_fold(traced: Points, shape: Points) -> Size? {
 
 // How far `move` goes in the direction of `heading`.
 fn progress(move: (Int, Int), heading: (Int, Int)) -> F64 {
-  F64(move.0 * heading.0 + move.1 * heading.1) / length(heading)
+  F64(dot(move, heading)) / length(heading)
 }
+
+fn dot(a: (Int, Int), b: (Int, Int)) -> Int { a.0 * b.0 + a.1 * b.1 }
 
 fn length(heading: (Int, Int)) -> F64 { F64(heading.0).hypot(F64(heading.1)) }
 
@@ -141,6 +171,16 @@ const steady_way = 10_000
 
 // Goes around the outline, forward or backward, to the first point that's `least` from `from`.
 fn first_apart(points: Points, from: Size, step: Int, least: Int) -> Size? {
+  claim if result is some(at) {
+    any steps in 1..points.xs.size {
+      at == around(points, from, steps * step) and is_first_apart(points, from, step, least, steps)
+    }
+  } else {
+    every steps in 1..points.xs.size {
+      not is_apart(points, from, around(points, from, steps * step), least)
+    }
+  }
+
   count = points.count()
   for taken in 1..count {
     at = (from + taken * step).floor_mod(count)
