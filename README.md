@@ -112,7 +112,7 @@ The proofs are about runs that don't panic, on an outlines file that stays as it
 - No two notches or landmarks that were traced apart meet or pass each other. It's proved that nothing is saved unless this holds of every piece. That good patterns are accepted is only tested, apart from the base size.
 - The outlines file has the size and the times that it had when it was opened. It's proved that nothing is saved unless this check was passed after the file was read. The check itself is only tested.
 - No edge folds back by 0.1 mm or more, anywhere on a piece, including the step from the last point to the first. It's proved that the check finds a fold just if there is one, and that nothing is saved unless every piece has passed it. Whether a step has turned past a right angle is judged in single precision.
-- Marks on one spot don't change places, at a closed dart either. This check is only tested.
+- Marks on one spot don't change places, at a closed dart either. It's proved that a piece is only fitted if every pair of its marks has passed this check. How one pair is judged, including which part of the outline is the dart, is only tested.
 
 **Only tested**
 - With blending and lengthening together, the vector code agrees with a plain version (src/model.tests) to within 0.01 mm on each axis, on random pieces up to the limits in NOTES.md. The built program is also held to that on the example gown, traced densely.

@@ -28,6 +28,7 @@ pub fn fit(
   proved require traced.are_places() and grade.is_valid()
   claim if succeeds { shape.are_within(1_000_000_000) }
   claim if succeeds { order.is_sound(piece.marks, traced, shape) }
+  claim if succeeds { order.swapped_marks(piece.marks, traced, shape) is none }
 
   // Every point is blended and then lengthened, to within the tolerance of each.
   claim if succeeds {
@@ -50,6 +51,7 @@ pub fn fit(
 fn check_order(piece: Piece, traced: Points, shape: Points) {
   proved require traced.are_places() and shape.are_within(1_000_000_000)
   claim if succeeds { order.is_sound(piece.marks, traced, shape) }
+  claim if succeeds { order.swapped_marks(piece.marks, traced, shape) is none }
   claim if shape == traced { succeeds }
 
   out_of_order = order.crossed_marks(piece.marks, traced, shape)

@@ -481,6 +481,19 @@ test "a fold is refused late in an outline, and at the step that closes it" with
   })
 }
 
+test "marks on one spot can't change places, though many marks come before them" with scenarios {
+  with_tool(() => {
+    var panel = "piece panel\n0 0 landmark corner\n"
+    for notch in 1..=9 { panel += "{10 * notch} 0 notch n{notch}\n" }
+    expect run_on(
+      "{panel}150 0 notch a\n150 0 notch b\n200 0 landmark side\n200 100\n0 100\n",
+      "piece panel\n{three_levels}move corner 0,0 0,0 0,0\nmove side 0,0 0,0 0,0\n"
+        + "move a 0,0 0,0 5,0\nmove b 0,0 0,0 -5,0\n",
+      size_14,
+    ) == refusal(3, "panel can't be made to fit: a and b would meet or pass each other")
+  })
+}
+
 test "the command line is checked" with scenarios {
   with_tool(() => {
     expect run_command("--help").stdout.starts_with("usage: gown-blend")

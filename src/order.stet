@@ -7,7 +7,7 @@ import ./outlines { Mark, Points }
 
 part proofs/order
 
-// All that's checked of a piece's new shape.
+// Whether a piece's new shape has its marks in order, and no edge that folds back.
 pub spec fn is_sound(marks: [Mark], traced: Points, shape: Points) -> Bool {
   are_in_order(marks, traced, shape) and has_no_fold(traced, shape)
 }
@@ -46,24 +46,63 @@ pub fn crossed_marks(marks: [Mark], traced: Points, shape: Points) -> (Size, Siz
   none
 }
 
-// Returns the positions in `marks` of two that were traced on one spot, and have changed places. It
-// tries every pair, as a dart's tip may be marked, but neighbours first.
+// Returns the positions in `marks` of two that were traced on one spot, and have changed places.
 pub fn swapped_marks(marks: [Mark], traced: Points, shape: Points) -> (Size, Size)? {
-  claim if shape == traced { result is none }
+  require traced.ys.size == traced.xs.size
+  require shape.xs.size == traced.xs.size, shape.ys.size == traced.xs.size
+  require marks.all(mark => mark.at < traced.xs.size)
 
-  for gap in 1..marks.size {
-    for j in 0..marks.size {
-      i = if j < gap { j - gap + marks.size } else { j - gap }
-      if have_swapped(traced, shape, marks[i].at, marks[j].at) { return (i, j) }
+  claim if shape == traced { result is none }
+  claim if result is some((i, j)) {
+    have_swapped(traced, shape, marks[i].at, marks[j].at)
+  } else {
+    every j in 0..marks.size {
+      every i in 0..marks.size { not have_swapped(traced, shape, marks[i].at, marks[j].at) }
     }
+  }
+
+  // Of several marks on a spot, two neighbours are the ones to name.
+  for j in 0..marks.size {
+    i = if j == 0 { marks.size - 1 } else { j - 1 }
+    if have_swapped(traced, shape, marks[i].at, marks[j].at) { return (i, j) }
+  }
+
+  // Others may come between them, as a dart's tip does.
+  var spots = Map<(i32, i32), List<Size>>()
+  for j, mark in marks {
+    invariant every i in 0..j { spots.get(spot_of(traced, marks[i]))?.has(i) == true }
+    invariant every later in 0..j {
+      every i in 0..j {
+        not have_swapped(traced, shape, marks[i].at, marks[later].at)
+      }
+    }
+
+    edit earlier = spots.get_or_insert(spot_of(traced, mark), [])
+    for done, i in earlier {
+      invariant every tried in earlier[..done] {
+        not have_swapped(traced, shape, marks[tried].at, mark.at)
+          and not have_swapped(traced, shape, mark.at, marks[tried].at)
+      }
+
+      if have_swapped(traced, shape, marks[i].at, mark.at) { return (i, j) }
+      if have_swapped(traced, shape, mark.at, marks[i].at) { return (j, i) }
+    }
+
+    earlier.push(j)
   }
 
   none
 }
 
+fn spot_of(points: Points, mark: Mark) -> (i32, i32) { (points.xs[mark.at], points.ys[mark.at]) }
+
 // Whether point b was traced after point a on one spot, and they have parted against the way that
 // the outline runs into a and on from b.
 fn have_swapped(traced: Points, shape: Points, a: Size, b: Size) -> Bool {
+  claim if result {
+    traced.xs[a] == traced.xs[b] and traced.ys[a] == traced.ys[b] and a != b and shape != traced
+  }
+
   if way(traced, a, b) != (0, 0) or way(shape, a, b) == (0, 0) { return false }
   (into, onward) = ways_past(traced, a, b, least_way) else return false
   parting = way(shape, a, b)
