@@ -79,6 +79,12 @@ It takes its move from the landmarks on either side, by how far along the outlin
 
 src/lanes.stet does this in vector lanes.
 
+## Limits
+- **Other crossing edges aren't looked for.** A piece is refused if its marks meet or pass, or an edge folds back. But a dart whose legs are of clearly different lengths can turn inside out with no warning, and so can a closed dart that lacks a mark at each end.
+- **A band is judged by its traced height.** If the sizes shorten it too, they and a length can use it up together. That's refused where an edge folds back, but not if every edge slants through the band.
+- **The outlines have no end mark.** A file that's cut short after its last mark is taken to be whole, and its last piece is closed with a straight edge.
+- **A named pipe isn't an output,** and gives exit code 4. `-o /dev/stdout` works, and the table then follows the outlines.
+
 ## Speed
 The outlines are read, fitted and written a piece at a time, on every core, while the disk takes what's done (src/alteration.stet). These times are on four cores, and include making the output durable.
 
