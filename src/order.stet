@@ -177,7 +177,6 @@ pub fn first_fold(traced: Points, shape: Points) -> Size? {
   claim if result is some(at) { folds_at(traced, shape, at) }
   claim (result is none) == has_no_fold(traced, shape)
 
-  proof unfold has_no_fold(traced, shape)
   var next: Size = 0
   while lanes.find_turned_step(traced, shape, next) is some(at) {
     invariant every earlier in 0..next { not folds_at(traced, shape, earlier) }

@@ -114,7 +114,6 @@ inline fn Tape.advance(edit self, points: Points, past: Size) {
 inline fn Tape.is_far_from(self, x: i32, y: i32) -> Bool {
   claim result == formulas.is_a_stride(x - @x, y - @y, @least)
 
-  proof unfold formulas.is_a_stride(x - @x, y - @y, @least)
   least = u32(@least.units)
   (dx, dy) = (min((x - @x).abs(), least), min((y - @y).abs(), least))
   dx * dx + dy * dy >= least * least
