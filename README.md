@@ -74,6 +74,8 @@ A longer stride than that reads short, because it cuts across:
 - **Blunt corners.** One of 30° that's traced densely loses up to 0.35 mm with a stride of 10, and 0.7 mm with 20. However it's traced, it loses at most 14% of the stride. Sharper corners count in full.
 - **Small details.** A step, a scallop or a slit that's smaller than the stride may be partly or wholly missed.
 
+A new tracing moves the marks a little too, so check that each band still lies between its length's marks. At 100 dpi the example's wrist is at -439.928, and its `lengthen arm 0 -440` has to end there.
+
 ## How a point moves
 It takes its move from the landmarks on either side, by how far along the outline it is. At each level, that's their move in the client's size for that girth, which may lie between two sizes. From one level to the next the sizes blend along an S-curve, and beyond the last level the size stays the same. Then each band is stretched by whatever the client's length still needs.
 
