@@ -71,7 +71,7 @@ A tracing zigzags by its last digit, and a tape that followed every point would 
 
 A longer stride than that reads short, because it cuts across:
 - **Curves.** A quarter circle of radius 100 mm loses 0.06 mm with a stride of 10, and 0.2 mm with 20. The example gown's armhole loses about 0.5 mm and 0.9 mm.
-- **Blunt corners.** One of 30° that's traced densely loses up to 0.35 mm with a stride of 10, and 0.7 mm with 20. However it's traced, it loses at most 14% of the stride. Sharper corners count in full.
+- **Blunt corners.** One of 30° that's traced densely loses up to 0.35 mm with a stride of 10, and 0.7 mm with 20. However it's traced, it loses at most 14% of the stride. Sharper corners count in full, if they're more than a stride apart.
 - **Small details.** A step, a scallop or a slit that's smaller than the stride may be partly or wholly missed.
 
 A new tracing moves the marks a little too, so check that each band still lies between its length's marks. At 100 dpi the example's wrist is at -439.928, and its `lengthen arm 0 -440` has to end there.
@@ -125,7 +125,7 @@ The proofs are about runs that don't panic, on an outlines file that stays as it
 **Only tested**
 - With blending and lengthening together, the vector code agrees with a plain version (src/model.tests) to within 0.01 mm on each axis, on random pieces up to the limits in NOTES.md. The built program is also held to that on the example gown, traced densely.
 - The whole program gives exactly what a line or a point at a time does (src/plain.tests), wherever the file is cut and in whatever order the cores finish.
-- An edge of straight sides measures as long as its sides, however densely it's traced, apart from up to 14% of the stride at each blunt corner.
+- An edge whose straight sides are each five strides or more measures as long as its sides, however densely it's traced, apart from up to 14% of the stride at each blunt corner.
 - With `stride 10`, each side of each of the example gown's seams reads within 2 mm of its true length, traced in whole millimetres or scanned at 100 dpi.
 - The pattern changes by just what the client's girths and lengths differ from the base size's.
 - The rules and the client's file are read correctly, and mistakes are refused with the right message and exit code.

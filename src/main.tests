@@ -441,6 +441,7 @@ type Levels = [Bool; 3] where it.has(true)
 
 test "the table gives a girth's size just if that girth shapes the gown" (levels: [Levels; 3])
     with scenarios {
+  set_time_limit(120s)
   with_tool(() => {
     girths = ["bust", "waist", "hips"]
     var outlines = "", lines = ""

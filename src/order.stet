@@ -153,11 +153,11 @@ fn doubled_area(points: Points, from: Size, to: Size) -> i128 {
   max(area, -area)
 }
 
-// Whether the outline runs backward from the point at `at`, until it's `least_way` from there.
+// Whether the outline runs backward from the point at `at`, until it's 0.1 mm from there.
 pub spec fn folds_at(traced: Points, shape: Points, at: Int) -> Bool {
   lanes.has_turned_back(traced, shape, at) and any steps in 1..shape.xs.size {
     end = around(shape, at, steps)
-    is_first_apart(shape, at, 1, least_way, steps)
+    is_first_apart(shape, at, 1, 100, steps)
       and traced.has(end)
       and shape.has(end)
       and agreement(traced, shape, at, end) < 0
