@@ -4,15 +4,22 @@
 There are none.
 
 ## Rules that must always hold
-1. A client who measures the same as the base size gets the original outlines back, exactly.
+1. A client who measures the same as the base size gets the original outlines back, exactly, and untrued.
 2. Every piece keeps all of its notches, in order, at a closed dart too.
-3. Every seam whose two edges differ by more than the allowance is flagged, and no other is.
+3. Every seam whose difference is further from its ease than its allowance is flagged, and no other is. The table gives the lengths of the outlines that are written.
 4. Every point lands within 0.01 mm of where the plain version puts it, on each axis.
-5. The gown has the client's own size at her bust, waist and hips, and her own lengths. The table never gives a size that no piece has a level for.
+5. The gown has the client's own size at her bust, waist and hips, apart from a width that a `true` line lets change. Trued or not, it has each length that she gave. The table never gives a size that no piece has a level for.
 6. A run never changes the workroom's input files, and never leaves half of a pattern behind.
+7. Truing never does harm. Every seam that met without it still meets, and a seam that says `trued` meets.
+8. Rules with no `ease` or `true` line pay nothing for those, in time or in memory.
 
 ## Other rules
-- The allowance is how far two sewn edges may differ in length, and not the cloth that's left outside the stitching line. A seam may have its own, as a sleeve cap that's eased in does.
+- The allowance is how far a seam's difference may be from its ease, and not the cloth that's left outside the stitching line.
+- An ease has no limit of its own. `ease 0` is enough to give the table its `ease` column.
+- A client is of the base size, and so isn't trued, just if all three of her girths and every length that she gives are the base size's. A girth that no piece has a level for counts too.
+- A mark has at most one `true` in the whole file. It needn't be on one of its seam's own pieces.
+- Every mark of a trued seam gets its line after the table, even if its move rounds to 0,0.
+- A seam that only meets because another was trued says `ok`.
 - Length is added wherever the client's own, such as nape to waist, differs from what the blend of sizes already gives her. It goes in the band that each piece has for it, and a shorter client has length taken out.
 - A client who is off the size chart is refused, since the rules don't say how landmarks move there.
 - If a piece's notches can't stay in order, the run is refused and no outlines are written. If a seam is flagged, they are written, so that the cutter can true them.
