@@ -495,6 +495,60 @@ test "marks on one spot can't change places, though many marks come before them"
   })
 }
 
+fn rectangle(name: Str, width: Int, height: Int) -> Text {
+  "piece {name}\n0 0 landmark a\n{width} 0 landmark b\n"
+    + "{width} {height} landmark c\n0 {height} landmark d\n"
+}
+
+// The rules of a rectangle that gets wider by `step` with each size of waist.
+fn widening(name: Str, step: Int) -> Text {
+  moves = "{-step},0 0,0 {step},0"
+  "piece {name}\nlevel waist 0\nmove a 0,0 0,0 0,0\nmove b {moves}\n"
+    + "move c {moves}\nmove d 0,0 0,0 0,0\n"
+}
+
+const only_waist = """
+  bust   920 mm  not used, as no piece has a level for it
+  waist  740 mm  size 14
+  hips   980 mm  not used, as no piece has a level for it
+
+  """
+
+test "each seam is held to its own ease, which the table shows" with scenarios {
+  with_tool(() => {
+    outcome = run_on(
+      rectangle("ruffle", 220, 100) + rectangle("band", 200, 100),
+      widening("ruffle", 13)
+        + widening("band", 10)
+        + "seam gathered\nsew ruffle a b\nonto band a b\nease 20\n"
+        + "seam flat\nsew ruffle b c\nonto band b c\nease 20\n"
+        + "seam stay\nsew band c d\nonto ruffle c d\nease -22.5\n"
+        + "seam end\nsew ruffle d a\nonto band d a\n",
+      size_14,
+    )
+
+    printed = """
+      {only_waist}
+      seam          sew     onto  difference  as traced   ease  allowance
+      gathered  233.000  210.000      23.000     20.000     20          3  ok
+      flat      100.000  100.000       0.000      0.000     20          3  FLAGGED
+      stay      210.000  233.000     -23.000    -20.000  -22.5          3  ok
+      end       100.000  100.000       0.000      0.000      0          3  ok
+
+      1 of 4 seams flagged.
+
+      """
+    expect outcome == CommandResult { exit_code: 1, stdout: printed }
+  })
+}
+
+test "an ease of 0 is enough to show the column" with scenarios {
+  with_tool(() => {
+    write_file("rules", "{grading}\nease 0")
+    expect run_command(blend).stdout.contains("as traced  ease  allowance\n")
+  })
+}
+
 test "the command line is checked" with scenarios {
   with_tool(() => {
     expect run_command("--help").stdout.starts_with("usage: gown-blend")

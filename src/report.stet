@@ -55,10 +55,15 @@ fn describe(position: Position, names: [Text]) -> Text {
   }
 }
 
+// This column is only shown if some seam has an `ease` line.
+const ease_column = 5
+
 // A row for each seam, and then how many are flagged.
 pub fn seam_table(comparisons: [Comparison]) -> Text {
   if comparisons.is_empty() { return "The rules list no seams, so none were compared.\n" }
-  var rows: List<List<Text>> = [["seam", "sew", "onto", "difference", "as traced", "allowance"]]
+  var rows: List<List<Text>> = [
+    ["seam", "sew", "onto", "difference", "as traced", "ease", "allowance"],
+  ]
   for seam in comparisons {
     rows.push([
       seam.name,
@@ -66,13 +71,20 @@ pub fn seam_table(comparisons: [Comparison]) -> Text {
       "{seam.onto}",
       "{seam.sewn - seam.onto}",
       "{seam.traced_difference}",
+      units.brief(seam.ease else 0),
       units.brief(seam.allowance),
       if seam.is_flagged { "FLAGGED" } else { "ok" },
     ])
   }
 
+  var alignments: List<unicode.Align> = [:left, :right, :right, :right, :right, :right, :right]
+  if comparisons.all(seam => seam.ease is none) {
+    for edit row in rows { row.remove(ease_column) }
+    alignments.remove(ease_column)
+  }
+
   flagged = comparisons.count(seam => seam.is_flagged)
-  unicode.format_table(rows, [:left, :right, :right, :right, :right, :right])
+  unicode.format_table(rows, alignments)
     + "\n{flagged} of {comparisons.size.with_noun("seam", "seams")} flagged.\n"
 }
 

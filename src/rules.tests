@@ -108,7 +108,7 @@ test "a stride is given once, in range, and before any block" {
     (
       "piece cuff",
       "seam s\nstride 5\npiece cuff",
-      "7: `stride` isn't one of: sew, onto, allowance",
+      "7: `stride` isn't one of: sew, onto, allowance, ease",
     ),
   )
   expect complaint(right, wrong) == message

@@ -13,13 +13,28 @@ pub type EdgeLength = (F64, F64)
 pub type Allowance = Mm where it >= 0
 
 // Each side may have several edges, as a waist does when a dart interrupts it.
-pub data Seam { name: Text, sewn: List<Edge>, onto: List<Edge>, allowance: Allowance }
+pub data Seam {
+  name: Text,
+  sewn: List<Edge>,
+  onto: List<Edge>,
+  ease: Mm? = none,  // how much longer the sewn side should be, if the rules say
+  allowance: Allowance,
+}
+
+// How far a difference is from the seam's ease, in micrometres. An ease may be as large as any Mm.
+fn Seam.miss(self, difference: Mm) -> i128 {
+  excess = i128(difference.units) - i128((@ease else 0).units)
+  max(excess, -excess)
+}
+
+fn Seam.meets(self, difference: Mm) -> Bool { @miss(difference) <= @allowance.units }
 
 pub data Comparison {
   name: Text,
   sewn: Mm,
   onto: Mm,
   traced_difference: Mm,  // This shows whether a mismatch was in the pattern to begin with.
+  ease: Mm? = none,
   allowance: Allowance,
   is_flagged: Bool,
 }
@@ -77,6 +92,11 @@ spec fn is_rounding(micrometres: F64, length: Mm) -> Bool {
   micrometres.round().to_int() == length.units
 }
 
+spec fn Comparison.is_out_of_allowance(self) -> Bool {
+  wanted = @onto.units + (@ease else 0).units
+  @sewn.units > wanted + @allowance.units or wanted > @sewn.units + @allowance.units
+}
+
 pub fn compare(seams: [Seam], lengths: Measured) -> List<Comparison> {
   // A row's two lengths are those of that seam's own edges, on the new outlines.
   claim every i, row in result {
@@ -85,13 +105,13 @@ pub fn compare(seams: [Seam], lengths: Measured) -> List<Comparison> {
       and is_rounding(plain_lengths(seams[i].onto, lengths.changes).1, row.onto)
   }
 
-  // No seam is left out, and each is held to its own allowance, whichever side is longer.
+  // No seam is left out, and each is held to its own ease and allowance, whichever side is longer.
   claim result.size == seams.size
   claim every i, row in result {
     row.name == seams[i].name
+      and row.ease == seams[i].ease
       and row.allowance == seams[i].allowance
-      and row.is_flagged
-        == (row.sewn > row.onto + row.allowance or row.onto > row.sewn + row.allowance)
+      and row.is_flagged == row.is_out_of_allowance()
   }
 
   seams.map(seam => {
@@ -102,8 +122,9 @@ pub fn compare(seams: [Seam], lengths: Measured) -> List<Comparison> {
       sewn,
       onto,
       traced_difference: traced_sewn - traced_onto,
+      ease: seam.ease,
       allowance: seam.allowance,
-      is_flagged: (sewn - onto).abs() > seam.allowance,
+      is_flagged: not seam.meets(sewn - onto),
     }
   })
 }
@@ -155,12 +176,12 @@ pub fn read_seams(blocks: [Block], heading: [Statement], pieces: Pieces) -> List
     }
 
     body = block.body()
-    statements.allow_only(body, ["sew", "onto", "allowance"])
+    statements.allow_only(body, ["sew", "onto", "allowance", "ease"])
     allowance = (read_allowance(body) else usual)
       else fail block.title.mistake("this seam needs an `allowance`, here or with the sizes")
     (sewn, onto) =
       (read_side(block.title, body, "sew", pieces), read_side(block.title, body, "onto", pieces))
-    seams.push(Seam { name, sewn, onto, allowance })
+    seams.push(Seam { name, sewn, onto, ease: read_ease(body), allowance })
   }
 
   seams
@@ -172,6 +193,12 @@ fn read_allowance(among: [Statement]) -> Allowance? {
   allowance = Allowance.of(statement.distance(word))
     else fail statement.mistake("an allowance can't be negative")
   allowance
+}
+
+fn read_ease(body: [Statement]) -> Mm? {
+  statement = try statements.at_most_one(body, "ease")
+  [word] = statement.words else fail statement.expected("ease MILLIMETRES")
+  statement.distance(word)
 }
 
 pub fn read_stride(heading: [Statement]) -> Stride {

@@ -147,6 +147,23 @@ test "a side's edges are added up, and a seam may have its own allowance" {
   expect rows.map(row => (Mm(row.allowance), row.is_flagged)) == [(3, false), (20, false)]
 }
 
+// The cap's sewn side is 20 mm the longer, and its allowance is 3.
+fn is_flagged_with_ease(ease: Str) -> Bool {
+  eased = read_text(two_seams.replace("allowance 20", "ease {ease}"))
+  compare_on(eased, gowns.read_points(traced))[1].is_flagged
+}
+
+test is_flagged_with_ease {
+  "20"                    => false
+  "23"                    => false
+  "23.001"                => true
+  "17"                    => false
+  "16.999"                => true
+  "-20"                   => true
+  "9223372036854775.807"  => true
+  "-9223372036854775.807" => true
+}
+
 // What's wrong with those seams, once `right` is replaced by `wrong`.
 fn complaint(right: Str, wrong: Str) -> Text {
   _ = read_text(two_seams.replace(right, wrong)) catch statements.Mistake(e) {
@@ -157,15 +174,20 @@ fn complaint(right: Str, wrong: Str) -> Text {
 }
 
 test complaint {
-  "allowance 3", ""              => "2: this seam needs an `allowance`, here or with the sizes"
-  "allowance 3", "allowance -1"  => "1: an allowance can't be negative"
-  "allowance 20", "ease 20"      => "9: `ease` isn't one of: sew, onto, allowance"
-  "allowance 20", "allowance"    => "9: expected `allowance MILLIMETRES`"
-  "seam cap", "seam"             => "5: expected `seam NAME`"
-  "seam cap", "seam side"        => "5: there's already a seam named side"
-  "sew a top origin", ""         => "2: this seam needs `sew PIECE MARK MARK`"
-  "a top origin", "a top"        => "3: expected `sew PIECE MARK MARK`"
-  "a top origin", "a top top"    => "3: an edge needs two different marks"
-  "a top origin", "a top end"    => "3: a has no mark named end"
-  "a top origin", "c top origin" => "3: there's no piece named c"
+  "allowance 3", ""                => "2: this seam needs an `allowance`, here or with the sizes"
+  "allowance 3", "allowance -1"    => "1: an allowance can't be negative"
+  "allowance 20", "gather 20"      => "9: `gather` isn't one of: sew, onto, allowance, ease"
+  "allowance 20", "ease 20"        => "accepted"
+  "allowance 20", "ease"           => "9: expected `ease MILLIMETRES`"
+  "allowance 20", "ease 20 mm"     => "9: expected `ease MILLIMETRES`"
+  "allowance 20", "ease some"      => "9: `some` isn't a number of millimetres"
+  "allowance 20", "ease 0\nease 0" => "10: `ease` is given twice"
+  "allowance 20", "allowance"      => "9: expected `allowance MILLIMETRES`"
+  "seam cap", "seam"               => "5: expected `seam NAME`"
+  "seam cap", "seam side"          => "5: there's already a seam named side"
+  "sew a top origin", ""           => "2: this seam needs `sew PIECE MARK MARK`"
+  "a top origin", "a top"          => "3: expected `sew PIECE MARK MARK`"
+  "a top origin", "a top top"      => "3: an edge needs two different marks"
+  "a top origin", "a top end"      => "3: a has no mark named end"
+  "a top origin", "c top origin"   => "3: there's no piece named c"
 }
