@@ -171,7 +171,7 @@ fn read_landmark(statement: Statement, piece: Piece, size_chart: Chart) -> Landm
   Landmark { at, moves }
 }
 
-fn read_move(statement: Statement, word: Str) -> Move {
+pub fn read_move(statement: Statement, word: Str) -> Move {
   (x, some(y)) = word.cut(',') else fail statement.mistake("`{word}` isn't an X,Y")
   Move { x: statement.shift(x), y: statement.shift(y) }
 }

@@ -549,6 +549,55 @@ test "an ease of 0 is enough to show the column" with scenarios {
   })
 }
 
+const sleeve = """
+  piece sleeve
+  -120 -400 landmark back-wrist
+  120 -400 landmark front-wrist
+  120 -200 notch elbow
+  120 0 landmark front-underarm
+  0 90 landmark top
+  -120 0 landmark back-underarm
+  """
+
+const sleeve_rules = """
+  length arm 490 sleeve top front-wrist
+  piece bodice
+  level bust 0
+  move a 0,0 0,0 0,0
+  move b -10,0 0,0 10,0
+  move c -10,-20 0,0 10,20
+  move d 0,-20 0,0 0,20
+  piece sleeve
+  level bust 0
+  lengthen arm 0 -400
+  move back-wrist 15,0 0,0 -15,0
+  move front-wrist -15,0 0,0 15,0
+  move front-underarm -15,0 0,0 15,0
+  move top 0,-12 0,0 0,12
+  move back-underarm 15,0 0,0 -15,0
+  seam underarm
+  sew sleeve front-wrist front-underarm
+  onto sleeve back-underarm back-wrist
+  seam armhole
+  sew sleeve front-underarm back-underarm
+  onto bodice b c
+  ease 20
+  true sleeve top 0,25
+
+  """
+
+const sleeved = rectangle("bodice", 200, 280) + sleeve
+const long_armed = size_14 + "arm 500"
+
+test "a `true` for a mark with no `move` is refused, and nothing is written" with scenarios {
+  with_tool(() => {
+    lines = sleeve_rules.replace("sleeve top 0,25", "sleeve elbow 0,20")
+    expect run_on(sleeved, lines, long_armed)
+      == refusal(2, "rules:29: elbow has no `move`, so it can't have a `true`")
+    expect read_file("new") == "earlier"
+  })
+}
+
 test "the command line is checked" with scenarios {
   with_tool(() => {
     expect run_command("--help").stdout.starts_with("usage: gown-blend")

@@ -96,5 +96,5 @@ pub fn Rules.check(self, pieces: Pieces, are_graded: Bool = false) -> List<Seam>
     }
   }
 
-  seams.read_seams(@seam_blocks, @heading, pieces)
+  seams.read_seams(@seam_blocks, @heading, pieces, piece => @grade_of(piece))
 }

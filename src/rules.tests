@@ -108,13 +108,49 @@ test "a stride is given once, in range, and before any block" {
     (
       "piece cuff",
       "seam s\nstride 5\npiece cuff",
-      "7: `stride` isn't one of: sew, onto, allowance, ease",
+      "7: `stride` isn't one of: sew, onto, allowance, ease, true",
     ),
   )
   expect complaint(right, wrong) == message
 }
 
-// The same, for the sample with more lines in its heading and in the front's rules.
+const hem_seam = "seam hem\nsew front hem side\nonto front hem side\nallowance 3\n"
+
+// What's wrong with a seam that always meets, and has these lines from the 19th on.
+fn seam_complaint(lines: Str) -> Text { complaint(sample, "{sample}\n{hem_seam}{lines}") }
+
+test seam_complaint {
+  "true front hem 0,-5"            => "accepted"
+  "true cuff corner 5,0"           => "accepted"
+  "true front hem"                 => "19: expected `true PIECE MARK X,Y`"
+  "true front hem 0, 5"            => "19: expected `true PIECE MARK X,Y`"
+  "true front hem 5"               => "19: `5` isn't an X,Y"
+  "true front hem 0,far"           => "19: `far` isn't a number of millimetres"
+  "true front hem 0,0"             => "19: a `true` can't be 0,0"
+  "true front hem 0.0004,-0"       => "19: a `true` can't be 0,0"
+  "true back hem 0,5"              => "19: there's no piece named back"
+  "true front nape 0,5"            => "19: front has no mark named nape"
+  "true front side 0,5"            => "19: side has no `move`, so it can't have a `true`"
+  "true front hem 1000,-1000"      => "accepted"
+  "true front hem 1000.001,0"      => "19: 1000.001 mm is a move of more than 1 m"
+  "true front underarm -987.5,997" => "accepted"
+  "true front underarm -987.501,0" => "19: this could give underarm a move of more than 1 m"
+  "true front underarm 0,997.001"  => "19: this could give underarm a move of more than 1 m"
+}
+
+test "a mark has one `true`, in all of the seams" {
+  (line, other_seam) = ("true front hem 0,5\n", hem_seam.replace("seam hem", "seam other"))
+  expect seam_complaint(line + line) == "20: this mark already has a `true`"
+  expect seam_complaint(line + other_seam + line) == "24: this mark already has a `true`"
+}
+
+test "`ease` and `true` belong in a seam's block" {
+  (keyword, rest) = each(("ease", "5"), ("true", "front hem 0,5"))
+  (next, line) = each(("sizes", 1), ("piece front", 9))
+  expect complaint(next, "{keyword} {rest}\n{next}").starts_with("{line}: `{keyword}` isn't one of")
+}
+
+// What's wrong with the sample, with more lines in its heading and in the front's rules.
 fn length_complaint(lengths: Str, bands: Str) -> Text {
   complaint(sample, "{lengths}\n{sample}\n{bands}")
 }

@@ -1,7 +1,9 @@
 // Edges that get sewn together, and whether they still meet.
 import ./formulas { Change }
-import ./outlines { Pieces }
-import ./statements { Block, Statement }
+import ./grade { Grade }
+import ./nudges { Nudge }
+import ./outlines { Piece, Pieces }
+import ./statements { Block, Mistake, Statement }
 import ./units { Mm, Stride }
 
 // Part of a piece's outline, from one point onward to another, past the outline's end if need be.
@@ -19,6 +21,7 @@ pub data Seam {
   onto: List<Edge>,
   ease: Mm? = none,  // how much longer the sewn side should be, if the rules say
   allowance: Allowance,
+  leeways: List<Nudge> = [],  // the furthest that each `true` line lets its mark go
 }
 
 // How far a difference is from the seam's ease, in micrometres. An ease may be as large as any Mm.
@@ -157,7 +160,7 @@ pub fn edges_by_piece(blocks: [Block]) -> Map<Str, List<(Str, Str)>> {
   var edges = Map<Str, List<(Str, Str)>>()
   for block in blocks {
     for statement in block.body() {
-      if statement.words is [piece, first, last] {
+      if statement.keyword is "sew" | "onto" and statement.words is [piece, first, last] {
         edges.get_or_insert(piece, []).push((first, last))
       }
     }
@@ -166,9 +169,14 @@ pub fn edges_by_piece(blocks: [Block]) -> Map<Str, List<(Str, Str)>> {
   edges
 }
 
-pub fn read_seams(blocks: [Block], heading: [Statement], pieces: Pieces) -> List<Seam> {
+pub fn read_seams(
+  blocks: [Block],
+  heading: [Statement],
+  pieces: Pieces,
+  grade_of: fn(Piece) -> Grade fails Mistake,
+) -> List<Seam> {
   usual = read_allowance(heading)
-  var seams = List<Seam>(), names = Set<Text>()
+  var seams = List<Seam>(), names = Set<Text>(), marks = Set<(Text, Text)>()
   for block in blocks {
     [name] = block.title.words else fail block.title.expected("seam NAME")
     if not names.add(name) {
@@ -176,12 +184,15 @@ pub fn read_seams(blocks: [Block], heading: [Statement], pieces: Pieces) -> List
     }
 
     body = block.body()
-    statements.allow_only(body, ["sew", "onto", "allowance", "ease"])
+    statements.allow_only(body, ["sew", "onto", "allowance", "ease", "true"])
     allowance = (read_allowance(body) else usual)
       else fail block.title.mistake("this seam needs an `allowance`, here or with the sizes")
     (sewn, onto) =
       (read_side(block.title, body, "sew", pieces), read_side(block.title, body, "onto", pieces))
-    seams.push(Seam { name, sewn, onto, ease: read_ease(body), allowance })
+    ease = read_ease(body)
+    leeways = statements.all_of(body, "true")
+      .map(statement => Nudge.read(statement, name, pieces, edit marks, grade_of))
+    seams.push(Seam { name, sewn, onto, ease, allowance, leeways })
   }
 
   seams

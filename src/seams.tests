@@ -126,7 +126,7 @@ test "with a stride of 10, the example gown reads true to 2 mm, in whole mm or a
 
 fn read_text(text: Str) -> List<Seam> {
   (heading, blocks) = statements.split_blocks(text, ["seam"])
-  read_seams(blocks, heading, gowns.read_pieces(traced))
+  read_seams(blocks, heading, gowns.read_pieces(traced), _ => panic("there's no `true` line"))
 }
 
 const two_seams = """
@@ -176,7 +176,7 @@ fn complaint(right: Str, wrong: Str) -> Text {
 test complaint {
   "allowance 3", ""                => "2: this seam needs an `allowance`, here or with the sizes"
   "allowance 3", "allowance -1"    => "1: an allowance can't be negative"
-  "allowance 20", "gather 20"      => "9: `gather` isn't one of: sew, onto, allowance, ease"
+  "allowance 20", "gather 20"      => "9: `gather` isn't one of: sew, onto, allowance, ease, true"
   "allowance 20", "ease 20"        => "accepted"
   "allowance 20", "ease"           => "9: expected `ease MILLIMETRES`"
   "allowance 20", "ease 20 mm"     => "9: expected `ease MILLIMETRES`"

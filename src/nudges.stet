@@ -1,0 +1,37 @@
+// The `true` lines, which let a mark be moved beyond its own `move` to make a seam meet.
+import ./grade { Grade, Move }
+import ./outlines { Piece, Pieces }
+import ./statements { Mistake, Statement }
+import ./units { Shift }
+
+// A move that's added to a mark's own, in every size, for the sake of a seam.
+pub data Nudge { seam: Text, piece: Text, mark: Text, move: Move }
+
+// Reads a `true` line, as the furthest nudge that it allows. `taken` has the names of the pieces
+// and marks of those that have been read.
+pub fn Nudge.read(
+  statement: Statement,
+  seam: Str,
+  pieces: Pieces,
+  edit taken: Set<(Text, Text)>,
+  grade_of: fn(Piece) -> Grade fails Mistake,
+) -> Nudge {
+  [name, mark, word] = statement.words else fail statement.expected("true PIECE MARK X,Y")
+  piece = pieces.all[pieces.named(name, statement)]
+  at = piece.mark_named(mark, statement).at
+  move = grade.read_move(statement, word)
+  if move == Move { x: 0, y: 0 } { fail statement.mistake("a `true` can't be 0,0") }
+
+  landmarks = grade_of(piece).landmarks
+  landmark = landmarks.first_where(other => other.at == at)
+    else fail statement.mistake("{mark} has no `move`, so it can't have a `true`")
+  if not taken.add((name, mark)) { fail statement.mistake("this mark already has a `true`") }
+  if not landmark.moves.all(own => has_room(own.x, move.x) and has_room(own.y, move.y)) {
+    fail statement.mistake("this could give {mark} a move of more than 1 m")
+  }
+
+  Nudge { seam, piece: name, mark, move }
+}
+
+// Whether a move stays within its limit, whichever way it's nudged.
+fn has_room(own: Shift, nudge: Shift) -> Bool { Shift.of(own.abs() + nudge.abs()) is not none }
