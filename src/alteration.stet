@@ -9,6 +9,7 @@ import ./files { Input, Output }
 import ./fitting { Misfit }
 import ./formulas { Change }
 import ./lengths { LengthRule }
+import ./nudges { Nudge }
 import ./order
 import ./outlines { Pieces, Reading }
 import ./rules { Rules }
@@ -20,13 +21,15 @@ import ./statements { Mistake }
 import ./tape
 import ./units { Measurement, Mm }
 
-// All that it takes to fit any one piece. `extras` has what's added to each of the rules' lengths.
+// All that it takes to fit any one piece. `trued` has the marks that are moved to make seams meet,
+// and `extras` has what's then added to each of the rules' lengths.
 pub type Plan {
   pub readonly rules: read Rules,
   pub readonly client: read Client,
+  pub readonly trued: List<Nudge>,
   pub readonly extras: List<Mm>,
 }
-  claim if @client.is_base(@rules) { fitting.are_zero(@extras) }
+  claim if @client.is_base(@rules) { @trued.is_empty() and fitting.are_zero(@extras) }
 
 pub spec fn is_for_base(plan: Plan?) -> Bool {
   plan is some(made) and made.client.is_base(made.rules)
@@ -35,14 +38,16 @@ pub spec fn is_for_base(plan: Plan?) -> Bool {
 // Any piece may depend on a length, so this first reads as far as the pieces that the client's
 // lengths are measured on, and blends those. Returns none if the outlines or the rules have a
 // mistake. It may not be their first, so that's left for `alter` and `Rules.check` to report.
-pub fn Plan.make(input: Input, rules: Rules, client: Client) -> Plan? {
+pub fn Plan.make(input: Input, rules: Rules, client: Client, trued: [Nudge] = []) -> Plan? {
+  proved require trued.is_empty() or not client.is_base(rules)
   claim if succeeds and client.is_base(rules) { result is none or is_for_base(result) }
 
-  extras = try (find_extras(input, rules, client) catch Mistake(_) { none })
-  Plan { rules, client, extras }
+  extras = try (find_extras(input, rules, client, trued) catch Mistake(_) { none })
+  Plan { rules, client, trued, extras }
 }
 
-fn find_extras(input: Input, rules: Rules, client: Client) -> List<Mm>? {
+fn find_extras(input: Input, rules: Rules, client: Client, trued: [Nudge]) -> List<Mm>? {
+  proved require trued.is_empty() or not client.is_base(rules)
   claim if succeeds and client.is_base(rules) and result is some(extras) {
     fitting.are_zero(extras)
   }
@@ -68,7 +73,7 @@ fn find_extras(input: Input, rules: Rules, client: Client) -> List<Mm>? {
 
       given = waiting.swap_remove(section.name() else continue) else continue
       piece = try bench.tracing.read(section.pages).whole_piece()
-      grade = rules.grade_of(piece)
+      grade = nudges.applied(trued, piece, rules.grade_of(piece))
       blending.blend(bench.tracing.points, grade, client, edit bench.shape, edit bench.along)
       for (index, measured) in given {
         extras[index] = wanted[index].on(piece).extra(measured, bench.tracing.points, bench.shape)
@@ -137,14 +142,15 @@ fn work_on(edit bench: Bench, take section: Section, plan: Plan?) -> Work {
 
   source: ProofOnly<List<u8>> = proof_only(sections.joined(section.pages))
   reading = bench.tracing.read(section.pages)
-  some(Plan { rules, client, extras }) = plan
+  some(Plan { rules, client, trued, extras }) = plan
     else return Work { reading, outcome: :unfitted, source }
   if reading.piece is none {
     return Work { reading, outcome: :fitted(section.pages, []), source }
   }
 
   piece = reading.whole_piece() else return Work { reading, outcome: :unfitted, source }
-  grade = rules.grade_of(piece) catch _ { return Work { reading, outcome: :unfitted, source } }
+  own = rules.grade_of(piece) catch _ { return Work { reading, outcome: :unfitted, source } }
+  grade = nudges.applied(trued, piece, own)
   traced = bench.tracing.points
   fitting.fit(piece, traced, grade, client, extras, edit bench.shape, edit bench.along) catch e {
     return Work { reading, outcome: :misfit(e), source }

@@ -3,6 +3,7 @@ import ./alteration { Plan }
 import ./files { Input }
 import ./gowns { Fitting, Gown }
 import ./model
+import ./nudges { Nudge }
 import ./rules { Rules }
 import ./samples { Sample, Scale }
 
@@ -49,6 +50,21 @@ test "length that the larger size already gives isn't added again" {
 test "a length that the client doesn't give is left as the sizes make it" {
   fitting = fit_panel("bust 930\nwaist 700\nhips 940")
   expect fitting.extras == [0, 0] and fitting.shapes[0].ys[5] == 406_000
+}
+
+test "a nudge moves its mark in every size, the outline follows, and her length stays" (seed: u32) {
+  var rng = random.new(seed)
+  client = "{samples.any_girths(edit rng)}bodice 420"
+  nudge = Nudge { seam: "side", piece: "panel", mark: "shoulder", move: grade.Move { x: 8, y: -6 } }
+  before = fit_panel(client)
+  after = gowns.fit(Sample { outlines: panel, rules: panel_rules, client }, trued: [nudge])
+  (waist, rib, shoulder) = (3, 4, 5)
+  moves = List.filled_by(7, at => after.shapes[0].xs[at] - before.shapes[0].xs[at])
+
+  // The rib is 25.1% of the way from the waist to the shoulder.
+  expect moves[waist] == 0 and (moves[rib] - 2007).abs() <= 1 and moves[shoulder] == 8000
+  expect after.extras == [before.extras[0] + 6, 0]
+  expect after.shapes[0].ys[shoulder] - after.shapes[0].ys[waist] == 410_000
 }
 
 test "a band can't lose its whole height" {

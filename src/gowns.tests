@@ -6,6 +6,7 @@ import ./client { Client }
 import ./files { Input, Output }
 import ./grade { Grade }
 import ./lengths { Length }
+import ./nudges { Nudge }
 import ./outlines { Pieces, Points, Tracing }
 import ./rules { Rules }
 import ./samples { Sample }
@@ -58,10 +59,10 @@ pub fn Gown.read(sample: Sample) -> Gown {
 
 pub data Fitting { text: List<u8>, shapes: List<Points>, extras: List<Mm>, seams: List<Comparison> }
 
-pub fn fit(sample: Sample, page_bytes: Size = usual_page_bytes) -> Fitting {
+pub fn fit(sample: Sample, page_bytes: Size = usual_page_bytes, trued: [Nudge] = []) -> Fitting {
   (input, book) = (Input.of(copy sample.outlines.bytes, page_bytes), Rules.read(sample.rules))
   bride = Client.read(sample.client, book)
-  plan = Plan.make(input, book, bride) else panic("the sample has no mistake")
+  plan = Plan.make(input, book, bride, trued) else panic("the sample has no mistake")
   done = alteration.alter(input, plan, Output())
   sewn = book.check(done.pieces)
   done.check_fit(plan)

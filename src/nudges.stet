@@ -2,7 +2,7 @@
 import ./grade { Grade, Move }
 import ./outlines { Piece, Pieces }
 import ./statements { Mistake, Statement }
-import ./units { Shift }
+import ./units { Mm, Shift }
 
 // A move that's added to a mark's own, in every size, for the sake of a seam.
 pub data Nudge { seam: Text, piece: Text, mark: Text, move: Move }
@@ -35,3 +35,39 @@ pub fn Nudge.read(
 
 // Whether a move stays within its limit, whichever way it's nudged.
 fn has_room(own: Shift, nudge: Shift) -> Bool { Shift.of(own.abs() + nudge.abs()) is not none }
+
+// A whole percentage of the furthest nudge.
+pub type Share = Int where -100 <= it <= 100
+
+pub fn Nudge.scaled(self, share: Share) -> Nudge {
+  Nudge { ..self, move: Move { x: share_of(@move.x, share), y: share_of(@move.y, share) } }
+}
+
+fn share_of(whole: Shift, share: Share) -> Shift {
+  Mm(whole).mul_div(share, 100, :half_up) else panic("a share is no more than the whole")
+}
+
+test share_of {
+  15, -50     => -7.5
+  -1000, -100 => 1000
+  0.001, 49   => 0
+  0.001, 50   => 0.001
+  0.001, -50  => -0.001
+  0.005, 50   => 0.003
+}
+
+// The piece's grade, with those of the nudges that are for its marks.
+pub fn applied(nudges: [Nudge], piece: Piece, take own: Grade) -> Grade {
+  var nudged = own
+  for nudge in nudges {
+    if nudge.piece != piece.name { continue }
+    at = piece.find_mark(nudge.mark)?.at
+    for edit landmark in nudged.landmarks {
+      if landmark.at != at { continue }
+      landmark.moves =
+        landmark.moves.map(move => Move { x: move.x + nudge.move.x, y: move.y + nudge.move.y })
+    }
+  }
+
+  nudged
+}
