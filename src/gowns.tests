@@ -12,6 +12,7 @@ import ./rules { Rules }
 import ./samples { Sample }
 import ./seams { Comparison }
 import ./sections { Cutter, Section }
+import ./truing
 import ./units { Mm }
 
 const usual_page_bytes = 16 * 1024
@@ -72,4 +73,13 @@ pub fn fit(sample: Sample, page_bytes: Size = usual_page_bytes, trued: [Nudge] =
     extras: plan.extras,
     seams: seams.compare(sewn, done.measured),
   }
+}
+
+pub fn find_nudges(sample: Sample, page_bytes: Size = usual_page_bytes) -> List<Nudge> {
+  (input, book) = (Input.of(copy sample.outlines.bytes, page_bytes), Rules.read(sample.rules))
+  bride = Client.read(sample.client, book)
+  plan = Plan.make(input, book, bride) else panic("the sample has no mistake")
+  done = alteration.alter(input, plan, Output())
+  done.check_fit(plan)
+  truing.find_nudges(input, plan, done, book.check(done.pieces)) else panic("it hasn't changed")
 }

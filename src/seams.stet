@@ -25,12 +25,17 @@ pub data Seam {
 }
 
 // How far a difference is from the seam's ease, in micrometres. An ease may be as large as any Mm.
-fn Seam.miss(self, difference: Mm) -> i128 {
+pub fn Seam.miss(self, difference: Mm) -> i128 {
   excess = i128(difference.units) - i128((@ease else 0).units)
   max(excess, -excess)
 }
 
-fn Seam.meets(self, difference: Mm) -> Bool { @miss(difference) <= @allowance.units }
+pub fn Seam.meets(self, difference: Mm) -> Bool { @miss(difference) <= @allowance.units }
+
+// The difference that the table would show, if the edges had these lengths.
+pub fn Seam.difference(self, lengths: Map<Edge, F64>) -> Mm {
+  rounded(@sewn.sum(edge => lengths[edge])) - rounded(@onto.sum(edge => lengths[edge]))
+}
 
 pub data Comparison {
   name: Text,
@@ -64,6 +69,10 @@ pub type Measured {
   }
 
 pub fn Measured.new() -> Measured { Measured {} }
+
+pub fn Measured.as_fitted(self) -> Map<Edge, F64> {
+  Map.of_pairs(@lengths.map((edge, length) => (edge, length.1)))
+}
 
 // Adds the edges of the next piece, which is at `piece` among them.
 pub fn Measured.add(

@@ -1,0 +1,221 @@
+// Finds the nudges that make flagged seams meet.
+//
+// A seam's length needn't rise or fall steadily with a share, so every share is tried. The pieces
+// that can change are held in memory for that, and are fitted and measured just as they will be
+// when they're written.
+import parallel
+import ./alteration { Alteration, Plan }
+import ./blending
+import ./client { Client }
+import ./files { Input }
+import ./fitting
+import ./grade { Grade }
+import ./lengths { Length }
+import ./nudges { Nudge, Share }
+import ./outlines { Piece, Points, Tracing }
+import ./seams { Edge, Seam }
+import ./sections { Cutter }
+import ./tape
+import ./units { Measurement, Mm, Stride }
+
+// A piece that truing may reshape.
+type Panel { piece: Piece, traced: Points, grade: Grade }
+  claim @traced.are_places() and @grade.is_valid()
+
+// A length that the client gave, which is at `index` among the rules', and is measured on `piece`.
+data GivenLength { index: Size, piece: Size, length: Length, measured: Measurement }
+
+// The gown with the truing so far in place. `panels` goes by each piece's position in the file.
+type Gown {
+  client: read Client,
+  stride: Stride,
+  seams: [Seam],
+  given: List<GivenLength>,
+  panels: Map<Size, Panel>,
+  extras: List<Mm>,
+  edge_lengths: Map<Edge, F64>,
+}
+
+// Some nudges that might be added to the gown, and what its lengths would then need.
+data Trial { nudges: List<Nudge>, extras: List<Mm> }
+
+// Returns the nudges, in the rules' order, for a gown that `plan` has fitted without any. Returns
+// none if the outlines no longer have that gown's pieces.
+pub fn find_nudges(
+  input: Input,
+  plan: Plan,
+  untrued: Alteration,
+  all_seams: [Seam],
+) -> List<Nudge>? {
+  var given = List<GivenLength>()
+  for index, (length, piece) in lengths.read_lengths(plan.rules.length_lines, untrued.pieces) {
+    if plan.client.lengths[index] is some(measured) {
+      given.push(GivenLength { index, piece, length, measured })
+    }
+  }
+
+  var gown = Gown {
+    client: plan.client,
+    stride: plan.rules.stride,
+    seams: all_seams,
+    given,
+    panels: try read_panels(input, plan, untrued.pieces.all, all_seams, given),
+    extras: plan.extras,
+    edge_lengths: untrued.measured.as_fitted(),
+  }
+
+  var found = List<Nudge>()
+  for seam in all_seams {
+    if seam.leeways.is_empty() or gown.meets(seam) { continue }
+    trial = gown.trial(seam, gown.best_share(seam) else continue)
+    gown.accept(trial)
+    found.extend(trial.nudges)
+  }
+
+  found
+}
+
+// Reads the pieces that have a mark to nudge, or a band for a length that's measured on such a one.
+fn read_panels(
+  input: Input,
+  plan: Plan,
+  pieces: [Piece],
+  all_seams: [Seam],
+  given: [GivenLength],
+) -> Map<Size, Panel>? {
+  nudged = Set.of(all_seams.flat_map(seam => seam.leeways.map(leeway => leeway.piece)))
+  unsettled =
+    given.filter(length => nudged.has(pieces[length.piece].name)).map(length => length.index)
+  var panels = Map<Size, Panel>(), position: Size = 0, cutter = Cutter(input), tracing = Tracing()
+  while cutter.next(input, () => input.new_page()) is some(batch) {
+    for section in batch {
+      if section.name() is none { continue }
+      piece = try pieces.get(position)
+      own = plan.rules.grade_of(piece)
+      if nudged.has(piece.name) or own.bands.any(band => unsettled.has(band.length)) {
+        if tracing.read(section.pages).whole_piece() != piece { return none }
+        panels[position] = Panel { piece, traced: tracing.points, grade: own }
+      }
+
+      position += 1
+    }
+  }
+
+  if position == pieces.size { panels } else { none }
+}
+
+// What a share mustn't spoil. Each has a position among the pieces or the seams.
+type Condition = fits(piece: Size) | still_meets(seam: Size)
+
+// A share that makes its own seam meet, and how far that then is from its ease.
+data Candidate { share: Share, miss: i128 }
+
+fn Gown.best_share(self, seam: Seam) -> Share? {
+  var candidates = @candidates(seam)
+  conditions = @conditions()
+  while candidates.min_by(other => (other.miss, other.share.abs(), other.share < 0)) is some(best) {
+    trial = @trial(seam, best.share)
+    broken = parallel.find_where(conditions, condition => not @holds(trial, condition))
+      else return best.share
+
+    // What stops one share is likely to stop others, and is far quicker to try than the whole gown.
+    candidates =
+      parallel.filter(candidates, other => @holds(@trial(seam, other.share), conditions[broken]))
+  }
+
+  none
+}
+
+fn Gown.candidates(self, seam: Seam) -> List<Candidate> {
+  parallel.filled_by(201, at => @candidate(seam, at - 100)).filter_map(candidate => candidate)
+}
+
+fn Gown.candidate(self, seam: Seam, share: Share) -> Candidate? {
+  difference = try @difference(@trial(seam, share), seam)
+  if seam.meets(difference) { Candidate { share, miss: seam.miss(difference) } } else { none }
+}
+
+fn Gown.conditions(self) -> List<Condition> {
+  @panels.map((piece, _) => Condition.fits(piece))
+    + List.filled_by(@seams.size, seam => Condition.still_meets(seam))
+}
+
+fn Gown.holds(self, trial: Trial, condition: Condition) -> Bool {
+  match condition {
+    :fits(piece) => @reshaped(trial, piece) is none or @shape(trial, @panels[piece]) is not none
+    :still_meets(at) => not @meets(@seams[at]) or @would_meet(trial, @seams[at])
+  }
+}
+
+fn Gown.meets(self, seam: Seam) -> Bool { seam.meets(seam.difference(@edge_lengths)) }
+
+fn Gown.would_meet(self, trial: Trial, seam: Seam) -> Bool {
+  @difference(trial, seam) is some(difference) and seam.meets(difference)
+}
+
+fn Gown.trial(self, seam: Seam, share: Share) -> Trial {
+  scaled = seam.leeways.map(leeway => leeway.scaled(share))
+  var extras = copy @extras, blended = Points {}, along = List<F64>()
+  for given in @given {
+    panel = @panels.get(given.piece) else continue
+    if not panel.has_any(scaled) { continue }
+    blending.blend(panel.traced, panel.grade_with(scaled), @client, edit blended, edit along)
+    extras[given.index] = given.length.extra(given.measured, panel.traced, blended)
+  }
+
+  Trial { nudges: scaled, extras }
+}
+
+fn Panel.has_any(self, added: [Nudge]) -> Bool { added.any(nudge => nudge.piece == @piece.name) }
+
+fn Panel.grade_with(self, added: [Nudge]) -> Grade { nudges.applied(added, @piece, @grade) }
+
+// The piece at this position, if the trial moves a mark of it or changes a band of it.
+fn Gown.reshaped(self, trial: Trial, piece: Size) -> read Panel? {
+  panel = try @panels.get(piece)
+  is_stretched = panel.grade.bands.any(band => trial.extras[band.length] != @extras[band.length])
+  if is_stretched or panel.has_any(trial.nudges) { panel } else { none }
+}
+
+// Returns none if the piece wouldn't fit.
+fn Gown.shape(self, trial: Trial, panel: Panel) -> Points? {
+  var shape = Points {}, along = List<F64>()
+  nudged = panel.grade_with(trial.nudges)
+  fitting.fit(
+    panel.piece,
+    panel.traced,
+    nudged,
+    @client,
+    trial.extras,
+    edit shape,
+    edit along,
+  ) catch _ {
+    return none
+  }
+
+  shape
+}
+
+// Returns none if a piece that has one of the edges wouldn't fit.
+fn Gown.measure(self, trial: Trial, edges: [Edge]) -> Map<Edge, F64>? {
+  var measured = Map.of(edges, edge => (edge, @edge_lengths[edge]))
+  for piece, its_edges in edges.group_by(edge => edge.piece) {
+    panel = @reshaped(trial, piece) else continue
+    shape = try @shape(trial, panel)
+    for edge in its_edges {
+      measured[edge] = tape.measure(panel.traced, shape, edge.from, edge.to, @stride).1
+    }
+  }
+
+  measured
+}
+
+fn Gown.difference(self, trial: Trial, seam: Seam) -> Mm? {
+  seam.difference(try @measure(trial, seam.sewn + seam.onto))
+}
+
+fn Gown.accept(edit self, trial: Trial) {
+  @edge_lengths = @measure(trial, @edge_lengths.keys()) else panic("every piece was found to fit")
+  for _, edit panel in @panels { panel.grade = panel.grade_with(trial.nudges) }
+  @extras = trial.extras
+}
