@@ -21,6 +21,18 @@ pub spec fn Client.is_base(self, rules: Rules) -> Bool {
   }
 }
 
+pub fn Client.measures_as_base(self, rules: Rules) -> Bool {
+  claim result == @is_base(rules)
+
+  for index, measured in @lengths {
+    if measured is none { continue }
+    base = rules.length_lines[index].words[1]
+    if units.read_mm(base) != measured { return false }
+  }
+
+  @girths.all(sizing => sizing.position == :at(rules.chart.base))
+}
+
 pub spec fn Client.has_size(self, size: Size) -> Bool {
   every sizing in @girths { sizing.position == :at(size) }
 }

@@ -112,6 +112,15 @@ pub fn Output.add(edit self, bytes: [u8]) {
   }
 }
 
+// Starts the file again. What the draft has is written over, and `finish` cuts off any that's left.
+pub fn Output.clear(edit self) {
+  claim @added.is_empty()
+
+  @written = 0
+  @held.clear()
+  @added = proof_only([])
+}
+
 fn Output.hold(edit self, bytes: [u8]) {
   @held.extend(bytes)
   @added = proof_only(@added + bytes)

@@ -51,6 +51,19 @@ test "a file is saved whole, however its parts fall across blocks" {
   expect io.read("new") == part.repeat(3) and io.list_names(".") == ["new"]
 }
 
+test "an output that's cleared keeps nothing of what it had written" {
+  shorter = List.filled(each(5, block_bytes + 5), u8('y'))
+  save("new", 2 * block_bytes, (take output) => {
+    var filling = output
+    filling.add(List.filled(2 * block_bytes + 9, u8('x')))
+    filling.clear()
+    filling.add(shorter)
+    (filling, ())
+  })
+
+  expect io.read("new") == shorter
+}
+
 test "if a write or any of the syncs fails, the save fails and leaves no part behind" {
   io.save("new", "earlier")
   part = List.filled(block_bytes / 2, u8('x'))

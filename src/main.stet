@@ -7,11 +7,13 @@ import ./alteration { Alteration, Plan }
 import ./client { Client }
 import ./files { Input, Output }
 import ./fitting { Misfit }
+import ./nudges { Nudge }
 import ./report
 import ./rules { Rules }
-import ./seams { Seam }
+import ./seams { Comparison, Seam }
 import ./spelling
 import ./statements { Mistake }
+import ./truing
 
 // Nothing is saved but a gown whose pieces all fit, from outlines that didn't change as they were
 // read. What's true of such a gown is claimed in alteration.stet.
@@ -162,13 +164,41 @@ fn fit_gown(
     if succeeds and client.is_base(rules) and input.holds(contents) { result.0.added == contents }
   }
 
-  maybe_plan = Plan.make(input, rules, client) catch e { fail bad_input(e.unquoted()) }
+  untrued = fit_pieces(options, input, rules, client, [], output)
+  found = find_nudges(options, input, untrued)
+  if found.is_empty() { return untrued.with_tables() }
+
+  before = copy untrued.comparisons
+  var emptied = untrued.done.into_output()
+  emptied.clear()
+  trued = fit_pieces(options, input, rules, client, found, emptied)
+
+  // The nudges were tried on this gown, so they can only do harm if its outlines changed unseen.
+  if not truing.is_harmless(found, before, trued.comparisons) { fail changed_outlines(options) }
+  trued.with_tables()
+}
+
+// A gown whose pieces all fit, and have gone to the output.
+data Fitted { plan: Plan, done: Alteration, seams: List<Seam>, comparisons: List<Comparison> }
+
+fn fit_pieces(
+  options: Options,
+  input: Input,
+  rules: Rules,
+  client: Client,
+  trued: [Nudge],
+  take output: Output,
+) -> Fitted {
+  proved require output.added.is_empty()
+  proved require trued.is_empty() or not client.is_base(rules)
+
+  maybe_plan = Plan.make(input, rules, client, trued) catch e { fail bad_input(e.unquoted()) }
   done = alter(options, input, maybe_plan, output)
   all_seams = check_rules(options, rules, done)
 
   // If only the first reading met a mistake, the outlines changed too soon for their times to show
   // it.
-  plan = maybe_plan else fail bad_input(io.error(options.outlines.path(), :changed).unquoted())
+  plan = maybe_plan else fail changed_outlines(options)
   if not done.are_graded { panic("files with no mistake have a grade for every piece") }
   done.check_fit(plan) catch e {
     fail match e {
@@ -181,9 +211,33 @@ fn fit_gown(
   }
 
   comparisons = seams.compare(all_seams, done.measured)
-  measurements = report.measurements(rules, client, done.girths, plan.extras)
-  tables = "{measurements}\n{report.seam_table(comparisons)}"
-  (done.into_output(), (tables, comparisons.any(seam => seam.is_flagged)))
+  Fitted { plan, done, seams: all_seams, comparisons }
+}
+
+fn changed_outlines(options: Options) -> Failure {
+  bad_input(io.error(options.outlines.path(), :changed).unquoted())
+}
+
+fn find_nudges(options: Options, input: Input, untrued: Fitted) -> List<Nudge> {
+  if not truing.is_needed(untrued.plan, untrued.seams, untrued.comparisons) { return [] }
+  {
+    found = truing.find_nudges(input, untrued.plan, untrued.done, untrued.seams) catch Mistake(_) {
+      panic("the rules have been checked against these pieces")
+    }
+
+    input.check_unchanged()
+    found else fail changed_outlines(options)
+  } catch io.Error(e) {
+    fail bad_input(e.unquoted())
+  }
+}
+
+fn Fitted.with_tables(take self) -> (Output, (Text, Bool)) {
+  proved require @done.is_whole()
+
+  measurements = report.measurements(@plan.rules, @plan.client, @done.girths, @plan.extras)
+  tables = "{measurements}\n{report.seam_table(@comparisons, @plan.trued)}"
+  (@done.into_output(), (tables, @comparisons.any(seam => seam.is_flagged)))
 }
 
 fn read_client(options: Options, rules: Rules) -> Client {

@@ -2,6 +2,7 @@
 import unicode
 import ./chart { Girth, Position }
 import ./client { Client }
+import ./nudges { Nudge }
 import ./rules { Rules }
 import ./seams { Comparison }
 import ./units { Mm }
@@ -58,8 +59,8 @@ fn describe(position: Position, names: [Text]) -> Text {
 // This column is only shown if some seam has an `ease` line.
 const ease_column = 5
 
-// A row for each seam, and then how many are flagged.
-pub fn seam_table(comparisons: [Comparison]) -> Text {
+// A row for each seam, then how many are flagged, and then each mark that was trued.
+pub fn seam_table(comparisons: [Comparison], trued: [Nudge]) -> Text {
   if comparisons.is_empty() { return "The rules list no seams, so none were compared.\n" }
   var rows: List<List<Text>> = [
     ["seam", "sew", "onto", "difference", "as traced", "ease", "allowance"],
@@ -73,7 +74,7 @@ pub fn seam_table(comparisons: [Comparison]) -> Text {
       "{seam.traced_difference}",
       units.brief(seam.ease else 0),
       units.brief(seam.allowance),
-      if seam.is_flagged { "FLAGGED" } else { "ok" },
+      verdict(seam, trued),
     ])
   }
 
@@ -86,6 +87,17 @@ pub fn seam_table(comparisons: [Comparison]) -> Text {
   flagged = comparisons.count(seam => seam.is_flagged)
   unicode.format_table(rows, alignments)
     + "\n{flagged} of {comparisons.size.with_noun("seam", "seams")} flagged.\n"
+    + unicode.format_table(trued.map(nudge => [describe_nudge(nudge)].list()), [])
 }
 
-expect seam_table([]) == "The rules list no seams, so none were compared.\n"
+fn verdict(seam: Comparison, trued: [Nudge]) -> Text {
+  if seam.is_flagged { return "FLAGGED" }
+  if trued.any(nudge => nudge.seam == seam.name) { "trued" } else { "ok" }
+}
+
+fn describe_nudge(nudge: Nudge) -> Text {
+  move = "{units.brief(nudge.move.x)},{units.brief(nudge.move.y)}"
+  "{nudge.seam}: {nudge.piece} {nudge.mark} moved {move}"
+}
+
+expect seam_table([], []) == "The rules list no seams, so none were compared.\n"

@@ -13,10 +13,31 @@ import ./grade { Grade }
 import ./lengths { Length }
 import ./nudges { Nudge, Share }
 import ./outlines { Piece, Points, Tracing }
-import ./seams { Edge, Seam }
+import ./seams { Comparison, Edge, Seam }
 import ./sections { Cutter }
 import ./tape
 import ./units { Measurement, Mm, Stride }
+
+// Whether a seam that has a `true` line is flagged. A client of the base size is never trued.
+pub fn is_needed(plan: Plan, all_seams: [Seam], rows: [Comparison]) -> Bool {
+  for at, seam in all_seams {
+    if rows[at].is_flagged and not seam.leeways.is_empty() {
+      return not plan.client.measures_as_base(plan.rules)
+    }
+  }
+
+  false
+}
+
+// Whether every seam that met before the nudges still does, and so does each that they were for.
+pub fn is_harmless(trued: [Nudge], before: [Comparison], after: [Comparison]) -> Bool {
+  for at, row in after {
+    if not row.is_flagged { continue }
+    if not before[at].is_flagged or trued.any(nudge => nudge.seam == row.name) { return false }
+  }
+
+  true
+}
 
 // A piece that truing may reshape.
 type Panel { piece: Piece, traced: Points, grade: Grade }

@@ -79,3 +79,24 @@ test "a share isn't allowed if making the length up would spoil a seam elsewhere
   // One that's flagged already doesn't stand in the way.
   expect moves_for(strips, "{other}ease 4\n{raising}")[0] == "0,20"
 }
+
+fn rows(flags: [Bool]) -> List<Comparison> {
+  List.filled_by(flags.size, at => {
+    Comparison {
+      name: "s{at}",
+      sewn: 0,
+      onto: 0,
+      traced_difference: 0,
+      allowance: 0,
+      is_flagged: flags[at],
+    }
+  })
+}
+
+test "it's harm if a seam that met is flagged, or one that was trued is" {
+  trued = [Nudge { seam: "s0", piece: "p", mark: "a", move: Move { x: 1, y: 0 } }]
+  before = rows([true, true, false])
+  expect is_harmless(trued, before, rows([false, each(true, false), false]))
+  expect not is_harmless(trued, before, rows([true, false, false]))
+  expect not is_harmless(trued, before, rows([false, false, true]))
+}

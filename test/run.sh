@@ -43,3 +43,11 @@ chmod 640 new
 to new
 [ "$(ls -l new | cut -c 1-10)" = -rw-r----- ]
 [ "$(ls -A | grep -c new)" = 1 ]
+
+# README.md's example of truing, with the outlines read from a file and from a pipe.
+sed 's/allowance 25.*/ease 20\n  allowance 3\n  true sleeve top 0,15/' "$example/gown.rules" > rules
+"$PROGRAM" "$example/gown.outlines" rules "$example/bride.measurements" -o trued > table
+diff "$here/expected/trued.table" table
+cat "$example/gown.outlines" | "$PROGRAM" /dev/stdin rules "$example/bride.measurements" -o link > table
+diff "$here/expected/trued.table" table
+cmp trued new
