@@ -1,5 +1,9 @@
+import math
+import random { Rng }
 import ./gowns
 import ./grade { Move }
+import ./order
+import ./plain
 import ./samples { Sample }
 
 const example: Str = embed "../example/gown.outlines"
@@ -99,4 +103,154 @@ test "it's harm if a seam that met is flagged, or one that was trued is" {
   expect is_harmless(trued, before, rows([false, each(true, false), false]))
   expect not is_harmless(trued, before, rows([true, false, false]))
   expect not is_harmless(trued, before, rows([false, false, true]))
+}
+
+// The rest is a plain version of truing, which fits the whole gown for every share. It mustn't use
+// truing.stet or nudges.stet, or it wouldn't be a check on them. Its distances are in micrometres.
+data PlainMark { piece: Size, at: Size, x: Int, y: Int }
+
+data PlainSeam { sewn: Edge, onto: Edge, ease: Int, allowance: Int, marks: List<PlainMark> }
+
+data PlainGown { whole: gowns.Gown, stride: Stride, seams: List<PlainSeam>, moved: List<Text> = [] }
+
+fn PlainGown.sides(self, shapes: [Points]) -> List<(Int, Int)> {
+  @seams.map(seam => {
+    [sewn, onto] = [seam.sewn, seam.onto].map(edge => {
+      length = plain.edge_length(shapes[edge.piece], edge.from, edge.to, @stride)
+      length.round().to_int() else panic("it's finite")
+    }) else panic("there are two")
+
+    (sewn, onto)
+  })
+}
+
+// How far each seam is from its ease, or none if a piece doesn't fit. No band here can be used up.
+fn PlainGown.misses(self, pieces: [Piece]) -> List<Int>? {
+  shapes = plain.fit(@whole)
+  for at, traced in @whole.traced {
+    if order.crossed_marks(pieces[at].marks, traced, shapes[at]) is not none { return none }
+    if order.first_fold(traced, shapes[at]) is not none { return none }
+  }
+
+  sides = @sides(shapes)
+  List.filled_by(sides.size, at => (sides[at].0 - sides[at].1 - @seams[at].ease).abs())
+}
+
+fn PlainGown.with_share(self, turn: Size, share: Int) -> PlainGown {
+  var gown = copy self
+  for mark in @seams[turn].marks {
+    [x, y] = [mark.x * share, mark.y * share].map(
+      exact => Mm.units((exact + 50 * exact.sign()) / 100)
+    ) else panic("there are two")
+    gown.moved.push("s{turn} p{mark.piece} m{mark.at} {x} {y}")
+    for edit landmark in gown.whole.grades[mark.piece].landmarks {
+      if landmark.at != mark.at { continue }
+      for edit move in landmark.moves { move = Move { x: move.x + x, y: move.y + y } }
+    }
+  }
+
+  gown
+}
+
+fn PlainGown.after_turn(self, turn: Size, pieces: [Piece]) -> PlainGown {
+  before = @misses(pieces) else panic("the gown fits")
+  allowances = @seams.map(seam => seam.allowance)
+  var best = copy self, nearest = allowances[turn] + 1
+  if before[turn] <= allowances[turn] { return best }
+  for size in 0..=100 {
+    for share in [size, -size] {
+      gown = @with_share(turn, share)
+      after = gown.misses(pieces) else continue
+      is_harmful = any at, allowance in allowances { before[at] <= allowance < after[at] }
+      if after[turn] < nearest and not is_harmful { (best, nearest) = (gown, after[turn]) }
+    }
+  }
+
+  best
+}
+
+// Three uneven ovals of 12 points, of which every third is a landmark. The length is measured from
+// a notch, and some of the pieces have no band for it.
+fn any_ovals(edit rng: Rng, stride: Stride) -> Sample {
+  gauge = rng.below(3)
+  var traced = "# Ovals\n"
+  var rules = "{samples.size_chart}stride {stride}\nlength drop 100 p{gauge} m1 m6\n"
+  for piece in 0..3 {
+    traced += "piece p{piece}\n"
+    rules += "piece p{piece}\nlevel hips -50\nlevel waist 0\nlevel bust 50\n"
+    if piece == gauge or rng.below(3) > 0 { rules += "lengthen drop 40 -40\n" }
+    for at in 0..12 {
+      angle = math.tau * F64(at) / 12.0
+      (x, y) = (30.0 * angle.sin() + 4.0 * rng.float(), -60.0 * angle.cos() + 4.0 * rng.float())
+      traced += "{x.to_fixed(1)} {y.to_fixed(1)} {if at % 3 == 0 { "landmark" } else { "notch" }} m{at}\n"
+      moves = List.filled_by(3, _ => "{samples.within(edit rng, 2)},{samples.within(edit rng, 2)}")
+      if at % 3 == 0 { rules += "move m{at} {moves[0]} {moves[1]} 0,0 {moves[2]}\n" }
+    }
+  }
+
+  drop = if rng.below(4) == 0 { "" } else { "drop {samples.within(edit rng, 10) + 100}" }
+  Sample {
+    outlines: traced,
+    rules,
+    client: "bust {810 + 20 * rng.below(6)}\nwaist 700\nhips 950\n{drop}",
+  }
+}
+
+fn any_edge(edit rng: Rng) -> Edge {
+  from = rng.below(12)
+  Edge { piece: rng.below(3), from, to: (from + 1 + rng.below(11)) % 12 }
+}
+
+// Adds four seams, of which about half are flagged, and returns the plain version of the gown.
+fn add_seams(edit rng: Rng, edit sample: Sample, stride: Stride) -> PlainGown {
+  var gown = PlainGown { whole: gowns.Gown.read(sample), stride, seams: [] }
+  var taken = Set<(Int, Int)>()
+  for turn in 0..4 {
+    (sewn, onto, allowance) = (any_edge(edit rng), any_edge(edit rng), rng.below(4000))
+    gown.seams.push(PlainSeam { sewn, onto, ease: 0, allowance, marks: [] })
+    sides = gown.sides(plain.fit(gown.whole))[turn]
+    edit seam = gown.seams[turn]
+    seam.ease = sides.0 - sides.1 + samples.within(edit rng, 4).units
+    sample.rules += "seam s{turn}\nease {Mm.units(seam.ease)}\nallowance {Mm.units(allowance)}\n"
+      + "sew p{sewn.piece} m{sewn.from} m{sewn.to}\nonto p{onto.piece} m{onto.from} m{onto.to}\n"
+    for piece in [sewn.piece, rng.below(3)].first_items(rng.below(4)) {
+      (at, x, y) = (3 * rng.below(4), samples.within(edit rng, 25), Mm.units(1 + rng.below(15_000)))
+      if not taken.add((piece, at)) { continue }
+      seam.marks.push(PlainMark { piece, at, x: x.units, y: y.units })
+      sample.rules += "true p{piece} m{at} {x},{y}\n"
+    }
+  }
+
+  gown
+}
+
+test "any gown is trued as the plain version trues it, with no harm to a seam or a length" (
+  seed: u32,
+) {
+  set_time_limit(120s)
+  var rng = random.new(seed)
+  stride = samples.any_stride(edit rng)
+  var sample = any_ovals(edit rng, stride)
+  var model = add_seams(edit rng, edit sample, stride)
+  pieces = gowns.read_pieces(sample.outlines).all
+  for turn in 0..4 { model = model.after_turn(turn, pieces) }
+
+  found = gowns.find_nudges(sample, 1 + rng.below(2000))
+  expect found.map(nudge => "{nudge.seam} {nudge.piece} {nudge.mark} {nudge.move.x} {nudge.move.y}")
+    == model.moved
+
+  (untrued, trued) = (gowns.fit(sample), gowns.fit(sample, trued: found))
+  expect trued.shapes == plain.fit(model.whole)
+  expect trued.seams.map(row => (row.sewn.units, row.onto.units)) == model.sides(trued.shapes)
+  for at, row in trued.seams {
+    if row.is_flagged {
+      expect untrued.seams[at].is_flagged and found.all(nudge => nudge.seam != row.name)
+    }
+  }
+
+  if model.whole.client.lengths[0] is some(drop) {
+    gauge = model.whole.lengths[0].1
+    (before, after) = (model.whole.traced[gauge].ys, trued.shapes[gauge].ys)
+    expect Mm.units((after[6] - after[1]) - (before[6] - before[1])) == drop - 100
+  }
 }
