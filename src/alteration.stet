@@ -39,8 +39,10 @@ pub spec fn is_for_base(plan: Plan?) -> Bool {
 // lengths are measured on, and blends those. Returns none if the outlines or the rules have a
 // mistake. It may not be their first, so that's left for `alter` and `Rules.check` to report.
 pub fn Plan.make(input: Input, rules: Rules, client: Client, trued: [Nudge] = []) -> Plan? {
+  from rules, client
   proved require trued.is_empty() or not client.is_base(rules)
   claim if succeeds and client.is_base(rules) { result is none or is_for_base(result) }
+  claim if succeeds and result is some(made) { made.trued == trued }
 
   extras = try (find_extras(input, rules, client, trued) catch Mistake(_) { none })
   Plan { rules, client, trued, extras }

@@ -133,6 +133,15 @@ fn lost_output(error: io.Error) -> Failure {
   Failure { trouble: :lost_output, message: error.unquoted() }
 }
 
+// Whether the rows compare the seams of the gown that has this text.
+spec fn describes(rows: [Comparison], text: [u8]) -> Bool {
+  any seams.compare(_, lengths) returned compared {
+    compared == rows and any alteration.alter returned done {
+      done.output.added == text and done.measured.changes == lengths.changes
+    }
+  }
+}
+
 // Returns the output with the new outlines in it, the tables, and whether any seam is flagged.
 fn fit_gown(
   options: Options,
@@ -149,13 +158,17 @@ fn fit_gown(
     if succeeds and input.holds(contents) { spelling.has_same_lines(contents, result.0.added) }
   }
 
-  // The seams are compared on the gown that's saved, and the flags decide the exit code.
+  // The seams are compared on the gown that's saved. Those rows make the table and the exit code.
   claim if succeeds {
-    any seams.compare(_, lengths) returned rows {
-      result.1.1 == rows.any(row => row.is_flagged) and any alteration.alter returned done {
-        done.output.added == result.0.added and done.measured.changes == lengths.changes
-      }
+    any report.seam_table(rows, _) returned _ {
+      describes(rows, result.0.added) and result.1.1 == rows.any(row => row.is_flagged)
     }
+  }
+
+  // Truing does no harm: the table flags no seam that was trued, or that met in the untrued gown.
+  claim before report.seam_table(rows, moved) {
+    truing.meets_where_trued(moved, rows)
+      and every seams.compare returned earlier { truing.keeps_seams(earlier, rows) }
   }
 
   // A client of the base size is never a misfit, and gets the original outlines, byte for byte.
@@ -165,21 +178,21 @@ fn fit_gown(
   }
 
   untrued = fit_pieces(options, input, rules, client, [], output)
-  found = find_nudges(options, input, untrued)
-  if found.is_empty() { return untrued.with_tables() }
+  if client.measures_as_base(rules) or not truing.is_needed(untrued.seams, untrued.comparisons) {
+    return untrued.with_tables()
+  }
 
-  before = copy untrued.comparisons
-  var emptied = untrued.done.into_output()
-  emptied.clear()
-  trued = fit_pieces(options, input, rules, client, found, emptied)
-
-  // The nudges were tried on this gown, so they can only do harm if its outlines changed unseen.
-  if not truing.is_harmless(found, before, trued.comparisons) { fail changed_outlines(options) }
-  trued.with_tables()
+  true_seams(options, input, rules, client, untrued).with_tables()
 }
 
 // A gown whose pieces all fit, and have gone to the output.
 data Fitted { plan: Plan, done: Alteration, seams: List<Seam>, comparisons: List<Comparison> }
+
+spec fn Fitted.is_ready(self) -> Bool {
+  @done.is_whole()
+    and is_whole_gown(@done.output.added)
+    and describes(@comparisons, @done.output.added)
+}
 
 fn fit_pieces(
   options: Options,
@@ -189,8 +202,20 @@ fn fit_pieces(
   trued: [Nudge],
   take output: Output,
 ) -> Fitted {
+  from rules, client
   proved require output.added.is_empty()
   proved require trued.is_empty() or not client.is_base(rules)
+  claim if succeeds { result.is_ready() and result.plan.trued == trued }
+  claim if succeeds {
+    every seams.compare returned rows { rows == result.comparisons }
+  }
+
+  claim every contents: List<u8> {
+    if succeeds and input.holds(contents) {
+      spelling.has_same_lines(contents, result.done.output.added)
+        and if client.is_base(rules) { result.done.output.added == contents }
+    }
+  }
 
   maybe_plan = Plan.make(input, rules, client, trued) catch e { fail bad_input(e.unquoted()) }
   done = alter(options, input, maybe_plan, output)
@@ -218,8 +243,46 @@ fn changed_outlines(options: Options) -> Failure {
   bad_input(io.error(options.outlines.path(), :changed).unquoted())
 }
 
+// Fits the gown again with its seams trued, in place of what the output has.
+fn true_seams(
+  options: Options,
+  input: Input,
+  rules: Rules,
+  client: Client,
+  take untrued: Fitted,
+) -> Fitted {
+  proved require untrued.done.is_whole() and not client.is_base(rules)
+  claim if succeeds { result.is_ready() }
+  claim every contents: List<u8> {
+    if succeeds and input.holds(contents) {
+      spelling.has_same_lines(contents, result.done.output.added)
+    }
+  }
+
+  claim if succeeds {
+    truing.keeps_seams(untrued.comparisons, result.comparisons)
+      and truing.meets_where_trued(result.plan.trued, result.comparisons)
+  }
+
+  claim if succeeds {
+    every seams.compare returned rows { rows == result.comparisons }
+  }
+
+  found = find_nudges(options, input, untrued)
+  before = take untrued.comparisons
+  var output = untrued.done.into_output()
+  output.clear()
+  trued = fit_pieces(options, input, rules, client, found, output)
+
+  // The nudges were tried on this gown, so they can only do harm if its outlines changed unseen.
+  if not truing.is_harmless(trued.plan.trued, before, trued.comparisons) {
+    fail changed_outlines(options)
+  }
+
+  trued
+}
+
 fn find_nudges(options: Options, input: Input, untrued: Fitted) -> List<Nudge> {
-  if not truing.is_needed(untrued.plan, untrued.seams, untrued.comparisons) { return [] }
   {
     found = truing.find_nudges(input, untrued.plan, untrued.done, untrued.seams) catch Mistake(_) {
       panic("the rules have been checked against these pieces")

@@ -44,6 +44,13 @@ pub fn Nudge.scaled(self, share: Share) -> Nudge {
 }
 
 fn share_of(whole: Shift, share: Share) -> Shift {
+  // It's the nearest micrometre, and a tie goes away from zero.
+  spec error = 100 * result.units - share * whole.units
+  claim if share * whole.units >= 0 { -50 < error <= 50 } else { -50 <= error < 50 }
+
+  // No mark goes further than the workroom allowed.
+  claim result.abs() <= whole.abs()
+
   Mm(whole).mul_div(share, 100, :half_up) else panic("a share is no more than the whole")
 }
 
@@ -58,6 +65,9 @@ test share_of {
 
 // The piece's grade, with those of the nudges that are for its marks.
 pub fn applied(nudges: [Nudge], piece: Piece, take own: Grade) -> Grade {
+  claim if own.is_valid() { result.is_valid() }
+  claim if nudges.is_empty() { result == own }
+
   var nudged = own
   for nudge in nudges {
     if nudge.piece != piece.name { continue }

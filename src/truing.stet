@@ -18,19 +18,35 @@ import ./sections { Cutter }
 import ./tape
 import ./units { Measurement, Mm, Stride }
 
-// Whether a seam that has a `true` line is flagged. A client of the base size is never trued.
-pub fn is_needed(plan: Plan, all_seams: [Seam], rows: [Comparison]) -> Bool {
+// Whether a seam that has a `true` line is flagged.
+pub fn is_needed(all_seams: [Seam], rows: [Comparison]) -> Bool {
   for at, seam in all_seams {
-    if rows[at].is_flagged and not seam.leeways.is_empty() {
-      return not plan.client.measures_as_base(plan.rules)
-    }
+    if rows[at].is_flagged and not seam.leeways.is_empty() { return true }
   }
 
   false
 }
 
+pub spec fn keeps_seams(before: [Comparison], after: [Comparison]) -> Bool {
+  every at, row in after {
+    if row.is_flagged { before.get(at)?.is_flagged == true }
+  }
+}
+
+pub spec fn meets_where_trued(trued: [Nudge], rows: [Comparison]) -> Bool {
+  every row in rows {
+    every nudge in trued {
+      if nudge.seam == row.name { not row.is_flagged }
+    }
+  }
+}
+
 // Whether every seam that met before the nudges still does, and so does each that they were for.
 pub fn is_harmless(trued: [Nudge], before: [Comparison], after: [Comparison]) -> Bool {
+  claim if result {
+    keeps_seams(before, after) and meets_where_trued(trued, after)
+  }
+
   for at, row in after {
     if not row.is_flagged { continue }
     if not before[at].is_flagged or trued.any(nudge => nudge.seam == row.name) { return false }
@@ -88,7 +104,8 @@ pub fn find_nudges(
   var found = List<Nudge>()
   for seam in all_seams {
     if seam.leeways.is_empty() or gown.meets(seam) { continue }
-    trial = gown.trial(seam, gown.best_share(seam) else continue)
+    best = gown.best_candidate(seam) else continue
+    trial = gown.trial(seam, best.share)
     gown.accept(trial)
     found.extend(trial.nudges)
   }
@@ -131,13 +148,37 @@ type Condition = fits(piece: Size) | still_meets(seam: Size)
 // A share that makes its own seam meet, and how far that then is from its ease.
 data Candidate { share: Share, miss: i128 }
 
-fn Gown.best_share(self, seam: Seam) -> Share? {
+spec fn Candidate.is_better_than(self, other: Candidate) -> Bool {
+  if @miss != other.miss { return @miss < other.miss }
+  if @share == -other.share { @share > 0 } else { @share.abs() < other.share.abs() }
+}
+
+fn Gown.best_candidate(self, seam: Seam) -> Candidate? {
+  // The one that's chosen spoils nothing.
+  claim if result is some(chosen) {
+    @candidates(seam).has(chosen)
+      and every condition in @conditions() { @holds(@trial(seam, chosen.share), condition) }
+  }
+
+  // Any that's passed over for a worse one, or for none, spoils something.
+  claim every other in @candidates(seam) {
+    (result is some(chosen) and not other.is_better_than(chosen))
+      or any condition in @conditions() { not @holds(@trial(seam, other.share), condition) }
+  }
+
   var candidates = @candidates(seam)
+  spec all = candidates
   conditions = @conditions()
   while candidates.min_by(other => (other.miss, other.share.abs(), other.share < 0)) is some(best) {
+    invariant every other in candidates { all.has(other) }
+    invariant every other in all {
+      candidates.has(other)
+        or any condition in conditions { not @holds(@trial(seam, other.share), condition) }
+    }
+
     trial = @trial(seam, best.share)
-    broken = parallel.find_where(conditions, condition => not @holds(trial, condition))
-      else return best.share
+    broken =
+      parallel.find_where(conditions, condition => not @holds(trial, condition)) else return best
 
     // What stops one share is likely to stop others, and is far quicker to try than the whole gown.
     candidates =
@@ -148,6 +189,11 @@ fn Gown.best_share(self, seam: Seam) -> Share? {
 }
 
 fn Gown.candidates(self, seam: Seam) -> List<Candidate> {
+  // Every share is tried.
+  claim every share in -100..=100 {
+    if @candidate(seam, share) is some(found) { result.has(found) }
+  }
+
   parallel.filled_by(201, at => @candidate(seam, at - 100)).filter_map(candidate => candidate)
 }
 
@@ -200,6 +246,8 @@ fn Gown.reshaped(self, trial: Trial, piece: Size) -> read Panel? {
 
 // Returns none if the piece wouldn't fit.
 fn Gown.shape(self, trial: Trial, panel: Panel) -> Points? {
+  claim if result is some(points) { points.are_within(1_000_000_000) }
+
   var shape = Points {}, along = List<F64>()
   nudged = panel.grade_with(trial.nudges)
   fitting.fit(
