@@ -1,6 +1,6 @@
 # Gown Pattern Size Blender
 
-`gown-blend` reshapes a gown's pattern pieces for a bride whose bust, waist and hips fall in different sizes. It writes the new outlines, and prints a table that compares the edges that get sewn together.
+`gown-blend` reshapes a gown's pattern pieces for a bride whose bust, waist and hips fall in different sizes. It trues the seams that the rules let it, writes the new outlines, and prints a table that compares the edges that get sewn together.
 
     stet build -o tmp/gown-blend
     tmp/gown-blend example/gown.outlines example/gown.rules example/bride.measurements -o tmp/bride.outlines
@@ -47,7 +47,7 @@ They're plain text, every number is in millimetres, and `#` starts a comment. ex
 | `sizes 10 12 14` and `base 12` | The sizes from smallest to largest, and the one that was traced. |
 | `bust 840 880 920`, and `waist` and `hips` | The body's girth in each size. |
 | `length NAME 410 PIECE MARK MARK` | A length that's 410 on a body of the base size. On the pattern it's the height between two marks. |
-| `allowance 3` | How far the two sides of a seam may differ. |
+| `allowance 3` | How far a seam's difference may be from its ease. |
 | `stride 10` | The shortest step in which seams are measured, from 1 to 20. It's 1 if it's left out. See "Choosing a stride". |
 | **`piece NAME`** | |
 | `level bust 180` | The y at which this piece takes the client's bust size, or `waist` or `hips`. A piece has one to three. |
@@ -56,11 +56,52 @@ They're plain text, every number is in millimetres, and `#` starts a comment. ex
 | **`seam NAME`** | |
 | `sew PIECE MARK MARK` and `onto PIECE MARK MARK` | The two sides. An edge runs from its first mark to its second, in the order that the points are listed. Repeat a line for a side of several edges. |
 | `allowance 25` | This seam's own allowance, if it needs one. |
+| `ease 20` | How much longer the `sew` side should be than the `onto` side. It may be negative, and is 0 if it's left out. If any seam has this line, the table has an `ease` column. |
+| `true PIECE MARK 0,15` | That mark may be moved by up to this much, either way, to make this seam meet. See "Truing a seam". |
 
 **Client** has `bust 970`, `waist 690` and `hips 1000`, and any of the rules' lengths, such as `arm 570`.
 
+## Truing a seam
+To have the example's sleeve cap 20 mm longer than its armhole, put these lines in place of that seam's `allowance 25`:
+
+    ease 20
+    allowance 3
+    true sleeve top 0,15
+
+```text
+bust             970 mm  size 16
+waist            690 mm  75% of the way from size 10 to 12
+hips            1000 mm  40% of the way from size 14 to 16
+nape-to-waist    425 mm  1.5 mm added
+waist-to-floor  1130 mm  74 mm added
+arm              570 mm  16 mm taken out
+
+seam              sew      onto  difference  as traced  ease  allowance
+shoulder      127.942   127.942       0.000      0.000     0          3  ok
+bodice-side   210.478   210.478       0.000      0.000     0          3  ok
+front-waist   179.500   179.419       0.081      0.087     0          3  ok
+back-waist    173.500   173.434       0.066      0.073     0          3  ok
+skirt-side   1141.848  1141.848       0.000      0.000     0          3  ok
+underarm      432.919   432.919       0.000      0.000     0          3  ok
+armhole       474.605   454.634      19.971     20.304    20          3  trued
+
+0 of 7 seams flagged.
+armhole: sleeve top moved 0,-7.5
+```
+
+Her cap is 7.5 mm lower, and her arm is still 570 mm, since 7.5 mm less is taken out of its band.
+
+- A seam may have several `true` lines, as for a dart's two legs. They all take one share, a whole percentage from -100 to 100, and each move is rounded to 0.001 mm.
+- The move is added to the mark's own `move`, in every size, and the outline follows as it does for that. So choose the marks with care, since this can change a width.
+- The seams are taken once each, in the rules' order, with earlier truing in place. One that isn't flagged when its turn comes is left alone.
+- A share is allowed if this seam then meets, every piece still fits, and no seam that met at the start of this turn is flagged. If none is, nothing moves for this seam.
+- The allowed share that leaves the seam nearest its ease is used. A tie goes to the share nearer 0, and then to the positive one.
+- A client of the base size isn't trued, and a gown that's refused without truing is still refused.
+
+A mark needs a `move` to have a `true`, and can have only one. It can't be 0,0, or be able to take the mark's move past 1 m in any size.
+
 ## Choosing a stride
-A tracing zigzags by its last digit, and a tape that followed every point would count that as length. So each seam is measured in straight strides, which bend only at a corner of more than 30°. The stride moves no point. Make it about ten times the tracing's grid.
+A tracing zigzags by its last digit, and a tape that followed every point would count that as length. So each seam is measured in straight strides, which bend only at a corner of more than 30°. The stride moves no point, but truing goes by the lengths that it gives. Make it about ten times the tracing's grid.
 
 | Tracing | Stride | The example gown's worst error, with that stride | With a stride of 1 |
 |-|-|-|-|
@@ -100,6 +141,7 @@ The last is as long as that machine took just to write and sync as many bytes. `
 
 - Memory depends on the largest pieces and the number of cores. But outlines that come from a pipe are held in memory whole, and so is output that goes to a link or a device.
 - The file is first read as far as the pieces that the client's lengths are measured on, so it's a little quicker to list those early.
+- Truing only costs anything if a seam with a `true` line is flagged. Then the gown is fitted twice, and the pieces that might change are held in memory, at 8 bytes a point. Ten seams on a gown of 40 pieces and 2 million points take 0.4 s and 25 MB (`python3 bench/make_truing_load.py FOLDER`). Each seam's own pieces are fitted for all 201 shares, so that load takes 10 s if just two pieces have all of its points.
 - Points that are indented, have comments, or lie 10 m or more from the origin take a slower path.
 
 ## How sure each rule is
@@ -111,12 +153,14 @@ The proofs are about runs that don't panic, on an outlines file that stays as it
 - **The base size.** If a client's girths and lengths are the base size's, no piece is refused as a misfit, and what's saved is the original file, byte for byte. So is any gown in which no point has moved.
 - **Lines and marks.** The output has every line of the original, in order. Only the numbers and spaces that a line begins with can differ, so every title, mark and comment is kept.
 - **Reading.** A line that the vector code reads has just two plain numbers, and its point gets exactly their values. It passes over no line. Reading the other lines, such as those with marks, and so finding every point and mark, is only tested.
-- **Blending.** The blend of sizes puts every point within 0.01 mm of where the plain formulas do, on each axis. Lengthening is within a further 0.003 mm for each of the piece's bands, plus 0.0011 mm for each metre that they change. That each piece is given its own rules and the client's lengths is only tested. The wrapping and clamping forms that move and compare points never wrap or clamp.
+- **Blending.** The blend of sizes puts every point within 0.01 mm of where the plain formulas do, on each axis. Lengthening is within a further 0.003 mm for each of the piece's bands, plus 0.0011 mm for each metre that they change. That each piece is given its own rules, any truing and the client's lengths is only tested. The wrapping and clamping forms that move and compare points never wrap or clamp.
 - **Writing.** Each point that was read and has moved gets its new numbers in place of its old ones, with three places, and no other byte changes.
-- **Seams.** Every seam gets a comparison. Its two lengths are those of its own edges, exactly as the plain version measures the outlines that are written, in the rules' stride, and it's flagged exactly when they differ by more than its allowance. A `sew` or `onto` line gives the edge between the marks that it names. Reading the stride and the rest of a seam's rules, printing the table, and how near that measure is to an edge's true length are only tested.
+- **Seams.** Every seam gets a comparison. Its two lengths are those of its own edges, exactly as the plain version measures the outlines that are written, in the rules' stride, and it's flagged exactly when their difference is further from its ease than its allowance. That holds of a trued gown too. A `sew` or `onto` line gives the edge between the marks that it names. Reading the stride and the rest of a seam's rules, printing the table, and how near that measure is to an edge's true length are only tested.
+- **Choosing a share.** Every share from -100 to 100 is tried. Of those that are found to make the seam meet and to spoil nothing, the nearest is chosen, with ties as above, and none is chosen only if there are none. A share of a move is rounded to the nearest 0.001 mm, and is never more than the whole. Finding what a share would do to the gown, and taking the seams in turn, are only tested.
 - **Sizes.** A measurement that equals a size's is placed at that size, and one between two sizes is placed between them. There, a landmark's move is that share of the way between the two sizes' moves, to within 0.001 mm.
 
 **Checked on every run**
+- Truing does no harm: every seam that met without it still meets, and so does every seam that was trued. It's proved that a trued gown only gets a table, and is only saved, if its new outlines have passed this check. Failing it is reported as a change to the outlines file. That an unchanged file always passes is only tested. The checks below are made on a trued gown too.
 - No two notches or landmarks that were traced apart meet or pass each other. It's proved that nothing is saved unless this holds of every piece. That good patterns are accepted is only tested, apart from the base size.
 - The outlines file has the size and the times that it had when it was opened. It's proved that nothing is saved unless this check was passed after the file was read. The check itself is only tested.
 - No edge folds back by 0.1 mm or more, anywhere on a piece, including the step from the last point to the first. It's proved that the check finds a fold just if there is one, and that nothing is saved unless every piece has passed it. Whether a step has turned past a right angle is judged in single precision.
@@ -127,6 +171,7 @@ The proofs are about runs that don't panic, on an outlines file that stays as it
 - The whole program gives exactly what a line or a point at a time does (src/plain.tests), wherever the file is cut and in whatever order the cores finish.
 - An edge whose straight sides are each five strides or more measures as long as its sides, however densely it's traced, apart from up to 14% of the stride at each blunt corner.
 - With `stride 10`, each side of each of the example gown's seams reads within 2 mm of its true length, traced in whole millimetres or scanned at 100 dpi.
-- The pattern changes by just what the client's girths and lengths differ from the base size's.
+- Untrued, the pattern changes by just what the client's girths and lengths differ from the base size's. Trued, it still has each length that she gave.
+- Truing moves just the marks that a plain version does (src/truing.tests), and as far, on random gowns. That version fits the whole gown for every share.
 - The rules and the client's file are read correctly, and mistakes are refused with the right message and exit code.
 - An input is never overwritten, and a crash leaves the old output or the whole new one.
