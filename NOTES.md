@@ -1,10 +1,10 @@
 # Notes
 
 ## Open questions about the spec
-There are none.
+- Should a client of the base size get a record too? "Keep the table with the pattern" makes no exception for her, but SPEC.md gives her the original outlines exactly (rule 1), and the ticket doesn't lift that. So she gets no record. Her file then doesn't show a flagged seam, and any record that it ends with is an earlier run's. If "exactly" may leave out the record, she can have one.
 
 ## Rules that must always hold
-1. A client who measures the same as the base size gets the original outlines back, exactly, and untrued.
+1. A client who measures the same as the base size gets the original outlines back, exactly: untrued, and with no record added.
 2. Every piece keeps all of its notches, in order, at a closed dart too.
 3. Every seam whose difference is further from its ease than its allowance is flagged, and no other is. The table gives the lengths of the outlines that are written.
 4. Every point lands within 0.01 mm of where the plain version puts it, on each axis.
@@ -12,11 +12,14 @@ There are none.
 6. A run never changes the workroom's input files, and never leaves half of a pattern behind.
 7. Truing never does harm. Every seam that met without it still meets, and a seam that says `trued` meets.
 8. Rules with no `ease` or `true` line pay nothing for those, in time or in memory.
+9. Every other client's outlines end with a record. It says exactly what the table said in the run that wrote it, and a run adds no more than one, trued or not.
+10. A record changes no piece, point or mark, and a file that has one still reads as outlines.
 
 ## Other rules
 - The allowance is how far a seam's difference may be from its ease, and not the cloth that's left outside the stitching line.
 - An ease has no limit of its own. `ease 0` is enough to give the table its `ease` column.
-- A client is of the base size, and so isn't trued, just if all three of her girths and every length that she gives are the base size's. A girth that no piece has a level for counts too.
+- A client is of the base size, and so isn't trued and gets no record, just if all three of her girths and every length that she gives are the base size's. A girth that no piece has a level for counts too. Anyone else gets a record, even if no point moves.
+- Each line of a record ends in a line feed, whatever the file's other lines end in. It starts straight after the outlines' last line, which first gets a line feed if it has none. A carriage return alone isn't one.
 - A mark has at most one `true` in the whole file. It needn't be on one of its seam's own pieces.
 - Every mark of a trued seam gets its line after the table, even if its move rounds to 0,0.
 - A seam that only meets because another was trued says `ok`.
