@@ -87,12 +87,14 @@ pub type Output {
   draft: FileId? = none,
   written: Size = 0,
   pub readonly held: List<u8> = [],
+  pub readonly last_byte: u8? = none,  // It may have gone to the draft already.
   failure: FsError? = none,
   pub readonly added: ProofOnly<List<u8>> = proof_only([]),
 }
   // It holds all that was added to it, apart from what has gone to the draft.
   claim @written <= @added.size and @held == @added[@written..]
   claim @draft is not none or @written == 0
+  claim @last_byte == @added.last()
 
 pub fn Output.new() -> Output { Output {} }
 
@@ -118,11 +120,13 @@ pub fn Output.clear(edit self) {
 
   @written = 0
   @held.clear()
+  @last_byte = none
   @added = proof_only([])
 }
 
 fn Output.hold(edit self, bytes: [u8]) {
   @held.extend(bytes)
+  if bytes.last() is some(last) { @last_byte = last }
   @added = proof_only(@added + bytes)
 }
 

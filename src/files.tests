@@ -64,6 +64,19 @@ test "an output that's cleared keeps nothing of what it had written" {
   expect io.read("new") == shorter
 }
 
+test "an output knows its last byte, even once that has gone to the draft" {
+  part = List.filled(block_bytes + each(-2, -1, 0), u8('x')) + [u8('y')]
+  save("new", block_bytes, (take output) => {
+    var filling = output
+    filling.add(part)
+    filling.add([])
+    expect filling.last_byte == 'y'
+    filling.clear()
+    expect filling.last_byte is none
+    (filling, ())
+  })
+}
+
 test "if a write or any of the syncs fails, the save fails and leaves no part behind" {
   io.save("new", "earlier")
   part = List.filled(block_bytes / 2, u8('x'))
