@@ -8,6 +8,7 @@ import ./client { Client }
 import ./files { Input, Output }
 import ./fitting { Misfit }
 import ./nudges { Nudge }
+import ./record
 import ./report
 import ./rules { Rules }
 import ./seams { Comparison, Seam }
@@ -120,7 +121,7 @@ fn run(options: Options) -> Bool {
   }
 
   (tables, has_flags) = files.save(options.out.path(), input.size(), (take output) => {
-    fit_gown(options, input, rules, client, output)
+    fit_and_record(options, input, rules, client, output)
   }) catch io.Error(e) {
     fail lost_output(e)
   }
@@ -131,6 +132,23 @@ fn run(options: Options) -> Bool {
 
 fn lost_output(error: io.Error) -> Failure {
   Failure { trouble: :lost_output, message: error.unquoted() }
+}
+
+// As `fit_gown`, but the output ends with a record of the tables. A client of the base size gets
+// none, since she has to get the original outlines back exactly.
+fn fit_and_record(
+  options: Options,
+  input: Input,
+  rules: Rules,
+  client: Client,
+  take output: Output,
+) -> (Output, (Text, Bool)) {
+  proved require output.added.is_empty()
+
+  (gown, (tables, has_flags)) = fit_gown(options, input, rules, client, output)
+  var file = gown
+  if not client.measures_as_base(rules) { record.add(edit file, tables) }
+  (file, (tables, has_flags))
 }
 
 // Whether the rows compare the seams of the gown that has this text.

@@ -56,6 +56,10 @@ fn refusal(exit_code: u8, message: Str) -> CommandResult {
   CommandResult { exit_code, stderr: "gown-blend: {message}\n" }
 }
 
+fn record_of(printed: Str) -> Text {
+  "# Fitted by gown-blend\n" + printed.lines().map(line => "{"# {line}".trim_end()}\n").join("")
+}
+
 test "a bride of three sizes" with scenarios {
   with_tool(() => {
     printed = """
@@ -78,6 +82,7 @@ test "a bride of three sizes" with scenarios {
       192.500 -1.514 notch side-waist
       240.000 204.000 landmark underarm
       0.000 204.000 landmark centre-bust
+      {record_of(printed)}
       """
   })
 }
@@ -461,7 +466,7 @@ test "the table gives a girth's size just if that girth shapes the gown" (levels
       var sizes = [880, 700, 940]
       sizes[at] += 40
       outcome = run_on(outlines, lines, "bust {sizes[0]}\nwaist {sizes[1]}\nhips {sizes[2]}")
-      is_used = read_file("new") != outlines
+      is_used = read_file("new") != outlines + record_of(outcome.stdout)
       shown = if is_used { "size 14" } else { "not used, as no piece has a level for it" }
       expect outcome.exit_code == 0
       expect outcome.stdout.lines()[at] == "{girth.pad_end(5)}  {sizes[at]} mm  {shown}"
@@ -620,9 +625,21 @@ test "a cap is lowered to meet its armhole, and the arm keeps its length" with s
 
       """
     expect outcome == CommandResult { stdout: printed }
-    written = read_file("new") else ""
-    expect written.contains("\n0.000 86.000 landmark top\n")
-    expect written.contains("\n135.000 -414.000 landmark front-wrist\n")
+    expect read_file("new") == """
+      piece bodice
+      0 0 landmark a
+      210.000 0.000 landmark b
+      210.000 300.000 landmark c
+      0.000 300.000 landmark d
+      piece sleeve
+      -135.000 -414.000 landmark back-wrist
+      135.000 -414.000 landmark front-wrist
+      135.000 -207.000 notch elbow
+      135.000 0.000 landmark front-underarm
+      0.000 86.000 landmark top
+      -135.000 0.000 landmark back-underarm
+      {record_of(printed)}
+      """
   })
 }
 

@@ -29,7 +29,10 @@ paste table "$here/expected/bride.table" | awk '
   /ok|FLAGGED/ && (($2 - $9) ^ 2 > 0.1 ^ 2 || ($3 - $10) ^ 2 > 0.1 ^ 2) { print "differs:", $0; bad = 1 }
   END { exit bad }
 '
-[ "$(wc -l < new)" = "$(wc -l < dense)" ]
+
+# The original's lines are followed by the record, and by nothing else.
+sh "$here/record_of.sh" table > record
+sed "1,$(wc -l < dense)d" new | cmp record -
 
 awk '/# original/ { print $1, $2 }' new > actual
 awk '/^[-0-9]/ { print $1, $2 }' "$here/expected/bride.outlines" > expected

@@ -15,8 +15,8 @@ blend "$example/base.measurements" 0
 cmp "$example/gown.outlines" new
 
 blend "$example/bride.measurements" 1
-diff "$here/expected/bride.outlines" new
 diff "$here/expected/bride.table" table
+sh "$here/record_of.sh" table | cat "$here/expected/bride.outlines" - | diff - new
 
 blend missing 2
 

@@ -14,8 +14,11 @@ python3 "$here/../bench/make_truing_load.py" .
 [ "$(grep -c 'moved 0,-3.1$' table)" = 9 ]
 [ "$(tail -n 1 table)" = "tier9: gore9 right10 moved 0,-1.1" ]
 
+# The original's lines are followed by the record, and by nothing else.
+sh "$here/record_of.sh" table > record
+sed "1,$(wc -l < gown.outlines)d" new | cmp record -
+
 # Every gore took the length that was made up, and each tier is still her 100 mm on its own gore.
-[ "$(wc -l < new)" = "$(wc -l < gown.outlines)" ]
 [ "$(grep -c '^0.000 1029.000 landmark left10$' new)" = 40 ]
 grep '[a-z]' new | awk '
   $1 == "piece" { piece = $2 }

@@ -20,8 +20,10 @@ cmp all/gown.outlines all/new
 # Wherever a copy falls in the file, it has to come out as it does alone.
 blend one bride
 blend all bride
+for load in one all; do sh "$here/record_of.sh" $load/table > $load/record; done
 python3 - <<'END'
-gown = open("one/new", "rb").read()
+gown, record, rest = open("one/new", "rb").read().partition(open("one/record", "rb").read())
+assert record and not rest
 assert gown != open("one/gown.outlines", "rb").read()
 seams = [line.split() for line in open("one/table") if line.startswith("join")]
 assert len(seams) == 60
@@ -29,7 +31,7 @@ with open("all/new", "rb") as new:
     for copy in range(25):
         expected = gown.replace(b"-0\n", b"-%d\n" % copy)
         assert new.read(len(expected)) == expected, f"copy {copy} differs"
-    assert new.read() == b""
+    assert new.read() == open("all/record", "rb").read()
 assert [line.split() for line in open("all/table") if line.startswith("join")] == [
     [f"{name[:-1]}{copy}", *rest] for copy in range(25) for name, *rest in seams
 ]
