@@ -51,3 +51,11 @@ diff "$here/expected/trued.table" table
 cat "$example/gown.outlines" | "$PROGRAM" /dev/stdin rules "$example/bride.measurements" -o link > table
 diff "$here/expected/trued.table" table
 cmp trued new
+
+# The trued gown has one record, and on standard output the table follows that.
+sh "$here/record_of.sh" table > record
+sed "1,$(wc -l < "$example/gown.outlines")d" trued | diff record -
+cat trued table > both
+"$PROGRAM" "$example/gown.outlines" rules "$example/bride.measurements" -o /dev/stdout > shown
+diff both shown
+"$PROGRAM" "$example/gown.outlines" rules "$example/bride.measurements" -o /dev/stdout | diff both -
