@@ -17,10 +17,24 @@ import ./statements { Mistake }
 import ./truing
 
 // Nothing is saved but a gown whose pieces all fit, from outlines that didn't change as they were
-// read. What's true of such a gown is claimed in alteration.stet.
-claim before files.finish(output, _) { is_whole_gown(output.added) }
-claim before io.save(_, text, _) { is_whole_gown(text) }
+// read, and its record. What's true of such a gown is claimed in alteration.stet.
+claim before files.finish(output, _) { is_finished(output.added) }
+claim before io.save(_, text, _) { is_finished(text) }
 claim never uses Disk.publish except [files.finish, io.save]
+
+// The tables that are printed are the ones in the record.
+claim before io.write_stdout(printed) {
+  every fit_gown returned gown { printed == gown.1.0.bytes }
+}
+
+// Whether this is a whole gown with one record of its own tables, or with none for the base size.
+spec fn is_finished(text: [u8]) -> Bool {
+  any fit_gown(_, _, rules, client, _) returned (gown, (tables, _)) {
+    is_whole_gown(gown.added)
+      and text
+        == if client.is_base(rules) { gown.added } else { record.appended(gown.added, tables) }
+  }
+}
 
 spec fn is_whole_gown(text: [u8]) -> Bool {
   (any alteration.alter returned done { done.is_whole() and text == done.output.added })
@@ -144,6 +158,10 @@ fn fit_and_record(
   take output: Output,
 ) -> (Output, (Text, Bool)) {
   proved require output.added.is_empty()
+  claim if succeeds { is_finished(result.0.added) }
+  claim every contents: List<u8> {
+    if succeeds and client.is_base(rules) and input.holds(contents) { result.0.added == contents }
+  }
 
   (gown, (tables, has_flags)) = fit_gown(options, input, rules, client, output)
   var file = gown
