@@ -1,6 +1,6 @@
 # Gown Pattern Size Blender
 
-`gown-blend` reshapes a gown's pattern pieces for a bride whose bust, waist and hips fall in different sizes. It trues the seams that the rules let it, writes the new outlines, and prints a table that compares the edges that get sewn together.
+`gown-blend` reshapes a gown's pattern pieces for a bride whose bust, waist and hips fall in different sizes. It trues the seams that the rules let it, writes the new outlines, and prints a table that compares the edges that get sewn together. The outlines keep a record of that table.
 
     stet build -o tmp/gown-blend
     tmp/gown-blend example/gown.outlines example/gown.rules example/bride.measurements -o tmp/bride.outlines
@@ -35,10 +35,37 @@ armhole       483.841   454.634      29.207     20.304         25  FLAGGED
 | 3 | A piece can't be made to fit, as when its notches would cross. Nothing was written. |
 | 4 | The outlines or the table couldn't be written. |
 
+## The record
+The new outlines end with the table, in comments, so that it goes to the cutter with the pattern. This follows the last line of the bride's:
+
+```text
+# Fitted by gown-blend
+# bust             970 mm  size 16
+# waist            690 mm  75% of the way from size 10 to 12
+# hips            1000 mm  40% of the way from size 14 to 16
+# nape-to-waist    425 mm  1.5 mm added
+# waist-to-floor  1130 mm  74 mm added
+# arm              570 mm  23.5 mm taken out
+#
+# seam              sew      onto  difference  as traced  allowance
+# shoulder      127.942   127.942       0.000      0.000          3  ok
+# bodice-side   210.478   210.478       0.000      0.000          3  ok
+# front-waist   179.500   179.419       0.081      0.087          3  ok
+# back-waist    173.500   173.434       0.066      0.073          3  ok
+# skirt-side   1141.848  1141.848       0.000      0.000          3  ok
+# underarm      425.497   425.497       0.000      0.000          3  ok
+# armhole       483.841   454.634      29.207     20.304         25  FLAGGED
+#
+# 1 of 7 seams flagged.
+```
+
+- **A client of the base size gets no record,** since she gets the original file exactly. If one of her seams is flagged, only the terminal and the exit code say so.
+- An earlier record in the outlines is a comment like any other. It stays, and the new one follows it.
+
 ## The three files
 They're plain text, every number is in millimetres, and `#` starts a comment. example/ has one of each to start from.
 
-**Outlines** has each piece in the base size: `piece NAME`, and then a line `X Y` for each point around it, with y running along the body. Name a point by adding `landmark NAME` or `notch NAME` to its line. The output is the same file with new numbers. No points are added, so trace even a straight edge densely if it should take on a curve.
+**Outlines** has each piece in the base size: `piece NAME`, and then a line `X Y` for each point around it, with y running along the body. Name a point by adding `landmark NAME` or `notch NAME` to its line. The output is the same file with new numbers, and then the record. No points are added, so trace even a straight edge densely if it should take on a curve.
 
 **Rules** begins with the size chart, and then has a block for each piece and each seam.
 
@@ -126,7 +153,7 @@ src/lanes.stet does this in vector lanes.
 - **Other crossing edges aren't looked for.** A piece is refused if its marks meet or pass, or an edge folds back. But a dart whose legs are of clearly different lengths can turn inside out with no warning, and so can a closed dart that lacks a mark at each end.
 - **A band is judged by its traced height.** If the sizes shorten it too, they and a length can use it up together. That's refused where an edge folds back, but not if every edge slants through the band.
 - **The outlines have no end mark.** A file that's cut short after its last mark is taken to be whole, and its last piece is closed with a straight edge.
-- **A named pipe isn't an output,** and gives exit code 4. `-o /dev/stdout` works, and the table then follows the outlines.
+- **A named pipe isn't an output,** and gives exit code 4. `-o /dev/stdout` works, and the table then follows the outlines and their record.
 
 ## Speed
 The outlines are read, fitted and written a piece at a time, on every core, while the disk takes what's done (src/alteration.stet). These times are on four cores, and include making the output durable.
@@ -145,13 +172,14 @@ The last is as long as that machine took just to write and sync as many bytes. `
 - Points that are indented, have comments, or lie 10 m or more from the origin take a slower path.
 
 ## How sure each rule is
-The claims about the whole gown are in src/main.stet and src/alteration.stet. The plain versions that the proofs use are src/formulas.stet and src/spelling.stet, and the lemmas are in src/proofs/.
+The claims about the whole gown are in src/main.stet, src/alteration.stet and src/record.stet. The plain versions that the proofs use are src/formulas.stet and src/spelling.stet, and the lemmas are in src/proofs/.
 
 The proofs are about runs that don't panic, on an outlines file that stays as it is. They follow the new outlines as far as the calls that write them, and they assume that Stet hands the cores' results on in order.
 
 **Proved**
-- **The base size.** If a client's girths and lengths are the base size's, no piece is refused as a misfit, and what's saved is the original file, byte for byte. So is any gown in which no point has moved.
+- **The base size.** If a client's girths and lengths are the base size's, no piece is refused as a misfit, and what's saved is the original file, byte for byte. So is any other gown in which no point has moved, up to its record.
 - **Lines and marks.** The output has every line of the original, in order. Only the numbers and spaces that a line begins with can differ, so every title, mark and comment is kept.
+- **The record.** For any client but one of the base size, what's saved is the fitted outlines, a line feed if they end without one, and exactly one record, trued or not. After its first line, that has just the lines of the table that the run prints. Every line that it adds is a whole comment. That such a file reads as the same pieces, points and marks is only tested.
 - **Reading.** A line that the vector code reads has just two plain numbers, and its point gets exactly their values. It passes over no line. Reading the other lines, such as those with marks, and so finding every point and mark, is only tested.
 - **Blending.** The blend of sizes puts every point within 0.01 mm of where the plain formulas do, on each axis. Lengthening is within a further 0.003 mm for each of the piece's bands, plus 0.0011 mm for each metre that they change. That each piece is given its own rules, any truing and the client's lengths is only tested. The wrapping and clamping forms that move and compare points never wrap or clamp.
 - **Writing.** Each point that was read and has moved gets its new numbers in place of its old ones, with three places, and no other byte changes.
