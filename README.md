@@ -174,25 +174,27 @@ The last is as long as that machine took just to write and sync as many bytes. `
 ## How sure each rule is
 The claims about the whole gown are in src/main.stet, src/alteration.stet and src/record.stet. The plain versions that the proofs use are src/formulas.stet and src/spelling.stet, and the lemmas are in src/proofs/.
 
-The proofs are about runs that don't panic, on an outlines file that stays as it is. They follow the new outlines as far as the calls that write them, and they assume that Stet hands the cores' results on in order.
+The proofs are about runs that don't panic, on an outlines file that stays as it is. They follow the new outlines as far as the calls that write them, and they assume that Stet hands the cores' results on in order. They start from the rules and measurements as they were read, since reading those two files, and so finding every seam, is only tested.
 
 **Proved**
-- **The base size.** If a client's girths and lengths are the base size's, no piece is refused as a misfit, and what's saved is the original file, byte for byte. So is any other gown in which no point has moved, up to its record.
+- **The base size.** If a client's girths and lengths are the base size's, no piece is refused as a misfit, and what's saved is the original file, byte for byte. For any other client, if no point moves, it's the original file and then the record.
 - **Lines and marks.** The output has every line of the original, in order. Only the numbers and spaces that a line begins with can differ, so every title, mark and comment is kept.
 - **The record.** For any client but one of the base size, what's saved is the fitted outlines, a line feed if they end without one, and exactly one record, trued or not. After its first line, that has just the lines of the table that the run prints. Every line that it adds is a whole comment. That such a file reads as the same pieces, points and marks is only tested.
 - **Reading.** A line that the vector code reads has just two plain numbers, and its point gets exactly their values. It passes over no line. Reading the other lines, such as those with marks, and so finding every point and mark, is only tested.
-- **Blending.** The blend of sizes puts every point within 0.01 mm of where the plain formulas do, on each axis. Lengthening is within a further 0.003 mm for each of the piece's bands, plus 0.0011 mm for each metre that they change. That each piece is given its own rules, any truing and the client's lengths is only tested. The wrapping and clamping forms that move and compare points never wrap or clamp.
+- **Blending.** The blend of sizes puts every point within 0.01 mm of where the plain formulas do, on each axis. Lengthening is within a further 0.003 mm for each of the piece's bands, plus 0.0011 mm for each metre that they change. The arithmetic that moves and compares points never overflows. Working out how much length a client needs, and giving each piece its own rules and any truing, are only tested.
 - **Writing.** Each point that was read and has moved gets its new numbers in place of its old ones, with three places, and no other byte changes.
-- **Seams.** Every seam gets a comparison. Its two lengths are those of its own edges, exactly as the plain version measures the outlines that are written, in the rules' stride, and it's flagged exactly when their difference is further from its ease than its allowance. That holds of a trued gown too. A `sew` or `onto` line gives the edge between the marks that it names. Reading the stride and the rest of a seam's rules, printing the table, and how near that measure is to an edge's true length are only tested.
-- **Choosing a share.** Every share from -100 to 100 is tried. Of those that are found to make the seam meet and to spoil nothing, the nearest is chosen, with ties as above, and none is chosen only if there are none. A share of a move is rounded to the nearest 0.001 mm, and is never more than the whole. Finding what a share would do to the gown, and taking the seams in turn, are only tested.
+- **Seams.** Every seam that was read is compared, and is flagged exactly when its difference is further from its ease than its allowance. Each side is measured between the marks that it names, on the outlines that are written, trued or not, in just the strides that the plain version takes. Printing the table is only tested.
+  - It isn't proved that strides give an edge's true length. At a step that's a little longer than the stride, they can read short by enough to make a flag wrong (REVIEWS.md, bug 2).
+- **Choosing a share.** Every share from -100 to 100 is tried. Of those that are found to make the seam meet and to spoil nothing, the one that leaves it nearest its ease is always chosen, with ties as in "Truing a seam". A share of a move is rounded to the nearest 0.001 mm, and is never more than the whole. Finding what a share would do to the gown, and taking the seams in turn, are only tested.
 - **Sizes.** A measurement that equals a size's is placed at that size, and one between two sizes is placed between them. There, a landmark's move is that share of the way between the two sizes' moves, to within 0.001 mm.
 
 **Checked on every run**
-- Truing does no harm: every seam that met without it still meets, and so does every seam that was trued. It's proved that a trued gown only gets a table, and is only saved, if its new outlines have passed this check. Failing it is reported as a change to the outlines file. That an unchanged file always passes is only tested. The checks below are made on a trued gown too.
-- No two notches or landmarks that were traced apart meet or pass each other. It's proved that nothing is saved unless this holds of every piece. That good patterns are accepted is only tested, apart from the base size.
+- Truing flags no seam: by the table's lengths, every seam that met without it still meets, and so does every seam that was trued. It's proved that a trued gown only gets a table, and is only saved, if its new outlines have passed this check. Failing it is reported as a change to the outlines file. That an unchanged file always passes is only tested. The checks below are made on a trued gown too.
+- No two notches or landmarks that were traced apart meet or pass each other. What's proved is narrower: nothing is saved if two of them meet, or if the line from one to the other has turned by a right angle or more. That good patterns are accepted is only tested, apart from the base size.
+  - A dart's two ends can pass without that line turning so far. So a closed dart whose ends were traced even 0.001 mm apart can turn inside out with no warning, by its sizes or by truing (REVIEWS.md, bug 1).
 - The outlines file has the size and the times that it had when it was opened. It's proved that nothing is saved unless this check was passed after the file was read. The check itself is only tested.
-- No edge folds back by 0.1 mm or more, anywhere on a piece, including the step from the last point to the first. It's proved that the check finds a fold just if there is one, and that nothing is saved unless every piece has passed it. Whether a step has turned past a right angle is judged in single precision.
-- Marks on one spot don't change places, at a closed dart either. It's proved that a piece is only fitted if every pair of its marks has passed this check. How one pair is judged, including which part of the outline is the dart, is only tested.
+- No edge folds back by 0.1 mm or more, anywhere on a piece, including the step from the last point to the first. A fold here is a turn of more than a right angle from the way that the edge was traced, judged in single precision, so a slanting edge can turn over without one (see "Limits"). It's proved that the check finds a fold just if there is one, and that nothing is saved unless every piece has passed it.
+- Marks that were traced on exactly the same spot don't change places, at a closed dart either. It's proved that a piece is only fitted if every pair of its marks has passed this check. How one pair is judged, including which part of the outline is the dart, is only tested.
 
 **Only tested**
 - With blending and lengthening together, the vector code agrees with a plain version (src/model.tests) to within 0.01 mm on each axis, on random pieces up to the limits in NOTES.md. The built program is also held to that on the example gown, traced densely.
