@@ -1,3 +1,4 @@
+import math
 import random { Rng }
 import ./alteration { Plan }
 import ./files { Input }
@@ -251,6 +252,83 @@ test "a closed dart of any shape is refused just if its ends change places" (see
     expect fit_outline(outline, moves) fails Misfit {
       piece: "p",
       message: "first and second would meet or pass each other",
+    }
+  }
+}
+
+// A place or a move in millimetres, along a dart's edge and into its piece.
+type Pair = (F64, F64)
+
+fn any_pair(edit rng: Rng, reach: Mm) -> Pair {
+  (F64(samples.within(edit rng, reach)), F64(samples.within(edit rng, reach)))
+}
+
+// How a piece lies on the paper. `side` is -1 if it's face down.
+data Lay { angle: F64, side: F64 }
+
+fn Lay.text(self, pair: Pair, gap: Str) -> Text {
+  (u, v, cos, sin) = (pair.0, pair.1 * @side, @angle.cos(), @angle.sin())
+  "{(u * cos - v * sin).to_fixed(3)}{gap}{(u * sin + v * cos).to_fixed(3)}"
+}
+
+// A piece with a dart from (0, 0) to `tip`, and back to `second`. Its edge may leave those two in
+// any direction, as a rough one does, and its list of points may begin anywhere.
+fn any_darted(edit rng: Rng, lay: Lay, tip: Pair, second: Pair) -> Text {
+  (steps, has_notches, jog) = (2 + rng.below(8), rng.below(2) == 0, any_pair(edit rng, 1))
+  var points: List<(Pair, Text)> = [((-300.0, 0.0), "landmark start"), (any_pair(edit rng, 1), "")]
+  var return_leg = List<(Pair, Text)>()
+  for step in 0..steps {
+    (gone, is_marked) = (F64(step) / F64(steps), step == 0 or has_notches)
+    up = (tip.0 * gone, tip.1 * gone)
+    down = (up.0 + second.0 * (1.0 - gone), up.1 + second.1 * (1.0 - gone))
+    points.push((up, if is_marked { "notch up{step}" } else { "" }))
+    return_leg.push((down, if is_marked { "notch down{step}" } else { "" }))
+  }
+
+  points.push((tip, "landmark tip"))
+  points.append(return_leg.reversed())
+  points.push(((second.0 + jog.0, second.1 + jog.1), ""))
+  points.append([((300.0, 0.0), "landmark end"), ((300.0, 300.0), ""), ((-300.0, 300.0), "")])
+  lines = points.map(((place, mark)) => "{lay.text(place, " ")} {mark}")
+  first = rng.below(lines.size)
+  (lines[first..] + lines[..first]).join("\n")
+}
+
+test "however a closed dart slants, it's refused just if its legs have passed each other" (
+  seed: u32,
+) {
+  var rng = random.new(seed)
+  lay = Lay { angle: math.tau * rng.float(), side: [1.0, -1.0][rng.below(2)] }
+  (slant, depth) = (F64(rng.below(151) - 75).to_radians(), F64(100 + rng.below(100)))
+  tip = (depth * slant.sin(), depth * slant.cos())
+  gap = Mm.units([0, 1, 100, 1400][rng.below(4)])
+  (second, first_move, tip_move) =
+    (any_pair(edit rng, gap), any_pair(edit rng, 5), any_pair(edit rng, 5))
+
+  // The second end moves along the fitted first leg, and then across it or away from it.
+  (u, v) = (tip.0 + tip_move.0 - first_move.0, tip.1 + tip_move.1 - first_move.1)
+  (leg_u, leg_v) = (u / u.hypot(v), v / u.hypot(v))
+  open_as_traced = max(second.0 * leg_v - second.1 * leg_u, 0.0)
+  passing = [-10.0, -0.5, 0.0, 0.09, 0.11, 0.5, 10.0][rng.below(7)]
+  (along, across) = (F64(samples.within(edit rng, 3)), open_as_traced + passing)
+  second_move =
+    (first_move.0 + along * leg_u - across * leg_v, first_move.1 + along * leg_v + across * leg_u)
+
+  outline = any_darted(edit rng, lay, tip, second)
+  words = [first_move, tip_move, second_move].map(move => lay.text(move, ","))
+  moves: List<(Str, Str)> = [
+    ("start", "0,0"),
+    ("up0", words[0]),
+    ("tip", words[1]),
+    ("down0", words[2]),
+    ("end", "0,0"),
+  ]
+  if passing <= 0.1 {
+    expect fit_outline(outline, moves) succeeds
+  } else {
+    expect fit_outline(outline, moves) fails Misfit {
+      piece: "p",
+      message: "up0 and down0 would meet or pass each other",
     }
   }
 }
