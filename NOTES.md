@@ -5,7 +5,7 @@
 
 ## Rules that must always hold
 1. A client who measures the same as the base size gets the original outlines back, exactly: untrued, and with no record added.
-2. Every piece keeps all of its notches, in order, at a closed dart too.
+2. Every piece keeps all of its notches, in order. A closed dart is never written inside out, trued or not, and isn't refused for opening, however it slants and wherever its list of points begins.
 3. Every seam whose difference is further from its ease than its allowance is flagged, and no other is. The table gives the lengths of the outlines that are written.
 4. Every point lands within 0.01 mm of where the plain version puts it, on each axis.
 5. The gown has the client's own size at her bust, waist and hips, apart from a width that a `true` line lets change. Trued or not, it has each length that she gave. The table never gives a size that no piece has a level for.
@@ -29,9 +29,12 @@
 - Numbers are rounded to 0.001 mm as they're read, however many digits they have, and a tie goes away from zero. A point that moves is written with three places, and one that doesn't keeps its text.
 - So that points fit in 32-bit lanes within the tolerance, a coordinate has to be within 100 m of the origin, a move at most 1 m on each axis, a body measurement at most 10 m, and the changes to one piece's length at most 100 m in all.
 - A piece needs at least three points, a level, and a mark with a `move`. The base size's move has to be 0,0.
-- Two marks are in order if the way from one to the other has turned by less than a right angle. An outline folds if it runs backward in the same sense, for 0.1 mm or more.
-- Two marks on one spot may stay together, open or part squarely, but may not part against the way that the outline runs into the first and on from the second. At a corner, that's midway between the two ways.
-- If the outline leaves the spot between them, the part that encloses less is the dart, and its start is the first mark, wherever the list of points begins. Where the outline goes back the way that it came, to within 10°, as it does partway up a closed dart's legs, such marks may part in any direction.
+- A closed dart's ends are two marks traced at most 2 mm apart, between which the outline goes at least 10 mm into the piece and back. Its tip is its point that was traced furthest from the first end, or the last of those that tie. The 10 mm is from the first end to the tip, and it's in the piece if the rest of the outline goes around the middle of its first leg.
+- How far its ends have passed each other is measured squarely across the fitted line from the first end to the tip, and the traced ends are measured across that same line. If they've passed by over 0.1 mm, beyond any passing as traced, the piece doesn't fit. Otherwise those two marks are in order, even if they meet.
+- Two marks that face each other partway up its legs, and were traced at most 2 mm apart, may part in any direction. Partway is over 2 mm from its ends. If its mouth lacks a mark on either side, the facing marks that are nearest the mouth are its ends.
+- Any other two marks are in order if the way from one to the other has turned by less than a right angle. An outline folds if it runs backward in the same sense, for 0.1 mm or more.
+- Any other two marks on one spot may stay together, open or part squarely, but may not part against the way that the outline runs into the first and on from the second. At a corner, that's midway between the two ways.
+- If the outline leaves the spot between them, the part that encloses less is a detour, such as a nick or a tie, and its start is the first mark, wherever the list of points begins. Where the outline goes back the way that it came, to within 10°, as it does partway up a nick, such marks may part in any direction.
 - A seam is measured along the outline as given, in the same stride as traced and as fitted. The stride is never guessed from the points. A difference that equals the allowance isn't flagged.
 - A length that the client doesn't give is left as the sizes make it. A piece with no band for a length doesn't change for it.
 - A piece has at most one band for each length, and its bands can't overlap. A length's two marks have to have its whole band between them, and no part of another.

@@ -154,7 +154,17 @@ fn work_on(edit bench: Bench, take section: Section, plan: Plan?) -> Work {
   own = rules.grade_of(piece) catch _ { return Work { reading, outcome: :unfitted, source } }
   grade = nudges.applied(trued, piece, own)
   traced = bench.tracing.points
-  fitting.fit(piece, traced, grade, client, extras, edit bench.shape, edit bench.along) catch e {
+  darts = order.find_darts(piece.marks, traced)
+  fitting.fit(
+    piece,
+    traced,
+    darts,
+    grade,
+    client,
+    extras,
+    edit bench.shape,
+    edit bench.along,
+  ) catch e {
     return Work { reading, outcome: :misfit(e), source }
   }
 

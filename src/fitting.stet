@@ -5,7 +5,7 @@ import ./formulas
 import ./grade { Grade }
 import ./lanes { Ramp }
 import ./lengths { Band }
-import ./order
+import ./order { Dart }
 import ./outlines { Piece, Points }
 import ./units { Coordinate, Mm }
 
@@ -19,6 +19,7 @@ pub data Misfit { piece: Text, message: Text }
 pub fn fit(
   piece: Piece,
   traced: Points,
+  darts: [Dart],
   grade: Grade,
   client: Client,
   extras: [Mm],
@@ -26,9 +27,12 @@ pub fn fit(
   edit along: List<F64>,
 ) {
   proved require traced.are_places() and grade.is_valid()
+  proved require darts == order.find_darts(piece.marks, traced)
   claim if succeeds { shape.are_within(1_000_000_000) }
   claim if succeeds { order.is_sound(piece.marks, traced, shape) }
-  claim if succeeds { order.swapped_marks(piece.marks, traced, shape) is none }
+  claim if succeeds {
+    order.swapped_marks(piece.marks, darts, traced, shape) is none
+  }
 
   // Every point is blended and then lengthened, to within the tolerance of each.
   claim if succeeds {
@@ -45,17 +49,22 @@ pub fn fit(
   check_bands(piece, grade.bands, extras)
   blending.blend(traced, grade, client, edit shape, edit along)
   lengthen(traced, grade.bands, extras, edit shape)
-  check_order(piece, traced, shape)
+  check_order(piece, traced, darts, shape)
 }
 
-fn check_order(piece: Piece, traced: Points, shape: Points) {
+fn check_order(piece: Piece, traced: Points, darts: [Dart], shape: Points) {
   proved require traced.are_places() and shape.are_within(1_000_000_000)
+  proved require darts == order.find_darts(piece.marks, traced)
   claim if succeeds { order.is_sound(piece.marks, traced, shape) }
-  claim if succeeds { order.swapped_marks(piece.marks, traced, shape) is none }
+  claim if succeeds {
+    order.swapped_marks(piece.marks, darts, traced, shape) is none
+  }
+
   claim if shape == traced { succeeds }
 
-  out_of_order = order.crossed_marks(piece.marks, traced, shape)
-    else order.swapped_marks(piece.marks, traced, shape)
+  out_of_order = order.crossed_marks(piece.marks, darts, traced, shape)
+    else order.swapped_marks(piece.marks, darts, traced, shape)
+    else order.crossed_ends(piece.marks, darts, traced, shape)
   if out_of_order is some((first, second)) {
     names = "{piece.marks[first].name} and {piece.marks[second].name}"
     fail Misfit { piece: piece.name, message: "{names} would meet or pass each other" }

@@ -246,7 +246,9 @@ test "a closed dart of any shape is refused just if its ends change places" (see
   // The outline may begin at any of its points.
   first = rng.below(lines.size)
   outline = (lines[first..] + lines[..first]).join("\n")
-  if u >= 0 {
+
+  // The second end may not go to the left of the line from the first to the tip.
+  if 60 * u >= 2 * lean * v {
     expect fit_outline(outline, moves) succeeds
   } else {
     expect fit_outline(outline, moves) fails Misfit {
@@ -325,6 +327,13 @@ test "however a closed dart slants, it's refused just if its legs have passed ea
   ]
   if passing <= 0.1 {
     expect fit_outline(outline, moves) succeeds
+  } else if gap > 0 and outline.cut_text("up0").0.contains("down0") {
+    // If the way between two marks has turned too, they're named in the order that they're listed.
+    expect fit_outline(outline, moves) fails Misfit {
+      piece: "p",
+      message: "up0 and down0 would meet or pass each other"
+        | "down0 and up0 would meet or pass each other",
+    }
   } else {
     expect fit_outline(outline, moves) fails Misfit {
       piece: "p",
@@ -333,10 +342,14 @@ test "however a closed dart slants, it's refused just if its legs have passed ea
   }
 }
 
-// Moves the second of two marks on one spot, and returns whether the piece fits.
+// Moves the mark b, while a and any marks named first and second stay, and returns whether the
+// piece fits.
 fn may_part(outline: Str, move: Str) -> Bool {
-  _ = fit_outline(outline, [("a", "0,0"), ("b", move)]) catch Misfit(misfit) {
+  still = ["a", "first", "second"].filter(mark => outline.contains("notch {mark}"))
+  _ = fit_outline(outline, still.map(mark => (mark, "0,0")) + [("b", move)]) catch Misfit(misfit) {
+    is_b_listed_first = outline.cut_text("notch a").0.contains("notch b")
     expect misfit.message == "a and b would meet or pass each other"
+      or (is_b_listed_first and misfit.message == "b and a would meet or pass each other")
     return false
   }
 
@@ -349,16 +362,64 @@ const dart_in_a_strap = "-5 0\n0 0 notch a\n0 100\n0 0 notch b\n5 0\n5 300\n-5 3
 const long_dart = "-9 0\n0 0 notch a\n0 9\n8 9\n-8 9\n8 9\n-8 9\n0 9\n0 0 notch b\n9 0\n9 10\n-9 10"
 
 test may_part {
-  dart_in_a_corner, "1,0"      => true
-  dart_in_a_corner, "-1,1"     => true
-  dart_in_a_corner, "-1,0.999" => false
-  dart_in_a_point, "0,1"       => true
-  dart_in_a_point, "0,-1"      => true
-  dart_in_a_point, "-1,0"      => false
-  dart_in_a_strap, "0.001,0"   => true
-  dart_in_a_strap, "-0.001,0"  => false
-  long_dart, "1,-1"            => true
-  long_dart, "-1,-1"           => false
+  dart_in_a_corner, "1,0"     => true
+  dart_in_a_corner, "-1,1"    => true
+  dart_in_a_corner, "-1,0.86" => true
+  dart_in_a_corner, "-1,0.85" => false
+  dart_in_a_point, "0,1"      => true
+  dart_in_a_point, "0,-1"     => true
+  dart_in_a_point, "-1,0"     => false
+  dart_in_a_strap, "0.001,0"  => true
+  dart_in_a_strap, "-0.1,0"   => true
+  dart_in_a_strap, "-0.101,0" => false
+  long_dart, "1,-1"           => true
+  long_dart, "-1,-1"          => false
+}
+
+// The same, for points along a piece's lower edge, and wherever its list of points begins.
+fn may_part_on_edge(points: Str, move: Str) -> Bool {
+  lines = "-90 0;{points};90 0;90 200;-90 200".split(';').list()
+  answers = List.filled_by(lines.size, at => may_part((lines[at..] + lines[..at]).join("\n"), move))
+  expect answers.all(answer => answer == answers[0])
+  answers[0]
+}
+
+test "a closed dart's ends may meet, and may pass by 0.1 mm beyond any passing as traced" {
+  (open, passed) = ("0 0 notch a;0 99;1 0 notch b", "0 0 notch a;0 99;-1 0 notch b")
+  expect may_part_on_edge(open, each("-1,0", "-1.1,0")) and not may_part_on_edge(open, "-1.101,0")
+  expect may_part_on_edge(passed, each("5,0", "-0.1,0"))
+  expect not may_part_on_edge(passed, "-0.101,0")
+}
+
+// Only a closed dart's ends may end up with b 0.05 mm behind a.
+test may_part_on_edge {
+  "0 0 notch a;0 99;2 0 notch b", "-2.05,0"                        => true
+  "0 0 notch a;0 99;2.001 0 notch b", "-2.051,0"                   => false
+  "0 0 notch a;0 99;1.414 1.414 notch b", "-1.464,-2"              => true
+  "0 0 notch a;0 99;1.415 1.415 notch b", "-1.465,-2"              => false
+  "0 0 notch a;0 10;0 0 notch b", "-0.05,0"                        => true
+  "0 0 notch a;0 9.999;0 0 notch b", "-0.05,0"                     => false
+  "0 0 notch a;1 0 notch b", "-1.05,0"                             => false
+  "0 0 notch a;0 -99;1 0 notch b", "-1.05,0"                       => false  // It goes out of the piece, as a tie does.
+  "0 0 notch a;0 -99;0 0 notch b", "-0.05,0"                       => false
+  "0 0 notch a;0 99;0 0 notch b;90 0;90 80;0 99;90 120", "-0.05,0" => true  // Two tips touch.
+}
+
+test "a mark that's beside a closed dart's end doesn't stop it from opening, or from being judged" {
+  dart = "-1 0 notch c;0 0 notch a;0 99;0 0 notch b;1 0 notch d"
+  expect may_part_on_edge(dart, "5,-5") and not may_part_on_edge(dart, "-0.5,0")
+}
+
+test "nor do two that are close, on the edges of a sharp point that it's cut into" {
+  point = "-30 300\n-0.5 5 notch c\n0 0 notch a\n0 100\n0 0 notch b\n0.5 5 notch d\n30 300"
+  expect may_part(point, "5,0") and not may_part(point, "-0.5,0")
+}
+
+test "marks that face each other on a closed dart's legs may part any way, if they're close" {
+  (height, move) = (each(5, 50, 95), each("-2.5,0", "-2,1", "-2,-1"))
+  dart = "0 0 notch first;0 {height} notch a;0 99;X {height} notch b;0 0 notch second"
+  expect may_part_on_edge(dart.replace("X", each("0", "0.1", "2")), move)
+  expect not may_part_on_edge(dart.replace("X", "2.001"), "-2.5,0")
 }
 
 test "a closed dart with notches on its legs may open, though each leg has its own zigzag" {

@@ -2,14 +2,19 @@
 //
 // A mark stays on its own point of the outline, so the list of marks can't change. What can go
 // wrong is on the paper: a large move can carry one mark past another, or fold an edge back.
+import masks
 import ./lanes
 import ./outlines { Mark, Points }
 
-part proofs/order
+part darts, proofs/order
 
-// Whether a piece's new shape has its marks in order, and no edge that folds back.
+// Whether a piece's new shape has its marks in order, no closed dart that's inside out, and no edge
+// that folds back.
 pub spec fn is_sound(marks: [Mark], traced: Points, shape: Points) -> Bool {
-  are_in_order(marks, traced, shape) and has_no_fold(traced, shape)
+  darts = find_darts(marks, traced)
+  are_in_order(marks, darts, traced, shape)
+    and (every dart in darts { not dart.is_inside_out(traced, shape) })
+    and has_no_fold(traced, shape)
 }
 
 // Whether the way from point a to point b still leads forward, rather than nowhere or backward.
@@ -20,26 +25,33 @@ pub spec fn stays_in_order(traced: Points, shape: Points, a: Int, b: Int) -> Boo
   (old_x == 0 and old_y == 0) or old_x * new_x + old_y * new_y > 0
 }
 
-pub spec fn are_in_order(marks: [Mark], traced: Points, shape: Points) -> Bool {
+pub spec fn are_in_order(marks: [Mark], darts: [Dart], traced: Points, shape: Points) -> Bool {
   every mark in marks { traced.has(mark.at) and shape.has(mark.at) } and every j in 0..marks.size {
-    every i in 0..j { stays_in_order(traced, shape, marks[i].at, marks[j].at) }
+    every i in 0..j {
+      stays_in_order(traced, shape, marks[i].at, marks[j].at)
+        or is_kept_by_dart(darts, traced, shape, marks[i].at, marks[j].at)
+    }
   }
 }
 
 // Returns the positions in `marks` of two that have met or passed each other. It tries every pair,
 // since the two legs of a dart can cross though neither passes the tip between them.
-pub fn crossed_marks(marks: [Mark], traced: Points, shape: Points) -> (Size, Size)? {
+pub fn crossed_marks(marks: [Mark], darts: [Dart], traced: Points, shape: Points) -> (Size, Size)? {
   require traced.ys.size == traced.xs.size
   require shape.xs.size == traced.xs.size, shape.ys.size == traced.xs.size
   require marks.all(mark => mark.at < traced.xs.size)
 
-  claim (result is none) == are_in_order(marks, traced, shape)
+  claim (result is none) == are_in_order(marks, darts, traced, shape)
 
   for j in 0..marks.size {
+    b = marks[j].at
+    (was, now) = (spot_of(traced, marks[j]), spot_of(shape, marks[j]))
     for i in 0..j {
-      (a, b) = (marks[i].at, marks[j].at)
-      ((old_x, old_y), (new_x, new_y)) = (way(traced, a, b), way(shape, a, b))
-      if (old_x != 0 or old_y != 0) and old_x * new_x + old_y * new_y <= 0 { return (i, j) }
+      a = marks[i].at
+      (old_x, old_y) = (Int(was.0) - traced.xs[a], Int(was.1) - traced.ys[a])
+      (new_x, new_y) = (Int(now.0) - shape.xs[a], Int(now.1) - shape.ys[a])
+      has_turned = (old_x != 0 or old_y != 0) and old_x * new_x + old_y * new_y <= 0
+      if has_turned and not is_kept_by_dart(darts, traced, shape, a, b) { return (i, j) }
     }
   }
 
@@ -47,24 +59,26 @@ pub fn crossed_marks(marks: [Mark], traced: Points, shape: Points) -> (Size, Siz
 }
 
 // Returns the positions in `marks` of two that were traced on one spot, and have changed places.
-pub fn swapped_marks(marks: [Mark], traced: Points, shape: Points) -> (Size, Size)? {
+pub fn swapped_marks(marks: [Mark], darts: [Dart], traced: Points, shape: Points) -> (Size, Size)? {
   require traced.ys.size == traced.xs.size
   require shape.xs.size == traced.xs.size, shape.ys.size == traced.xs.size
   require marks.all(mark => mark.at < traced.xs.size)
 
   claim if shape == traced { result is none }
   claim if result is some((i, j)) {
-    have_swapped(traced, shape, marks[i].at, marks[j].at)
+    have_swapped(darts, traced, shape, marks[i].at, marks[j].at)
   } else {
     every j in 0..marks.size {
-      every i in 0..marks.size { not have_swapped(traced, shape, marks[i].at, marks[j].at) }
+      every i in 0..marks.size {
+        not have_swapped(darts, traced, shape, marks[i].at, marks[j].at)
+      }
     }
   }
 
   // Of several marks on a spot, two neighbours are the ones to name.
   for j in 0..marks.size {
     i = if j == 0 { marks.size - 1 } else { j - 1 }
-    if have_swapped(traced, shape, marks[i].at, marks[j].at) { return (i, j) }
+    if have_swapped(darts, traced, shape, marks[i].at, marks[j].at) { return (i, j) }
   }
 
   // Others may come between them, as a dart's tip does.
@@ -73,19 +87,19 @@ pub fn swapped_marks(marks: [Mark], traced: Points, shape: Points) -> (Size, Siz
     invariant every i in 0..j { spots.get(spot_of(traced, marks[i]))?.has(i) == true }
     invariant every later in 0..j {
       every i in 0..j {
-        not have_swapped(traced, shape, marks[i].at, marks[later].at)
+        not have_swapped(darts, traced, shape, marks[i].at, marks[later].at)
       }
     }
 
     edit earlier = spots.get_or_insert(spot_of(traced, mark), [])
     for done, i in earlier {
       invariant every tried in earlier[..done] {
-        not have_swapped(traced, shape, marks[tried].at, mark.at)
-          and not have_swapped(traced, shape, mark.at, marks[tried].at)
+        not have_swapped(darts, traced, shape, marks[tried].at, mark.at)
+          and not have_swapped(darts, traced, shape, mark.at, marks[tried].at)
       }
 
-      if have_swapped(traced, shape, marks[i].at, mark.at) { return (i, j) }
-      if have_swapped(traced, shape, mark.at, marks[i].at) { return (j, i) }
+      if have_swapped(darts, traced, shape, marks[i].at, mark.at) { return (i, j) }
+      if have_swapped(darts, traced, shape, mark.at, marks[i].at) { return (j, i) }
     }
 
     earlier.push(j)
@@ -97,8 +111,8 @@ pub fn swapped_marks(marks: [Mark], traced: Points, shape: Points) -> (Size, Siz
 fn spot_of(points: Points, mark: Mark) -> (i32, i32) { (points.xs[mark.at], points.ys[mark.at]) }
 
 // Whether point b was traced after point a on one spot, and they have parted against the way that
-// the outline runs into a and on from b.
-fn have_swapped(traced: Points, shape: Points, a: Size, b: Size) -> Bool {
+// the outline runs into a and on from b. A dart's marks go by its legs instead.
+fn have_swapped(darts: [Dart], traced: Points, shape: Points, a: Size, b: Size) -> Bool {
   claim if result {
     traced.xs[a] == traced.xs[b] and traced.ys[a] == traced.ys[b] and a != b and shape != traced
   }
@@ -109,19 +123,20 @@ fn have_swapped(traced: Points, shape: Points, a: Size, b: Size) -> Bool {
 
   // For marks that part squarely, this sum is 0 only to within its own rounding.
   progress(parting, into) + progress(parting, onward) < -1e-6
-    and (not leaves_spot(traced, a, b) or is_closed_dart(traced, a, b))
+    and not is_kept_by_dart(darts, traced, shape, a, b)
+    and (not leaves_spot(traced, a, b) or is_detour(traced, a, b))
 }
 
-// The outline is a loop, so each of two points on one spot comes after the other. The dart is the
-// part between them that encloses less, and the rest is the piece.
-fn is_closed_dart(traced: Points, a: Size, b: Size) -> Bool {
+// The outline is a loop, so each of two points on one spot comes after the other. The part between
+// them that encloses less is a detour, such as a nick or a tie, and the rest is the piece.
+fn is_detour(traced: Points, a: Size, b: Size) -> Bool {
   leaves_spot(traced, b, a)
     and not turns_back(traced, a, b)
     and doubled_area(traced, a, b) <= doubled_area(traced, b, a)
 }
 
 // Whether the outline goes on from b within 10 degrees of the way back from a, as it does partway
-// up a closed dart. It runs no one way there, and only the tracing's zigzag would decide the order.
+// up a nick. It runs no one way there, and only the tracing's zigzag would decide the order.
 fn turns_back(traced: Points, a: Size, b: Size) -> Bool {
   (into, onward) = ways_past(traced, a, b, least_way) else return false
   (far_into, far_onward) = ways_past(traced, a, b, steady_way) else return false

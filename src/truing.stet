@@ -12,6 +12,7 @@ import ./fitting
 import ./grade { Grade }
 import ./lengths { Length }
 import ./nudges { Nudge, Share }
+import ./order { Dart }
 import ./outlines { Piece, Points, Tracing }
 import ./seams { Comparison, Edge, Seam }
 import ./sections { Cutter }
@@ -56,8 +57,9 @@ pub fn is_harmless(trued: [Nudge], before: [Comparison], after: [Comparison]) ->
 }
 
 // A piece that truing may reshape.
-type Panel { piece: Piece, traced: Points, grade: Grade }
+type Panel { piece: Piece, traced: Points, darts: List<Dart>, grade: Grade }
   claim @traced.are_places() and @grade.is_valid()
+  claim @darts == order.find_darts(@piece.marks, @traced)
 
 // A length that the client gave, which is at `index` among the rules', and is measured on `piece`.
 data GivenLength { index: Size, piece: Size, length: Length, measured: Measurement }
@@ -132,7 +134,8 @@ fn read_panels(
       own = plan.rules.grade_of(piece)
       if nudged.has(piece.name) or own.bands.any(band => unsettled.has(band.length)) {
         if tracing.read(section.pages).whole_piece() != piece { return none }
-        panels[position] = Panel { piece, traced: tracing.points, grade: own }
+        darts = order.find_darts(piece.marks, tracing.points)
+        panels[position] = Panel { piece, traced: tracing.points, darts, grade: own }
       }
 
       position += 1
@@ -253,6 +256,7 @@ fn Gown.shape(self, trial: Trial, panel: Panel) -> Points? {
   fitting.fit(
     panel.piece,
     panel.traced,
+    panel.darts,
     nudged,
     @client,
     trial.extras,

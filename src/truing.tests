@@ -124,11 +124,12 @@ fn PlainGown.sides(self, shapes: [Points]) -> List<(Int, Int)> {
   })
 }
 
-// How far each seam is from its ease, or none if a piece doesn't fit. No band here can be used up.
+// How far each seam is from its ease, or none if a piece doesn't fit. No band here can be used up,
+// and no piece has a dart.
 fn PlainGown.misses(self, pieces: [Piece]) -> List<Int>? {
   shapes = plain.fit(@whole)
   for at, traced in @whole.traced {
-    if order.crossed_marks(pieces[at].marks, traced, shapes[at]) is not none { return none }
+    if order.crossed_marks(pieces[at].marks, [], traced, shapes[at]) is not none { return none }
     if order.first_fold(traced, shapes[at]) is not none { return none }
   }
 

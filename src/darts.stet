@@ -1,0 +1,194 @@
+// Finds a piece's closed darts, and judges each by its legs. Distances here are in micrometres.
+//
+// The way between two marks that were traced a hair apart says nothing of their order, and nor does
+// the edge beside a dart that slants.
+part of order
+
+const widest_mouth = 2000
+const least_depth = 10_000
+const most_passing = 100
+
+// A closed dart, by the positions of its ends and its tip in the outline. `side` is 1 if the piece
+// lies to the left of its outline, and -1 if it's to the right.
+pub data Dart { first: Size, tip: Size, second: Size, side: Int }
+
+// Returns the positions in `marks` of the ends of a dart that has turned inside out.
+pub fn crossed_ends(marks: [Mark], darts: [Dart], traced: Points, shape: Points) -> (Size, Size)? {
+  claim (result is none) == every dart in darts { not dart.is_inside_out(traced, shape) }
+
+  dart = try darts.first_where(dart => dart.is_inside_out(traced, shape))
+  (mark_at(marks, dart.first), mark_at(marks, dart.second))
+}
+
+fn mark_at(marks: [Mark], at: Size) -> Size {
+  marks.find_where(mark => mark.at == at) else panic("a dart's ends are marks")
+}
+
+// Whether its ends have passed by over 0.1 mm, beyond any passing as traced. Both are measured
+// squarely across the fitted line from the first end to the tip.
+fn Dart.is_inside_out(self, traced: Points, shape: Points) -> Bool {
+  claim if shape == traced { not result }
+
+  // These are all multiplied by the length of that line, which keeps them whole.
+  leg = way(shape, @first, @tip)
+  passed = i128(@side * cross(leg, way(shape, @first, @second)))
+  excess = passed - max(@side * cross(leg, way(traced, @first, @second)), 0)
+  excess > 0 and excess * excess > i128(dot(leg, leg)) * (most_passing * most_passing)
+}
+
+// Whether a dart has these two points in order, wherever the way between them has turned. They're
+// the ends of one that isn't inside out, or they face each other partway up its legs.
+fn is_kept_by_dart(darts: [Dart], traced: Points, shape: Points, a: Size, b: Size) -> Bool {
+  claim if result { agreement(traced, traced, a, b) <= 2000 * 2000 }
+
+  are_close(traced, a, b) and darts.any(dart => {
+    are_ends = (dart.first, dart.second) == (a, b) or (dart.first, dart.second) == (b, a)
+    if are_ends { return not dart.is_inside_out(traced, shape) }
+    dart.has_on_legs(traced, a, b) or dart.has_on_legs(traced, b, a)
+  })
+}
+
+// Whether `up` is partway up its first leg, and `down` partway down its second.
+fn Dart.has_on_legs(self, traced: Points, up: Size, down: Size) -> Bool {
+  steps_between(traced, up, @tip) <= steps_between(traced, @first, @tip)
+    and steps_between(traced, @tip, down) <= steps_between(traced, @tip, @second)
+    and @is_partway(traced, up, @first)
+    and @is_partway(traced, down, @second)
+}
+
+// A mark that's close to an end is an end too. And where a dart is cut into a sharp point, marks on
+// the two edges can pass for its ends, but its own are further from the tip than they are.
+fn Dart.is_partway(self, traced: Points, at: Size, end: Size) -> Bool {
+  not are_close(traced, at, end)
+    and 0 < squared_distance(traced, at, @tip) < squared_distance(traced, end, @tip)
+}
+
+pub fn find_darts(marks: [Mark], traced: Points) -> List<Dart> {
+  // Taking the longest first saves going around the piece for each pair of marks on a dart's legs.
+  loops = find_loops(marks, traced).sorted_by(((a, b)) => -steps_between(traced, a, b))
+  var darts = List<Dart>()
+  for (a, b) in loops {
+    if darts.any(dart => dart.has_on_legs(traced, a, b)) { continue }
+    if (Dart.between(traced, a, b) else Dart.between(traced, b, a)) is some(dart) {
+      darts.push(dart)
+    }
+  }
+
+  darts.filter(dart => not darts.any(other => other.has_on_legs(traced, dart.first, dart.second)))
+}
+
+// Returns the points of each two marks that are close, though the outline goes far between them.
+// It goes from the first to the second by the fewer points.
+fn find_loops(marks: [Mark], traced: Points) -> List<(Size, Size)> {
+  // A row of marks often has one x or one y, so they're sorted along a diagonal.
+  sorted = marks.map(mark => (Int(traced.xs[mark.at]) + traced.ys[mark.at], mark.at)).sorted()
+  var loops = List<(Size, Size)>()
+  for index, (diagonal, a) in sorted {
+    for (further, b) in sorted[index + 1..] {
+      if further - diagonal > 2 * widest_mouth { break }
+      if not are_close(traced, a, b) { continue }
+      (from, to) = if 2 * steps_between(traced, a, b) <= traced.count() { (a, b) } else { (b, a) }
+      if first_as_far(traced, from, to, least_depth) is not none { loops.push((from, to)) }
+    }
+  }
+
+  loops
+}
+
+// Returns none unless the outline goes deep into the piece, from one close point to the other.
+fn Dart.between(traced: Points, first: Size, second: Size) -> Dart? {
+  tip = furthest_point(traced, first, second)
+  depth = squared_distance(traced, first, tip).isqrt()
+  if depth < least_depth { return none }
+
+  // The rest of the outline has to go around the middle of its leg. Its tip may touch another's.
+  past = first_as_far(traced, first, second, depth / 2) else panic("the tip is further")
+  before = point_after(traced, past, traced.count() - 1)
+  (x, y) = ((traced.xs[before] + traced.xs[past]) / 2, (traced.ys[before] + traced.ys[past]) / 2)
+  side = turns_around(traced, second, first, x, y).sign()
+  if side == 0 { none } else { Dart { first, tip, second, side } }
+}
+
+// Of the points between two others, the last that's furthest from `from`.
+fn furthest_point(points: Points, from: Size, to: Size) -> Size {
+  var furthest = from, most = 0
+  (x, y) = (Int(points.xs[from]), Int(points.ys[from]))
+  runs: [(Int, Int); 2] = if to < from {
+    [(from, points.count()), (0, to)]
+  } else {
+    [(from, to), (0, 0)]
+  }
+
+  for (first, past) in runs {
+    for at in first..past {
+      (dx, dy) = (points.xs[at] - x, points.ys[at] - y)
+      if dx * dx + dy * dy >= most { (furthest, most) = (at, dx * dx + dy * dy) }
+    }
+  }
+
+  furthest
+}
+
+// Of the points between two others, the first that's `least` from `from`.
+fn first_as_far(points: Points, from: Size, to: Size, least: Int) -> Size? {
+  for steps in 1..steps_between(points, from, to) {
+    at = point_after(points, from, steps)
+    if squared_distance(points, from, at) >= least * least { return at }
+  }
+
+  none
+}
+
+// How many steps are tried at once, for the first that passes a height.
+const block_steps = 63
+
+// How many times the outline goes counterclockwise around (x, y), from one point onward to another
+// and then straight back.
+simd fn turns_around(points: Points, from: Size, to: Size, x: i32, y: i32) -> Int {
+  var turns = crossing(points, to, from, x, y), at = from
+  while at != to {
+    if at + block_steps <= (if at < to { to } else { points.count() - 1 }) {
+      block = points.ys[at..at + block_steps + 1]
+      above = masks.bitmask_x64(k => block[k] > y)
+      if above == 0 or ~above == 0 {
+        at += block_steps
+        continue
+      }
+
+      at += (above ^ (above >> 1)).trailing_zeros()
+    }
+
+    next = point_after(points, at, 1)
+    turns += crossing(points, at, next, x, y)
+    at = next
+  }
+
+  turns
+}
+
+// This is 1 if a step rises past the height y to the right of x, and -1 if it falls past it there.
+inline fn crossing(points: Points, from: Size, to: Size, x: i32, y: i32) -> Int {
+  rise = Int(points.ys[to] > y) - Int(points.ys[from] > y)
+  if rise == 0 { return 0 }
+  aside = cross(way(points, from, to), (Int(x) - points.xs[from], Int(y) - points.ys[from]))
+  if rise * aside > 0 { rise } else { 0 }
+}
+
+fn are_close(points: Points, a: Size, b: Size) -> Bool {
+  squared_distance(points, a, b) <= widest_mouth * widest_mouth
+}
+
+inline fn squared_distance(points: Points, a: Size, b: Size) -> Int {
+  dot(way(points, a, b), way(points, a, b))
+}
+
+// This is positive if b leads to the left of a.
+fn cross(a: (Int, Int), b: (Int, Int)) -> Int { a.0 * b.1 - a.1 * b.0 }
+
+fn steps_between(points: Points, from: Size, to: Size) -> Size {
+  if to < from { to + points.count() - from } else { to - from }
+}
+
+inline fn point_after(points: Points, from: Size, steps: Size) -> Size {
+  if from + steps < points.count() { from + steps } else { from + steps - points.count() }
+}
