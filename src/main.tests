@@ -712,6 +712,42 @@ test "a cap is lowered to meet its armhole, and the arm keeps its length" with s
   })
 }
 
+test "an arm that she doesn't give keeps the length that the sizes make it" with scenarios {
+  with_tool(() => {
+    outcome = run_on(sleeved, sleeve_rules, size_14)
+    printed = """
+      bust   920 mm  size 14
+      waist  740 mm  not used, as no piece has a level for it
+      hips   980 mm  not used, as no piece has a level for it
+      arm         -  not given, so left as the sizes make it
+
+      seam          sew     onto  difference  as traced  ease  allowance
+      underarm  416.000  416.000       0.000      0.000     0          3  ok
+      armhole   320.131  300.000      20.131     20.000    20          3  trued
+
+      0 of 2 seams flagged.
+      armhole: sleeve top moved 0,-16
+
+      """
+    expect outcome == CommandResult { stdout: printed }
+    expect read_file("new") == """
+      piece bodice
+      0 0 landmark a
+      210.000 0.000 landmark b
+      210.000 300.000 landmark c
+      0.000 300.000 landmark d
+      piece sleeve
+      -135.000 -416.000 landmark back-wrist
+      135.000 -416.000 landmark front-wrist
+      135.000 -208.000 notch elbow
+      135.000 0.000 landmark front-underarm
+      0.000 86.000 landmark top
+      -135.000 0.000 landmark back-underarm
+      {record_of(printed)}
+      """
+  })
+}
+
 const tight_armhole = rectangle("bodice", 200, 270) + sleeve
 
 test "a client of the base size isn't trued" with scenarios {
