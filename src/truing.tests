@@ -21,6 +21,15 @@ test "the example bride's cap is lowered by 7.5 mm, and her arm's band makes tha
   expect trued.extras == [1.5, 74, -16] and trued.seams.all(row => not row.is_flagged)
 }
 
+test "with no arm given, her sleeve stays the 595.5 mm that the sizes make it" {
+  rules = example_rules.replace("allowance 25", "ease 20\nallowance 3\ntrue sleeve top 0,15")
+  sample = Sample { outlines: example, rules, client: bride.replace("arm", "# arm") }
+  trued = gowns.fit(sample, trued: gowns.find_nudges(sample))
+  (arm, sleeve) = gowns.Gown.read(sample).lengths[2]
+  ys = trued.shapes[sleeve].ys
+  expect trued.extras[2] == 7.5 and ys[arm.high.at] - ys[arm.low.at] == 595_500
+}
+
 const still = "0,0 0,0 0,0 0,0"
 
 // A piece that's 50 mm high, and that no size changes. Its edge from a to b has a mark halfway.
@@ -34,16 +43,22 @@ fn strip(name: Str, width: Mm, band: Str = "") -> Sample {
   }
 }
 
-// The moves that true some strips. The client gives the height of the first, which is named p.
+// The moves that true some strips. The first is named p, and its height is the drop. They have to
+// be the same whether or not the client gives that.
 fn moves_for(others: [Sample], blocks: Str) -> List<Text> {
   strips = [strip("p", 200, "lengthen drop 10 40")] + others
-  gowns.find_nudges(Sample {
+  sample = Sample {
     outlines: strips.map(piece => piece.outlines).join(""),
     rules: "{samples.size_chart}allowance 3\nlength drop 50 p a d\n"
       + strips.map(piece => piece.rules).join("")
       + blocks,
     client: "bust 880\nwaist 750\nhips 940\ndrop 50",
-  }).map(nudge => "{units.brief(nudge.move.x)},{units.brief(nudge.move.y)}")
+  }
+
+  found = gowns.find_nudges(sample)
+  expect gowns.find_nudges(Sample { ..sample, client: sample.client.replace("drop 50", "") })
+    == found
+  found.map(nudge => "{units.brief(nudge.move.x)},{units.brief(nudge.move.y)}")
 }
 
 // The moves that true p's edge of 200 mm onto one of this length.
@@ -137,6 +152,13 @@ fn PlainGown.misses(self, pieces: [Piece]) -> List<Int>? {
   List.filled_by(sides.size, at => (sides[at].0 - sides[at].1 - @seams[at].ease).abs())
 }
 
+// The drop of the body that these outlines would fit. It's 100 mm in the base size.
+fn PlainGown.drop_in(self, shapes: [Points]) -> units.Measurement {
+  gauge = @whole.lengths[0].1
+  (before, after) = (@whole.traced[gauge].ys, shapes[gauge].ys)
+  Mm.units((after[6] - after[1]) - (before[6] - before[1])) + 100
+}
+
 fn PlainGown.with_share(self, turn: Size, share: Int) -> PlainGown {
   var gown = copy self
   for mark in @seams[turn].marks {
@@ -189,7 +211,7 @@ fn any_ovals(edit rng: Rng, stride: Stride) -> Sample {
     }
   }
 
-  drop = if rng.below(4) == 0 { "" } else { "drop {samples.within(edit rng, 10) + 100}" }
+  drop = if rng.below(2) == 0 { "" } else { "drop {samples.within(edit rng, 10) + 100}" }
   Sample {
     outlines: traced,
     rules,
@@ -234,6 +256,10 @@ test "any gown is trued as the plain version trues it, with no harm to a seam or
   var sample = any_ovals(edit rng, stride)
   var model = add_seams(edit rng, edit sample, stride)
   pieces = gowns.read_pieces(sample.outlines).all
+
+  // If she gave no drop, she's trued as if she'd given the one that the sizes make.
+  given = model.whole.client.lengths[0]
+  model.whole.client.lengths[0] = given else model.drop_in(plain.fit(model.whole))
   for turn in 0..4 { model = model.after_turn(turn, pieces) }
 
   found = gowns.find_nudges(sample, 1 + rng.below(2000))
@@ -249,9 +275,22 @@ test "any gown is trued as the plain version trues it, with no harm to a seam or
     }
   }
 
-  if model.whole.client.lengths[0] is some(drop) {
-    gauge = model.whole.lengths[0].1
-    (before, after) = (model.whole.traced[gauge].ys, trued.shapes[gauge].ys)
-    expect Mm.units((after[6] - after[1]) - (before[6] - before[1])) == drop - 100
-  }
+  expect model.drop_in(trued.shapes) == model.drop_in(untrued.shapes)
+  if given is some(drop) { expect model.drop_in(trued.shapes) == drop }
+}
+
+test "whichever mark is nudged, every band makes up the length, given or not" (seed: u32) {
+  var rng = random.new(seed)
+  sample = any_ovals(edit rng, 1)
+  var model = PlainGown { whole: gowns.Gown.read(sample), stride: 1, seams: [] }
+  (piece, at) = (model.whole.lengths[0].1, 3 * rng.below(4))
+  move = Move { x: samples.within(edit rng, 5), y: samples.within(edit rng, 5) }
+  nudge = Nudge { seam: "s0", piece: "p{piece}", mark: "m{at}", move }
+  (drop, trued) = (model.drop_in(gowns.fit(sample).shapes), gowns.fit(sample, trued: [nudge]))
+  expect model.drop_in(trued.shapes) == drop
+
+  (edge, mark) = (any_edge(edit rng), PlainMark { piece, at, x: move.x.units, y: move.y.units })
+  model.seams.push(PlainSeam { sewn: edge, onto: edge, ease: 0, allowance: 0, marks: [mark] })
+  model.whole.client.lengths[0] = drop
+  expect trued.shapes == plain.fit(model.with_share(0, 100).whole)
 }
