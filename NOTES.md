@@ -10,7 +10,7 @@
 4. Every point lands within 0.01 mm of where the plain version puts it, on each axis.
 5. The gown has the client's own size at her bust, waist and hips, apart from a width that a `true` line lets change. Trued or not, it has each length that she gave. The table never gives a size that no piece has a level for.
 6. A run never changes the workroom's input files, and never leaves half of a pattern behind.
-7. Truing never does harm. Every seam that met without it still meets, and a seam that says `trued` meets.
+7. Truing never does harm. Every seam that met without it still meets, a seam that says `trued` meets, and no body length changes, given or not.
 8. Rules with no `ease` or `true` line pay nothing for those, in time or in memory.
 9. Every other client's outlines end with a record. It says exactly what the table said in the run that wrote it, and a run adds no more than one, trued or not.
 10. A record changes no piece, point or mark, and a file that has one still reads as outlines.
@@ -36,7 +36,7 @@
 - Any other two marks on one spot may stay together, open or part squarely, but may not part against the way that the outline runs into the first and on from the second. At a corner, that's midway between the two ways.
 - If the outline leaves the spot between them, the part that encloses less is a detour, such as a nick or a tie, and its start is the first mark, wherever the list of points begins. Where the outline goes back the way that it came, to within 10°, as it does partway up a nick, such marks may part in any direction.
 - A seam is measured along the outline as given, in the same stride as traced and as fitted. The stride is never guessed from the points. A difference that equals the allowance isn't flagged.
-- A length that the client doesn't give is left as the sizes make it. A piece with no band for a length doesn't change for it.
+- A length that the client doesn't give is left as the sizes make it. Its bands make up whatever truing changes, in every piece that has one, and its line in the table stays as it is. A piece with no band for a length doesn't change for it.
 - A piece has at most one band for each length, and its bands can't overlap. A length's two marks have to have its whole band between them, and no part of another.
 - A band can't lose its whole traced height, and a client who needs that is refused.
 - Levels and bands go by where a point was traced, and not by where it ends up.

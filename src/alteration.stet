@@ -19,7 +19,7 @@ import ./shelves { Bench, Shelves, Store }
 import ./spelling
 import ./statements { Mistake }
 import ./tape
-import ./units { Measurement, Mm }
+import ./units { Mm }
 
 // All that it takes to fit any one piece. `trued` has the marks that are moved to make seams meet,
 // and `extras` has what's then added to each of the rules' lengths.
@@ -35,9 +35,10 @@ pub spec fn is_for_base(plan: Plan?) -> Bool {
   plan is some(made) and made.client.is_base(made.rules)
 }
 
-// Any piece may depend on a length, so this first reads as far as the pieces that the client's
-// lengths are measured on, and blends those. Returns none if the outlines or the rules have a
-// mistake. It may not be their first, so that's left for `alter` and `Rules.check` to report.
+// Any piece may depend on a length, so this first reads as far as the pieces that lengths are
+// measured on, if the client gave them or truing may change them, and blends those. Returns none if
+// the outlines or the rules have a mistake. It may not be their first, so that's left for `alter`
+// and `Rules.check` to report.
 pub fn Plan.make(input: Input, rules: Rules, client: Client, trued: [Nudge] = []) -> Plan? {
   from rules, client
   proved require trued.is_empty() or not client.is_base(rules)
@@ -55,30 +56,36 @@ fn find_extras(input: Input, rules: Rules, client: Client, trued: [Nudge]) -> Li
   }
 
   wanted = rules.length_lines.map(statement => LengthRule.read(statement))
-  var waiting = Map<Text, List<(Size, Measurement)>>()
+  var waiting = Map<Text, List<Size>>()
   for index, rule in wanted {
-    if client.lengths[index] is some(measured) {
-      waiting.get_or_insert(rule.piece, []).push((index, measured))
+    is_nudged = trued.any(nudge => nudge.piece == rule.piece and nudge.move.y != 0)
+    if is_nudged or client.lengths[index] is not none {
+      waiting.get_or_insert(rule.piece, []).push(index)
     }
   }
 
   var extras = List.filled(wanted.size, Mm(0)), cutter = Cutter(input), bench = Bench()
   var spare_pages = List<Page>()
   while not waiting.is_empty() {
-    invariant every _, given in waiting { are_given(given, client) }
     invariant if client.is_base(rules) { fitting.are_zero(extras) }
 
     var batch = try cutter.next(input, () => spare_pages.pop() else input.new_page())
     for section in batch {
-      invariant every _, given in waiting { are_given(given, client) }
       invariant if client.is_base(rules) { fitting.are_zero(extras) }
 
-      given = waiting.swap_remove(section.name() else continue) else continue
+      indexes = waiting.swap_remove(section.name() else continue) else continue
       piece = try bench.tracing.read(section.pages).whole_piece()
-      grade = nudges.applied(trued, piece, rules.grade_of(piece))
-      blending.blend(bench.tracing.points, grade, client, edit bench.shape, edit bench.along)
-      for (index, measured) in given {
-        extras[index] = wanted[index].on(piece).extra(measured, bench.tracing.points, bench.shape)
+      traced = bench.tracing.points
+      own = rules.grade_of(piece)
+      grade = nudges.applied(trued, piece, own)
+      blending.blend(traced, grade, client, edit bench.shape, edit bench.along)
+      for index in indexes {
+        length = wanted[index].on(piece)
+        extras[index] = if client.lengths[index] is some(measured) {
+          length.extra(measured, traced, bench.shape)
+        } else {
+          length.height_in(blending.new_blend(traced, own, client)) - length.height_in(bench.shape)
+        }
       }
     }
 
@@ -87,12 +94,6 @@ fn find_extras(input: Input, rules: Rules, client: Client, trued: [Nudge]) -> Li
   }
 
   extras
-}
-
-spec fn are_given(given: [(Size, Measurement)], client: Client) -> Bool {
-  every (index, measured) in given {
-    index < client.lengths.size and client.lengths[index] == measured
-  }
 }
 
 // What became of a section. It's `unfitted` if there was no plan, or it or its rules had a mistake.

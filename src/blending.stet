@@ -97,6 +97,15 @@ pub fn blend(
   }
 }
 
+// As `blend`, but into new points.
+pub fn new_blend(traced: Points, grade: Grade, client: Client) -> Points {
+  proved require traced.are_places() and grade.is_valid()
+
+  var shape = Points {}, along = List<F64>()
+  blend(traced, grade, client, edit shape, edit along)
+  shape
+}
+
 // Begins `along` with the distances of the points from `first` up to `past`, and returns that
 // one's.
 fn measure(traced: Points, first: Size, past: Size, start: F64, edit along: List<F64>) -> F64 {

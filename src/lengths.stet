@@ -24,7 +24,7 @@ pub fn Length.extra(self, measured: Measurement, traced: Points, blended: Points
   measured - @base - (@height_in(blended) - @height_in(traced))
 }
 
-fn Length.height_in(self, points: Points) -> Mm {
+pub fn Length.height_in(self, points: Points) -> Mm {
   Mm.units(Int(points.ys[@high.at]) - points.ys[@low.at])
 }
 

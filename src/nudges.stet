@@ -1,6 +1,6 @@
 // The `true` lines, which let a mark be moved beyond its own `move` to make a seam meet.
 import ./grade { Grade, Move }
-import ./outlines { Piece, Pieces }
+import ./outlines { Mark, Piece, Pieces }
 import ./statements { Mistake, Statement }
 import ./units { Mm, Shift }
 
@@ -61,6 +61,16 @@ test share_of {
   0.001, 50   => 0.001
   0.001, -50  => -0.001
   0.005, 50   => 0.003
+}
+
+// Whether it can change a mark's height. A mark only follows the landmarks on either side of it, or
+// its own move if it has one.
+pub fn Nudge.can_lift(self, mark: Mark, piece: Piece, own: Grade) -> Bool {
+  if @piece != piece.name or @move.y == 0 { return false }
+  behind = own.landmarks.last_where(landmark => landmark.at <= mark.at) else own.landmarks.last()
+  ahead = own.landmarks.first_where(landmark => landmark.at >= mark.at) else own.landmarks.first()
+  at = piece.find_mark(@mark)?.at
+  at == behind?.at or at == ahead?.at
 }
 
 // The piece's grade, with those of the nudges that are for its marks.

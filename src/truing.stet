@@ -13,11 +13,11 @@ import ./grade { Grade }
 import ./lengths { Length }
 import ./nudges { Nudge, Share }
 import ./order { Dart }
-import ./outlines { Piece, Points, Tracing }
+import ./outlines { Piece, Pieces, Points, Tracing }
 import ./seams { Comparison, Edge, Seam }
 import ./sections { Cutter }
 import ./tape
-import ./units { Measurement, Mm, Stride }
+import ./units { Mm, Stride }
 
 // Whether a seam that has a `true` line is flagged.
 pub fn is_needed(all_seams: [Seam], rows: [Comparison]) -> Bool {
@@ -61,15 +61,16 @@ type Panel { piece: Piece, traced: Points, darts: List<Dart>, grade: Grade }
   claim @traced.are_places() and @grade.is_valid()
   claim @darts == order.find_darts(@piece.marks, @traced)
 
-// A length that the client gave, which is at `index` among the rules', and is measured on `piece`.
-data GivenLength { index: Size, piece: Size, length: Length, measured: Measurement }
+// A length that a `true` line can change, so that its bands have to make it up. It's at `index`
+// among the rules', and is measured on `piece`.
+data UnsettledLength { index: Size, piece: Size, length: Length }
 
 // The gown with the truing so far in place. `panels` goes by each piece's position in the file.
 type Gown {
   client: read Client,
   stride: Stride,
   seams: [Seam],
-  given: List<GivenLength>,
+  heights: List<(UnsettledLength, Mm)>,  // what each is on the untrued pattern
   panels: Map<Size, Panel>,
   extras: List<Mm>,
   edge_lengths: Map<Edge, F64>,
@@ -86,19 +87,21 @@ pub fn find_nudges(
   untrued: Alteration,
   all_seams: [Seam],
 ) -> List<Nudge>? {
-  var given = List<GivenLength>()
-  for index, (length, piece) in lengths.read_lengths(plan.rules.length_lines, untrued.pieces) {
-    if plan.client.lengths[index] is some(measured) {
-      given.push(GivenLength { index, piece, length, measured })
-    }
-  }
+  leeways = all_seams.flat_map(seam => seam.leeways)
+  unsettled = find_unsettled(plan, untrued.pieces, leeways)
+  panels = try read_panels(input, plan, untrued.pieces.all, leeways, unsettled)
+  heights = unsettled.map(kept => {
+    panel = panels[kept.piece]
+    sized = blending.new_blend(panel.traced, panel.grade, plan.client)
+    (kept, kept.length.height_in(sized) + plan.extras[kept.index])
+  })
 
   var gown = Gown {
     client: plan.client,
     stride: plan.rules.stride,
     seams: all_seams,
-    given,
-    panels: try read_panels(input, plan, untrued.pieces.all, all_seams, given),
+    heights,
+    panels,
     extras: plan.extras,
     edge_lengths: untrued.measured.as_fitted(),
   }
@@ -115,24 +118,36 @@ pub fn find_nudges(
   found
 }
 
-// Reads the pieces that have a mark to nudge, or a band for a length that's measured on such a one.
+fn find_unsettled(plan: Plan, pieces: Pieces, leeways: [Nudge]) -> List<UnsettledLength> {
+  var unsettled = List<UnsettledLength>()
+  for index, (length, piece) in lengths.read_lengths(plan.rules.length_lines, pieces) {
+    own = plan.rules.grade_of(pieces.all[piece])
+    marks = [length.low, length.high]
+    if leeways.any(leeway => marks.any(mark => leeway.can_lift(mark, pieces.all[piece], own))) {
+      unsettled.push(UnsettledLength { index, piece, length })
+    }
+  }
+
+  unsettled
+}
+
+// Reads the pieces that have a mark to nudge, or a band for a length that a nudge can change.
 fn read_panels(
   input: Input,
   plan: Plan,
   pieces: [Piece],
-  all_seams: [Seam],
-  given: [GivenLength],
+  leeways: [Nudge],
+  unsettled: [UnsettledLength],
 ) -> Map<Size, Panel>? {
-  nudged = Set.of(all_seams.flat_map(seam => seam.leeways.map(leeway => leeway.piece)))
-  unsettled =
-    given.filter(length => nudged.has(pieces[length.piece].name)).map(length => length.index)
+  nudged = Set.of(leeways.map(leeway => leeway.piece))
+  stretched = unsettled.map(length => length.index)
   var panels = Map<Size, Panel>(), position: Size = 0, cutter = Cutter(input), tracing = Tracing()
   while cutter.next(input, () => input.new_page()) is some(batch) {
     for section in batch {
       if section.name() is none { continue }
       piece = try pieces.get(position)
       own = plan.rules.grade_of(piece)
-      if nudged.has(piece.name) or own.bands.any(band => unsettled.has(band.length)) {
+      if nudged.has(piece.name) or own.bands.any(band => stretched.has(band.length)) {
         if tracing.read(section.pages).whole_piece() != piece { return none }
         darts = order.find_darts(piece.marks, tracing.points)
         panels[position] = Panel { piece, traced: tracing.points, darts, grade: own }
@@ -226,11 +241,11 @@ fn Gown.would_meet(self, trial: Trial, seam: Seam) -> Bool {
 fn Gown.trial(self, seam: Seam, share: Share) -> Trial {
   scaled = seam.leeways.map(leeway => leeway.scaled(share))
   var extras = copy @extras, blended = Points {}, along = List<F64>()
-  for given in @given {
-    panel = @panels.get(given.piece) else continue
+  for (kept, height) in @heights {
+    panel = @panels[kept.piece]
     if not panel.has_any(scaled) { continue }
     blending.blend(panel.traced, panel.grade_with(scaled), @client, edit blended, edit along)
-    extras[given.index] = given.length.extra(given.measured, panel.traced, blended)
+    extras[kept.index] = height - kept.length.height_in(blended)
   }
 
   Trial { nudges: scaled, extras }
