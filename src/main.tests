@@ -380,6 +380,36 @@ test "the longest stride still goes around corners" with scenarios {
   })
 }
 
+test "a placket's step counts in full, though it's only a little longer than the stride"
+    with scenarios {
+  with_tool(() => {
+    var back = "piece back\n0 0 landmark a\n"
+    for x in 1..=109 { back += "{x} 0\n" }
+    for y in 1..=12 { back += "109 {y}\n" }
+    for x in 110..209 { back += "{x} 12\n" }
+    outcome = run_on(
+      "{back}209 12 landmark b\n209 300\n0 300\n" + rectangle("band", 215, 50),
+      "stride 10\npiece back\nlevel waist 0\nmove a 0,0 0,0 0,0\nmove b 0,0 0,0 0,0\n"
+        + widening("band", 0)
+        + "seam placket\nsew back a b\nonto band a b\n",
+      "bust 880\nwaist 740\nhips 940\n",
+    )
+
+    printed = """
+      bust   880 mm  not used, as no piece has a level for it
+      waist  740 mm  size 14
+      hips   940 mm  not used, as no piece has a level for it
+
+      seam         sew     onto  difference  as traced  allowance
+      placket  221.000  215.000       6.000      6.000          3  FLAGGED
+
+      1 of 1 seam flagged.
+
+      """
+    expect outcome == CommandResult { exit_code: 1, stdout: printed }
+  })
+}
+
 test "a stride that's out of range is refused, and nothing is written" with scenarios {
   with_tool(() => {
     expect run_neckline("0.999") == refusal(2, "rules:7: `stride` has to be from 1 to 20 mm")
