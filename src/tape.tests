@@ -1,5 +1,5 @@
 import math
-import random
+import random { Rng }
 import ./gowns
 import ./model
 import ./plain
@@ -24,18 +24,16 @@ test "the zigzag of a dense tracing isn't counted as length" {
   expect (measure(points, points, 0, 4000, 1).0 - 500_000.0).abs() <= 500.0
 }
 
-test "an edge of straight sides is as long as they are, however each is traced" (seed: u32) {
-  var rng = random.new(seed), edge = Points { xs: [0], ys: [0] }
-  var x = 0, y = 0, heading = 0.0, length = 0.0, blunt_corners = 0
-  least = samples.any_stride(edit rng)
-  for _ in 0..1 + rng.below(12) {
-    // It turns back as in a slit, or by a right angle, or by anything.
-    turn = [math.pi, math.pi / 2.0, math.pi * rng.float(), -math.pi * rng.float()][rng.below(4)]
-    if turn.abs() < math.pi / 5.0 { blunt_corners += 1 }
-    heading += turn
-    side = (5000.0 + 30_000.0 * rng.float()) * F64(least)
+// A straight part of an edge, in micrometres, which turns from the one before by some radians.
+data Side { turn: F64, length: F64 }
+
+// How far from its true length an edge reads, if each of its sides is traced in its own way.
+fn misreading(edit rng: Rng, sides: [Side], least: Stride) -> F64 {
+  var edge = Points { xs: [0], ys: [0] }, x = 0, y = 0, heading = 0.0, length = 0.0
+  for side in sides {
+    heading += side.turn
     [dx, dy] = [heading.cos(), heading.sin()].map(share => {
-      (side * share).to_int() else panic("it's finite")
+      (side.length * share).to_int() else panic("it's finite")
     }) else panic("there are two")
 
     (x, y) = (x + dx, y + dy)
@@ -51,8 +49,37 @@ test "an edge of straight sides is as long as they are, however each is traced" 
     ys: List.filled_by(count, i => edge.ys[(first + i) % count]),
   }
 
-  measured = measure(outline, outline, (count - first) % count, count - 1 - first, least).0
-  expect (measured - length).abs() <= 10.0 + 140.0 * F64(least) * F64(blunt_corners)
+  (measure(outline, outline, (count - first) % count, count - 1 - first, least).0 - length).abs()
+}
+
+test "an edge of straight sides is as long as they are, however each is traced" (seed: u32) {
+  var rng = random.new(seed)
+  least = samples.any_stride(edit rng)
+  sides = List.filled_by(1 + rng.below(12), _ => {
+    // It turns back as in a slit, or by a right angle, or by anything.
+    turn = [math.pi, math.pi / 2.0, math.pi * rng.float(), -math.pi * rng.float()][rng.below(4)]
+    Side { turn, length: (5000.0 + 30_000.0 * rng.float()) * F64(least) }
+  })
+
+  blunt_corners = sides.count(side => side.turn.abs() < math.pi / 5.0)
+  expect misreading(edit rng, sides, least) <= 10.0 + 140.0 * F64(least) * F64(blunt_corners)
+}
+
+test "a square step that's a tenth longer than the stride counts in full, wherever it lies" (
+  seed: u32,
+) {
+  var rng = random.new(seed)
+  least = samples.any_stride(edit rng)
+  (stride, turn) = (F64(least.units), math.pi / [2.0, -2.0][rng.below(2)])
+  step = stride * (1.1 + [0.0, 0.3, 2.0][rng.below(3)] * rng.float())
+  for tenths in 1..=40 {
+    sides = [
+      Side { turn: math.tau * rng.float(), length: stride * F64(tenths) / 10.0 },
+      Side { turn, length: step },
+      Side { turn: -turn, length: stride * [1.0, 20.0][rng.below(2)] * rng.float() },
+    ]
+    expect misreading(edit rng, sides, least) <= 10.0
+  }
 }
 
 test "however dense the tracing, the strides are those of trying each point in turn" (seed: u32) {
