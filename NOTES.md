@@ -14,6 +14,7 @@
 8. Rules with no `ease` or `true` line pay nothing for those, in time or in memory.
 9. Every other client's outlines end with a record. It says exactly what the table said in the run that wrote it, and a run adds no more than one, trued or not.
 10. A record changes no piece, point or mark, and a file that has one still reads as outlines.
+11. A square step that's at least a tenth longer than the stride counts in full, wherever it lies along a straight edge.
 
 ## Other rules
 - The allowance is how far a seam's difference may be from its ease, and not the cloth that's left outside the stitching line.

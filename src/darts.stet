@@ -50,8 +50,8 @@ fn is_kept_by_dart(darts: [Dart], traced: Points, shape: Points, a: Size, b: Siz
 
 // Whether `up` is partway up its first leg, and `down` partway down its second.
 fn Dart.has_on_legs(self, traced: Points, up: Size, down: Size) -> Bool {
-  steps_between(traced, up, @tip) <= steps_between(traced, @first, @tip)
-    and steps_between(traced, @tip, down) <= steps_between(traced, @tip, @second)
+  traced.steps_between(up, @tip) <= traced.steps_between(@first, @tip)
+    and traced.steps_between(@tip, down) <= traced.steps_between(@tip, @second)
     and @is_partway(traced, up, @first)
     and @is_partway(traced, down, @second)
 }
@@ -65,7 +65,7 @@ fn Dart.is_partway(self, traced: Points, at: Size, end: Size) -> Bool {
 
 pub fn find_darts(marks: [Mark], traced: Points) -> List<Dart> {
   // Taking the longest first saves going around the piece for each pair of marks on a dart's legs.
-  loops = find_loops(marks, traced).sorted_by(((a, b)) => -steps_between(traced, a, b))
+  loops = find_loops(marks, traced).sorted_by(((a, b)) => -traced.steps_between(a, b))
   var darts = List<Dart>()
   for (a, b) in loops {
     if darts.any(dart => dart.has_on_legs(traced, a, b)) { continue }
@@ -87,7 +87,7 @@ fn find_loops(marks: [Mark], traced: Points) -> List<(Size, Size)> {
     for (further, b) in sorted[index + 1..] {
       if further - diagonal > 2 * widest_mouth { break }
       if not are_close(traced, a, b) { continue }
-      (from, to) = if 2 * steps_between(traced, a, b) <= traced.count() { (a, b) } else { (b, a) }
+      (from, to) = if 2 * traced.steps_between(a, b) <= traced.count() { (a, b) } else { (b, a) }
       if first_as_far(traced, from, to, least_depth) is not none { loops.push((from, to)) }
     }
   }
@@ -103,7 +103,7 @@ fn Dart.between(traced: Points, first: Size, second: Size) -> Dart? {
 
   // The rest of the outline has to go around the middle of its leg. Its tip may touch another's.
   past = first_as_far(traced, first, second, depth / 2) else panic("the tip is further")
-  before = point_after(traced, past, traced.count() - 1)
+  before = traced.after(past, -1)
   (x, y) = ((traced.xs[before] + traced.xs[past]) / 2, (traced.ys[before] + traced.ys[past]) / 2)
   side = turns_around(traced, second, first, x, y).sign()
   if side == 0 { none } else { Dart { first, tip, second, side } }
@@ -131,8 +131,8 @@ fn furthest_point(points: Points, from: Size, to: Size) -> Size {
 
 // Of the points between two others, the first that's `least` from `from`.
 fn first_as_far(points: Points, from: Size, to: Size, least: Int) -> Size? {
-  for steps in 1..steps_between(points, from, to) {
-    at = point_after(points, from, steps)
+  for steps in 1..points.steps_between(from, to) {
+    at = points.after(from, steps)
     if squared_distance(points, from, at) >= least * least { return at }
   }
 
@@ -158,7 +158,7 @@ simd fn turns_around(points: Points, from: Size, to: Size, x: i32, y: i32) -> In
       at += (above ^ (above >> 1)).trailing_zeros()
     }
 
-    next = point_after(points, at, 1)
+    next = points.after(at, 1)
     turns += crossing(points, at, next, x, y)
     at = next
   }
@@ -184,11 +184,3 @@ inline fn squared_distance(points: Points, a: Size, b: Size) -> Int {
 
 // This is positive if b leads to the left of a.
 fn cross(a: (Int, Int), b: (Int, Int)) -> Int { a.0 * b.1 - a.1 * b.0 }
-
-fn steps_between(points: Points, from: Size, to: Size) -> Size {
-  if to < from { to + points.count() - from } else { to - from }
-}
-
-inline fn point_after(points: Points, from: Size, steps: Size) -> Size {
-  if from + steps < points.count() { from + steps } else { from + steps - points.count() }
-}

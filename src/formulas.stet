@@ -174,6 +174,8 @@ pub spec data Strides {
   end: Int,
   x: i32,
   y: i32,
+  heading: (F64, F64) = (0.0, 0.0),  // from `earlier` to `start`
+  last: (F64, F64) = (0.0, 0.0),     // from `start` to `end`
 }
 
 // Tries each point from `first` up to `past` in turn.
@@ -187,15 +189,49 @@ pub spec fn Strides.toward(self, points: Points, at: Int) -> Strides {
   if is_a_stride(x - @x, y - @y, @least) { @to(points, at) } else { self }
 }
 
-// The last stride passed a corner if it or this one has turned from the stride before them.
+// The last stride passed a corner if it or this one has turned from the stride before them, or if
+// they're out of line and it has a sharp one.
 pub spec fn Strides.to(self, points: Points, at: Int) -> Strides {
-  heading = direction(points, @earlier, @start)
-  has_corner = is_turn(heading, direction(points, @start, @end))
-    or is_turn(heading, direction(points, @end, at))
-  detour = longest_way(points, @start, @end) - straight_way(points, @start, @end)
-  length = (if has_corner { @length + detour } else { @length }) + straight_way(points, @end, at)
+  ahead = @direction_to(points, at)
+  has_corner = is_turn(@heading, @last)
+    or is_turn(@heading, ahead)
+    or (@is_out_of_line(points, ahead) and @has_sharp_corner(points, at))
+  cut = longest_detour(points, @start, @end)
+  length = (if has_corner { @length + cut } else { @length }) + straight_way(points, @end, at)
   (x, y) = point_at(points, at)
   Strides { least: @least, length, earlier: @start, start: @end, end: at, x, y }
+}
+
+spec fn Strides.direction_to(self, points: Points, at: Int) -> (F64, F64) {
+  (x, y) = point_at(points, at)
+  (F64(x) - F64(@x), F64(y) - F64(@y))
+}
+
+pub spec fn Strides.is_out_of_line(self, points: Points, ahead: (F64, F64)) -> Bool {
+  opaque
+  (steps, least) = (steps_between(points, @start, @end), F64(@least.units))
+  if steps < 2 { return false }
+  middle = wrapped(points, @start + steps / 2)
+  is_aside(@heading, (@last.0 + ahead.0, @last.1 + ahead.1), 0.75 * least)
+    or is_aside(ahead, (@heading.0 + @last.0, @heading.1 + @last.1), 0.75 * least)
+    or is_aside(@last, @direction_to(points, middle), 0.25 * least)
+}
+
+// Whether the last stride's corner is a turn between two sides that are each straight for a stride.
+pub spec fn Strides.has_sharp_corner(self, points: Points, at: Int) -> Bool {
+  opaque
+  (tip, least) = (corner(points, @start, @end), F64(@least.units))
+  behind = stride_from(points, tip, -1, 1, steps_between(points, @earlier, tip), least)
+  ahead = stride_from(points, tip, 1, 1, steps_between(points, tip, at), least)
+  wavering = longest_detour(points, behind, tip) + longest_detour(points, tip, ahead)
+  is_turn(direction(points, behind, tip), direction(points, tip, ahead))
+    and detour(points, behind, tip, ahead) > 0.068 * least + 4.0 * wavering
+}
+
+// Whether b leads more than `most` to one side of a.
+spec fn is_aside(a: (F64, F64), b: (F64, F64), most: F64) -> Bool {
+  cross = a.0 * b.1 - a.1 * b.0
+  cross * cross > most * most * (a.0 * a.0 + a.1 * a.1)
 }
 
 // A point that's lacking would make the code panic, so any place will do for one.
@@ -219,24 +255,55 @@ spec fn straight_way(points: Points, from: Int, to: Int) -> F64 {
   distance(a.0, a.1, b.0, b.1)
 }
 
-// The longest way from one point to another, by any one point between them.
-pub spec fn longest_way(points: Points, from: Int, to: Int) -> F64 {
-  longest_way_within(
-    points,
-    from,
-    to,
-    (if to < from { to + points.xs.size } else { to }) - from - 1,
-  )
+spec fn steps_between(points: Points, from: Int, to: Int) -> Int {
+  (if to < from { to + points.xs.size } else { to }) - from
 }
 
-// The same, by one of the first `count` points after `from`.
-pub spec fn longest_way_within(points: Points, from: Int, to: Int, count: Int) -> F64 {
-  if count <= 0 { return straight_way(points, from, to) }
-  at = if from + count < points.xs.size { from + count } else { from + count - points.xs.size }
-  max(
-    longest_way_within(points, from, to, count - 1),
-    straight_way(points, from, at) + straight_way(points, at, to),
-  )
+// Brings a position that's off either end of the list back onto it.
+spec fn wrapped(points: Points, at: Int) -> Int {
+  if at >= points.xs.size { at - points.xs.size } else if at < 0 { at + points.xs.size } else { at }
+}
+
+pub spec fn way_by(points: Points, from: Int, via: Int, to: Int) -> F64 {
+  straight_way(points, from, via) + straight_way(points, via, to)
+}
+
+pub spec fn detour(points: Points, from: Int, via: Int, to: Int) -> F64 {
+  way_by(points, from, via, to) - straight_way(points, from, to)
+}
+
+pub spec fn longest_detour(points: Points, from: Int, to: Int) -> F64 {
+  detour(points, from, corner(points, from, to), to)
+}
+
+// The first point, from one up to another, by which the way between them is longest.
+pub spec fn corner(points: Points, from: Int, to: Int) -> Int {
+  corner_within(points, from, to, steps_between(points, from, to) - 1)
+}
+
+// The same, of `from` and the `count` points after it.
+pub spec fn corner_within(points: Points, from: Int, to: Int, count: Int) -> Int {
+  if count <= 0 { return from }
+  (best, at) = (corner_within(points, from, to, count - 1), wrapped(points, from + count))
+  if way_by(points, from, at, to) > way_by(points, from, best, to) { at } else { best }
+}
+
+// The first point that's `least` from `from`, of those from `taken` to `most` steps forward or
+// backward of it, or else the last of them.
+pub spec fn stride_from(
+  points: Points,
+  from: Int,
+  step: Int,
+  taken: Int,
+  most: Int,
+  least: F64,
+) -> Int {
+  decreases most - taken
+
+  if taken >= most { return wrapped(points, from + most * step) }
+  at = wrapped(points, from + taken * step)
+  if straight_way(points, from, at) >= least { return at }
+  stride_from(points, from, step, taken + 1, most, least)
 }
 
 pub spec fn is_a_stride(dx: Int, dy: Int, least: Stride) -> Bool {

@@ -46,6 +46,7 @@ fn walk(points: [Point], from: Int, to: Int) -> F64 {
 
 // The same, but passing over any point that's within `least` of the last one that was used.
 // Where the way turns by more than 30 degrees, and at its ends, the furthest of those is used too.
+// So it is at a sharp corner that the next one hides.
 pub fn tape(points: [Point], from: Int, to: Int, least: F64) -> F64 {
   var strides = List<List<Point>>(), stride = List.filled(1, points[from])
   for step in 1..(to - from).floor_mod(points.size) {
@@ -61,13 +62,43 @@ pub fn tape(points: [Point], from: Int, to: Int, least: F64) -> F64 {
     has_corner = i == 0
       or i == strides.size - 1
       or strides[i..i + 2].any(later => is_turn(strides[i - 1], later))
-    ways = (if has_corner { passed[..] } else { passed[..1] }).map(
-      point => apart(first, point) + apart(point, last)
-    )
-    length += ways.max() else panic("a stride has its ends")
+      or hides_corner(strides[i - 1], passed, strides[i + 1], least)
+    length += apart(first, last) + if has_corner { bend(passed) } else { 0.0 }
   }
 
   length
+}
+
+// What each point of a path adds to the way between its ends.
+fn detours(path: [Point]) -> List<F64> {
+  (first, last) = (path[0], path[path.size - 1])
+  path.map(point => apart(first, point) + apart(point, last) - apart(first, last))
+}
+
+fn bend(path: [Point]) -> F64 { detours(path).max() else panic("a path has its ends") }
+
+// Whether three strides are out of line, and the second turns between two straight sides.
+fn hides_corner(before: [Point], stride: [Point], after: [Point], least: F64) -> Bool {
+  at = detours(stride).find(bend(stride)) else panic("it's one of them")
+  [back, onward] = [(before + stride[..at + 1]).reversed(), stride[at..] + after].map(side => {
+    copy side[..1 + (side.find_where(point => apart(side[0], point) >= least) else side.size - 1)]
+  }) else panic("there are two")
+
+  offsets = [
+    aside(before, after[after.size - 1]),
+    aside(after, before[0]),
+    3.0 * aside(stride, stride[(stride.size - 1) / 2]),
+  ]
+  offsets.any(offset => offset > 0.75 * least)
+    and is_turn(back.reversed(), onward)
+    and bend([back[back.size - 1], stride[at], onward[onward.size - 1]])
+      > 0.068 * least + 4.0 * (bend(back) + bend(onward))
+}
+
+// How far a point is from the line through a stride's ends.
+fn aside(stride: [Point], point: Point) -> F64 {
+  (a, b) = (stride[0], stride[stride.size - 1])
+  ((b.x - a.x) * (point.y - a.y) - (b.y - a.y) * (point.x - a.x)).abs() / apart(a, b)
 }
 
 fn apart(a: Point, b: Point) -> F64 { (b.x - a.x).hypot(b.y - a.y) }

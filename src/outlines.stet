@@ -24,6 +24,17 @@ pub fn Points.with_room(count: Size) -> Points {
 
 pub fn Points.count(self) -> Size { @xs.size }
 
+// How many steps lead from one point onward to another, past the outline's end if need be.
+pub inline fn Points.steps_between(self, from: Size, to: Size) -> Size {
+  if to < from { to + @count() - from } else { to - from }
+}
+
+// The point that's some steps on from another, or back if they're negative, up to once around.
+pub inline fn Points.after(self, from: Size, steps: Int) -> Size {
+  at = from + steps
+  if at < 0 { at + @count() } else if at < @count() { at } else { at - @count() }
+}
+
 pub spec fn Points.has(self, at: Int) -> Bool { 0 <= at < @xs.size and at < @ys.size }
 
 pub spec fn Points.has_moved(self, shape: Points, at: Int) -> Bool {

@@ -80,17 +80,44 @@ pub fn edge_length(points: Points, from: Size, to: Size, least: Stride) -> F64 {
   for i in 1..ends.size - 2 {
     [a, b, c, d] = ends[i - 1..i + 3].map(at => edge[at]) else panic("there are four")
     length += apart(b, c)
-    if is_turn(minus(b, a), minus(c, b)) or is_turn(minus(b, a), minus(d, c)) {
-      var longest = apart(b, c)
-      for point in edge[ends[i]..ends[i + 1]] {
-        longest = max(longest, apart(b, point) + apart(point, c))
-      }
-
-      length += longest - apart(b, c)
+    (corner, cut) = corner_of(edge[ends[i]..ends[i + 1] + 1])
+    (middle, stride) = (edge[(ends[i] + ends[i + 1]) / 2], F64(least.units))
+    has_turned = is_turn(minus(b, a), minus(c, b)) or is_turn(minus(b, a), minus(d, c))
+    is_out_of_line = aside(a, b, d) > 0.75 * stride
+      or aside(c, d, a) > 0.75 * stride
+      or aside(b, c, middle) > 0.25 * stride
+    nearby = edge[ends[i - 1]..ends[i + 2] + 1]
+    if has_turned or (is_out_of_line and is_sharp(nearby, ends[i] - ends[i - 1] + corner, stride)) {
+      length += cut
     }
   }
 
   length
+}
+
+// Which point makes the way between a path's ends the longest, and by how much.
+fn corner_of(path: [Pair]) -> (Size, F64) {
+  (first, last) = (path[0], path[path.size - 1])
+  ways = path.map(point => apart(first, point) + apart(point, last))
+  longest = ways.max() else panic("a path has its ends")
+  (ways.find(longest) else panic("it's one of them"), longest - apart(first, last))
+}
+
+// Whether a path turns at `at`, and is straight for a stride on each side.
+fn is_sharp(path: [Pair], at: Size, stride: F64) -> Bool {
+  corner = path[at]
+  behind = path[..at].find_last_where(point => apart(corner, point) >= stride) else 0
+  ahead =
+    at + (path[at..].find_where(point => apart(corner, point) >= stride) else path.size - 1 - at)
+  (first, last) = (path[behind], path[ahead])
+  wavering = corner_of(path[behind..at + 1]).1 + corner_of(path[at..ahead + 1]).1
+  is_turn(minus(corner, first), minus(last, corner))
+    and corner_of([first, corner, last]).1 > 0.068 * stride + 4.0 * wavering
+}
+
+// How far a point is from the line through a and b.
+fn aside(a: Pair, b: Pair, point: Pair) -> F64 {
+  dot((a.1 - b.1, b.0 - a.0), minus(point, a)).abs() / apart(a, b)
 }
 
 type Pair = (F64, F64)

@@ -3,6 +3,7 @@
 // A dense tracing zigzags by its last digit, and adding up every step would count that as length.
 // So an edge is measured in strides of at least some length, which only bend at a corner.
 import masks
+import cpu/simd512
 import ./formulas { Strides }
 import ./outlines { Points }
 import ./units { Stride }
@@ -10,7 +11,7 @@ import ./units { Stride }
 part proofs/tape
 
 // How many points are tried at once, for the end of a stride.
-const reach = 32
+const reach = 16
 
 // A tape whose last two strides went from the point at `earlier` to `start`, and on to `end`, which
 // is at (x, y). It has yet to try the points from `next` on.
@@ -22,6 +23,8 @@ type Tape {
   end: Size,
   x: i32,
   y: i32,
+  heading: Way = Way {},  // from `earlier` to `start`
+  last: Way = Way {},     // from `start` to `end`
   next: Size,
 }
 
@@ -66,6 +69,7 @@ simd fn lay_both(edit first: Tape, traced: Points, edit second: Tape, shape: Poi
   claim identical(first.strides(), (old first).strides().along(traced, old first.next, past))
   claim identical(second.strides(), (old second).strides().along(shape, old second.next, past))
 
+  simd512.enable()
   var one = first, other = second
   while one.next < past or other.next < past {
     invariant one.follows(first, traced, past) and other.follows(second, shape, past)
@@ -98,7 +102,7 @@ inline fn Tape.advance(edit self, points: Points, past: Size) {
   } else if at + reach > xs.size {
     @next = at + 1
   } else {
-    far = masks.bitmask_x32(k => @is_far_from(xs[at + k], ys[at + k]))
+    far = masks.bitmask_x16(k => @is_far_from(xs[at + k], ys[at + k]))
     if far == 0 {
       @next = at + reach
     } else {
@@ -112,35 +116,73 @@ inline fn Tape.advance(edit self, points: Points, past: Size) {
 // A point that's a whole stride away on one axis is far enough however much further it is, so the
 // squares fit in 32 bits. Single precision couldn't tell a long stride from one that's just short.
 inline fn Tape.is_far_from(self, x: i32, y: i32) -> Bool {
+  proved require @is_in_reach() and x.abs() <= furthest and y.abs() <= furthest
   claim result == formulas.is_a_stride(x - @x, y - @y, @least)
 
   least = u32(@least.units)
-  (dx, dy) = (min((x - @x).abs(), least), min((y - @y).abs(), least))
+  (dx, dy) = (min((x -% @x).abs(), least), min((y -% @y).abs(), least))
   dx * dx + dy * dy >= least * least
 }
 
 // A straight stride cuts any corner that's in it. That shows once the next has been taken, since
-// one of the two has then turned from the stride before them.
+// one of the two has then turned from the stride before them, unless the next has a corner too.
 inline fn Tape.stride_to(edit self, points: Points, at: Size) {
   claim identical(@strides(), (old self).strides().to(points, at))
 
-  heading = way(points, @earlier, @start)
-  (last, ahead) = (way(points, @start, @end), way(points, @end, at))
-  if has_turned(heading, last) or has_turned(heading, ahead) {
-    @length += longest_way(points, @start, @end) - last.length()
+  ahead = @way_to(points, at)
+  if has_turned(@heading, @last)
+      or has_turned(@heading, ahead)
+      or (@is_out_of_line(points, ahead) and @has_sharp_corner(points, at)) {
+    @length += longest_detour(points, @start, @end)
   }
 
   @length += ahead.length()
   (@earlier, @start, @end) = (@start, @end, at)
+  (@heading, @last) = (@last, ahead)
   (@x, @y) = (points.xs[at], points.ys[at])
 }
 
-data Way { x: F64, y: F64 }
+// Whether the last stride is worth searching for a corner, given the next. At a
+// step, two strides lead well to the side of the one before or after them, as they don't on a curve
+// that turns too little to show. On a flight of steps, a stride's own middle is well to its side.
+inline fn Tape.is_out_of_line(self, points: Points, ahead: Way) -> Bool {
+  claim result == @strides().is_out_of_line(points, (ahead.x, ahead.y))
+
+  steps = points.steps_between(@start, @end)
+  if steps < 2 { return false }
+  (middle, least) = (points.after(@start, steps / 2), F64(@least.units))
+  strays(@last.plus(ahead), @heading, 0.75 * least)
+    or strays(@heading.plus(@last), ahead, 0.75 * least)
+    or strays(@way_to(points, middle), @last, 0.25 * least)
+}
+
+// Whether the edge turns at a point of the last stride, and runs straight for a stride on each side
+// of it. A zigzag, a curve or a smaller detail wavers too much there for the length that it adds.
+inline fn Tape.has_sharp_corner(self, points: Points, at: Size) -> Bool {
+  claim result == @strides().has_sharp_corner(points, at)
+
+  (corner, least) = (find_corner(points, @start, @end), F64(@least.units))
+  behind = stride_from(points, corner, -1, points.steps_between(@earlier, corner), least)
+  ahead = stride_from(points, corner, 1, points.steps_between(corner, at), least)
+  if not has_turned(way(points, behind, corner), way(points, corner, ahead)) { return false }
+
+  // A corner of 30 degrees adds 6.8% of a stride.
+  wavering = longest_detour(points, behind, corner) + longest_detour(points, corner, ahead)
+  detour(points, behind, corner, ahead) > 0.068 * least + 4.0 * wavering
+}
+
+data Way { x: F64 = 0.0, y: F64 = 0.0 }
 
 inline fn way(points: Points, from: Size, to: Size) -> Way {
   Way { x: F64(points.xs[to]) - F64(points.xs[from]), y: F64(points.ys[to]) - F64(points.ys[from]) }
 }
 
+// The way from the end of the last stride.
+inline fn Tape.way_to(self, points: Points, at: Size) -> Way {
+  Way { x: F64(points.xs[at]) - F64(@x), y: F64(points.ys[at]) - F64(@y) }
+}
+
+inline fn Way.plus(self, other: Way) -> Way { Way { x: @x + other.x, y: @y + other.y } }
 inline fn Way.dot(self, other: Way) -> F64 { @x * other.x + @y * other.y }
 inline fn Way.length(self) -> F64 { @dot(self).sqrt() }
 
@@ -149,18 +191,55 @@ inline fn has_turned(a: Way, b: Way) -> Bool {
   a.dot(b) <= 0.0 or a.dot(b) * a.dot(b) < 0.75 * a.dot(a) * b.dot(b)
 }
 
-// The longest way from one point to another, by any one point between them. That's the corner.
-fn longest_way(points: Points, from: Size, to: Size) -> F64 {
-  claim identical(result, formulas.longest_way(points, from, to))
+// Whether `lead` goes further than `most` to either side of `line`.
+inline fn strays(lead: Way, line: Way, most: F64) -> Bool {
+  aside = line.x * lead.y - line.y * lead.x
+  aside * aside > most * most * line.dot(line)
+}
 
-  count = points.count()
-  var longest = way(points, from, to).length()
-  for steps in 1..if to < from { to + count - from } else { to - from } {
-    invariant identical(longest, formulas.longest_way_within(points, from, to, steps - 1))
+// How much longer it is to go from one point to another by way of a third.
+fn detour(points: Points, from: Size, via: Size, to: Size) -> F64 {
+  claim identical(result, formulas.detour(points, from, via, to))
 
-    at = if from + steps < count { from + steps } else { from + steps - count }
-    longest = max(longest, way(points, from, at).length() + way(points, at, to).length())
+  way(points, from, via).length() + way(points, via, to).length() - way(points, from, to).length()
+}
+
+// The most that any one point between two others adds to the way.
+fn longest_detour(points: Points, from: Size, to: Size) -> F64 {
+  claim identical(result, formulas.longest_detour(points, from, to))
+
+  detour(points, from, find_corner(points, from, to), to)
+}
+
+// The point between two others by which the way is longest, or else the first of the two.
+fn find_corner(points: Points, from: Size, to: Size) -> Size {
+  claim result == formulas.corner(points, from, to)
+
+  var corner = from, longest = way(points, from, from).length() + way(points, from, to).length()
+  for steps in 1..points.steps_between(from, to) {
+    invariant corner == formulas.corner_within(points, from, to, steps - 1)
+    invariant identical(longest, formulas.way_by(points, from, corner, to))
+
+    at = points.after(from, steps)
+    length = way(points, from, at).length() + way(points, at, to).length()
+    if length > longest { (corner, longest) = (at, length) }
   }
 
-  longest
+  corner
+}
+
+// Goes forward or backward to the first point that's a stride from `from`, but for `most` steps at
+// most.
+fn stride_from(points: Points, from: Size, step: Int, most: Size, least: F64) -> Size {
+  claim result == formulas.stride_from(points, from, step, 1, most, least)
+
+  for taken in 1..most {
+    invariant formulas.stride_from(points, from, step, 1, most, least)
+      == formulas.stride_from(points, from, step, taken, most, least)
+
+    at = points.after(from, taken * step)
+    if way(points, from, at).length() >= least { return at }
+  }
+
+  points.after(from, most * step)
 }

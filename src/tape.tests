@@ -96,7 +96,7 @@ test "a stride of exactly a millimetre counts, and one that's just short doesn't
   // The edge runs straight for 3 mm, and has a spike after the first.
   var points = Points { xs: List.filled(83, i32(0)), ys: List.filled(83, i32(0)) }
   (points.ys[0], points.ys[81], points.ys[82]) = (-1000, 1000, 2000)
-  at = 1 + each(1, 2, 32, 33, 70)
+  at = 1 + each(1, 2, 16, 17, 32, 33, 70)
   (points.xs[at], points.ys[at]) = (600, 800)
   expect measure(points, points, 0, 82, 1) == (5000.0, 5000.0)
   (points.xs[at], points.ys[at]) = (999, 44)
@@ -107,9 +107,36 @@ test "so does the longest stride, though single precision couldn't tell them apa
   // The square of the second spike's length is 12 short of 400,000,000.
   var points = Points { xs: List.filled(83, i32(0)), ys: List.filled(83, i32(0)) }
   (points.ys[0], points.ys[81], points.ys[82]) = (-20_000, 20_000, 40_000)
-  at = 1 + each(1, 2, 32, 33, 70)
+  at = 1 + each(1, 2, 16, 17, 32, 33, 70)
   (points.xs[at], points.ys[at]) = (12_000, 16_000)
   expect measure(points, points, 0, 82, 20) == (100_000.0, 100_000.0)
   (points.xs[at], points.ys[at]) = (19_818, 2692)
   expect measure(points, points, 0, 82, 20) == (60_000.0, 60_000.0)
+}
+
+test "each of a flight of square steps counts, though the strides across them are in line" {
+  // Strides of 10 mm go from the middle of one side to the middle of the next.
+  var stairs = Points {}, x = 0, y = 0
+  for gone in 0..=1562 {
+    stairs.xs.push(i32(x))
+    stairs.ys.push(i32(y))
+    if (gone + 71) / 142 % 2 == 0 { x += 100 } else { y += 100 }
+  }
+
+  expect (measure(stairs, stairs, 0, 1562, 10).0 - 156_200.0).abs() <= 1.0
+}
+
+// What a straight bias edge of 1100.2 mm reads, in whole millimetres. README.md gives this limit.
+fn read_bias(least: Stride) -> Text {
+  edge = Points {
+    xs: List.filled_by(2201, i => i32((751 * i + 1100) / 2200 * 1000)),
+    ys: List.filled_by(2201, i => i32((804 * i + 1100) / 2200 * 1000)),
+  }
+
+  (measure(edge, edge, 0, 2200, least).0 / 1000.0).to_fixed(1)
+}
+
+test read_bias {
+  10 => "1104.9"
+  20 => "1100.6"
 }

@@ -12,6 +12,8 @@ spec fn Tape.strides(self) -> Strides {
     end: @end,
     x: @x,
     y: @y,
+    heading: (@heading.x, @heading.y),
+    last: (@last.x, @last.y),
   }
 }
 
