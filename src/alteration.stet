@@ -117,7 +117,7 @@ type Work {
     every (from, to, length) in edges { seams.is_length_of(length, @change, from, to) }
   }
   claim if @outcome is :fitted(_, _) and @reading.piece is some(piece) {
-    order.is_sound(piece.marks, @change.traced, @change.shape)
+    order.is_sound(piece.marks, @change.darts, @change.traced, @change.shape)
   }
   claim if @outcome is :fitted(pages, _)
       and (@reading.piece is none or @change.shape == @change.traced) {
@@ -178,7 +178,7 @@ fn work_on(edit bench: Bench, take section: Section, plan: Plan?) -> Work {
     outcome: :fitted(pages, edges),
     girths: grade.levels.map(level => level.girth),
     source,
-    change: proof_only(Change { traced, shape: bench.shape, stride: rules.stride }),
+    change: proof_only(Change { traced, shape: bench.shape, darts, stride: rules.stride }),
   }
 }
 
@@ -230,7 +230,7 @@ pub type Alteration {
   // Every piece has its marks in order, and no edge that folds back.
   claim if @are_graded and @misfit is none {
     every i, change in @measured.changes {
-      order.is_sound(@pieces.all[i].marks, change.traced, change.shape)
+      order.is_sound(@pieces.all[i].marks, change.darts, change.traced, change.shape)
     }
   }
 

@@ -14,7 +14,8 @@ pub data Dart { first: Size, tip: Size, second: Size, side: Int }
 
 // Returns the positions in `marks` of the ends of a dart that has turned inside out.
 pub fn crossed_ends(marks: [Mark], darts: [Dart], traced: Points, shape: Points) -> (Size, Size)? {
-  claim (result is none) == every dart in darts { not dart.is_inside_out(traced, shape) }
+  claim (result is none) == every dart in darts { dart.is_right_way_out(traced, shape) }
+  claim if shape == traced { result is none }
 
   dart = try darts.first_where(dart => dart.is_inside_out(traced, shape))
   (mark_at(marks, dart.first), mark_at(marks, dart.second))
@@ -27,6 +28,7 @@ fn mark_at(marks: [Mark], at: Size) -> Size {
 // Whether its ends have passed by over 0.1 mm, beyond any passing as traced. Both are measured
 // squarely across the fitted line from the first end to the tip.
 fn Dart.is_inside_out(self, traced: Points, shape: Points) -> Bool {
+  claim result != @is_right_way_out(traced, shape)
   claim if shape == traced { not result }
 
   // These are all multiplied by the length of that line, which keeps them whole.
@@ -39,7 +41,7 @@ fn Dart.is_inside_out(self, traced: Points, shape: Points) -> Bool {
 // Whether a dart has these two points in order, wherever the way between them has turned. They're
 // the ends of one that isn't inside out, or they face each other partway up its legs.
 fn is_kept_by_dart(darts: [Dart], traced: Points, shape: Points, a: Size, b: Size) -> Bool {
-  claim if result { agreement(traced, traced, a, b) <= 2000 * 2000 }
+  claim if result { face_across_dart(darts, traced, a, b) }
 
   are_close(traced, a, b) and darts.any(dart => {
     are_ends = (dart.first, dart.second) == (a, b) or (dart.first, dart.second) == (b, a)

@@ -29,7 +29,7 @@ pub fn fit(
   proved require traced.are_places() and grade.is_valid()
   proved require darts == order.find_darts(piece.marks, traced)
   claim if succeeds { shape.are_within(1_000_000_000) }
-  claim if succeeds { order.is_sound(piece.marks, traced, shape) }
+  claim if succeeds { order.is_sound(piece.marks, darts, traced, shape) }
   claim if succeeds {
     order.swapped_marks(piece.marks, darts, traced, shape) is none
   }
@@ -54,8 +54,7 @@ pub fn fit(
 
 fn check_order(piece: Piece, traced: Points, darts: [Dart], shape: Points) {
   proved require traced.are_places() and shape.are_within(1_000_000_000)
-  proved require darts == order.find_darts(piece.marks, traced)
-  claim if succeeds { order.is_sound(piece.marks, traced, shape) }
+  claim if succeeds { order.is_sound(piece.marks, darts, traced, shape) }
   claim if succeeds {
     order.swapped_marks(piece.marks, darts, traced, shape) is none
   }

@@ -3,6 +3,7 @@
 import ./client { Client }
 import ./grade { Grade, Landmark, Level, Move }
 import ./lengths { Band }
+import ./order { Dart }
 import ./outlines { Points }
 import ./units { Mm, Shift, Stride }
 
@@ -145,9 +146,14 @@ pub spec fn distance(x: i32, y: i32, to_x: i32, to_y: i32) -> F64 {
   (dx * dx + dy * dy).sqrt()
 }
 
-// A piece's outline before and after fitting, and the stride that both are measured in. Only claims
-// have this, as no points are kept.
-pub spec data Change { traced: Points = Points {}, shape: Points = Points {}, stride: Stride = 1 }
+// A piece's outline before and after fitting, its closed darts, and the stride that it's measured
+// in. Only claims have this, as no points are kept.
+pub spec data Change {
+  traced: Points = Points {},
+  shape: Points = Points {},
+  darts: List<Dart> = [],
+  stride: Stride = 1,
+}
 
 // The length from one point onward to another, past the outline's end if need be. It's measured
 // in strides of at least `least`, apart from the last, which bend where they pass a corner.
@@ -197,9 +203,20 @@ pub spec fn Strides.to(self, points: Points, at: Int) -> Strides {
     or is_turn(@heading, ahead)
     or (@is_out_of_line(points, ahead) and @has_sharp_corner(points, at))
   cut = longest_detour(points, @start, @end)
-  length = (if has_corner { @length + cut } else { @length }) + straight_way(points, @end, at)
+  onward = (ahead.0 * ahead.0 + ahead.1 * ahead.1).sqrt()
+  length = (if has_corner { @length + cut } else { @length }) + onward
   (x, y) = point_at(points, at)
-  Strides { least: @least, length, earlier: @start, start: @end, end: at, x, y }
+  Strides {
+    least: @least,
+    length,
+    earlier: @start,
+    start: @end,
+    end: at,
+    x,
+    y,
+    heading: @last,
+    last: ahead,
+  }
 }
 
 spec fn Strides.direction_to(self, points: Points, at: Int) -> (F64, F64) {

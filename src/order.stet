@@ -10,10 +10,9 @@ part darts, proofs/order
 
 // Whether a piece's new shape has its marks in order, no closed dart that's inside out, and no edge
 // that folds back.
-pub spec fn is_sound(marks: [Mark], traced: Points, shape: Points) -> Bool {
-  darts = find_darts(marks, traced)
+pub spec fn is_sound(marks: [Mark], darts: [Dart], traced: Points, shape: Points) -> Bool {
   are_in_order(marks, darts, traced, shape)
-    and (every dart in darts { not dart.is_inside_out(traced, shape) })
+    and (every dart in darts { dart.is_right_way_out(traced, shape) })
     and has_no_fold(traced, shape)
 }
 
@@ -29,7 +28,7 @@ pub spec fn are_in_order(marks: [Mark], darts: [Dart], traced: Points, shape: Po
   every mark in marks { traced.has(mark.at) and shape.has(mark.at) } and every j in 0..marks.size {
     every i in 0..j {
       stays_in_order(traced, shape, marks[i].at, marks[j].at)
-        or is_kept_by_dart(darts, traced, shape, marks[i].at, marks[j].at)
+        or face_across_dart(darts, traced, marks[i].at, marks[j].at)
     }
   }
 }
@@ -41,7 +40,12 @@ pub fn crossed_marks(marks: [Mark], darts: [Dart], traced: Points, shape: Points
   require shape.xs.size == traced.xs.size, shape.ys.size == traced.xs.size
   require marks.all(mark => mark.at < traced.xs.size)
 
-  claim (result is none) == are_in_order(marks, darts, traced, shape)
+  claim if result is some((i, j)) {
+    not stays_in_order(traced, shape, marks[i].at, marks[j].at)
+      and not is_kept_by_dart(darts, traced, shape, marks[i].at, marks[j].at)
+  } else {
+    are_in_order(marks, darts, traced, shape)
+  }
 
   for j in 0..marks.size {
     b = marks[j].at
