@@ -199,8 +199,8 @@ pub spec fn Strides.toward(self, points: Points, at: Int) -> Strides {
 // they're out of line and it has a sharp one.
 pub spec fn Strides.to(self, points: Points, at: Int) -> Strides {
   ahead = @direction_to(points, at)
-  has_corner = is_turn(@heading, @last)
-    or is_turn(@heading, ahead)
+  has_corner = is_turn(@heading, @last, 0.75)
+    or is_turn(@heading, ahead, 0.75)
     or (@is_out_of_line(points, ahead) and @has_sharp_corner(points, at))
   cut = longest_detour(points, @start, @end)
   onward = (ahead.0 * ahead.0 + ahead.1 * ahead.1).sqrt()
@@ -234,15 +234,16 @@ pub spec fn Strides.is_out_of_line(self, points: Points, ahead: (F64, F64)) -> B
     or is_aside(@last, @direction_to(points, middle), 0.25 * least)
 }
 
-// Whether the last stride's corner is a turn between two sides that are each straight for a stride.
+// Whether the last stride's corner is a sharp turn between two sides that are each straight for a
+// stride.
 pub spec fn Strides.has_sharp_corner(self, points: Points, at: Int) -> Bool {
   opaque
   (tip, least) = (corner(points, @start, @end), F64(@least.units))
   behind = stride_from(points, tip, -1, 1, steps_between(points, @earlier, tip), least)
   ahead = stride_from(points, tip, 1, 1, steps_between(points, tip, at), least)
   wavering = longest_detour(points, behind, tip) + longest_detour(points, tip, ahead)
-  is_turn(direction(points, behind, tip), direction(points, tip, ahead))
-    and detour(points, behind, tip, ahead) > 0.068 * least + 4.0 * wavering
+  is_turn(direction(points, behind, tip), direction(points, tip, ahead), 0.33)
+    and detour(points, behind, tip, ahead) > 4.0 * wavering
 }
 
 // Whether b leads more than `most` to one side of a.
@@ -261,10 +262,10 @@ spec fn direction(points: Points, from: Int, to: Int) -> (F64, F64) {
   (F64(b.0) - F64(a.0), F64(b.1) - F64(a.1))
 }
 
-// The square of the cosine of 30 degrees is 0.75.
-spec fn is_turn(a: (F64, F64), b: (F64, F64)) -> Bool {
+// The square of the cosine of 30 degrees is 0.75, and that of 55 degrees is 0.33.
+spec fn is_turn(a: (F64, F64), b: (F64, F64), squared_cosine: F64) -> Bool {
   dot = a.0 * b.0 + a.1 * b.1
-  dot <= 0.0 or dot * dot < 0.75 * (a.0 * a.0 + a.1 * a.1) * (b.0 * b.0 + b.1 * b.1)
+  dot <= 0.0 or dot * dot < squared_cosine * (a.0 * a.0 + a.1 * a.1) * (b.0 * b.0 + b.1 * b.1)
 }
 
 spec fn straight_way(points: Points, from: Int, to: Int) -> F64 {

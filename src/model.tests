@@ -77,7 +77,7 @@ fn detours(path: [Point]) -> List<F64> {
 
 fn bend(path: [Point]) -> F64 { detours(path).max() else panic("a path has its ends") }
 
-// Whether three strides are out of line, and the second turns between two straight sides.
+// Whether three strides are out of line, and the second turns sharply between two straight sides.
 fn hides_corner(before: [Point], stride: [Point], after: [Point], least: F64) -> Bool {
   at = detours(stride).find(bend(stride)) else panic("it's one of them")
   [back, onward] = [(before + stride[..at + 1]).reversed(), stride[at..] + after].map(side => {
@@ -90,9 +90,9 @@ fn hides_corner(before: [Point], stride: [Point], after: [Point], least: F64) ->
     3.0 * aside(stride, stride[(stride.size - 1) / 2]),
   ]
   offsets.any(offset => offset > 0.75 * least)
-    and is_turn(back.reversed(), onward)
+    and is_turn(back.reversed(), onward, 0.33.sqrt().acos().to_degrees())
     and bend([back[back.size - 1], stride[at], onward[onward.size - 1]])
-      > 0.068 * least + 4.0 * (bend(back) + bend(onward))
+      > 4.0 * (bend(back) + bend(onward))
 }
 
 // How far a point is from the line through a stride's ends.
@@ -103,13 +103,13 @@ fn aside(stride: [Point], point: Point) -> F64 {
 
 fn apart(a: Point, b: Point) -> F64 { (b.x - a.x).hypot(b.y - a.y) }
 
-fn is_turn(stride: [Point], later: [Point]) -> Bool {
+fn is_turn(stride: [Point], later: [Point], degrees: F64 = 30.0) -> Bool {
   [a, b] = [stride, later].map(passed => {
     last = passed[passed.size - 1]
     (last.y - passed[0].y).atan2(last.x - passed[0].x)
   }) else panic("there are two")
 
-  apart(later[0], later[later.size - 1]) == 0.0 or (b - a).cos() < 30.0.to_radians().cos()
+  apart(later[0], later[later.size - 1]) == 0.0 or (b - a).cos() < degrees.to_radians().cos()
 }
 
 pub data Model { chart: Chart, client: Client }

@@ -103,7 +103,7 @@ fn corner_of(path: [Pair]) -> (Size, F64) {
   (ways.find(longest) else panic("it's one of them"), longest - apart(first, last))
 }
 
-// Whether a path turns at `at`, and is straight for a stride on each side.
+// Whether a path turns by over 55 degrees at `at`, and is straight for a stride on each side.
 fn is_sharp(path: [Pair], at: Size, stride: F64) -> Bool {
   corner = path[at]
   behind = path[..at].find_last_where(point => apart(corner, point) >= stride) else 0
@@ -111,8 +111,8 @@ fn is_sharp(path: [Pair], at: Size, stride: F64) -> Bool {
     at + (path[at..].find_where(point => apart(corner, point) >= stride) else path.size - 1 - at)
   (first, last) = (path[behind], path[ahead])
   wavering = corner_of(path[behind..at + 1]).1 + corner_of(path[at..ahead + 1]).1
-  is_turn(minus(corner, first), minus(last, corner))
-    and corner_of([first, corner, last]).1 > 0.068 * stride + 4.0 * wavering
+  is_turn(minus(corner, first), minus(last, corner), 0.33)
+    and corner_of([first, corner, last]).1 > 4.0 * wavering
 }
 
 // How far a point is from the line through a and b.
@@ -126,8 +126,8 @@ fn minus(a: Pair, b: Pair) -> Pair { (a.0 - b.0, a.1 - b.1) }
 fn dot(a: Pair, b: Pair) -> F64 { a.0 * b.0 + a.1 * b.1 }
 fn apart(a: Pair, b: Pair) -> F64 { dot(minus(a, b), minus(a, b)).sqrt() }
 
-fn is_turn(a: Pair, b: Pair) -> Bool {
-  dot(a, b) <= 0.0 or dot(a, b) * dot(a, b) < 0.75 * dot(a, a) * dot(b, b)
+fn is_turn(a: Pair, b: Pair, squared_cosine: F64 = 0.75) -> Bool {
+  dot(a, b) <= 0.0 or dot(a, b) * dot(a, b) < squared_cosine * dot(a, a) * dot(b, b)
 }
 
 // This rounds at each step as the lanes do. model.tests has the version that doesn't.

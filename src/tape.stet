@@ -142,9 +142,9 @@ inline fn Tape.stride_to(edit self, points: Points, at: Size) {
   (@x, @y) = (points.xs[at], points.ys[at])
 }
 
-// Whether the last stride is worth searching for a corner, given the next. At a
-// step, two strides lead well to the side of the one before or after them, as they don't on a curve
-// that turns too little to show. On a flight of steps, a stride's own middle is well to its side.
+// Whether the last stride is worth searching for a corner, given the next. At a step, two strides
+// lead well to the side of the one before or after them, as they don't on a curve that turns too
+// little to show. On a flight of steps, a stride's own middle is well to its side.
 inline fn Tape.is_out_of_line(self, points: Points, ahead: Way) -> Bool {
   claim result == @strides().is_out_of_line(points, (ahead.x, ahead.y))
 
@@ -156,19 +156,21 @@ inline fn Tape.is_out_of_line(self, points: Points, ahead: Way) -> Bool {
     or strays(@way_to(points, middle), @last, 0.25 * least)
 }
 
-// Whether the edge turns at a point of the last stride, and runs straight for a stride on each side
-// of it. A zigzag, a curve or a smaller detail wavers too much there for the length that it adds.
+// Whether the edge turns sharply at a point of the last stride, and runs straight for a stride on
+// each side of it. A zigzag, a curve or a smaller detail wavers too much there for the length that
+// it adds.
 inline fn Tape.has_sharp_corner(self, points: Points, at: Size) -> Bool {
   claim result == @strides().has_sharp_corner(points, at)
 
   (corner, least) = (find_corner(points, @start, @end), F64(@least.units))
   behind = stride_from(points, corner, -1, points.steps_between(@earlier, corner), least)
   ahead = stride_from(points, corner, 1, points.steps_between(corner, at), least)
-  if not has_turned(way(points, behind, corner), way(points, corner, ahead)) { return false }
+  if not has_turned(way(points, behind, corner), way(points, corner, ahead), sharp_turn) {
+    return false
+  }
 
-  // A corner of 30 degrees adds 6.8% of a stride.
   wavering = longest_detour(points, behind, corner) + longest_detour(points, corner, ahead)
-  detour(points, behind, corner, ahead) > 0.068 * least + 4.0 * wavering
+  detour(points, behind, corner, ahead) > 4.0 * wavering
 }
 
 data Way { x: F64 = 0.0, y: F64 = 0.0 }
@@ -186,9 +188,13 @@ inline fn Way.plus(self, other: Way) -> Way { Way { x: @x + other.x, y: @y + oth
 inline fn Way.dot(self, other: Way) -> F64 { @x * other.x + @y * other.y }
 inline fn Way.length(self) -> F64 { @dot(self).sqrt() }
 
-// Whether they differ by more than 30 degrees, which a zigzag doesn't, or one has no direction.
-inline fn has_turned(a: Way, b: Way) -> Bool {
-  a.dot(b) <= 0.0 or a.dot(b) * a.dot(b) < 0.75 * a.dot(a) * b.dot(b)
+// These angles are given as the squares of their cosines.
+const clear_turn = 0.75  // 30 degrees, which is more than a zigzag turns a stride
+const sharp_turn = 0.33  // 55 degrees, which is more than from a grid's side to its diagonal
+
+// Whether they differ by more than an angle, or one has no direction.
+inline fn has_turned(a: Way, b: Way, angle: F64 = clear_turn) -> Bool {
+  a.dot(b) <= 0.0 or a.dot(b) * a.dot(b) < angle * a.dot(a) * b.dot(b)
 }
 
 // Whether `lead` goes further than `most` to either side of `line`.

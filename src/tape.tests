@@ -126,6 +126,17 @@ test "each of a flight of square steps counts, though the strides across them ar
   expect (measure(stairs, stairs, 0, 1562, 10).0 - 156_200.0).abs() <= 1.0
 }
 
+test "a grid's own corners aren't taken for steps, though its squares are nearly a stride" {
+  // A tracing in whole millimetres, which has shrunk by 1%. Every fourth step is a diagonal.
+  edge = Points {
+    xs: List.filled_by(403, i => i32(i * 990)),
+    ys: List.filled_by(403, i => i32(i / 4 * 990)),
+  }
+
+  // Each stride is two steps. Following every corner would add 17 mm.
+  expect (measure(edge, edge, 0, 402, 1).0 - 990.0 * (202.0 + 100.0 * 5.0.sqrt())).abs() <= 1.0
+}
+
 // What a straight bias edge of 1100.2 mm reads, in whole millimetres. README.md gives this limit.
 fn read_bias(least: Stride) -> Text {
   edge = Points {
