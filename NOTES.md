@@ -1,7 +1,7 @@
 # Notes
 
 ## Open questions about the spec
-- Should a client of the base size get a record too? "Keep the table with the pattern" makes no exception for her, but SPEC.md gives her the original outlines exactly (rule 1), and the ticket doesn't lift that. So she gets no record. Her file then doesn't show a flagged seam, and any record that it ends with is an earlier run's. If "exactly" may leave out the record, she can have one.
+None.
 
 ## Rules that must always hold
 1. A client who measures the same as the base size gets the original outlines back, exactly: untrued, and with no record added.

@@ -59,7 +59,7 @@ The new outlines end with the table, in comments, so that it goes to the cutter 
 # 1 of 7 seams flagged.
 ```
 
-- **A client of the base size gets no record,** since she gets the original file exactly. If one of her seams is flagged, only the terminal and the exit code say so.
+- **A client of the base size gets no record,** since she gets the original file exactly. If one of her seams is flagged, only the terminal and the exit code say so. **Any record in her file is an earlier run's,** and may not be true of this one.
 - An earlier record in the outlines is a comment like any other. It stays, and the new one follows it.
 
 ## The three files
@@ -116,7 +116,7 @@ armhole       474.605   454.634      19.971     20.304    20          3  trued
 armhole: sleeve top moved 0,-7.5
 ```
 
-Her cap is 7.5 mm lower, and her arm is still 570 mm, since 7.5 mm less is taken out of its band.
+Her cap is 7.5 mm lower, and her arm is still 570 mm, since 7.5 mm less is taken out of its band. Truing changes no body length, given or not. If she gives no `arm`, her sleeve stays the 595.5 mm that the sizes make it, and the table's line for the arm doesn't change.
 
 - A seam may have several `true` lines, as for a dart's two legs. They all take one share, a whole percentage from -100 to 100, and each move is rounded to 0.001 mm.
 - The move is added to the mark's own `move`, in every size, and the outline follows as it does for that. So choose the marks with care, since this can change a width.
@@ -137,10 +137,12 @@ A tracing zigzags by its last digit, and a tape that followed every point would 
 | In half millimetres | 5 to 10 | 1.6 mm | 26 mm |
 | In whole millimetres | 10 | 0.7 mm, or up to 2.8 mm if the grid is shifted | 90 mm or more |
 
-A longer stride than that reads short, because it cuts across:
+**In whole millimetres, use `stride 20` for long slanting seams.** A straight bias edge still reads long with a stride of 10, by enough to flag a good seam or pass a bad one. One from `0 0` to `751 804`, in 2,200 steps, is 1100.2 mm. It reads 1104.9 with a stride of 10, and 1100.6 with 20. Over 1,099 slants of that edge, with a point every 0.2 mm, the worst error was 6.1 mm with a stride of 10, and 2.0 mm with 20.
+
+A long stride reads short, because it cuts across:
 - **Curves.** A quarter circle of radius 100 mm loses 0.06 mm with a stride of 10, and 0.2 mm with 20. The example gown's armhole loses about 0.5 mm and 0.9 mm.
-- **Blunt corners.** One of 30° that's traced densely loses up to 0.35 mm with a stride of 10, and 0.7 mm with 20. However it's traced, it loses at most 14% of the stride. Sharper corners count in full, if they're more than a stride apart.
-- **Small details.** A step, a scallop or a slit that's smaller than the stride may be partly or wholly missed.
+- **Blunt corners.** One of 30° that's traced densely loses up to 0.35 mm with a stride of 10, and 0.7 mm with 20. However it's traced, it loses at most 14% of the stride. A sharper corner between long sides counts in full. So does a square step that's at least a tenth longer than the stride, wherever it lies along a straight edge.
+- **Small details.** A step, a scallop or a slit that's smaller than the stride may be partly or wholly missed. So may other corners that are only a stride or two apart, as at a step that slants or is undercut.
 
 A new tracing moves the marks a little too, so check that each band still lies between its length's marks. At 100 dpi the example's wrist is at -439.928, and its `lengthen arm 0 -440` has to end there.
 
@@ -149,8 +151,11 @@ It takes its move from the landmarks on either side, by how far along the outlin
 
 src/lanes.stet does this in vector lanes.
 
+## Closed darts
+A closed dart's ends are two marks traced at most 2 mm apart, between which the outline goes at least 10 mm into the piece and back. It's judged by its legs, however it slants. It may open, but if its ends pass each other by over 0.1 mm, beyond any passing as traced, the piece doesn't fit. That's exit code 3, or a share that truing can't use. NOTES.md says just how that's measured.
+
 ## Limits
-- **Other crossing edges aren't looked for.** A piece is refused if its marks meet or pass, or an edge folds back. But a dart whose legs are of clearly different lengths can turn inside out with no warning, and so can a closed dart that lacks a mark at each end.
+- **Other crossing edges aren't looked for.** A piece is refused if its marks meet or pass, or an edge folds back. But a dart whose ends were traced over 2 mm apart, and whose legs are uneven, can still turn inside out with no warning, by its sizes or by truing. So can a closed dart that lacks a mark at each end.
 - **A band is judged by its traced height.** If the sizes shorten it too, they and a length can use it up together. That's refused where an edge folds back, but not if every edge slants through the band.
 - **The outlines have no end mark.** A file that's cut short after its last mark is taken to be whole, and its last piece is closed with a straight edge.
 - **A named pipe isn't an output,** and gives exit code 4. `-o /dev/stdout` works, and the table then follows the outlines and their record.
@@ -184,24 +189,24 @@ The proofs are about runs that don't panic, on an outlines file that stays as it
 - **Blending.** The blend of sizes puts every point within 0.01 mm of where the plain formulas do, on each axis. Lengthening is within a further 0.003 mm for each of the piece's bands, plus 0.0011 mm for each metre that they change. The arithmetic that moves and compares points never overflows. Working out how much length a client needs, and giving each piece its own rules and any truing, are only tested.
 - **Writing.** Each point that was read and has moved gets its new numbers in place of its old ones, with three places, and no other byte changes.
 - **Seams.** Every seam that was read is compared, and is flagged exactly when its difference is further from its ease than its allowance. Each side is measured between the marks that it names, on the outlines that are written, trued or not, in just the strides that the plain version takes. Printing the table is only tested.
-  - It isn't proved that strides give an edge's true length. At a step that's a little longer than the stride, they can read short by enough to make a flag wrong (REVIEWS.md, bug 2).
+  - It isn't proved that strides give an edge's true length. At a small detail, or on a rough tracing, they can be out by enough to make a flag wrong (see "Choosing a stride").
 - **Choosing a share.** Every share from -100 to 100 is tried. Of those that are found to make the seam meet and to spoil nothing, the one that leaves it nearest its ease is always chosen, with ties as in "Truing a seam". A share of a move is rounded to the nearest 0.001 mm, and is never more than the whole. Finding what a share would do to the gown, and taking the seams in turn, are only tested.
 - **Sizes.** A measurement that equals a size's is placed at that size, and one between two sizes is placed between them. There, a landmark's move is that share of the way between the two sizes' moves, to within 0.001 mm.
 
 **Checked on every run**
 - Truing flags no seam: by the table's lengths, every seam that met without it still meets, and so does every seam that was trued. It's proved that a trued gown only gets a table, and is only saved, if its new outlines have passed this check. Failing it is reported as a change to the outlines file. That an unchanged file always passes is only tested. The checks below are made on a trued gown too.
-- No two notches or landmarks that were traced apart meet or pass each other. What's proved is narrower: nothing is saved if two of them meet, or if the line from one to the other has turned by a right angle or more. That good patterns are accepted is only tested, apart from the base size.
-  - A dart's two ends can pass without that line turning so far. So a closed dart whose ends were traced even 0.001 mm apart can turn inside out with no warning, by its sizes or by truing (REVIEWS.md, bug 1).
+- No two notches or landmarks that were traced apart meet or pass each other, unless they're a closed dart's ends or face each other on its legs, within 2 mm. What's proved is narrower: nothing is saved if two of them meet, or if the line from one to the other has turned by a right angle or more. That good patterns are accepted is only tested, apart from the base size.
+- No closed dart is inside out. It's proved that a dart that was found fails this check just if its ends have passed by over 0.1 mm, beyond any passing as traced, and that nothing is then saved. Finding the darts, with their tips and which way they open, is only tested.
 - The outlines file has the size and the times that it had when it was opened. It's proved that nothing is saved unless this check was passed after the file was read. The check itself is only tested.
 - No edge folds back by 0.1 mm or more, anywhere on a piece, including the step from the last point to the first. A fold here is a turn of more than a right angle from the way that the edge was traced, judged in single precision, so a slanting edge can turn over without one (see "Limits"). It's proved that the check finds a fold just if there is one, and that nothing is saved unless every piece has passed it.
-- Marks that were traced on exactly the same spot don't change places, at a closed dart either. It's proved that a piece is only fitted if every pair of its marks has passed this check. How one pair is judged, including which part of the outline is the dart, is only tested.
+- Other marks that were traced on exactly the same spot don't change places. It's proved that a piece is only fitted if every pair of its marks has passed this check. How one pair is judged is only tested.
 
 **Only tested**
 - With blending and lengthening together, the vector code agrees with a plain version (src/model.tests) to within 0.01 mm on each axis, on random pieces up to the limits in NOTES.md. The built program is also held to that on the example gown, traced densely.
 - The whole program gives exactly what a line or a point at a time does (src/plain.tests), wherever the file is cut and in whatever order the cores finish.
-- An edge whose straight sides are each five strides or more measures as long as its sides, however densely it's traced, apart from up to 14% of the stride at each blunt corner.
+- An edge whose straight sides are each five strides or more measures as long as its sides, however densely it's traced, apart from up to 14% of the stride at each blunt corner. So does a straight edge with a square step that's at least a tenth longer than the stride.
 - With `stride 10`, each side of each of the example gown's seams reads within 2 mm of its true length, traced in whole millimetres or scanned at 100 dpi.
-- Untrued, the pattern changes by just what the client's girths and lengths differ from the base size's. Trued, it still has each length that she gave.
+- Untrued, the pattern changes by just what the client's girths and lengths differ from the base size's. Trued, it has each length that it had untrued, given or not.
 - Truing moves just the marks that a plain version does (src/truing.tests), and as far, on random gowns. That version fits the whole gown for every share.
 - The rules and the client's file are read correctly, and mistakes are refused with the right message and exit code.
 - An input is never overwritten, and a crash leaves the old output or the whole new one.

@@ -1,5 +1,7 @@
 # Reviews
 
+Bugs 1, 2, 3 and 5 below have been fixed. The owner has accepted bug 4 as a limit, which README.md gives.
+
 ## 2027-01-07, of commit e706a19
 There are two bugs. Run each case as `gown-blend o r c -o out`, after:
 
