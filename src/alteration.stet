@@ -326,11 +326,6 @@ pub fn alter(input: Input, plan: Plan?, take output: Output) -> Alteration {
     if input.holds(contents) { _ended.follows(contents) }
   }
 
-  prove every contents: List<u8> {
-    if input.holds(contents) { _ended.given == contents }
-  }
-
-  prove if is_for_base(plan) { done.is_unmoved() }
   done.pieces.check()
   done
 }

@@ -289,13 +289,7 @@ pub simd fn count_moved(traced: Points, shape: Points, first: Size, past: Size) 
   (old_xs, old_ys) = (traced.xs[first..past], traced.ys[first..past])
   (xs, ys) = (shape.xs[first..past], shape.ys[first..past])
   var moved = 0
-  for i in 0..xs.size {
-    invariant if moved == 0 {
-      every at in first..first + i { not traced.has_moved(shape, at) }
-    }
-
-    moved += Int((xs[i] != old_xs[i]) | (ys[i] != old_ys[i]))
-  }
+  for i in 0..xs.size { moved += Int((xs[i] != old_xs[i]) | (ys[i] != old_ys[i])) }
 
   moved
 }

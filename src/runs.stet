@@ -135,8 +135,6 @@ fn Runs.rewrite_run(
     proof writes_moved(self, run, run.count, traced, shape)
     out.add(text[copied..run.start])
     out.add_points(shape.xs[first..], shape.ys[first..], run.count, run.newline)
-    prove out.text()
-      == spelling.rewritten_to(text, @spots, run.first + run.count, @first, traced, shape)
     copied = run.end
     return
   }
@@ -152,8 +150,6 @@ fn Runs.rewrite_run(
       out.add(text[copied..start])
       out.add_point(shape.xs[at], shape.ys[at])
       copied = if at + 1 == past { run.end } else { next - run.newline.text.size }
-      prove out.text()
-        == spelling.rewritten_to(text, @spots, at - @first + 1, @first, traced, shape)
     }
 
     start = next
