@@ -11,7 +11,7 @@ import ./units { Stride }
 part proofs/tape
 
 // How many points are tried at once, for the end of a stride.
-const reach = 16
+const reach = 32
 
 // A tape whose last two strides went from the point at `earlier` to `start`, and on to `end`, which
 // is at (x, y). It has yet to try the points from `next` on.
@@ -102,7 +102,7 @@ inline fn Tape.advance(edit self, points: Points, past: Size) {
   } else if at + reach > xs.size {
     @next = at + 1
   } else {
-    far = masks.bitmask_x16(k => @is_far_from(xs[at + k], ys[at + k]))
+    far = masks.bitmask_x32(k => @is_far_from(xs[at + k], ys[at + k]))
     if far == 0 {
       @next = at + reach
     } else {
