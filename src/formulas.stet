@@ -287,10 +287,12 @@ pub spec fn way_by(points: Points, from: Int, via: Int, to: Int) -> F64 {
 }
 
 pub spec fn detour(points: Points, from: Int, via: Int, to: Int) -> F64 {
+  opaque
   way_by(points, from, via, to) - straight_way(points, from, to)
 }
 
 pub spec fn longest_detour(points: Points, from: Int, to: Int) -> F64 {
+  opaque
   detour(points, from, corner(points, from, to), to)
 }
 
