@@ -74,7 +74,7 @@ They're plain text, every number is in millimetres, and `#` starts a comment. ex
 | `sizes 10 12 14` and `base 12` | The sizes from smallest to largest, and the one that was traced. |
 | `bust 840 880 920`, and `waist` and `hips` | The body's girth in each size. |
 | `length NAME 410 PIECE MARK MARK` | A length that's 410 on a body of the base size. On the pattern it's the height between two marks. |
-| `allowance 3` | How far a seam's difference may be from its ease. |
+| `allowance 3` | How far a seam's difference may be from its ease. It isn't the cloth that's left outside the stitching line. |
 | `stride 10` | The shortest step in which seams are measured, from 1 to 20. It's 1 if it's left out. See "Choosing a stride". |
 | **`piece NAME`** | |
 | `level bust 180` | The y at which this piece takes the client's bust size, or `waist` or `hips`. A piece has one to three. |
@@ -125,7 +125,7 @@ Her cap is 7.5 mm lower, and her arm is still 570 mm, since 7.5 mm less is taken
 - The allowed share that leaves the seam nearest its ease is used. A tie goes to the share nearer 0, and then to the positive one.
 - A client of the base size isn't trued, and a gown that's refused without truing is still refused.
 
-A mark needs a `move` to have a `true`, and can have only one. It can't be 0,0, or be able to take the mark's move past 1 m in any size.
+A mark needs a `move` to have a `true`, and can have only one in the whole file. It can't be 0,0, or be able to take the mark's move past 1 m in any size.
 
 ## Choosing a stride
 A tracing zigzags by its last digit, and a tape that followed every point would count that as length. So each seam is measured in straight strides, which bend only at a corner of more than 30°. The stride moves no point, but truing goes by the lengths that it gives. Make it about ten times the tracing's grid.
@@ -147,7 +147,7 @@ A long stride reads short, because it cuts across:
 A new tracing moves the marks a little too, so check that each band still lies between its length's marks. At 100 dpi the example's wrist is at -439.928, and its `lengthen arm 0 -440` has to end there.
 
 ## How a point moves
-It takes its move from the landmarks on either side, by how far along the outline it is. At each level, that's their move in the client's size for that girth, which may lie between two sizes. From one level to the next the sizes blend along an S-curve, and beyond the last level the size stays the same. Then each band is stretched by whatever the client's length still needs.
+It takes its move from the landmarks on either side, by how far along the outline it is. At each level, that's their move in the client's size for that girth, which may lie between two sizes. From one level to the next the sizes blend along an S-curve, and beyond the last level the size stays the same. Then each band is stretched or shortened by whatever the client's length still needs. A length that she doesn't give is left as the sizes make it.
 
 src/lanes.stet does this in vector lanes.
 
@@ -173,7 +173,7 @@ The last is as long as that machine took just to write and sync as many bytes. `
 
 - Memory depends on the largest pieces and the number of cores. But outlines that come from a pipe are held in memory whole, and so is output that goes to a link or a device.
 - The file is first read as far as the pieces that the client's lengths are measured on, so it's a little quicker to list those early.
-- Truing only costs anything if a seam with a `true` line is flagged. Then the gown is fitted twice, and the pieces that might change are held in memory, at 8 bytes a point. Ten seams on a gown of 40 pieces and 2 million points take 0.4 s and 25 MB (`python3 bench/make_truing_load.py FOLDER`). Each seam's own pieces are fitted for all 201 shares, so that load takes 10 s if just two pieces have all of its points.
+- Rules with no `ease` or `true` line pay nothing for those, in time or in memory. Truing only costs anything if a seam with a `true` line is flagged. Then the gown is fitted twice, and the pieces that might change are held in memory, at 8 bytes a point. Ten seams on a gown of 40 pieces and 2 million points take 0.4 s and 25 MB (`python3 bench/make_truing_load.py FOLDER`). Each seam's own pieces are fitted for all 201 shares, so that load takes 10 s if just two pieces have all of its points.
 - Points that are indented, have comments, or lie 10 m or more from the origin take a slower path.
 
 ## How sure each rule is
