@@ -4,43 +4,46 @@ import ./outlines { Mark, Piece, Pieces }
 import ./statements { Mistake, Statement }
 import ./units { Mm, Shift }
 
+// A `true` line. Its mark may be nudged by any share of `limit`, either way.
+pub data Leeway { seam: Text, piece: Text, mark: Text, limit: Move }
+
 // A move that's added to a mark's own, in every size, for the sake of a seam.
 pub data Nudge { seam: Text, piece: Text, mark: Text, move: Move }
 
-// Reads a `true` line, as the furthest nudge that it allows. `taken` has the names of the pieces
-// and marks of those that have been read.
-pub fn Nudge.read(
+// `taken` has the names of the pieces and marks of the `true` lines that have been read.
+pub fn Leeway.read(
   statement: Statement,
   seam: Str,
   pieces: Pieces,
   edit taken: Set<(Text, Text)>,
   grade_of: fn(Piece) -> Grade fails Mistake,
-) -> Nudge {
+) -> Leeway {
   [name, mark, word] = statement.words else fail statement.expected("true PIECE MARK X,Y")
   piece = pieces.all[pieces.named(name, statement)]
   at = piece.mark_named(mark, statement).at
-  move = grade.read_move(statement, word)
-  if move == Move { x: 0, y: 0 } { fail statement.mistake("a `true` can't be 0,0") }
+  limit = grade.read_move(statement, word)
+  if limit == Move { x: 0, y: 0 } { fail statement.mistake("a `true` can't be 0,0") }
 
   landmarks = grade_of(piece).landmarks
   landmark = landmarks.first_where(other => other.at == at)
     else fail statement.mistake("{mark} has no `move`, so it can't have a `true`")
   if not taken.add((name, mark)) { fail statement.mistake("this mark already has a `true`") }
-  if not landmark.moves.all(own => has_room(own.x, move.x) and has_room(own.y, move.y)) {
+  if not landmark.moves.all(own => has_room(own.x, limit.x) and has_room(own.y, limit.y)) {
     fail statement.mistake("this could give {mark} a move of more than 1 m")
   }
 
-  Nudge { seam, piece: name, mark, move }
+  Leeway { seam, piece: name, mark, limit }
 }
 
 // Whether a move stays within its limit, whichever way it's nudged.
 fn has_room(own: Shift, nudge: Shift) -> Bool { Shift.of(own.abs() + nudge.abs()) is not none }
 
-// A whole percentage of the furthest nudge.
+// A whole percentage of a leeway's limit.
 pub type Share = Int where -100 <= it <= 100
 
-pub fn Nudge.scaled(self, share: Share) -> Nudge {
-  Nudge { ..self, move: Move { x: share_of(@move.x, share), y: share_of(@move.y, share) } }
+pub fn Leeway.nudge(self, share: Share) -> Nudge {
+  move = Move { x: share_of(@limit.x, share), y: share_of(@limit.y, share) }
+  Nudge { seam: @seam, piece: @piece, mark: @mark, move }
 }
 
 fn share_of(whole: Shift, share: Share) -> Shift {
@@ -65,8 +68,8 @@ test share_of {
 
 // Whether it can change a mark's height. A mark only follows the landmarks on either side of it, or
 // its own move if it has one.
-pub fn Nudge.can_lift(self, mark: Mark, piece: Piece, own: Grade) -> Bool {
-  if @piece != piece.name or @move.y == 0 { return false }
+pub fn Leeway.can_lift(self, mark: Mark, piece: Piece, own: Grade) -> Bool {
+  if @piece != piece.name or @limit.y == 0 { return false }
   behind = own.landmarks.last_where(landmark => landmark.at <= mark.at) else own.landmarks.last()
   ahead = own.landmarks.first_where(landmark => landmark.at >= mark.at) else own.landmarks.first()
   at = piece.find_mark(@mark)?.at

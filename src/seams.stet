@@ -1,7 +1,7 @@
 // Edges that get sewn together, and whether they still meet.
 import ./formulas { Change }
 import ./grade { Grade }
-import ./nudges { Nudge }
+import ./nudges { Leeway }
 import ./outlines { Piece, Pieces }
 import ./statements { Block, Mistake, Statement }
 import ./units { Mm, Stride }
@@ -21,7 +21,7 @@ pub data Seam {
   onto: List<Edge>,
   ease: Mm? = none,  // how much longer the sewn side should be, if the rules say
   allowance: Allowance,
-  leeways: List<Nudge> = [],  // the furthest that each `true` line lets its mark go
+  leeways: List<Leeway> = [],  // its `true` lines
 }
 
 // How far a difference is from the seam's ease, in micrometres. An ease may be as large as any Mm.
@@ -200,7 +200,7 @@ pub fn read_seams(
       (read_side(block.title, body, "sew", pieces), read_side(block.title, body, "onto", pieces))
     ease = read_ease(body)
     leeways = statements.all_of(body, "true")
-      .map(statement => Nudge.read(statement, name, pieces, edit marks, grade_of))
+      .map(statement => Leeway.read(statement, name, pieces, edit marks, grade_of))
     seams.push(Seam { name, sewn, onto, ease, allowance, leeways })
   }
 

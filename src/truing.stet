@@ -11,7 +11,7 @@ import ./files { Input }
 import ./fitting
 import ./grade { Grade }
 import ./lengths { Length }
-import ./nudges { Nudge, Share }
+import ./nudges { Leeway, Nudge, Share }
 import ./order { Dart }
 import ./outlines { Piece, Pieces, Points, Tracing }
 import ./seams { Comparison, Edge, Seam }
@@ -118,7 +118,7 @@ pub fn find_nudges(
   found
 }
 
-fn find_unsettled(plan: Plan, pieces: Pieces, leeways: [Nudge]) -> List<UnsettledLength> {
+fn find_unsettled(plan: Plan, pieces: Pieces, leeways: [Leeway]) -> List<UnsettledLength> {
   var unsettled = List<UnsettledLength>()
   for index, (length, piece) in lengths.read_lengths(plan.rules.length_lines, pieces) {
     own = plan.rules.grade_of(pieces.all[piece])
@@ -136,7 +136,7 @@ fn read_panels(
   input: Input,
   plan: Plan,
   pieces: [Piece],
-  leeways: [Nudge],
+  leeways: [Leeway],
   unsettled: [UnsettledLength],
 ) -> Map<Size, Panel>? {
   nudged = Set.of(leeways.map(leeway => leeway.piece))
@@ -239,16 +239,16 @@ fn Gown.would_meet(self, trial: Trial, seam: Seam) -> Bool {
 }
 
 fn Gown.trial(self, seam: Seam, share: Share) -> Trial {
-  scaled = seam.leeways.map(leeway => leeway.scaled(share))
+  added = seam.leeways.map(leeway => leeway.nudge(share))
   var extras = copy @extras, blended = Points {}, along = List<F64>()
   for (kept, height) in @heights {
     panel = @panels[kept.piece]
-    if not panel.has_any(scaled) { continue }
-    blending.blend(panel.traced, panel.grade_with(scaled), @client, edit blended, edit along)
+    if not panel.has_any(added) { continue }
+    blending.blend(panel.traced, panel.grade_with(added), @client, edit blended, edit along)
     extras[kept.index] = height - kept.length.height_in(blended)
   }
 
-  Trial { nudges: scaled, extras }
+  Trial { nudges: added, extras }
 }
 
 fn Panel.has_any(self, added: [Nudge]) -> Bool { added.any(nudge => nudge.piece == @piece.name) }
