@@ -9,7 +9,7 @@ import ./files { Input, Output }
 import ./fitting { Misfit }
 import ./formulas { Change }
 import ./lengths { LengthRule }
-import ./nudges { Nudge }
+import ./nudges { Nudge, Truing }
 import ./order
 import ./outlines { Pieces, Reading }
 import ./rules { Rules }
@@ -35,22 +35,28 @@ pub spec fn is_for_base(plan: Plan?) -> Bool {
   plan is some(made) and made.client.is_base(made.rules)
 }
 
-// Any piece may depend on a length, so this first reads as far as the pieces that lengths are
-// measured on, if the client gave them or truing may change them, and blends those. Returns none if
-// the outlines or the rules have a mistake. It may not be their first, so that's left for `alter`
-// and `Rules.check` to report.
-pub fn Plan.make(input: Input, rules: Rules, client: Client, trued: [Nudge] = []) -> Plan? {
+// Makes the plan of an untrued gown. Any piece may depend on a length, so this first reads as far
+// as the pieces that the client's lengths are measured on, and blends those. Returns none if the
+// outlines or the rules have a mistake. It may not be their first, so that's left for `alter` and
+// `Rules.check` to report.
+pub fn Plan.make(input: Input, rules: Rules, client: Client) -> Plan? {
   from rules, client
-  proved require trued.is_empty() or not client.is_base(rules)
   claim if succeeds and client.is_base(rules) { result is none or is_for_base(result) }
-  claim if succeeds and result is some(made) { made.trued == trued }
+  claim if succeeds and result is some(made) { made.trued.is_empty() }
 
-  extras = try (find_extras(input, rules, client, trued) catch Mistake(_) { none })
+  extras = try (find_extras(input, rules, client) catch Mistake(_) { none })
+  Plan { rules, client, trued: [], extras }
+}
+
+pub fn Plan.of_truing(rules: Rules, client: Client, take truing: Truing) -> Plan {
+  proved require not client.is_base(rules)
+
+  Truing { nudges: trued, extras } = take truing
   Plan { rules, client, trued, extras }
 }
 
-fn find_extras(input: Input, rules: Rules, client: Client, trued: [Nudge]) -> List<Mm>? {
-  proved require trued.is_empty() or not client.is_base(rules)
+// Without truing, a length that the client didn't give is on its target already.
+fn find_extras(input: Input, rules: Rules, client: Client) -> List<Mm>? {
   claim if succeeds and client.is_base(rules) and result is some(extras) {
     fitting.are_zero(extras)
   }
@@ -58,10 +64,7 @@ fn find_extras(input: Input, rules: Rules, client: Client, trued: [Nudge]) -> Li
   wanted = rules.length_lines.map(statement => LengthRule.read(statement))
   var waiting = Map<Text, List<Size>>()
   for index, rule in wanted {
-    is_nudged = trued.any(nudge => nudge.piece == rule.piece and nudge.move.y != 0)
-    if is_nudged or client.lengths[index] is not none {
-      waiting.get_or_insert(rule.piece, []).push(index)
-    }
+    if client.lengths[index] is not none { waiting.get_or_insert(rule.piece, []).push(index) }
   }
 
   var extras = List.filled(wanted.size, Mm(0)), cutter = Cutter(input), bench = Bench()
@@ -76,16 +79,10 @@ fn find_extras(input: Input, rules: Rules, client: Client, trued: [Nudge]) -> Li
       indexes = waiting.swap_remove(section.name() else continue) else continue
       piece = try bench.tracing.read(section.pages).whole_piece()
       traced = bench.tracing.points
-      own = rules.grade_of(piece)
-      grade = nudges.applied(trued, piece, own)
-      blending.blend(traced, grade, client, edit bench.shape, edit bench.along)
+      blending.blend(traced, rules.grade_of(piece), client, edit bench.shape, edit bench.along)
       for index in indexes {
-        length = wanted[index].on(piece)
-        extras[index] = if client.lengths[index] is some(measured) {
-          length.extra(measured, traced, bench.shape)
-        } else {
-          length.height_in(blending.new_blend(traced, own, client)) - length.height_in(bench.shape)
-        }
+        target = wanted[index].on(piece).target(client.lengths[index], traced, bench.shape)
+        extras[index] = target.extra(bench.shape)
       }
     }
 

@@ -7,6 +7,7 @@ import ./model
 import ./nudges { Nudge }
 import ./rules { Rules }
 import ./samples { Sample, Scale }
+import ./truing
 
 const panel = """
   piece panel
@@ -58,7 +59,7 @@ test "a nudge moves its mark in every size, the outline follows, and her length 
   client = "{samples.any_girths(edit rng)}bodice 420"
   nudge = Nudge { seam: "side", piece: "panel", mark: "shoulder", move: grade.Move { x: 8, y: -6 } }
   before = fit_panel(client)
-  after = gowns.fit(Sample { outlines: panel, rules: panel_rules, client }, trued: [nudge])
+  after = truing.fit_nudged(Sample { outlines: panel, rules: panel_rules, client }, nudge)
   (waist, rib, shoulder) = (3, 4, 5)
   moves = List.filled_by(7, at => after.shapes[0].xs[at] - before.shapes[0].xs[at])
 

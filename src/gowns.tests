@@ -1,16 +1,16 @@
 // Runs the program's parts on files that are in memory, and keeps all that they find, for tests to
 // look into.
-import ./alteration { Plan }
+import ./alteration { Alteration, Plan }
 import ./chart { Chart }
 import ./client { Client }
 import ./files { Input, Output }
 import ./grade { Grade }
 import ./lengths { Length }
-import ./nudges { Nudge }
+import ./nudges { Nudge, Truing }
 import ./outlines { Pieces, Points, Tracing }
 import ./rules { Rules }
 import ./samples { Sample }
-import ./seams { Comparison }
+import ./seams { Comparison, Seam }
 import ./sections { Cutter, Section }
 import ./truing
 import ./units { Mm }
@@ -58,28 +58,50 @@ pub fn Gown.read(sample: Sample) -> Gown {
   }
 }
 
-pub data Fitting { text: List<u8>, shapes: List<Points>, extras: List<Mm>, seams: List<Comparison> }
+pub data Fitting {
+  text: List<u8>,
+  shapes: List<Points>,
+  nudges: List<Nudge>,
+  extras: List<Mm>,
+  seams: List<Comparison>,
+}
 
-pub fn fit(sample: Sample, page_bytes: Size = usual_page_bytes, trued: [Nudge] = []) -> Fitting {
+pub fn fit(sample: Sample, page_bytes: Size = usual_page_bytes) -> Fitting {
   (input, book) = (Input.of(copy sample.outlines.bytes, page_bytes), Rules.read(sample.rules))
   bride = Client.read(sample.client, book)
-  plan = Plan.make(input, book, bride, trued) else panic("the sample has no mistake")
+  follow(input, Plan.make(input, book, bride) else panic("the sample has no mistake"))
+}
+
+pub fn fit_trued(sample: Sample, page_bytes: Size = usual_page_bytes) -> Fitting {
+  refit(sample, page_bytes, (input, plan, untrued, sewn) => {
+    truing.find(input, plan, untrued, sewn) else panic("it hasn't changed")
+  })
+}
+
+// Fits a gown, and then fits it again with the truing that `choose` returns.
+pub fn refit<E>(
+  sample: Sample,
+  page_bytes: Size,
+  choose: fn(Input, Plan, Alteration, [Seam]) -> Truing fails E,
+) -> Fitting {
+  (input, book) = (Input.of(copy sample.outlines.bytes, page_bytes), Rules.read(sample.rules))
+  bride = Client.read(sample.client, book)
+  plan = Plan.make(input, book, bride) else panic("the sample has no mistake")
+  untrued = alteration.alter(input, plan, Output())
+  untrued.check_fit(plan)
+  chosen = choose(input, plan, untrued, book.check(untrued.pieces))
+  follow(input, Plan.of_truing(book, bride, chosen))
+}
+
+fn follow(input: Input, plan: Plan) -> Fitting {
   done = alteration.alter(input, plan, Output())
-  sewn = book.check(done.pieces)
+  sewn = plan.rules.check(done.pieces)
   done.check_fit(plan)
   Fitting {
     text: done.output.held,
     shapes: read_points(done.output.held),
+    nudges: plan.trued,
     extras: plan.extras,
     seams: seams.compare(sewn, done.measured),
   }
-}
-
-pub fn find_nudges(sample: Sample, page_bytes: Size = usual_page_bytes) -> List<Nudge> {
-  (input, book) = (Input.of(copy sample.outlines.bytes, page_bytes), Rules.read(sample.rules))
-  bride = Client.read(sample.client, book)
-  plan = Plan.make(input, book, bride) else panic("the sample has no mistake")
-  done = alteration.alter(input, plan, Output())
-  done.check_fit(plan)
-  truing.find_nudges(input, plan, done, book.check(done.pieces)) else panic("it hasn't changed")
 }

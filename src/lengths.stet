@@ -1,4 +1,7 @@
 // Lengths down the body, such as nape to waist, and the bands where a pattern makes them up.
+//
+// Each length has a target on the new pattern, and its bands add whatever the moves of the
+// landmarks leave it short of that. Truing changes those moves, but never the target.
 import ./chart
 import ./outlines { Mark, Piece, Pieces, Points }
 import ./statements { Statement }
@@ -17,14 +20,31 @@ fn Band.high(self) -> Mm { max(@fixed, @moving) }
 pub fn Band.height(self) -> Mm { @high() - @low() }
 fn Band.overlaps(self, low: Mm, high: Mm) -> Bool { @low() < high and low < @high() }
 
-// What has to be added to a length, once the blend of sizes has made its own change to it.
-pub fn Length.extra(self, measured: Measurement, traced: Points, blended: Points) -> Mm {
-  claim if blended == traced { result == measured - @base }
+// How far apart a length's marks have to end up.
+pub type Target { length: Length, height: Mm }
 
-  measured - @base - (@height_in(blended) - @height_in(traced))
+// `sized` is the length's piece in the client's sizes, untrued. A length that she has given changes
+// by what it differs from the base size's, and any other stays as the sizes make it.
+pub fn Length.target(self, given: Measurement?, traced: Points, sized: Points) -> Target {
+  claim if given is some(measured) {
+    result.extra(traced) == measured - @base
+  } else {
+    result.extra(sized) == 0
+  }
+
+  height = if given is some(measured) {
+    @height_in(traced) + measured - @base
+  } else {
+    @height_in(sized)
+  }
+
+  Target { length: self, height }
 }
 
-pub fn Length.height_in(self, points: Points) -> Mm {
+// What the length's bands have to add, once its piece has been blended, with or without nudges.
+pub fn Target.extra(self, blended: Points) -> Mm { @height - @length.height_in(blended) }
+
+fn Length.height_in(self, points: Points) -> Mm {
   Mm.units(Int(points.ys[@high.at]) - points.ys[@low.at])
 }
 

@@ -7,7 +7,7 @@ import ./alteration { Alteration, Plan }
 import ./client { Client }
 import ./files { Input, Output }
 import ./fitting { Misfit }
-import ./nudges { Nudge }
+import ./nudges { Truing }
 import ./record
 import ./report
 import ./rules { Rules }
@@ -213,7 +213,8 @@ fn fit_gown(
     if succeeds and client.is_base(rules) and input.holds(contents) { result.0.added == contents }
   }
 
-  untrued = fit_pieces(options, input, rules, client, [], output)
+  plan = Plan.make(input, rules, client) catch e { fail bad_input(e.unquoted()) }
+  untrued = fit_pieces(options, input, rules, plan, output)
   if client.measures_as_base(rules) or not truing.is_needed(untrued.seams, untrued.comparisons) {
     return untrued.with_tables()
   }
@@ -234,14 +235,12 @@ fn fit_pieces(
   options: Options,
   input: Input,
   rules: Rules,
-  client: Client,
-  trued: [Nudge],
+  take maybe_plan: Plan?,
   take output: Output,
 ) -> Fitted {
-  from rules, client
+  from maybe_plan
   proved require output.added.is_empty()
-  proved require trued.is_empty() or not client.is_base(rules)
-  claim if succeeds { result.is_ready() and result.plan.trued == trued }
+  claim if succeeds { result.is_ready() and maybe_plan == result.plan }
   claim if succeeds {
     every seams.compare returned rows { rows == result.comparisons }
   }
@@ -249,11 +248,10 @@ fn fit_pieces(
   claim every contents: List<u8> {
     if succeeds and input.holds(contents) {
       spelling.has_same_lines(contents, result.done.output.added)
-        and if client.is_base(rules) { result.done.output.added == contents }
+        and if alteration.is_for_base(maybe_plan) { result.done.output.added == contents }
     }
   }
 
-  maybe_plan = Plan.make(input, rules, client, trued) catch e { fail bad_input(e.unquoted()) }
   done = alter(options, input, maybe_plan, output)
   all_seams = check_rules(options, rules, done)
 
@@ -304,11 +302,11 @@ fn true_seams(
     every seams.compare returned rows { rows == result.comparisons }
   }
 
-  found = find_nudges(options, input, untrued)
+  plan = Plan.of_truing(rules, client, find_truing(options, input, untrued))
   before = take untrued.comparisons
   var output = untrued.done.into_output()
   output.clear()
-  trued = fit_pieces(options, input, rules, client, found, output)
+  trued = fit_pieces(options, input, rules, plan, output)
 
   // The nudges were tried on this gown, so they can only do harm if its outlines changed unseen.
   if not truing.is_harmless(trued.plan.trued, before, trued.comparisons) {
@@ -318,9 +316,9 @@ fn true_seams(
   trued
 }
 
-fn find_nudges(options: Options, input: Input, untrued: Fitted) -> List<Nudge> {
+fn find_truing(options: Options, input: Input, untrued: Fitted) -> Truing {
   {
-    found = truing.find_nudges(input, untrued.plan, untrued.done, untrued.seams) catch Mistake(_) {
+    found = truing.find(input, untrued.plan, untrued.done, untrued.seams) catch Mistake(_) {
       panic("the rules have been checked against these pieces")
     }
 

@@ -10,6 +10,10 @@ pub data Leeway { seam: Text, piece: Text, mark: Text, limit: Move }
 // A move that's added to a mark's own, in every size, for the sake of a seam.
 pub data Nudge { seam: Text, piece: Text, mark: Text, move: Move }
 
+// All that truing does to a gown. The nudges are in the rules' order, and `extras` has what then
+// has to be added to each of the rules' lengths.
+pub data Truing { nudges: List<Nudge>, extras: List<Mm> }
+
 // `taken` has the names of the pieces and marks of the `true` lines that have been read.
 pub fn Leeway.read(
   statement: Statement,

@@ -10,10 +10,11 @@ import ./client { Client }
 import ./files { Input }
 import ./fitting
 import ./grade { Grade }
-import ./lengths { Length }
-import ./nudges { Leeway, Nudge, Share }
+import ./lengths { Length, Target }
+import ./nudges { Leeway, Nudge, Share, Truing }
 import ./order { Dart }
 import ./outlines { Piece, Pieces, Points, Tracing }
+import ./rules { Rules }
 import ./seams { Comparison, Edge, Seam }
 import ./sections { Cutter }
 import ./tape
@@ -61,16 +62,16 @@ type Panel { piece: Piece, traced: Points, darts: List<Dart>, grade: Grade }
   claim @traced.are_places() and @grade.is_valid()
   claim @darts == order.find_darts(@piece.marks, @traced)
 
-// A length that a `true` line can change, so that its bands have to make it up. It's at `index`
-// among the rules', and is measured on `piece`.
-data UnsettledLength { index: Size, piece: Size, length: Length }
+// The target of a length that a `true` line can change, so that its bands have to make that up.
+// It's at `index` among the rules' lengths, and is measured on `piece`.
+data KeptLength { index: Size, piece: Size, target: Target }
 
 // The gown with the truing so far in place. `panels` goes by each piece's position in the file.
 type Gown {
   client: read Client,
   stride: Stride,
   seams: [Seam],
-  heights: List<(UnsettledLength, Mm)>,  // what each is on the untrued pattern
+  kept_lengths: List<KeptLength>,
   panels: Map<Size, Panel>,
   extras: List<Mm>,
   edge_lengths: Map<Edge, F64>,
@@ -79,33 +80,10 @@ type Gown {
 // Some nudges that might be added to the gown, and what its lengths would then need.
 data Trial { nudges: List<Nudge>, extras: List<Mm> }
 
-// Returns the nudges, in the rules' order, for a gown that `plan` has fitted without any. Returns
-// none if the outlines no longer have that gown's pieces.
-pub fn find_nudges(
-  input: Input,
-  plan: Plan,
-  untrued: Alteration,
-  all_seams: [Seam],
-) -> List<Nudge>? {
-  leeways = all_seams.flat_map(seam => seam.leeways)
-  unsettled = find_unsettled(plan, untrued.pieces, leeways)
-  panels = try read_panels(input, plan, untrued.pieces.all, leeways, unsettled)
-  heights = unsettled.map(kept => {
-    panel = panels[kept.piece]
-    sized = blending.new_blend(panel.traced, panel.grade, plan.client)
-    (kept, kept.length.height_in(sized) + plan.extras[kept.index])
-  })
-
-  var gown = Gown {
-    client: plan.client,
-    stride: plan.rules.stride,
-    seams: all_seams,
-    heights,
-    panels,
-    extras: plan.extras,
-    edge_lengths: untrued.measured.as_fitted(),
-  }
-
+// Trues a gown that `plan` has fitted without any nudges. Returns none if the outlines no longer
+// have that gown's pieces.
+pub fn find(input: Input, plan: Plan, untrued: Alteration, all_seams: [Seam]) -> Truing? {
+  var gown = try Gown.read(input, plan, untrued, all_seams)
   var found = List<Nudge>()
   for seam in all_seams {
     if seam.leeways.is_empty() or gown.meets(seam) { continue }
@@ -115,20 +93,50 @@ pub fn find_nudges(
     found.extend(trial.nudges)
   }
 
-  found
+  Truing { nudges: found, extras: gown.extras }
 }
 
-fn find_unsettled(plan: Plan, pieces: Pieces, leeways: [Leeway]) -> List<UnsettledLength> {
-  var unsettled = List<UnsettledLength>()
-  for index, (length, piece) in lengths.read_lengths(plan.rules.length_lines, pieces) {
-    own = plan.rules.grade_of(pieces.all[piece])
+fn Gown.read(input: Input, plan: Plan, untrued: Alteration, all_seams: [Seam]) -> Gown? {
+  leeways = all_seams.flat_map(seam => seam.leeways)
+  all_lengths = lengths.read_lengths(plan.rules.length_lines, untrued.pieces)
+  changeable = find_changeable(all_lengths, plan.rules, untrued.pieces.all, leeways)
+  panels = try read_panels(input, plan, untrued.pieces.all, leeways, changeable)
+  kept_lengths = changeable.map(index => {
+    (length, piece) = all_lengths[index]
+    panel = panels[piece]
+    sized = blending.new_blend(panel.traced, panel.grade, plan.client)
+    target = length.target(plan.client.lengths[index], panel.traced, sized)
+    KeptLength { index, piece, target }
+  })
+
+  Gown {
+    client: plan.client,
+    stride: plan.rules.stride,
+    seams: all_seams,
+    kept_lengths,
+    panels,
+    extras: plan.extras,
+    edge_lengths: untrued.measured.as_fitted(),
+  }
+}
+
+// Returns the positions of the lengths that a `true` line can change.
+fn find_changeable(
+  all_lengths: [(Length, Size)],
+  rules: Rules,
+  pieces: [Piece],
+  leeways: [Leeway],
+) -> List<Size> {
+  var changeable = List<Size>()
+  for index, (length, piece) in all_lengths {
+    own = rules.grade_of(pieces[piece])
     marks = [length.low, length.high]
-    if leeways.any(leeway => marks.any(mark => leeway.can_lift(mark, pieces.all[piece], own))) {
-      unsettled.push(UnsettledLength { index, piece, length })
+    if leeways.any(leeway => marks.any(mark => leeway.can_lift(mark, pieces[piece], own))) {
+      changeable.push(index)
     }
   }
 
-  unsettled
+  changeable
 }
 
 // Reads the pieces that have a mark to nudge, or a band for a length that a nudge can change.
@@ -137,17 +145,16 @@ fn read_panels(
   plan: Plan,
   pieces: [Piece],
   leeways: [Leeway],
-  unsettled: [UnsettledLength],
+  changeable: [Size],
 ) -> Map<Size, Panel>? {
   nudged = Set.of(leeways.map(leeway => leeway.piece))
-  stretched = unsettled.map(length => length.index)
   var panels = Map<Size, Panel>(), position: Size = 0, cutter = Cutter(input), tracing = Tracing()
   while cutter.next(input, () => input.new_page()) is some(batch) {
     for section in batch {
       if section.name() is none { continue }
       piece = try pieces.get(position)
       own = plan.rules.grade_of(piece)
-      if nudged.has(piece.name) or own.bands.any(band => stretched.has(band.length)) {
+      if nudged.has(piece.name) or own.bands.any(band => changeable.has(band.length)) {
         if tracing.read(section.pages).whole_piece() != piece { return none }
         darts = order.find_darts(piece.marks, tracing.points)
         panels[position] = Panel { piece, traced: tracing.points, darts, grade: own }
@@ -241,11 +248,11 @@ fn Gown.would_meet(self, trial: Trial, seam: Seam) -> Bool {
 fn Gown.trial(self, seam: Seam, share: Share) -> Trial {
   added = seam.leeways.map(leeway => leeway.nudge(share))
   var extras = copy @extras, blended = Points {}, along = List<F64>()
-  for (kept, height) in @heights {
+  for kept in @kept_lengths {
     panel = @panels[kept.piece]
     if not panel.has_any(added) { continue }
     blending.blend(panel.traced, panel.grade_with(added), @client, edit blended, edit along)
-    extras[kept.index] = height - kept.length.height_in(blended)
+    extras[kept.index] = kept.target.extra(blended)
   }
 
   Trial { nudges: added, extras }

@@ -1,6 +1,6 @@
 import math
 import random { Rng }
-import ./gowns
+import ./gowns { Fitting }
 import ./grade { Move }
 import ./order
 import ./plain
@@ -10,21 +10,29 @@ const example: Str = embed "../example/gown.outlines"
 const example_rules: Str = embed "../example/gown.rules"
 const bride: Str = embed "../example/bride.measurements"
 
+// Fits a gown with this one nudge, whatever its seams need.
+pub fn fit_nudged(sample: Sample, nudge: Nudge) -> Fitting {
+  leeway = Leeway { seam: nudge.seam, piece: nudge.piece, mark: nudge.mark, limit: nudge.move }
+  seam = Seam { name: nudge.seam, sewn: [], onto: [], allowance: 0, leeways: [leeway] }
+  gowns.refit(sample, 1000, (input, plan, untrued, _) => {
+    gown = Gown.read(input, plan, untrued, [seam]) else panic("it hasn't changed")
+    Truing { nudges: [nudge], extras: gown.trial(seam, 100).extras }
+  })
+}
+
 test "the example bride's cap is lowered by 7.5 mm, and her arm's band makes that up" {
   rules = example_rules.replace("allowance 25", "ease 20\nallowance 3\ntrue sleeve top 0,15")
   sample = Sample { outlines: example, rules, client: bride }
-  found = gowns.find_nudges(sample, each(100, 10_000))
-  expect found
+  trued = gowns.fit_trued(sample, each(100, 10_000))
+  expect trued.nudges
     == [Nudge { seam: "armhole", piece: "sleeve", mark: "top", move: Move { x: 0, y: -7.5 } }]
-
-  trued = gowns.fit(sample, trued: found)
   expect trued.extras == [1.5, 74, -16] and trued.seams.all(row => not row.is_flagged)
 }
 
 test "with no arm given, her sleeve stays the 595.5 mm that the sizes make it" {
   rules = example_rules.replace("allowance 25", "ease 20\nallowance 3\ntrue sleeve top 0,15")
   sample = Sample { outlines: example, rules, client: bride.replace("arm", "# arm") }
-  trued = gowns.fit(sample, trued: gowns.find_nudges(sample))
+  trued = gowns.fit_trued(sample)
   (arm, sleeve) = gowns.Gown.read(sample).lengths[2]
   ys = trued.shapes[sleeve].ys
   expect trued.extras[2] == 7.5 and ys[arm.high.at] - ys[arm.low.at] == 595_500
@@ -55,8 +63,8 @@ fn moves_for(others: [Sample], blocks: Str) -> List<Text> {
     client: "bust 880\nwaist 750\nhips 940\ndrop 50",
   }
 
-  found = gowns.find_nudges(sample)
-  expect gowns.find_nudges(Sample { ..sample, client: sample.client.replace("drop 50", "") })
+  found = gowns.fit_trued(sample).nudges
+  expect gowns.fit_trued(Sample { ..sample, client: sample.client.replace("drop 50", "") }).nudges
     == found
   found.map(nudge => "{units.brief(nudge.move.x)},{units.brief(nudge.move.y)}")
 }
@@ -262,11 +270,11 @@ test "any gown is trued as the plain version trues it, with no harm to a seam or
   model.whole.client.lengths[0] = given else model.drop_in(plain.fit(model.whole))
   for turn in 0..4 { model = model.after_turn(turn, pieces) }
 
-  found = gowns.find_nudges(sample, 1 + rng.below(2000))
+  (untrued, trued) = (gowns.fit(sample), gowns.fit_trued(sample, 1 + rng.below(2000)))
+  found = trued.nudges
   expect found.map(nudge => "{nudge.seam} {nudge.piece} {nudge.mark} {nudge.move.x} {nudge.move.y}")
     == model.moved
 
-  (untrued, trued) = (gowns.fit(sample), gowns.fit(sample, trued: found))
   expect trued.shapes == plain.fit(model.whole)
   expect trued.seams.map(row => (row.sewn.units, row.onto.units)) == model.sides(trued.shapes)
   for at, row in trued.seams {
@@ -286,7 +294,7 @@ test "whichever mark is nudged, every band makes up the length, given or not" (s
   (piece, at) = (model.whole.lengths[0].1, 3 * rng.below(4))
   move = Move { x: samples.within(edit rng, 5), y: samples.within(edit rng, 5) }
   nudge = Nudge { seam: "s0", piece: "p{piece}", mark: "m{at}", move }
-  (drop, trued) = (model.drop_in(gowns.fit(sample).shapes), gowns.fit(sample, trued: [nudge]))
+  (drop, trued) = (model.drop_in(gowns.fit(sample).shapes), fit_nudged(sample, nudge))
   expect model.drop_in(trued.shapes) == drop
 
   (edge, mark) = (any_edge(edit rng), PlainMark { piece, at, x: move.x.units, y: move.y.units })
