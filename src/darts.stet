@@ -90,7 +90,9 @@ fn find_loops(marks: [Mark], traced: Points) -> List<(Size, Size)> {
       if further - diagonal > 2 * widest_mouth { break }
       if not are_close(traced, a, b) { continue }
       (from, to) = if 2 * traced.steps_between(a, b) <= traced.count() { (a, b) } else { (b, a) }
-      if first_as_far(traced, from, to, least_depth) is not none { loops.push((from, to)) }
+      if geometry.first_apart_before(traced, from, to, least_depth) is not none {
+        loops.push((from, to))
+      }
     }
   }
 
@@ -99,90 +101,19 @@ fn find_loops(marks: [Mark], traced: Points) -> List<(Size, Size)> {
 
 // Returns none unless the outline goes deep into the piece, from one close point to the other.
 fn Dart.between(traced: Points, first: Size, second: Size) -> Dart? {
-  tip = furthest_point(traced, first, second)
+  tip = geometry.furthest_point(traced, first, second)
   depth = squared_distance(traced, first, tip).isqrt()
   if depth < least_depth { return none }
 
   // The rest of the outline has to go around the middle of its leg. Its tip may touch another's.
-  past = first_as_far(traced, first, second, depth / 2) else panic("the tip is further")
+  past =
+    geometry.first_apart_before(traced, first, second, depth / 2) else panic("the tip is further")
   before = traced.after(past, -1)
   (x, y) = ((traced.xs[before] + traced.xs[past]) / 2, (traced.ys[before] + traced.ys[past]) / 2)
-  side = turns_around(traced, second, first, x, y).sign()
+  side = geometry.turns_around(traced, second, first, x, y).sign()
   if side == 0 { none } else { Dart { first, tip, second, side } }
-}
-
-// Of the points between two others, the last that's furthest from `from`.
-fn furthest_point(points: Points, from: Size, to: Size) -> Size {
-  var furthest = from, most = 0
-  (x, y) = (Int(points.xs[from]), Int(points.ys[from]))
-  runs: [(Int, Int); 2] = if to < from {
-    [(from, points.count()), (0, to)]
-  } else {
-    [(from, to), (0, 0)]
-  }
-
-  for (first, past) in runs {
-    for at in first..past {
-      (dx, dy) = (points.xs[at] - x, points.ys[at] - y)
-      if dx * dx + dy * dy >= most { (furthest, most) = (at, dx * dx + dy * dy) }
-    }
-  }
-
-  furthest
-}
-
-// Of the points between two others, the first that's `least` from `from`.
-fn first_as_far(points: Points, from: Size, to: Size, least: Int) -> Size? {
-  for steps in 1..points.steps_between(from, to) {
-    at = points.after(from, steps)
-    if squared_distance(points, from, at) >= least * least { return at }
-  }
-
-  none
-}
-
-// How many steps are tried at once, for the first that passes a height.
-const block_steps = 63
-
-// How many times the outline goes counterclockwise around (x, y), from one point onward to another
-// and then straight back.
-simd fn turns_around(points: Points, from: Size, to: Size, x: i32, y: i32) -> Int {
-  var turns = crossing(points, to, from, x, y), at = from
-  while at != to {
-    if at + block_steps <= (if at < to { to } else { points.count() - 1 }) {
-      block = points.ys[at..at + block_steps + 1]
-      above = masks.bitmask_x64(k => block[k] > y)
-      if above == 0 or ~above == 0 {
-        at += block_steps
-        continue
-      }
-
-      at += (above ^ (above >> 1)).trailing_zeros()
-    }
-
-    next = points.after(at, 1)
-    turns += crossing(points, at, next, x, y)
-    at = next
-  }
-
-  turns
-}
-
-// This is 1 if a step rises past the height y to the right of x, and -1 if it falls past it there.
-inline fn crossing(points: Points, from: Size, to: Size, x: i32, y: i32) -> Int {
-  rise = Int(points.ys[to] > y) - Int(points.ys[from] > y)
-  if rise == 0 { return 0 }
-  aside = cross(way(points, from, to), (Int(x) - points.xs[from], Int(y) - points.ys[from]))
-  if rise * aside > 0 { rise } else { 0 }
 }
 
 fn are_close(points: Points, a: Size, b: Size) -> Bool {
   squared_distance(points, a, b) <= widest_mouth * widest_mouth
 }
-
-inline fn squared_distance(points: Points, a: Size, b: Size) -> Int {
-  dot(way(points, a, b), way(points, a, b))
-}
-
-// This is positive if b leads to the left of a.
-fn cross(a: (Int, Int), b: (Int, Int)) -> Int { a.0 * b.1 - a.1 * b.0 }

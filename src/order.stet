@@ -2,7 +2,7 @@
 //
 // A mark stays on its own point of the outline, so the list of marks can't change. What can go
 // wrong is on the paper: a large move can carry one mark past another, or fold an edge back.
-import masks
+import ./geometry { Way, agreement, cross, dot, first_apart, progress, squared_distance, way }
 import ./lanes
 import ./outlines { Mark, Points }
 
@@ -136,7 +136,7 @@ fn have_swapped(darts: [Dart], traced: Points, shape: Points, a: Size, b: Size) 
 fn is_detour(traced: Points, a: Size, b: Size) -> Bool {
   leaves_spot(traced, b, a)
     and not turns_back(traced, a, b)
-    and doubled_area(traced, a, b) <= doubled_area(traced, b, a)
+    and geometry.doubled_area(traced, a, b) <= geometry.doubled_area(traced, b, a)
 }
 
 // Whether the outline goes on from b within 10 degrees of the way back from a, as it does partway
@@ -144,39 +144,27 @@ fn is_detour(traced: Points, a: Size, b: Size) -> Bool {
 fn turns_back(traced: Points, a: Size, b: Size) -> Bool {
   (into, onward) = ways_past(traced, a, b, least_way) else return false
   (far_into, far_onward) = ways_past(traced, a, b, steady_way) else return false
-  progress(into, onward) <= 0.0 and progress(far_into, far_onward) < -0.985 * length(far_into)
+  progress(into, onward) <= 0.0
+    and progress(far_into, far_onward) < -0.985 * geometry.length(far_into)
 }
 
 // The ways that the outline runs into a and on from b, over at least `least`.
-fn ways_past(points: Points, a: Size, b: Size, least: Int) -> ((Int, Int), (Int, Int))? {
-  (before, after) = (try first_apart(points, a, -1, least), try first_apart(points, b, 1, least))
+fn ways_past(points: Points, a: Size, b: Size, least: Int) -> (Way, Way)? {
+  before = try first_apart(points, a, -1, least, points.count())
+  after = try first_apart(points, b, 1, least, points.count())
   (way(points, before, a), way(points, b, after))
 }
 
 // Whether the outline leaves the spot of `from` on its way to `to`.
 fn leaves_spot(points: Points, from: Size, to: Size) -> Bool {
-  away = first_apart(points, from, 1, least_way) else return false
-  (away - from).floor_mod(points.count()) < (to - from).floor_mod(points.count())
-}
-
-// Twice the area that the outline encloses, from one point onward to another on the same spot.
-fn doubled_area(points: Points, from: Size, to: Size) -> i128 {
-  count = points.count()
-  var area: i128 = 0
-  for at in from..from + (to - from).floor_mod(count) {
-    ((x, y), (next_x, next_y)) =
-      (way(points, from, at % count), way(points, from, (at + 1) % count))
-    area += x * next_y - y * next_x
-  }
-
-  max(area, -area)
+  geometry.first_apart_before(points, from, to, least_way) is not none
 }
 
 // Whether the outline runs backward from the point at `at`, until it's 0.1 mm from there.
 pub spec fn folds_at(traced: Points, shape: Points, at: Int) -> Bool {
   lanes.has_turned_back(traced, shape, at) and any steps in 1..shape.xs.size {
-    end = around(shape, at, steps)
-    is_first_apart(shape, at, 1, 100, steps)
+    end = geometry.around(shape, at, steps)
+    geometry.is_first_apart(shape, at, 1, 100, steps)
       and traced.has(end)
       and shape.has(end)
       and agreement(traced, shape, at, end) < 0
@@ -200,7 +188,7 @@ pub fn first_fold(traced: Points, shape: Points) -> Size? {
   while lanes.find_turned_step(traced, shape, next) is some(at) {
     invariant every earlier in 0..next { not folds_at(traced, shape, earlier) }
 
-    if first_apart(shape, at, 1, least_way) is some(end)
+    if first_apart(shape, at, 1, least_way, shape.count()) is some(end)
         and dot(way(traced, at, end), way(shape, at, end)) < 0 {
       return at
     }
@@ -211,43 +199,8 @@ pub fn first_fold(traced: Points, shape: Points) -> Size? {
   none
 }
 
-// How far `move` goes in the direction of `heading`.
-fn progress(move: (Int, Int), heading: (Int, Int)) -> F64 {
-  F64(dot(move, heading)) / length(heading)
-}
-
-fn dot(a: (Int, Int), b: (Int, Int)) -> Int { a.0 * b.0 + a.1 * b.1 }
-
-fn length(heading: (Int, Int)) -> F64 { F64(heading.0).hypot(F64(heading.1)) }
-
 // A way that's shorter than this, in micrometres, owes too much of its direction to rounding.
 const least_way = 100
 
 // Over this much, even a tracing in whole millimetres has its direction to within 10 degrees.
 const steady_way = 10_000
-
-// Goes around the outline, forward or backward, to the first point that's `least` from `from`.
-fn first_apart(points: Points, from: Size, step: Int, least: Int) -> Size? {
-  claim if result is some(at) {
-    any steps in 1..points.xs.size {
-      at == around(points, from, steps * step) and is_first_apart(points, from, step, least, steps)
-    }
-  } else {
-    every steps in 1..points.xs.size {
-      not is_apart(points, from, around(points, from, steps * step), least)
-    }
-  }
-
-  count = points.count()
-  for taken in 1..count {
-    at = (from + taken * step).floor_mod(count)
-    (x, y) = way(points, from, at)
-    if x * x + y * y >= least * least { return at }
-  }
-
-  none
-}
-
-fn way(points: Points, from: Size, to: Size) -> (Int, Int) {
-  (Int(points.xs[to]) - points.xs[from], Int(points.ys[to]) - points.ys[from])
-}
