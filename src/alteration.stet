@@ -19,6 +19,7 @@ import ./shelves { Bench, Shelves, Store }
 import ./spelling
 import ./statements { Mistake }
 import ./tape
+import ./traced_piece { TracedPiece }
 import ./units { Mm }
 
 // All that it takes to fit any one piece. `trued` has the marks that are moved to make seams meet,
@@ -151,23 +152,18 @@ fn work_on(edit bench: Bench, take section: Section, plan: Plan?) -> Work {
   piece = reading.whole_piece() else return Work { reading, outcome: :unfitted, source }
   own = rules.grade_of(piece) catch _ { return Work { reading, outcome: :unfitted, source } }
   grade = nudges.applied(trued, piece, own)
-  traced = bench.tracing.points
-  darts = order.find_darts(piece.marks, traced)
-  fitting.fit(
-    piece,
-    traced,
-    darts,
-    grade,
-    client,
-    extras,
-    edit bench.shape,
-    edit bench.along,
-  ) catch e {
+  traced = TracedPiece(piece, bench.tracing.points)
+  fitting.fit(traced, grade, client, extras, edit bench.shape, edit bench.along) catch e {
     return Work { reading, outcome: :misfit(e), source }
   }
 
-  edges = rules.edges_on(piece)
-    .map(((from, to)) => (from, to, tape.measure(traced, bench.shape, from, to, rules.stride)))
+  edges = rules.edges_on(piece).map(((from, to)) => {
+    (from, to, tape.measure(traced.points, bench.shape, from, to, rules.stride))
+  })
+
+  change: ProofOnly<Change> = proof_only(
+    Change { traced: traced.points, shape: bench.shape, darts: traced.darts, stride: rules.stride }
+  )
   var pages = take section.pages
   bench.tracing.rewrite(edit pages, bench.shape, edit bench.spare)
   Work {
@@ -175,7 +171,7 @@ fn work_on(edit bench: Bench, take section: Section, plan: Plan?) -> Work {
     outcome: :fitted(pages, edges),
     girths: grade.levels.map(level => level.girth),
     source,
-    change: proof_only(Change { traced, shape: bench.shape, darts, stride: rules.stride }),
+    change,
   }
 }
 

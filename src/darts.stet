@@ -2,7 +2,10 @@
 //
 // The way between two marks that were traced a hair apart says nothing of their order, and nor does
 // the edge beside a dart that slants.
-part of order
+import ./geometry { agreement, cross, dot, squared_distance, way }
+import ./outlines { Mark, Points }
+
+part proofs/darts
 
 const widest_mouth = 2000
 const least_depth = 10_000
@@ -12,22 +15,9 @@ const most_passing = 100
 // lies to the left of its outline, and -1 if it's to the right.
 pub data Dart { first: Size, tip: Size, second: Size, side: Int }
 
-// Returns the positions in `marks` of the ends of a dart that has turned inside out.
-pub fn crossed_ends(marks: [Mark], darts: [Dart], traced: Points, shape: Points) -> (Size, Size)? {
-  claim (result is none) == every dart in darts { dart.is_right_way_out(traced, shape) }
-  claim if shape == traced { result is none }
-
-  dart = try darts.first_where(dart => dart.is_inside_out(traced, shape))
-  (mark_at(marks, dart.first), mark_at(marks, dart.second))
-}
-
-fn mark_at(marks: [Mark], at: Size) -> Size {
-  marks.find_where(mark => mark.at == at) else panic("a dart's ends are marks")
-}
-
 // Whether its ends have passed by over 0.1 mm, beyond any passing as traced. Both are measured
 // squarely across the fitted line from the first end to the tip.
-fn Dart.is_inside_out(self, traced: Points, shape: Points) -> Bool {
+pub fn Dart.is_inside_out(self, traced: Points, shape: Points) -> Bool {
   claim result != @is_right_way_out(traced, shape)
   claim if shape == traced { not result }
 
@@ -40,7 +30,7 @@ fn Dart.is_inside_out(self, traced: Points, shape: Points) -> Bool {
 
 // Whether a dart has these two points in order, wherever the way between them has turned. They're
 // the ends of one that isn't inside out, or they face each other partway up its legs.
-fn is_kept_by_dart(darts: [Dart], traced: Points, shape: Points, a: Size, b: Size) -> Bool {
+pub fn is_kept_by_dart(darts: [Dart], traced: Points, shape: Points, a: Size, b: Size) -> Bool {
   claim if result { face_across_dart(darts, traced, a, b) }
 
   are_close(traced, a, b) and darts.any(dart => {

@@ -5,8 +5,9 @@ import ./formulas
 import ./grade { Grade }
 import ./lanes { Ramp }
 import ./lengths { Band }
-import ./order { Dart }
+import ./order
 import ./outlines { Piece, Points }
+import ./traced_piece { TracedPiece }
 import ./units { Coordinate, Mm }
 
 part proofs/fitting
@@ -17,60 +18,61 @@ pub data Misfit { piece: Text, message: Text }
 // Replaces `shape` with the piece's new outline. `extras` has what's added to each of the rules'
 // lengths, and `along` is only room to work in.
 pub fn fit(
-  piece: Piece,
-  traced: Points,
-  darts: [Dart],
+  traced: TracedPiece,
   grade: Grade,
   client: Client,
   extras: [Mm],
   edit shape: Points,
   edit along: List<F64>,
 ) {
-  proved require traced.are_places() and grade.is_valid()
-  proved require darts == order.find_darts(piece.marks, traced)
+  proved require grade.is_valid()
   claim if succeeds { shape.are_within(1_000_000_000) }
-  claim if succeeds { order.is_sound(piece.marks, darts, traced, shape) }
   claim if succeeds {
-    order.swapped_marks(piece.marks, darts, traced, shape) is none
+    order.is_sound(traced.piece.marks, traced.darts, traced.points, shape)
+  }
+
+  claim if succeeds {
+    order.swapped_marks(traced.piece.marks, traced.darts, traced.points, shape) is none
   }
 
   // Every point is blended and then lengthened, to within the tolerance of each.
   claim if succeeds {
     any blended: Points {
-      blending.is_blend(traced, grade, client, blended)
+      blending.is_blend(traced.points, grade, client, blended)
         and shape.xs == blended.xs
-        and are_lengthened(traced, grade.bands, extras, blended, shape)
+        and are_lengthened(traced.points, grade.bands, extras, blended, shape)
     }
   }
 
   // If her sizes move no landmark and she needs no length, the piece fits as it was traced.
-  claim if grade.is_still_for(client) and are_zero(extras) { succeeds and shape == traced }
+  claim if grade.is_still_for(client) and are_zero(extras) { succeeds and shape == traced.points }
 
-  check_bands(piece, grade.bands, extras)
-  blending.blend(traced, grade, client, edit shape, edit along)
-  lengthen(traced, grade.bands, extras, edit shape)
-  check_order(piece, traced, darts, shape)
+  check_bands(traced.piece, grade.bands, extras)
+  blending.blend(traced.points, grade, client, edit shape, edit along)
+  lengthen(traced.points, grade.bands, extras, edit shape)
+  check_order(traced, shape)
 }
 
-fn check_order(piece: Piece, traced: Points, darts: [Dart], shape: Points) {
-  proved require traced.are_places() and shape.are_within(1_000_000_000)
-  claim if succeeds { order.is_sound(piece.marks, darts, traced, shape) }
+fn check_order(traced: TracedPiece, shape: Points) {
+  proved require shape.are_within(1_000_000_000)
   claim if succeeds {
-    order.swapped_marks(piece.marks, darts, traced, shape) is none
+    order.is_sound(traced.piece.marks, traced.darts, traced.points, shape)
   }
 
-  claim if shape == traced { succeeds }
+  claim if succeeds {
+    order.swapped_marks(traced.piece.marks, traced.darts, traced.points, shape) is none
+  }
 
-  out_of_order = order.crossed_marks(piece.marks, darts, traced, shape)
-    else order.swapped_marks(piece.marks, darts, traced, shape)
-    else order.crossed_ends(piece.marks, darts, traced, shape)
-  if out_of_order is some((first, second)) {
+  claim if shape == traced.points { succeeds }
+
+  (piece, points) = (traced.piece, traced.points)
+  if order.misplaced_marks(traced, shape) is some((first, second)) {
     names = "{piece.marks[first].name} and {piece.marks[second].name}"
     fail Misfit { piece: piece.name, message: "{names} would meet or pass each other" }
   }
 
-  if order.first_fold(traced, shape) is some(at) {
-    (x, y) = (units.brief(Mm.units(traced.xs[at])), units.brief(Mm.units(traced.ys[at])))
+  if order.first_fold(points, shape) is some(at) {
+    (x, y) = (units.brief(Mm.units(points.xs[at])), units.brief(Mm.units(points.ys[at])))
     fail Misfit { piece: piece.name, message: "its outline would fold back at {x} {y}" }
   }
 }

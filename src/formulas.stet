@@ -1,9 +1,9 @@
 // The plain version of the reshaping, for claims: a point at a time, in double precision and
 // micrometres. It's never run, and it has to stay apart from the code that it's a check on.
 import ./client { Client }
+import ./darts { Dart }
 import ./grade { Grade, Landmark, Level, Move }
 import ./lengths { Band }
-import ./order { Dart }
 import ./outlines { Points }
 import ./units { Mm, Shift, Stride }
 

@@ -1,12 +1,21 @@
 // Checks that a reshaped piece still has its marks in order.
 //
 // A mark stays on its own point of the outline, so the list of marks can't change. What can go
-// wrong is on the paper: a large move can carry one mark past another, or fold an edge back.
-import ./geometry { Way, agreement, cross, dot, first_apart, progress, squared_distance, way }
+// wrong is on the paper: a large move can carry one mark past another, or fold an edge back. How
+// two marks are judged depends on how they were traced:
+//
+// - `crossed_marks` judges two that were apart, by whether the way from one to the other has
+//   turned.
+// - `swapped_marks` judges two that were on one spot, by the way that the outline runs through it.
+// - `crossed_ends` judges the two ends of a closed dart, by its legs (see darts.stet).
+//
+// The first two let off the ends of a dart that's the right way out, and close marks that face each
+// other on its legs. `first_fold` judges every step of the outline, with or without marks.
+import ./darts { Dart, face_across_dart, is_kept_by_dart }
+import ./geometry { Way, agreement, dot, first_apart, progress, way }
 import ./lanes
 import ./outlines { Mark, Points }
-
-part darts, proofs/order
+import ./traced_piece { TracedPiece }
 
 // Whether a piece's new shape has its marks in order, no closed dart that's inside out, and no edge
 // that folds back.
@@ -31,6 +40,21 @@ pub spec fn are_in_order(marks: [Mark], darts: [Dart], traced: Points, shape: Po
         or face_across_dart(darts, traced, marks[i].at, marks[j].at)
     }
   }
+}
+
+// Returns the positions among the piece's marks of two that are out of order in `shape`.
+pub fn misplaced_marks(traced: TracedPiece, shape: Points) -> (Size, Size)? {
+  claim if shape == traced.points { result is none }
+  claim if result is none {
+    are_in_order(traced.piece.marks, traced.darts, traced.points, shape)
+      and swapped_marks(traced.piece.marks, traced.darts, traced.points, shape) is none
+      and every dart in traced.darts { dart.is_right_way_out(traced.points, shape) }
+  }
+
+  (marks, darts, points) = (traced.piece.marks, traced.darts, traced.points)
+  crossed_marks(marks, darts, points, shape)
+    else swapped_marks(marks, darts, points, shape)
+    else crossed_ends(marks, darts, points, shape)
 }
 
 // Returns the positions in `marks` of two that have met or passed each other. It tries every pair,
@@ -112,6 +136,19 @@ pub fn swapped_marks(marks: [Mark], darts: [Dart], traced: Points, shape: Points
   none
 }
 
+// Returns the positions in `marks` of the ends of a dart that has turned inside out.
+fn crossed_ends(marks: [Mark], darts: [Dart], traced: Points, shape: Points) -> (Size, Size)? {
+  claim (result is none) == every dart in darts { dart.is_right_way_out(traced, shape) }
+  claim if shape == traced { result is none }
+
+  dart = try darts.first_where(dart => dart.is_inside_out(traced, shape))
+  (mark_at(marks, dart.first), mark_at(marks, dart.second))
+}
+
+fn mark_at(marks: [Mark], at: Size) -> Size {
+  marks.find_where(mark => mark.at == at) else panic("a dart's ends are marks")
+}
+
 fn spot_of(points: Points, mark: Mark) -> (i32, i32) { (points.xs[mark.at], points.ys[mark.at]) }
 
 // Whether point b was traced after point a on one spot, and they have parted against the way that
@@ -128,12 +165,12 @@ fn have_swapped(darts: [Dart], traced: Points, shape: Points, a: Size, b: Size) 
   // For marks that part squarely, this sum is 0 only to within its own rounding.
   progress(parting, into) + progress(parting, onward) < -1e-6
     and not is_kept_by_dart(darts, traced, shape, a, b)
-    and (not leaves_spot(traced, a, b) or is_detour(traced, a, b))
+    and (not leaves_spot(traced, a, b) or is_spur(traced, a, b))
 }
 
 // The outline is a loop, so each of two points on one spot comes after the other. The part between
-// them that encloses less is a detour, such as a nick or a tie, and the rest is the piece.
-fn is_detour(traced: Points, a: Size, b: Size) -> Bool {
+// them that encloses less is a spur, such as a nick or a tie, and the rest is the piece.
+fn is_spur(traced: Points, a: Size, b: Size) -> Bool {
   leaves_spot(traced, b, a)
     and not turns_back(traced, a, b)
     and geometry.doubled_area(traced, a, b) <= geometry.doubled_area(traced, b, a)

@@ -10,14 +10,14 @@ import ./client { Client }
 import ./files { Input }
 import ./fitting
 import ./grade { Grade }
-import ./lengths { Length, Target }
-import ./nudges { Leeway, Nudge, Share, Truing }
-import ./order { Dart }
+import ./lengths { Target }
+import ./nudges { Nudge, Share, Truing }
 import ./outlines { Piece, Pieces, Points, Tracing }
 import ./rules { Rules }
 import ./seams { Comparison, Edge, Seam }
 import ./sections { Cutter }
 import ./tape
+import ./traced_piece { TracedPiece }
 import ./units { Mm, Stride }
 
 // Whether a seam that has a `true` line is flagged.
@@ -58,9 +58,8 @@ pub fn is_harmless(trued: [Nudge], before: [Comparison], after: [Comparison]) ->
 }
 
 // A piece that truing may reshape.
-type Panel { piece: Piece, traced: Points, darts: List<Dart>, grade: Grade }
-  claim @traced.are_places() and @grade.is_valid()
-  claim @darts == order.find_darts(@piece.marks, @traced)
+type Panel { traced: TracedPiece, grade: Grade }
+  claim @grade.is_valid()
 
 // The target of a length that a `true` line can change, so that its bands have to make that up.
 // It's at `index` among the rules' lengths, and is measured on `piece`.
@@ -83,7 +82,9 @@ data Trial { nudges: List<Nudge>, extras: List<Mm> }
 // Trues a gown that `plan` has fitted without any nudges. Returns none if the outlines no longer
 // have that gown's pieces.
 pub fn find(input: Input, plan: Plan, untrued: Alteration, all_seams: [Seam]) -> Truing? {
-  var gown = try Gown.read(input, plan, untrued, all_seams)
+  changeable = find_changeable(plan.rules, untrued.pieces, all_seams)
+  points = try read_points(input, plan.rules, untrued.pieces.all, all_seams, changeable)
+  var gown = Gown(plan, untrued, all_seams, changeable, points)
   var found = List<Nudge>()
   for seam in all_seams {
     if seam.leeways.is_empty() or gown.meets(seam) { continue }
@@ -96,16 +97,78 @@ pub fn find(input: Input, plan: Plan, untrued: Alteration, all_seams: [Seam]) ->
   Truing { nudges: found, extras: gown.extras }
 }
 
-fn Gown.read(input: Input, plan: Plan, untrued: Alteration, all_seams: [Seam]) -> Gown? {
+// Returns the positions of the lengths that a `true` line can change.
+fn find_changeable(rules: Rules, pieces: Pieces, all_seams: [Seam]) -> List<Size> {
   leeways = all_seams.flat_map(seam => seam.leeways)
+  var changeable = List<Size>()
+  for index, (length, position) in lengths.read_lengths(rules.length_lines, pieces) {
+    piece = pieces.all[position]
+    (own, marks) = (rules.grade_of(piece), [length.low, length.high])
+    if leeways.any(leeway => marks.any(mark => leeway.can_lift(mark, piece, own))) {
+      changeable.push(index)
+    }
+  }
+
+  changeable
+}
+
+spec fn are_places(points: Map<Size, Points>) -> Bool {
+  every _, traced in points { traced.are_places() }
+}
+
+// Reads the pieces that have a mark to nudge, or a band for a length that a nudge can change.
+fn read_points(
+  input: Input,
+  rules: Rules,
+  pieces: [Piece],
+  all_seams: [Seam],
+  changeable: [Size],
+) -> Map<Size, Points>? {
+  claim if succeeds and result is some(points) { are_places(points) }
+
+  nudged = Set.of(all_seams.flat_map(seam => seam.leeways.map(leeway => leeway.piece)))
+  var points = Map<Size, Points>(), position: Size = 0, cutter = Cutter(input), tracing = Tracing()
+  while cutter.next(input, () => input.new_page()) is some(batch) {
+    for section in batch {
+      if section.name() is none { continue }
+      piece = try pieces.get(position)
+      if nudged.has(piece.name)
+          or rules.grade_of(piece).bands.any(band => changeable.has(band.length)) {
+        if tracing.read(section.pages).whole_piece() != piece { return none }
+        points[position] = tracing.points
+      }
+
+      position += 1
+    }
+  }
+
+  if position == pieces.size { points } else { none }
+}
+
+fn Gown.new(
+  plan: Plan,
+  untrued: Alteration,
+  all_seams: [Seam],
+  changeable: [Size],
+  points: Map<Size, Points>,
+) -> Gown {
+  proved require are_places(points)
+
+  var panels = Map<Size, Panel>()
+  for position, traced in points {
+    piece = untrued.pieces.all[position]
+    panels[position] = Panel {
+      traced: TracedPiece(piece, traced),
+      grade: plan.rules.grade_of(piece),
+    }
+  }
+
   all_lengths = lengths.read_lengths(plan.rules.length_lines, untrued.pieces)
-  changeable = find_changeable(all_lengths, plan.rules, untrued.pieces.all, leeways)
-  panels = try read_panels(input, plan, untrued.pieces.all, leeways, changeable)
   kept_lengths = changeable.map(index => {
     (length, piece) = all_lengths[index]
     panel = panels[piece]
-    sized = blending.new_blend(panel.traced, panel.grade, plan.client)
-    target = length.target(plan.client.lengths[index], panel.traced, sized)
+    sized = blending.new_blend(panel.traced.points, panel.grade, plan.client)
+    target = length.target(plan.client.lengths[index], panel.traced.points, sized)
     KeptLength { index, piece, target }
   })
 
@@ -118,53 +181,6 @@ fn Gown.read(input: Input, plan: Plan, untrued: Alteration, all_seams: [Seam]) -
     extras: plan.extras,
     edge_lengths: untrued.measured.as_fitted(),
   }
-}
-
-// Returns the positions of the lengths that a `true` line can change.
-fn find_changeable(
-  all_lengths: [(Length, Size)],
-  rules: Rules,
-  pieces: [Piece],
-  leeways: [Leeway],
-) -> List<Size> {
-  var changeable = List<Size>()
-  for index, (length, piece) in all_lengths {
-    own = rules.grade_of(pieces[piece])
-    marks = [length.low, length.high]
-    if leeways.any(leeway => marks.any(mark => leeway.can_lift(mark, pieces[piece], own))) {
-      changeable.push(index)
-    }
-  }
-
-  changeable
-}
-
-// Reads the pieces that have a mark to nudge, or a band for a length that a nudge can change.
-fn read_panels(
-  input: Input,
-  plan: Plan,
-  pieces: [Piece],
-  leeways: [Leeway],
-  changeable: [Size],
-) -> Map<Size, Panel>? {
-  nudged = Set.of(leeways.map(leeway => leeway.piece))
-  var panels = Map<Size, Panel>(), position: Size = 0, cutter = Cutter(input), tracing = Tracing()
-  while cutter.next(input, () => input.new_page()) is some(batch) {
-    for section in batch {
-      if section.name() is none { continue }
-      piece = try pieces.get(position)
-      own = plan.rules.grade_of(piece)
-      if nudged.has(piece.name) or own.bands.any(band => changeable.has(band.length)) {
-        if tracing.read(section.pages).whole_piece() != piece { return none }
-        darts = order.find_darts(piece.marks, tracing.points)
-        panels[position] = Panel { piece, traced: tracing.points, darts, grade: own }
-      }
-
-      position += 1
-    }
-  }
-
-  if position == pieces.size { panels } else { none }
 }
 
 // What a share mustn't spoil. Each has a position among the pieces or the seams.
@@ -251,16 +267,18 @@ fn Gown.trial(self, seam: Seam, share: Share) -> Trial {
   for kept in @kept_lengths {
     panel = @panels[kept.piece]
     if not panel.has_any(added) { continue }
-    blending.blend(panel.traced, panel.grade_with(added), @client, edit blended, edit along)
+    blending.blend(panel.traced.points, panel.grade_with(added), @client, edit blended, edit along)
     extras[kept.index] = kept.target.extra(blended)
   }
 
   Trial { nudges: added, extras }
 }
 
-fn Panel.has_any(self, added: [Nudge]) -> Bool { added.any(nudge => nudge.piece == @piece.name) }
+fn Panel.has_any(self, added: [Nudge]) -> Bool {
+  added.any(nudge => nudge.piece == @traced.piece.name)
+}
 
-fn Panel.grade_with(self, added: [Nudge]) -> Grade { nudges.applied(added, @piece, @grade) }
+fn Panel.grade_with(self, added: [Nudge]) -> Grade { nudges.applied(added, @traced.piece, @grade) }
 
 // The piece at this position, if the trial moves a mark of it or changes a band of it.
 fn Gown.reshaped(self, trial: Trial, piece: Size) -> read Panel? {
@@ -275,16 +293,7 @@ fn Gown.shape(self, trial: Trial, panel: Panel) -> Points? {
 
   var shape = Points {}, along = List<F64>()
   nudged = panel.grade_with(trial.nudges)
-  fitting.fit(
-    panel.piece,
-    panel.traced,
-    panel.darts,
-    nudged,
-    @client,
-    trial.extras,
-    edit shape,
-    edit along,
-  ) catch _ {
+  fitting.fit(panel.traced, nudged, @client, trial.extras, edit shape, edit along) catch _ {
     return none
   }
 
@@ -298,7 +307,7 @@ fn Gown.measure(self, trial: Trial, edges: [Edge]) -> Map<Edge, F64>? {
     panel = @reshaped(trial, piece) else continue
     shape = try @shape(trial, panel)
     for edge in its_edges {
-      measured[edge] = tape.measure(panel.traced, shape, edge.from, edge.to, @stride).1
+      measured[edge] = tape.measure(panel.traced.points, shape, edge.from, edge.to, @stride).1
     }
   }
 

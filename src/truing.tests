@@ -2,6 +2,7 @@ import math
 import random { Rng }
 import ./gowns { Fitting }
 import ./grade { Move }
+import ./nudges { Leeway }
 import ./order
 import ./plain
 import ./samples { Sample }
@@ -15,7 +16,10 @@ pub fn fit_nudged(sample: Sample, nudge: Nudge) -> Fitting {
   leeway = Leeway { seam: nudge.seam, piece: nudge.piece, mark: nudge.mark, limit: nudge.move }
   seam = Seam { name: nudge.seam, sewn: [], onto: [], allowance: 0, leeways: [leeway] }
   gowns.refit(sample, 1000, (input, plan, untrued, _) => {
-    gown = Gown.read(input, plan, untrued, [seam]) else panic("it hasn't changed")
+    changeable = find_changeable(plan.rules, untrued.pieces, [seam])
+    points = read_points(input, plan.rules, untrued.pieces.all, [seam], changeable)
+      else panic("it hasn't changed")
+    gown = Gown(plan, untrued, [seam], changeable, points)
     Truing { nudges: [nudge], extras: gown.trial(seam, 100).extras }
   })
 }

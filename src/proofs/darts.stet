@@ -1,8 +1,8 @@
-// The terms in which darts are described.
-part of order
+// The terms in which claims describe a dart.
+part of darts
 
 // Whether its ends have passed by no more than 0.1 mm, beyond any passing as traced.
-spec fn Dart.is_right_way_out(self, traced: Points, shape: Points) -> Bool {
+pub spec fn Dart.is_right_way_out(self, traced: Points, shape: Points) -> Bool {
   opaque
   traced.has(@first)
     and traced.has(@second)
@@ -26,7 +26,7 @@ spec fn Dart.passing(self, points: Points, shape: Points) -> Int {
 }
 
 // Whether two points were traced at most 2 mm apart, with one on each leg of a dart.
-spec fn face_across_dart(darts: [Dart], traced: Points, a: Int, b: Int) -> Bool {
+pub spec fn face_across_dart(darts: [Dart], traced: Points, a: Int, b: Int) -> Bool {
   opaque
   traced.has(a)
     and traced.has(b)
