@@ -1,7 +1,8 @@
 // Why passing over points in lanes takes the plain version's strides.
 part of tape
 
-spec fn Tape.is_in_reach(self) -> Bool { @x.abs() <= furthest and @y.abs() <= furthest }
+// Whether its end can be subtracted from any point, in 32 bits.
+spec fn Tape.is_near_origin(self) -> Bool { @x.abs() <= furthest and @y.abs() <= furthest }
 
 spec fn Tape.strides(self) -> Strides {
   Strides {
