@@ -11,6 +11,10 @@ import ./outlines { Points }
 
 part proofs/blending
 
+// How far out a blended point can be, in micrometres. It was traced within 100 m of the origin, and
+// `lanes.is_mixed` gives a loose bound of 4 m on its move.
+pub const furthest_blended = 100_000_000 + 4_000_000
+
 // Whether every point is within the tolerance of where the plain version puts it.
 pub spec fn is_blend(traced: Points, grade: Grade, client: Client, shape: Points) -> Bool {
   grade.landmarks.size > 0 and grade.levels.size > 0 and every at in 0..traced.xs.size {
@@ -35,7 +39,7 @@ pub fn blend(
   require grade.landmarks.all(landmark => landmark.at < traced.xs.size)
   proved require traced.are_places() and grade.is_valid()
 
-  claim shape.xs.size == traced.xs.size and shape.are_within(104_000_000)
+  claim shape.xs.size == traced.xs.size and shape.are_within(furthest_blended)
   claim is_blend(traced, grade, client, shape)
 
   // If no landmark moves in the client's sizes, no point does.

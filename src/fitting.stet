@@ -1,16 +1,22 @@
 // Fits a piece to a client: first the blend of sizes, and then her lengths.
-import ./blending
+import ./blending { furthest_blended }
 import ./client { Client }
 import ./formulas
 import ./grade { Grade }
 import ./lanes { Ramp }
 import ./lengths { Band }
 import ./order
-import ./outlines { Piece, Points }
+import ./outlines { Piece, Points, furthest }
 import ./traced_piece { TracedPiece }
 import ./units { Coordinate, Mm }
 
 part proofs/fitting
+
+// How much a piece's bands may change in all, in micrometres.
+const most_change = 100_000_000
+
+// `lanes.is_stretched` gives a loose bound on how far a band moves a point: three times its change.
+const furthest_lengthened = furthest_blended + 3 * most_change
 
 // Why a piece can't be made to fit this client.
 pub data Misfit { piece: Text, message: Text }
@@ -26,7 +32,7 @@ pub fn fit(
   edit along: List<F64>,
 ) {
   proved require grade.is_valid()
-  claim if succeeds { shape.are_within(1_000_000_000) }
+  claim if succeeds { shape.are_within(furthest) }
   claim if succeeds {
     order.is_sound(traced.piece.marks, traced.darts, traced.points, shape)
   }
@@ -54,7 +60,7 @@ pub fn fit(
 }
 
 fn check_order(traced: TracedPiece, shape: Points) {
-  proved require shape.are_within(1_000_000_000)
+  proved require shape.are_within(furthest)
   claim if succeeds {
     order.is_sound(traced.piece.marks, traced.darts, traced.points, shape)
   }
@@ -102,7 +108,7 @@ pub spec fn are_zero(extras: [Mm]) -> Bool {
 }
 
 pub fn check_bands(piece: Piece, bands: [Band], extras: [Mm]) {
-  claim if succeeds { formulas.total_change(bands, extras) <= 100_000_000 }
+  claim if succeeds { formulas.total_change(bands, extras) <= most_change }
   claim if are_zero(extras) and every band in bands { band.fixed != band.moving } { succeeds }
 
   var total = Mm(0)
@@ -127,17 +133,17 @@ pub fn check_bands(piece: Piece, bands: [Band], extras: [Mm]) {
 
 fn lengthen(traced: Points, bands: [Band], extras: [Mm], edit shape: Points) {
   proved require traced.are_places()
-    and shape.are_within(104_000_000)
+    and shape.are_within(furthest_blended)
     and shape.xs.size == traced.xs.size
-  proved require formulas.total_change(bands, extras) <= 100_000_000
-  claim shape.are_within(404_000_000) and shape.xs == old shape.xs
+  proved require formulas.total_change(bands, extras) <= most_change
+  claim shape.are_within(furthest_lengthened) and shape.xs == old shape.xs
 
   // Every point takes its share of each band, as it does in the plain version.
   claim are_lengthened(traced, bands, extras, old shape, shape)
   claim if are_zero(extras) { shape == old shape }
 
   for done, band in bands {
-    invariant shape.are_within(104_000_000 + 3 * formulas.total_change(bands[..done], extras))
+    invariant shape.are_within(furthest_blended + 3 * formulas.total_change(bands[..done], extras))
     invariant shape.xs == old shape.xs
       and are_lengthened(traced, bands[..done], extras, old shape, shape)
 

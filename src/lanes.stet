@@ -3,7 +3,7 @@
 // and plain.tests have those that they're tested against.
 import cpu/simd512
 import ./formulas { Moves }
-import ./outlines { Place, Points }
+import ./outlines { Place, Points, furthest }
 
 part proofs/lanes
 
@@ -202,7 +202,7 @@ inline fn mix(ends: [Blend; 2], second: F32, third: F32, gone: F32) -> F32 {
 pub simd fn stretch(ramp: Ramp, move: Place, traced_ys: [i32], edit ys: [i32]) {
   require ys.size == traced_ys.size
   proved require every y in traced_ys { outlines.is_place(y) }
-  proved require every y in ys { y.abs() <= 1_000_000_000 }
+  proved require every y in ys { y.abs() <= furthest }
   claim every i in 0..ys.size { is_stretched(ramp, move, traced_ys[i], (old ys)[i], ys[i]) }
 
   simd512.enable()
@@ -228,7 +228,7 @@ spec fn is_share_of(move: Place, share: F64, whole: Int) -> Bool {
 // The dot product of the way from one point to another, as it was traced and as it is in `shape`.
 // It's negative if that way has turned back.
 inline fn agreement(traced: Points, shape: Points, from: Size, to: Size) -> F32 {
-  proved require traced.are_places() and shape.are_within(1_000_000_000)
+  proved require traced.are_places() and shape.are_within(furthest)
 
   F32(gap(traced.xs[from], traced.xs[to])) * F32(gap(shape.xs[from], shape.xs[to]))
     + F32(gap(traced.ys[from], traced.ys[to])) * F32(gap(shape.ys[from], shape.ys[to]))
@@ -236,7 +236,7 @@ inline fn agreement(traced: Points, shape: Points, from: Size, to: Size) -> F32 
 
 // This only has a wrapping form because that needs no test in each lane.
 inline fn gap(from: i32, to: i32) -> i32 {
-  proved require from.abs() <= 1_000_000_000 and to.abs() <= 1_000_000_000
+  proved require from.abs() <= furthest and to.abs() <= furthest
   claim result == to - from
 
   to -% from
@@ -259,7 +259,7 @@ pub spec fn has_turned_back(traced: Points, shape: Points, at: Int) -> Bool {
 pub simd fn find_turned_step(traced: Points, shape: Points, first: Size) -> Size? {
   require traced.xs.size > 0, traced.ys.size == traced.xs.size
   require shape.xs.size == traced.xs.size, shape.ys.size == traced.xs.size
-  proved require traced.are_places() and shape.are_within(1_000_000_000)
+  proved require traced.are_places() and shape.are_within(furthest)
   claim if shape == traced { result is none }
   claim if result is some(at) { at >= first and has_turned_back(traced, shape, at) }
   claim every at in first..(result else traced.xs.size) { not has_turned_back(traced, shape, at) }
@@ -303,7 +303,7 @@ spec fn is_rounding(move: F32, whole: Int) -> Bool {
 
 // The clamp and the wrapping add are only here because they need no test in each lane.
 inline fn shifted(coordinate: i32, move: F32) -> i32 {
-  proved require coordinate.abs() <= 1_000_000_000 and move.abs() <= 1.01e8
+  proved require coordinate.abs() <= furthest and move.abs() <= 1.01e8
 
   // Nothing clamps or wraps.
   claim move.round_half_even().to_int() == result - coordinate

@@ -14,7 +14,7 @@
 import ./darts { Dart, face_across_dart, is_kept_by_dart }
 import ./geometry { Way, agreement, dot, first_apart, progress, way }
 import ./lanes
-import ./outlines { Mark, Points }
+import ./outlines { Mark, Points, furthest }
 import ./traced_piece { TracedPiece }
 
 // Whether a piece's new shape has its marks in order, no closed dart that's inside out, and no edge
@@ -216,7 +216,7 @@ pub spec fn has_no_fold(traced: Points, shape: Points) -> Bool {
 // Returns the first point from which the outline runs backward. Rounding alone can turn a step of a
 // micrometre or two around, so a short one is followed on until its direction is clear.
 pub fn first_fold(traced: Points, shape: Points) -> Size? {
-  proved require traced.are_places() and shape.are_within(1_000_000_000)
+  proved require traced.are_places() and shape.are_within(furthest)
   claim if shape == traced { result is none }
   claim if result is some(at) { folds_at(traced, shape, at) }
   claim (result is none) == has_no_fold(traced, shape)

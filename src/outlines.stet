@@ -41,16 +41,20 @@ pub spec fn Points.has_moved(self, shape: Points, at: Int) -> Bool {
   @has(at) and shape.has(at) and (shape.xs[at] != @xs[at] or shape.ys[at] != @ys[at])
 }
 
+// No point of any shape is further out than this, in micrometres. So two of their coordinates are
+// never too far apart to subtract in 32 bits.
+pub const furthest = 1_000_000_000
+
 // A traced coordinate, in micrometres.
 pub type Place = i32 where -100_000_000 <= it <= 100_000_000
 
 pub spec fn is_place(coordinate: Int) -> Bool { -100_000_000 <= coordinate <= 100_000_000 }
 
-// Whether every point has both of its coordinates, and neither is further out than `reach`.
-pub spec fn Points.are_within(self, reach: Int) -> Bool {
+// Whether every point has both of its coordinates, and neither is further out than `limit`.
+pub spec fn Points.are_within(self, limit: Int) -> Bool {
   @ys.size == @xs.size
-    and every x in @xs { -reach <= x <= reach }
-    and every y in @ys { -reach <= y <= reach }
+    and every x in @xs { -limit <= x <= limit }
+    and every y in @ys { -limit <= y <= limit }
 }
 
 pub spec fn Points.are_places(self) -> Bool { @are_within(100_000_000) }

@@ -6,7 +6,7 @@
 import masks
 import cpu/simd512
 import ./formulas { Strides }
-import ./outlines { Points }
+import ./outlines { Points, furthest }
 import ./units { Stride }
 
 part corners, proofs/tape
@@ -32,9 +32,6 @@ type Tape {
 fn Tape.new(points: Points, at: Size, least: Stride) -> Tape {
   Tape { least, earlier: at, start: at, end: at, x: points.xs[at], y: points.ys[at], next: at + 1 }
 }
-
-// No two points this near to the origin are too far apart to subtract.
-const furthest = 1_000_000_000
 
 // Returns the length from one point onward to another, past the outline's end if need be: as it was
 // traced, and in its new shape.

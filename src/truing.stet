@@ -12,7 +12,7 @@ import ./fitting
 import ./grade { Grade }
 import ./lengths { Target }
 import ./nudges { Nudge, Share, Truing }
-import ./outlines { Piece, Pieces, Points, Tracing }
+import ./outlines { Piece, Pieces, Points, Tracing, furthest }
 import ./rules { Rules }
 import ./seams { Comparison, Edge, Seam }
 import ./sections { Cutter }
@@ -289,7 +289,7 @@ fn Gown.reshaped(self, trial: Trial, piece: Size) -> read Panel? {
 
 // Returns none if the piece wouldn't fit.
 fn Gown.shape(self, trial: Trial, panel: Panel) -> Points? {
-  claim if result is some(points) { points.are_within(1_000_000_000) }
+  claim if result is some(points) { points.are_within(furthest) }
 
   var shape = Points {}, along = List<F64>()
   nudged = panel.grade_with(trial.nudges)

@@ -7,8 +7,8 @@ spec fn is_blended(traced: Points, grade: Grade, client: Client, at: Int, x: i32
   move = formulas.blended_move(traced, grade, client, at)
   formulas.has_moved_by(traced.xs[at], x, move.0, formulas.tolerance)
     and formulas.has_moved_by(traced.ys[at], y, move.1, formulas.tolerance)
-    and x.abs() <= 104_000_000
-    and y.abs() <= 104_000_000
+    and x.abs() <= furthest_blended
+    and y.abs() <= furthest_blended
     and if grade.is_still_for(client) { x == traced.xs[at] and y == traced.ys[at] }
 }
 

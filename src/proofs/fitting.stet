@@ -10,7 +10,7 @@ proof fn errors_add(
   step: Int,
   plain_step: F64,
 ) {
-  require count < 1 << 48, 0 <= total, move >= 0, total + move <= 100_000_000
+  require count < 1 << 48, 0 <= total, move >= 0, total + move <= most_change
   require before.abs() <= 1 << 32, step.abs() <= 1 << 32
   require (F64(before) - plain).abs() <= formulas.lengthening_error(count, total)
   require (F64(step) - plain_step).abs() <= 2.0 + 1e-6 * F64(move)
@@ -36,7 +36,7 @@ proof fn adds_band(
 
   require 0 <= total,
     formulas.total_change(bands, extras) == total + max(move, -move),
-    total + max(move, -move) <= 100_000_000
+    total + max(move, -move) <= most_change
   require ramp.start == band.fixed.units, ramp.end == band.moving.units
   require is_lengthened(earlier, extras, y, blended, before),
     lanes.is_stretched(ramp, i32(move), y, before, after)
