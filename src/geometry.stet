@@ -46,7 +46,12 @@ pub fn first_apart(points: Points, from: Size, step: Step, least: Int, limit: Si
   }
 
   for taken in 1..limit {
+    invariant every fewer in 1..taken {
+      not is_apart(points, from, around(points, from, fewer * step), least)
+    }
+
     at = points.after(from, taken * step)
+    prove at == around(points, from, taken * step) by { cases step == 1 }
     if squared_distance(points, from, at) >= least * least { return at }
   }
 
