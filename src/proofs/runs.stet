@@ -67,7 +67,6 @@ proof fn writes_moved(runs: Runs, run: Run, count: Int, traced: Points, shape: P
   require every at in first..first + count { traced.has_moved(shape, at) }
 
   spec end = spelling.end_of(runs.spots, run.first)
-  claim shape.has(first) and 0 <= end <= run.start <= runs.text.size
   claim shape.has(first)
     and 0 <= end <= run.start <= runs.text.size
     and spelling.rewritten_to(runs.text, runs.spots, run.first + count, runs.first, traced, shape)

@@ -1,25 +1,10 @@
-// Facts about plain numbers and lines, and why rewriting keeps every line.
+// Why a line stays plain when it's moved, and why rewriting keeps every line.
 part of spelling
-
-pub proof fn spelled_word(text: [u8], start: Int, point: Int, end: Int, value: Int) {
-  require spells(text, start, point, end, value)
-  claim is_number(text[start..end], value)
-}
-
-pub proof fn word_spells(text: [u8], start: Int, end: Int, value: Int) {
-  require 0 <= start <= end <= text.size, is_number(text[start..end], value)
-  claim spells(text, start, start + text[start..end].find_or_end('.'), end, value)
-}
 
 pub proof fn line_moves(text: [u8], spot: Spot, newline: Newline, other: [u8], offset: Int) {
   require spot.is_bare_line(text, newline), 0 <= offset, spot.next + offset <= other.size
   require every at in spot.line..spot.next { other[at + offset] == text[at] }
   claim spot.moved(offset, spot.x, spot.y).is_bare_line(other, newline)
-}
-
-pub proof fn plain_line_is_spot(text: [u8], spot: Spot) {
-  require is_line_start(text, spot.line), spot.is_plain_line(text)
-  claim spot.is_in(text)
 }
 
 pub proof fn unmoved_page_is_kept(text: [u8], spots: [Spot], first: Int, traced: Points) {
