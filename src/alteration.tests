@@ -1,7 +1,7 @@
 import random
 import ./gowns { Gown }
-import ./plain
 import ./samples { Sample }
+import ./stepwise
 
 const gown: Str = embed "../example/gown.outlines"
 const gown_rules: Str = embed "../example/gown.rules"
@@ -15,7 +15,7 @@ test "in whatever order the cores finish their pieces, the gown comes out the sa
   expect in_many == in_one_page and in_many.text == expected.bytes
 }
 
-test "a whole file comes out exactly as it did before tuning" (seed: u32) {
+test "a whole file comes out exactly as the stepwise version makes it" (seed: u32) {
   var rng = random.new(seed)
   stride = samples.any_stride(edit rng)
   panels = samples.dense_panels(edit rng)
@@ -24,17 +24,17 @@ test "a whole file comes out exactly as it did before tuning" (seed: u32) {
     rules: (if stride == 1 { "" } else { "stride {stride}\n" }) + panels.rules,
   }
 
-  (whole, pieces) = (Gown.read(sample), plain.read(sample.outlines))
-  shapes = plain.fit(whole)
+  (whole, pieces) = (Gown.read(sample), stepwise.read(sample.outlines))
+  shapes = stepwise.fit(whole)
   fitted = gowns.fit(sample, 1 + rng.below(8000))
-  expect fitted.text == plain.rewrite(sample.outlines, pieces, shapes)
+  expect fitted.text == stepwise.rewrite(sample.outlines, pieces, shapes)
 
   // Each piece's one seam has a side that passes the end of its outline.
   for index, piece in pieces {
     (hem, top) = (piece.marks[0].at, piece.marks[1].at)
     expect F64(fitted.seams[index].sewn.units)
-      == plain.edge_length(shapes[index], hem, top, stride).round()
+      == stepwise.edge_length(shapes[index], hem, top, stride).round()
     expect F64(fitted.seams[index].onto.units)
-      == plain.edge_length(shapes[index], top, hem, stride).round()
+      == stepwise.edge_length(shapes[index], top, hem, stride).round()
   }
 }

@@ -15,7 +15,7 @@ part proofs/blending
 // `lanes.is_mixed` gives a loose bound of 4 m on its move.
 pub const furthest_blended = 100_000_000 + 4_000_000
 
-// Whether every point is within the tolerance of where the plain version puts it.
+// Whether every point is within the tolerance of where the plain formulas put it.
 pub spec fn is_blend(traced: Points, grade: Grade, client: Client, shape: Points) -> Bool {
   grade.landmarks.size > 0 and grade.levels.size > 0 and every at in 0..traced.xs.size {
     traced.has(at) and shape.has(at) and {

@@ -1,8 +1,8 @@
 import random
 import ./gowns { Gown }
 import ./model { Model }
-import ./plain
 import ./samples { Sample, Scale }
+import ./stepwise
 
 // The lists start with something left in them, as they do after an earlier piece.
 fn blended(gown: Gown) -> Points {
@@ -12,13 +12,13 @@ fn blended(gown: Gown) -> Points {
   shape
 }
 
-test "every point lands exactly where it did before tuning" (seed: u32, scale: Scale) {
+test "every point lands exactly where the stepwise version puts it" (seed: u32, scale: Scale) {
   var rng = random.new(seed)
   gown = Gown.read(samples.any_piece(edit rng, scale))
-  expect blended(gown) == plain.blend(gown.traced[0], gown.grades[0], gown.client)
+  expect blended(gown) == stepwise.blend(gown.traced[0], gown.grades[0], gown.client)
 }
 
-test "the vector version agrees with the plain one" (seed: u32, scale: Scale) {
+test "the vector version agrees with the model" (seed: u32, scale: Scale) {
   var rng = random.new(seed)
   gown = Gown.read(samples.any_piece(edit rng, scale))
   exact = Model { chart: gown.chart, client: gown.client }

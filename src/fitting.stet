@@ -83,7 +83,7 @@ fn check_order(traced: TracedPiece, shape: Points) {
   }
 }
 
-// Whether each point has gone from `blended` by what the plain version's bands give it.
+// Whether each point has gone from `blended` by what its bands give it in the plain formulas.
 pub spec fn are_lengthened(
   traced: Points,
   bands: [Band],
@@ -138,7 +138,7 @@ fn lengthen(traced: Points, bands: [Band], extras: [Mm], edit shape: Points) {
   proved require formulas.total_change(bands, extras) <= most_change
   claim shape.are_within(furthest_lengthened) and shape.xs == old shape.xs
 
-  // Every point takes its share of each band, as it does in the plain version.
+  // Every point takes its share of each band, as it does in the plain formulas.
   claim are_lengthened(traced, bands, extras, old shape, shape)
   claim if are_zero(extras) { shape == old shape }
 

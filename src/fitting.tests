@@ -110,7 +110,7 @@ test "whatever her sizes, the pattern changes by what her lengths differ from th
   expect Mm.units(ys[3] - ys[0]) == skirt + 1000
 }
 
-test "with lengths too, the vector version agrees with the plain one" (seed: u32, scale: Scale) {
+test "with lengths too, the vector version agrees with the model" (seed: u32, scale: Scale) {
   var rng = random.new(seed)
   sample = samples.with_length(edit rng, scale, samples.any_piece(edit rng, scale))
   (whole, book) = (Gown.read(sample), Rules.read(sample.rules))
@@ -507,12 +507,13 @@ const gown_rules: Str = embed "../example/gown.rules"
 const example_bride: Str = embed "../example/bride.measurements"
 const expected_outlines: [u8] = embed "../test/expected/bride.outlines"
 
-test "the outlines that the scripts expect agree with the plain version" {
+test "the outlines that the scripts expect agree with the model" {
   pieces = gowns.read_pieces(gown).all
-  plain = model.fit(Gown.read(Sample { outlines: gown, rules: gown_rules, client: example_bride }))
+  expected =
+    model.fit(Gown.read(Sample { outlines: gown, rules: gown_rules, client: example_bride }))
   shapes = gowns.read_points(expected_outlines)
   for index, piece in gowns.read_pieces(expected_outlines).all {
-    expect model.worst_error(shapes[index], plain[index]) <= model.tolerance
+    expect model.worst_error(shapes[index], expected[index]) <= model.tolerance
     expect piece.marks.map(mark => (mark.name, mark.kind, mark.at))
       == pieces[index].marks.map(mark => (mark.name, mark.kind, mark.at))
   }

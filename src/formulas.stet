@@ -1,5 +1,6 @@
-// The plain version of the reshaping, for claims: a point at a time, in double precision and
-// micrometres. It's never run, and it has to stay apart from the code that it's a check on.
+// The plain formulas, which the claims on blending, lengthening and the tape are proved against.
+// They go a point at a time, in double precision and micrometres. They're never run, and they have
+// to stay apart from the code that they're a check on, down to their own constants.
 import ./client { Client }
 import ./darts { Dart }
 import ./grade { Grade, Landmark, Level, Move }
@@ -55,7 +56,7 @@ spec fn change_of(band: Band, extras: [Mm]) -> Int {
   max(units, -units)
 }
 
-// How far some bands may take a point from where the plain version does, given their total change.
+// How far some bands may take a point from where these formulas do, given their total change.
 pub spec fn lengthening_error(count: Size, total: Int) -> F64 {
   3.0 * F64(count) + 1.1e-6 * F64(total.clamp(0, 100_000_000))
 }

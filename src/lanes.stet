@@ -1,6 +1,6 @@
 // The loops that visit every point, written so that each runs on whole vectors. All distances here
-// are in micrometres. formulas.stet has the plain versions that their claims name, and model.tests
-// and plain.tests have those that they're tested against.
+// are in micrometres. They're proved against formulas.stet, and tested against model.tests and
+// stepwise.tests.
 import cpu/simd512
 import ./formulas { Moves }
 import ./outlines { Place, Points, furthest }

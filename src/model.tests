@@ -1,5 +1,6 @@
-// The plain version of the reshaping: one point at a time, in double precision and millimetres. It
-// shares only the input's types with the program, and has to stay that way to be a check on it.
+// The model, which is a check on how accurately points are moved and edges are measured. It goes
+// one point at a time, in double precision and millimetres, and rounds nothing, so tests allow it a
+// tolerance. It shares only the input's types with the program, and has to stay that way.
 import ./chart { Chart, Girth }
 import ./client { Client }
 import ./gowns { Gown }

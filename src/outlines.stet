@@ -2,9 +2,9 @@
 import ./columns { Column, LineSize }
 import ./digits
 import ./runs { Runs, longest_run, newline_in }
-import ./spelling { Spot }
 import ./sections
 import ./sheet { Sheet }
+import ./spelling { Spot }
 import ./statements { Mistake, Statement }
 import ./units { Coordinate }
 import ./window { Lines, Window }

@@ -1,7 +1,7 @@
 import random
 import ./gowns { read_pieces, read_points }
-import ./plain
 import ./samples
+import ./stepwise
 
 const sample = "\u{feff}# A gusset\r\npiece gusset\r\n  0 0 landmark tip\r\n\r\n"
   + "10.00049\t-2.5  notch side # traced twice\r\n1e1 20"
@@ -101,24 +101,24 @@ test "the quick reader takes a line as the general one does" {
     expect read_pieces(quick) == read_pieces(general)
     expect read_points(quick) == read_points(general)
     zeros = read_points(quick).map(points => Points { ..points, xs: points.xs.map(_ => i32(0)) })
-    expect rewritten(quick, zeros) == plain.rewrite(quick, plain.read(quick), zeros)
+    expect rewritten(quick, zeros) == stepwise.rewrite(quick, stepwise.read(quick), zeros)
   }
 }
 
 expect complaint("piece a\n" + "10.5 20.5\r\n".repeat(50) + "10.5-20.5\n" + "1 1\n".repeat(9))
   == "52: expected `X Y [landmark NAME | notch NAME]`"
 
-test "a file is read and rewritten as the plain version does" (seed: u32) {
+test "a file is read and rewritten as the stepwise version does" (seed: u32) {
   var rng = random.new(seed)
   text = samples.any_outlines(edit rng)
   page_bytes = [1, 50, 1000, 5000, 100_000][rng.below(5)]
-  expected = plain.read(text)
+  expected = stepwise.read(text)
   expect read_points(text, page_bytes) == expected.map(piece => piece.points)
   expect read_pieces(text, page_bytes).all.map(piece => (piece.name, piece.marks))
     == expected.map(piece => (piece.name, piece.marks))
 
   shapes = expected.map(piece => samples.with_some_moved(edit rng, piece.points))
-  expect rewritten(text, shapes, page_bytes) == plain.rewrite(text, expected, shapes)
+  expect rewritten(text, shapes, page_bytes) == stepwise.rewrite(text, expected, shapes)
 }
 
 test "a mistake's line is counted from the top of the file, wherever the pages end" (seed: u32) {

@@ -47,7 +47,7 @@ pub data Comparison {
   is_flagged: Bool,
 }
 
-// Whether these are the lengths of a piece's edge, as the plain version measures them.
+// Whether these are the lengths of a piece's edge, as the plain formulas measure them.
 pub spec fn is_length_of(length: EdgeLength, change: Change, from: Int, to: Int) -> Bool {
   opaque
   identical(

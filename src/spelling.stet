@@ -1,5 +1,6 @@
-// The plain version of the outlines' text, for claims. It's never run, and it has to stay apart
-// from the code that it's a check on. Numbers are in micrometres.
+// How the outlines' text is spelled, which the claims on reading and writing it are proved against.
+// It's never run, and it has to stay apart from the code that it's a check on. Numbers are in
+// micrometres.
 import ./digits { Newline }
 import ./outlines { Points }
 

@@ -2,10 +2,10 @@ import math
 import random { Rng }
 import ./gowns
 import ./model
-import ./plain
 import ./samples { Scale }
+import ./stepwise
 
-test "an edge is as long as the plain version says" (seed: u32, scale: Scale) {
+test "an edge is as long as the model says" (seed: u32, scale: Scale) {
   var rng = random.new(seed)
   points = gowns.read_points(samples.any_piece(edit rng, scale).outlines)[0]
   (from, to) = (rng.below(points.count()), rng.below(points.count()))
@@ -89,7 +89,7 @@ test "however dense the tracing, the strides are those of trying each point in t
   (from, to) = (rng.below(count), rng.below(count))
   least = samples.any_stride(edit rng)
   expect measure(traced, shape, from, to, least)
-    == (plain.edge_length(traced, from, to, least), plain.edge_length(shape, from, to, least))
+    == (stepwise.edge_length(traced, from, to, least), stepwise.edge_length(shape, from, to, least))
 }
 
 test "a stride of exactly a millimetre counts, and one that's just short doesn't" {

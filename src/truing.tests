@@ -3,9 +3,9 @@ import random { Rng }
 import ./gowns { Fitting }
 import ./grade { Move }
 import ./nudges { Leeway }
-import ./order
-import ./plain
 import ./samples { Sample }
+import ./slow_truing { SlowGown, SlowMark, SlowSeam }
+import ./stepwise
 
 const example: Str = embed "../example/gown.outlines"
 const example_rules: Str = embed "../example/gown.rules"
@@ -132,78 +132,6 @@ test "it's harm if a seam that met is flagged, or one that was trued is" {
   expect not is_harmless(trued, before, rows([false, false, true]))
 }
 
-// The rest is a plain version of truing, which fits the whole gown for every share. It mustn't use
-// truing.stet or nudges.stet, or it wouldn't be a check on them. Its distances are in micrometres.
-data PlainMark { piece: Size, at: Size, x: Int, y: Int }
-
-data PlainSeam { sewn: Edge, onto: Edge, ease: Int, allowance: Int, marks: List<PlainMark> }
-
-data PlainGown { whole: gowns.Gown, stride: Stride, seams: List<PlainSeam>, moved: List<Text> = [] }
-
-fn PlainGown.sides(self, shapes: [Points]) -> List<(Int, Int)> {
-  @seams.map(seam => {
-    [sewn, onto] = [seam.sewn, seam.onto].map(edge => {
-      length = plain.edge_length(shapes[edge.piece], edge.from, edge.to, @stride)
-      length.round().to_int() else panic("it's finite")
-    }) else panic("there are two")
-
-    (sewn, onto)
-  })
-}
-
-// How far each seam is from its ease, or none if a piece doesn't fit. No band here can be used up,
-// and no piece has a dart.
-fn PlainGown.misses(self, pieces: [Piece]) -> List<Int>? {
-  shapes = plain.fit(@whole)
-  for at, traced in @whole.traced {
-    if order.crossed_marks(pieces[at].marks, [], traced, shapes[at]) is not none { return none }
-    if order.first_fold(traced, shapes[at]) is not none { return none }
-  }
-
-  sides = @sides(shapes)
-  List.filled_by(sides.size, at => (sides[at].0 - sides[at].1 - @seams[at].ease).abs())
-}
-
-// The drop of the body that these outlines would fit. It's 100 mm in the base size.
-fn PlainGown.drop_in(self, shapes: [Points]) -> units.Measurement {
-  gauge = @whole.lengths[0].1
-  (before, after) = (@whole.traced[gauge].ys, shapes[gauge].ys)
-  Mm.units((after[6] - after[1]) - (before[6] - before[1])) + 100
-}
-
-fn PlainGown.with_share(self, turn: Size, share: Int) -> PlainGown {
-  var gown = copy self
-  for mark in @seams[turn].marks {
-    [x, y] = [mark.x * share, mark.y * share].map(
-      exact => Mm.units((exact + 50 * exact.sign()) / 100)
-    ) else panic("there are two")
-    gown.moved.push("s{turn} p{mark.piece} m{mark.at} {x} {y}")
-    for edit landmark in gown.whole.grades[mark.piece].landmarks {
-      if landmark.at != mark.at { continue }
-      for edit move in landmark.moves { move = Move { x: move.x + x, y: move.y + y } }
-    }
-  }
-
-  gown
-}
-
-fn PlainGown.after_turn(self, turn: Size, pieces: [Piece]) -> PlainGown {
-  before = @misses(pieces) else panic("the gown fits")
-  allowances = @seams.map(seam => seam.allowance)
-  var best = copy self, nearest = allowances[turn] + 1
-  if before[turn] <= allowances[turn] { return best }
-  for size in 0..=100 {
-    for share in [size, -size] {
-      gown = @with_share(turn, share)
-      after = gown.misses(pieces) else continue
-      is_harmful = any at, allowance in allowances { before[at] <= allowance < after[at] }
-      if after[turn] < nearest and not is_harmful { (best, nearest) = (gown, after[turn]) }
-    }
-  }
-
-  best
-}
-
 // Three uneven ovals of 12 points, of which every third is a landmark. The length is measured from
 // a notch, and some of the pieces have no band for it.
 fn any_ovals(edit rng: Rng, stride: Stride) -> Sample {
@@ -236,14 +164,14 @@ fn any_edge(edit rng: Rng) -> Edge {
   Edge { piece: rng.below(3), from, to: (from + 1 + rng.below(11)) % 12 }
 }
 
-// Adds four seams, of which about half are flagged, and returns the plain version of the gown.
-fn add_seams(edit rng: Rng, edit sample: Sample, stride: Stride) -> PlainGown {
-  var gown = PlainGown { whole: gowns.Gown.read(sample), stride, seams: [] }
+// Adds four seams, of which about half are flagged, and returns the gown for slow truing.
+fn add_seams(edit rng: Rng, edit sample: Sample, stride: Stride) -> SlowGown {
+  var gown = SlowGown { whole: gowns.Gown.read(sample), stride, seams: [] }
   var taken = Set<(Int, Int)>()
   for turn in 0..4 {
     (sewn, onto, allowance) = (any_edge(edit rng), any_edge(edit rng), rng.below(4000))
-    gown.seams.push(PlainSeam { sewn, onto, ease: 0, allowance, marks: [] })
-    sides = gown.sides(plain.fit(gown.whole))[turn]
+    gown.seams.push(SlowSeam { sewn, onto, ease: 0, allowance, marks: [] })
+    sides = gown.sides(stepwise.fit(gown.whole))[turn]
     edit seam = gown.seams[turn]
     seam.ease = sides.0 - sides.1 + samples.within(edit rng, 4).units
     sample.rules += "seam s{turn}\nease {Mm.units(seam.ease)}\nallowance {Mm.units(allowance)}\n"
@@ -251,7 +179,7 @@ fn add_seams(edit rng: Rng, edit sample: Sample, stride: Stride) -> PlainGown {
     for piece in [sewn.piece, rng.below(3)].first_items(rng.below(4)) {
       (at, x, y) = (3 * rng.below(4), samples.within(edit rng, 25), Mm.units(1 + rng.below(15_000)))
       if not taken.add((piece, at)) { continue }
-      seam.marks.push(PlainMark { piece, at, x: x.units, y: y.units })
+      seam.marks.push(SlowMark { piece, at, x: x.units, y: y.units })
       sample.rules += "true p{piece} m{at} {x},{y}\n"
     }
   }
@@ -259,50 +187,48 @@ fn add_seams(edit rng: Rng, edit sample: Sample, stride: Stride) -> PlainGown {
   gown
 }
 
-test "any gown is trued as the plain version trues it, with no harm to a seam or a length" (
-  seed: u32,
-) {
+test "any gown is trued as slow truing trues it, with no harm to a seam or a length" (seed: u32) {
   set_time_limit(120s)
   var rng = random.new(seed)
   stride = samples.any_stride(edit rng)
   var sample = any_ovals(edit rng, stride)
-  var model = add_seams(edit rng, edit sample, stride)
+  var slow = add_seams(edit rng, edit sample, stride)
   pieces = gowns.read_pieces(sample.outlines).all
 
   // If she gave no drop, she's trued as if she'd given the one that the sizes make.
-  given = model.whole.client.lengths[0]
-  model.whole.client.lengths[0] = given else model.drop_in(plain.fit(model.whole))
-  for turn in 0..4 { model = model.after_turn(turn, pieces) }
+  given = slow.whole.client.lengths[0]
+  slow.whole.client.lengths[0] = given else slow.drop_in(stepwise.fit(slow.whole))
+  for turn in 0..4 { slow = slow.after_turn(turn, pieces) }
 
   (untrued, trued) = (gowns.fit(sample), gowns.fit_trued(sample, 1 + rng.below(2000)))
   found = trued.nudges
   expect found.map(nudge => "{nudge.seam} {nudge.piece} {nudge.mark} {nudge.move.x} {nudge.move.y}")
-    == model.moved
+    == slow.moved
 
-  expect trued.shapes == plain.fit(model.whole)
-  expect trued.seams.map(row => (row.sewn.units, row.onto.units)) == model.sides(trued.shapes)
+  expect trued.shapes == stepwise.fit(slow.whole)
+  expect trued.seams.map(row => (row.sewn.units, row.onto.units)) == slow.sides(trued.shapes)
   for at, row in trued.seams {
     if row.is_flagged {
       expect untrued.seams[at].is_flagged and found.all(nudge => nudge.seam != row.name)
     }
   }
 
-  expect model.drop_in(trued.shapes) == model.drop_in(untrued.shapes)
-  if given is some(drop) { expect model.drop_in(trued.shapes) == drop }
+  expect slow.drop_in(trued.shapes) == slow.drop_in(untrued.shapes)
+  if given is some(drop) { expect slow.drop_in(trued.shapes) == drop }
 }
 
 test "whichever mark is nudged, every band makes up the length, given or not" (seed: u32) {
   var rng = random.new(seed)
   sample = any_ovals(edit rng, 1)
-  var model = PlainGown { whole: gowns.Gown.read(sample), stride: 1, seams: [] }
-  (piece, at) = (model.whole.lengths[0].1, 3 * rng.below(4))
+  var slow = SlowGown { whole: gowns.Gown.read(sample), stride: 1, seams: [] }
+  (piece, at) = (slow.whole.lengths[0].1, 3 * rng.below(4))
   move = Move { x: samples.within(edit rng, 5), y: samples.within(edit rng, 5) }
   nudge = Nudge { seam: "s0", piece: "p{piece}", mark: "m{at}", move }
-  (drop, trued) = (model.drop_in(gowns.fit(sample).shapes), fit_nudged(sample, nudge))
-  expect model.drop_in(trued.shapes) == drop
+  (drop, trued) = (slow.drop_in(gowns.fit(sample).shapes), fit_nudged(sample, nudge))
+  expect slow.drop_in(trued.shapes) == drop
 
-  (edge, mark) = (any_edge(edit rng), PlainMark { piece, at, x: move.x.units, y: move.y.units })
-  model.seams.push(PlainSeam { sewn: edge, onto: edge, ease: 0, allowance: 0, marks: [mark] })
-  model.whole.client.lengths[0] = drop
-  expect trued.shapes == plain.fit(model.with_share(0, 100).whole)
+  (edge, mark) = (any_edge(edit rng), SlowMark { piece, at, x: move.x.units, y: move.y.units })
+  slow.seams.push(SlowSeam { sewn: edge, onto: edge, ease: 0, allowance: 0, marks: [mark] })
+  slow.whole.client.lengths[0] = drop
+  expect trued.shapes == stepwise.fit(slow.with_share(0, 100).whole)
 }

@@ -1,7 +1,7 @@
 #!/bin/sh
 # Runs the built program on the example gown, with each step of its outlines cut into many, so that
 # the processor's real vector instructions do the work. The shape is the same, so each of the
-# original points has to land where it did before, which a test compares with the plain version.
+# original points has to land where it did before, which a test compares with the model.
 set -eu
 here=$(dirname "$0")
 example=$here/../example

@@ -41,7 +41,7 @@ spec fn is_span_of(
     and identical(span.gone(distance), formulas.gone(traced, from.at, to.at, at))
 }
 
-// Whether the lanes, given this span, put the point at `at` where the plain version does.
+// Whether the lanes, given this span, put the point at `at` where the plain formulas do.
 spec fn blends_plainly(
   span: Span,
   ramps: [Ramp; 2],

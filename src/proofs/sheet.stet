@@ -1,4 +1,4 @@
-// Why the shuffled digits are the plain text.
+// Why the shuffled digits are the text that spelling.stet gives.
 part of sheet
 
 // ## One number
@@ -97,30 +97,30 @@ spec fn Layout.lines(self, xs: [i32], ys: [i32], count: Int) -> [u8] {
   @lines(xs, ys, count - 1) + @line(xs[count - 1], ys[count - 1])
 }
 
-proof fn line_is_plain(layout: Layout, x: i32, y: i32) {
+proof fn line_is_spelled(layout: Layout, x: i32, y: i32) {
   require layout.x.has(x), layout.y.has(y)
 
-  spec plain = spelling.point_text(x, y) + layout.newline.text.bytes
-  claim layout.line(x, y) == plain
+  spec spelled = spelling.point_text(x, y) + layout.newline.text.bytes
+  claim layout.line(x, y) == spelled
 
   number_fills_slots(layout.x, x)
   number_fills_slots(layout.y, y)
   unfold layout.line(x, y)
-  prove every at in 0..layout.line_size { layout.line_byte(x, y, at) == plain[at] } by {
+  prove every at in 0..layout.line_size { layout.line_byte(x, y, at) == spelled[at] } by {
     (byte, index) = line_slot(layout.x, layout.y, layout.newline, at)
     prove byte == '0' or point_figure(x, y, index) == 0
     prove (byte | u8(point_figure(x, y, index))) == byte + point_figure(x, y, index)
   }
 }
 
-proof fn lines_are_plain(layout: Layout, xs: [i32], ys: [i32], count: Int) {
+proof fn lines_are_spelled(layout: Layout, xs: [i32], ys: [i32], count: Int) {
   require 0 <= count <= xs.size, ys.size == xs.size
   require every i in 0..count { layout.x.has(xs[i]) and layout.y.has(ys[i]) }
   claim layout.lines(xs, ys, count) == spelling.lines_text(xs, ys, count, layout.newline)
 
   if count > 0 {
-    lines_are_plain(layout, xs, ys, count - 1)
-    line_is_plain(layout, xs[count - 1], ys[count - 1])
+    lines_are_spelled(layout, xs, ys, count - 1)
+    line_is_spelled(layout, xs[count - 1], ys[count - 1])
   }
 }
 
@@ -131,7 +131,7 @@ proof fn lines_begin_alike(layout: Layout, xs: [i32], ys: [i32], count: Int, mor
   if more > count { lines_begin_alike(layout, xs, ys, count, more - 1) }
 }
 
-// Whether the first `count` lines in `out` are the plain text of those points.
+// Whether the first `count` lines in `out` are those points, as spelling.stet has them.
 spec fn Layout.has_written(self, xs: [i32], ys: [i32], count: Int, out: [u8]) -> Bool {
   0 <= count <= xs.size
     and spelling.lines_text(xs, ys, count, @newline).size == count * @line_size
@@ -144,7 +144,7 @@ proof fn lines_are_written(layout: Layout, xs: [i32], ys: [i32], count: Int, mor
   require every i in 0..count { layout.x.has(xs[i]) and layout.y.has(ys[i]) }
   claim every n in 0..=count { layout.has_written(xs, ys, n, out) } by {
     lines_begin_alike(layout, xs, ys, n, more)
-    lines_are_plain(layout, xs, ys, n)
+    lines_are_spelled(layout, xs, ys, n)
   }
 }
 

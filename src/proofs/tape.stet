@@ -1,4 +1,4 @@
-// Why passing over points in lanes takes the plain version's strides.
+// Why passing over points in lanes takes the strides of the plain formulas.
 part of tape
 
 // Whether its end can be subtracted from any point, in 32 bits.

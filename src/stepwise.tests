@@ -1,5 +1,7 @@
-// The program as it was before it was tuned: a line or a point at a time, with the whole file in
-// memory. The quick code has to give exactly these answers, and mustn't share its loops with them.
+// The stepwise version, which is a check on the lanes, the pages and the cores. It reads, fits,
+// measures and writes a line or a point at a time, with the whole file in memory, and rounds just
+// as the program does. The program has to give exactly its answers, and mustn't share loops with
+// it.
 import ./client { Client }
 import ./gowns { Gown }
 import ./grade { Grade, Level }
