@@ -1,18 +1,14 @@
 import random
+import ./example
 import ./gowns { Gown }
 import ./samples { Sample }
 import ./stepwise
 
-const gown: Str = embed "../example/gown.outlines"
-const gown_rules: Str = embed "../example/gown.rules"
-const bride: Str = embed "../example/bride.measurements"
-const expected: Str = embed "../test/expected/bride.outlines"
-
 test "in whatever order the cores finish their pieces, the gown comes out the same" {
-  sample = Sample { outlines: gown, rules: gown_rules, client: bride }
+  sample = example.sample()
   in_one_page = gowns.fit(sample)
   in_many = simulate(() => gowns.fit(sample, 100))
-  expect in_many == in_one_page and in_many.text == expected.bytes
+  expect in_many == in_one_page and in_many.text == example.fitted.bytes
 }
 
 test "a whole file comes out exactly as the stepwise version makes it" (seed: u32) {

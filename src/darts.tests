@@ -18,11 +18,7 @@ test "a dart is found just if it goes into its piece, however densely that's tra
 
   // The outline may begin at any of its points.
   (count, shift) = (path.count(), rng.below(path.count()))
-  traced = Points {
-    xs: path.xs[count - shift..] + path.xs[..count - shift],
-    ys: path.ys[count - shift..] + path.ys[..count - shift],
-  }
-
+  traced = samples.points_begun_at(path, count - shift)
   ends = [shift, (corners[1] + shift) % count]
   marks = ends.sorted().map(at => Mark { name: "m{at}", kind: :notch, at, y: 0 })
   found = find_darts(marks, traced)

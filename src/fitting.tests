@@ -1,6 +1,7 @@
 import math
 import random { Rng }
 import ./alteration { Plan }
+import ./example
 import ./files { Input }
 import ./gowns { Fitting, Gown }
 import ./model
@@ -163,10 +164,8 @@ test "notches along an edge fit just if each stays ahead of the one before" (see
     if rng.below(4) == 0 { lines.push("{traced * x} {traced * y}") }
   }
 
-  // The outline may begin at any of its points.
   lines.extend(["{300 * x} {300 * y}", "{-300 * y} {300 * x}"])
-  first = rng.below(lines.size)
-  outline = (lines[first..] + lines[..first]).join("\n")
+  outline = samples.begun_anywhere(edit rng, lines)
   rules = moves.map(((name, move)) => (name[..], move[..]))
   if are_in_order {
     expect fit_outline(outline, rules) succeeds
@@ -244,9 +243,7 @@ test "a closed dart of any shape is refused just if its ends change places" (see
   parting = "{u * x - v * y * side},{u * y + v * x * side}"
   moves = [("start", "0,0"), ("first", "0,0"), ("second", parting[..]), ("end", "0,0")]
 
-  // The outline may begin at any of its points.
-  first = rng.below(lines.size)
-  outline = (lines[first..] + lines[..first]).join("\n")
+  outline = samples.begun_anywhere(edit rng, lines)
 
   // The second end may not go to the left of the line from the first to the tip.
   if 60 * u >= 2 * lean * v {
@@ -293,8 +290,7 @@ fn any_darted(edit rng: Rng, lay: Lay, tip: Pair, second: Pair) -> Text {
   points.push(((second.0 + jog.0, second.1 + jog.1), ""))
   points.append([((300.0, 0.0), "landmark end"), ((300.0, 300.0), ""), ((-300.0, 300.0), "")])
   lines = points.map(((place, mark)) => "{lay.text(place, " ")} {mark}")
-  first = rng.below(lines.size)
-  (lines[first..] + lines[..first]).join("\n")
+  samples.begun_anywhere(edit rng, lines)
 }
 
 test "however a closed dart slants, it's refused just if its legs have passed each other" (
@@ -380,7 +376,7 @@ test may_part {
 // The same, for points along a piece's lower edge, and wherever its list of points begins.
 fn may_part_on_edge(points: Str, move: Str) -> Bool {
   lines = "-90 0;{points};90 0;90 200;-90 200".split(';').list()
-  answers = List.filled_by(lines.size, at => may_part((lines[at..] + lines[..at]).join("\n"), move))
+  answers = List.filled_by(lines.size, at => may_part(samples.begun_at(lines, at).join("\n"), move))
   expect answers.all(answer => answer == answers[0])
   answers[0]
 }
@@ -502,17 +498,11 @@ test "a client of the base size is never refused, and nothing moves" (seed: u32,
   expect fitting.text == sample.outlines.bytes
 }
 
-const gown: Str = embed "../example/gown.outlines"
-const gown_rules: Str = embed "../example/gown.rules"
-const example_bride: Str = embed "../example/bride.measurements"
-const expected_outlines: [u8] = embed "../test/expected/bride.outlines"
-
 test "the outlines that the scripts expect agree with the model" {
-  pieces = gowns.read_pieces(gown).all
-  expected =
-    model.fit(Gown.read(Sample { outlines: gown, rules: gown_rules, client: example_bride }))
-  shapes = gowns.read_points(expected_outlines)
-  for index, piece in gowns.read_pieces(expected_outlines).all {
+  pieces = gowns.read_pieces(example.outlines).all
+  expected = model.fit(Gown.read(example.sample()))
+  shapes = gowns.read_points(example.fitted)
+  for index, piece in gowns.read_pieces(example.fitted).all {
     expect model.worst_error(shapes[index], expected[index]) <= model.tolerance
     expect piece.marks.map(mark => (mark.name, mark.kind, mark.at))
       == pieces[index].marks.map(mark => (mark.name, mark.kind, mark.at))
@@ -520,14 +510,10 @@ test "the outlines that the scripts expect agree with the model" {
 }
 
 test "any three sizes fit the example gown, and it goes around her as the base size does" {
-  pieces = gowns.read_pieces(gown).all
-  traced = gowns.read_points(gown)
+  pieces = gowns.read_pieces(example.outlines).all
+  traced = gowns.read_points(example.outlines)
   (bust, waist, hips) = (each(800, 901, 1020), each(620, 733, 840), each(860, 1080))
-  shapes = gowns.fit(Sample {
-    outlines: gown,
-    rules: gown_rules,
-    client: "bust {bust}\nwaist {waist}\nhips {hips}",
-  }).shapes
+  shapes = gowns.fit(example.sample("bust {bust}\nwaist {waist}\nhips {hips}")).shapes
 
   // The bodices and then the skirts come first, and each is half of a front or a back.
   expect growth(pieces[..2], traced[..2], shapes[..2], "underarm") == Mm(bust - 880)

@@ -189,6 +189,18 @@ pub fn trace_to(edit rng: Rng, edit path: Points, x: Int, y: Int, longest_step: 
   }
 }
 
+// The same loop, listed from the item at `first`.
+pub fn begun_at<T: Copy>(items: [T], first: Size) -> List<T> { items[first..] + items[..first] }
+
+pub fn points_begun_at(points: Points, first: Size) -> Points {
+  Points { xs: begun_at(points.xs, first), ys: begun_at(points.ys, first) }
+}
+
+// The text of an outline that has these lines, and begins at any one of them.
+pub fn begun_anywhere(edit rng: Rng, lines: [Text]) -> Text {
+  begun_at(lines, rng.below(lines.size)).join("\n")
+}
+
 // The line of a point, in micrometres, once it's put on the nearest crossing of a grid.
 fn on_grid(x: Int, y: Int, grid: Mm) -> Text {
   [x, y].map(value => "{grid * (value + grid.units / 2).floor_div(grid.units)}").join(" ")

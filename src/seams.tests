@@ -1,4 +1,5 @@
 import random
+import ./example
 import ./gowns
 import ./outlines { Points }
 import ./samples { Sample }
@@ -102,17 +103,18 @@ test "on any grid, strides of ten squares read an edge of any slant to within 1%
   expect row.traced_difference.abs() * 100 <= row.onto
 }
 
-const gown: Str = embed "../example/gown.outlines"
-const gown_rules: Str = embed "../example/gown.rules"
-const bride: Str = embed "../example/bride.measurements"
-
 test "with a stride of 10, the example gown reads true to 2 mm, in whole mm or at 100 dpi" {
   set_time_limit(120s)
 
   // The scan puts the wrist at -439.928, and a length's band has to end by its mark.
-  rules = gown_rules.replace("lengthen arm 0 -440", "lengthen arm 0 -439.928")
-  exact = Sample { outlines: gown, rules, client: each(samples.base_girths, bride) }
-  rough = Sample { ..exact, outlines: traced_roughly(gown, each(1, 0.254)) }
+  rules = example.rules.replace("lengthen arm 0 -440", "lengthen arm 0 -439.928")
+  exact = Sample {
+    outlines: example.outlines,
+    rules,
+    client: each(samples.base_girths, example.bride),
+  }
+
+  rough = Sample { ..exact, outlines: traced_roughly(example.outlines, each(1, 0.254)) }
   fitted = gowns.fit(Sample { ..rough, rules: "stride 10\n{rules}" })
   for at, true_row in gowns.fit(exact).seams {
     row = fitted.seams[at]

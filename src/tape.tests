@@ -44,11 +44,7 @@ fn misreading(edit rng: Rng, sides: [Side], least: Stride) -> F64 {
 
   // The outline may begin anywhere along the edge.
   (count, first) = (edge.count(), rng.below(edge.count()))
-  outline = Points {
-    xs: List.filled_by(count, i => edge.xs[(first + i) % count]),
-    ys: List.filled_by(count, i => edge.ys[(first + i) % count]),
-  }
-
+  outline = samples.points_begun_at(edge, first)
   (measure(outline, outline, (count - first) % count, count - 1 - first, least).0 - length).abs()
 }
 

@@ -1,15 +1,12 @@
 import math
 import random { Rng }
+import ./example
 import ./gowns { Fitting }
 import ./grade { Move }
 import ./nudges { Leeway }
 import ./samples { Sample }
 import ./slow_truing { SlowGown, SlowMark, SlowSeam }
 import ./stepwise
-
-const example: Str = embed "../example/gown.outlines"
-const example_rules: Str = embed "../example/gown.rules"
-const bride: Str = embed "../example/bride.measurements"
 
 // Fits a gown with this one nudge, whatever its seams need.
 pub fn fit_nudged(sample: Sample, nudge: Nudge) -> Fitting {
@@ -25,17 +22,14 @@ pub fn fit_nudged(sample: Sample, nudge: Nudge) -> Fitting {
 }
 
 test "the example bride's cap is lowered by 7.5 mm, and her arm's band makes that up" {
-  rules = example_rules.replace("allowance 25", "ease 20\nallowance 3\ntrue sleeve top 0,15")
-  sample = Sample { outlines: example, rules, client: bride }
-  trued = gowns.fit_trued(sample, each(100, 10_000))
+  trued = gowns.fit_trued(example.sample_to_true(), each(100, 10_000))
   expect trued.nudges
     == [Nudge { seam: "armhole", piece: "sleeve", mark: "top", move: Move { x: 0, y: -7.5 } }]
   expect trued.extras == [1.5, 74, -16] and trued.seams.all(row => not row.is_flagged)
 }
 
 test "with no arm given, her sleeve stays the 595.5 mm that the sizes make it" {
-  rules = example_rules.replace("allowance 25", "ease 20\nallowance 3\ntrue sleeve top 0,15")
-  sample = Sample { outlines: example, rules, client: bride.replace("arm", "# arm") }
+  sample = example.sample_to_true(example.bride.replace("arm", "# arm"))
   trued = gowns.fit_trued(sample)
   (arm, sleeve) = gowns.Gown.read(sample).lengths[2]
   ys = trued.shapes[sleeve].ys
