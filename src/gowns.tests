@@ -72,6 +72,17 @@ pub fn fit(sample: Sample, page_bytes: Size = usual_page_bytes) -> Fitting {
   follow(input, Plan.make(input, book, bride) else panic("the sample has no mistake"))
 }
 
+// Fits a piece to a client of size 14. `moves` has each landmark's name, and its move in that size.
+pub fn fit_outline(points: Str, moves: [(Str, Str)]) -> Fitting {
+  var grading = samples.size_chart + "piece p\nlevel waist 0\n"
+  for (name, move) in moves { grading += "move {name} 0,0 0,0 0,0 {move}\n" }
+  fit(Sample {
+    outlines: "piece p\n{points}",
+    rules: grading,
+    client: "bust 930\nwaist 750\nhips 990",
+  })
+}
+
 pub fn fit_trued(sample: Sample, page_bytes: Size = usual_page_bytes) -> Fitting {
   refit(sample, page_bytes, (input, plan, untrued, sewn) => {
     truing.find(input, plan, untrued, sewn) else panic("it hasn't changed")
