@@ -1,8 +1,11 @@
 // These tests run the real main on a simulated machine.
-import sim
 import server/scenarios {
   CommandResult, check_all_or_nothing, check_concurrent, main_host, read_file, run_command,
   write_file,
+}
+import ./scenes {
+  Ending, blend, has_changed, no_seams, only_waist, record_of, rectangle, refusal, run_on,
+  run_with_change, size_14, three_levels, widening, write_inputs,
 }
 
 const traced = """
@@ -41,23 +44,14 @@ const grading = """
 const base_client = "bust 880\nwaist 700\nhips 940\ntorso 420"
 const bride = "bust 920\nwaist 670\nhips 960"
 
-const blend = "traced rules client -o new"
-
-fn with_tool(scene: fn()) {
+// Runs a scene on a machine that has those three files, and an earlier output.
+pub fn with_tool(scene: fn()) {
   scenarios.run(
     main,
     autostart: false,
     files: [("traced", traced), ("rules", grading), ("client", bride), ("new", "earlier")],
     scene,
   )
-}
-
-fn refusal(exit_code: u8, message: Str) -> CommandResult {
-  CommandResult { exit_code, stderr: "gown-blend: {message}\n" }
-}
-
-fn record_of(printed: Str) -> Text {
-  "# Fitted by gown-blend\n" + printed.lines().map(line => "{"# {line}".trim_end()}\n").join("")
 }
 
 test "a bride of three sizes" with scenarios {
@@ -178,36 +172,14 @@ test "two runs at once act as if one ran after the other" with scenarios {
   with_tool(() => check_concurrent(blend, blend))
 }
 
-// A run's exit code, its messages and the output file.
-type Ending = (Int, Text, Text?)
-
-const has_changed = "gown-blend: traced: it has changed since it was read\n"
-
-// Changes the outlines in place, just before one of a run's file operations. Returns none if it
-// made fewer operations than that.
-fn run_with_change(operation: Int, changed: Str, original: Str = traced) -> Ending? {
-  write_file("traced", original)
-  write_file("new", "earlier")
-  (run, change) = sim.pause_at_file_operation(
-    operation,
-    1m,
-    () => run_command(blend),
-    _ => {
-      main_host().edit_disk(disk => disk.files["traced"] = copy changed.bytes)
-    },
-  )
-
-  if change is none { none } else { (run.exit_code, run.stderr, read_file("new")) }
-}
-
 test "outlines that change during a run are refused, and nothing is written" with scenarios {
   with_tool(() => {
     write_file("client", base_client)
     (good, bad) = (traced.replace("230 200", "231.5 200"), traced + "\n0 zero")
     var outcomes = List<(Ending, Ending)>()
     for operation in 1..1000 {
-      after_good = run_with_change(operation, good) else break
-      after_bad = run_with_change(operation, bad) else break
+      after_good = run_with_change(operation, good, traced) else break
+      after_bad = run_with_change(operation, bad, traced) else break
       outcomes.push((after_good, after_bad))
     }
 
@@ -290,31 +262,6 @@ test "a flagged seam gives exit code 1, and the outlines are still written" with
     )
     expect read_file("new")?.contains("255.000 -200.000") == true
   })
-}
-
-const three_sizes = """
-  sizes 10 12 14
-  base 12
-  bust 840 880 920
-  waist 660 700 740
-  hips 900 940 980
-  allowance 3
-
-  """
-
-const three_levels = "level hips 0\nlevel waist 20\nlevel bust 40\n"
-const size_14 = "bust 920\nwaist 740\nhips 980\n"
-
-// `lines` is the rules after their size chart.
-fn write_inputs(outlines: Str, lines: Str, client: Str) {
-  write_file("traced", outlines)
-  write_file("rules", three_sizes + lines)
-  write_file("client", client)
-}
-
-fn run_on(outlines: Str, lines: Str, client: Str) -> CommandResult {
-  write_inputs(outlines, lines, client)
-  run_command(blend)
 }
 
 test "with a stride, a staircase is measured as the slope that it stands for" with scenarios {
@@ -602,25 +549,6 @@ test "marks on one spot can't change places, though many marks come before them"
     ) == refusal(3, "panel can't be made to fit: a and b would meet or pass each other")
   })
 }
-
-fn rectangle(name: Str, width: Int, height: Int) -> Text {
-  "piece {name}\n0 0 landmark a\n{width} 0 landmark b\n"
-    + "{width} {height} landmark c\n0 {height} landmark d\n"
-}
-
-// The rules of a rectangle that gets wider by `step` with each size of waist.
-fn widening(name: Str, step: Int) -> Text {
-  moves = "{-step},0 0,0 {step},0"
-  "piece {name}\nlevel waist 0\nmove a 0,0 0,0 0,0\nmove b {moves}\n"
-    + "move c {moves}\nmove d 0,0 0,0 0,0\n"
-}
-
-const only_waist = """
-  bust   920 mm  not used, as no piece has a level for it
-  waist  740 mm  size 14
-  hips   980 mm  not used, as no piece has a level for it
-
-  """
 
 test "each seam is held to its own ease, which the table shows" with scenarios {
   with_tool(() => {
@@ -1034,8 +962,6 @@ test "the record shows a flagged seam as the table does, whatever its name" with
     expect read_file("new") == widened("skirt", 214) + widened("band", 210) + kept
   })
 }
-
-const no_seams = "{only_waist}\nThe rules list no seams, so none were compared.\n"
 
 test "the record follows the last line, however the outlines end" with scenarios {
   with_tool(() => {
