@@ -1,8 +1,11 @@
 import math
 import random { Rng }
+import server/scenarios { CommandResult, read_file }
 import ./fitting { Misfit }
 import ./gowns { fit_outline }
+import ./main { with_tool }
 import ./samples
+import ./scenes { no_seams, only_waist, record_of, rectangle, refusal, run_on, size_14, widening }
 import ./units { Mm }
 
 // ## Finding a dart
@@ -268,4 +271,112 @@ test "however a closed dart slants, it's refused just if its legs have passed ea
       message: "up0 and down0 would meet or pass each other",
     }
   }
+}
+
+// ## Through the command
+
+const darted = """
+  piece front
+  0 0 landmark centre
+  80 0 notch dart-inner
+  80 120 landmark dart-tip
+  80 0 notch dart-outer
+  200 0 landmark side
+  200 300 landmark top
+  0 300 landmark neck
+  """
+
+const dart_rules = """
+  piece front
+  level waist 0
+  move centre 0,0 0,0 0,0
+  move dart-inner 5,0 0,0 -5,0
+  move dart-tip 0,0 0,0 0,0
+  move dart-outer -5,0 0,0 5,0
+  move side -20,0 0,0 20,0
+  move top -20,0 0,0 20,0
+  move neck 0,0 0,0 0,0
+  """
+
+const hair_apart = """
+  piece front
+  0 0 landmark centre
+  80 0 notch inner
+  80 150 landmark tip
+  80 0.1 notch outer
+  200 0 landmark side
+  200 300
+  0 300
+
+  """
+
+// A French dart in whole millimetres. `next` is the point that the edge goes on to from it.
+fn slanting(next: Str) -> Text {
+  "piece front\n0 0 landmark centre\n79 0\n80 0 notch inner\n200 90 landmark tip\n"
+    + "80 0 notch outer\n{next}\n81 1\n300 1 landmark side\n300 300\n0 300\n"
+}
+
+// The rules of either of those, in which only the dart's ends move in size 14.
+fn moving_ends(inner: Str, outer: Str) -> Text {
+  "piece front\nlevel waist 0\nmove inner 0,0 0,0 {inner}\nmove outer 0,0 0,0 {outer}\n"
+    + ["centre", "tip", "side"].map(mark => "move {mark} 0,0 0,0 0,0\n").join("")
+}
+
+test "a dart that was traced closed may open, but may not turn inside out" with scenarios {
+  with_tool(() => {
+    expect run_on(darted, dart_rules, "bust 880\nwaist 660\nhips 940") == refusal(
+      3,
+      "front can't be made to fit: dart-inner and dart-outer would meet or pass each other",
+    )
+    expect read_file("new") == "earlier"
+    expect run_on(darted, dart_rules, "bust 900\nwaist 740\nhips 940").exit_code == 0
+    expect read_file("new")?.contains(
+      "75.000 0.000 notch dart-inner\n80 120 landmark dart-tip\n85.000 0.000 notch dart-outer"
+    ) == true
+  })
+}
+
+test "a closed dart may not turn inside out, if its ends are a hair apart or it slants"
+    with scenarios {
+  with_tool(() => {
+    (outlines, lines) = each(
+      (hair_apart, moving_ends("5,0", "-5,0")),
+      (slanting("80 1"), "stride 10\n" + moving_ends("3,-4", "-3,4")),
+      (slanting("81 0"), "stride 10\n" + moving_ends("0,-5", "0,5")),
+    )
+    expect run_on(outlines, lines, size_14)
+      == refusal(3, "front can't be made to fit: inner and outer would meet or pass each other")
+    expect read_file("new") == "earlier"
+  })
+}
+
+test "a closed dart may open, if its ends are a hair apart or it slants" with scenarios {
+  with_tool(() => {
+    expect run_on(hair_apart, moving_ends("-5,0", "5,-0.5"), size_14)
+      == CommandResult { stdout: no_seams }
+    opened = hair_apart.replace("80 0 ", "75.000 0.000 ").replace("80 0.1", "85.000 -0.400")
+    expect read_file("new") == opened + record_of(no_seams)
+    expect run_on(slanting("80 1"), "stride 10\n" + moving_ends("-3,4", "3,-4"), size_14)
+      == CommandResult { stdout: no_seams }
+  })
+}
+
+test "a seam stays flagged if truing it would turn a closed dart inside out" with scenarios {
+  with_tool(() => {
+    outlines = hair_apart + rectangle("band", 210, 50)
+    lines = moving_ends("0,0", "0,0")
+      + widening("band", 0)
+      + "seam waist\nsew front centre inner\nsew front outer side\nonto band a b\n"
+      + "true front inner 10,0\ntrue front outer -10,0\n"
+    printed = """
+      {only_waist}
+      seam       sew     onto  difference  as traced  allowance
+      waist  200.000  210.000     -10.000    -10.000          3  FLAGGED
+
+      1 of 1 seam flagged.
+
+      """
+    expect run_on(outlines, lines, size_14) == CommandResult { exit_code: 1, stdout: printed }
+    expect read_file("new") == outlines + record_of(printed)
+  })
 }

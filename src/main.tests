@@ -4,11 +4,11 @@ import server/scenarios {
   write_file,
 }
 import ./scenes {
-  Ending, blend, has_changed, no_seams, only_waist, record_of, rectangle, refusal, run_on,
-  run_with_change, size_14, three_levels, widening, write_inputs,
+  Ending, blend, has_changed, only_waist, record_of, rectangle, refusal, run_on, run_with_change,
+  size_14, widening, write_inputs,
 }
 
-const traced = """
+pub const traced = """
   piece front
   0 -200 landmark centre-hip
   250 -200 landmark side-hip
@@ -17,7 +17,7 @@ const traced = """
   0 200 landmark centre-bust
   """
 
-const grading = """
+pub const grading = """
   sizes 10  12  14
   base  12
   bust  840 880 920
@@ -238,20 +238,6 @@ test "a client whom the pattern can't fit is refused, and nothing is written" wi
   })
 }
 
-test "nothing is written if any one piece's marks would cross" with scenarios {
-  with_tool(() => {
-    gusset = "piece gusset\n0 0 landmark a\n10 0 landmark b\n0 10\n"
-    write_file("traced", each(gusset + traced, "{traced}\n{gusset}"))
-    write_file(
-      "rules",
-      grading + "\npiece gusset\nlevel bust 0\nmove a 0,0 0,0 20,0\nmove b 0,0 0,0 0,0",
-    )
-    expect run_command(blend)
-      == refusal(3, "gusset can't be made to fit: a and b would meet or pass each other")
-    expect read_file("new") == "earlier"
-  })
-}
-
 test "a flagged seam gives exit code 1, and the outlines are still written" with scenarios {
   with_tool(() => {
     write_file("rules", grading.replace("allowance 20", "allowance 15"))
@@ -261,320 +247,6 @@ test "a flagged seam gives exit code 1, and the outlines are still written" with
       "15.025      8.393         15  FLAGGED\n\n1 of 1 seam flagged.\n"
     )
     expect read_file("new")?.contains("255.000 -200.000") == true
-  })
-}
-
-test "with a stride, a staircase is measured as the slope that it stands for" with scenarios {
-  with_tool(() => {
-    var bias = "piece bias\n0 0 landmark low\n10 10\n"
-    for step in 11..=40 { bias += "{step} {step - 1}\n{step} {step}\n" }
-    outcome = run_on(
-      "{bias}50 50 landmark high\n0 50\n"
-        + "piece strip\n0 0 landmark a\n0 69 landmark b\n0 86 landmark c\n20 40\n",
-      "stride 7\npiece bias\n{three_levels}move low -5,0 0,0 5,0\nmove high -5,0 0,0 5,0\n"
-        + "piece strip\n{three_levels}move a 0,0 0,0 0,0\nmove b 0,-2 0,0 0,2\nmove c 0,-2 0,0 0,2\n"
-        + "seam good\nsew bias low high\nonto strip a b\n"
-        + "seam bad\nsew bias low high\nonto strip a c\n",
-      size_14,
-    )
-
-    printed = """
-      bust   920 mm  size 14
-      waist  740 mm  size 14
-      hips   980 mm  size 14
-
-      seam     sew    onto  difference  as traced  allowance
-      good  70.711  71.000      -0.289      1.711          3  ok
-      bad   70.711  88.000     -17.289    -15.289          3  FLAGGED
-
-      1 of 2 seams flagged.
-
-      """
-    expect outcome == CommandResult { exit_code: 1, stdout: printed }
-  })
-}
-
-// Sews a square neckline of 160 mm, which is traced every 5 mm, onto a binding that's too short.
-fn run_neckline(stride: Str) -> CommandResult {
-  var yoke = "piece yoke\n0 45 landmark left\n"
-  for step in reverse 0..9 { yoke += "0 {5 * step}\n" }
-  for step in 1..=14 { yoke += "{5 * step} 0\n" }
-  for step in 1..9 { yoke += "70 {5 * step}\n" }
-  run_on(
-    "{yoke}70 45 landmark right\n120 45\n120 -60\n-50 -60\n-50 45\n"
-      + "piece binding\n0 0 landmark a\n156.5 0 landmark b\n156.5 20\n0 20\n",
-    "stride {stride}\npiece yoke\n{three_levels}move left 0,0 0,0 0,0\nmove right 0,0 0,0 0,0\n"
-      + "piece binding\n{three_levels}move a 0,0 0,0 0,0\nmove b 0,0 0,0 0,0\n"
-      + "seam neck\nsew yoke left right\nonto binding a b\n",
-    "bust 880\nwaist 700\nhips 940\n",
-  )
-}
-
-test "the longest stride still goes around corners" with scenarios {
-  with_tool(() => {
-    printed = """
-      bust   880 mm  size 12
-      waist  700 mm  size 12
-      hips   940 mm  size 12
-
-      seam      sew     onto  difference  as traced  allowance
-      neck  160.000  156.500       3.500      3.500          3  FLAGGED
-
-      1 of 1 seam flagged.
-
-      """
-    expect run_neckline("20") == CommandResult { exit_code: 1, stdout: printed }
-  })
-}
-
-test "a placket's step counts in full, though it's only a little longer than the stride"
-    with scenarios {
-  with_tool(() => {
-    var back = "piece back\n0 0 landmark a\n"
-    for x in 1..=109 { back += "{x} 0\n" }
-    for y in 1..=12 { back += "109 {y}\n" }
-    for x in 110..209 { back += "{x} 12\n" }
-    outcome = run_on(
-      "{back}209 12 landmark b\n209 300\n0 300\n" + rectangle("band", 215, 50),
-      "stride 10\npiece back\nlevel waist 0\nmove a 0,0 0,0 0,0\nmove b 0,0 0,0 0,0\n"
-        + widening("band", 0)
-        + "seam placket\nsew back a b\nonto band a b\n",
-      "bust 880\nwaist 740\nhips 940\n",
-    )
-
-    printed = """
-      bust   880 mm  not used, as no piece has a level for it
-      waist  740 mm  size 14
-      hips   940 mm  not used, as no piece has a level for it
-
-      seam         sew     onto  difference  as traced  allowance
-      placket  221.000  215.000       6.000      6.000          3  FLAGGED
-
-      1 of 1 seam flagged.
-
-      """
-    expect outcome == CommandResult { exit_code: 1, stdout: printed }
-  })
-}
-
-test "a stride that's out of range is refused, and nothing is written" with scenarios {
-  with_tool(() => {
-    expect run_neckline("0.999") == refusal(2, "rules:7: `stride` has to be from 1 to 20 mm")
-    expect read_file("new") == "earlier"
-  })
-}
-
-const darted = """
-  piece front
-  0 0 landmark centre
-  80 0 notch dart-inner
-  80 120 landmark dart-tip
-  80 0 notch dart-outer
-  200 0 landmark side
-  200 300 landmark top
-  0 300 landmark neck
-  """
-
-const dart_rules = """
-  piece front
-  level waist 0
-  move centre 0,0 0,0 0,0
-  move dart-inner 5,0 0,0 -5,0
-  move dart-tip 0,0 0,0 0,0
-  move dart-outer -5,0 0,0 5,0
-  move side -20,0 0,0 20,0
-  move top -20,0 0,0 20,0
-  move neck 0,0 0,0 0,0
-  """
-
-test "a dart that was traced closed may open, but may not turn inside out" with scenarios {
-  with_tool(() => {
-    expect run_on(darted, dart_rules, "bust 880\nwaist 660\nhips 940") == refusal(
-      3,
-      "front can't be made to fit: dart-inner and dart-outer would meet or pass each other",
-    )
-    expect read_file("new") == "earlier"
-    expect run_on(darted, dart_rules, "bust 900\nwaist 740\nhips 940").exit_code == 0
-    expect read_file("new")?.contains(
-      "75.000 0.000 notch dart-inner\n80 120 landmark dart-tip\n85.000 0.000 notch dart-outer"
-    ) == true
-  })
-}
-
-const hair_apart = """
-  piece front
-  0 0 landmark centre
-  80 0 notch inner
-  80 150 landmark tip
-  80 0.1 notch outer
-  200 0 landmark side
-  200 300
-  0 300
-
-  """
-
-// A French dart in whole millimetres. `next` is the point that the edge goes on to from it.
-fn slanting(next: Str) -> Text {
-  "piece front\n0 0 landmark centre\n79 0\n80 0 notch inner\n200 90 landmark tip\n"
-    + "80 0 notch outer\n{next}\n81 1\n300 1 landmark side\n300 300\n0 300\n"
-}
-
-// The rules of either of those, in which only the dart's ends move in size 14.
-fn moving_ends(inner: Str, outer: Str) -> Text {
-  "piece front\nlevel waist 0\nmove inner 0,0 0,0 {inner}\nmove outer 0,0 0,0 {outer}\n"
-    + ["centre", "tip", "side"].map(mark => "move {mark} 0,0 0,0 0,0\n").join("")
-}
-
-test "a closed dart may not turn inside out, if its ends are a hair apart or it slants"
-    with scenarios {
-  with_tool(() => {
-    (outlines, lines) = each(
-      (hair_apart, moving_ends("5,0", "-5,0")),
-      (slanting("80 1"), "stride 10\n" + moving_ends("3,-4", "-3,4")),
-      (slanting("81 0"), "stride 10\n" + moving_ends("0,-5", "0,5")),
-    )
-    expect run_on(outlines, lines, size_14)
-      == refusal(3, "front can't be made to fit: inner and outer would meet or pass each other")
-    expect read_file("new") == "earlier"
-  })
-}
-
-test "a closed dart may open, if its ends are a hair apart or it slants" with scenarios {
-  with_tool(() => {
-    expect run_on(hair_apart, moving_ends("-5,0", "5,-0.5"), size_14)
-      == CommandResult { stdout: no_seams }
-    opened = hair_apart.replace("80 0 ", "75.000 0.000 ").replace("80 0.1", "85.000 -0.400")
-    expect read_file("new") == opened + record_of(no_seams)
-    expect run_on(slanting("80 1"), "stride 10\n" + moving_ends("-3,4", "3,-4"), size_14)
-      == CommandResult { stdout: no_seams }
-  })
-}
-
-test "a seam stays flagged if truing it would turn a closed dart inside out" with scenarios {
-  with_tool(() => {
-    outlines = hair_apart + rectangle("band", 210, 50)
-    lines = moving_ends("0,0", "0,0")
-      + widening("band", 0)
-      + "seam waist\nsew front centre inner\nsew front outer side\nonto band a b\n"
-      + "true front inner 10,0\ntrue front outer -10,0\n"
-    printed = """
-      {only_waist}
-      seam       sew     onto  difference  as traced  allowance
-      waist  200.000  210.000     -10.000    -10.000          3  FLAGGED
-
-      1 of 1 seam flagged.
-
-      """
-    expect run_on(outlines, lines, size_14) == CommandResult { exit_code: 1, stdout: printed }
-    expect read_file("new") == outlines + record_of(printed)
-  })
-}
-
-test "a girth that no piece has a level for is shown as not used" with scenarios {
-  with_tool(() => {
-    printed = """
-      bust   900 mm  not used, as no piece has a level for it
-      waist  740 mm  size 14
-      hips   940 mm  not used, as no piece has a level for it
-
-      The rules list no seams, so none were compared.
-
-      """
-    expect run_on(darted, dart_rules, "bust 900\nwaist 740\nhips 940")
-      == CommandResult { stdout: printed }
-
-    // She still has to give it, within the chart.
-    expect run_on(darted, dart_rules, "waist 740\nhips 940")
-      == refusal(2, "client: `bust` is missing")
-    expect run_on(darted, dart_rules, "bust 921\nwaist 740\nhips 940")
-      == refusal(2, "client:1: 921 mm is off the chart, which goes from 840 to 920 mm")
-  })
-}
-
-// Whether a piece has a level for the bust, the waist and the hips.
-type Levels = [Bool; 3] where it.has(true)
-
-test "the table gives a girth's size just if that girth shapes the gown" (levels: [Levels; 3])
-    with scenarios {
-  set_time_limit(120s)
-  with_tool(() => {
-    girths = ["bust", "waist", "hips"]
-    var outlines = "", lines = ""
-    for piece, has_levels in levels {
-      outlines += "piece p{piece}\n0 0 landmark waist\n50 20\n0 40\n"
-      lines += "piece p{piece}\n# level bust 0\nmove waist 0,0 0,0 5,0\n"
-      for at, girth in girths {
-        if has_levels[at] { lines += "level {girth} {20 * at}\n" }
-      }
-    }
-
-    for at, girth in girths {
-      var sizes = [880, 700, 940]
-      sizes[at] += 40
-      outcome = run_on(outlines, lines, "bust {sizes[0]}\nwaist {sizes[1]}\nhips {sizes[2]}")
-      is_used = read_file("new") != outlines + record_of(outcome.stdout)
-      shown = if is_used { "size 14" } else { "not used, as no piece has a level for it" }
-      expect outcome.exit_code == 0
-      expect outcome.stdout.lines()[at] == "{girth.pad_end(5)}  {sizes[at]} mm  {shown}"
-    }
-  })
-}
-
-test "a fold is refused late in an outline, and at the step that closes it" with scenarios {
-  with_tool(() => {
-    var hem = "0 0 landmark hem\n"
-    for step in 1..=50 { hem += "{4 * step} 0\n" }
-    (outline, place) = each(
-      ("{hem}200 90\n200 100\n200 200 landmark top\n0 200\n", "200 90"),
-      ("0 90\n{hem}200 200 landmark top\n0 200\n0 100\n", "0 100"),
-    )
-    expect run_on(
-      "piece panel\n{outline}",
-      "piece panel\nlevel hips 0\nlevel waist 90\nlevel bust 100\n"
-        + "move hem 0,20 0,0 0,-20\nmove top 0,20 0,0 0,-20\n",
-      "bust 920\nwaist 700\nhips 940",
-    ) == refusal(3, "panel can't be made to fit: its outline would fold back at {place}")
-  })
-}
-
-test "marks on one spot can't change places, though many marks come before them" with scenarios {
-  with_tool(() => {
-    var panel = "piece panel\n0 0 landmark corner\n"
-    for notch in 1..=9 { panel += "{10 * notch} 0 notch n{notch}\n" }
-    expect run_on(
-      "{panel}150 0 notch a\n150 0 notch b\n200 0 landmark side\n200 100\n0 100\n",
-      "piece panel\n{three_levels}move corner 0,0 0,0 0,0\nmove side 0,0 0,0 0,0\n"
-        + "move a 0,0 0,0 5,0\nmove b 0,0 0,0 -5,0\n",
-      size_14,
-    ) == refusal(3, "panel can't be made to fit: a and b would meet or pass each other")
-  })
-}
-
-test "each seam is held to its own ease, which the table shows" with scenarios {
-  with_tool(() => {
-    outcome = run_on(
-      rectangle("ruffle", 220, 100) + rectangle("band", 200, 100),
-      widening("ruffle", 13)
-        + widening("band", 10)
-        + "seam gathered\nsew ruffle a b\nonto band a b\nease 20\n"
-        + "seam flat\nsew ruffle b c\nonto band b c\nease 20\n"
-        + "seam stay\nsew band c d\nonto ruffle c d\nease -22.5\n"
-        + "seam end\nsew ruffle d a\nonto band d a\n",
-      size_14,
-    )
-
-    printed = """
-      {only_waist}
-      seam          sew     onto  difference  as traced   ease  allowance
-      gathered  233.000  210.000      23.000     20.000     20          3  ok
-      flat      100.000  100.000       0.000      0.000     20          3  FLAGGED
-      stay      210.000  233.000     -23.000    -20.000  -22.5          3  ok
-      end       100.000  100.000       0.000      0.000      0          3  ok
-
-      1 of 4 seams flagged.
-
-      """
-    expect outcome == CommandResult { exit_code: 1, stdout: printed }
   })
 }
 
@@ -912,93 +584,6 @@ test "outlines that change while they're trued give a gown that meets, or none" 
     }
 
     expect codes.sorted() == [0, 2]
-  })
-}
-
-const banded = rectangle("skirt", 200, 100) + rectangle("band", 200, 100)
-
-const banded_rules =
-  widening("skirt", 14) + widening("band", 10) + "seam waist\nsew skirt a b\nonto band a b\n"
-
-// A rectangle that's 100 mm high, as it's written once its width has changed.
-fn widened(name: Str, width: Int) -> Text {
-  "piece {name}\n0 0 landmark a\n{width}.000 0.000 landmark b\n"
-    + "{width}.000 100.000 landmark c\n0 100 landmark d\n"
-}
-
-test "the outlines end with a record of the table, unless the run is refused" with scenarios {
-  with_tool(() => {
-    expect run_on(banded, banded_rules, "bust 920\nwaist 741\nhips 980\n")
-      == refusal(2, "client:2: 741 mm is off the chart, which goes from 660 to 740 mm")
-    expect read_file("new") == "earlier"
-
-    outcome = run_on(banded, banded_rules, "bust 920\nwaist 720\nhips 980\n")
-    kept = """
-      # Fitted by gown-blend
-      # bust   920 mm  not used, as no piece has a level for it
-      # waist  720 mm  50% of the way from size 12 to 14
-      # hips   980 mm  not used, as no piece has a level for it
-      #
-      # seam       sew     onto  difference  as traced  allowance
-      # waist  207.000  205.000       2.000      0.000          3  ok
-      #
-      # 0 of 1 seam flagged.
-
-      """
-    expect outcome.exit_code == 0 and record_of(outcome.stdout) == kept
-    expect read_file("new") == widened("skirt", 207) + widened("band", 205) + kept
-  })
-}
-
-test "the record shows a flagged seam as the table does, whatever its name" with scenarios {
-  with_tool(() => {
-    name = each("waist", "piece", "taille-à-l'aiguille", "wa\u{1b}[2Kist")
-    outcome = run_on(banded, banded_rules.replace("seam waist", "seam {name}"), size_14)
-    kept = record_of(outcome.stdout)
-    expect outcome.exit_code == 1
-    expect kept.ends_with(
-      "214.000  210.000       4.000      0.000          3  FLAGGED\n#\n# 1 of 1 seam flagged.\n"
-    )
-    expect read_file("new") == widened("skirt", 214) + widened("band", 210) + kept
-  })
-}
-
-test "the record follows the last line, however the outlines end" with scenarios {
-  with_tool(() => {
-    (ending, ended) = each(("", "\n"), ("\r\n", "\r\n"), ("\n# Cut two.\n\n", "\n# Cut two.\n\n"))
-    expect run_on(rectangle("band", 200, 100).trim_end() + ending, widening("band", 10), size_14)
-      == CommandResult { stdout: no_seams }
-    expect read_file("new") == widened("band", 210).trim_end() + ended + record_of(no_seams)
-  })
-}
-
-test "an earlier record stays, and the new one follows it" with scenarios {
-  with_tool(() => {
-    expect run_on(rectangle("band", 200, 100), widening("band", 10), size_14)
-      == CommandResult { stdout: no_seams }
-    write_file("client", "bust 920\nwaist 660\nhips 980\n")
-    printed = no_seams.replace("740 mm  size 14", "660 mm  size 10")
-    expect run_command("new rules client -o newer") == CommandResult { stdout: printed }
-    expect read_file("newer") == widened("band", 200) + record_of(no_seams) + record_of(printed)
-  })
-}
-
-test "only a client of the base size gets no record, though no point moves for others either"
-    with scenarios {
-  with_tool(() => {
-    outlines = banded + each("", record_of(no_seams))
-    expect run_on(outlines, banded_rules, "bust 880\nwaist 700\nhips 940").exit_code == 0
-    expect read_file("new") == outlines
-    outcome = run_on(outlines, banded_rules, "bust 880\nwaist 700\nhips 940.001")
-    expect read_file("new") == outlines + record_of(outcome.stdout)
-  })
-}
-
-test "of two runs at once to one output, the record is that of the gown that's left"
-    with scenarios {
-  with_tool(() => {
-    write_file("other", size_14)
-    check_concurrent(blend, "traced rules other -o new")
   })
 }
 

@@ -1,7 +1,10 @@
 import random
+import server/scenarios { read_file, run_command, write_file }
 import ./fitting { Misfit }
 import ./gowns { fit_outline }
+import ./main { with_tool }
 import ./samples { Sample }
+import ./scenes { blend, refusal, run_on, size_14, three_levels }
 import ./units { Mm }
 
 // ## Marks
@@ -109,4 +112,50 @@ test "however densely an edge is traced, it's refused just if it would fold" (se
   } else {
     expect gowns.fit(sample) succeeds
   }
+}
+
+// ## Through the command
+
+test "nothing is written if any one piece's marks would cross" with scenarios {
+  with_tool(() => {
+    gusset = "piece gusset\n0 0 landmark a\n10 0 landmark b\n0 10\n"
+    write_file("traced", each(gusset + main.traced, "{main.traced}\n{gusset}"))
+    write_file(
+      "rules",
+      main.grading + "\npiece gusset\nlevel bust 0\nmove a 0,0 0,0 20,0\nmove b 0,0 0,0 0,0",
+    )
+    expect run_command(blend)
+      == refusal(3, "gusset can't be made to fit: a and b would meet or pass each other")
+    expect read_file("new") == "earlier"
+  })
+}
+
+test "marks on one spot can't change places, though many marks come before them" with scenarios {
+  with_tool(() => {
+    var panel = "piece panel\n0 0 landmark corner\n"
+    for notch in 1..=9 { panel += "{10 * notch} 0 notch n{notch}\n" }
+    expect run_on(
+      "{panel}150 0 notch a\n150 0 notch b\n200 0 landmark side\n200 100\n0 100\n",
+      "piece panel\n{three_levels}move corner 0,0 0,0 0,0\nmove side 0,0 0,0 0,0\n"
+        + "move a 0,0 0,0 5,0\nmove b 0,0 0,0 -5,0\n",
+      size_14,
+    ) == refusal(3, "panel can't be made to fit: a and b would meet or pass each other")
+  })
+}
+
+test "a fold is refused late in an outline, and at the step that closes it" with scenarios {
+  with_tool(() => {
+    var hem = "0 0 landmark hem\n"
+    for step in 1..=50 { hem += "{4 * step} 0\n" }
+    (outline, place) = each(
+      ("{hem}200 90\n200 100\n200 200 landmark top\n0 200\n", "200 90"),
+      ("0 90\n{hem}200 200 landmark top\n0 200\n0 100\n", "0 100"),
+    )
+    expect run_on(
+      "piece panel\n{outline}",
+      "piece panel\nlevel hips 0\nlevel waist 90\nlevel bust 100\n"
+        + "move hem 0,20 0,0 0,-20\nmove top 0,20 0,0 0,-20\n",
+      "bust 920\nwaist 700\nhips 940",
+    ) == refusal(3, "panel can't be made to fit: its outline would fold back at {place}")
+  })
 }

@@ -1,8 +1,11 @@
 import math
 import random { Rng }
+import server/scenarios { CommandResult, read_file }
 import ./gowns
+import ./main { with_tool }
 import ./model
 import ./samples { Scale }
+import ./scenes { rectangle, refusal, run_on, size_14, three_levels, widening }
 import ./stepwise
 
 test "an edge is as long as the model says" (seed: u32, scale: Scale) {
@@ -146,4 +149,106 @@ fn read_bias(least: Stride) -> Text {
 test read_bias {
   10 => "1104.9"
   20 => "1100.6"
+}
+
+// ## Through the command
+
+test "with a stride, a staircase is measured as the slope that it stands for" with scenarios {
+  with_tool(() => {
+    var bias = "piece bias\n0 0 landmark low\n10 10\n"
+    for step in 11..=40 { bias += "{step} {step - 1}\n{step} {step}\n" }
+    outcome = run_on(
+      "{bias}50 50 landmark high\n0 50\n"
+        + "piece strip\n0 0 landmark a\n0 69 landmark b\n0 86 landmark c\n20 40\n",
+      "stride 7\npiece bias\n{three_levels}move low -5,0 0,0 5,0\nmove high -5,0 0,0 5,0\n"
+        + "piece strip\n{three_levels}move a 0,0 0,0 0,0\nmove b 0,-2 0,0 0,2\nmove c 0,-2 0,0 0,2\n"
+        + "seam good\nsew bias low high\nonto strip a b\n"
+        + "seam bad\nsew bias low high\nonto strip a c\n",
+      size_14,
+    )
+
+    printed = """
+      bust   920 mm  size 14
+      waist  740 mm  size 14
+      hips   980 mm  size 14
+
+      seam     sew    onto  difference  as traced  allowance
+      good  70.711  71.000      -0.289      1.711          3  ok
+      bad   70.711  88.000     -17.289    -15.289          3  FLAGGED
+
+      1 of 2 seams flagged.
+
+      """
+    expect outcome == CommandResult { exit_code: 1, stdout: printed }
+  })
+}
+
+// Sews a square neckline of 160 mm, which is traced every 5 mm, onto a binding that's too short.
+fn run_neckline(stride: Str) -> CommandResult {
+  var yoke = "piece yoke\n0 45 landmark left\n"
+  for step in reverse 0..9 { yoke += "0 {5 * step}\n" }
+  for step in 1..=14 { yoke += "{5 * step} 0\n" }
+  for step in 1..9 { yoke += "70 {5 * step}\n" }
+  run_on(
+    "{yoke}70 45 landmark right\n120 45\n120 -60\n-50 -60\n-50 45\n"
+      + "piece binding\n0 0 landmark a\n156.5 0 landmark b\n156.5 20\n0 20\n",
+    "stride {stride}\npiece yoke\n{three_levels}move left 0,0 0,0 0,0\nmove right 0,0 0,0 0,0\n"
+      + "piece binding\n{three_levels}move a 0,0 0,0 0,0\nmove b 0,0 0,0 0,0\n"
+      + "seam neck\nsew yoke left right\nonto binding a b\n",
+    "bust 880\nwaist 700\nhips 940\n",
+  )
+}
+
+test "the longest stride still goes around corners" with scenarios {
+  with_tool(() => {
+    printed = """
+      bust   880 mm  size 12
+      waist  700 mm  size 12
+      hips   940 mm  size 12
+
+      seam      sew     onto  difference  as traced  allowance
+      neck  160.000  156.500       3.500      3.500          3  FLAGGED
+
+      1 of 1 seam flagged.
+
+      """
+    expect run_neckline("20") == CommandResult { exit_code: 1, stdout: printed }
+  })
+}
+
+test "a placket's step counts in full, though it's only a little longer than the stride"
+    with scenarios {
+  with_tool(() => {
+    var back = "piece back\n0 0 landmark a\n"
+    for x in 1..=109 { back += "{x} 0\n" }
+    for y in 1..=12 { back += "109 {y}\n" }
+    for x in 110..209 { back += "{x} 12\n" }
+    outcome = run_on(
+      "{back}209 12 landmark b\n209 300\n0 300\n" + rectangle("band", 215, 50),
+      "stride 10\npiece back\nlevel waist 0\nmove a 0,0 0,0 0,0\nmove b 0,0 0,0 0,0\n"
+        + widening("band", 0)
+        + "seam placket\nsew back a b\nonto band a b\n",
+      "bust 880\nwaist 740\nhips 940\n",
+    )
+
+    printed = """
+      bust   880 mm  not used, as no piece has a level for it
+      waist  740 mm  size 14
+      hips   940 mm  not used, as no piece has a level for it
+
+      seam         sew     onto  difference  as traced  allowance
+      placket  221.000  215.000       6.000      6.000          3  FLAGGED
+
+      1 of 1 seam flagged.
+
+      """
+    expect outcome == CommandResult { exit_code: 1, stdout: printed }
+  })
+}
+
+test "a stride that's out of range is refused, and nothing is written" with scenarios {
+  with_tool(() => {
+    expect run_neckline("0.999") == refusal(2, "rules:7: `stride` has to be from 1 to 20 mm")
+    expect read_file("new") == "earlier"
+  })
 }
