@@ -29,6 +29,48 @@ pub fn widening(name: Str, step: Int) -> Text {
     + "move c {moves}\nmove d 0,0 0,0 0,0\n"
 }
 
+// A sleeve whose cap has to be trued in size 14, and the rules of it and its bodice.
+const sleeve = """
+  piece sleeve
+  -120 -400 landmark back-wrist
+  120 -400 landmark front-wrist
+  120 -200 notch elbow
+  120 0 landmark front-underarm
+  0 90 landmark top
+  -120 0 landmark back-underarm
+  """
+
+pub const sleeve_rules = """
+  length arm 490 sleeve top front-wrist
+  piece bodice
+  level bust 0
+  move a 0,0 0,0 0,0
+  move b -10,0 0,0 10,0
+  move c -10,-20 0,0 10,20
+  move d 0,-20 0,0 0,20
+  piece sleeve
+  level bust 0
+  lengthen arm 0 -400
+  move back-wrist 15,0 0,0 -15,0
+  move front-wrist -15,0 0,0 15,0
+  move front-underarm -15,0 0,0 15,0
+  move top 0,-12 0,0 0,12
+  move back-underarm 15,0 0,0 -15,0
+  seam underarm
+  sew sleeve front-wrist front-underarm
+  onto sleeve back-underarm back-wrist
+  seam armhole
+  sew sleeve front-underarm back-underarm
+  onto bodice b c
+  ease 20
+  true sleeve top 0,25
+
+  """
+
+pub const sleeved = rectangle("bodice", 200, 280) + sleeve
+pub const tight_armhole = rectangle("bodice", 200, 270) + sleeve
+pub const long_armed = size_14 + "arm 500"
+
 // ## Runs
 
 pub const blend = "traced rules client -o new"

@@ -1,10 +1,16 @@
 import math
 import random { Rng }
+import server/scenarios { CommandResult, read_file }
 import ./example
 import ./gowns { Fitting }
 import ./grade { Move }
+import ./main { with_tool }
 import ./nudges { Leeway }
 import ./samples { Sample }
+import ./scenes {
+  long_armed, only_waist, record_of, rectangle, refusal, run_on, size_14, sleeve_rules, sleeved,
+  widening,
+}
 import ./slow_truing { SlowGown, SlowMark, SlowSeam }
 import ./stepwise
 
@@ -21,6 +27,8 @@ pub fn fit_nudged(sample: Sample, nudge: Nudge) -> Fitting {
   })
 }
 
+// ## The example gown
+
 test "the example bride's cap is lowered by 7.5 mm, and her arm's band makes that up" {
   trued = gowns.fit_trued(example.sample_to_true(), each(100, 10_000))
   expect trued.nudges
@@ -35,6 +43,8 @@ test "with no arm given, her sleeve stays the 595.5 mm that the sizes make it" {
   ys = trued.shapes[sleeve].ys
   expect trued.extras[2] == 7.5 and ys[arm.high.at] - ys[arm.low.at] == 595_500
 }
+
+// ## Choosing a share
 
 const still = "0,0 0,0 0,0 0,0"
 
@@ -125,6 +135,8 @@ test "it's harm if a seam that met is flagged, or one that was trued is" {
   expect not is_harmless(trued, before, rows([true, false, false]))
   expect not is_harmless(trued, before, rows([false, false, true]))
 }
+
+// ## Random gowns, against slow truing
 
 // Three uneven ovals of 12 points, of which every third is a landmark. The length is measured from
 // a notch, and some of the pieces have no band for it.
@@ -225,4 +237,195 @@ test "whichever mark is nudged, every band makes up the length, given or not" (s
   slow.seams.push(SlowSeam { sewn: edge, onto: edge, ease: 0, allowance: 0, marks: [mark] })
   slow.whole.client.lengths[0] = drop
   expect trued.shapes == stepwise.fit(slow.with_share(0, 100).whole)
+}
+
+// ## Through the command
+
+const open_dart = """
+  piece front
+  0 0 landmark centre
+  70 0 landmark dart-inner
+  80 120 landmark dart-tip
+  90 0 landmark dart-outer
+  220 0 landmark side
+  220 200 landmark underarm
+  0 200 landmark neck
+
+  """
+
+fn open_dart_rules(step: Int) -> Text {
+  var lines = "piece front\nlevel waist 0\n"
+  for mark in ["centre", "dart-inner", "dart-tip", "dart-outer", "neck"] {
+    lines += "move {mark} 0,0 0,0 0,0\n"
+  }
+
+  for mark in ["side", "underarm"] { lines += "move {mark} {-step},0 0,0 {step},0\n" }
+  lines
+}
+
+fn waist_seam(name: Str, onto: Str) -> Text {
+  "seam {name}\nsew front centre dart-inner\nsew front dart-outer side\nonto {onto} c d\n"
+}
+
+const skirted = open_dart + rectangle("skirt", 200, 600)
+const lined = skirted + rectangle("lining", 200, 600)
+const both_legs = "true front dart-inner 20,0\ntrue front dart-outer -20,0\n"
+
+test "a cap is lowered to meet its armhole, and the arm keeps its length, given or not"
+    with scenarios {
+  with_tool(() => {
+    // `below` is how far the wrist is below the underarm.
+    (client, arm, below) = each(
+      (long_armed, "500 mm  14 mm added", 414),
+      (size_14, "     -  not given, so left as the sizes make it", 416),
+    )
+    outcome = run_on(sleeved, sleeve_rules, client)
+    printed = """
+      bust   920 mm  size 14
+      waist  740 mm  not used, as no piece has a level for it
+      hips   980 mm  not used, as no piece has a level for it
+      arm    {arm}
+
+      seam          sew     onto  difference  as traced  ease  allowance
+      underarm  {below}.000  {below}.000       0.000      0.000     0          3  ok
+      armhole   320.131  300.000      20.131     20.000    20          3  trued
+
+      0 of 2 seams flagged.
+      armhole: sleeve top moved 0,-16
+
+      """
+    expect outcome == CommandResult { stdout: printed }
+    expect read_file("new") == """
+      piece bodice
+      0 0 landmark a
+      210.000 0.000 landmark b
+      210.000 300.000 landmark c
+      0.000 300.000 landmark d
+      piece sleeve
+      -135.000 -{below}.000 landmark back-wrist
+      135.000 -{below}.000 landmark front-wrist
+      135.000 -{below / 2}.000 notch elbow
+      135.000 0.000 landmark front-underarm
+      0.000 86.000 landmark top
+      -135.000 0.000 landmark back-underarm
+      {record_of(printed)}
+      """
+  })
+}
+
+test "a `true` for a mark with no `move` is refused, and nothing is written" with scenarios {
+  with_tool(() => {
+    lines = sleeve_rules.replace("sleeve top 0,25", "sleeve elbow 0,20")
+    expect run_on(sleeved, lines, long_armed)
+      == refusal(2, "rules:29: elbow has no `move`, so it can't have a `true`")
+    expect read_file("new") == "earlier"
+  })
+}
+
+test "a dart's legs take one share, and a later seam that then meets is left alone" with scenarios {
+  with_tool(() => {
+    outcome = run_on(
+      lined,
+      open_dart_rules(18)
+        + widening("skirt", 10)
+        + widening("lining", 12)
+        + waist_seam("waist", "skirt")
+        + both_legs
+        + waist_seam("lining-waist", "lining")
+        + "true lining c 10,0\n",
+      size_14,
+    )
+    printed = """
+      {only_waist}
+      seam              sew     onto  difference  as traced  allowance
+      waist         210.000  210.000       0.000      0.000          3  trued
+      lining-waist  210.000  212.000      -2.000      0.000          3  ok
+
+      0 of 2 seams flagged.
+      waist: front dart-inner moved -4,0
+      waist: front dart-outer moved 4,0
+
+      """
+    expect outcome == CommandResult { stdout: printed }
+  })
+}
+
+test "truing stops short of spoiling a seam that met" with scenarios {
+  with_tool(() => {
+    outcome = run_on(
+      lined,
+      open_dart_rules(15)
+        + widening("skirt", 10)
+        + widening("lining", 15)
+        + waist_seam("lining-waist", "lining")
+        + waist_seam("waist", "skirt")
+        + "true front side 10,0\n",
+      size_14,
+    )
+    printed = """
+      {only_waist}
+      seam              sew     onto  difference  as traced  allowance
+      lining-waist  212.000  215.000      -3.000      0.000          3  ok
+      waist         212.000  210.000       2.000      0.000          3  trued
+
+      0 of 2 seams flagged.
+      waist: front side moved -3,0
+
+      """
+    expect outcome == CommandResult { stdout: printed }
+  })
+}
+
+test "truing stops short of closing a dart" with scenarios {
+  with_tool(() => {
+    outcome = run_on(
+      skirted,
+      open_dart_rules(-12) + widening("skirt", 10) + waist_seam("waist", "skirt") + both_legs,
+      size_14,
+    )
+    printed = """
+      {only_waist}
+      seam       sew     onto  difference  as traced  allowance
+      waist  207.600  210.000      -2.400      0.000          3  trued
+
+      0 of 1 seam flagged.
+      waist: front dart-inner moved 9.8,0
+      waist: front dart-outer moved -9.8,0
+
+      """
+    expect outcome == CommandResult { stdout: printed }
+  })
+}
+
+test "a seam that no share makes meet stays flagged, and the others are trued" with scenarios {
+  with_tool(() => {
+    outcome = run_on(
+      rectangle("skirt", 200, 600)
+        + rectangle("sash", 200, 50)
+        + rectangle("band", 200, 50)
+        + rectangle("stay", 200, 50).replace("200 0", "100 0 landmark middle\n200 0"),
+      widening("skirt", 10)
+        + widening("sash", 30)
+        + widening("band", 17)
+        + widening("stay", 0)
+        + "move middle 0,0 0,0 0,0\n"
+        + "seam sash\nsew sash a b\nonto skirt c d\ntrue sash b 10,0\n"
+        + "seam band\nsew band a b\nonto skirt c d\ntrue band b 40,0\n"
+        + "seam stay\nsew stay a b\nonto skirt c d\ntrue stay middle 0,-50\n",
+      size_14,
+    )
+    printed = """
+      {only_waist}
+      seam      sew     onto  difference  as traced  allowance
+      sash  230.000  210.000      20.000      0.000          3  FLAGGED
+      band  210.200  210.000       0.200      0.000          3  trued
+      stay  209.990  210.000      -0.010      0.000          3  trued
+
+      1 of 3 seams flagged.
+      band: band b moved -6.8,0
+      stay: stay middle moved 0,-32
+
+      """
+    expect outcome == CommandResult { exit_code: 1, stdout: printed }
+  })
 }
