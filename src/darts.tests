@@ -361,6 +361,22 @@ test "a closed dart may open, if its ends are a hair apart or it slants" with sc
   })
 }
 
+test "a closed dart with notches on its legs is written if its ends pass by 0.1 mm, and no more"
+    with scenarios {
+  with_tool(() => {
+    notched = hair_apart
+      .replace("80 0.1", "80 0")
+      .replace("80 150 landmark tip", "80 75 notch up\n80 150 landmark tip\n80 75 notch down")
+    expect run_on(notched, moving_ends("0,0", "-0.101,0"), size_14)
+      == refusal(3, "front can't be made to fit: inner and outer would meet or pass each other")
+    expect read_file("new") == "earlier"
+    expect run_on(notched, moving_ends("0,0", "-0.1,0"), size_14)
+      == CommandResult { stdout: no_seams }
+    passed = notched.replace("80 75 notch down\n80 0", "79.950 75.000 notch down\n79.900 0.000")
+    expect read_file("new") == passed + record_of(no_seams)
+  })
+}
+
 test "a seam stays flagged if truing it would turn a closed dart inside out" with scenarios {
   with_tool(() => {
     outlines = hair_apart + rectangle("band", 210, 50)

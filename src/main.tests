@@ -1,10 +1,13 @@
 // These tests run the real main on a simulated machine. Those about one subject, such as darts,
-// are in that module's tests, and scenes.tests has what they share.
 import server/scenarios {
   CommandResult, check_all_or_nothing, check_concurrent, main_host, read_file, run_command,
   write_file,
 }
-import ./scenes { Ending, blend, has_changed, record_of, refusal, run_with_change }
+import ./scenes {
+  Ending, blend, has_changed, record_of, refusal, run_on, run_with_change, write_inputs,
+}
+
+// are in that module's tests, and scenes.tests has what they share.
 
 pub const traced = """
   piece front
@@ -41,6 +44,36 @@ pub const grading = """
 
 const base_client = "bust 880\nwaist 700\nhips 940\ntorso 420"
 const bride = "bust 920\nwaist 670\nhips 960"
+
+// A straight side with points that aren't marks, and its rules after the size chart.
+const ribbed = """
+  piece front
+  0 -200 landmark centre-hip
+  250 -200 landmark side-hip
+  250 -100
+  250 0 notch side-waist
+  250 50 # rib
+  250 200 landmark underarm
+  0 200 landmark centre-bust
+
+  """
+
+const ribbed_rules = """
+  length torso 420 front centre-hip centre-bust
+  piece front
+  level hips -200
+  level waist 0
+  level bust 200
+  lengthen torso 0 100
+  move centre-hip 0,0 0,0 0,0
+  move side-hip -10,0 0,0 10,0
+  move underarm -10,0 0,0 10,0
+  move centre-bust 0,0 0,0 0,0
+  seam side
+  sew front side-hip underarm
+  onto front centre-bust centre-hip
+
+  """
 
 // Runs a scene on a machine that has those three files, and an earlier output.
 pub fn with_tool(scene: fn()) {
@@ -81,11 +114,65 @@ test "a bride of three sizes" with scenarios {
   })
 }
 
+test "every point between the marks takes her sizes and her length, and keeps its comment"
+    with scenarios {
+  with_tool(() => {
+    printed = """
+      bust   920 mm  size 14
+      waist  670 mm  25% of the way from size 10 to 12
+      hips   960 mm  50% of the way from size 12 to 14
+      torso  430 mm  10 mm added
+
+      seam      sew     onto  difference  as traced  allowance
+      side  411.160  410.000       1.160      0.000          3  ok
+
+      0 of 1 seam flagged.
+
+      """
+    expect run_on(ribbed, ribbed_rules, "{bride}\ntorso 430") == CommandResult { stdout: printed }
+    expect read_file("new") == """
+      piece front
+      0 -200 landmark centre-hip
+      255.000 -200.000 landmark side-hip
+      248.750 -100.000
+      242.500 0.000 notch side-waist
+      245.234 55.000 # rib
+      260.000 210.000 landmark underarm
+      0.000 210.000 landmark centre-bust
+      {record_of(printed)}
+      """
+  })
+}
+
 test "a client of the base size gets the original file" with scenarios {
   with_tool(() => {
     write_file("client", base_client)
     expect run_command(blend).exit_code == 0
     expect read_file("new") == traced
+  })
+}
+
+test "so she does if it's oddly written, has an earlier record, and a seam is flagged"
+    with scenarios {
+  with_tool(() => {
+    outlines = "# Traced by hand.\n"
+      + ribbed.replace("250 -100\n", "  2.5e2\t-100.00049\n\n")
+      + record_of("0 of 1 seam flagged.")
+    printed = """
+      bust   880 mm  size 12
+      waist  700 mm  size 12
+      hips   940 mm  size 12
+      torso  420 mm  nothing added
+
+      seam      sew     onto  difference  as traced  ease  allowance
+      side  400.000  400.000       0.000      0.000     5          3  FLAGGED
+
+      1 of 1 seam flagged.
+
+      """
+    expect run_on(outlines, ribbed_rules + "ease 5", base_client)
+      == CommandResult { exit_code: 1, stdout: printed }
+    expect read_file("new") == outlines
   })
 }
 
@@ -184,6 +271,25 @@ test "a client whom the pattern can't fit is refused, and nothing is written" wi
     expect run_command(blend)
       == refusal(3, "front can't be made to fit: 120 mm can't come out of a 100 mm band")
     expect read_file("new") == "earlier"
+  })
+}
+
+test "a band that's used up, a bad point and a missing folder each have their own exit code"
+    with scenarios {
+  with_tool(() => {
+    expect run_on(ribbed, ribbed_rules, "{bride}\ntorso 320")
+      == refusal(3, "front can't be made to fit: 100 mm can't come out of a 100 mm band")
+    expect read_file("new") == "earlier"
+
+    command = "traced rules client -o lost/new"
+    write_inputs(
+      ribbed.replace("50 #", "fifty #"),
+      ribbed_rules.replace("sew front", "sew back"),
+      "bust 920",
+    )
+    expect run_command(command) == refusal(2, "traced:6: `fifty` isn't a number of millimetres")
+    write_inputs(ribbed, ribbed_rules, bride)
+    expect run_command(command) == refusal(4, "lost/new: no such file or folder")
   })
 }
 

@@ -313,6 +313,87 @@ test "a cap is lowered to meet its armhole, and the arm keeps its length, given 
   })
 }
 
+test "a lining's band makes up the arm too, though it has no seam" with scenarios {
+  with_tool(() => {
+    outlines = """
+      piece sleeve
+      -120 -400 landmark back-wrist
+      120 -400 landmark front-wrist
+      120 0 landmark front-underarm
+      0 90 landmark top
+      -120 0 landmark back-underarm
+      piece lining
+      0 -400 landmark wrist
+      240 -400
+      240 -200 notch elbow
+      240 0
+      0 0
+      piece bodice
+      0 0 landmark underarm
+      0 250 landmark shoulder
+      -200 250
+
+      """
+    lines = """
+      length arm 490 sleeve top front-wrist
+      piece sleeve
+      level bust 0
+      lengthen arm 0 -400
+      move back-wrist 0,0 0,0 0,0
+      move front-wrist 0,0 0,0 0,0
+      move front-underarm 0,0 0,0 0,0
+      move top 0,0 0,0 0,0
+      move back-underarm 0,0 0,0 0,0
+      piece lining
+      level bust 0
+      lengthen arm 0 -400
+      move wrist 0,0 0,0 0,0
+      piece bodice
+      level bust 0
+      move underarm 0,0 0,0 0,0
+      move shoulder 0,-10 0,0 0,10
+      seam armhole
+      sew sleeve front-underarm back-underarm
+      onto bodice underarm shoulder
+      true sleeve top 0,50
+
+      """
+    printed = """
+      bust   920 mm  size 14
+      waist  740 mm  not used, as no piece has a level for it
+      hips   980 mm  not used, as no piece has a level for it
+      arm         -  not given, so left as the sizes make it
+
+      seam         sew     onto  difference  as traced  allowance
+      armhole  260.000  260.000       0.000     50.000          3  trued
+
+      0 of 1 seam flagged.
+      armhole: sleeve top moved 0,-40
+
+      """
+    expect run_on(outlines, lines, size_14) == CommandResult { stdout: printed }
+    expect read_file("new") == """
+      piece sleeve
+      -120.000 -440.000 landmark back-wrist
+      120.000 -440.000 landmark front-wrist
+      120 0 landmark front-underarm
+      0.000 50.000 landmark top
+      -120 0 landmark back-underarm
+      piece lining
+      0.000 -440.000 landmark wrist
+      240.000 -440.000
+      240.000 -220.000 notch elbow
+      240 0
+      0 0
+      piece bodice
+      0 0 landmark underarm
+      0.000 260.000 landmark shoulder
+      -200.000 256.155
+      {record_of(printed)}
+      """
+  })
+}
+
 test "a `true` for a mark with no `move` is refused, and nothing is written" with scenarios {
   with_tool(() => {
     lines = sleeve_rules.replace("sleeve top 0,25", "sleeve elbow 0,20")
