@@ -12,6 +12,6 @@ pub fn sample(client: Str = bride) -> Sample { Sample { outlines, rules, client 
 
 // The same, with the lines that README.md gives for truing the armhole.
 pub fn sample_to_true(client: Str = bride) -> Sample {
-  truing_rules = rules.replace("allowance 25", "ease 20\nallowance 3\ntrue sleeve top 0,15")
+  truing_rules = rules.replace("allowance 25", "ease 20\ntrue sleeve top 0,15")
   Sample { outlines, rules: truing_rules, client }
 }

@@ -45,7 +45,8 @@ to new
 [ "$(ls -A | grep -c new)" = 1 ]
 
 # README.md's example of truing, with the outlines read from a file and from a pipe.
-sed 's/allowance 25.*/ease 20\n  allowance 3\n  true sleeve top 0,15/' "$example/gown.rules" > rules
+grep -v 'allowance 25' "$example/gown.rules" > rules
+printf 'ease 20\ntrue sleeve top 0,15\n' >> rules
 "$PROGRAM" "$example/gown.outlines" rules "$example/bride.measurements" -o trued > table
 diff "$here/expected/trued.table" table
 cat "$example/gown.outlines" | "$PROGRAM" /dev/stdin rules "$example/bride.measurements" -o link > table
