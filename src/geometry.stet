@@ -51,7 +51,7 @@ pub fn first_apart(points: Points, from: Size, step: Step, least: Int, limit: Si
     }
 
     at = points.after(from, taken * step)
-    prove at == around(points, from, taken * step) by { cases step == 1 }
+    prove at == around(points, from, taken * step)
     if squared_distance(points, from, at) >= least * least { return at }
   }
 
