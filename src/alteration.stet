@@ -51,6 +51,7 @@ pub fn Plan.make(input: Input, rules: Rules, client: Client) -> Plan? {
 
 pub fn Plan.of_truing(rules: Rules, client: Client, take truing: Truing) -> Plan {
   proved require not client.is_base(rules)
+  claim result.trued == truing.nudges and result.extras == truing.extras
 
   Truing { nudges: trued, extras } = take truing
   Plan { rules, client, trued, extras }
