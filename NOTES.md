@@ -34,10 +34,9 @@ These are the ones that neither SPEC.md nor README.md gives.
 - A band can't lose its whole traced height, and a client who needs that is refused.
 
 ### The order of marks
-- A closed dart's tip is its point that was traced furthest from the first end, or the last of those that tie. Its 10 mm is from the first end to the tip, and it's in the piece if the rest of the outline goes around the middle of its first leg.
+- A closed dart's tip is its point that was traced furthest from the first end, or the last of those that tie. Its depth, which has to be at least 10 mm, is from the first end to the tip. It's in the piece if the rest of the outline goes around the middle of its first leg.
 - How far its ends have passed each other is measured squarely across the fitted line from the first end to the tip, and the traced ends are measured across that same line. Unless that makes it inside out, those two marks are in order, even if they meet.
 - Two marks that face each other partway up its legs, and were traced at most 2 mm apart, may part in any direction. Partway is over 2 mm from its ends. If its mouth lacks a mark on either side, the facing marks that are nearest the mouth are its ends.
-- Any other two marks that were traced apart are in order if the way from one to the other has turned by less than a right angle.
 - Any other two marks on one spot may stay together, open or part squarely, but may not part against the way that the outline runs into the first and on from the second. At a corner, that's midway between the two ways.
 - If the outline leaves the spot between them, the part that encloses less is a spur, such as a nick or a tie, and its start is the first mark, wherever the list of points begins. Where the outline goes back the way that it came, to within 10°, as it does partway up a nick, such marks may part in any direction.
 
